@@ -1,0 +1,63 @@
+# Notes
+
+## Open questions
+The brief is silent on these. Each line says what the app does until the owner decides otherwise.
+
+- **Is "the same pair" two fragments, or two edges?** Two edges. The same two fragments on other
+  edges are another test.
+- **Is a request for an edge that's already taken refused?** No. It's accepted and flagged as ruled
+  out, so that a scholar who doubts a join has their place if it's undone.
+- **Is an uncertain result still a pending proposal?** No. Every result is public, so that nobody
+  asks for the same pieces to be handled again. But who asked is only made public with a join.
+- **Does a first asker who withdraws keep the credit?** No. It passes to the next, and asking again
+  puts them last.
+- **May a cataloger ask for a test, and record its result?** Yes, since they find joins too. They
+  take their turn as anyone does, and the log says who recorded each result.
+- **May the desk decline a request without trying it?** Not yet. It can leave it waiting.
+
+## Rules that must always hold
+
+### Who may see and do what
+| | Visitor | Scholar | Cataloger | Admin |
+|-|-|-|-|-|
+| Create an account, as a scholar | yes | | | |
+| See the catalog, the groups and the results | | yes | yes | yes |
+| Ask for a test, and see or withdraw their own requests | | yes | yes | yes |
+| See other people's requests | | | yes | yes |
+| See handling notes, and where a fragment is kept | | | yes | yes |
+| Add or correct a fragment | | | yes | yes |
+| Record a result, or undo one | | | yes | yes |
+| Invite or disable a scholar | | | yes | yes |
+| Give out roles | | | | yes |
+
+### Joins
+- An edge joins at most one other edge, and never one of its own fragment.
+- A join rules out every other open request for either of its edges.
+- Undoing a join restores the requests that it ruled out, unless another join still rules them out.
+- Only a test that somebody asked for gets a result.
+- Every result and every undoing is in the desk's log, and the log is never rewritten.
+
+### Requests and credit
+- The same pair of edges, in either order, is one test.
+- A join is credited to whoever asked for it first.
+- Nobody jumps the line, asks in someone else's name, or withdraws someone else's request.
+- While a test has a result, nobody is added to its askers or taken off them.
+- A scholar can't tell what anyone else is waiting on, even by asking for the same pair.
+
+### The desk
+- A group's tray has every waiting test that involves any of its fragments.
+- Scholars never see handling notes, or where a fragment is kept.
+- No two fragments have the same museum number.
+- A fragment is never removed, and nor is an edge that a request names.
+
+## Other rules that a user would notice
+- Museum numbers are compared without regard to case or spaces, so "im55357" is "IM 55357".
+- An edge's label has one to three characters, and is kept in capitals. A fragment has up to 24.
+- A result that's undone, of any kind, puts its test back among those waiting.
+- An uncertain test leaves the trays, to spare its pieces. A cataloger may still give it a new
+  result, and a join can rule it out.
+- A join or a mismatch has to be undone before the test gets another result, and undoing takes a
+  reason.
+- Two fragments of one group can still be tested, since a join may close a ring.
+- A test between two groups is on both trays. The desk doesn't list a tray if another has all of
+  its tests.
