@@ -1,0 +1,49 @@
+// A fragment as a cataloger types it. The page reads the labels too, to draw it as they type.
+import unicode
+import ./fragments { BrokenEdge, BrokenEdges, Details, Label, Place, Side, max_edges }
+
+pub data Entry { details: Details, shelf: Place = "", labels: Labels }
+
+// The labels of each side's broken edges, with commas or spaces between them.
+pub data Labels { top: Place = "", right: Place = "", bottom: Place = "", left: Place = "" }
+
+pub data BadLabels { message: Text }
+
+pub fn Labels.edges(self) -> BrokenEdges {
+  var edges = List<BrokenEdge>()
+  for side in Side.all {
+    typed = unicode.upper(@on(side)).replace(",", " ").replace("،", " ")
+    for word in typed.words() {
+      label = Label.of(word)
+        else fail BadLabels { message: "The label {word} is too long. Use up to three characters." }
+      if edges.any(edge => edge.label == label) {
+        fail BadLabels { message: "Two edges have the label {label}." }
+      }
+
+      edges.push(BrokenEdge { label, side })
+    }
+  }
+
+  if edges.is_empty() {
+    fail BadLabels { message: "Label at least one broken edge." }
+  }
+
+  BrokenEdges.of(edges) else fail BadLabels { message: "Label at most {max_edges} edges." }
+}
+
+table Labels.on(self, side: Side) -> Str {
+  _ | :top    => @top
+  _ | :right  => @right
+  _ | :bottom => @bottom
+  _ | :left   => @left
+}
+
+expect Labels { top: "a", bottom: "c1,  c2" }.edges().map(edge => (edge.label, edge.side))
+  == [("A", :top), ("C1", :bottom), ("C2", :bottom)]
+
+expect Labels { top: "a", left: "A" }.edges() fails BadLabels {
+  message: "Two edges have the label A.",
+}
+
+expect Labels { top: "upper" }.edges() fails BadLabels { .. }
+expect Labels { top: " , " }.edges() fails BadLabels { message: "Label at least one broken edge." }

@@ -1,0 +1,55 @@
+import test_tabs { css }
+import server/scenarios { TestClient, anonymous }
+import ../share/fragments { Genre, Period, Place, Remarks }
+import ./account { joined, signed_in }
+import ./cataloging { plain_entry }
+import ./main { play }
+
+fn add_three(cataloger: TestClient) {
+  add(cataloger, "IM 100", :ur_iii, :legal, "Nippur", "Sale of a field")
+  add(cataloger, "IM 20", :kassite, :literary, "Sippar", "Gilgameš mourns Enkidu")
+  add(cataloger, "IM 3", :ur_iii, :literary, "Ur", "Hymn to Nanna")
+}
+
+fn add(
+  cataloger: TestClient,
+  number: Str,
+  period: Period,
+  genre: Genre,
+  site: Place,
+  text: Remarks,
+) {
+  var entry = plain_entry(number)
+  entry.details = Details { ..entry.details, period, genre, findspot: site, description: text }
+  _ = cataloger.send(Server.cataloging.add(entry))
+}
+
+fn numbers(reader: TestClient, query: Query) -> List<Text> {
+  reader.send(Server.catalog.list(query)).rows.map(row => Text(row.details.number))
+}
+
+test "the catalog is searched, filtered and sorted, but not by a visitor" with scenarios {
+  play(() => {
+    add_three(signed_in("admin"))
+    ann = joined("ann")
+    expect numbers(ann, Query {}) == ["IM 3", "IM 20", "IM 100"]
+    expect numbers(ann, Query { search: "gilgames sippar" }) == ["IM 20"]
+    expect numbers(ann, Query { search: "im100" }) == ["IM 100"]
+    expect numbers(ann, Query { search: "IM 100" }) == ["IM 100"]
+    expect numbers(ann, Query { filter: "period:ur_iii,genre:literary" }) == ["IM 3"]
+    expect numbers(ann, Query { sort: "-period" }) == ["IM 20", "IM 100", "IM 3"]
+    expect numbers(ann, Query { sort: "findspot" }) == ["IM 100", "IM 20", "IM 3"]
+    expect numbers(anonymous(), Query {}) fails e and e.kind is :signed_out
+  })
+}
+
+test "the catalog's screen lists what a search finds" with scenarios, test_tabs {
+  play(() => {
+    tab = joined("ann").open_tab("/")
+    expect tab.is_visible("No fragments have been cataloged yet.")
+    add_three(signed_in("admin"))
+    tab.type("Search", "hymn")
+    test_tabs.wait(1s)
+    expect tab.texts(css("tbody td")) == ["IM 3", "Hymn to Nanna", "Ur III", "Literary", "Ur", "4"]
+  })
+}
