@@ -1,10 +1,14 @@
+import extra/data_table { Query }
 import server/access_test { Customer }
 import server/scenarios { anonymous }
 import server/two_worlds
 import ./account { joined, signed_in }
-import ./cataloging { add_fragment }
+import ./asking { ask, edge_of, pair_of }
+import ./cataloging { add_fragment, open_desk }
+import ./deciding { decide, take_back }
 import ./main { play }
 import ./people { invited }
+import ./catalog
 
 // This fails if a user can see or change what's another's, or use what's only for staff. It finds
 // each export by itself. What the app is meant to share is listed here.
@@ -14,12 +18,13 @@ test "each route keeps users apart" with scenarios {
     :shared("/_calls/account/join"),
     :shared("/_calls/reset/*"),
     :shared("/_calls/catalog/*"),
+    :shared_input("POST /_calls/asking/propose", "fragment"),
+    :shared_input("POST /_calls/asking/withdraw", "fragment"),
   ])
 }
 
 // The test above lets a `:shared` route send anything. This one plays a scene twice, changing only
-// a secret, and fails if any route then sends an outsider something different. Copy it for each
-// thing that your app hides, such as a private title or a bid.
+// a secret, and fails if any route then sends an outsider something different.
 test "only staff can tell what a member's email address is" with scenarios {
   set_time_limit(5m)
   two_worlds.run(play, worlds => {
@@ -46,12 +51,39 @@ fn set_up_users(name: Str) -> Customer {
   expect signed_out.post("/_calls/sign_out", "").status() == 204
   ((clerk, _), (leaver, leaver_id)) =
     (invited("clerk-{name}", :cataloger), invited("left-{name}", :cataloger))
-  _ = add_fragment(clerk, "IM {name}")
+
+  // The catalog is everyone's, so the user's name goes in their request and not in a museum number.
+  count = clerk.send(Server.catalog.list(Query {})).total
+  (one, other) = (add_fragment(clerk, "IM {count + 1}"), add_fragment(clerk, "IM {count + 2}"))
+  ask(user, "{one}A", "{other}C", reason: "{name} knows this hand")
+  ask(user, "{one}B", "{other}D")
+  decide(clerk, "{one}B", "{other}D", :join)
+  take_back(clerk, "{one}B", "{other}D")
+  decide(clerk, "{one}B", "{other}D", :uncertain)
   Customer {
     people: [user],
     staff: [copy admin, copy clerk],  // They may see every user's data.
-    staff_only: ["/_calls/people/*", "/_calls/cataloging/*"],
+    staff_only: ["/_calls/people/*", "/_calls/cataloging/*", "/_calls/deciding/*"],
     refused: [(signed_out, "/_calls/account/my_name"), (clerk, only_for_admins)],
     leavers: [(leaver, admin.new_call(Server.people.set_disabled(leaver_id, true)))],
   }
+}
+
+// Bo asks for the same pair as Ann, and then withdraws, since those are the likeliest to give her
+// away.
+test "a scholar can't tell what another has asked for" with scenarios {
+  set_time_limit(5m)
+  two_worlds.run(play, worlds => {
+    _ = open_desk(3)
+    (ann, bo) = (joined("ann"), joined("bo"))
+    _ = worlds.secretly(owner: ann, outsiders: [bo, anonymous()], () => {
+      ask(ann, "1B", "3D")
+      ask(ann, "2C", "3A")
+      ann.post_call(Server.asking.propose(edge_of("1A"), edge_of("2C"), "The same hand"))
+    })
+
+    ask(bo, "2C", "1A")
+    ask(bo, "1B", "3D")
+    bo.send(Server.asking.withdraw(pair_of("1B", "3D")))
+  })
 }

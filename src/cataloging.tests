@@ -3,6 +3,7 @@ import ../share/entries { Labels }
 import ../share/fragments { Details, MuseumNumber }
 import ./account { joined, signed_in }
 import ./main { play }
+import ./people { invited }
 
 // The edges are A, B, C and D, clockwise from the top.
 pub fn plain_entry(number: Str) -> Entry {
@@ -14,6 +15,13 @@ pub fn plain_entry(number: Str) -> Entry {
 
 pub fn add_fragment(cataloger: TestClient, number: Str) -> FragmentId {
   cataloger.send(Server.cataloging.add(plain_entry(number)))
+}
+
+// Adds IM 1, IM 2 and so on, whose ids are their numbers, and returns a cataloger called Zainab.
+pub fn open_desk(fragment_count: Int) -> TestClient {
+  (zainab, _) = invited("zainab", :cataloger)
+  for number in 1..=fragment_count { _ = add_fragment(zainab, "IM {number}") }
+  zainab
 }
 
 test "a museum number is taken however it's typed" with scenarios {

@@ -5,6 +5,8 @@ import ./account
 import ./account_mail
 import ./catalog
 import ./cataloging
+import ./asking
+import ./deciding
 import ./people
 import ./reset
 import ./state { database }
@@ -21,6 +23,8 @@ pub fn add(edit router: backend.Router) {
   account.add_routes(edit router)
   catalog.add_routes(edit router)
   cataloging.add_routes(edit router)
+  asking.add_routes(edit router)
+  deciding.add_routes(edit router)
   people.add_routes(edit router)
   reset.add_routes(edit router)
   backend.add_sign_out(edit router, database)

@@ -9,16 +9,98 @@ pub State is saved_state.Stored {
 
   fn rules(before: State, after: State, edit tx: saved_state.Tx) {
     // A new table won't compile until it's listed here.
-    State { names, fragments } = after
-    is_cataloger = tx.role >= Role.cataloger.rank()
+    State { names, fragments: _, tests: _, findings: _, log: _ } = after
 
     only_own_name = names.all_changes(before.names, (member_id, _, _) => member_id == tx.user_id)
-    tx.guard_rule("only a cataloger sets someone else's name", only_own_name or is_cataloger)
+    tx.guard_rule("only a cataloger sets someone else's name", only_own_name or is_cataloger(tx))
 
-    same_catalog = fragments.all_changes(before.fragments, (_, _, _) => false)
-    tx.guard_rule("only a cataloger changes the catalog", same_catalog or is_cataloger)
-
-    none_removed = fragments.all_changes(before.fragments, (_, _, saved) => saved is not none)
-    tx.guard_rule("a fragment is never removed", none_removed)
+    catalog_rules(before, after, edit tx)
+    request_rules(before, after, edit tx)
+    result_rules(before, after, edit tx)
+    log_rules(before, after, edit tx)
   }
+
+  // This is also tested on all the rows that a new release starts with.
+  fn invariants(before: State, after: State, edit checks: saved_state.Checks) {
+    findings = after.findings
+    one_join_each = findings.all_changes(before.findings, (pair, _, finding) => {
+      finding?.verdict != :join
+        or (findings.count_by(it => it.joined, pair.first) <= 1
+          and findings.count_by(it => it.joined, pair.second) <= 1)
+    })
+
+    checks.guard_rule("an edge joins at most one other", one_join_each)
+  }
+}
+
+fn is_cataloger(tx: saved_state.Tx) -> Bool { tx.role >= Role.cataloger.rank() }
+
+fn catalog_rules(before: State, after: State, edit tx: saved_state.Tx) {
+  is_same = after.fragments.all_changes(before.fragments, (_, _, _) => false)
+  tx.guard_rule("only a cataloger changes the catalog", is_same or is_cataloger(tx))
+
+  none_removed = after.fragments.all_changes(before.fragments, (_, _, saved) => saved is not none)
+  tx.guard_rule("a fragment is never removed", none_removed)
+}
+
+fn request_rules(before: State, after: State, edit tx: saved_state.Tx) {
+  real_edges = after.tests.all_changes(before.tests, (pair, _, test) => {
+    test is none or before.tests.has(pair) or after.has_edges(pair)
+  })
+
+  tx.guard_rule("a request names edges that are in the catalog", real_edges)
+
+  in_turn = after.tests.all_changes(before.tests, (_, old_test, new_test) => {
+    is_fair_move(tx.user_id, asks_of(old_test), asks_of(new_test))
+  })
+
+  tx.guard_rule("people only join the end of a line, or leave it themselves", in_turn)
+
+  untried = after.tests.all_changes(before.tests, (pair, _, _) => not after.findings.has(pair))
+  tx.guard_rule("a test that has a result keeps its askers", untried)
+}
+
+fn result_rules(before: State, after: State, edit tx: saved_state.Tx) {
+  is_same = after.findings.all_changes(before.findings, (_, _, _) => false)
+  tx.guard_rule("only a cataloger records or undoes a result", is_same or is_cataloger(tx))
+
+  was_open = after.findings.all_changes(before.findings, (pair, _, finding) => {
+    finding is none or (after.tests.has(pair) and before.status(pair).is_open)
+  })
+
+  tx.guard_rule("only an open request gets a result", was_open)
+
+  to_first = after.findings.all_changes(before.findings, (pair, _, finding) => {
+    credited_id = finding?.credited_id else return true
+    after.tests.get(pair) is some(test) and test.asks[0].asker_id == credited_id
+  })
+
+  tx.guard_rule("a join is credited to its first asker", to_first)
+}
+
+fn log_rules(before: State, after: State, edit tx: saved_state.Tx) {
+  is_logged = after.findings.all_changes(before.findings, (pair, _, _) => {
+    after.revision(pair) > before.revision(pair)
+  })
+
+  tx.guard_rule("every result and every undoing is logged", is_logged)
+
+  is_true = after.log.all_changes(before.log, (_, old_entry, new_entry) => {
+    old_entry is none
+      and new_entry is some(entry)
+      and is_cataloger(tx)
+      and entry.cataloger_id == tx.user_id
+      and entry.verdict == after.findings.get(entry.pair)?.verdict
+  })
+
+  tx.guard_rule("the log only gains true entries, in the cataloger's own name", is_true)
+}
+
+fn is_fair_move(user_id: Str, before: [Ask], after: [Ask]) -> Bool {
+  has_left = after == before.filter(ask => ask.asker_id != user_id)
+  has_joined = after.size == before.size + 1
+    and after[..before.size] == before
+    and after[before.size].asker_id == user_id
+    and before.all(ask => ask.asker_id != user_id)
+  has_left or has_joined
 }

@@ -1,13 +1,17 @@
 // What the server saves. rules.stet has the rules that every change has to follow. Rows are held in
 // memory, and each change is synced to a log on disk before the reply is sent.
-part rules
+part findings, requests, rules
 
+import calls
 import unicode
+import server/backend { User }
 import server/members
 import server/private_rows { Private }
 import server/saved_state
 import server/store
-import ../share/fragments { BrokenEdges, Details, FragmentId, Place }
+import ../share/fragments { BrokenEdges, Details, FragmentId, Place, Remarks }
+import ../share/pairs { Edge, Pair }
+import ../share/results { Status, Verdict, status_of }
 import ./roles { Role }
 
 pub type UserName = Text
@@ -33,9 +37,22 @@ pub type State {
   // By user id. Show these to others, and not email addresses.
   pub names: store.Table<Text, UserName> = store.Table(),
   pub fragments: store.Table<FragmentId, Fragment, store.InMemory, FragmentIndexes> = store.Table(),
+  // See requests.stet.
+  tests: store.Table<Pair, Test, store.InMemory, TestIndexes> = store.Table(),
+  pub findings: store.Table<Pair, Finding, store.InMemory, FindingIndexes> = store.Table(),
+  pub log: store.Table<Text, LogEntry, store.InMemory, LogIndexes> = store.Table(),  // oldest first
 }
 
 pub State is store.Tables
+
+fn State.has_edge(self, edge: Edge) -> Bool {
+  @fragments.get(edge.fragment) is some(fragment)
+    and fragment.edges.any(it => it.label == edge.label)
+}
+
+pub fn State.has_edges(self, pair: Pair) -> Bool {
+  @has_edge(pair.first) and @has_edge(pair.second)
+}
 
 pub const database = saved_state.Database<State>.new()
 

@@ -1,6 +1,7 @@
 // These tests break each rule in rules.stet on purpose. The mutations never do, so nothing else
 // would notice if a rule were weakened or removed.
 import ../share/fragments { BrokenEdge, MuseumNumber }
+import ./asking { pair_of }
 
 fn fragment_numbered(number: MuseumNumber) -> Fragment {
   edges: BrokenEdges = [
@@ -10,17 +11,45 @@ fn fragment_numbered(number: MuseumNumber) -> Fragment {
   Fragment { details: Details { number }, edges, shelf: Private(desk, "") }
 }
 
+// Ann and then Bo have asked for 1A with 2A. Cy has asked for 2B with 3A, which has joined, and for
+// 2B with 3B, which that rules out.
 fn sample_state() -> State {
   var sample = State {}
-  sample.fragments.insert(1, fragment_numbered("IM 1"))
+  for id in 1..=3 {
+    sample.fragments.insert(id, fragment_numbered(each_number[id - 1]))
+  }
+
+  sample.tests.insert(pair_of("1A", "2A"), asked_by(["ann", "bo"]))
+  for other in ["3A", "3B"] { sample.tests.insert(pair_of("2B", other), asked_by(["cy"])) }
+  force_result(edit sample, pair_of("2B", "3A"), :join, "cy", log_id: "1")
   sample
+}
+
+// Saves and logs a result in Zainab's name, without any of the checks.
+fn force_result(edit db: State, pair: Pair, verdict: Verdict, asker_id: Str, log_id: Str = "2") {
+  credited_id = if verdict is :join { some(Text(asker_id)) } else { none }
+  db.findings.put(pair, Finding { verdict, at: Moment.epoch(), credited_id })
+  db.log.put(log_id, entry_by("zainab", pair, verdict))
+}
+
+fn entry_by(cataloger_id: Str, pair: Pair, verdict: Verdict?) -> LogEntry {
+  LogEntry { pair, verdict, cataloger_id, at: Moment.epoch(), note: Private(desk, Remarks("")) }
+}
+
+const each_number: List<MuseumNumber> = ["IM 1", "IM 2", "IM 3"]
+
+fn asked_by(askers: [Str]) -> Test {
+  Test { asks: askers.map(id => Ask { asker_id: id, reason: "", at: Moment.epoch() }) }
 }
 
 // Returns the name of the rule that stops this edit, or "" if it's allowed. Zainab is a cataloger,
 // and everyone else is a scholar.
 fn broken_by(user_id: Str, make_edit: fn(edit State)) -> Text {
+  broken_from(sample_state(), user_id, make_edit)
+}
+
+fn broken_from(before: State, user_id: Str, make_edit: fn(edit State)) -> Text {
   role: Role = if user_id == "zainab" { :cataloger } else { :scholar }
-  before = sample_state()
   var after = copy before, tx = saved_state.fake_tx(user_id, Moment.epoch(), role.rank())
   make_edit(edit after)
   saved_state.run_rules(before, after, edit tx)
@@ -42,4 +71,78 @@ test "only a cataloger changes the catalog" {
 
 test "a fragment is never removed" {
   expect broken_by("zainab", db => db.fragments.remove(1)) == "a fragment is never removed"
+}
+
+test "a request names edges that are in the catalog" {
+  expect broken_by("cy", db => db.tests.put(pair_of("1A", "3B"), asked_by(["cy"]))) == ""
+  missing = each(pair_of("1A", "3Z"), pair_of("1Z", "3A"), pair_of("1A", "9A"))
+  expect broken_by("cy", db => db.tests.put(missing, asked_by(["cy"])))
+    == "a request names edges that are in the catalog"
+}
+
+fn may_make_line(user_id: Str, askers: [Str]) -> Bool {
+  broken_by(user_id, db => db.tests.put(pair_of("1A", "2A"), asked_by(askers))) == ""
+}
+
+test "people only join the end of a line, or leave it themselves" {
+  expect may_make_line("cy", ["ann", "bo", "cy"]) and may_make_line("ann", ["bo"])
+  expect not may_make_line("cy", ["cy", "ann", "bo"])
+  expect not may_make_line("cy", ["bo", "ann", "cy"])
+  expect not may_make_line("cy", ["ann", "bo", "di"])
+  expect not may_make_line("bo", ["bo", "ann"])
+  expect not may_make_line("bo", ["ann", "bo", "bo"])
+  expect not may_make_line(each("bo", "zainab"), ["bo"])
+  expect broken_by("bo", db => db.tests.remove(pair_of("1A", "2A"))) != ""
+}
+
+test "a test that has a result keeps its askers" {
+  expect broken_by("di", db => db.tests.put(pair_of("2B", "3A"), asked_by(["cy", "di"])))
+    == "a test that has a result keeps its askers"
+  expect broken_by("cy", db => db.tests.remove(pair_of("2B", "3A")))
+    == "a test that has a result keeps its askers"
+}
+
+test "only a cataloger records or undoes a result" {
+  expect broken_by("zainab", db => force_result(edit db, pair_of("1A", "2A"), :join, "ann")) == ""
+  expect broken_by("ann", db => force_result(edit db, pair_of("1A", "2A"), :join, "ann"))
+    == "only a cataloger records or undoes a result"
+  expect broken_by("cy", db => db.findings.remove(pair_of("2B", "3A")))
+    == "only a cataloger records or undoes a result"
+}
+
+test "only an open request gets a result" {
+  closed = each(pair_of("1B", "3B"), pair_of("2B", "3A"), pair_of("2B", "3B"))
+  expect broken_by("zainab", db => force_result(edit db, closed, :mismatch, ""))
+    == "only an open request gets a result"
+}
+
+test "a join is credited to its first asker" {
+  expect broken_by("zainab", db => force_result(edit db, pair_of("1A", "2A"), :join, "bo"))
+    == "a join is credited to its first asker"
+}
+
+test "an edge joins at most one other, even if both joins come in one change" {
+  var before = sample_state()
+  rival = each(pair_of("1A", "3B"), pair_of("1B", "2A"), pair_of("2A", "3B"))
+  before.tests.insert(rival, asked_by(["bo"]))
+  expect broken_from(before, "zainab", db => {
+    force_result(edit db, pair_of("1A", "2A"), :join, "ann")
+    force_result(edit db, rival, :join, "bo", log_id: "3")
+  }) == "an edge joins at most one other"
+}
+
+test "every result and every undoing is logged" {
+  expect broken_by("zainab", db => db.findings.remove(pair_of("2B", "3A")))
+    == "every result and every undoing is logged"
+}
+
+test "the log only gains true entries, in the cataloger's own name" {
+  (rule, joined) =
+    ("the log only gains true entries, in the cataloger's own name", pair_of("2B", "3A"))
+  expect broken_by("zainab", db => db.log.remove("1")) == rule
+  expect broken_by("zainab", db => db.log.put("1", entry_by("zainab", pair_of("1A", "2A"), none)))
+    == rule
+  expect broken_by("zainab", db => db.log.put("2", entry_by("omar", joined, :join))) == rule
+  expect broken_by("zainab", db => db.log.put("2", entry_by("zainab", joined, :mismatch))) == rule
+  expect broken_by("cy", db => db.log.put("2", entry_by("cy", joined, :join))) == rule
 }

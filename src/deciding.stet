@@ -1,0 +1,47 @@
+// Catalogers record results, and undo them.
+import calls { Seen }
+import server/backend { Staff, Tx }
+import ../share/fragments { Remarks }
+import ../share/pairs { Pair }
+import ../share/results { Status, Verdict }
+import ./state { State }
+
+// A test as a cataloger saw it when they decided. Their screen may be out of date, so the page
+// passes this back, and the mutation refuses if any of it has changed.
+pub data Standing { key pair: Pair, status: Status, revision: Int }
+
+pub fn standing(db: State, pair: Pair) -> Standing {
+  Standing { pair, status: db.status(pair), revision: db.revision(pair) }
+}
+
+// allow(mass-assignment): the pair only finds a row.
+export query current(_: Staff, db: State, pair: Pair) -> Standing { standing(db, pair) }
+
+// allow(mass-assignment): the pair only finds a row.
+export mutation record(
+  _: Staff,
+  edit db: State,
+  edit tx: Tx,
+  seen: Seen<Standing>,
+  verdict: Verdict,
+  note: Remarks,
+) {
+  check_unchanged(db, seen)
+  db.record(edit tx, seen.value.pair, verdict, note)
+}
+
+// allow(mass-assignment): the pair only finds a row.
+export mutation undo(_: Staff, edit db: State, edit tx: Tx, seen: Seen<Standing>, reason: Remarks) {
+  if reason.is_blank() {
+    fail calls.invalid("Say why it's being undone.", field: "reason")
+  }
+
+  check_unchanged(db, seen)
+  db.undo(edit tx, seen.value.pair, reason)
+}
+
+fn check_unchanged(db: State, seen: Seen<Standing>) {
+  current = standing(db, seen.value.pair)
+  message = "Nothing was saved, because this test has changed since you saw it. Its status is now “{current.status.title}”."
+  seen.check_unchanged(current, message: message)
+}

@@ -1,0 +1,140 @@
+import tasks
+import server/scenarios { TestClient }
+import ./account { joined }
+import ./asking { ask, pair_of, request_for, statuses }
+import ./cataloging { open_desk }
+import ./main { play }
+
+// Decides on a test as the cataloger would see it now.
+pub fn decide(cataloger: TestClient, one: Str, other: Str, verdict: Verdict, note: Remarks = "") {
+  cataloger.send(Server.deciding.record(seen_now(cataloger, one, other), verdict, note))
+}
+
+pub fn take_back(cataloger: TestClient, one: Str, other: Str) {
+  cataloger.send(Server.deciding.undo(seen_now(cataloger, one, other), "The lines don't run on."))
+}
+
+pub fn seen_now(cataloger: TestClient, one: Str, other: Str) -> Seen<Standing> {
+  Seen.of(cataloger.send(Server.deciding.current(pair_of(one, other))))
+}
+
+test "a join rules out the other requests for its edges, and undoing it restores them"
+    with scenarios {
+  play(() => {
+    (zainab, ann) = (open_desk(3), joined("ann"))
+    tests = [("1C", "2A"), ("1C", "3A"), ("2A", "3C"), ("2A", "3D"), ("1C", "3B"), ("1B", "2D")]
+    for (one, other) in tests { ask(ann, one, other) }
+    decide(zainab, "2A", "3D", :uncertain)
+    decide(zainab, "1C", "3B", :mismatch)
+
+    decide(zainab, "1C", "2A", :join)
+    expect statuses(ann, tests)
+      == [:joined, :ruled_out, :ruled_out, :ruled_out, :mismatch, :waiting]
+    expect decide(zainab, "1C", "3A", :join) fails e and e.message.contains("ruled out")
+
+    take_back(zainab, "1C", "2A")
+    expect statuses(ann, tests) == [:waiting, :waiting, :waiting, :uncertain, :mismatch, :waiting]
+  })
+}
+
+test "a request that two joins rule out only comes back when both are undone" with scenarios {
+  play(() => {
+    (zainab, ann) = (open_desk(4), joined("ann"))
+    for (one, other) in [("1C", "2A"), ("3C", "4A")] {
+      ask(ann, one, other)
+      decide(zainab, one, other, :join)
+    }
+
+    ask(ann, "1C", "4A")
+    expect request_for(ann, "1C", "4A").blockers.size == 2
+    take_back(zainab, "1C", "2A")
+    expect request_for(ann, "1C", "4A").blockers.map(join => join.test.pair)
+      == [pair_of("3C", "4A")]
+    take_back(zainab, "3C", "4A")
+    expect request_for(ann, "1C", "4A").status is :waiting
+  })
+}
+
+test "a join is credited to the first asker who is still in line" with scenarios {
+  play(() => {
+    (zainab, ann, bo, cy) = (open_desk(2), joined("ann"), joined("bo"), joined("cy"))
+    ask(cy, "1C", "2A")
+    ask(bo, "2A", "1C")
+    ask(ann, "1C", "2A")
+    cy.send(Server.asking.withdraw(pair_of("1C", "2A")))
+    ask(cy, "1C", "2A")
+
+    decide(zainab, "1C", "2A", :join)
+    expect request_for(bo, "1C", "2A").credit is some(:own)
+    for later in [ann, cy] {
+      expect request_for(later, "1C", "2A").credit == some(:other("bo"))
+    }
+  })
+}
+
+test "once a test has a result, nobody is added to its askers or taken off" with scenarios {
+  verdict = each(Verdict.all)
+  play(() => {
+    (zainab, ann, bo) = (open_desk(2), joined("ann"), joined("bo"))
+    ask(ann, "1C", "2A")
+    decide(zainab, "1C", "2A", verdict)
+    expect ask(bo, "1C", "2A") fails e and e.message.contains("already been tried")
+    expect ann.send(Server.asking.withdraw(pair_of("1C", "2A"))) fails e
+      and e.message.contains("can't be withdrawn")
+  })
+}
+
+test "a mistaken decision is refused, with the reason" with scenarios {
+  play(() => {
+    (zainab, ann) = (open_desk(2), joined("ann"))
+    expect decide(zainab, "1C", "2A", :join) fails e and e.message.contains("withdrawn")
+    ask(ann, "1C", "2A")
+    expect take_back(zainab, "1C", "2A") fails e and e.message.contains("no result to undo")
+    decide(zainab, "1C", "2A", :uncertain)
+    decide(zainab, "1C", "2A", :mismatch)
+    expect decide(zainab, "1C", "2A", :join) fails e and e.message.contains("Undo that first")
+
+    seen = seen_now(zainab, "1C", "2A")
+    expect zainab.send(Server.deciding.undo(seen, " ")) fails e and e.field == "reason"
+    expect ann.send(Server.deciding.undo(seen, "Mine!")) fails e and e.kind is :forbidden
+    expect ann.send(Server.deciding.record(seen, :join, "")) fails e and e.kind is :forbidden
+  })
+}
+
+test "a late undo doesn't remove a newer join of the same pair" with scenarios {
+  play(() => {
+    (zainab, ann) = (open_desk(2), joined("ann"))
+    ask(ann, "1C", "2A")
+    decide(zainab, "1C", "2A", :join)
+    late = Server.deciding.undo(seen_now(zainab, "1C", "2A"), "Doubtful")
+    take_back(zainab, "1C", "2A")
+    decide(zainab, "1C", "2A", :join)
+    expect zainab.send(late) fails e and e.code == "changed_elsewhere"
+  })
+}
+
+test "of three joins for one edge that are recorded at once, exactly one is saved" with scenarios {
+  play(() => {
+    (zainab, ann) = (open_desk(4), joined("ann"))
+    tests = [("1C", "2A"), ("1C", "3A"), ("1C", "4A")]
+    for (one, other) in tests { ask(ann, one, other) }
+    joins = tests.map(it => Server.deciding.record(seen_now(zainab, it.0, it.1), :join, ""))
+    simulate(only: [], () => {
+      replies = tasks.map_index(joins.size, i => zainab.post_call(joins[i]))
+      expect replies.count(reply => reply.status() == 200) == 1
+      expect statuses(ann, tests).count(status => status is :ruled_out) == 2
+    })
+  })
+}
+
+test "a join is saved once, even if the server crashes or its disk fails" with scenarios {
+  play(() => {
+    (zainab, ann) = (open_desk(2), joined("ann"))
+    ask(ann, "1C", "2A")
+    same_call = zainab.with_header("idempotency-key", "k1")
+    joining = Server.deciding.record(seen_now(zainab, "1C", "2A"), :join, "")
+    _ = simulate(() => same_call.post_call(joining))
+    same_call.send(joining)
+    expect seen_now(zainab, "1C", "2A").value.revision == 1
+  })
+}

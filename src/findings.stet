@@ -1,0 +1,95 @@
+// The results that stand, which everyone may see, and the desk's log of how they came about.
+part of state
+
+// Only a join names its first asker, so that nobody's wrong guess is published.
+pub data Finding { verdict: Verdict, at: Moment, credited_id: Text? }
+  where (verdict is :join) == (credited_id is not none)
+
+pub data FindingIndexes { joined: store.Index<Edge>, fragment: store.Index<FragmentId> }
+
+pub FindingIndexes is store.Indexes<Pair, Finding> {
+  fn add_keys(edit self, pair: Pair, finding: Finding) {
+    @fragment.add(pair.first.fragment)
+    @fragment.add(pair.second.fragment)
+    if finding.verdict is :join {
+      @joined.add(pair.first)
+      @joined.add(pair.second)
+    }
+  }
+}
+
+// `verdict` is none if a result was undone.
+pub data LogEntry {
+  pair: Pair,
+  verdict: Verdict?,
+  cataloger_id: Text,
+  at: Moment,
+  note: Private<Remarks>,
+}
+
+pub data LogIndexes { pair: store.Index<Pair>, fragment: store.Index<FragmentId> }
+
+pub LogIndexes is store.Indexes<Text, LogEntry> {
+  fn add_keys(edit self, _id: Text, entry: LogEntry) {
+    @pair.add(entry.pair)
+    @fragment.add(entry.pair.first.fragment)
+    @fragment.add(entry.pair.second.fragment)
+  }
+}
+
+pub fn State.is_taken(self, edge: Edge) -> Bool { @findings.count_by(it => it.joined, edge) > 0 }
+
+pub fn State.join_at(self, edge: Edge) -> Pair? {
+  @findings.all_with_key(it => it.joined, edge).keys().first()
+}
+
+pub fn State.status(self, pair: Pair) -> Status {
+  status_of(@findings.get(pair)?.verdict, @is_taken(pair.first) or @is_taken(pair.second))
+}
+
+// Goes up with each result and each undoing, so it tells one join from a later one of the same
+// pair.
+pub fn State.revision(self, pair: Pair) -> Int { @log.count_by(it => it.pair, pair) }
+
+pub fn State.record(
+  edit self,
+  edit tx: saved_state.Tx,
+  pair: Pair,
+  verdict: Verdict,
+  note: Remarks,
+) {
+  first_asker = @first_asker(pair) else fail calls.not_found("That request has been withdrawn.")
+  match @status(pair) {
+    :waiting | :uncertain => {}
+    :ruled_out => fail calls.invalid("One of these edges has joined another, so this is ruled out.")
+    :joined | :mismatch => fail calls.invalid("This test already has a result. Undo that first.")
+  }
+
+  credited_id = if verdict is :join { some(first_asker) } else { none }
+  @findings.put(pair, Finding { verdict, at: tx.now, credited_id })
+  @write_log(edit tx, pair, verdict, note)
+}
+
+pub fn State.undo(edit self, edit tx: saved_state.Tx, pair: Pair, reason: Remarks) {
+  if not @findings.has(pair) { fail calls.invalid("This test has no result to undo.") }
+  @findings.remove(pair)
+  @write_log(edit tx, pair, none, reason)
+}
+
+fn State.write_log(
+  edit self,
+  edit tx: saved_state.Tx,
+  pair: Pair,
+  verdict: Verdict?,
+  note: Remarks,
+) {
+  entry = LogEntry {
+    pair,
+    verdict,
+    cataloger_id: tx.user_id,
+    at: tx.now,
+    note: Private(desk, note),
+  }
+
+  @log.insert(tx.new_id(), entry)
+}

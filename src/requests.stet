@@ -1,0 +1,44 @@
+// Who has asked for which test. Even the keys of this table are secret, so it's private to this
+// module, and other code gets only a user's own requests, unless it has a cataloger's `Staff`.
+part of state
+
+// One person's request for a test.
+pub data Ask { asker_id: Text, reason: Remarks, at: Moment }
+
+// Everyone who has asked for one pair, in the order that they asked.
+pub data Test { asks: List<Ask> } where not asks.is_empty()
+
+pub data TestIndexes { asker: store.Index<Text> }
+
+pub TestIndexes is store.Indexes<Pair, Test> {
+  fn add_keys(edit self, _pair: Pair, test: Test) {
+    for ask in test.asks { @asker.add(ask.asker_id) }
+  }
+}
+
+pub fn State.own_ask(self, user: User, pair: Pair) -> Ask? {
+  claim if result is some(ask) { ask.asker_id == user.id }
+
+  asks_of(@tests.get(pair)).first_where(ask => ask.asker_id == user.id)
+}
+
+pub fn State.own_pairs(self, user: User) -> List<Pair> {
+  @tests.all_with_key(it => it.asker, user.id).keys()
+}
+
+// Puts the caller last in line for this test, unless they're in it already.
+pub fn State.add_ask(edit self, tx: saved_state.Tx, pair: Pair, reason: Remarks) {
+  var asks = asks_of(@tests.get(pair))
+  if asks.any(ask => ask.asker_id == tx.user_id) { return }
+  asks.push(Ask { asker_id: tx.user_id, reason, at: tx.now })
+  @tests.put(pair, Test { asks })
+}
+
+pub fn State.remove_ask(edit self, tx: saved_state.Tx, pair: Pair) {
+  asks = asks_of(@tests.get(pair)).filter(ask => ask.asker_id != tx.user_id)
+  if asks.is_empty() { @tests.remove(pair) } else { @tests.put(pair, Test { asks }) }
+}
+
+fn State.first_asker(self, pair: Pair) -> Text? { asks_of(@tests.get(pair)).first()?.asker_id }
+
+fn asks_of(test: Test?) -> List<Ask> { test?.asks else [] }
