@@ -52,7 +52,7 @@ The brief is silent on these. Each line says what the app does until the owner d
 
 ## Other rules that a user would notice
 - Museum numbers are compared without regard to case or spaces, so "im55357" is "IM 55357".
-- An edge's label has one to three characters, and is kept in capitals. A fragment has up to 24.
+- An edge's label has one to three characters, and is kept in capitals. A fragment has 1 to 24.
 - A result that's undone, of any kind, puts its test back among those waiting.
 - An uncertain test leaves the trays, to spare its pieces. A cataloger may still give it a new
   result, and a join can rule it out.

@@ -5,7 +5,7 @@ import ./fragments { BrokenEdge, BrokenEdges, Details, Label, Place, Side, max_e
 pub data Entry { details: Details, shelf: Place = "", labels: Labels }
 
 // The labels of each side's broken edges, with commas or spaces between them.
-pub data Labels { top: Place = "", right: Place = "", bottom: Place = "", left: Place = "" }
+pub data Labels { top: Text = "", right: Text = "", bottom: Text = "", left: Text = "" }
 
 pub data BadLabels { message: Text }
 
@@ -16,6 +16,10 @@ pub fn Labels.edges(self) -> BrokenEdges {
     for word in typed.words() {
       label = Label.of(word)
         else fail BadLabels { message: "The label {word} is too long. Use up to three characters." }
+      if edges.size == max_edges {
+        fail BadLabels { message: "Label at most {max_edges} edges." }
+      }
+
       if edges.any(edge => edge.label == label) {
         fail BadLabels { message: "Two edges have the label {label}." }
       }
@@ -28,7 +32,20 @@ pub fn Labels.edges(self) -> BrokenEdges {
     fail BadLabels { message: "Label at least one broken edge." }
   }
 
-  BrokenEdges.of(edges) else fail BadLabels { message: "Label at most {max_edges} edges." }
+  edges
+}
+
+pub fn Labels.of(edges: [BrokenEdge]) -> Labels {
+  Labels {
+    top: labels_on(edges, :top),
+    right: labels_on(edges, :right),
+    bottom: labels_on(edges, :bottom),
+    left: labels_on(edges, :left),
+  }
+}
+
+fn labels_on(edges: [BrokenEdge], side: Side) -> Text {
+  edges.filter(edge => edge.side == side).map(edge => Text(edge.label)).join(", ")
 }
 
 table Labels.on(self, side: Side) -> Str {
@@ -47,3 +64,5 @@ expect Labels { top: "a", left: "A" }.edges() fails BadLabels {
 
 expect Labels { top: "upper" }.edges() fails BadLabels { .. }
 expect Labels { top: " , " }.edges() fails BadLabels { message: "Label at least one broken edge." }
+expect Labels { top: List.filled_by(25, n => "{n}").join(" ") }.edges() fails BadLabels { .. }
+expect Labels.of(Labels { left: "b a", top: "c" }.edges()) == Labels { top: "C", left: "B, A" }

@@ -1,15 +1,40 @@
-// Catalogers add fragments to the catalog.
-import calls
+// Catalogers add fragments to the catalog, and correct them.
+import calls { Edit }
 import server/backend { Staff }
 import server/private_rows { Private }
-import ../share/entries { Entry }
+import ../share/entries { Entry, Labels }
 import ../share/fragments { FragmentId }
+import ../share/pairs { Edge }
+import ./access
 import ./state { Fragment, State, desk, number_key }
 
 export mutation add(_: Staff, edit db: State, entry: Entry) -> FragmentId {
   id = db.fragments.size() + 1  // No fragment is ever removed, so this one is free.
   db.fragments.insert(id, checked(db, id, entry))
   id
+}
+
+export query entry(staff: Staff, db: State, id: FragmentId) -> Entry {
+  entry_for(staff, access.fragment(db, id))
+}
+
+export mutation update(staff: Staff, edit db: State, id: FragmentId, change: Edit<Entry>) -> Entry {
+  saved = access.fragment(db, id)
+  corrected = checked(db, id, change.over(entry_for(staff, saved)))
+  for edge in saved.edges {
+    is_named = db.is_asked_about(staff, Edge { fragment: id, label: edge.label })
+    if is_named and not corrected.has_edge(edge.label) {
+      fail calls.invalid("A request names edge {edge.label}, so it has to keep that label.")
+    }
+  }
+
+  db.fragments.put(id, corrected)
+  entry_for(staff, corrected)
+}
+
+fn entry_for(staff: Staff, fragment: Fragment) -> Entry {
+  shelf = access.internal(staff, fragment.shelf)
+  Entry { details: fragment.details, shelf, labels: Labels.of(fragment.edges) }
 }
 
 fn checked(db: State, id: FragmentId, entry: Entry) -> Fragment {

@@ -2,6 +2,7 @@ import server/scenarios { TestClient }
 import ../share/entries { Labels }
 import ../share/fragments { Details, MuseumNumber }
 import ./account { joined, signed_in }
+import ./asking { ask }
 import ./main { play }
 import ./people { invited }
 
@@ -40,5 +41,35 @@ test "a museum number is taken however it's typed" with scenarios {
 test "a scholar can't add a fragment" with scenarios {
   play(() => {
     expect add_fragment(joined("ann"), "IM 1") fails e and e.kind is :forbidden
+  })
+}
+
+fn relabel(cataloger: TestClient, id: FragmentId, labels: Labels) -> Labels {
+  saved = cataloger.send(Server.cataloging.entry(id))
+  cataloger.send(Server.cataloging.update(id, Edit.of(saved, Entry { ..saved, labels }))).labels
+}
+
+test "an edge may be moved or removed, but one that a request names keeps its label"
+    with scenarios {
+  play(() => {
+    zainab = open_desk(2)
+    ask(joined("ann"), "1C", "2A")
+    expect relabel(zainab, 1, Labels { left: "c e" }) == Labels { left: "C, E" }
+    expect relabel(zainab, 2, Labels { top: "B" }) fails e
+      and e.message == "A request names edge A, so it has to keep that label."
+  })
+}
+
+test "a correction can't take another's number, or overwrite a newer one" with scenarios {
+  play(() => {
+    zainab = open_desk(2)
+    saved = zainab.send(Server.cataloging.entry(1))
+    expect zainab.send(Server.cataloging.update(1, Edit.of(saved, plain_entry("im 2")))) fails e
+      and e.message == "IM 2 is already in the catalog."
+
+    _ = relabel(signed_in("admin"), 1, Labels { top: "X" })
+    moved = Entry { ..saved, shelf: "Drawer 9" }
+    expect zainab.send(Server.cataloging.update(1, Edit.of(saved, moved))) fails e
+      and e.code == "changed_elsewhere"
   })
 }

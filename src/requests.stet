@@ -8,10 +8,12 @@ pub data Ask { asker_id: Text, reason: Remarks, at: Moment }
 // Everyone who has asked for one pair, in the order that they asked.
 pub data Test { asks: List<Ask> } where not asks.is_empty()
 
-pub data TestIndexes { asker: store.Index<Text> }
+pub data TestIndexes { asker: store.Index<Text>, edge: store.Index<Edge> }
 
 pub TestIndexes is store.Indexes<Pair, Test> {
-  fn add_keys(edit self, _pair: Pair, test: Test) {
+  fn add_keys(edit self, pair: Pair, test: Test) {
+    @edge.add(pair.first)
+    @edge.add(pair.second)
     for ask in test.asks { @asker.add(ask.asker_id) }
   }
 }
@@ -24,6 +26,10 @@ pub fn State.own_ask(self, user: User, pair: Pair) -> Ask? {
 
 pub fn State.own_pairs(self, user: User) -> List<Pair> {
   @tests.all_with_key(it => it.asker, user.id).keys()
+}
+
+pub fn State.is_asked_about(self, _: Staff, edge: Edge) -> Bool {
+  @tests.count_by(it => it.edge, edge) > 0
 }
 
 // Puts the caller last in line for this test, unless they're in it already.

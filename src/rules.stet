@@ -41,6 +41,15 @@ fn catalog_rules(before: State, after: State, edit tx: saved_state.Tx) {
 
   none_removed = after.fragments.all_changes(before.fragments, (_, _, saved) => saved is not none)
   tx.guard_rule("a fragment is never removed", none_removed)
+
+  edges_kept = after.fragments.all_changes(before.fragments, (id, old_fragment, _) => {
+    (old_fragment?.edges else []).all(broken => {
+      edge = Edge { fragment: id, label: broken.label }
+      after.has_edge(edge) or after.tests.count_by(it => it.edge, edge) == 0
+    })
+  })
+
+  tx.guard_rule("an edge that a request names is never removed", edges_kept)
 }
 
 fn request_rules(before: State, after: State, edit tx: saved_state.Tx) {

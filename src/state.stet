@@ -4,7 +4,7 @@ part findings, requests, rules
 
 import calls
 import unicode
-import server/backend { User }
+import server/backend { Staff, User }
 import server/members
 import server/private_rows { Private }
 import server/saved_state
@@ -21,6 +21,8 @@ pub type UserName = Text
 pub const desk = "desk"
 
 pub data Fragment { details: Details, edges: BrokenEdges, shelf: Private<Place> }
+
+pub fn Fragment.has_edge(self, label: Str) -> Bool { @edges.any(edge => edge.label == label) }
 
 pub data FragmentIndexes { number: store.Index<Text> }
 
@@ -46,8 +48,7 @@ pub type State {
 pub State is store.Tables
 
 fn State.has_edge(self, edge: Edge) -> Bool {
-  @fragments.get(edge.fragment) is some(fragment)
-    and fragment.edges.any(it => it.label == edge.label)
+  @fragments.get(edge.fragment) is some(fragment) and fragment.has_edge(edge.label)
 }
 
 pub fn State.has_edges(self, pair: Pair) -> Bool {

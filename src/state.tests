@@ -73,6 +73,17 @@ test "a fragment is never removed" {
   expect broken_by("zainab", db => db.fragments.remove(1)) == "a fragment is never removed"
 }
 
+test "an edge that a request names is never removed" {
+  without_b = Fragment {
+    ..fragment_numbered("IM 9"),
+    edges: [BrokenEdge { label: "A", side: :top }],
+  }
+
+  expect broken_by("zainab", db => db.fragments.put(1, without_b)) == ""
+  expect broken_by("zainab", db => db.fragments.put(each(2, 3), without_b))
+    == "an edge that a request names is never removed"
+}
+
 test "a request names edges that are in the catalog" {
   expect broken_by("cy", db => db.tests.put(pair_of("1A", "3B"), asked_by(["cy"]))) == ""
   missing = each(pair_of("1A", "3Z"), pair_of("1Z", "3A"), pair_of("1A", "9A"))
