@@ -37,7 +37,12 @@ pub LogIndexes is store.Indexes<Text, LogEntry> {
   }
 }
 
-pub fn State.is_taken(self, edge: Edge) -> Bool { @findings.count_by(it => it.joined, edge) > 0 }
+pub fn State.is_taken(self, edge: Edge) -> Bool {
+  // The rule that an edge joins only one other counts by this index, so it has to miss no join.
+  claim result == any pair: Pair { @findings.row(pair)?.verdict == :join and pair.has(edge) }
+
+  @findings.count_by(it => it.joined, edge) > 0
+}
 
 pub fn State.join_at(self, edge: Edge) -> Pair? {
   @findings.all_with_key(it => it.joined, edge).keys().first()
@@ -58,6 +63,11 @@ pub fn State.record(
   verdict: Verdict,
   note: Remarks,
 ) {
+  // The rules would all hold if every result were refused, so this says exactly when one is saved.
+  claim succeeds == (old @tests.has(pair) and old @status(pair).is_open)
+  claim if succeeds { @findings.row(pair)?.verdict == verdict }
+  claim @findings.differs_only_at(old @findings, pair)
+
   first_asker = @first_asker(pair) else fail calls.not_found("That request has been withdrawn.")
   match @status(pair) {
     :waiting | :uncertain => {}
@@ -71,6 +81,9 @@ pub fn State.record(
 }
 
 pub fn State.undo(edit self, edit tx: saved_state.Tx, pair: Pair, reason: Remarks) {
+  claim succeeds == old @findings.has(pair)
+  claim not @findings.has(pair) and @findings.differs_only_at(old @findings, pair)
+
   if not @findings.has(pair) { fail calls.invalid("This test has no result to undo.") }
   @findings.remove(pair)
   @write_log(edit tx, pair, none, reason)

@@ -1,5 +1,6 @@
 // The rules about saved data. They run after every change, whichever mutation, job or sign-up made
-// it, and if one is broken, nothing is saved. state.tests breaks each of them on purpose.
+// it, and if one is broken, nothing is saved. `stet prove` shows that no change can break one, and
+// state.tests breaks each of them on purpose.
 part of state
 
 pub State is saved_state.Stored {
@@ -12,7 +13,9 @@ pub State is saved_state.Stored {
     State { names, fragments: _, tests: _, findings: _, log: _ } = after
 
     only_own_name = names.all_changes(before.names, (member_id, _, _) => member_id == tx.user_id)
-    tx.guard_rule("only a cataloger sets someone else's name", only_own_name or is_cataloger(tx))
+    kept_own_name =
+      tx.keeps_rule("only a cataloger sets someone else's name", only_own_name or is_cataloger(tx))
+    proved require kept_own_name
 
     catalog_rules(before, after, edit tx)
     request_rules(before, after, edit tx)
@@ -29,7 +32,8 @@ pub State is saved_state.Stored {
           and findings.count_by(it => it.joined, pair.second) <= 1)
     })
 
-    checks.guard_rule("an edge joins at most one other", one_join_each)
+    kept_one_join_each = checks.keeps_rule("an edge joins at most one other", one_join_each)
+    proved require kept_one_join_each
   }
 }
 
@@ -37,19 +41,22 @@ fn is_cataloger(tx: saved_state.Tx) -> Bool { tx.role >= Role.cataloger.rank() }
 
 fn catalog_rules(before: State, after: State, edit tx: saved_state.Tx) {
   is_same = after.fragments.all_changes(before.fragments, (_, _, _) => false)
-  tx.guard_rule("only a cataloger changes the catalog", is_same or is_cataloger(tx))
+  kept_catalog = tx.keeps_rule("only a cataloger changes the catalog", is_same or is_cataloger(tx))
+  proved require kept_catalog
 
   none_removed = after.fragments.all_changes(before.fragments, (_, _, saved) => saved is not none)
-  tx.guard_rule("a fragment is never removed", none_removed)
+  kept_none_removed = tx.keeps_rule("a fragment is never removed", none_removed)
+  proved require kept_none_removed
 
-  edges_kept = after.fragments.all_changes(before.fragments, (id, old_fragment, _) => {
+  edges_stay = after.fragments.all_changes(before.fragments, (id, old_fragment, _) => {
     (old_fragment?.edges else []).all(broken => {
       edge = Edge { fragment: id, label: broken.label }
       after.has_edge(edge) or after.tests.count_by(it => it.edge, edge) == 0
     })
   })
 
-  tx.guard_rule("an edge that a request names is never removed", edges_kept)
+  kept_edges = tx.keeps_rule("an edge that a request names is never removed", edges_stay)
+  proved require kept_edges
 }
 
 fn request_rules(before: State, after: State, edit tx: saved_state.Tx) {
@@ -57,42 +64,51 @@ fn request_rules(before: State, after: State, edit tx: saved_state.Tx) {
     test is none or before.tests.has(pair) or after.has_edges(pair)
   })
 
-  tx.guard_rule("a request names edges that are in the catalog", real_edges)
+  kept_real_edges = tx.keeps_rule("a request names edges that are in the catalog", real_edges)
+  proved require kept_real_edges
 
   in_turn = after.tests.all_changes(before.tests, (_, old_test, new_test) => {
     is_fair_move(tx.user_id, asks_of(old_test), asks_of(new_test))
   })
 
-  tx.guard_rule("people only join the end of a line, or leave it themselves", in_turn)
+  kept_in_turn =
+    tx.keeps_rule("people only join the end of a line, or leave it themselves", in_turn)
+  proved require kept_in_turn
 
   untried = after.tests.all_changes(before.tests, (pair, _, _) => not after.findings.has(pair))
-  tx.guard_rule("a test that has a result keeps its askers", untried)
+  kept_untried = tx.keeps_rule("a test that has a result keeps its askers", untried)
+  proved require kept_untried
 }
 
 fn result_rules(before: State, after: State, edit tx: saved_state.Tx) {
   is_same = after.findings.all_changes(before.findings, (_, _, _) => false)
-  tx.guard_rule("only a cataloger records or undoes a result", is_same or is_cataloger(tx))
+  kept_results =
+    tx.keeps_rule("only a cataloger records or undoes a result", is_same or is_cataloger(tx))
+  proved require kept_results
 
   was_open = after.findings.all_changes(before.findings, (pair, _, finding) => {
     finding is none or (after.tests.has(pair) and before.status(pair).is_open)
   })
 
-  tx.guard_rule("only an open request gets a result", was_open)
+  kept_was_open = tx.keeps_rule("only an open request gets a result", was_open)
+  proved require kept_was_open
 
   to_first = after.findings.all_changes(before.findings, (pair, _, finding) => {
     credited_id = finding?.credited_id else return true
     after.tests.get(pair) is some(test) and test.asks[0].asker_id == credited_id
   })
 
-  tx.guard_rule("a join is credited to its first asker", to_first)
+  kept_to_first = tx.keeps_rule("a join is credited to its first asker", to_first)
+  proved require kept_to_first
 }
 
 fn log_rules(before: State, after: State, edit tx: saved_state.Tx) {
   is_logged = after.findings.all_changes(before.findings, (pair, _, _) => {
-    after.revision(pair) > before.revision(pair)
+    not after.log.all_changes(before.log, (_, _, entry) => entry?.pair != pair)
   })
 
-  tx.guard_rule("every result and every undoing is logged", is_logged)
+  kept_logged = tx.keeps_rule("every result and every undoing is logged", is_logged)
+  proved require kept_logged
 
   is_true = after.log.all_changes(before.log, (_, old_entry, new_entry) => {
     old_entry is none
@@ -102,7 +118,8 @@ fn log_rules(before: State, after: State, edit tx: saved_state.Tx) {
       and entry.verdict == after.findings.get(entry.pair)?.verdict
   })
 
-  tx.guard_rule("the log only gains true entries, in the cataloger's own name", is_true)
+  kept_true = tx.keeps_rule("the log only gains true entries, in the cataloger's own name", is_true)
+  proved require kept_true
 }
 
 fn is_fair_move(user_id: Str, before: [Ask], after: [Ask]) -> Bool {
