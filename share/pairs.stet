@@ -27,6 +27,11 @@ pub proof fn order_makes_no_difference(one: Edge, other: Edge) {
 
 pub fn Pair.has(self, edge: Edge) -> Bool { @first == edge or @second == edge }
 
+// The edge that isn't on this fragment.
+pub fn Pair.across_from(self, fragment: FragmentId) -> Edge {
+  if @first.fragment == fragment { @second } else { @first }
+}
+
 // An edge as people read it.
 pub data NamedEdge { edge: Edge, number: Text }
 

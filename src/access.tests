@@ -18,6 +18,7 @@ test "each route keeps users apart" with scenarios {
     :shared("/_calls/account/join"),
     :shared("/_calls/reset/*"),
     :shared("/_calls/catalog/*"),
+    :shared("/_calls/overview/get"),
     :shared_input("POST /_calls/asking/propose", "fragment"),
     :shared_input("POST /_calls/asking/withdraw", "fragment"),
   ])

@@ -4,8 +4,14 @@ import text_search
 import extra/data_table { Query, ServerPage }
 import extra/text_order
 import server/backend { User }
-import ../share/fragments { Details, FragmentId }
-import ./state { State, number_key }
+import ../share/fragments { BrokenEdge, Details, FragmentId }
+import ../share/groups { Group }
+import ../share/pairs { Edge, NamedPair }
+import ../share/results { Join, Verdict }
+import ./access
+import ./grouping
+import ./naming
+import ./state { Finding, State, number_key }
 
 pub data Listing { key id: FragmentId, details: Details, edge_count: Int }
 
@@ -27,6 +33,48 @@ export query list(_: User, db: State, query: Query) -> ServerPage<Listing> {
 
   if order.is_descending { found.reverse() }
   query.page_of(found)
+}
+
+pub data EdgeState { edge: BrokenEdge, join: Join? }
+
+// A test of this fragment that didn't end in a join.
+pub data Tried { test: NamedPair, verdict: Verdict, at: Moment }
+
+pub data Record {
+  id: FragmentId,
+  details: Details,
+  edges: List<EdgeState>,
+  group: Group,
+  tried: List<Tried>,
+}
+
+export query record(_: User, db: State, id: FragmentId) -> Record {
+  fragment = access.fragment(db, id)
+  edges = fragment.edges.map(edge => EdgeState {
+    edge,
+    join: naming.join_at(db, Edge { fragment: id, label: edge.label }),
+  })
+
+  Record {
+    id,
+    details: fragment.details,
+    edges,
+    group: grouping.group_of(db, id),
+    tried: tried(db, id),
+  }
+}
+
+// Gives the newest first.
+fn tried(db: State, id: FragmentId) -> List<Tried> {
+  var found = List<Tried>()
+  for row in db.findings.all_with_key(it => it.fragment, id) {
+    Finding { verdict, at, .. } = row.value()
+    if verdict is not :join {
+      found.push(Tried { test: naming.pair(db, row.key()), verdict, at })
+    }
+  }
+
+  found.sorted_by(it => it.at).reversed()
 }
 
 // Returns the fragments that have all of the words, in the order of their museum numbers.

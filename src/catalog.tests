@@ -2,7 +2,9 @@ import test_tabs { css }
 import server/scenarios { TestClient, anonymous }
 import ../share/fragments { Genre, Period, Place, Remarks }
 import ./account { joined, signed_in }
-import ./cataloging { plain_entry }
+import ./asking { ask }
+import ./cataloging { open_desk, plain_entry }
+import ./deciding { decide, make_join }
 import ./main { play }
 
 fn add_three(cataloger: TestClient) {
@@ -40,6 +42,22 @@ test "the catalog is searched, filtered and sorted, but not by a visitor" with s
     expect numbers(ann, Query { sort: "-period" }) == ["IM 20", "IM 100", "IM 3"]
     expect numbers(ann, Query { sort: "findspot" }) == ["IM 100", "IM 20", "IM 3"]
     expect numbers(anonymous(), Query {}) fails e and e.kind is :signed_out
+  })
+}
+
+test "a fragment's record has its joins and results, but no waiting request" with scenarios {
+  play(() => {
+    (zainab, ann) = (open_desk(3), joined("ann"))
+    make_join(zainab, ann, "1B", "2D")
+    ask(ann, "2C", "3A")
+    ask(ann, "2A", "3C")
+    decide(zainab, "2A", "3C", :mismatch)
+
+    record = joined("bo").send(Server.catalog.record(2))
+    expect record.edges.map(it => it.join?.credit else "") == ["", "", "", "ann"]
+    expect record.tried.map(it => it.test.title()) == ["IM 2 edge A with IM 3 edge C"]
+    expect record.group.free_edge_count() == 6
+    expect ann.send(Server.catalog.record(4)) fails e and e.kind is :not_found
   })
 }
 

@@ -10,6 +10,11 @@ pub fn decide(cataloger: TestClient, one: Str, other: Str, verdict: Verdict, not
   cataloger.send(Server.deciding.record(seen_now(cataloger, one, other), verdict, note))
 }
 
+pub fn make_join(cataloger: TestClient, asker: TestClient, one: Str, other: Str) {
+  ask(asker, one, other)
+  decide(cataloger, one, other, :join)
+}
+
 pub fn take_back(cataloger: TestClient, one: Str, other: Str) {
   cataloger.send(Server.deciding.undo(seen_now(cataloger, one, other), "The lines don't run on."))
 }
@@ -40,11 +45,8 @@ test "a join rules out the other requests for its edges, and undoing it restores
 test "a request that two joins rule out only comes back when both are undone" with scenarios {
   play(() => {
     (zainab, ann) = (open_desk(4), joined("ann"))
-    for (one, other) in [("1C", "2A"), ("3C", "4A")] {
-      ask(ann, one, other)
-      decide(zainab, one, other, :join)
-    }
-
+    make_join(zainab, ann, "1C", "2A")
+    make_join(zainab, ann, "3C", "4A")
     ask(ann, "1C", "4A")
     expect request_for(ann, "1C", "4A").blockers.size == 2
     take_back(zainab, "1C", "2A")

@@ -5,7 +5,11 @@ part of state
 pub data Finding { verdict: Verdict, at: Moment, credited_id: Text? }
   where (verdict is :join) == (credited_id is not none)
 
-pub data FindingIndexes { joined: store.Index<Edge>, fragment: store.Index<FragmentId> }
+pub data FindingIndexes {
+  joined: store.Index<Edge>,
+  join_time: store.Index<Moment>,
+  fragment: store.Index<FragmentId>,
+}
 
 pub FindingIndexes is store.Indexes<Pair, Finding> {
   fn add_keys(edit self, pair: Pair, finding: Finding) {
@@ -14,6 +18,7 @@ pub FindingIndexes is store.Indexes<Pair, Finding> {
     if finding.verdict is :join {
       @joined.add(pair.first)
       @joined.add(pair.second)
+      @join_time.add(finding.at)
     }
   }
 }

@@ -7,6 +7,7 @@ import ./catalog
 import ./cataloging
 import ./asking
 import ./deciding
+import ./overview
 import ./people
 import ./reset
 import ./state { database }
@@ -25,6 +26,7 @@ pub fn add(edit router: backend.Router) {
   cataloging.add_routes(edit router)
   asking.add_routes(edit router)
   deciding.add_routes(edit router)
+  overview.add_routes(edit router)
   people.add_routes(edit router)
   reset.add_routes(edit router)
   backend.add_sign_out(edit router, database)

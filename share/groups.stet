@@ -1,0 +1,25 @@
+// A group of joined fragments, with what it takes to draw it. A fragment with no joins is a group
+// of one.
+import ./fragments { BrokenEdge, FragmentId }
+import ./pairs { Pair }
+
+pub data Piece { key id: FragmentId, number: Text, is_fragile: Bool, edges: List<BrokenEdge> }
+
+// The pieces are in the order that they were cataloged.
+pub data Group { pieces: List<Piece>, joins: List<Pair> } where not pieces.is_empty()
+
+// A group goes by its first fragment.
+pub fn Group.id(self) -> FragmentId { @pieces[0].id }
+
+pub fn Group.has(self, id: FragmentId) -> Bool { @pieces.any(piece => piece.id == id) }
+
+pub fn Group.free_edge_count(self) -> Int {
+  @pieces.sum(piece => piece.edges.size) - 2 * @joins.size
+}
+
+// Assyriologists write a join with a plus sign.
+pub fn Group.title(self) -> Text {
+  numbers = @pieces.map(piece => copy piece.number)
+  if numbers.size <= 3 { return numbers.join(" + ") }
+  "{numbers[..2].join(" + ")} + {numbers.size - 2} more"
+}
