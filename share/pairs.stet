@@ -40,3 +40,6 @@ pub fn NamedEdge.title(self) -> Text { "{@number} edge {@edge.label}" }
 pub data NamedPair { key pair: Pair, first: NamedEdge, second: NamedEdge }
 
 pub fn NamedPair.title(self) -> Text { "{@first.title()} with {@second.title()}" }
+
+// The same test, to be read the other way round.
+pub fn NamedPair.swapped(self) -> NamedPair { NamedPair { ..self, first: @second, second: @first } }

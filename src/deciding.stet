@@ -15,9 +15,6 @@ pub fn standing(db: State, pair: Pair) -> Standing {
 }
 
 // allow(mass-assignment): the pair only finds a row.
-export query current(_: Staff, db: State, pair: Pair) -> Standing { standing(db, pair) }
-
-// allow(mass-assignment): the pair only finds a row.
 export mutation record(
   _: Staff,
   edit db: State,

@@ -28,6 +28,16 @@ pub fn State.own_pairs(self, user: User) -> List<Pair> {
   @tests.all_with_key(it => it.asker, user.id).keys()
 }
 
+pub fn State.asks(self, _: Staff, pair: Pair) -> List<Ask> { asks_of(@tests.get(pair)) }
+
+pub fn State.waiting(self, _: Staff) -> List<Pair> {
+  @tests.all().keys().filter(pair => @status(pair) is :waiting)
+}
+
+pub fn State.pairs_naming(self, _: Staff, edge: Edge) -> List<Pair> {
+  @tests.all_with_key(it => it.edge, edge).keys()
+}
+
 pub fn State.is_asked_about(self, _: Staff, edge: Edge) -> Bool {
   @tests.count_by(it => it.edge, edge) > 0
 }

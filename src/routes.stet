@@ -8,6 +8,7 @@ import ./cataloging
 import ./asking
 import ./deciding
 import ./overview
+import ./bench
 import ./people
 import ./reset
 import ./state { database }
@@ -27,6 +28,7 @@ pub fn add(edit router: backend.Router) {
   asking.add_routes(edit router)
   deciding.add_routes(edit router)
   overview.add_routes(edit router)
+  bench.add_routes(edit router)
   people.add_routes(edit router)
   reset.add_routes(edit router)
   backend.add_sign_out(edit router, database)

@@ -1,0 +1,112 @@
+// What a cataloger works from: the list of trays, one tray, and one test.
+import server/backend { Staff }
+import ../share/fragments { FragmentId }
+import ../share/groups { Group }
+import ../share/pairs { NamedPair, Pair }
+import ../share/results { Join }
+import ./access
+import ./account
+import ./deciding { Standing }
+import ./grouping
+import ./naming
+import ./state { State }
+import ./trays { Tray }
+
+pub data Asker { name: Text, reason: Text, at: Moment }
+
+// The first of the `askers` gets the credit. `rival_count` is how many other waiting tests a join
+// would rule out.
+pub data BenchTest {
+  standing: Standing,
+  test: NamedPair,
+  askers: List<Asker>,
+  rival_count: Int,
+  blockers: List<Join>,
+}
+
+pub data TraySummary { group: Group, test_count: Int, fetch_count: Int, since: Moment }
+
+pub data TrayList { waiting_count: Int, tray_count: Int, trays: List<TraySummary> }
+
+// A fragment to bring from the store.
+pub data Fetch {
+  key id: FragmentId,
+  number: Text,
+  shelf: Text,
+  is_fragile: Bool,
+  is_in_group: Bool,
+}
+
+pub data OpenTray { group: Group, tests: List<BenchTest>, to_fetch: List<Fetch> }
+
+pub data OpenTest { test: BenchTest, groups: List<Group>, to_fetch: List<Fetch> }
+
+export query waiting_count(staff: Staff, db: State) -> Int { db.waiting(staff).size }
+
+// Gives the fullest trays, up to `limit`.
+export query list(staff: Staff, db: State, limit: Size) -> TrayList {
+  waiting = db.waiting(staff)
+  listed = trays.worth_listing(db, waiting)
+  TrayList {
+    waiting_count: waiting.size,
+    tray_count: listed.size,
+    trays: listed[..min(limit, listed.size)].map(tray => summary(staff, db, tray)),
+  }
+}
+
+fn summary(staff: Staff, db: State, tray: Tray) -> TraySummary {
+  asks = tray.tests.flat_map(pair => db.asks(staff, pair))
+  TraySummary {
+    group: tray.group,
+    test_count: tray.tests.size,
+    fetch_count: fragments_on(tray).size,
+    since: asks.map(ask => ask.at).min() else panic("a listed tray has a request"),
+  }
+}
+
+// Any of the group's fragments finds its tray, so the address still works as the group grows. Tests
+// of the same edge come together, with the earliest request first.
+export query tray(staff: Staff, db: State, fragment: FragmentId) -> OpenTray {
+  found = trays.tray_for(grouping.group_of(db, fragment), db.waiting(staff))
+  var tests = found.tests.map(pair => bench_test(staff, db, pair))
+  for edit it in tests {
+    if not found.group.has(it.test.first.edge.fragment) { it.test = it.test.swapped() }
+  }
+
+  tests.sort_by(it => (it.test.first.edge, it.askers[0].at))
+  to_fetch = fragments_on(found).map(id => fetch(staff, db, id, found.group.has(id)))
+  OpenTray { group: found.group, tests, to_fetch }
+}
+
+// allow(mass-assignment): the pair only finds a row.
+export query test(staff: Staff, db: State, pair: Pair) -> OpenTest {
+  fragments = trays.fragments_of(pair)
+  groups = grouping.groups_of(db, fragments)
+  to_fetch = fragments.map(id => fetch(staff, db, id, false))
+  OpenTest { test: bench_test(staff, db, pair), groups, to_fetch }
+}
+
+fn bench_test(staff: Staff, db: State, pair: Pair) -> BenchTest {
+  askers = db.asks(staff, pair)
+    .map(ask => Asker { name: account.name_of(db, ask.asker_id), reason: ask.reason, at: ask.at })
+
+  rivals = db.pairs_naming(staff, pair.first) + db.pairs_naming(staff, pair.second)
+  BenchTest {
+    standing: deciding.standing(db, pair),
+    test: naming.pair(db, pair),
+    askers,
+    rival_count: rivals.count(rival => rival != pair and db.status(rival) is :waiting),
+    blockers: naming.blockers(db, pair),
+  }
+}
+
+// The group's own fragments come first.
+fn fragments_on(tray: Tray) -> List<FragmentId> {
+  Set.of(tray.group.pieces.map(piece => piece.id) + tray.tests.flat_map(trays.fragments_of)).keys()
+}
+
+fn fetch(staff: Staff, db: State, id: FragmentId, is_in_group: Bool) -> Fetch {
+  fragment = access.fragment(db, id)
+  (number, is_fragile) = (fragment.details.number, fragment.details.is_fragile)
+  Fetch { id, number, shelf: access.internal(staff, fragment.shelf), is_fragile, is_in_group }
+}
