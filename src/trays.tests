@@ -1,0 +1,122 @@
+// Plays long runs of random requests and results against the server, and after each one compares
+// what the desk and the scholars are sent with a slow model that's written straight from the brief.
+import random
+import server/scenarios { TestClient }
+import ../share/results { Status, Verdict }
+import ./account { joined }
+import ./asking { ask }
+import ./bench
+import ./cataloging { open_desk }
+import ./deciding { decide, take_back }
+import ./main { play }
+
+// Few edges, so that the tests often compete for one, and enough to make a ring.
+const candidates: List<(Str, Str)> = [
+  ("1A", "2A"), ("1A", "3A"), ("2A", "3A"), ("1B", "2B"), ("2B", "3B"),
+  ("3B", "4A"), ("1B", "4A"), ("4B", "5A"), ("1A", "5A"), ("2C", "5B"),
+]
+
+data ModelTest { one: Text, other: Text, askers: List<Int> = [], verdict: Verdict? = none }
+
+fn ModelTest.pair(self) -> Pair { asking.pair_of(@one, @other) }
+
+fn model_status(tests: [ModelTest], test: ModelTest) -> Status {
+  if test.verdict == :join { return :joined }
+  if test.verdict == :mismatch { return :mismatch }
+  taken = tests.filter(it => it.verdict == :join).flat_map(it => [copy it.one, copy it.other])
+  if taken.has(test.one) or taken.has(test.other) { return :ruled_out }
+  if test.verdict == :uncertain { :uncertain } else { :waiting }
+}
+
+fn model_group(tests: [ModelTest], start: FragmentId) -> List<FragmentId> {
+  var group: List<FragmentId> = [start]
+  for _ in tests {
+    for test in tests {
+      ends = [test.pair().first.fragment, test.pair().second.fragment]
+      if test.verdict == :join and ends.any(id => group.has(id)) { group.extend(ends) }
+    }
+  }
+
+  Set.of(group).keys().sorted()
+}
+
+fn model_waiting(tests: [ModelTest]) -> List<Pair> {
+  waiting = tests.filter(it => not it.askers.is_empty() and model_status(tests, it) is :waiting)
+  waiting.map(it => it.pair()).sorted()
+}
+
+// Takes one step on the server, and on the model if the brief allows it.
+fn step(
+  edit tests: List<ModelTest>,
+  edit rng: random.Rng,
+  desk: TestClient,
+  scholars: [TestClient],
+) {
+  (at, who) = (rng.below(tests.size), rng.below(scholars.size))
+  is_open = model_status(tests, tests[at]) is :waiting | :uncertain
+  edit test = tests[at]
+  match rng.below(8) {
+    0..=2 => {
+      is_allowed = test.verdict is none and not test.askers.has(who)
+      (one, other) = if who == 0 { (test.one, test.other) } else { (test.other, test.one) }
+      expect is_allowed != (ask(scholars[who], one, other) fails _)
+      if is_allowed { test.askers.push(who) }
+    }
+    3 => {
+      is_allowed = test.verdict is none
+      expect is_allowed != (scholars[who].send(Server.asking.withdraw(test.pair())) fails _)
+      if is_allowed { test.askers.retain(asker => asker != who) }
+    }
+    4..=6 => {
+      verdict = [Verdict.join, :join, :mismatch, :uncertain][rng.below(4)]
+      is_allowed = is_open and not test.askers.is_empty()
+      expect is_allowed != (decide(desk, test.one, test.other, verdict) fails _)
+      if is_allowed { test.verdict = verdict }
+    }
+    else => {
+      expect (test.verdict is none) == (take_back(desk, test.one, test.other) fails _)
+      test.verdict = none
+    }
+  }
+}
+
+fn check_scholar(tests: [ModelTest], scholar: TestClient, who: Int) {
+  sent = scholar.send(Server.asking.mine())
+  expected = tests.filter(it => it.askers.has(who))
+  expect sent.size == expected.size
+  for test in expected {
+    request = sent.first_where(it => it.test.pair == test.pair()) else panic("it's missing")
+    expect request.status == model_status(tests, test)
+    expect (request.credit == some(:own)) == (test.verdict == :join and test.askers[0] == who)
+  }
+}
+
+fn check_trays(tests: [ModelTest], desk: TestClient) {
+  waiting = model_waiting(tests)
+  listed = desk.send(Server.bench.list(50)).trays
+  for pair in waiting {
+    expect listed.any(it => fragments_of(pair).any(id => it.group.has(id)))
+  }
+
+  for fragment in 1..=5 {
+    (tray, group) = (desk.send(Server.bench.tray(fragment)), model_group(tests, fragment))
+    expected = waiting.filter(pair => fragments_of(pair).any(id => group.has(id)))
+    expect tray.group.pieces.map(piece => piece.id) == group
+    expect tray.tests.map(it => it.test.pair).sorted() == expected
+    expect listed.all(it => not it.group.has(fragment) or it.test_count == expected.size)
+  }
+}
+
+test "statuses, credit, groups and trays match a plain model" with scenarios {
+  set_time_limit(5m)
+  seed = each(1..=6)
+  play(() => {
+    (desk, scholars) = (open_desk(5), [joined("ann"), joined("bo"), joined("cy")])
+    var rng = random.new(seed), tests = candidates.map(((one, other)) => ModelTest { one, other })
+    for _ in 0..120 {
+      step(edit tests, edit rng, desk, scholars)
+      for who, scholar in scholars { check_scholar(tests, scholar, who) }
+      check_trays(tests, desk)
+    }
+  })
+}
