@@ -46,6 +46,8 @@ pub data Details {
 // As seen with the writing upright. The order is clockwise.
 pub type Side = top | right | bottom | left
 
+pub fn Side.turned(self, quarters: Size) -> Side { Side.all[(Int(self) + quarters) % 4] }
+
 pub type Label = Text where 1 <= it.char_count() <= 3
 
 pub data BrokenEdge { key label: Label, side: Side }

@@ -63,7 +63,7 @@ test "a fragment's record has its joins and results, but no waiting request" wit
 
 test "the catalog's screen lists what a search finds" with scenarios, test_tabs {
   play(() => {
-    tab = joined("ann").open_tab("/")
+    tab = joined("ann").open_tab("/fragments")
     expect tab.is_visible("No fragments have been cataloged yet.")
     add_three(signed_in("admin"))
     tab.type("Search", "hymn")

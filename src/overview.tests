@@ -1,9 +1,11 @@
+import test_tabs { css }
 import server/scenarios { TestClient }
 import ./account { joined }
 import ./asking { ask }
 import ./cataloging { open_desk }
 import ./deciding { decide, make_join, take_back }
 import ./main { play }
+import ./samples { sample_museum }
 
 fn group_titles(reader: TestClient, page: Int = 1) -> List<Text> {
   reader.send(Server.overview.get(page)).groups.map(group => group.title())
@@ -36,5 +38,22 @@ test "the second page of groups starts where the first one ends" with scenarios 
     expect group_titles(zainab, page: -5).last() == "IM 23 + IM 24"
     expect group_titles(zainab, page: 2) == ["IM 25 + IM 26"]
     expect group_titles(zainab, page: Int.max_value()) == ["IM 25 + IM 26"]
+  })
+}
+
+test "the first screen counts and draws the groups, and credits the latest joins"
+    with scenarios, test_tabs {
+  play(() => {
+    expect joined("ann").open_tab("/").has_text(css(".empty"), "Nothing has been joined yet.")
+    tab = sample_museum().tom.open_tab("/")
+    expect tab.texts(css(".stats dd")) == ["12", "6", "3"]
+    expect tab.texts(css(".tile h3"))
+      == ["IM 124501 + IM 124517 + 2 more", "IM 58410 + IM 58433", "IM 61002 + IM 61019"]
+    expect tab.texts(css(".tile p"))
+      == ["4 fragments, 4 free edges", "2 fragments, 1 free edge", "2 fragments, complete"]
+    expect tab.count(css(".clay")) == 8 and tab.count(css(".seam")) == 6
+    expect tab.texts(css(".latest a"))[..2] == ["IM 61002 + IM 61019", "IM 58410 + IM 58433"]
+    expect tab.texts(css(".latest small"))[..2]
+      == ["Credited to Layla, Mar 1, 2027", "Credited to Tom, Mar 1, 2027"]
   })
 }

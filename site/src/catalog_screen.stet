@@ -10,7 +10,7 @@ view CatalogScreen(
   edit sort: Text = "",
   edit page: Int = 1,
   edit page_size: Int = 25,
-) at "/" in Shell {
+) at "/fragments" in Shell {
   live query = Query {
     search: @search,
     filter: @filter,

@@ -27,7 +27,10 @@ pub view Shell(children: view()) in Layout {
     <header>
       <a class="brand" href="/"><Icon name={icons.puzzle}/>"Join Desk"</a>
       <nav>
-        <a href="/" aria-current={current("")}><Icon name={icons.library}/>"Catalog"</a>
+        <a href="/" aria-current={current("")}><Icon name={icons.blocks}/>"Groups"</a>
+        <a href="/fragments" aria-current={current("fragments")}>
+          <Icon name={icons.library}/>"Catalog"
+        </a>
       </nav>
       <div class="row">
         <a class="account" href="/account" aria-label="Your account">

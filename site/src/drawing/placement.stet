@@ -24,7 +24,7 @@ pub data Placed {
 // two joins can't both meet on the grid, it's the later one that's drawn apart.
 pub fn arrange(pieces: [Piece], joins: [Pair]) -> List<Placed> {
   var layout = List<Placed>(), placed_ids = Set<FragmentId>()
-  var next = pieces.first().map(piece => upright(piece))
+  var next = if pieces.is_empty() { none } else { some(upright(pieces[0])) }
   while next is some(placed) {
     placed_ids.add(placed.piece.id)
     layout.push(placed)
@@ -59,8 +59,6 @@ pub fn Square.toward(self, side: Side) -> Square {
   }
 }
 
-fn turned(side: Side, turns: Int) -> Side { Side.all[(Int(side) + turns) % 4] }
-
 fn upright(piece: Piece) -> Placed {
   counts = Side.all.map(side => piece.edges.count(edge => edge.side == side))
   (width, height) = (max(1, max(counts[0], counts[2])), max(1, max(counts[1], counts[3])))
@@ -86,7 +84,7 @@ fn attach(layout: [Placed], pieces: [Piece], anchor: Edge, edge: Edge) -> Placed
   target = try socket_of(layout, anchor)
   var placed = upright(try pieces.first_where(piece => piece.id == edge.fragment))
   at = try placed.sockets.find_where(socket => socket.edge == edge)
-  while placed.sockets[at].side != turned(target.side, 2) { placed.turn() }
+  while placed.sockets[at].side != target.side.turned(2) { placed.turn() }
 
   var square = target.square
   loop {
@@ -101,7 +99,7 @@ fn Placed.turn(edit self) {
   height = @height
   for edit socket in @sockets {
     socket.square = Square { x: height - 1 - socket.square.y, y: socket.square.x }
-    socket.side = turned(socket.side, 1)
+    socket.side = socket.side.turned(1)
   }
 
   (@width, @height) = (height, @width)
