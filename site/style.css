@@ -23,11 +23,25 @@ fieldset[name=code] { display: contents }
 .excerpt { display: -webkit-box; -webkit-box-orient: vertical; -webkit-line-clamp: 2; overflow: hidden }
 .cloth { background: var(--cloth); border-radius: var(--radius); overflow: hidden }
 
-.with-aside { display: grid; gap: 2rem; align-items: start }
-.with-aside > * { display: grid; gap: 1rem; min-width: 0 }
-@media (min-width: 56rem) { .with-aside { grid-template-columns: 1fr 20rem } }
+.prose { white-space: pre-line; overflow-wrap: anywhere }
+.prose:empty { display: none }
+h1 .badge { font-family: var(--font-sans); letter-spacing: normal; vertical-align: middle }
+
+.with-aside { display: grid; gap: 1rem 2.5rem; align-items: start; max-width: none }
+.with-aside > * { display: grid; gap: 1.25rem; min-width: 0 }
+.with-aside section { display: grid; gap: 0.5rem }
+.stats + .with-aside { margin-top: 2rem }
+@media (min-width: 56rem) { .with-aside { grid-template-columns: minmax(0, 1fr) 22rem } }
+
+.field-grid { display: grid; grid-template-columns: repeat(auto-fit, minmax(15rem, 1fr)); gap: 1rem }
+.field-grid.sides { grid-template-columns: repeat(auto-fit, minmax(7rem, 1fr)) }
+
+.edge { white-space: nowrap }
+.edge-label { flex: none; display: grid; place-items: center; min-width: 2rem; height: 2rem; border: 1px solid #7d5833; border-radius: 1rem; background: #fffaf0; color: #2d2114; font-weight: 600 }
+.edge-label.joined { background: var(--gold) }
 
 .gallery { display: grid; grid-template-columns: repeat(auto-fill, minmax(14rem, 1fr)); gap: 1.5rem 1rem; list-style: none; padding: 0; margin: 0 }
 .tile { display: grid; gap: 0.15rem; color: inherit; text-decoration: none }
+.tile > * { margin: 0 }
 .tile .cloth { margin-bottom: 0.5rem }
 .tile:hover .cloth { outline: 2px solid var(--lapis) }

@@ -11,9 +11,9 @@ import ../share/results { Join, Verdict }
 import ./access
 import ./grouping
 import ./naming
-import ./state { Finding, State, number_key }
+import ./state { Finding, Fragment, State, number_key }
 
-pub data Listing { key id: FragmentId, details: Details, edge_count: Int }
+pub data Listing { key id: FragmentId, details: Details, edge_count: Int, free_count: Int }
 
 pub Listing is fields.Fields
 
@@ -83,16 +83,17 @@ fn search(db: State, words: [Text]) -> List<Listing> {
   for row in db.fragments.all() {
     fragment = row.value()
     if words.all(word => mentions(fragment.details, word)) {
-      found.push(Listing {
-        id: row.key(),
-        details: fragment.details,
-        edge_count: fragment.edges.size,
-      })
+      found.push(listing(db, row.key(), fragment))
     }
   }
 
   text_order.sort_by(edit found, it => it.details.number)
   found
+}
+
+fn listing(db: State, id: FragmentId, fragment: Fragment) -> Listing {
+  free_count = fragment.edges.count(it => not db.is_taken(Edge { fragment: id, label: it.label }))
+  Listing { id, details: fragment.details, edge_count: fragment.edges.size, free_count }
 }
 
 fn mentions(details: Details, word: Str) -> Bool {

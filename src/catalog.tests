@@ -6,6 +6,7 @@ import ./asking { ask }
 import ./cataloging { open_desk, plain_entry }
 import ./deciding { decide, make_join }
 import ./main { play }
+import ./samples { sample_museum }
 
 fn add_three(cataloger: TestClient) {
   add(cataloger, "IM 100", :ur_iii, :legal, "Nippur", "Sale of a field")
@@ -68,6 +69,30 @@ test "the catalog's screen lists what a search finds" with scenarios, test_tabs 
     add_three(signed_in("admin"))
     tab.type("Search", "hymn")
     test_tabs.wait(1s)
-    expect tab.texts(css("tbody td")) == ["IM 3", "Hymn to Nanna", "Ur III", "Literary", "Ur", "4"]
+    expect tab.texts(css("tbody td"))
+      == ["IM 3", "Hymn to Nanna", "Ur III", "Literary", "Ur", "4 of 4"]
+  })
+}
+
+test "a fragment's screen draws its group, and says what each edge joins"
+    with scenarios, test_tabs {
+  play(() => {
+    tab = sample_museum().tom.open_tab("/fragments?search=124530")
+    expect tab.texts(css("tbody td")).last() == "2 of 4"
+    tab.click("IM 124530")
+    expect tab.texts(css(".number-tag")).sorted()
+      == ["IM 124501", "IM 124517", "IM 124522", "IM 124530"]
+    expect tab.count(css(".seam")) == 4 and tab.count(css(".thread")) == 0
+    expect tab.count(css(".edge-tag")) == 12 and tab.count(css(".edge-tag.joined")) == 8
+    expect tab.texts(css(".edges .edge")) == ["IM 124501 edge C", "IM 124522 edge B"]
+    expect tab.texts(css(".edges small")) == [
+      "Credited to Layla, Mar 1, 2027",
+      "On the right side",
+      "On the bottom side",
+      "Credited to Layla, Mar 1, 2027",
+    ]
+    expect tab.texts(css(".tried .edge")) == ["IM 124530 edge C", "IM 58467 edge A"]
+    expect tab.texts(css(".tried .badge")) == ["Mismatch"] and tab.is_visible("Fragile")
+    expect not tab.is_visible("Edit")
   })
 }

@@ -1,3 +1,4 @@
+import test_tabs { css }
 import server/scenarios { TestClient }
 import ../share/entries { Labels }
 import ../share/fragments { Details, MuseumNumber }
@@ -71,5 +72,44 @@ test "a correction can't take another's number, or overwrite a newer one" with s
     moved = Entry { ..saved, shelf: "Drawer 9" }
     expect zainab.send(Server.cataloging.update(1, Edit.of(saved, moved))) fails e
       and e.code == "changed_elsewhere"
+  })
+}
+
+test "a cataloger adds a fragment, is told of a mistake, and corrects it later"
+    with scenarios, test_tabs {
+  play(() => {
+    zainab = open_desk(1)
+    tab = zainab.open_tab("/fragments")
+    tab.click("Add a fragment")
+    tab.type("Museum number", "im 1")
+    tab.type("Period", "kassite")
+    tab.type("Top", "a, b")
+    expect tab.texts(css(".edge-tag")) == ["A", "B"]
+    tab.type("Left", "b")
+    tab.click("Save")
+    expect tab.is_visible("IM 1 is already in the catalog.")
+    tab.type("Museum number", "IM 2")
+    tab.click("Save")
+    expect tab.is_visible("Two edges have the label B.")
+    tab.type("Left", "c")
+    tab.click("Save")
+    expect tab.address() == "/fragments/2" and tab.texts(css(".edge-label")) == ["A", "B", "C"]
+
+    tab.click("Edit")
+    expect tab.value("Top") == "A, B"
+    tab.type("Findspot", "Dur-Kurigalzu")
+    tab.click("Save")
+    expect tab.is_visible("Kassite · Unidentified · Dur-Kurigalzu")
+  })
+}
+
+test "a scholar isn't offered the catalog's forms, and can't open them" with scenarios, test_tabs {
+  play(() => {
+    (_, tab) = (open_desk(1), joined("ann").open_tab("/fragments"))
+    expect not tab.is_visible("Add a fragment")
+    for address in ["/fragments/new", "/fragments/1/edit"] {
+      tab.visit(address)
+      expect tab.count(css("form")) == 0
+    }
   })
 }

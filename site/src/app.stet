@@ -5,6 +5,8 @@ import site
 import ./layout { Layout }
 import ./account_screen
 import ./catalog_screen
+import ./entry_screens
+import ./fragment_screen
 import ./overview_screen
 import ./people_screen
 import ./reset_screens

@@ -1,6 +1,7 @@
 // The whole catalog, to search and sort. The server sends a page at a time.
 import extra/data_table { DataTable, FilterOption, Query, column }
 import ../../share/fragments { Genre, Period }
+import ../../src/account
 import ../../src/catalog { Listing }
 import ./layout { Shell }
 
@@ -27,6 +28,7 @@ view CatalogScreen(
     page_size: @page_size,
   })
 
+  live is_cataloger = await Server.account.is_cataloger()
   live table = data_table.table(
     @found.rows,
     listing => "{listing.id}",
@@ -45,6 +47,9 @@ view CatalogScreen(
         <h1>"Catalog"</h1>
         <p>"Search by museum number, findspot or what's on the clay."</p>
       </hgroup>
+      if @is_cataloger {
+        <a class="button primary" href="/fragments/new">"Add a fragment"</a>
+      }
     </header>
     <DataTable table={@table} label="Fragments" empty="No fragments have been cataloged yet.">
       view cell(listing, field) { <Cell listing={listing} field={field}/> }
@@ -61,7 +66,7 @@ fn columns() -> List<data_table.Column> {
     column("period", "Period", options: periods),
     column("genre", "Genre", options: genres),
     column("findspot", "Findspot"),
-    column("edges", "Edges", sortable: false, numeric: true),
+    column("edges", "Free edges", sortable: false, numeric: true),
   ]
 }
 
@@ -69,11 +74,11 @@ view Cell(listing: Listing, field: Str) {
   details = listing.details
 
   match field {
-    "number" => "{details.number}"
+    "number" => <a class="row-link" href="/fragments/{listing.id}">{details.number}</a>
     "description" => <span class="excerpt" dir="auto">{details.description}</span>
     "period" => "{details.period.title}"
     "genre" => "{details.genre.title}"
     "findspot" => "{details.findspot}"
-    else => "{listing.edge_count}"
+    else => "{listing.free_count} of {listing.edge_count}"
   }
 }

@@ -1,5 +1,6 @@
-.drawing { display: block; width: 100%; height: 22rem; font-family: var(--font-sans); user-select: none }
+.drawing { display: block; width: 100%; height: min(26rem, 80vw); font-family: var(--font-sans); user-select: none }
 .drawing.small { height: 11rem }
+a { text-decoration: none }
 
 .clay { fill: #d3ab7c; stroke: #7d5833; stroke-width: 2; stroke-linejoin: round }
 .clay.tone-1 { fill: #cb9f6e }

@@ -1,0 +1,74 @@
+// One fragment: its place in its group, what each edge joins, and what else has been tried.
+import locale
+import ../../share/fragments { FragmentId }
+import ../../share/pairs { Edge }
+import ../../src/account
+import ../../src/catalog { EdgeState, Tried }
+import ./drawing/figure { Figure }
+import ./layout { Shell }
+import ./parts { EdgeLink, FragileBadge, TestName, VerdictBadge, provenance }
+
+view FragmentScreen(id: Int) at "/fragments/{id}" in Shell {
+  live record = await Server.catalog.record(id)
+  live is_cataloger = await Server.account.is_cataloger()
+  live details = @record.details
+
+  <title>{@details.number}</title>
+  <main class="flow">
+    <header>
+      <hgroup>
+        <h1>
+          {@details.number} if @details.is_fragile { " " <FragileBadge/> }
+        </h1>
+        <p>{provenance(@details)}</p>
+      </hgroup>
+      if @is_cataloger { <a class="button" href="/fragments/{id}/edit">"Edit"</a> }
+    </header>
+    <div class="with-aside">
+      <div>
+        <Figure groups={[@record.group]} current={id}/>
+        <p class="prose" dir="auto">{@details.description}</p>
+      </div>
+      <div>
+        <section>
+          <h2>"Broken edges"</h2>
+          <ul class="list edges">
+            for state in @record.edges key state.edge.label { <EdgeRow id={id} state={state}/> }
+          </ul>
+        </section>
+        if not @record.tried.is_empty() {
+          <section>
+            <h2>"Also tried"</h2>
+            <ul class="list tried">
+              for tried in @record.tried key tried.test.pair { <TriedRow tried={tried}/> }
+            </ul>
+          </section>
+        }
+      </div>
+    </div>
+  </main>
+}
+
+view EdgeRow(id: FragmentId, state: EdgeState) {
+  <li>
+    <span class="edge-label" class.joined={state.join is not none}>{state.edge.label}</span>
+    if state.join is some(join) {
+      other = if join.test.first.edge.fragment == id { join.test.second } else { join.test.first }
+      <div>
+        <span>"Joins " <EdgeLink named={other}/></span>
+        <small>"Credited to {join.credit}, {locale.moment_date(join.at)}"</small>
+      </div>
+    } else {
+      <div>"Free" <small>"On the {state.edge.side.name} side"</small></div>
+    }
+  </li>
+}
+
+view TriedRow(tried: Tried) {
+  <li>
+    <div>
+      <span><TestName test={tried.test}/></span>
+      <small><VerdictBadge verdict={tried.verdict}/>" {locale.moment_date(tried.at)}"</small>
+    </div>
+  </li>
+}

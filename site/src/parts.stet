@@ -1,0 +1,42 @@
+// Small pieces that several screens show.
+import icons { Icon }
+import ../../share/fragments { Details }
+import ../../share/pairs { NamedEdge, NamedPair }
+import ../../share/results { Status, Verdict }
+
+pub view EdgeLink(named: NamedEdge) {
+  <span class="edge">
+    <a href="/fragments/{named.edge.fragment}">{named.number}</a>" edge {named.edge.label}"
+  </span>
+}
+
+pub view TestName(test: NamedPair) {
+  <EdgeLink named={test.first}/>
+  <span class="muted">" with "</span>
+  <EdgeLink named={test.second}/>
+}
+
+pub view StatusBadge(status: Status) {
+  <span class="badge {tone_of(status)}">{status.title}</span>
+}
+
+table tone_of(status: Status) -> Literal {
+  :waiting   => "primary"
+  :uncertain => "warning"
+  :ruled_out => "danger"
+  :mismatch  => "neutral"
+  :joined    => "success"
+}
+
+pub view VerdictBadge(verdict: Verdict) {
+  <StatusBadge status={results.status_of(verdict, false)}/>
+}
+
+pub view FragileBadge() {
+  <span class="badge warning"><Icon name={icons.feather}/>"Fragile"</span>
+}
+
+pub fn provenance(details: Details) -> Text {
+  parts: List<Text> = [details.period.title, details.genre.title, details.findspot]
+  parts.filter(part => not part.is_blank()).join(" · ")
+}
