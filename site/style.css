@@ -45,3 +45,12 @@ h1 .badge { font-family: var(--font-sans); letter-spacing: normal; vertical-alig
 .tile > * { margin: 0 }
 .tile .cloth { margin-bottom: 0.5rem }
 .tile:hover .cloth { outline: 2px solid var(--lapis) }
+
+@media (min-width: 56rem) { .with-aside.aside-first { grid-template-columns: 24rem minmax(0, 1fr) } }
+.picker { display: grid; gap: 0.5rem }
+.suggestion { display: grid }
+.edge-choices [aria-pressed=true] { background: var(--lapis); color: #fff }
+.previews { grid-template-columns: repeat(auto-fit, minmax(16rem, 1fr)) }
+.previews > .empty { min-height: 18rem; align-content: center; background: var(--cloth); border-radius: var(--radius) }
+
+.requests li > div { display: grid; gap: 0.3rem }

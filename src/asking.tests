@@ -1,8 +1,11 @@
+import test_tabs { BrowserTab, css, role }
 import server/scenarios { TestClient, kill, start }
 import ../share/fragments { Label }
 import ./account { joined }
 import ./cataloging { open_desk }
+import ./deciding { decide, take_back }
 import ./main { play }
+import ./samples { sample_museum }
 
 // Tests write edge A of fragment 12 as "12A".
 pub fn edge_of(short: Str) -> Edge {
@@ -78,5 +81,75 @@ test "a request that's sent again after the server is killed is saved once" with
     start([])
     ask(same_call, "1C", "2A")
     expect titles(ann).size == 1
+  })
+}
+
+// ## Through the page
+
+fn pick(tab: BrowserTab, field: Str, number: Str, label: Str) {
+  tab.type(field, number)
+  test_tabs.wait(1s)
+  tab.press_in(field, "enter")
+  tab.click("{number} edge {label}")
+}
+
+test "a scholar starts from a free edge, asks, and later withdraws" with scenarios, test_tabs {
+  play(() => {
+    (_, tab) = (open_desk(11), joined("ann").open_tab("/fragments/10"))
+    tab.click("Propose a join for edge C")
+    expect tab.value("First fragment") == "IM 10" and tab.is_disabled("Send request")
+    pick(tab, "Second fragment", "IM 1", "A")
+    expect tab.count(css(".seam.trial")) == 1
+    expect tab.texts(css(".edge-tag.marked")) == ["C", "A"]
+    tab.type("Why might they join?", "Same hand")
+    tab.set_network(:lost_reply(1))
+    tab.click("Send request")
+    expect test_tabs.becomes_true(45s, () => tab.address() == "/requests")
+    expect tab.texts(css(".requests p")) == ["IM 1 edge A with IM 10 edge C", "Same hand"]
+
+    tab.click("Withdraw IM 1 edge A with IM 10 edge C")
+    tab.click("Withdraw it")
+    expect tab.has_text(css(".empty"), "ask for a test")
+  })
+}
+
+test "the form flags a taken edge, and stops a pair that has been tried" with scenarios, test_tabs {
+  play(() => {
+    tab = sample_museum().tom.open_tab("/ask?one=1&one_edge=A&other=5&other_edge=C")
+    expect tab.has_text(
+      css("form .alert"),
+      "Already joined: IM 124501 edge A with IM 124517 edge C",
+    )
+    expect tab.is_enabled("Send request")
+
+    stopped = [
+      ("one=2&one_edge=C&other=1&other_edge=A", "These edges are already joined."),
+      ("one=12&one_edge=A&other=4&other_edge=C", "and the result was “Mismatch”."),
+      ("one=5&one_edge=A&other=5&other_edge=B", "Choose two different fragments."),
+    ]
+    for (choices, message) in stopped {
+      tab.visit("/ask?{choices}")
+      expect tab.has_text(css("form .alert"), message) and tab.is_disabled("Send request")
+    }
+  })
+}
+
+test "a scholar's list follows the desk's decisions" with scenarios, test_tabs {
+  play(() => {
+    museum = sample_museum()
+    tab = museum.tom.open_tab("/requests")
+    expect tab.texts(css(".stats dd")) == ["3", "1", "2"]
+    expect tab.texts(css(".blocker"))
+      == ["Ruled out by the join of IM 124501 edge A with IM 124517 edge C."]
+
+    decide(museum.zainab, "2B", "5A", :join)
+    expect test_tabs.becomes_true(15s, () => tab.texts(css(".stats dd")) == ["1", "2", "2"])
+    expect tab.texts(css(".requests .badge"))
+      == ["Waiting", "Ruled out", "Ruled out", "Joined", "Mismatch", "Joined", "Joined"]
+    expect tab.is_visible("Credited to Layla, who asked before you, Mar 1, 2027")
+    expect tab.count(css(".requests button")) == 3
+
+    take_back(museum.zainab, "2B", "5A")
+    expect test_tabs.becomes_true(15s, () => tab.texts(css(".stats dd")) == ["3", "1", "2"])
   })
 }

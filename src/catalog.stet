@@ -35,6 +35,17 @@ export query list(_: User, db: State, query: Query) -> ServerPage<Listing> {
   query.page_of(found)
 }
 
+const suggestion_count = 10
+
+// A fragment whose whole number was typed comes first.
+export query suggest(_: User, db: State, typed: Text) -> List<Listing> {
+  var found = search(db, Query { search: typed }.search_words())
+  typed_key = number_key(typed)
+  found.sort_by(it => number_key(it.details.number) != typed_key)
+  found.truncate(suggestion_count)
+  found
+}
+
 pub data EdgeState { edge: BrokenEdge, join: Join? }
 
 // A test of this fragment that didn't end in a join.
@@ -48,7 +59,13 @@ pub data Record {
   tried: List<Tried>,
 }
 
-export query record(_: User, db: State, id: FragmentId) -> Record {
+export query record(_: User, db: State, id: FragmentId) -> Record { record_of(db, id) }
+
+export query record_if_any(_: User, db: State, id: FragmentId?) -> Record? {
+  if id is some(chosen) and db.fragments.has(chosen) { record_of(db, chosen) } else { none }
+}
+
+fn record_of(db: State, id: FragmentId) -> Record {
   fragment = access.fragment(db, id)
   edges = fragment.edges.map(edge => EdgeState {
     edge,

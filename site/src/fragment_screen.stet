@@ -23,6 +23,7 @@ view FragmentScreen(id: Int) at "/fragments/{id}" in Shell {
         <p>{provenance(@details)}</p>
       </hgroup>
       if @is_cataloger { <a class="button" href="/fragments/{id}/edit">"Edit"</a> }
+      <a class="button primary" href="/ask?one={id}">"Ask for a test"</a>
     </header>
     <div class="with-aside">
       <div>
@@ -60,6 +61,13 @@ view EdgeRow(id: FragmentId, state: EdgeState) {
       </div>
     } else {
       <div>"Free" <small>"On the {state.edge.side.name} side"</small></div>
+      <a
+        class="button ghost small"
+        href="/ask?one={id}&one_edge={state.edge.label}"
+        aria-label="Propose a join for edge {state.edge.label}"
+      >
+        "Propose a join"
+      </a>
     }
   </li>
 }

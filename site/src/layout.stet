@@ -2,6 +2,8 @@
 import avatar { Avatar }
 import icons { Icon }
 import router
+import widgets/dialog
+import widgets/toasts
 import ../../src/account
 import ./sign_in { SignInAgain }
 
@@ -31,6 +33,9 @@ pub view Shell(children: view()) in Layout {
         <a href="/fragments" aria-current={current("fragments")}>
           <Icon name={icons.library}/>"Catalog"
         </a>
+        <a href="/requests" aria-current={current("requests")}>
+          <Icon name={icons.send}/>"My requests"
+        </a>
       </nav>
       <div class="row">
         <a class="account" href="/account" aria-label="Your account">
@@ -43,6 +48,8 @@ pub view Shell(children: view()) in Layout {
     </header>
     children()
   </div>
+  <dialog.ConfirmDialog/>
+  <toasts.ToastList/>
 }
 
 fn current(section: Str) -> Literal? {

@@ -16,6 +16,7 @@ view OverviewScreen(page: Int = 1) at "/" in Shell {
         <h1>"Do these fragments join?"</h1>
         <p>"Name two broken edges, and the museum's catalogers will try them by hand."</p>
       </hgroup>
+      <a class="button primary" href="/ask">"Ask for a test"</a>
     </header>
     <dl class="stats">
       <div><dt>"Fragments"</dt><dd>{@overview.fragment_count.with_commas()}</dd></div>

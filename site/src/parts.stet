@@ -2,7 +2,7 @@
 import icons { Icon }
 import ../../share/fragments { Details }
 import ../../share/pairs { NamedEdge, NamedPair }
-import ../../share/results { Status, Verdict }
+import ../../share/results { Join, Status, Verdict }
 
 pub view EdgeLink(named: NamedEdge) {
   <span class="edge">
@@ -14,6 +14,13 @@ pub view TestName(test: NamedPair) {
   <EdgeLink named={test.first}/>
   <span class="muted">" with "</span>
   <EdgeLink named={test.second}/>
+}
+
+// Says which joins rule a test out.
+pub view Blockers(joins: [Join]) {
+  for join in joins key join.test.pair {
+    <p class="blocker danger">"Ruled out by the join of {join.test.title()}."</p>
+  }
 }
 
 pub view StatusBadge(status: Status) {

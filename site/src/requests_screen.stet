@@ -1,0 +1,102 @@
+// A scholar's own requests, and what has become of each.
+import icons { Icon }
+import locale
+import widgets/dialog
+import ../../src/asking { OwnRequest }
+import ./layout { Shell }
+import ./parts { Blockers, StatusBadge, TestName }
+
+view RequestsScreen() at "/requests" in Shell {
+  live requests = await Server.asking.mine()
+  live untried = @requests.filter(it => it.tried_at is none)
+  live tried = @requests
+    .filter(it => it.tried_at is not none)
+    .sorted_by(it => it.tried_at else it.asked_at)
+    .reversed()
+
+  <title>"My requests"</title>
+  <main class="flow">
+    <header>
+      <hgroup>
+        <h1>"My requests"</h1>
+        <p>"No other scholar can see what you're waiting on."</p>
+      </hgroup>
+      <a class="button primary" href="/ask">"Ask for a test"</a>
+    </header>
+    if @requests.is_empty() {
+      <div class="empty">
+        <Icon name={icons.send}/>
+        <p>"When you think that two fragments fit, ask for a test, and follow it here."</p>
+      </div>
+    } else {
+      <dl class="stats">
+        <div><dt>"Waiting"</dt><dd>{@requests.count(it => it.status is :waiting)}</dd></div>
+        <div><dt>"Ruled out"</dt><dd>{@requests.count(it => it.status is :ruled_out)}</dd></div>
+        <div>
+          <dt>"Joins credited to you"</dt><dd>{@requests.count(it => it.credit is some(:own))}</dd>
+        </div>
+      </dl>
+      <div class="columns">
+        <RequestList title="Not yet tried" requests={@untried}/>
+        <RequestList title="Tried" requests={@tried}/>
+      </div>
+    }
+  </main>
+}
+
+view RequestList(title: Str, requests: [OwnRequest]) {
+  <section aria-label={title}>
+    <h2>{title}</h2>
+    if requests.is_empty() { <p class="muted">"There are none."</p> }
+    <ul class="list requests">
+      for request in requests key request.test.pair { <RequestRow request={request}/> }
+    </ul>
+  </section>
+}
+
+view RequestRow(request: OwnRequest) {
+  action withdraw() {
+    skip if running
+
+    detail = "If anyone else has asked for {request.test.title()}, you'll lose your place to them."
+    if await dialog.confirm(
+      "Withdraw this request?",
+      detail: detail,
+      accept: "Withdraw it",
+      is_destructive: true,
+    ) {
+      await Server.asking.withdraw(request.test.pair)
+    }
+  }
+
+  <li tabindex="-1">
+    <div>
+      <p><TestName test={request.test}/></p>
+      <p class="prose muted" dir="auto">{request.reason}</p>
+      <Blockers joins={request.blockers}/>
+      <small>
+        <StatusBadge status={request.status}/>
+        " " <span>{summary(request)}</span>
+      </small>
+    </div>
+    if request.tried_at is none {
+      <button
+        class="ghost small"
+        aria-label="Withdraw {request.test.title()}"
+        on.click={withdraw()}
+      >
+        "Withdraw"
+      </button>
+    }
+  </li>
+}
+
+fn summary(request: OwnRequest) -> Text {
+  tried_at = request.tried_at else return "Asked {locale.moment_date(request.asked_at)}"
+  day = locale.moment_date(tried_at)
+  match request.credit {
+    some(:own) => "Credited to you, {day}"
+    some(:other(name)) => "Credited to {name}, who asked before you, {day}"
+    none => "Tried {day}"
+  }
+}
