@@ -54,3 +54,20 @@ h1 .badge { font-family: var(--font-sans); letter-spacing: normal; vertical-alig
 .previews > .empty { min-height: 18rem; align-content: center; background: var(--cloth); border-radius: var(--radius) }
 
 .requests li > div { display: grid; gap: 0.3rem }
+
+.tile .cloth { position: relative }
+.tile .cloth > .row { position: absolute; inset: 0.5rem 0.5rem auto; justify-content: space-between }
+
+.test h2 { margin: 0; font-size: 1.05rem }
+.test form { max-width: none; border-top: 1px solid var(--border); padding-top: 1rem }
+.test footer { align-items: center }
+.askers { display: grid; gap: 0.6rem; margin: 0; padding: 0; list-style: none }
+.askers:empty { display: none }
+.verdicts { display: flex; flex-flow: row wrap; gap: 0.5rem }
+.verdicts label { flex: 1; margin: 0; padding: 0.6rem 0.8rem; border: 1px solid var(--input); border-radius: var(--radius); cursor: pointer }
+.verdicts label:has(:checked) { border-color: var(--lapis); outline: 1px solid var(--lapis) }
+
+@media print {
+  .screen-only { display: none }
+  .test { break-inside: avoid }
+}

@@ -1,9 +1,11 @@
+import test_tabs { BrowserTab, becomes_true, css }
 import server/scenarios { TestClient }
 import ./account { joined }
 import ./asking { ask, pair_of }
 import ./cataloging { open_desk }
 import ./deciding { decide, make_join }
 import ./main { play }
+import ./samples { sample_museum }
 
 fn listed(cataloger: TestClient) -> List<Text> {
   cataloger.send(Server.bench.list(50)).trays.map(it => "{it.group.title()}: {it.test_count}")
@@ -57,5 +59,67 @@ test "the same pair in either order is one test, with its askers in turn" with s
     found = zainab.send(Server.bench.test(pair_of("1C", "2A"))).test
     expect found.askers.map(asker => asker.name) == ["bo", "ann"] and found.rival_count == 2
     expect zainab.send(Server.bench.waiting_count()) == 3
+  })
+}
+
+// ## Through the page
+
+// Records a result on the card that has this title.
+pub fn record_on(tab: BrowserTab, title: Str, verdict: Str, note: Str = "") {
+  card: Text = `article[aria-label="` + title + `"]`
+  tab.click(css("{card} label", text: verdict))
+  tab.type(css("{card} textarea"), note)
+  tab.click(css("{card} button"))
+}
+
+test "a cataloger works through a tray, and a join clears its rival" with scenarios, test_tabs {
+  play(() => {
+    tab = sample_museum().zainab.open_tab("/desk")
+    expect tab.texts(css("nav .badge")) == ["4"]
+    expect tab.texts(css(".tile h3")) == ["IM 124501 + IM 124517 + 2 more", "IM 58410 + IM 58433"]
+    expect tab.texts(css(".tile .badge")) == ["3 tests", "Fragile", "1 test"]
+    expect tab.texts(css(".tile p"))[0] == "6 pieces, first asked Mar 1, 2027"
+
+    tab.click("Tray for IM 124501 + IM 124517 + 2 more")
+    expect tab.texts(css(".test h2")) == [
+      "IM 124517 edge B with IM 124544 edge A",
+      "IM 124517 edge B with IM 124560 edge A",
+      "IM 124522 edge C with IM 124560 edge A",
+    ]
+    expect tab.texts(css(".askers b")) == ["Layla", "Tom", "Tom", "Layla"]
+    expect tab.texts(css(".rivals")).map(text => text.words().list()[5]) == ["1", "2", "1"]
+    expect tab.texts(css(".edge-tag.marked")) == ["B", "C"]
+    expect tab.texts(css(".fetch a"))[4..] == ["IM 124544", "IM 124560"]
+    expect tab.texts(css(".fetch small"))[0] == "Cabinet 12, drawer 3"
+
+    record_on(tab, "IM 124517 edge B with IM 124544 edge A", "Join")
+    expect tab.texts(css(".test h2")) == ["IM 124522 edge C with IM 124560 edge A"]
+    expect tab.count(css(".number-tag")) == 5
+    record_on(tab, "IM 124522 edge C with IM 124560 edge A", "Uncertain")
+    expect tab.has_text(css(".empty"), "its pieces can go back")
+    expect tab.texts(css("nav .badge")) == ["1"]
+  })
+}
+
+test "a cataloger whose join is overtaken by a rival is told so" with scenarios, test_tabs {
+  play(() => {
+    museum = sample_museum()
+    tab = museum.zainab.open_tab("/desk/trays/1")
+    tab.set_network(:late_request(2s))
+    record_on(tab, "IM 124517 edge B with IM 124560 edge A", "Join")
+    decide(account.signed_in("admin"), "2B", "5A", :join)
+    expect becomes_true(15s, () => tab.has_text(css("body"), "Its status is now “Ruled out”."))
+    expect asking.request_for(museum.tom, "2B", "6A").status is :ruled_out
+  })
+}
+
+test "a scholar has no link to the desk, and can't open it" with scenarios, test_tabs {
+  play(() => {
+    tab = sample_museum().tom.open_tab("/")
+    expect not tab.has_text(css("header nav"), "Desk")
+    for address in ["/desk", "/desk/trays/1"] {
+      tab.visit(address)
+      expect tab.count(css(".tile, .test")) == 0 and tab.is_visible("Go to the first page")
+    }
   })
 }

@@ -6,6 +6,8 @@ import ./layout { Layout }
 import ./account_screen
 import ./ask_screen
 import ./catalog_screen
+import ./desk/tray_screen
+import ./desk/trays_screen
 import ./entry_screens
 import ./fragment_screen
 import ./overview_screen

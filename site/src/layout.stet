@@ -5,6 +5,7 @@ import router
 import widgets/dialog
 import widgets/toasts
 import ../../src/account
+import ../../src/bench
 import ./sign_in { SignInAgain }
 
 // Goes around every screen, including the sign-in form.
@@ -22,6 +23,7 @@ pub view Layout(children: view()) {
 // Goes around the screens that need an account.
 pub view Shell(children: view()) in Layout {
   live name = await Server.account.my_name()
+  live is_cataloger = await Server.account.is_cataloger()
 
   task live { await Server.follow_changes() }
 
@@ -36,6 +38,7 @@ pub view Shell(children: view()) in Layout {
         <a href="/requests" aria-current={current("requests")}>
           <Icon name={icons.send}/>"My requests"
         </a>
+        if @is_cataloger { <DeskLink/> }
       </nav>
       <div class="row">
         <a class="account" href="/account" aria-label="Your account">
@@ -50,6 +53,20 @@ pub view Shell(children: view()) in Layout {
   </div>
   <dialog.ConfirmDialog/>
   <toasts.ToastList/>
+}
+
+view DeskLink() {
+  live waiting_count = Server.bench.waiting_count()
+
+  <a href="/desk" aria-current={current("desk")}>
+    <Icon name={icons.inbox}/>
+    <span>
+      "Desk"
+      if @waiting_count is some(count) and count > 0 {
+        " " <span class="badge primary">{count}</span>
+      }
+    </span>
+  </a>
 }
 
 fn current(section: Str) -> Literal? {

@@ -1,0 +1,70 @@
+// One test, with who asked for it, and the form for whatever a cataloger can do with it now.
+import calls
+import locale
+import widgets/toasts
+import /share/fragments { Remarks }
+import /share/results { Verdict }
+import /src/bench { Asker, BenchTest }
+import /src/deciding
+import ../parts { Blockers, StatusBadge, TestName }
+
+pub view TestCard(shown: BenchTest) {
+  live decision = calls.deciding_on(shown.standing)
+  live status = shown.standing.status
+
+  action record(verdict: Verdict, note: Remarks) {
+    skip if running
+
+    title = shown.test.title()
+    await Server.deciding.record(@decision.seen, verdict, note)
+    toasts.show("{verdict.title} recorded for {title}.", kind: :success)
+  }
+
+  <article class="card stack test" aria-label={shown.test.title()} tabindex="-1">
+    <div class="row">
+      <h2><TestName test={shown.test}/></h2>
+      <span class="end"><StatusBadge status={@status}/></span>
+    </div>
+    <Askers askers={shown.askers}/>
+    <Blockers joins={shown.blockers}/>
+    if @status.is_open and not shown.askers.is_empty() {
+      <form key={shown.standing.revision} on.submit={record(form)}>
+        <fieldset class="verdicts" name="verdict">
+          <legend class="sr-only">"Result"</legend>
+          for verdict in Verdict.all {
+            <label>
+              <input type="radio" name="verdict" value={verdict.name} required/>{verdict.title}
+            </label>
+          }
+        </fieldset>
+        <label>
+          "Handling note (only catalogers see this)" <textarea name="note" dir="auto"></textarea>
+        </label>
+        <footer>
+          <button class="primary screen-only">"Record result"</button>
+          if shown.rival_count > 0 {
+            <small class="muted rivals">
+              "A join will rule out {shown.rival_count.with_noun("other waiting test", "other waiting tests")}."
+            </small>
+          }
+        </footer>
+      </form>
+    }
+  </article>
+}
+
+view Askers(askers: [Asker]) {
+  if askers.is_empty() { <p class="muted">"Nobody is asking for this test."</p> }
+  <ol class="askers">
+    for place, asker in askers key place {
+      <li>
+        <b>{asker.name}</b>
+        <small class="muted">
+          if place == 0 { " asked first, " } else { " also asked, " }
+          {locale.date_time(asker.at)}
+        </small>
+        <p class="prose" dir="auto">{asker.reason}</p>
+      </li>
+    }
+  </ol>
+}
