@@ -53,7 +53,7 @@ h1 .badge { font-family: var(--font-sans); letter-spacing: normal; vertical-alig
 .previews { grid-template-columns: repeat(auto-fit, minmax(16rem, 1fr)) }
 .previews > .empty { min-height: 18rem; align-content: center; background: var(--cloth); border-radius: var(--radius) }
 
-.requests li > div { display: grid; gap: 0.3rem }
+.requests li > div, .log li > div { display: grid; gap: 0.3rem }
 
 .tile .cloth { position: relative }
 .tile .cloth > .row { position: absolute; inset: 0.5rem 0.5rem auto; justify-content: space-between }

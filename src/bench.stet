@@ -1,25 +1,28 @@
 // What a cataloger works from: the list of trays, one tray, and one test.
+import calls
 import server/backend { Staff }
 import ../share/fragments { FragmentId }
 import ../share/groups { Group }
-import ../share/pairs { NamedPair, Pair }
+import ../share/pairs { Edge, NamedPair, Pair }
 import ../share/results { Join }
 import ./access
 import ./account
 import ./deciding { Standing }
 import ./grouping
+import ./history { LogLine }
 import ./naming
 import ./state { State }
 import ./trays { Tray }
 
 pub data Asker { name: Text, reason: Text, at: Moment }
 
-// The first of the `askers` gets the credit. `rival_count` is how many other waiting tests a join
-// would rule out.
+// The first of the `askers` gets the credit. `rival_count` is how many other tests a join would
+// rule out, or if it has joined, how many undoing that would restore.
 pub data BenchTest {
   standing: Standing,
   test: NamedPair,
   askers: List<Asker>,
+  has_result: Bool,
   rival_count: Int,
   blockers: List<Join>,
 }
@@ -37,9 +40,20 @@ pub data Fetch {
   is_in_group: Bool,
 }
 
-pub data OpenTray { group: Group, tests: List<BenchTest>, to_fetch: List<Fetch> }
+// `notes` are the log's lines that say something about a piece to fetch.
+pub data OpenTray {
+  group: Group,
+  tests: List<BenchTest>,
+  to_fetch: List<Fetch>,
+  notes: List<LogLine>,
+}
 
-pub data OpenTest { test: BenchTest, groups: List<Group>, to_fetch: List<Fetch> }
+pub data OpenTest {
+  test: BenchTest,
+  groups: List<Group>,
+  to_fetch: List<Fetch>,
+  history: List<LogLine>,
+}
 
 export query waiting_count(staff: Staff, db: State) -> Int { db.waiting(staff).size }
 
@@ -75,28 +89,48 @@ export query tray(staff: Staff, db: State, fragment: FragmentId) -> OpenTray {
 
   tests.sort_by(it => (it.test.first.edge, it.askers[0].at))
   to_fetch = fragments_on(found).map(id => fetch(staff, db, id, found.group.has(id)))
-  OpenTray { group: found.group, tests, to_fetch }
+  lines = history.of_fragments(staff, db, fragments_on(found))
+  OpenTray {
+    group: found.group,
+    tests,
+    to_fetch,
+    notes: lines.filter(it => not it.note.is_blank()),
+  }
 }
 
-// allow(mass-assignment): the pair only finds a row.
-export query test(staff: Staff, db: State, pair: Pair) -> OpenTest {
+export query test(staff: Staff, db: State, one: Edge, other: Edge) -> OpenTest {
+  pair = Pair.between(one, other) else fail calls.not_found("There's no such test.")
   fragments = trays.fragments_of(pair)
   groups = grouping.groups_of(db, fragments)
   to_fetch = fragments.map(id => fetch(staff, db, id, false))
-  OpenTest { test: bench_test(staff, db, pair), groups, to_fetch }
+  OpenTest {
+    test: bench_test(staff, db, pair),
+    groups,
+    to_fetch,
+    history: history.of_test(staff, db, pair),
+  }
 }
 
 fn bench_test(staff: Staff, db: State, pair: Pair) -> BenchTest {
   askers = db.asks(staff, pair)
     .map(ask => Asker { name: account.name_of(db, ask.asker_id), reason: ask.reason, at: ask.at })
 
-  rivals = db.pairs_naming(staff, pair.first) + db.pairs_naming(staff, pair.second)
   BenchTest {
     standing: deciding.standing(db, pair),
     test: naming.pair(db, pair),
     askers,
-    rival_count: rivals.count(rival => rival != pair and db.status(rival) is :waiting),
+    has_result: db.findings.has(pair),
+    rival_count: rival_count(staff, db, pair),
     blockers: naming.blockers(db, pair),
+  }
+}
+
+fn rival_count(staff: Staff, db: State, pair: Pair) -> Int {
+  rivals = db.pairs_naming(staff, pair.first) + db.pairs_naming(staff, pair.second)
+  if db.status(pair) is :joined {
+    rivals.count(rival => naming.blockers(db, rival).size == 1)
+  } else {
+    rivals.count(rival => rival != pair and db.status(rival).is_open)
   }
 }
 

@@ -1,7 +1,7 @@
 import test_tabs { BrowserTab, becomes_true, css }
 import server/scenarios { TestClient }
 import ./account { joined }
-import ./asking { ask, pair_of }
+import ./asking { ask, edge_of }
 import ./cataloging { open_desk }
 import ./deciding { decide, make_join }
 import ./main { play }
@@ -56,7 +56,7 @@ test "the same pair in either order is one test, with its askers in turn" with s
     for (one, other) in [("1C", "3A"), ("2A", "3C"), ("2A", "3B")] { ask(ann, one, other) }
     decide(zainab, "2A", "3B", :mismatch)
 
-    found = zainab.send(Server.bench.test(pair_of("1C", "2A"))).test
+    found = zainab.send(Server.bench.test(edge_of("2A"), edge_of("1C"))).test
     expect found.askers.map(asker => asker.name) == ["bo", "ann"] and found.rival_count == 2
     expect zainab.send(Server.bench.waiting_count()) == 3
   })
@@ -69,7 +69,7 @@ pub fn record_on(tab: BrowserTab, title: Str, verdict: Str, note: Str = "") {
   card: Text = `article[aria-label="` + title + `"]`
   tab.click(css("{card} label", text: verdict))
   tab.type(css("{card} textarea"), note)
-  tab.click(css("{card} button"))
+  tab.click(css("{card} button.primary"))
 }
 
 test "a cataloger works through a tray, and a join clears its rival" with scenarios, test_tabs {
@@ -87,7 +87,9 @@ test "a cataloger works through a tray, and a join clears its rival" with scenar
       "IM 124522 edge C with IM 124560 edge A",
     ]
     expect tab.texts(css(".askers b")) == ["Layla", "Tom", "Tom", "Layla"]
-    expect tab.texts(css(".rivals")).map(text => text.words().list()[5]) == ["1", "2", "1"]
+
+    // Edge B of IM 124517 also has an uncertain test, which a join would rule out too.
+    expect tab.texts(css(".rivals")).map(text => text.words().list()[5]) == ["2", "3", "1"]
     expect tab.texts(css(".edge-tag.marked")) == ["B", "C"]
     expect tab.texts(css(".fetch a"))[4..] == ["IM 124544", "IM 124560"]
     expect tab.texts(css(".fetch small"))[0] == "Cabinet 12, drawer 3"

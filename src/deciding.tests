@@ -1,7 +1,7 @@
 import tasks
 import server/scenarios { TestClient }
 import ./account { joined }
-import ./asking { ask, pair_of, request_for, statuses }
+import ./asking { ask, edge_of, pair_of, request_for, statuses }
 import ./bench
 import ./cataloging { open_desk }
 import ./main { play }
@@ -21,7 +21,7 @@ pub fn take_back(cataloger: TestClient, one: Str, other: Str) {
 }
 
 pub fn seen_now(cataloger: TestClient, one: Str, other: Str) -> Seen<Standing> {
-  Seen.of(cataloger.send(Server.bench.test(pair_of(one, other))).test.standing)
+  Seen.of(cataloger.send(Server.bench.test(edge_of(one), edge_of(other))).test.standing)
 }
 
 test "a join rules out the other requests for its edges, and undoing it restores them"

@@ -9,6 +9,7 @@ import ./asking
 import ./deciding
 import ./overview
 import ./bench
+import ./history
 import ./people
 import ./reset
 import ./state { database }
@@ -29,6 +30,7 @@ pub fn add(edit router: backend.Router) {
   deciding.add_routes(edit router)
   overview.add_routes(edit router)
   bench.add_routes(edit router)
+  history.add_routes(edit router)
   people.add_routes(edit router)
   reset.add_routes(edit router)
   backend.add_sign_out(edit router, database)

@@ -1,9 +1,12 @@
 // One fragment: its place in its group, what each edge joins, and what else has been tried.
+import icons { Icon }
 import locale
 import ../../share/fragments { FragmentId }
 import ../../share/pairs { Edge }
 import ../../src/account
 import ../../src/catalog { EdgeState, Tried }
+import ../../src/history
+import ./desk/log_list { LogList }
 import ./drawing/figure { Figure }
 import ./layout { Shell }
 import ./parts { EdgeLink, FragileBadge, TestName, VerdictBadge, provenance }
@@ -29,6 +32,7 @@ view FragmentScreen(id: Int) at "/fragments/{id}" in Shell {
       <div>
         <Figure groups={[@record.group]} current={id}/>
         <p class="prose" dir="auto">{@details.description}</p>
+        if @is_cataloger { <DeskFile id={id}/> }
       </div>
       <div>
         <section>
@@ -48,6 +52,24 @@ view FragmentScreen(id: Int) at "/fragments/{id}" in Shell {
       </div>
     </div>
   </main>
+}
+
+// What only catalogers see.
+view DeskFile(id: FragmentId) {
+  live found = Server.history.file(id)
+
+  file = @found else return
+
+  <div class="card stack">
+    <div class="row">
+      <Icon name={icons.lock}/>
+      <p>
+        if file.shelf.is_blank() { "No place is recorded for it." } else { "Kept in {file.shelf}" }
+      </p>
+      <a class="end" href="/desk/trays/{id}">"Open its tray"</a>
+    </div>
+    <LogList title="From the desk's log" lines={file.lines}/>
+  </div>
 }
 
 view EdgeRow(id: FragmentId, state: EdgeState) {

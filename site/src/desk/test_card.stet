@@ -1,4 +1,4 @@
-// One test, with who asked for it, and the form for whatever a cataloger can do with it now.
+// One test, with who asked for it, and the forms for whatever a cataloger can do with it now.
 import calls
 import locale
 import widgets/toasts
@@ -6,6 +6,7 @@ import /share/fragments { Remarks }
 import /share/results { Verdict }
 import /src/bench { Asker, BenchTest }
 import /src/deciding
+import ../layout { Field }
 import ../parts { Blockers, StatusBadge, TestName }
 
 pub view TestCard(shown: BenchTest) {
@@ -17,7 +18,7 @@ pub view TestCard(shown: BenchTest) {
 
     title = shown.test.title()
     await Server.deciding.record(@decision.seen, verdict, note)
-    toasts.show("{verdict.title} recorded for {title}.", kind: :success)
+    toasts.show("Recorded “{verdict.title}” for {title}.", kind: :success)
   }
 
   <article class="card stack test" aria-label={shown.test.title()} tabindex="-1">
@@ -29,28 +30,50 @@ pub view TestCard(shown: BenchTest) {
     <Blockers joins={shown.blockers}/>
     if @status.is_open and not shown.askers.is_empty() {
       <form key={shown.standing.revision} on.submit={record(form)}>
-        <fieldset class="verdicts" name="verdict">
-          <legend class="sr-only">"Result"</legend>
-          for verdict in Verdict.all {
-            <label>
-              <input type="radio" name="verdict" value={verdict.name} required/>{verdict.title}
-            </label>
-          }
-        </fieldset>
-        <label>
-          "Handling note (only catalogers see this)" <textarea name="note" dir="auto"></textarea>
-        </label>
+        <ResultFields/>
         <footer>
           <button class="primary screen-only">"Record result"</button>
           if shown.rival_count > 0 {
             <small class="muted rivals">
-              "A join will rule out {shown.rival_count.with_noun("other waiting test", "other waiting tests")}."
+              "A join will rule out {other_requests(shown.rival_count)}."
+            </small>
+          }
+        </footer>
+      </form>
+    }
+    if shown.has_result {
+      <form
+        key={shown.standing.revision}
+        on.submit={await Server.deciding.undo(@decision.seen, form)}
+      >
+        <Field label="Why is it being undone?" name="reason" dir="auto" required/>
+        <footer>
+          <button class="danger">"Undo this result"</button>
+          if @status is :joined and shown.rival_count > 0 {
+            <small class="muted rivals">
+              "Undoing it will restore {other_requests(shown.rival_count)}."
             </small>
           }
         </footer>
       </form>
     }
   </article>
+}
+
+fn other_requests(count: Int) -> Text { count.with_noun("other request", "other requests") }
+
+view ResultFields() {
+  <fieldset class="verdicts" name="verdict">
+    <legend class="sr-only">"Result"</legend>
+    for verdict in Verdict.all {
+      <label>
+        <input type="radio" name="verdict" value={verdict.name} required/>{verdict.title}
+      </label>
+    }
+  </fieldset>
+  <label>
+    "Handling note (only catalogers see this)" <textarea name="note" dir="auto"></textarea>
+  </label>
 }
 
 view Askers(askers: [Asker]) {

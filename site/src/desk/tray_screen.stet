@@ -4,6 +4,7 @@ import /src/bench
 import ../drawing/figure { Figure }
 import ../layout { Shell }
 import ./fetch_list { FetchList }
+import ./log_list { LogList }
 import ./test_card { TestCard }
 
 view TrayScreen(fragment: Int) at "/desk/trays/{fragment}" in Shell {
@@ -32,7 +33,10 @@ view TrayScreen(fragment: Int) at "/desk/trays/{fragment}" in Shell {
         }
         for test in @tray.tests key test.test.pair { <TestCard shown={test}/> }
       </div>
-      <div><FetchList pieces={@tray.to_fetch}/></div>
+      <div>
+        <FetchList pieces={@tray.to_fetch}/>
+        <LogList title="Handling notes" lines={@tray.notes}/>
+      </div>
     </div>
   </main>
 }

@@ -1,0 +1,48 @@
+// The desk's log, with its handling notes, newest first. All of it is for catalogers only.
+import server/backend { Staff }
+import ../share/fragments { FragmentId }
+import ../share/pairs { NamedPair, Pair }
+import ../share/results { Verdict }
+import ./access
+import ./account
+import ./naming
+import ./state { State }
+
+// `verdict` is none if a result was undone.
+pub data LogLine {
+  key id: Text,
+  test: NamedPair,
+  verdict: Verdict?,
+  cataloger: Text,
+  at: Moment,
+  note: Text,
+}
+
+// What the desk knows of one fragment.
+pub data File { shelf: Text, lines: List<LogLine> }
+
+export query file(staff: Staff, db: State, id: FragmentId) -> File {
+  shelf = Text(access.internal(staff, access.fragment(db, id).shelf))
+  File { shelf, lines: of_fragments(staff, db, [id]) }
+}
+
+pub fn of_fragments(staff: Staff, db: State, fragments: [FragmentId]) -> List<LogLine> {
+  ids = fragments.flat_map(id => db.log.all_with_key(it => it.fragment, id).keys())
+  Set.of(ids).keys().sorted().reversed().map(id => line(staff, db, id))
+}
+
+pub fn of_test(staff: Staff, db: State, pair: Pair) -> List<LogLine> {
+  db.log.all_with_key(it => it.pair, pair).reversed().keys().map(id => line(staff, db, id))
+}
+
+fn line(staff: Staff, db: State, id: Str) -> LogLine {
+  entry = db.log.get(id) else panic("the id came from the log")
+  LogLine {
+    id,
+    test: naming.pair(db, entry.pair),
+    verdict: entry.verdict,
+    cataloger: account.name_of(db, entry.cataloger_id),
+    at: entry.at,
+    note: access.internal(staff, entry.note),
+  }
+}
