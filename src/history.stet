@@ -1,4 +1,7 @@
 // The desk's log, with its handling notes, newest first. All of it is for catalogers only.
+import fields
+import text_search
+import extra/data_table { Query, ServerPage }
 import server/backend { Staff }
 import ../share/fragments { FragmentId }
 import ../share/pairs { NamedPair, Pair }
@@ -18,8 +21,18 @@ pub data LogLine {
   note: Text,
 }
 
+pub LogLine is fields.Fields
+
 // What the desk knows of one fragment.
 pub data File { shelf: Text, lines: List<LogLine> }
+
+export query log(staff: Staff, db: State, query: Query) -> ServerPage<LogLine> {
+  words = query.search_words()
+  var ids = db.log.all().reversed().keys()
+  if not words.is_empty() { ids.retain(id => mentions(line(staff, db, id), words)) }
+  page = query.page_of(ids)
+  ServerPage { rows: page.rows.map(id => line(staff, db, id)), total: page.total, query }
+}
 
 export query file(staff: Staff, db: State, id: FragmentId) -> File {
   shelf = Text(access.internal(staff, access.fragment(db, id).shelf))
@@ -45,4 +58,9 @@ fn line(staff: Staff, db: State, id: Str) -> LogLine {
     at: entry.at,
     note: access.internal(staff, entry.note),
   }
+}
+
+fn mentions(line: LogLine, words: [Text]) -> Bool {
+  text = "{line.test.title()} {line.cataloger} {line.note}"
+  words.all(word => text_search.contains(text, word))
 }

@@ -42,3 +42,20 @@ test "an uncertain test is given a new result from its own screen" with scenario
       and not tab.is_visible("Record result")
   })
 }
+
+test "the log has every result, newest first, and finds a note" with scenarios, test_tabs {
+  play(() => {
+    tab = sample_museum().zainab.open_tab("/desk")
+    tab.click("Log")
+    expect tab.texts(css("tbody .badge"))
+      == ["Mismatch", "Uncertain"] + List.filled(6, Text("Joined"))
+    tab.type("Search", "salt")
+    test_tabs.wait(1s)
+    expect tab.texts(css("tbody td"))[..4] == [
+      "IM 124501 edge B with IM 124522 edge A",
+      "Joined",
+      "Tight fit. Salt bloom on the reverse, so lift it from below.",
+      "zainab",
+    ]
+  })
+}

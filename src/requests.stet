@@ -30,6 +30,8 @@ pub fn State.own_pairs(self, user: User) -> List<Pair> {
 
 pub fn State.asks(self, _: Staff, pair: Pair) -> List<Ask> { asks_of(@tests.get(pair)) }
 
+pub fn State.all_pairs(self, _: Staff) -> List<Pair> { @tests.all().keys() }
+
 pub fn State.waiting(self, _: Staff) -> List<Pair> {
   @tests.all().keys().filter(pair => @status(pair) is :waiting)
 }

@@ -10,6 +10,7 @@ import ./deciding
 import ./overview
 import ./bench
 import ./history
+import ./register
 import ./people
 import ./reset
 import ./state { database }
@@ -31,6 +32,7 @@ pub fn add(edit router: backend.Router) {
   overview.add_routes(edit router)
   bench.add_routes(edit router)
   history.add_routes(edit router)
+  register.add_routes(edit router)
   people.add_routes(edit router)
   reset.add_routes(edit router)
   backend.add_sign_out(edit router, database)

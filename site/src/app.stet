@@ -6,6 +6,8 @@ import ./layout { Layout }
 import ./account_screen
 import ./ask_screen
 import ./catalog_screen
+import ./desk/log_screen
+import ./desk/register_screen
 import ./desk/test_screen
 import ./desk/tray_screen
 import ./desk/trays_screen

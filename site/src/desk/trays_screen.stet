@@ -3,31 +3,28 @@ import icons { Icon }
 import locale
 import /src/bench { TraySummary }
 import ../drawing/group_drawing { GroupDrawing }
-import ../layout { Shell }
 import ../parts { FragileBadge }
+import ./desk_layout { DeskLayout }
 
 const trays_at_a_time = 24
 
-view TraysScreen(limit: Size = trays_at_a_time) at "/desk" in Shell {
+view TraysScreen(limit: Size = trays_at_a_time) at "/desk" in DeskLayout {
   live listed = await Server.bench.list(limit)
 
   <title>"Trays"</title>
-  <main class="flow">
-    <h1>"Desk"</h1>
-    if @listed.trays.is_empty() {
-      <div class="empty"><Icon name={icons.inbox}/><p>"No tests are waiting."</p></div>
-    } else {
-      <p class="muted">
-        "{@listed.waiting_count.with_noun("test is", "tests are")} waiting. A tray has every test of one group, so its pieces only come out once."
-      </p>
-      <ul class="gallery">
-        for tray in @listed.trays key tray.group.id() { <TrayCard tray={tray}/> }
-      </ul>
-      if @listed.tray_count > limit {
-        <a href="/desk?limit={limit + trays_at_a_time}">"More trays"</a>
-      }
+  if @listed.trays.is_empty() {
+    <div class="empty"><Icon name={icons.inbox}/><p>"No tests are waiting."</p></div>
+  } else {
+    <p class="muted">
+      "{@listed.waiting_count.with_noun("test is", "tests are")} waiting. A tray has every test of one group, so its pieces only come out once."
+    </p>
+    <ul class="gallery">
+      for tray in @listed.trays key tray.group.id() { <TrayCard tray={tray}/> }
+    </ul>
+    if @listed.tray_count > limit {
+      <a href="/desk?limit={limit + trays_at_a_time}">"More trays"</a>
     }
-  </main>
+  }
 }
 
 view TrayCard(tray: TraySummary) {

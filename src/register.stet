@@ -1,0 +1,44 @@
+// Every test that anyone has asked for, whatever its status, for catalogers to look through.
+import fields
+import text_search
+import extra/data_table { Query, ServerPage }
+import server/backend { Staff }
+import ../share/pairs { NamedPair, Pair }
+import ../share/results { Status }
+import ./account
+import ./naming
+import ./state { State }
+
+// `askers` are in the order that they asked, and `asked_at` is when the first did.
+pub data Registered { test: NamedPair, status: Status, askers: List<Text>, asked_at: Moment }
+
+pub Registered is fields.Fields
+
+export query list(staff: Staff, db: State, query: Query) -> ServerPage<Registered> {
+  (statuses, words) = (query.filter_values("status"), query.search_words())
+  pairs =
+    db.all_pairs(staff).filter(pair => statuses.is_empty() or statuses.has(db.status(pair).name))
+  var found = pairs.map(pair => registered(staff, db, pair))
+  found.retain(it => words.all(word => mentions(it, word)))
+
+  order = query.order("-asked")
+  found.sort_by(it => it.asked_at)
+  if order.field == "status" { found.sort_by(it => Int(it.status)) }
+  if order.is_descending { found.reverse() }
+  query.page_of(found)
+}
+
+fn registered(staff: Staff, db: State, pair: Pair) -> Registered {
+  asks = db.asks(staff, pair)
+  Registered {
+    test: naming.pair(db, pair),
+    status: db.status(pair),
+    askers: asks.map(ask => account.name_of(db, ask.asker_id)),
+    asked_at: asks[0].at,
+  }
+}
+
+fn mentions(row: Registered, word: Str) -> Bool {
+  text_search.contains(row.test.title(), word)
+    or row.askers.any(name => text_search.contains(name, word))
+}

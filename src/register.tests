@@ -1,0 +1,25 @@
+import test_tabs { css }
+import server/scenarios
+import ./main { play }
+import ./samples { sample_museum }
+
+test "the desk's list has every test once, and finds those that are ruled out"
+    with scenarios, test_tabs {
+  play(() => {
+    tab = sample_museum().zainab.open_tab("/desk")
+    tab.click("All requests")
+    expect tab.count(css("tbody tr")) == 13
+    expect tab.texts(css("tbody a")).last() == "IM 124501 edge A with IM 124571 edge C"
+
+    tab.type("Search", "124544 tom")
+    test_tabs.wait(1s)
+    expect tab.texts(css("tbody td"))[..3]
+      == ["IM 124517 edge B with IM 124544 edge A", "Waiting", "Layla, then Tom"]
+
+    tab.visit("/desk/register?filter=status:ruled_out")
+    expect tab.count(css("tbody tr")) == 1
+    tab.click("IM 124501 edge A with IM 124571 edge C")
+    expect tab.is_visible("Ruled out by the join of IM 124501 edge A with IM 124517 edge C.")
+    expect tab.count(css("main form")) == 0
+  })
+}
