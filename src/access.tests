@@ -1,11 +1,15 @@
 import extra/data_table { Query }
 import server/access_test { Customer }
-import server/scenarios { anonymous }
+import server/request_search
+import server/scenarios { Reply, TestClient, anonymous }
 import server/two_worlds
+import ../share/entries { Entry, Labels }
+import ../share/fragments { Place, Remarks }
+import ../share/results { Verdict }
 import ./account { joined, signed_in }
 import ./asking { ask, edge_of, pair_of }
-import ./cataloging { add_fragment, open_desk }
-import ./deciding { decide, take_back }
+import ./cataloging { add_fragment, open_desk, plain_entry, relabel }
+import ./deciding { decide, make_join, take_back }
 import ./main { play }
 import ./people { invited }
 import ./catalog
@@ -26,7 +30,7 @@ test "each route keeps users apart" with scenarios {
 
 // The test above lets a `:shared` route send anything. This one plays a scene twice, changing only
 // a secret, and fails if any route then sends an outsider something different.
-test "only staff can tell what a member's email address is" with scenarios {
+test "only the desk can tell what a scholar's email address is" with scenarios {
   set_time_limit(5m)
   two_worlds.run(play, worlds => {
     (admin, (bo, _)) = (signed_in("admin"), invited("bo"))
@@ -56,6 +60,7 @@ fn set_up_users(name: Str) -> Customer {
   // The catalog is everyone's, so the user's name goes in their request and not in a museum number.
   count = clerk.send(Server.catalog.list(Query {})).total
   (one, other) = (add_fragment(clerk, "IM {count + 1}"), add_fragment(clerk, "IM {count + 2}"))
+  _ = relabel(clerk, one, Labels { top: "A", right: "B" })
   ask(user, "{one}A", "{other}C", reason: "{name} knows this hand")
   ask(user, "{one}B", "{other}D")
   decide(clerk, "{one}B", "{other}D", :join)
@@ -74,20 +79,64 @@ fn set_up_users(name: Str) -> Customer {
 }
 
 // Bo asks for the same pair as Ann, and then withdraws, since those are the likeliest to give her
-// away.
+// away. One of her requests is ruled out and restored meanwhile.
 test "a scholar can't tell what another has asked for" with scenarios {
   set_time_limit(5m)
   two_worlds.run(play, worlds => {
-    _ = open_desk(3)
-    (ann, bo) = (joined("ann"), joined("bo"))
+    (zainab, ann, bo) = (open_desk(3), joined("ann"), joined("bo"))
     _ = worlds.secretly(owner: ann, outsiders: [bo, anonymous()], () => {
       ask(ann, "1B", "3D")
       ask(ann, "2C", "3A")
       ann.post_call(Server.asking.propose(edge_of("1A"), edge_of("2C"), "The same hand"))
     })
 
+    bo.send(Server.asking.withdraw(pair_of("2C", "3A")))
     ask(bo, "2C", "1A")
     ask(bo, "1B", "3D")
     bo.send(Server.asking.withdraw(pair_of("1B", "3D")))
+    make_join(zainab, bo, "2B", "3A")
+    _ = bo.send(Server.asking.mine())
+    take_back(zainab, "2B", "3A")
   })
+}
+
+test "a scholar can't tell who else asked for a test that didn't join" with scenarios {
+  set_time_limit(5m)
+  verdict = each(Verdict.mismatch, :uncertain)
+  two_worlds.run(play, worlds => {
+    (zainab, ann, bo) = (open_desk(2), joined("ann"), joined("bo"))
+    _ = worlds.secretly(owner: ann, outsiders: [bo], () => {
+      ann.post_call(Server.asking.propose(edge_of("1A"), edge_of("2C"), "A wild guess"))
+    })
+
+    ask(bo, "1A", "2C")
+    decide(zainab, "1A", "2C", verdict)
+    expect bo.send(Server.asking.withdraw(pair_of("1A", "2C"))) fails _
+  })
+}
+
+test "a scholar can't tell what a handling note says, or where a fragment is kept" with scenarios {
+  set_time_limit(5m)
+  two_worlds.run(play, worlds => {
+    (zainab, ann) = (open_desk(2), joined("ann"))
+    ask(ann, "1A", "2C")
+    _ = worlds.secretly_either(
+      owner: zainab,
+      outsiders: [ann, anonymous()],
+      () => write_secrets(zainab, "Crumbling", "Vault"),
+      () => write_secrets(zainab, "Sound", "Attic"),
+    )
+
+    expect ann.send(Server.asking.withdraw(pair_of("1A", "2C"))) fails _
+  })
+}
+
+fn write_secrets(cataloger: TestClient, note: Remarks, shelf: Place) -> Reply {
+  decide(cataloger, "1A", "2C", :join, note)
+  cataloger.post_call(Server.cataloging.add(Entry { ..plain_entry("IM 3"), shelf }))
+}
+
+test "no request breaks a rule or panics" (seed: request_search.Seed) with scenarios {
+  set_time_limit(5m)
+  request_search.run(play, seed, set_up_users)
 }

@@ -45,7 +45,7 @@ test "a scholar can't add a fragment" with scenarios {
   })
 }
 
-fn relabel(cataloger: TestClient, id: FragmentId, labels: Labels) -> Labels {
+pub fn relabel(cataloger: TestClient, id: FragmentId, labels: Labels) -> Labels {
   saved = cataloger.send(Server.cataloging.entry(id))
   cataloger.send(Server.cataloging.update(id, Edit.of(saved, Entry { ..saved, labels }))).labels
 }
