@@ -25,7 +25,7 @@ The brief is silent on these. Each line says what the app does until the owner d
 | Ask for a test, and see or withdraw their own requests | | yes | yes | yes |
 | See other people's requests | | | yes | yes |
 | See handling notes, and where a fragment is kept | | | yes | yes |
-| Add or correct a fragment | | | yes | yes |
+| Add or correct a fragment, or its photograph | | | yes | yes |
 | Record a result, or undo one | | | yes | yes |
 | Invite or disable a scholar | | | yes | yes |
 | Give out roles | | | | yes |
@@ -61,3 +61,5 @@ The brief is silent on these. Each line says what the app does until the owner d
 - Two fragments of one group can still be tested, since a join may close a ring.
 - A test between two groups is on both trays. The desk doesn't list a tray if another has all of
   its tests.
+- A fragment has one photograph, of up to 10 MB. It's sent as it was uploaded, with whatever the
+  camera saved in it.

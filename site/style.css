@@ -50,8 +50,11 @@ h1 .badge { font-family: var(--font-sans); letter-spacing: normal; vertical-alig
 .picker { display: grid; gap: 0.5rem }
 .suggestion { display: grid }
 .edge-choices [aria-pressed=true] { background: var(--lapis); color: #fff }
-.previews { grid-template-columns: repeat(auto-fit, minmax(16rem, 1fr)) }
+.previews { display: grid; gap: 1rem; grid-template-columns: repeat(auto-fit, minmax(16rem, 1fr)) }
 .previews > .empty { min-height: 18rem; align-content: center; background: var(--cloth); border-radius: var(--radius) }
+
+.photograph { display: grid; gap: 0.5rem; margin: 0; font-size: 0.9em }
+.photograph img { display: block; width: 100%; height: min(26rem, 80vw); object-fit: contain }
 
 .requests li > div, .log li > div { display: grid; gap: 0.3rem }
 

@@ -12,6 +12,7 @@ import ./cataloging { add_fragment, open_desk, plain_entry, relabel }
 import ./deciding { decide, make_join, take_back }
 import ./main { play }
 import ./people { invited }
+import ./photos { add_photo }
 import ./catalog
 
 // This fails if a user can see or change what's another's, or use what's only for staff. It finds
@@ -23,6 +24,7 @@ test "each route keeps users apart" with scenarios {
     :shared("/_calls/reset/*"),
     :shared("/_calls/catalog/*"),
     :shared("/_calls/overview/get"),
+    :shared("GET /photos/:id"),
     :shared_input("POST /_calls/asking/propose", "fragment"),
     :shared_input("POST /_calls/asking/withdraw", "fragment"),
   ])
@@ -61,6 +63,7 @@ fn set_up_users(name: Str) -> Customer {
   count = clerk.send(Server.catalog.list(Query {})).total
   (one, other) = (add_fragment(clerk, "IM {count + 1}"), add_fragment(clerk, "IM {count + 2}"))
   _ = relabel(clerk, one, Labels { top: "A", right: "B" })
+  add_photo(clerk, one)
   ask(user, "{one}A", "{other}C", reason: "{name} knows this hand")
   ask(user, "{one}B", "{other}D")
   decide(clerk, "{one}B", "{other}D", :join)
@@ -71,7 +74,7 @@ fn set_up_users(name: Str) -> Customer {
     staff: [copy admin, copy clerk],  // They may see every user's data.
     staff_only: [
       "/_calls/people/*", "/_calls/cataloging/*", "/_calls/deciding/*", "/_calls/bench/*",
-      "/_calls/history/*", "/_calls/register/*",
+      "/_calls/history/*", "/_calls/register/*", "/_calls/photos/*",
     ],
     refused: [(signed_out, "/_calls/account/my_name"), (clerk, only_for_admins)],
     leavers: [(leaver, admin.new_call(Server.people.set_disabled(leaver_id, true)))],

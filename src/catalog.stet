@@ -54,6 +54,7 @@ pub data Tried { test: NamedPair, verdict: Verdict, at: Moment }
 pub data Record {
   id: FragmentId,
   details: Details,
+  photo_added_at: Moment?,
   edges: List<EdgeState>,
   group: Group,
   tried: List<Tried>,
@@ -75,6 +76,7 @@ fn record_of(db: State, id: FragmentId) -> Record {
   Record {
     id,
     details: fragment.details,
+    photo_added_at: db.photos.get(id)?.added_at,
     edges,
     group: grouping.group_of(db, id),
     tried: tried(db, id),

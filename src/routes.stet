@@ -1,6 +1,7 @@
 // The server's routes.
 import server/backend
 import server/http
+import server/verbs { Verbs }
 import ./account
 import ./account_mail
 import ./catalog
@@ -11,6 +12,7 @@ import ./overview
 import ./bench
 import ./history
 import ./register
+import ./photos
 import ./people
 import ./reset
 import ./state { database }
@@ -33,7 +35,9 @@ pub fn add(edit router: backend.Router) {
   bench.add_routes(edit router)
   history.add_routes(edit router)
   register.add_routes(edit router)
+  photos.add_routes(edit router)
   people.add_routes(edit router)
+  router.stream("GET /photos/:id", photos.send)
   reset.add_routes(edit router)
   backend.add_sign_out(edit router, database)
   router.background(() => account_mail.send_codes(database))

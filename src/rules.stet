@@ -6,11 +6,12 @@ part of state
 pub State is saved_state.Stored {
   keeps_members = true
   keeps_jobs = true
+  keeps_files = true
   staff_role = Role.cataloger.rank()  // The lowest rank for an export that takes `Staff`.
 
   fn rules(before: State, after: State, edit tx: saved_state.Tx) {
     // A new table won't compile until it's listed here.
-    State { names, fragments: _, tests: _, findings: _, log: _ } = after
+    State { names, fragments: _, photos: _, tests: _, findings: _, log: _ } = after
 
     only_own_name = names.all_changes(before.names, (member_id, _, _) => member_id == tx.user_id)
     kept_own_name =
@@ -41,6 +42,7 @@ fn is_cataloger(tx: saved_state.Tx) -> Bool { tx.role >= Role.cataloger.rank() }
 
 fn catalog_rules(before: State, after: State, edit tx: saved_state.Tx) {
   is_same = after.fragments.all_changes(before.fragments, (_, _, _) => false)
+    and after.photos.all_changes(before.photos, (_, _, _) => false)
   kept_catalog = tx.keeps_rule("only a cataloger changes the catalog", is_same or is_cataloger(tx))
   proved require kept_catalog
 

@@ -5,6 +5,7 @@ part findings, requests, rules
 import calls
 import unicode
 import server/backend { Staff, User }
+import server/backend_uploads { SavedFile }
 import server/members
 import server/private_rows { Private }
 import server/saved_state
@@ -35,10 +36,13 @@ pub FragmentIndexes is store.Indexes<FragmentId, Fragment> {
 // "IM 55357" and "im55357" are one museum number.
 pub fn number_key(number: Str) -> Text { unicode.name_key(number).replace(" ", "") }
 
+pub data Photo { file: SavedFile, added_at: Moment }
+
 pub type State {
   // By user id. Show these to others, and not email addresses.
   pub names: store.Table<Text, UserName> = store.Table(),
   pub fragments: store.Table<FragmentId, Fragment, store.InMemory, FragmentIndexes> = store.Table(),
+  pub photos: store.Table<FragmentId, Photo> = store.Table(),
   // See requests.stet.
   tests: store.Table<Pair, Test, store.InMemory, TestIndexes> = store.Table(),
   pub findings: store.Table<Pair, Finding, store.InMemory, FindingIndexes> = store.Table(),

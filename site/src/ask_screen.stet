@@ -11,6 +11,7 @@ import ./drawing/figure { Figure }
 import ./edge_picker { EdgePicker }
 import ./layout { Shell }
 import ./parts { TestName }
+import ./photograph { Photograph }
 import ../../share/results { Join }
 
 // The choices are kept in the address, so that a fragment's screen can link to one of its edges.
@@ -81,7 +82,13 @@ view AskScreen(
           "Send request"
         </button>
       </form>
-      <Preview groups={groups_of(@first, @second)} pair={@pair} edges={@edges}/>
+      <div>
+        <Preview groups={groups_of(@first, @second)} pair={@pair} edges={@edges}/>
+        <div class="previews">
+          if @first is some(record) { <Photograph key={record.id} record={record}/> }
+          if @second is some(record) { <Photograph key={record.id} record={record}/> }
+        </div>
+      </div>
     </div>
   </main>
 }

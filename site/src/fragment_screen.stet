@@ -4,12 +4,13 @@ import locale
 import ../../share/fragments { FragmentId }
 import ../../share/pairs { Edge }
 import ../../src/account
-import ../../src/catalog { EdgeState, Tried }
+import ../../src/catalog { EdgeState, Record, Tried }
 import ../../src/history
 import ./desk/log_list { LogList }
 import ./drawing/figure { Figure }
 import ./layout { Shell }
 import ./parts { EdgeLink, FragileBadge, TestName, VerdictBadge, provenance }
+import ./photograph { Photograph, PhotographButtons }
 
 view FragmentScreen(id: Int) at "/fragments/{id}" in Shell {
   live record = await Server.catalog.record(id)
@@ -32,7 +33,8 @@ view FragmentScreen(id: Int) at "/fragments/{id}" in Shell {
       <div>
         <Figure groups={[@record.group]} current={id}/>
         <p class="prose" dir="auto">{@details.description}</p>
-        if @is_cataloger { <DeskFile id={id}/> }
+        <Photograph record={@record}/>
+        if @is_cataloger { <DeskFile record={@record}/> }
       </div>
       <div>
         <section>
@@ -55,8 +57,8 @@ view FragmentScreen(id: Int) at "/fragments/{id}" in Shell {
 }
 
 // What only catalogers see.
-view DeskFile(id: FragmentId) {
-  live found = Server.history.file(id)
+view DeskFile(record: Record) {
+  live found = Server.history.file(record.id)
 
   file = @found else return
 
@@ -66,8 +68,9 @@ view DeskFile(id: FragmentId) {
       <p>
         if file.shelf.is_blank() { "No place is recorded for it." } else { "Kept in {file.shelf}" }
       </p>
-      <a class="end" href="/desk/trays/{id}">"Open its tray"</a>
+      <a class="end" href="/desk/trays/{record.id}">"Open its tray"</a>
     </div>
+    <PhotographButtons record={record}/>
     <LogList title="From the desk's log" lines={file.lines}/>
   </div>
 }

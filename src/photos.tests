@@ -1,0 +1,62 @@
+import codec
+import test_tabs { css }
+import server/scenarios { TestClient, anonymous }
+import ./account { joined }
+import ./cataloging { open_desk }
+import ./main { play }
+import ./catalog
+
+fn one_pixel() -> List<u8> {
+  codec.from_base64(
+    "iVBORw0KGgoAAAANSUhEUgAAAAEAAAABCAYAAAAfFcSJAAAADUlEQVR42mNk+M9QDwADhgGAWjR9awAAAABJRU5ErkJggg=="
+  ) else never
+}
+
+pub fn add_photo(sender: TestClient, id: FragmentId, bytes: [u8] = one_pixel()) {
+  photo: PhotoUpload = calls.Upload {
+    client_file_name: "obverse.png",
+    client_content_type: "image/png",
+    bytes,
+  }
+
+  sender.send(Server.photos.set(id, photo))
+}
+
+test "only a cataloger adds a photograph, and only those who are signed in see it" with scenarios {
+  play(() => {
+    (zainab, ann) = (open_desk(1), joined("ann"))
+    expect add_photo(ann, 1) fails e and e.kind is :forbidden
+    expect add_photo(zainab, 2) fails e and e.kind is :not_found
+    expect add_photo(zainab, 1, bytes: "<svg/>") fails e and e.message.contains("Choose a JPEG")
+    expect ann.get("/photos/1").status() == 404
+    add_photo(zainab, 1)
+    expect ann.get("/photos/1").status() == 200 and anonymous().get("/photos/1").status() == 401
+  })
+}
+
+test "a newer photograph isn't removed by someone who saw an older one" with scenarios {
+  play(() => {
+    zainab = open_desk(1)
+    add_photo(zainab, 1)
+    seen = calls.Seen.of(zainab.send(Server.catalog.record(1)).photo_added_at)
+    scenarios.wait(1s)
+    add_photo(zainab, 1)
+    expect zainab.send(Server.photos.remove(1, seen)) fails e and e.code == "changed_elsewhere"
+  })
+}
+
+test "a photograph shows as a scholar compares two pieces, until it's removed"
+    with scenarios, test_tabs {
+  play(() => {
+    desk = open_desk(2).open_tab("/fragments/2")
+    desk.add_file("obverse.png", "image/png", one_pixel())
+    desk.type(css("input[type=file]"), "obverse.png")
+    expect test_tabs.becomes_true(10s, () => desk.is_visible("Replace the photograph"))
+
+    study = joined("ann").open_tab("/ask?one=1&other=2")
+    expect study.texts(css(".photograph figcaption")) == ["Photograph of IM 2"]
+    desk.click("Remove the photograph")
+    desk.click("Remove it")
+    expect test_tabs.becomes_true(15s, () => study.count(css(".photograph")) == 0)
+  })
+}
