@@ -1,9 +1,9 @@
 // A group of joined fragments, with what it takes to draw it. A fragment with no joins is a group
 // of one.
 import ./fragments { BrokenEdge, FragmentId }
-import ./pairs { Pair }
+import ./pairs { Edge, Pair }
 
-pub data Piece { key id: FragmentId, number: Text, is_fragile: Bool, edges: List<BrokenEdge> }
+pub data Piece { key id: FragmentId, number: Text, edges: List<BrokenEdge> }
 
 // The pieces are in the order that they were cataloged.
 pub data Group { pieces: List<Piece>, joins: List<Pair> } where not pieces.is_empty()
@@ -12,6 +12,11 @@ pub data Group { pieces: List<Piece>, joins: List<Pair> } where not pieces.is_em
 pub fn Group.id(self) -> FragmentId { @pieces[0].id }
 
 pub fn Group.has(self, id: FragmentId) -> Bool { @pieces.any(piece => piece.id == id) }
+
+pub fn Group.has_free(self, edge: Edge) -> Bool {
+  piece = @pieces.first_where(it => it.id == edge.fragment) else return false
+  piece.edges.any(it => it.label == edge.label) and not @joins.any(join => join.has(edge))
+}
 
 pub fn Group.free_edge_count(self) -> Int {
   @pieces.sum(piece => piece.edges.size) - 2 * @joins.size

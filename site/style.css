@@ -1,8 +1,21 @@
 @import "stet/look";
 
-/* The build works out the page's colors from this one. `stet doc PAGE-PARTS.look` has the other settings, and the classes. */
+/* The build works out the page's colors from this one. */
 @palette { color: #1f4e8c; gray: warm }
 
+/* Lapis marks what's proposed, and gold what's confirmed. Pieces are drawn on a cloth. */
+:root {
+  --font-size: 15px;
+  --font-heading: "Iowan Old Style", "Palatino Linotype", Palatino, Georgia, "Liberation Serif", serif;
+  --lapis: light-dark(#1f4e8c, #3a72c4);
+  --gold: #f2b824;
+  --cloth: light-dark(#f3ede2, #26221d);
+}
+
+/* Signing in */
+.welcome { display: grid; gap: 2rem 4rem; place-content: center; align-items: center; min-height: 100dvh; padding: 1.5rem }
+.welcome > :first-child { text-align: center }
+.welcome h1 { font-size: 2.2rem }
 .sign-in { width: 100%; max-width: 24rem; margin-inline: auto }
 .signed-out { visibility: hidden }
 .sign-in-again { width: 26rem; border: 0; background: none; box-shadow: none }
@@ -11,63 +24,58 @@
 .sign-in-again::backdrop { background: var(--background) }
 fieldset[name=code] { display: contents }
 
-/* Lapis marks what's proposed, and gold what's confirmed. Pieces are drawn on a cloth. */
-:root {
-  --font-heading: "Iowan Old Style", "Palatino Linotype", Palatino, Georgia, "Liberation Serif", serif;
-  --lapis: light-dark(#1f4e8c, #4a82d1);
-  --gold: #f2b824;
-  --cloth: light-dark(#f3ede2, #26221d);
+/* Layout */
+.account { display: flex; align-items: center; gap: 0.5rem; color: inherit; text-decoration: none }
+.with-aside { display: grid; gap: 1.5rem 2.5rem; align-items: start; max-width: none }
+.with-aside > * { display: grid; grid-template-columns: minmax(0, 1fr); gap: 1.25rem; min-width: 0 }
+.with-aside section { display: grid; gap: 0.5rem }
+.stats { grid-template-columns: repeat(3, minmax(0, 1fr)) }
+.stats + .with-aside { margin-top: 2rem }
+
+@media (min-width: 56rem) {
+  .welcome { grid-template-columns: 28rem 22rem }
+  .with-aside { grid-template-columns: minmax(0, 1fr) 22rem }
+  .with-aside.aside-first { grid-template-columns: 24rem minmax(0, 1fr) }
 }
 
-.account { display: flex; align-items: center; gap: 0.5rem; color: inherit; text-decoration: none }
-.excerpt { display: -webkit-box; -webkit-box-orient: vertical; -webkit-line-clamp: 2; overflow: hidden }
-.cloth { background: var(--cloth); border-radius: var(--radius); overflow: hidden }
-
+/* Text */
+h1 .badge { font-family: var(--font-sans); letter-spacing: normal; vertical-align: middle }
 .prose { white-space: pre-line; overflow-wrap: anywhere }
 .prose:empty { display: none }
-h1 .badge { font-family: var(--font-sans); letter-spacing: normal; vertical-align: middle }
+.excerpt { display: -webkit-box; -webkit-box-orient: vertical; -webkit-line-clamp: 2; overflow: hidden }
+.edge { display: inline-block }
+.requests li > div, .log li > div, .tried li > div { display: grid; gap: 0.3rem }
 
-.with-aside { display: grid; gap: 1rem 2.5rem; align-items: start; max-width: none }
-.with-aside > * { display: grid; gap: 1.25rem; min-width: 0 }
-.with-aside section { display: grid; gap: 0.5rem }
-.stats + .with-aside { margin-top: 2rem }
-@media (min-width: 56rem) { .with-aside { grid-template-columns: minmax(0, 1fr) 22rem } }
-
-.field-grid { display: grid; grid-template-columns: repeat(auto-fit, minmax(15rem, 1fr)); gap: 1rem }
-.field-grid.sides { grid-template-columns: repeat(auto-fit, minmax(7rem, 1fr)) }
-
-.edge { white-space: nowrap }
+/* Drawings and photographs */
+.cloth { background: var(--cloth); border-radius: var(--radius); overflow: hidden }
+.gallery { display: grid; grid-template-columns: repeat(auto-fill, minmax(14rem, 1fr)); gap: 1.5rem 1rem; margin: 0; padding: 0; list-style: none }
+.tile { display: grid; gap: 0.25rem; color: inherit; text-decoration: none }
+.tile > * { margin: 0 }
+.tile .cloth { margin-bottom: 0.4rem }
+.tile:hover .cloth { outline: 2px solid var(--lapis) }
+.previews { display: grid; gap: 1rem; grid-template-columns: repeat(auto-fit, minmax(16rem, 1fr)) }
+.previews:empty { display: none }
+.empty.cloth { min-height: 18rem; align-content: center }
+.photograph { display: grid; gap: 0.5rem; margin: 0; font-size: 0.9em }
+.photograph img { display: block; width: 100%; height: min(26rem, 80vw); object-fit: contain }
 .edge-label { flex: none; display: grid; place-items: center; min-width: 2rem; height: 2rem; border: 1px solid #7d5833; border-radius: 1rem; background: #fffaf0; color: #2d2114; font-weight: 600 }
 .edge-label.joined { background: var(--gold) }
 
-.gallery { display: grid; grid-template-columns: repeat(auto-fill, minmax(14rem, 1fr)); gap: 1.5rem 1rem; list-style: none; padding: 0; margin: 0 }
-.tile { display: grid; gap: 0.15rem; color: inherit; text-decoration: none }
-.tile > * { margin: 0 }
-.tile .cloth { margin-bottom: 0.5rem }
-.tile:hover .cloth { outline: 2px solid var(--lapis) }
-
-@media (min-width: 56rem) { .with-aside.aside-first { grid-template-columns: 24rem minmax(0, 1fr) } }
+/* Forms */
+.field-grid { display: grid; grid-template-columns: repeat(auto-fit, minmax(17rem, 1fr)); gap: 1rem }
+.field-grid.sides { grid-template-columns: repeat(auto-fit, minmax(7rem, 1fr)) }
 .picker { display: grid; gap: 0.5rem }
-.suggestion { display: grid }
+.suggestion { display: grid; padding-block: 0.2rem }
 .edge-choices [aria-pressed=true] { background: var(--lapis); color: #fff }
-.previews { display: grid; gap: 1rem; grid-template-columns: repeat(auto-fit, minmax(16rem, 1fr)) }
-.previews > .empty { min-height: 18rem; align-content: center; background: var(--cloth); border-radius: var(--radius) }
 
-.photograph { display: grid; gap: 0.5rem; margin: 0; font-size: 0.9em }
-.photograph img { display: block; width: 100%; height: min(26rem, 80vw); object-fit: contain }
-
-.requests li > div, .log li > div { display: grid; gap: 0.3rem }
-
-.tile .cloth { position: relative }
-.tile .cloth > .row { position: absolute; inset: 0.5rem 0.5rem auto; justify-content: space-between }
-
+/* A test at the desk */
 .test h2 { margin: 0; font-size: 1.05rem }
-.test form { max-width: none; border-top: 1px solid var(--border); padding-top: 1rem }
-.test footer { align-items: center }
+.test form { gap: 0.75rem; max-width: none; border-top: 1px solid var(--border); padding-top: 1rem }
+.test textarea { min-height: 2.4rem }
 .askers { display: grid; gap: 0.6rem; margin: 0; padding: 0; list-style: none }
 .askers:empty { display: none }
 .verdicts { display: flex; flex-flow: row wrap; gap: 0.5rem }
-.verdicts label { flex: 1; margin: 0; padding: 0.6rem 0.8rem; border: 1px solid var(--input); border-radius: var(--radius); cursor: pointer }
+.verdicts label { flex: 1 0 8rem; margin: 0; padding: 0.5rem 0.7rem; border: 1px solid var(--input); border-radius: var(--radius); cursor: pointer }
 .verdicts label:has(:checked) { border-color: var(--lapis); outline: 1px solid var(--lapis) }
 
 @media print {

@@ -120,7 +120,7 @@ test "the form flags a taken edge, and stops a pair that has been tried" with sc
       css("form .alert"),
       "Already joined: IM 124501 edge A with IM 124517 edge C",
     )
-    expect tab.is_enabled("Send request")
+    expect tab.is_enabled("Send request") and tab.count(css(".drawing")) == 2
 
     stopped = [
       ("one=2&one_edge=C&other=1&other_edge=A", "These edges are already joined."),

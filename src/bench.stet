@@ -27,9 +27,16 @@ pub data BenchTest {
   blockers: List<Join>,
 }
 
-pub data TraySummary { group: Group, test_count: Int, fetch_count: Int, since: Moment }
+// `is_fragile` is true if any of the pieces to fetch is.
+pub data TraySummary {
+  group: Group,
+  test_count: Int,
+  fetch_count: Int,
+  is_fragile: Bool,
+  since: Moment,
+}
 
-pub data TrayList { waiting_count: Int, tray_count: Int, trays: List<TraySummary> }
+pub data TrayList { tray_count: Int, trays: List<TraySummary> }
 
 // A fragment to bring from the store.
 pub data Fetch {
@@ -59,10 +66,8 @@ export query waiting_count(staff: Staff, db: State) -> Int { db.waiting(staff).s
 
 // Gives the fullest trays, up to `limit`.
 export query list(staff: Staff, db: State, limit: Size) -> TrayList {
-  waiting = db.waiting(staff)
-  listed = trays.worth_listing(db, waiting)
+  listed = trays.worth_listing(db, db.waiting(staff))
   TrayList {
-    waiting_count: waiting.size,
     tray_count: listed.size,
     trays: listed[..min(limit, listed.size)].map(tray => summary(staff, db, tray)),
   }
@@ -70,10 +75,12 @@ export query list(staff: Staff, db: State, limit: Size) -> TrayList {
 
 fn summary(staff: Staff, db: State, tray: Tray) -> TraySummary {
   asks = tray.tests.flat_map(pair => db.asks(staff, pair))
+  to_fetch = fragments_on(tray)
   TraySummary {
     group: tray.group,
     test_count: tray.tests.size,
-    fetch_count: fragments_on(tray).size,
+    fetch_count: to_fetch.size,
+    is_fragile: to_fetch.any(id => access.fragment(db, id).details.is_fragile),
     since: asks.map(ask => ask.at).min() else panic("a listed tray has a request"),
   }
 }

@@ -75,7 +75,7 @@ pub fn record_on(tab: BrowserTab, title: Str, verdict: Str, note: Str = "") {
 test "a cataloger works through a tray, and a join clears its rival" with scenarios, test_tabs {
   play(() => {
     tab = sample_museum().zainab.open_tab("/desk")
-    expect tab.texts(css("nav .badge")) == ["4"]
+    expect tab.texts(css("nav .badge")) == ["4"] and tab.is_visible("4 tests are waiting.")
     expect tab.texts(css(".tile h3")) == ["IM 124501 + IM 124517 + 2 more", "IM 58410 + IM 58433"]
     expect tab.texts(css(".tile .badge")) == ["3 tests", "Fragile", "1 test"]
     expect tab.texts(css(".tile p"))[0] == "6 pieces, first asked Mar 1, 2027"

@@ -11,8 +11,7 @@ pub fn group_of(db: State, start: FragmentId) -> Group {
   var seen = Set.of([start]), to_visit: List<FragmentId> = [start]
   while to_visit.pop() is some(id) {
     fragment = access.fragment(db, id)
-    (number, is_fragile) = (fragment.details.number, fragment.details.is_fragile)
-    pieces.push(Piece { id, number, is_fragile, edges: fragment.edges })
+    pieces.push(Piece { id, number: fragment.details.number, edges: fragment.edges })
     for broken in fragment.edges {
       join = db.join_at(Edge { fragment: id, label: broken.label }) else continue
       joins.add(join)

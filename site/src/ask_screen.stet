@@ -7,7 +7,7 @@ import ../../share/groups { Group }
 import ../../share/pairs { Edge, Pair }
 import ../../src/asking
 import ../../src/catalog { Record }
-import ./drawing/figure { Figure }
+import ./drawing/figure { Comparison }
 import ./edge_picker { EdgePicker }
 import ./layout { Shell }
 import ./parts { TestName }
@@ -27,7 +27,15 @@ view AskScreen(
   live pair = if @edges is [a, b] { Pair.between(a, b) } else { none }
   live tried = (@first?.tried else []).first_where(it => it.test.pair == @pair)
   live joins = joins_at(@first, @one_edge) + joins_at(@second, @other_edge)
-  live is_joined = @joins.any(join => join.test.pair == @pair)
+  live obstacle: Text? = if @one is not none and @one == @other {
+    "Choose two different fragments."
+  } else if @joins.any(join => join.test.pair == @pair) {
+    "These edges are already joined."
+  } else {
+    @tried.map(
+      it => "These edges have already been tried, and the result was “{it.verdict.title}”."
+    )
+  }
 
   action send(reason: Remarks) {
     skip if running
@@ -52,23 +60,10 @@ view AskScreen(
       <form on.submit={send(form)}>
         <EdgePicker name="First" record={@first} id={edit @one} label={edit @one_edge}/>
         <EdgePicker name="Second" record={@second} id={edit @other} label={edit @other_edge}/>
-        if @one is not none and @one == @other {
-          <p class="alert danger" role="status">"Choose two different fragments."</p>
-        } else if @is_joined {
-          <p class="alert success" role="status">"These edges are already joined."</p>
-        } else if @tried is some(tried) {
-          <p class="alert danger" role="status">
-            "These edges have already been tried, and the result was “{tried.verdict.title}”."
-          </p>
+        if @obstacle is some(reason) {
+          <p class="alert danger" role="status">{reason}</p>
         } else if not @joins.is_empty() {
-          <div class="alert warning" role="status">
-            <div>
-              for join in @joins key join.test.pair {
-                <p>"Already joined: " <TestName test={join.test}/></p>
-              }
-              <p>"You can still ask, but your request will be ruled out unless that's undone."</p>
-            </div>
-          </div>
+          <TakenWarning joins={@joins}/>
         }
         <label>
           "Why might they join?"
@@ -78,12 +73,18 @@ view AskScreen(
             placeholder="The hand, the clay, a line that runs on…"
           ></textarea>
         </label>
-        <button class="primary" disabled={@pair is none or @is_joined or @tried is not none}>
+        <button class="primary" disabled={@pair is none or @obstacle is not none}>
           "Send request"
         </button>
       </form>
       <div>
-        <Preview groups={groups_of(@first, @second)} pair={@pair} edges={@edges}/>
+        if @first is none and @second is none {
+          <div class="empty cloth">
+            <Icon name={icons.puzzle}/>
+            <p>"The pieces that you choose are drawn here."</p>
+          </div>
+        }
+        <Comparison groups={groups_of(@first, @second)} edges={@edges} marks_mean="To try"/>
         <div class="previews">
           if @first is some(record) { <Photograph key={record.id} record={record}/> }
           if @second is some(record) { <Photograph key={record.id} record={record}/> }
@@ -93,20 +94,14 @@ view AskScreen(
   </main>
 }
 
-// The groups are drawn apart until there's a pair of edges to put them together by.
-view Preview(groups: [Group], pair: Pair?, edges: [Edge]) {
-  <div class="previews">
-    if groups.is_empty() {
-      <div class="empty">
-        <Icon name={icons.puzzle}/><p>"The pieces that you choose are drawn here."</p>
-      </div>
-    } else if pair is not none {
-      <Figure groups={groups} trial={pair} marked={edges} marks_mean="To try"/>
-    } else {
-      for group in groups key group.id() {
-        <Figure groups={[group]} marked={edges} marks_mean="To try"/>
+view TakenWarning(joins: [Join]) {
+  <div class="alert warning" role="status">
+    <div>
+      for join in joins key join.test.pair {
+        <p>"Already joined: " <TestName test={join.test}/></p>
       }
-    }
+      <p>"You can still ask, but your request will be ruled out unless that's undone."</p>
+    </div>
   </div>
 }
 

@@ -25,12 +25,14 @@ pub view EdgePicker(name: Str, record: Record?, edit id: FragmentId?, edit label
           <div class="suggestion">
             <b>{listing.details.number}</b>
             <small class="muted">{provenance(listing.details)}</small>
+            <small class="excerpt" dir="auto">{listing.details.description}</small>
           </div>
         }
       </Combobox>
     </label>
     if record is some(found) {
       <div class="row edge-choices" role="group" aria-label="{name} fragment's edge">
+        <span class="muted">"Which edge?"</span>
         for state in found.edges key state.edge.label {
           <button
             type="button"

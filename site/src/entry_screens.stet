@@ -102,7 +102,7 @@ view EntryFields(edit entry: Draft<Entry>, on.cancel) {
     <label>
       <input type="checkbox" checked={edit @entry.details.is_fragile}/>"It's especially fragile"
     </label>
-    <footer>
+    <footer class="row">
       <button class="primary">"Save"</button>
       <button type="button" on.click={on.cancel()}>"Cancel"</button>
     </footer>
@@ -116,14 +116,7 @@ view EntryFields(edit entry: Draft<Entry>, on.cancel) {
 fn sketch(number: Str, labels: entries.Labels?) -> Group {
   edges = (labels else entries.Labels {}).edges() catch _ { [] }
   Group {
-    pieces: [
-      Piece {
-        id: 0,
-        number: if number.is_blank() { "?" } else { number },
-        is_fragile: false,
-        edges,
-      },
-    ],
+    pieces: [Piece { id: 0, number: if number.is_blank() { "?" } else { number }, edges }],
     joins: [],
   }
 }

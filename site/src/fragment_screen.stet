@@ -87,7 +87,7 @@ view EdgeRow(id: FragmentId, state: EdgeState) {
     } else {
       <div>"Free" <small>"On the {state.edge.side.name} side"</small></div>
       <a
-        class="button ghost small"
+        class="button small"
         href="/ask?one={id}&one_edge={state.edge.label}"
         aria-label="Propose a join for edge {state.edge.label}"
       >

@@ -33,7 +33,7 @@ view RequestsScreen() at "/requests" in Shell {
         <div><dt>"Waiting"</dt><dd>{@requests.count(it => it.status is :waiting)}</dd></div>
         <div><dt>"Ruled out"</dt><dd>{@requests.count(it => it.status is :ruled_out)}</dd></div>
         <div>
-          <dt>"Joins credited to you"</dt><dd>{@requests.count(it => it.credit is some(:own))}</dd>
+          <dt>"Your joins"</dt><dd>{@requests.count(it => it.credit is some(:own))}</dd>
         </div>
       </dl>
       <div class="columns">
@@ -80,11 +80,7 @@ view RequestRow(request: OwnRequest) {
       </small>
     </div>
     if request.tried_at is none {
-      <button
-        class="ghost small"
-        aria-label="Withdraw {request.test.title()}"
-        on.click={withdraw()}
-      >
+      <button class="small" aria-label="Withdraw {request.test.title()}" on.click={withdraw()}>
         "Withdraw"
       </button>
     }

@@ -1,6 +1,7 @@
 // Goes around the desk's three lists, with a tab for each.
 import router
 import widgets/tabs
+import /src/bench
 import ../layout { Shell }
 
 table Section | title: Str     | address: Href {
@@ -10,11 +11,14 @@ table Section | title: Str     | address: Href {
 }
 
 pub view DeskLayout(children: view()) in Shell {
+  live waiting_count = await Server.bench.waiting_count()
   live section = Section.from_name(router.segments().get(1) else "") else :trays
 
   <main class="flow">
     <header>
-      <h1>"Desk"</h1>
+      <hgroup>
+        <h1>"Desk"</h1><p>"{@waiting_count.with_noun("test is", "tests are")} waiting."</p>
+      </hgroup>
       <a class="button" href="/people">"People"</a>
     </header>
     <tabs.Tabs

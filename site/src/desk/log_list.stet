@@ -1,6 +1,6 @@
 // Lines from the desk's log, beside a tray, a test or a fragment.
 import locale
-import /share/pairs { NamedPair }
+import /share/pairs { NamedPair, Pair }
 import /share/results { Verdict }
 import /src/history { LogLine }
 import ../parts { VerdictBadge }
@@ -35,13 +35,10 @@ pub view OutcomeBadge(verdict: Verdict?) {
   }
 }
 
-// Leads to the test's own screen, where its result can be undone.
-pub view TestLink(test: NamedPair, ...a) {
-  (one, other) = (test.pair.first, test.pair.second)
-  <a
-    href="/desk/test?one={one.fragment}&one_edge={one.label}&other={other.fragment}&other_edge={other.label}"
-    ...
-  >
-    {test.title()}
-  </a>
+pub view TestLink(test: NamedPair, ...a) {<a href={address_of(test.pair)} ...>{test.title()}</a>}
+
+// The test's own screen, where its result can be undone.
+pub fn address_of(pair: Pair) -> Href {
+  (one, other) = (pair.first, pair.second)
+  "/desk/test?one={one.fragment}&one_edge={one.label}&other={other.fragment}&other_edge={other.label}"
 }

@@ -7,9 +7,10 @@ import /share/results { Verdict }
 import /src/bench { Asker, BenchTest }
 import /src/deciding
 import ../layout { Field }
-import ../parts { Blockers, StatusBadge, TestName }
+import ../parts { Blockers, TestName }
 
-pub view TestCard(shown: BenchTest) {
+// The children go beside its name.
+pub view TestCard(shown: BenchTest, children: view()) {
   live decision = calls.deciding_on(shown.standing)
   live status = shown.standing.status
 
@@ -24,21 +25,21 @@ pub view TestCard(shown: BenchTest) {
   <article class="card stack test" aria-label={shown.test.title()} tabindex="-1">
     <div class="row">
       <h2><TestName test={shown.test}/></h2>
-      <span class="end"><StatusBadge status={@status}/></span>
+      <span class="end">children()</span>
     </div>
     <Askers askers={shown.askers}/>
     <Blockers joins={shown.blockers}/>
     if @status.is_open and not shown.askers.is_empty() {
       <form key={shown.standing.revision} on.submit={record(form)}>
         <ResultFields/>
-        <footer>
+        <div class="row">
           <button class="primary screen-only">"Record result"</button>
           if shown.rival_count > 0 {
             <small class="muted rivals">
               "A join will rule out {other_requests(shown.rival_count)}."
             </small>
           }
-        </footer>
+        </div>
       </form>
     }
     if shown.has_result {
@@ -47,14 +48,14 @@ pub view TestCard(shown: BenchTest) {
         on.submit={await Server.deciding.undo(@decision.seen, form)}
       >
         <Field label="Why is it being undone?" name="reason" dir="auto" required/>
-        <footer>
+        <div class="row">
           <button class="danger">"Undo this result"</button>
           if @status is :joined and shown.rival_count > 0 {
             <small class="muted rivals">
               "Undoing it will restore {other_requests(shown.rival_count)}."
             </small>
           }
-        </footer>
+        </div>
       </form>
     }
   </article>

@@ -2,8 +2,9 @@
 import /share/fragments { Label }
 import /share/pairs { Edge }
 import /src/bench
-import ../drawing/figure { Figure }
+import ../drawing/figure { Comparison }
 import ../layout { Shell }
+import ../parts { StatusBadge }
 import ./fetch_list { FetchList }
 import ./log_list { LogList }
 import ./test_card { TestCard }
@@ -25,13 +26,14 @@ view TestScreen(
     <h1>"{@named.first.number} with {@named.second.number}"</h1>
     <div class="with-aside">
       <div>
-        <Figure
+        <Comparison
           groups={@found.groups}
-          trial={@named.pair}
-          marked={[@named.pair.first, @named.pair.second]}
+          edges={[@named.pair.first, @named.pair.second]}
           marks_mean="This test"
         />
-        <TestCard key={@named.pair} shown={@found.test}/>
+        <TestCard key={@named.pair} shown={@found.test}>
+          <StatusBadge status={@found.test.standing.status}/>
+        </TestCard>
       </div>
       <div>
         <FetchList pieces={@found.to_fetch}/>

@@ -4,7 +4,7 @@ import /src/bench
 import ../drawing/figure { Figure }
 import ../layout { Shell }
 import ./fetch_list { FetchList }
-import ./log_list { LogList }
+import ./log_list { LogList, address_of }
 import ./test_card { TestCard }
 
 view TrayScreen(fragment: Int) at "/desk/trays/{fragment}" in Shell {
@@ -31,7 +31,11 @@ view TrayScreen(fragment: Int) at "/desk/trays/{fragment}" in Shell {
             <a href="/desk">"Choose another tray"</a>
           </div>
         }
-        for test in @tray.tests key test.test.pair { <TestCard shown={test}/> }
+        for test in @tray.tests key test.test.pair {
+          <TestCard shown={test}>
+            <a class="screen-only" href={address_of(test.test.pair)}>"See them together"</a>
+          </TestCard>
+        }
       </div>
       <div>
         <FetchList pieces={@tray.to_fetch}/>

@@ -13,10 +13,13 @@ view TraysScreen(limit: Size = trays_at_a_time) at "/desk" in DeskLayout {
 
   <title>"Trays"</title>
   if @listed.trays.is_empty() {
-    <div class="empty"><Icon name={icons.inbox}/><p>"No tests are waiting."</p></div>
+    <div class="empty">
+      <Icon name={icons.inbox}/>
+      <p>"When scholars ask for tests, they're gathered here by group."</p>
+    </div>
   } else {
     <p class="muted">
-      "{@listed.waiting_count.with_noun("test is", "tests are")} waiting. A tray has every test of one group, so its pieces only come out once."
+      "A tray has every waiting test of one group, so its pieces only come out once."
     </p>
     <ul class="gallery">
       for tray in @listed.trays key tray.group.id() { <TrayCard tray={tray}/> }
@@ -30,15 +33,13 @@ view TraysScreen(limit: Size = trays_at_a_time) at "/desk" in DeskLayout {
 view TrayCard(tray: TraySummary) {
   <li>
     <a class="tile" href="/desk/trays/{tray.group.id()}" aria-label="Tray for {tray.group.title()}">
-      <div class="cloth">
-        <GroupDrawing groups={[tray.group]} is_small={true}/>
-        <div class="row">
-          <span class="badge primary">{tray.test_count.with_noun("test", "tests")}</span>
-          if tray.group.pieces.any(piece => piece.is_fragile) { <FragileBadge/> }
-        </div>
-      </div>
+      <div class="cloth"><GroupDrawing groups={[tray.group]} is_small={true}/></div>
       <h3>{tray.group.title()}</h3>
       <p class="muted">"{tray.fetch_count} pieces, first asked {locale.moment_date(tray.since)}"</p>
+      <div class="row">
+        <span class="badge primary">{tray.test_count.with_noun("test", "tests")}</span>
+        if tray.is_fragile { <FragileBadge/> }
+      </div>
     </a>
   </li>
 }

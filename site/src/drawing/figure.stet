@@ -27,3 +27,20 @@ pub view Figure(
     </figcaption>
   </figure>
 }
+
+// Draws the groups of a test put together, if it has two edges that are free to meet, and otherwise
+// side by side.
+pub view Comparison(groups: [Group], edges: [Edge], marks_mean: Str) {
+  live pair = if edges is [one, other] { Pair.between(one, other) } else { none }
+  live are_free = edges.all(edge => groups.any(group => group.has_free(edge)))
+
+  <div class="previews">
+    if @pair is not none and @are_free {
+      <Figure groups={groups} trial={@pair} marked={edges} marks_mean={marks_mean}/>
+    } else {
+      for group in groups key group.id() {
+        <Figure groups={[group]} marked={edges} marks_mean={marks_mean}/>
+      }
+    }
+  </div>
+}

@@ -15,7 +15,7 @@ pub view GroupDrawing(
   is_small: Bool = false,
 ) {
   live joins = groups.flat_map(group => copy group.joins)
-  live links = if trial is some(pair) and not @joins.has(pair) { @joins + [pair] } else { @joins }
+  live links = if trial is some(pair) { @joins + [pair] } else { @joins }
   live layout = placement.arrange(groups.flat_map(group => copy group.pieces), @links)
   live seed = groups.first().map(group => group.id()) else 0
 
@@ -32,7 +32,6 @@ pub view GroupDrawing(
       } else {
         <a href="/fragments/{placed.piece.id}" aria-label="{placed.piece.number} in the drawing">
           <Clay placed={placed} seed={@seed} is_current={current == placed.piece.id}/>
-          <NumberTag placed={placed}/>
         </a>
       }
     }
@@ -41,11 +40,12 @@ pub view GroupDrawing(
       other = socket_of(@layout, link.second) else continue
       <path
         class={if one.meets(other) { "seam" } else { "thread" }}
-        class.trial={not @joins.has(link)}
+        class.trial={link == trial}
         d={if one.meets(other) { clay.seam(one, @seed) } else { thread(one, other) }}
       />
     }
     if not is_small {
+      for placed in @layout key placed.piece.id { <NumberTag placed={placed}/> }
       for socket in @layout.flat_map(placed => copy placed.sockets) key socket.edge {
         <EdgeTag
           socket={socket}
@@ -63,6 +63,7 @@ view Clay(placed: Placed, seed: Int, is_current: Bool = false) {
   <path
     class="clay tone-{placed.piece.id % 3}"
     class.current={is_current}
+    transform={shrunk(placed)}
     d={clay.outline(placed, seed)}
   />
   <path
@@ -100,10 +101,20 @@ view EdgeTag(socket: Socket, is_joined: Bool, is_marked: Bool) {
   </g>
 }
 
+// Leaves a gap round each piece, so that two which only lie side by side don't look joined.
+fn shrunk(placed: Placed) -> Text {
+  (center, gap) = (clay.center(placed), 6.0)
+  (across, down) = (1.0 - gap / F64(placed.width * unit), 1.0 - gap / F64(placed.height * unit))
+  "translate({center.x} {center.y}) scale({across} {down}) translate({-center.x} {-center.y})"
+}
+
+// It bows to one side, to keep clear of the numbers on any pieces in between.
 fn thread(one: Socket, other: Socket) -> Text {
   (start, end) = (clay.middle(one, 0), clay.middle(other, 0))
   (leaving, arriving) = (clay.middle(one, -50), clay.middle(other, -50))
-  "M{start.x} {start.y} C{leaving.x} {leaving.y} {arriving.x} {arriving.y} {end.x} {end.y}"
+  (across, down) = if one.side is :top | :bottom { (60, 0) } else { (0, 60) }
+  bends = "{leaving.x + across} {leaving.y + down} {arriving.x + across} {arriving.y + down}"
+  "M{start.x} {start.y} C{bends} {end.x} {end.y}"
 }
 
 fn view_box(layout: [Placed]) -> Text {

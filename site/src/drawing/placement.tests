@@ -3,7 +3,7 @@ import /share/entries { Labels }
 import /share/fragments { Label }
 
 fn piece(id: FragmentId, labels: Labels) -> Piece {
-  Piece { id, number: "IM {id}", is_fragile: false, edges: labels.edges() }
+  Piece { id, number: "IM {id}", edges: labels.edges() }
 }
 
 fn join(one: FragmentId, label: Label, other: FragmentId, other_label: Label) -> Pair {
