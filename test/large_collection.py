@@ -1,0 +1,98 @@
+#!/usr/bin/env python3
+# Fills the built server with a large collection, and checks that each screen's query gives the right
+# totals. It prints how long each took, and fails if one takes over five seconds.
+import http.client, json, os, subprocess, tempfile, threading, time, uuid
+from concurrent.futures import ThreadPoolExecutor
+
+FRAGMENTS = int(os.environ.get("FRAGMENTS", 3000))
+CHAIN = 200  # The first fragments make one long group, and the rest of the first half are in twos.
+PORT = int(os.environ["PORT"])
+connections = threading.local()
+cookie = ""
+
+
+def call(name, **arguments):
+    global cookie
+    if not hasattr(connections, "own"):
+        connections.own = http.client.HTTPConnection("127.0.0.1", PORT, timeout=60)
+    headers = {
+        "content-type": "application/json",
+        "cookie": cookie,
+        "idempotency-key": str(uuid.uuid4()),
+        "origin": f"http://127.0.0.1:{PORT}",
+    }
+    connections.own.request("POST", f"/_calls/{name}", json.dumps(arguments), headers)
+    reply = connections.own.getresponse()
+    body = reply.read()
+    assert reply.status == 200, (name, reply.status, body)
+    cookie = reply.getheader("set-cookie", cookie).split(";")[0]
+    return json.loads(body)
+
+
+def timed(name, **arguments):
+    began = time.monotonic()
+    result = call(name, **arguments)
+    took = time.monotonic() - began
+    print(f"{name} {took * 1000:.0f} ms")
+    assert took < 5, f"{name} is too slow"
+    return result
+
+
+def add(number):
+    details = {"number": f"IM {number}", "findspot": "Nippur", "description": "Barley rations. " * 20}
+    labels = {"top": "A", "right": "B", "bottom": "C", "left": "D"}
+    call("cataloging/add", entry={"details": details, "labels": labels})
+
+
+def ask(one, label, other, other_label):
+    first, second = {"fragment": one, "label": label}, {"fragment": other, "label": other_label}
+    call("asking/propose", one=first, other=second, reason="")
+    return {"first": first, "second": second}
+
+
+def join_to_next(fragment):
+    seen = {"pair": ask(fragment, "B", fragment + 1, "D"), "status": "waiting", "revision": 0}
+    call("deciding/record", seen=seen, verdict="join", note="A tight fit.")
+
+
+def wait_until_up():
+    for _ in range(300):
+        try:
+            return http.client.HTTPConnection("127.0.0.1", PORT).connect()
+        except OSError:
+            time.sleep(0.1)
+
+
+def check():
+    half = FRAGMENTS // 2
+    joined = [*range(1, CHAIN), *range(CHAIN + 1, half, 2)]
+    with ThreadPoolExecutor(8) as pool:
+        list(pool.map(add, range(FRAGMENTS)))
+        list(pool.map(join_to_next, joined))
+        list(pool.map(lambda one: ask(one, "C", one + half, "A"), range(1, half + 1)))
+
+    assert timed("overview/get", page=1)["join_count"] == len(joined)
+    assert timed("catalog/list", query={})["total"] == FRAGMENTS
+    assert timed("catalog/list", query={"search": "barley nippur"})["total"] == FRAGMENTS
+    assert timed("catalog/suggest", typed="im 12")[0]["details"]["number"] == "IM 12"
+    assert len(timed("catalog/record", id=1)["group"]["pieces"]) == CHAIN
+    assert len(timed("asking/mine")) == len(joined) + half
+    assert timed("bench/waiting_count") == half
+    assert timed("bench/list", limit=24)["tray_count"] == 1 + (half - CHAIN) // 2
+    assert len(timed("bench/tray", fragment=1)["tests"]) == CHAIN
+    assert timed("register/list", query={})["total"] == len(joined) + half
+    assert timed("history/log", query={"search": "tight"})["total"] == len(joined)
+
+
+with tempfile.TemporaryDirectory() as data:
+    admin = {"ADMIN_EMAIL": "admin@example.com", "ADMIN_PASSWORD": "a-long-password"}
+    settings = {**os.environ, **admin, "DATA": f"{data}/data"}
+    with open(f"{data}/log", "w") as log:
+        server = subprocess.Popen([os.environ["PROGRAM"]], env=settings, stdout=log, stderr=log)
+    try:
+        wait_until_up()
+        call("account/sign_in", email=admin["ADMIN_EMAIL"], password=admin["ADMIN_PASSWORD"])
+        check()
+    finally:
+        server.terminate()
+        server.wait()
