@@ -73,6 +73,13 @@ pub fn State.record(
   claim if succeeds { @findings.row(pair)?.verdict == verdict }
   claim @findings.differs_only_at(old @findings, pair)
 
+  // Whatever a status means, nothing is recorded for an edge that's part of another join.
+  claim every other: Pair {
+    if succeeds and other != pair and @findings.row(other)?.verdict == :join {
+      not other.has(pair.first) and not other.has(pair.second)
+    }
+  }
+
   first_asker = @first_asker(pair) else fail calls.not_found("That request has been withdrawn.")
   match @status(pair) {
     :waiting | :uncertain => {}

@@ -59,4 +59,9 @@ pub fn State.remove_ask(edit self, tx: saved_state.Tx, pair: Pair) {
 
 fn State.first_asker(self, pair: Pair) -> Text? { asks_of(@tests.get(pair)).first()?.asker_id }
 
-fn asks_of(test: Test?) -> List<Ask> { test?.asks else [] }
+fn asks_of(test: Test?) -> List<Ask> {
+  // The rules and the code both call this, so only this claim would notice a mistake in it.
+  claim if test is some(found) { result == found.asks } else { result.is_empty() }
+
+  test?.asks else []
+}

@@ -63,7 +63,9 @@ fn catalog_rules(before: State, after: State, edit tx: saved_state.Tx) {
 
 fn request_rules(before: State, after: State, edit tx: saved_state.Tx) {
   real_edges = after.tests.all_changes(before.tests, (pair, _, test) => {
-    test is none or before.tests.has(pair) or after.has_edges(pair)
+    test is none
+      or before.tests.has(pair)
+      or (after.has_edge(pair.first) and after.has_edge(pair.second))
   })
 
   kept_real_edges = tx.keeps_rule("a request names edges that are in the catalog", real_edges)

@@ -52,6 +52,11 @@ pub type State {
 pub State is store.Tables
 
 fn State.has_edge(self, edge: Edge) -> Bool {
+  // The rules and the code both call this, so only this claim would notice a mistake in it.
+  claim result
+    == (@fragments.row(edge.fragment) is some(saved)
+      and any broken in saved.edges { broken.label == edge.label })
+
   @fragments.get(edge.fragment) is some(fragment) and fragment.has_edge(edge.label)
 }
 
