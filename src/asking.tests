@@ -120,6 +120,8 @@ test "the form flags a taken edge, and stops a pair that has been tried" with sc
       css("form .alert"),
       "Already joined: IM 124501 edge A with IM 124517 edge C",
     )
+    expect tab.texts(css(".edge-choices button"))
+      == ["A taken", "B taken", "C taken", "A top", "B bottom", "C left"]
     expect tab.is_enabled("Send request") and tab.count(css(".drawing")) == 2
 
     stopped = [

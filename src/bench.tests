@@ -2,7 +2,7 @@ import test_tabs { BrowserTab, becomes_true, css }
 import server/scenarios { TestClient }
 import ./account { joined }
 import ./asking { ask, edge_of }
-import ./cataloging { open_desk }
+import ./cataloging { open_desk, plain_entry }
 import ./deciding { decide, make_join }
 import ./main { play }
 import ./samples { sample_museum }
@@ -62,6 +62,34 @@ test "the same pair in either order is one test, with its askers in turn" with s
   })
 }
 
+test "a tray dates from its earliest request, and is fragile if a piece to fetch is"
+    with scenarios {
+  play(() => {
+    (zainab, ann) = (open_desk(2), joined("ann"))
+    var flake = plain_entry("IM 3")
+    flake.details.is_fragile = true
+    _ = zainab.send(Server.cataloging.add(flake))
+    ask(ann, "1B", "2D")
+    expect not zainab.send(Server.bench.list(50)).trays[0].is_fragile
+
+    scenarios.wait(1m)
+    ask(ann, "1C", "3A")
+    tray = copy zainab.send(Server.bench.list(50)).trays[0]
+    expect tray.is_fragile and tray.since == asking.request_for(ann, "1B", "2D").asked_at
+  })
+}
+
+test "undoing a join isn't said to restore a request that another join rules out" with scenarios {
+  play(() => {
+    (zainab, ann) = (open_desk(4), joined("ann"))
+    make_join(zainab, ann, "1C", "2A")
+    make_join(zainab, ann, "3C", "4A")
+    ask(ann, "1C", "4A")
+    ask(ann, "1C", "3A")
+    expect zainab.send(Server.bench.test(edge_of("1C"), edge_of("2A"))).test.rival_count == 1
+  })
+}
+
 // ## Through the page
 
 // Records a result on the card that has this title.
@@ -93,6 +121,8 @@ test "a cataloger works through a tray, and a join clears its rival" with scenar
     expect tab.texts(css(".edge-tag.marked")) == ["B", "C"]
     expect tab.texts(css(".fetch a"))[4..] == ["IM 124544", "IM 124560"]
     expect tab.texts(css(".fetch small"))[0] == "Cabinet 12, drawer 3"
+    expect tab.texts(css(".fetch .badge"))
+      == ["In the group", "In the group", "In the group", "Fragile", "In the group", "Fragile"]
 
     record_on(tab, "IM 124517 edge B with IM 124544 edge A", "Join")
     expect tab.texts(css(".test h2")) == ["IM 124522 edge C with IM 124560 edge A"]

@@ -82,6 +82,7 @@ test "a fragment's screen draws its group, and says what each edge joins"
     tab.click("IM 124530")
     expect tab.texts(css(".number-tag")).sorted()
       == ["IM 124501", "IM 124517", "IM 124522", "IM 124530"]
+    expect tab.count(css(`[aria-label="IM 124530 in the drawing"] .current`)) == 1
     expect tab.count(css(".seam")) == 4 and tab.count(css(".thread")) == 0
     expect tab.count(css(".edge-tag")) == 12 and tab.count(css(".edge-tag.joined")) == 8
     expect tab.texts(css(".edges .edge")) == ["IM 124501 edge C", "IM 124522 edge B"]

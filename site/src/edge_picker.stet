@@ -42,7 +42,7 @@ pub view EdgePicker(name: Str, record: Record?, edit id: FragmentId?, edit label
             on.click={@label = state.edge.label}
           >
             <b>{state.edge.label}</b>
-            if state.join is none { "{state.edge.side.name}" } else { "taken" }
+            if state.join is none { " {state.edge.side.name}" } else { " taken" }
           </button>
         }
       </div>
