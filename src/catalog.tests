@@ -95,5 +95,7 @@ test "a fragment's screen draws its group, and says what each edge joins"
     expect tab.texts(css(".tried .edge")) == ["IM 124530 edge C", "IM 58467 edge A"]
     expect tab.texts(css(".tried .badge")) == ["Mismatch"] and tab.is_visible("Fragile")
     expect not tab.is_visible("Edit")
+    tab.click("IM 124517 in the drawing")
+    expect tab.address() == "/fragments/2"
   })
 }

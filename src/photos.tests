@@ -34,6 +34,17 @@ test "only a cataloger adds a photograph, and only those who are signed in see i
   })
 }
 
+test "a photograph may have up to 10 MB" with scenarios {
+  set_time_limit(2m)
+  play(() => {
+    zainab = open_desk(1)
+    var bytes = one_pixel()
+    bytes.grow_by(10_000_000 - bytes.size, 0)
+    add_photo(zainab, 1, bytes: bytes)
+    expect zainab.send(Server.catalog.record(1)).photo_added_at is not none
+  })
+}
+
 test "a newer photograph isn't removed by someone who saw an older one" with scenarios {
   play(() => {
     zainab = open_desk(1)
