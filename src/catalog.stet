@@ -67,6 +67,18 @@ export query record_if_any(_: User, db: State, id: FragmentId?) -> Record? {
 }
 
 fn record_of(db: State, id: FragmentId) -> Record {
+  // Each edge is shown with the join that stands there, or as free if there's none.
+  claim if succeeds {
+    every shown in result.edges {
+      edge = Edge { fragment: id, label: shown.edge.label }
+      if shown.join is some(join) {
+        db.is_joined(join.test.pair) and join.test.pair.has(edge)
+      } else {
+        not db.is_taken(edge)
+      }
+    }
+  }
+
   fragment = access.fragment(db, id)
   edges = fragment.edges.map(edge => EdgeState {
     edge,

@@ -42,14 +42,20 @@ pub LogIndexes is store.Indexes<Text, LogEntry> {
   }
 }
 
+pub spec fn State.is_joined(self, pair: Pair) -> Bool { @findings.row(pair)?.verdict == :join }
+
 pub fn State.is_taken(self, edge: Edge) -> Bool {
   // The rule that an edge joins only one other counts by this index, so it has to miss no join.
-  claim result == any pair: Pair { @findings.row(pair)?.verdict == :join and pair.has(edge) }
+  claim result == any pair: Pair { @is_joined(pair) and pair.has(edge) }
 
   @findings.count_by(it => it.joined, edge) > 0
 }
 
 pub fn State.join_at(self, edge: Edge) -> Pair? {
+  // It finds a join that stands and has this edge, and only finds none if there isn't one.
+  claim if result is some(pair) { @is_joined(pair) and pair.has(edge) }
+  claim every pair: Pair { if @is_joined(pair) and pair.has(edge) { result is not none } }
+
   @findings.all_with_key(it => it.joined, edge).keys().first()
 }
 
