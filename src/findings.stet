@@ -54,7 +54,14 @@ pub fn State.is_taken(self, edge: Edge) -> Bool {
 pub fn State.join_at(self, edge: Edge) -> Pair? {
   // It finds a join that stands and has this edge, and only finds none if there isn't one.
   claim if result is some(pair) { @is_joined(pair) and pair.has(edge) }
-  claim every pair: Pair { if @is_joined(pair) and pair.has(edge) { result is not none } }
+  claim every pair: Pair {
+    if @is_joined(pair) and pair.has(edge) { result is not none }
+  }
+
+  // In the data that a server can have, that's the only such join.
+  claim every pair: Pair {
+    if @is_valid() and @is_joined(pair) and pair.has(edge) { result == pair }
+  }
 
   @findings.all_with_key(it => it.joined, edge).keys().first()
 }

@@ -12,6 +12,12 @@ pub data TestIndexes { asker: store.Index<Text>, edge: store.Index<Edge> }
 
 pub TestIndexes is store.Indexes<Pair, Test> {
   fn add_keys(edit self, pair: Pair, test: Test) {
+    // A proof can't see which keys a loop adds.
+    claim every edge: Edge { @edge.has(edge) == (old @edge.has(edge) or pair.has(edge)) }
+    claim every id: Text {
+      @asker.has(id) == (old @asker.has(id) or any ask in test.asks { ask.asker_id == id })
+    }
+
     @edge.add(pair.first)
     @edge.add(pair.second)
     for ask in test.asks { @asker.add(ask.asker_id) }
@@ -40,7 +46,12 @@ pub fn State.pairs_naming(self, _: Staff, edge: Edge) -> List<Pair> {
   @tests.all_with_key(it => it.edge, edge).keys()
 }
 
-pub fn State.is_asked_about(self, _: Staff, edge: Edge) -> Bool {
+pub fn State.is_asked_about(self, _: Staff, edge: Edge) -> Bool { @is_named(edge) }
+
+fn State.is_named(self, edge: Edge) -> Bool {
+  // The rules and the code both call this, so only this claim would notice a mistake in it.
+  claim result == any pair: Pair { @tests.row(pair) is not none and pair.has(edge) }
+
   @tests.count_by(it => it.edge, edge) > 0
 }
 

@@ -26,15 +26,9 @@ pub State is saved_state.Stored {
 
   // This is also tested on all the rows that a new release starts with.
   fn invariants(before: State, after: State, edit checks: saved_state.Checks) {
-    findings = after.findings
-    one_join_each = findings.all_changes(before.findings, (pair, _, finding) => {
-      finding?.verdict != :join
-        or (findings.count_by(it => it.joined, pair.first) <= 1
-          and findings.count_by(it => it.joined, pair.second) <= 1)
-    })
-
-    kept_one_join_each = checks.keeps_rule("an edge joins at most one other", one_join_each)
-    proved require kept_one_join_each
+    join_invariants(before, after, edit checks)
+    edge_invariants(before, after, edit checks)
+    proved require if before.is_valid() and checks.have_passed() { after.is_valid() }
   }
 }
 
@@ -49,28 +43,9 @@ fn catalog_rules(before: State, after: State, edit tx: saved_state.Tx) {
   none_removed = after.fragments.all_changes(before.fragments, (_, _, saved) => saved is not none)
   kept_none_removed = tx.keeps_rule("a fragment is never removed", none_removed)
   proved require kept_none_removed
-
-  edges_stay = after.fragments.all_changes(before.fragments, (id, old_fragment, _) => {
-    (old_fragment?.edges else []).all(broken => {
-      edge = Edge { fragment: id, label: broken.label }
-      after.has_edge(edge) or after.tests.count_by(it => it.edge, edge) == 0
-    })
-  })
-
-  kept_edges = tx.keeps_rule("an edge that a request names is never removed", edges_stay)
-  proved require kept_edges
 }
 
 fn request_rules(before: State, after: State, edit tx: saved_state.Tx) {
-  real_edges = after.tests.all_changes(before.tests, (pair, _, test) => {
-    test is none
-      or before.tests.has(pair)
-      or (after.has_edge(pair.first) and after.has_edge(pair.second))
-  })
-
-  kept_real_edges = tx.keeps_rule("a request names edges that are in the catalog", real_edges)
-  proved require kept_real_edges
-
   in_turn = after.tests.all_changes(before.tests, (_, old_test, new_test) => {
     is_fair_move(tx.user_id, asks_of(old_test), asks_of(new_test))
   })

@@ -1,6 +1,6 @@
 // What the server saves. rules.stet has the rules that every change has to follow. Rows are held in
 // memory, and each change is synced to a log on disk before the reply is sent.
-part findings, requests, rules
+part findings, invariants, requests, rules
 
 import calls
 import unicode
@@ -51,11 +51,15 @@ pub type State {
 
 pub State is store.Tables
 
+// Whether the catalog has this edge.
+pub spec fn State.lists(self, edge: Edge) -> Bool {
+  @fragments.row(edge.fragment) is some(saved)
+    and any broken in saved.edges { broken.label == edge.label }
+}
+
 fn State.has_edge(self, edge: Edge) -> Bool {
   // The rules and the code both call this, so only this claim would notice a mistake in it.
-  claim result
-    == (@fragments.row(edge.fragment) is some(saved)
-      and any broken in saved.edges { broken.label == edge.label })
+  claim result == @lists(edge)
 
   @fragments.get(edge.fragment) is some(fragment) and fragment.has_edge(edge.label)
 }

@@ -1,5 +1,6 @@
-// These tests break each rule in rules.stet on purpose. The mutations never do, so nothing else
-// would notice if a rule were weakened or removed.
+// These tests break each rule on purpose. The mutations never do, so nothing else would notice if a
+// rule were weakened or removed. Two of the invariants can only be broken by the rows that a server
+// starts with, and the proof of `State.is_valid` fails without them.
 import ../share/fragments { BrokenEdge, MuseumNumber }
 import ./asking { pair_of }
 
