@@ -6,7 +6,7 @@ import ../share/pairs { Edge, NamedPair, Pair }
 import ../share/results { Join, Status }
 import ./account
 import ./naming
-import ./state { State }
+import ./state { Ask, State }
 
 pub type Credit = own | other(name: Text)
 
@@ -23,11 +23,23 @@ pub data OwnRequest {
 
 // Gives the newest first.
 export query mine(user: User, db: State) -> List<OwnRequest> {
+  // It has every test that they've asked for, and no other, each with its status.
+  claim succeeds and every pair: Pair {
+    db.has_asked(user.id, pair) == any request in result { request.test.pair == pair }
+  }
+
+  claim succeeds and every request in result { request.status == db.status(request.test.pair) }
+
   requests = db.own_pairs(user).filter_map(pair => own_request(user, db, pair))
   requests.sorted_by(request => request.asked_at).reversed()
 }
 
 fn own_request(user: User, db: State, pair: Pair) -> OwnRequest? {
+  claim (result is not none) == db.has_asked(user.id, pair)
+  claim if result is some(request) {
+    request.test.pair == pair and request.status == db.status(pair)
+  }
+
   ask = try db.own_ask(user, pair)
   finding = db.findings.get(pair)
   OwnRequest {
@@ -47,21 +59,36 @@ fn credit_for(user: User, db: State, credited_id: Str) -> Credit {
 
 // A request for an edge that's taken is accepted. It's ruled out until that join is undone.
 export mutation propose(
-  user: User,
+  _: User,
   edit db: State,
   edit tx: Tx,
   one: Edge,
   other: Edge,
   reason: Remarks,
 ) {
+  // The rules would all hold if every request were refused, so this says exactly when one is saved.
+  claim succeeds
+    == (old db.lists(one)
+      and old db.lists(other)
+      and Pair.between(one, other) is some(asked)
+      and not old db.findings.has(asked)
+      and not old db.has_asked(tx.user_id, asked))
+
+  // It goes last in its line, and no other line changes.
+  claim every test: Pair {
+    if succeeds and test.has(one) and test.has(other) {
+      db.line(test) == old db.line(test) + [Ask { asker_id: tx.user_id, reason, at: tx.now }]
+    } else {
+      db.line(test) == old db.line(test)
+    }
+  }
+
   pair = Pair.between(one, other) else fail calls.invalid("Choose two different fragments.")
   if not db.has_edges(pair) {
     fail calls.invalid("One of those edges is no longer in the catalog. Choose again.")
   }
 
-  if db.own_ask(user, pair) is not none {
-    fail calls.invalid("You've already asked for this test.")
-  }
+  if db.has_caller_in_line(tx, pair) { fail calls.invalid("You've already asked for this test.") }
 
   if db.findings.has(pair) {
     fail calls.invalid("These edges have already been tried together.")
@@ -72,6 +99,17 @@ export mutation propose(
 
 // allow(mass-assignment): the pair only finds a row.
 export mutation withdraw(_: User, edit db: State, edit tx: Tx, pair: Pair) {
+  claim succeeds == not old db.findings.has(pair)
+
+  // The caller leaves this line, everyone else keeps their turn, and no other line changes.
+  claim every test: Pair {
+    if succeeds and test == pair {
+      db.line(test) == (old db.line(test)).filter(ask => ask.asker_id != tx.user_id)
+    } else {
+      db.line(test) == old db.line(test)
+    }
+  }
+
   if db.findings.has(pair) {
     fail calls.invalid("This has been tried, so it can't be withdrawn.")
   }

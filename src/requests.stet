@@ -24,13 +24,25 @@ pub TestIndexes is store.Indexes<Pair, Test> {
   }
 }
 
+// Who has asked for a test, in turn. Only claims can call this, so it gives nothing away.
+pub spec fn State.line(self, pair: Pair) -> [Ask] {
+  if @tests.row(pair) is some(test) { test.asks } else { [] }
+}
+
+pub spec fn State.has_asked(self, user_id: Str, pair: Pair) -> Bool {
+  any ask in @line(pair) { ask.asker_id == user_id }
+}
+
 pub fn State.own_ask(self, user: User, pair: Pair) -> Ask? {
   claim if result is some(ask) { ask.asker_id == user.id }
+  claim result == @line(pair).first_where(ask => ask.asker_id == user.id)
 
   asks_of(@tests.get(pair)).first_where(ask => ask.asker_id == user.id)
 }
 
 pub fn State.own_pairs(self, user: User) -> List<Pair> {
+  claim every pair: Pair { result.has(pair) == @has_asked(user.id, pair) }
+
   @tests.all_with_key(it => it.asker, user.id).keys()
 }
 
@@ -53,6 +65,10 @@ fn State.is_named(self, edge: Edge) -> Bool {
   claim result == any pair: Pair { @tests.row(pair) is not none and pair.has(edge) }
 
   @tests.count_by(it => it.edge, edge) > 0
+}
+
+pub fn State.has_caller_in_line(self, tx: saved_state.Tx, pair: Pair) -> Bool {
+  asks_of(@tests.get(pair)).any(ask => ask.asker_id == tx.user_id)
 }
 
 // Puts the caller last in line for this test, unless they're in it already.
