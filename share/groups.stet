@@ -11,7 +11,12 @@ pub data Group { pieces: List<Piece>, joins: List<Pair> } where not pieces.is_em
 // A group goes by its first fragment.
 pub fn Group.id(self) -> FragmentId { @pieces[0].id }
 
-pub fn Group.has(self, id: FragmentId) -> Bool { @pieces.any(piece => piece.id == id) }
+pub fn Group.has(self, id: FragmentId) -> Bool {
+  // The claims about groups and trays call this, and so does the code that they judge.
+  claim result == any piece in @pieces { piece.id == id }
+
+  @pieces.any(piece => piece.id == id)
+}
 
 pub fn Group.has_free(self, edge: Edge) -> Bool {
   piece = @pieces.first_where(it => it.id == edge.fragment) else return false

@@ -21,6 +21,10 @@ const latest_count = 6
 
 // Gives the largest groups first. A page that's out of range is taken as the nearest one.
 export query get(_: User, db: State, page: Int) -> Overview {
+  claim if db.is_valid() {
+    succeeds and every group in result.groups { grouping.is_group(db, group) }
+  }
+
   joined = db.findings.all_by(it => it.join_time).reversed().keys()
   var groups = grouping.groups_of(db, joined.map(pair => pair.first.fragment))
   groups.sort_by(group => (-group.pieces.size, group.id()))
