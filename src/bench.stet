@@ -66,14 +66,39 @@ export query waiting_count(staff: Staff, db: State) -> Int { db.waiting(staff).s
 
 // Gives the fullest trays, up to `limit`.
 export query list(staff: Staff, db: State, limit: Size) -> TrayList {
-  listed = trays.worth_listing(db, db.waiting(staff))
-  TrayList {
-    tray_count: listed.size,
-    trays: listed[..min(limit, listed.size)].map(tray => summary(staff, db, tray)),
+  claim if db.is_valid() {
+    succeeds and result.trays.size == min(limit, result.tray_count)
   }
+
+  claim if succeeds and db.is_valid() {
+    every it in result.trays { grouping.is_group(db, it.group) }
+  }
+
+  // Once the whole list is shown, every waiting test involves one of its groups.
+  claim if succeeds and db.is_valid() and limit >= result.tray_count {
+    every pair: Pair {
+      if db.is_waiting(pair) {
+        any it in result.trays { trays.involves(pair, it.group) }
+      }
+    }
+  }
+
+  listed = trays.worth_listing(db, db.waiting(staff))
+  prove if db.is_valid() {
+    every tray in listed { is_in_catalog(db, tray) }
+  }
+
+  var summaries = List<TraySummary>()
+  for tray in listed[..min(limit, listed.size)] { summaries.push(summary(staff, db, tray)) }
+  TrayList { tray_count: listed.size, trays: summaries }
 }
 
 fn summary(staff: Staff, db: State, tray: Tray) -> TraySummary {
+  claim if is_in_catalog(db, tray) { succeeds }
+  claim if succeeds {
+    result.group == tray.group and result.test_count == tray.tests.size
+  }
+
   asks = tray.tests.flat_map(pair => db.asks(staff, pair))
   to_fetch = fragments_on(tray)
   TraySummary {
@@ -85,24 +110,53 @@ fn summary(staff: Staff, db: State, tray: Tray) -> TraySummary {
   }
 }
 
-// Any of the group's fragments finds its tray, so the address still works as the group grows. Tests
-// of the same edge come together, with the earliest request first.
+// Any of the group's fragments finds its tray, so the address still works as the group grows.
 export query tray(staff: Staff, db: State, fragment: FragmentId) -> OpenTray {
-  found = trays.tray_for(grouping.group_of(db, fragment), db.waiting(staff))
-  var tests = found.tests.map(pair => bench_test(staff, db, pair))
-  for edit it in tests {
-    if not found.group.has(it.test.first.edge.fragment) { it.test = it.test.swapped() }
+  claim if db.is_valid() { succeeds == db.fragments.has(fragment) }
+  claim if succeeds and db.is_valid() {
+    result.group.has(fragment) and grouping.is_group(db, result.group)
   }
 
-  tests.sort_by(it => (it.test.first.edge, it.askers[0].at))
-  to_fetch = fragments_on(found).map(id => fetch(staff, db, id, found.group.has(id)))
-  lines = history.of_fragments(staff, db, fragments_on(found))
+  // It has every waiting test that involves any of the group's fragments, and no other.
+  claim if succeeds {
+    every pair: Pair {
+      (any it in result.tests { it.test.pair == pair })
+        == (db.is_waiting(pair) and trays.involves(pair, result.group))
+    }
+  }
+
+  found = trays.tray_for(grouping.group_of(db, fragment), db.waiting(staff))
+  prove if db.is_valid() { is_in_catalog(db, found) }
+  needed = fragments_on(found)
+  prove if db.is_valid() {
+    every id in needed { db.fragments.has(id) }
+  }
+
+  to_fetch = needed.map(id => fetch(staff, db, id, found.group.has(id)))
+  lines = history.of_fragments(staff, db, needed)
+  tests = tests_on(staff, db, found)
   OpenTray {
     group: found.group,
     tests,
     to_fetch,
     notes: lines.filter(it => not it.note.is_blank()),
   }
+}
+
+// Tests of the same edge come together, with the earliest request first.
+fn tests_on(staff: Staff, db: State, tray: Tray) -> List<BenchTest> {
+  claim every pair: Pair {
+    tray.tests.has(pair) == any it in result { it.test.pair == pair }
+  }
+
+  var tests = tray.tests.map(pair => bench_test(staff, db, pair))
+  for edit it in tests {
+    if not tray.group.has(it.test.first.edge.fragment) { it.test = it.test.swapped() }
+  }
+
+  prove tests.size == tray.tests.size and every i, it in tests { it.test.pair == tray.tests[i] }
+  tests.sort_by(it => (it.test.first.edge, it.askers[0].at))
+  tests
 }
 
 export query test(staff: Staff, db: State, one: Edge, other: Edge) -> OpenTest {
@@ -119,6 +173,9 @@ export query test(staff: Staff, db: State, one: Edge, other: Edge) -> OpenTest {
 }
 
 fn bench_test(staff: Staff, db: State, pair: Pair) -> BenchTest {
+  // A result is recorded by the `standing`, so that has to be for the pair that's shown.
+  claim result.test.pair == pair and result.standing.pair == pair
+
   askers = db.asks(staff, pair)
     .map(ask => Asker { name: account.name_of(db, ask.asker_id), reason: ask.reason, at: ask.at })
 
@@ -141,12 +198,27 @@ fn rival_count(staff: Staff, db: State, pair: Pair) -> Int {
   }
 }
 
+spec fn is_in_catalog(db: State, tray: Tray) -> Bool {
+  every id: FragmentId {
+    if is_needed(tray, id) { db.fragments.has(id) }
+  }
+}
+
+spec fn is_needed(tray: Tray, id: FragmentId) -> Bool {
+  tray.group.has(id)
+    or any pair in tray.tests { pair.first.fragment == id or pair.second.fragment == id }
+}
+
 // The group's own fragments come first.
 fn fragments_on(tray: Tray) -> List<FragmentId> {
+  claim every id: FragmentId { result.has(id) == is_needed(tray, id) }
+
   Set.of(tray.group.pieces.map(piece => piece.id) + tray.tests.flat_map(trays.fragments_of)).keys()
 }
 
 fn fetch(staff: Staff, db: State, id: FragmentId, is_in_group: Bool) -> Fetch {
+  claim succeeds == db.fragments.has(id)
+
   fragment = access.fragment(db, id)
   (number, is_fragile) = (fragment.details.number, fragment.details.is_fragile)
   Fetch { id, number, shelf: access.internal(staff, fragment.shelf), is_fragile, is_in_group }

@@ -11,6 +11,7 @@ import ./state { State }
 // A group has every fragment that a chain of joins leads to, and no other.
 pub spec fn is_group(db: State, group: Group) -> Bool {
   is_whole(db, group)
+    and (every piece in group.pieces { is_as_cataloged(db, piece) })
     and every piece in group.pieces { are_linked(db, group.pieces[0].id, piece.id) }
 }
 
@@ -50,13 +51,9 @@ pub fn group_of(db: State, start: FragmentId) -> Group {
   claim if db.is_valid() { succeeds == db.fragments.has(start) }
   claim if succeeds and db.is_valid() { result.has(start) and is_group(db, result) }
 
-  // It has each piece once, as the catalog has it, and just the joins that stand between them.
+  // It has each piece once, and just the joins that stand between them.
   claim if succeeds {
     every id: FragmentId { result.pieces.count(piece => piece.id == id) <= 1 }
-  }
-
-  claim if succeeds {
-    every piece in result.pieces { is_as_cataloged(db, piece) }
   }
 
   claim if succeeds and db.is_valid() {

@@ -98,6 +98,13 @@ fn check_trays(tests: [ModelTest], desk: TestClient) {
     expect listed.any(it => fragments_of(pair).any(id => it.group.has(id)))
   }
 
+  // No tray is listed if another that's listed has all of its tests.
+  contents =
+    listed.map(it => waiting.filter(pair => fragments_of(pair).any(id => it.group.has(id))))
+  for own in contents {
+    expect not own.is_empty() and contents.count(other => own.all(pair => other.has(pair))) == 1
+  }
+
   for fragment in 1..=5 {
     (tray, group) = (desk.send(Server.bench.tray(fragment)), model_group(tests, fragment))
     expected = waiting.filter(pair => fragments_of(pair).any(id => group.has(id)))
