@@ -30,17 +30,14 @@ export query mine(user: User, db: State) -> List<OwnRequest> {
 
   claim succeeds and every request in result { request.status == db.status(request.test.pair) }
 
-  requests = db.own_pairs(user).filter_map(pair => own_request(user, db, pair))
+  requests = db.own_pairs(user).map(pair => own_request(user, db, pair))
   requests.sorted_by(request => request.asked_at).reversed()
 }
 
-fn own_request(user: User, db: State, pair: Pair) -> OwnRequest? {
-  claim (result is not none) == db.has_asked(user.id, pair)
-  claim if result is some(request) {
-    request.test.pair == pair and request.status == db.status(pair)
-  }
+pub fn own_request(user: User, db: State, pair: Pair) -> OwnRequest {
+  claim result.test.pair == pair and result.status == db.status(pair)
 
-  ask = try db.own_ask(user, pair)
+  ask = db.own_ask(user, pair) else panic("the pair came from their own requests")
   finding = db.findings.get(pair)
   OwnRequest {
     test: naming.pair(db, pair),

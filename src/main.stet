@@ -16,6 +16,7 @@ import ./access
 import ./people
 import ./promises
 import ./routes
+import ./secrecy
 import ./state { database }
 
 // Handling notes and shelves can only be read by access.internal, which takes a cataloger's

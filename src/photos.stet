@@ -37,7 +37,16 @@ export mutation remove(_: Staff, edit db: State, id: FragmentId, seen: calls.See
 
 pub fn send(caller: http.SignedIn<Text>, edit out: http.Stream, request: Request, id: FragmentId) {
   folder = database.upload_folder()
-  backend_uploads.send(request, caller, database.state(), folder, edit out, (db, _) => {
-    db.photos.get(id)?.file else fail calls.not_found()
-  })
+  backend_uploads.send(
+    request,
+    caller,
+    database.state(),
+    folder,
+    edit out,
+    (db, _) => file_of(db, id),
+  )
+}
+
+pub fn file_of(db: State, id: FragmentId) -> SavedFile {
+  db.photos.get(id)?.file else fail calls.not_found()
 }

@@ -43,7 +43,10 @@ pub fn State.own_ask(self, user: User, pair: Pair) -> Ask? {
 pub fn State.own_pairs(self, user: User) -> List<Pair> {
   claim every pair: Pair { result.has(pair) == @has_asked(user.id, pair) }
 
-  @tests.all_with_key(it => it.asker, user.id).keys()
+  // The order can't depend on anyone else's requests either.
+  claim result.strictly_sorted((one, other) => one < other)
+
+  @tests.all_with_key(it => it.asker, user.id).keys().sorted()
 }
 
 pub fn State.asks(self, _: Staff, pair: Pair) -> List<Ask> { asks_of(@tests.get(pair)) }

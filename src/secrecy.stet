@@ -1,0 +1,128 @@
+// Proves that a scholar can't tell what anyone else has asked for. Nothing calls this code. Each
+// function makes the same call on two servers, and compares the replies, refusals included.
+import extra/data_table { Query }
+import server/backend { Tx, User }
+import ../share/fragments { FragmentId, Remarks }
+import ../share/pairs { Edge, Pair }
+import ./account
+import ./asking
+import ./catalog
+import ./overview
+import ./photos
+import ./state { State }
+
+// All that a scholar may know. The two can differ in anything else: in everyone else's requests,
+// in the scholar's own place in a line, in the whole log, and in any table that's added later.
+spec fn look_alike(one: State, other: State, user_id: Str) -> Bool {
+  identical(one.names, other.names)
+    and identical(one.fragments, other.fragments)
+    and identical(one.photos, other.photos)
+    and identical(one.findings, other.findings)
+    and every pair: Pair {
+      one.line(pair).first_where(ask => ask.asker_id == user_id)
+        == other.line(pair).first_where(ask => ask.asker_id == user_id)
+    }
+}
+
+type Outcome<T, E> = replied(T) | refused(E)
+
+fn outcome<T, E>(call: fn() -> T fails E) -> Outcome<T, E> {
+  :replied(call() catch failure { return :refused(failure) })
+}
+
+// ## What a scholar is sent
+
+// Every read of the saved data that a scholar may make, but for their own list. Add each new one.
+pub type Read =
+  | list(Query)
+  | suggest(typed: Text)
+  | record(FragmentId)
+  | record_if_any(FragmentId?)
+  | overview(page: Int)
+  | photo(FragmentId)
+  | my_name
+
+pub fn reading_tells_nothing(one: State, other: State, user: User, asked: Read) -> ProofOnly<Bool>
+    fails nothing {
+  proved require look_alike(one, other, user.id)
+  claim result
+
+  match asked {
+    :list(query) => agree(one, other, db => catalog.list(user, db, query))
+    :suggest(typed) => agree(one, other, db => catalog.suggest(user, db, typed))
+    :record(id) => agree(one, other, db => catalog.record(user, db, id))
+    :record_if_any(id) => agree(one, other, db => catalog.record_if_any(user, db, id))
+    :overview(page) => agree(one, other, db => overview.get(user, db, page))
+    :photo(id) => agree(one, other, db => photos.file_of(db, id))
+    :my_name => agree(one, other, db => account.my_name(user, db))
+  }
+}
+
+fn agree<T, E>(one: State, other: State, query: fn(State) -> T fails E) -> ProofOnly<Bool> {
+  (first, second) = (outcome(() => query(one)), outcome(() => query(other)))
+  proof_only(identical(first, second))
+}
+
+pub fn own_list_tells_nothing(one: State, other: State, user: User) -> ProofOnly<Bool>
+    fails nothing {
+  proved require look_alike(one, other, user.id)
+  claim result
+
+  // The two lists are made from the same pairs in the same order, and each pair gives the same row.
+  (pairs, other_pairs) = (one.own_pairs(user), other.own_pairs(user))
+  prove every pair: Pair {
+    one.has_asked(user.id, pair) == other.has_asked(user.id, pair)
+  }
+
+  proof same_members_sorted(pairs, other_pairs, (a, b) => a < b)
+  rows = pairs.map(pair => asking.own_request(user, one, pair))
+  other_rows = other_pairs.map(pair => asking.own_request(user, other, pair))
+  prove every i in 0..pairs.size { identical(rows[i], other_rows[i]) }
+  prove identical(rows, other_rows)
+  prove identical(rows.sorted_by(it => it.asked_at), other_rows.sorted_by(it => it.asked_at))
+
+  agree(one, other, db => asking.mine(user, db))
+}
+
+// ## What a scholar changes
+
+// Every change that a scholar may make to the requests.
+pub type Write = propose(one: Edge, other: Edge, reason: Remarks) | withdraw(Pair)
+
+fn make(write: Write, user: User, edit db: State, edit tx: Tx) {
+  match write {
+    :propose(one, other, reason) => asking.propose(user, edit db, edit tx, one, other, reason)
+    :withdraw(pair) => asking.withdraw(user, edit db, edit tx, pair)
+  }
+}
+
+// The servers still look alike afterward, so no run of calls tells them apart either.
+pub fn writing_tells_nothing(
+  edit one: State,
+  edit other: State,
+  user: User,
+  edit tx: Tx,
+  write: Write,
+) -> ProofOnly<Bool> fails nothing {
+  proved require look_alike(one, other, tx.user_id)
+  claim result
+
+  first = outcome(() => make(write, user, edit one, edit tx))
+  second = outcome(() => make(write, user, edit other, edit tx))
+  proof_only(identical(first, second) and look_alike(one, other, tx.user_id))
+}
+
+// When someone asks or withdraws, the server looks to everyone else just as it did before.
+pub fn nobody_else_sees_a_write(
+  edit db: State,
+  user: User,
+  edit tx: Tx,
+  write: Write,
+  watcher_id: Str,
+) -> ProofOnly<Bool> fails nothing {
+  proved require watcher_id != tx.user_id
+  claim result
+
+  _ = outcome(() => make(write, user, edit db, edit tx))
+  proof_only(look_alike(old db, db, watcher_id))
+}
