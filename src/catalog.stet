@@ -68,7 +68,9 @@ export query record_if_any(_: User, db: State, id: FragmentId?) -> Record? {
 
 fn record_of(db: State, id: FragmentId) -> Record {
   claim if db.is_valid() { succeeds == db.fragments.has(id) }
-  claim if succeeds and db.is_valid() { result.group.has(id) and grouping.is_group(db, result.group) }
+  claim if succeeds and db.is_valid() {
+    result.group.has(id) and grouping.is_group(db, result.group)
+  }
 
   // Each edge is shown with the join that stands there, or as free if there's none.
   claim if succeeds {

@@ -22,6 +22,7 @@ import ./state { database }
 // Handling notes and shelves can only be read by access.internal, which takes a cataloger's
 // `Staff`.
 claim never uses private_rows.read_as except [access.internal]
+claim never uses private_rows.Private.read_for_index
 
 fn main() {
   system.private_file_modes()  // so that this machine's other users can't read what it saves

@@ -55,8 +55,9 @@ pub fn State.all_pairs(self, _: Staff) -> List<Pair> { @tests.all().keys() }
 
 // Somebody has asked for it, it has no result, and no join has either of its edges.
 pub spec fn State.is_waiting(self, pair: Pair) -> Bool {
-  not @line(pair).is_empty() and @findings.row(pair) is none
-    and every join: Pair { if @is_joined(join) { not join.has(pair.first) and not join.has(pair.second) } }
+  not @line(pair).is_empty() and @findings.row(pair) is none and every join: Pair {
+    if @is_joined(join) { not join.has(pair.first) and not join.has(pair.second) }
+  }
 }
 
 pub fn State.waiting(self, _: Staff) -> List<Pair> {

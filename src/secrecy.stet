@@ -1,12 +1,16 @@
-// Proves that a scholar can't tell what anyone else has asked for. Nothing calls this code. Each
-// function makes the same call on two servers, and compares the replies, refusals included.
+// Proves that a scholar can't tell what anyone else has asked for, or what a handling note says.
+// Nothing calls this code. It makes the same call on two servers, and compares what comes of it,
+// refusals included.
+import calls { Seen }
 import extra/data_table { Query }
-import server/backend { Tx, User }
+import server/backend { Staff, Tx, User }
 import ../share/fragments { FragmentId, Remarks }
 import ../share/pairs { Edge, Pair }
+import ../share/results { Verdict }
 import ./account
 import ./asking
 import ./catalog
+import ./deciding { Standing }
 import ./overview
 import ./photos
 import ./state { State }
@@ -125,4 +129,52 @@ pub fn nobody_else_sees_a_write(
 
   _ = outcome(() => make(write, user, edit db, edit tx))
   proof_only(look_alike(old db, db, watcher_id))
+}
+
+// ## What the desk changes
+
+// A result is public, but it gives away neither its note nor who asked, except for a join's first.
+pub fn a_result_tells_only_itself(
+  edit one: State,
+  edit other: State,
+  staff: Staff,
+  edit tx: Tx,
+  seen: (Seen<Standing>, Seen<Standing>),
+  verdict: Verdict,
+  notes: (Remarks, Remarks),
+  watcher_id: Str,
+) -> ProofOnly<Bool> fails nothing {
+  spec pair = seen.0.value.pair
+  proved require look_alike(one, other, watcher_id) and seen.1.value.pair == pair
+  proved require verdict is not :join
+    or one.line(pair).first()?.asker_id == other.line(pair).first()?.asker_id
+  claim result
+
+  // Only the cataloger is told of a refusal, and it saves nothing.
+  deciding.record(staff, edit one, edit tx, seen.0, verdict, notes.0) catch _ {
+    return proof_only(true)
+  }
+
+  deciding.record(staff, edit other, edit tx, seen.1, verdict, notes.1) catch _ {
+    return proof_only(true)
+  }
+
+  proof_only(look_alike(one, other, watcher_id))
+}
+
+pub fn an_undoing_keeps_its_reason(
+  edit one: State,
+  edit other: State,
+  staff: Staff,
+  edit tx: Tx,
+  seen: (Seen<Standing>, Seen<Standing>),
+  reasons: (Remarks, Remarks),
+  watcher_id: Str,
+) -> ProofOnly<Bool> fails nothing {
+  proved require look_alike(one, other, watcher_id) and seen.0.value.pair == seen.1.value.pair
+  claim result
+
+  deciding.undo(staff, edit one, edit tx, seen.0, reasons.0) catch _ { return proof_only(true) }
+  deciding.undo(staff, edit other, edit tx, seen.1, reasons.1) catch _ { return proof_only(true) }
+  proof_only(look_alike(one, other, watcher_id))
 }
