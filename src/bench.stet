@@ -221,5 +221,5 @@ fn fetch(staff: Staff, db: State, id: FragmentId, is_in_group: Bool) -> Fetch {
 
   fragment = access.fragment(db, id)
   (number, is_fragile) = (fragment.details.number, fragment.details.is_fragile)
-  Fetch { id, number, shelf: access.internal(staff, fragment.shelf), is_fragile, is_in_group }
+  Fetch { id, number, shelf: access.shelf(staff, fragment), is_fragile, is_in_group }
 }

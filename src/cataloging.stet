@@ -1,16 +1,15 @@
 // Catalogers add fragments to the catalog, and correct them.
 import calls { Edit }
 import server/backend { Staff }
-import server/private_rows { Private }
 import ../share/entries { Entry, Labels }
 import ../share/fragments { FragmentId }
 import ../share/pairs { Edge }
 import ./access
-import ./state { Fragment, State, desk, number_key }
+import ./state { Fragment, State, number_key }
 
-export mutation add(_: Staff, edit db: State, entry: Entry) -> FragmentId {
+export mutation add(staff: Staff, edit db: State, entry: Entry) -> FragmentId {
   id = db.fragments.size() + 1  // No fragment is ever removed, so this one is free.
-  db.fragments.insert(id, checked(db, id, entry))
+  db.fragments.insert(id, checked(staff, db, id, entry))
   id
 }
 
@@ -20,7 +19,7 @@ export query entry(staff: Staff, db: State, id: FragmentId) -> Entry {
 
 export mutation update(staff: Staff, edit db: State, id: FragmentId, change: Edit<Entry>) -> Entry {
   saved = access.fragment(db, id)
-  corrected = checked(db, id, change.over(entry_for(staff, saved)))
+  corrected = checked(staff, db, id, change.over(entry_for(staff, saved)))
   for edge in saved.edges {
     is_named = db.is_asked_about(staff, Edge { fragment: id, label: edge.label })
     if is_named and not corrected.has_edge(edge.label) {
@@ -33,11 +32,11 @@ export mutation update(staff: Staff, edit db: State, id: FragmentId, change: Edi
 }
 
 fn entry_for(staff: Staff, fragment: Fragment) -> Entry {
-  shelf = access.internal(staff, fragment.shelf)
+  shelf = access.shelf(staff, fragment)
   Entry { details: fragment.details, shelf, labels: Labels.of(fragment.edges) }
 }
 
-fn checked(db: State, id: FragmentId, entry: Entry) -> Fragment {
+fn checked(staff: Staff, db: State, id: FragmentId, entry: Entry) -> Fragment {
   number = entry.details.number
   if db.fragments.find(it => it.number, number_key(number)) is some((other_id, other))
       and other_id != id {
@@ -46,5 +45,5 @@ fn checked(db: State, id: FragmentId, entry: Entry) -> Fragment {
   }
 
   edges = entry.labels.edges() catch problem { fail calls.invalid(problem.message) }
-  Fragment { details: entry.details, edges, shelf: Private(desk, entry.shelf) }
+  Fragment(staff, entry.details, edges, entry.shelf)
 }

@@ -35,7 +35,7 @@ export query log(staff: Staff, db: State, query: Query) -> ServerPage<LogLine> {
 }
 
 export query file(staff: Staff, db: State, id: FragmentId) -> File {
-  shelf = Text(access.internal(staff, access.fragment(db, id).shelf))
+  shelf = Text(access.shelf(staff, access.fragment(db, id)))
   File { shelf, lines: of_fragments(staff, db, [id]) }
 }
 

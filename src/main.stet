@@ -13,6 +13,9 @@ import server/http
 import server/private_rows
 import server/saved_state
 import ./access
+import ./bench
+import ./cataloging
+import ./history
 import ./people
 import ./promises
 import ./routes
@@ -23,6 +26,16 @@ import ./state { database }
 // `Staff`.
 claim never uses private_rows.read_as except [access.internal]
 claim never uses private_rows.Private.read_for_index
+
+// Of those that open one, only cataloging.update can save anything, and secrecy.stet covers it.
+claim never uses access.internal except [
+  bench.tray,
+  bench.test,
+  history.log,
+  history.file,
+  cataloging.entry,
+  cataloging.update,
+]
 
 fn main() {
   system.private_file_modes()  // so that this machine's other users can't read what it saves

@@ -1,15 +1,17 @@
 // Proves that a scholar can't tell what anyone else has asked for, or what a handling note says.
 // Nothing calls this code. It makes the same call on two servers, and compares what comes of it,
 // refusals included.
-import calls { Seen }
+import calls { Edit, Seen }
 import extra/data_table { Query }
 import server/backend { Staff, Tx, User }
-import ../share/fragments { FragmentId, Remarks }
+import ../share/entries { Entry }
+import ../share/fragments { FragmentId, Place, Remarks }
 import ../share/pairs { Edge, Pair }
 import ../share/results { Verdict }
 import ./account
 import ./asking
 import ./catalog
+import ./cataloging
 import ./deciding { Standing }
 import ./overview
 import ./photos
@@ -18,8 +20,11 @@ import ./state { State }
 // All that a scholar may know. The two can differ in anything else: in everyone else's requests,
 // in the scholar's own place in a line, in the whole log, and in any table that's added later.
 spec fn look_alike(one: State, other: State, user_id: Str) -> Bool {
+  identical(one.fragments, other.fragments) and look_alike_outside_catalog(one, other, user_id)
+}
+
+spec fn look_alike_outside_catalog(one: State, other: State, user_id: Str) -> Bool {
   identical(one.names, other.names)
-    and identical(one.fragments, other.fragments)
     and identical(one.photos, other.photos)
     and identical(one.findings, other.findings)
     and every pair: Pair {
@@ -177,4 +182,51 @@ pub fn an_undoing_keeps_its_reason(
   deciding.undo(staff, edit one, edit tx, seen.0, reasons.0) catch _ { return proof_only(true) }
   deciding.undo(staff, edit other, edit tx, seen.1, reasons.1) catch _ { return proof_only(true) }
   proof_only(look_alike(one, other, watcher_id))
+}
+
+// ## Where a fragment is kept
+// The compiler keeps a scholar's calls away from a fragment's shelf (state.stet). These show that
+// the desk saves it nowhere else.
+
+spec fn look_alike_but_for_shelves(one: State, other: State, user_id: Str) -> Bool {
+  look_alike_outside_catalog(one, other, user_id) and every id: FragmentId {
+    one.fragments.row(id)?.details == other.fragments.row(id)?.details
+      and one.fragments.row(id)?.edges == other.fragments.row(id)?.edges
+  }
+}
+
+pub fn adding_hides_the_shelf(
+  edit one: State,
+  edit other: State,
+  staff: Staff,
+  entry: Entry,
+  other_shelf: Place,
+  watcher_id: Str,
+) -> ProofOnly<Bool> fails nothing {
+  proved require look_alike(one, other, watcher_id)
+  claim result
+
+  first = outcome(() => cataloging.add(staff, edit one, entry))
+  second = outcome(() => cataloging.add(staff, edit other, Entry { ..entry, shelf: other_shelf }))
+  proof_only(identical(first, second) and look_alike_but_for_shelves(one, other, watcher_id))
+}
+
+pub fn correcting_hides_the_shelf(
+  edit one: State,
+  edit other: State,
+  staff: Staff,
+  id: FragmentId,
+  seen: (Entry, Entry),
+  entry: Entry,
+  other_shelf: Place,
+  watcher_id: Str,
+) -> ProofOnly<Bool> fails nothing {
+  proved require look_alike_but_for_shelves(one, other, watcher_id)
+  claim result
+
+  (change, other_change) =
+    (Edit.of(seen.0, entry), Edit.of(seen.1, Entry { ..entry, shelf: other_shelf }))
+  _ = cataloging.update(staff, edit one, id, change) catch _ { return proof_only(true) }
+  _ = cataloging.update(staff, edit other, id, other_change) catch _ { return proof_only(true) }
+  proof_only(look_alike_but_for_shelves(one, other, watcher_id))
 }

@@ -21,7 +21,21 @@ pub type UserName = Text
 // The owner of whatever only catalogers may read. No account has this id.
 pub const desk = "desk"
 
-pub data Fragment { details: Details, edges: BrokenEdges, shelf: Private<Place> }
+// Any code can compare two private rows, and so test a guess at one. So other modules can't even
+// reach the shelf, or make a fragment to compare with this one, without a cataloger's `Staff`.
+pub type Fragment {
+  pub readonly details: Details,
+  pub readonly edges: BrokenEdges,
+  shelf: Private<Place>,
+}
+
+pub Fragment is store.Row
+
+pub fn Fragment.new(_: Staff, details: Details, edges: BrokenEdges, shelf: Place) -> Fragment {
+  Fragment { details, edges, shelf: Private(desk, shelf) }
+}
+
+pub fn Fragment.stored_shelf(self, _: Staff) -> read Private<Place> { @shelf }
 
 pub fn Fragment.has_edge(self, label: Str) -> Bool { @edges.any(edge => edge.label == label) }
 
