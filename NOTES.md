@@ -40,6 +40,8 @@ The brief is silent on these. Each line says what the app does until the owner d
 ### Requests and credit
 - The same pair of edges, in either order, is one test.
 - A join is credited to whoever asked for it first.
+- Whoever has asked for a test keeps a name to be credited by. So an invitation can only be
+  withdrawn before it's accepted.
 - Nobody jumps the line, asks in someone else's name, or withdraws someone else's request.
 - While a test has a result, nobody is added to its askers or taken off them.
 - A scholar can't tell what anyone else is waiting on, even by asking for the same pair.

@@ -11,7 +11,7 @@ import ./asking { ask, edge_of, pair_of }
 import ./cataloging { add_fragment, open_desk, plain_entry, relabel }
 import ./deciding { decide, make_join, take_back }
 import ./main { play }
-import ./people { invited }
+import ./people { invite_and_withdraw, invited }
 import ./photos { add_photo }
 import ./catalog
 
@@ -58,6 +58,7 @@ fn set_up_users(name: Str) -> Customer {
   expect signed_out.post("/_calls/sign_out", "").status() == 204
   ((clerk, _), (leaver, leaver_id)) =
     (invited("clerk-{name}", :cataloger), invited("left-{name}", :cataloger))
+  invite_and_withdraw(clerk, "guest-{name}")
 
   // The catalog is everyone's, so the user's name goes in their request and not in a museum number.
   count = clerk.send(Server.catalog.list(Query {})).total

@@ -1,6 +1,10 @@
-import test_tabs { open_tab }
+import tasks
+import test_tabs { css, open_tab }
 import server/scenarios { TestClient, anonymous, checkpoint }
-import ./account { mailed_code, signed_in }
+import ./account { joined, mailed_code, signed_in }
+import ./cataloging { open_desk }
+import ./deciding { make_join }
+import ./overview
 import ./main { play }
 import ./people
 import ./reset
@@ -8,10 +12,24 @@ import ./roles { Role }
 
 // Returns someone whom the admin has invited, and their account's id.
 pub fn invited(name: Str, role: Role = :scholar) -> (TestClient, Text) {
-  (admin, since) = (signed_in("admin"), checkpoint())
-  admin.send(Server.people.invite(name, "{name}@example.com", role))
-  anonymous().send(Server.reset.set_password(mailed_code(name, since), "a-password"))
+  admin = signed_in("admin")
+  accept(invitation_code(admin, name, role))
   (signed_in(name), id_of(admin, name))
+}
+
+fn invitation_code(staff: TestClient, name: Str, role: Role = :scholar) -> Text {
+  since = checkpoint()
+  staff.send(Server.people.invite(name, "{name}@example.com", role))
+  mailed_code(name, since)
+}
+
+pub fn invite_and_withdraw(staff: TestClient, name: Str) {
+  _ = invitation_code(staff, name)
+  staff.send(Server.people.withdraw(id_of(staff, name)))
+}
+
+fn accept(code: Str) {
+  anonymous().send(Server.reset.set_password(code, "a-password"))
 }
 
 fn id_of(staff: TestClient, name: Str) -> Text {
@@ -56,5 +74,92 @@ test "an admin can disable another, even the first, but not themselves" with sce
     ann.send(Server.people.set_disabled(id_of(ann, "admin"), true))
     expect first.send(Server.people.list()) fails e and e.kind is :signed_out
     expect ann.send(Server.people.set_disabled(ann_id, true)) fails e and e.kind is :forbidden
+  })
+}
+
+// ## Withdrawing an invitation
+// That removes a name, and a credit is shown by name.
+
+fn names(staff: TestClient) -> List<Text> {
+  staff.send(Server.people.list()).map(person => copy person.name).sorted()
+}
+
+fn credits(reader: TestClient) -> List<Text> {
+  reader.send(Server.overview.get(1)).latest.map(join => copy join.credit)
+}
+
+test "withdrawing an invitation ends its link, frees its address and leaves the other names"
+    with scenarios, test_tabs {
+  play(() => {
+    zainab = open_desk(2)
+    make_join(zainab, invited("ann").0, "1C", "2A")
+    code = invitation_code(zainab, "bo")
+
+    tab = zainab.open_tab("/people")
+    expect tab.count(css("button", text: "Delete")) == 1
+    tab.click("Delete bo@example.com")
+    expect not tab.has_text(css("main"), "bo@example.com")
+    expect names(zainab) == ["Admin", "ann", "zainab"] and credits(zainab) == ["ann"]
+    expect accept(code) fails _
+    expect joined("bo").send(Server.account.my_name()) == "bo"
+  })
+}
+
+test "someone who has signed in can't be withdrawn or renamed, so their credit keeps its name"
+    with scenarios {
+  (was_invited, is_disabled) = (each(true, false), each(true, false))
+  play(() => {
+    (zainab, ann) = (open_desk(2), if was_invited { invited("ann").0 } else { joined("ann") })
+    make_join(zainab, ann, "1C", "2A")
+    id = id_of(zainab, "ann")
+    if is_disabled { zainab.send(Server.people.set_disabled(id, true)) }
+
+    expect zainab.send(Server.people.withdraw(id)) fails e and e.code == "in_use"
+    expect zainab.send(Server.people.invite("Amy", "ann@example.com", :scholar)) fails e
+      and e.code == "taken"
+    expect credits(zainab) == ["ann"]
+  })
+}
+
+test "only someone of a higher rank withdraws an invitation" with scenarios {
+  play(() => {
+    (admin, zainab, ann) = (signed_in("admin"), open_desk(0), joined("ann"))
+    _ = (invitation_code(admin, "bo"), invitation_code(admin, "omar", role: :cataloger))
+    expect ann.send(Server.people.withdraw(id_of(admin, "bo"))) fails e and e.kind is :forbidden
+    expect zainab.send(Server.people.withdraw(id_of(admin, "omar"))) fails e
+      and e.kind is :forbidden
+    admin.send(Server.people.withdraw(id_of(admin, "omar")))
+    expect names(admin) == ["Admin", "ann", "bo", "zainab"]
+  })
+}
+
+test "an invitation that's accepted and withdrawn at once leaves a named account, or none"
+    with scenarios {
+  play(() => {
+    admin = signed_in("admin")
+    accepting = Server.reset.set_password(invitation_code(admin, "ann"), "a-password")
+    withdrawing = Server.people.withdraw(id_of(admin, "ann"))
+    simulate(only: [], () => {
+      is_done = tasks.map_index(2, i => {
+        reply = if i == 0 { anonymous().post_call(accepting) } else { admin.post_call(withdrawing) }
+        reply.status() == 200
+      })
+
+      expect is_done[0] != is_done[1]
+      expect names(admin) == if is_done[0] { ["Admin", "ann"] } else { ["Admin"] }
+    })
+  })
+}
+
+test "someone who is invited can't get a second account, or a new name, by joining" with scenarios {
+  play(() => {
+    admin = signed_in("admin")
+    invitation = invitation_code(admin, "ann")
+    since = checkpoint()
+    anonymous().send(Server.account.join("Amy", "ann@example.com", "a-password", none))
+    joining = Server.account.join("Amy", "ann@example.com", "a-password", mailed_code("ann", since))
+    expect anonymous().send(joining) fails e and e.code == "invited"
+    accept(invitation)
+    expect names(admin) == ["Admin", "ann"]
   })
 }

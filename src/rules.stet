@@ -1,6 +1,6 @@
 // The rules about saved data. They run after every change, whichever mutation, job or sign-up made
-// it, and if one is broken, nothing is saved. `stet prove` shows that no change can break one, and
-// state.tests breaks each of them on purpose.
+// it, and if one is broken, nothing is saved. `stet prove` shows that no change can break a
+// `keeps_rule`, and state.tests breaks them on purpose. invariants.stet has the rest.
 part of state
 
 pub State is saved_state.Stored {
@@ -17,6 +17,14 @@ pub State is saved_state.Stored {
     kept_own_name =
       tx.keeps_rule("only a cataloger sets someone else's name", only_own_name or is_cataloger(tx))
     proved require kept_own_name
+
+    // Credits are shown by name. This isn't proved, since it rests on the library's refusing to
+    // withdraw the invitation of anyone who has been able to sign in.
+    askers_stay_named = names.all_changes(before.names, (member_id, _, name) => {
+      name is not none or after.tests.count_by(it => it.asker, member_id) == 0
+    })
+
+    tx.guard_rule("whoever has asked for a test keeps a name", askers_stay_named)
 
     catalog_rules(before, after, edit tx)
     request_rules(before, after, edit tx)

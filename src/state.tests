@@ -63,6 +63,14 @@ test "only a cataloger sets someone else's name" {
     == "only a cataloger sets someone else's name"
 }
 
+test "whoever has asked for a test keeps a name" {
+  var before = sample_state()
+  for id in ["ann", "bo", "cy", "di"] { before.names.put(id, "A name") }
+  expect broken_from(before, "zainab", db => db.names.remove("di")) == ""
+  expect broken_from(before, "zainab", db => db.names.remove(each("ann", "bo", "cy")))
+    == "whoever has asked for a test keeps a name"
+}
+
 test "only a cataloger changes the catalog" {
   id = each(1, 9)
   expect broken_by("zainab", db => db.fragments.put(id, fragment_numbered("IM 9"))) == ""
