@@ -14,6 +14,10 @@ pub fn standing(db: State, pair: Pair) -> Standing {
   Standing { pair, status: db.status(pair), revision: db.revision(pair) }
 }
 
+spec fn is_current(db: State, seen: Standing) -> Bool {
+  seen.status == db.status(seen.pair) and seen.revision == db.revision(seen.pair)
+}
+
 // allow(mass-assignment): the pair only finds a row.
 export mutation record(
   _: Staff,
@@ -23,12 +27,26 @@ export mutation record(
   verdict: Verdict,
   note: Remarks,
 ) {
+  spec pair = seen.value.pair
+  claim succeeds
+    == (old is_current(db, seen.value)
+      and not old db.line(pair).is_empty()
+      and seen.value.status.is_open)
+  claim if succeeds { db.findings.row(pair)?.verdict == verdict }
+  claim db.findings.differs_only_at(old db.findings, pair)
+
   check_unchanged(db, seen)
   db.record(edit tx, seen.value.pair, verdict, note)
 }
 
 // allow(mass-assignment): the pair only finds a row.
 export mutation undo(_: Staff, edit db: State, edit tx: Tx, seen: Seen<Standing>, reason: Remarks) {
+  spec pair = seen.value.pair
+  claim succeeds
+    == (old is_current(db, seen.value) and old db.findings.has(pair) and not reason.is_blank())
+  claim if succeeds { not db.findings.has(pair) }
+  claim db.findings.differs_only_at(old db.findings, pair)
+
   if reason.is_blank() {
     fail calls.invalid("Say why it's being undone.", field: "reason")
   }
