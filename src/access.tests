@@ -1,3 +1,5 @@
+import calls { Edit }
+import random
 import extra/data_table { Query }
 import server/access_test { Customer }
 import server/request_search
@@ -9,7 +11,7 @@ import ../share/results { Verdict }
 import ./account { joined, signed_in }
 import ./asking { ask, edge_of, pair_of }
 import ./cataloging { add_fragment, open_desk, plain_entry, relabel }
-import ./deciding { decide, make_join, take_back }
+import ./deciding { decide, make_join, seen_now, take_back }
 import ./main { play }
 import ./people { invite_and_withdraw, invited }
 import ./photos { add_photo }
@@ -119,6 +121,41 @@ test "a scholar can't tell who else asked for a test that didn't join" with scen
   })
 }
 
+const rivals: List<(Str, Str)> = [
+  ("1A", "2A"), ("1A", "3A"), ("2A", "3A"), ("1B", "2B"), ("2B", "3B"), ("1B", "3B"),
+]
+
+// secrecy.stet proves this of the exports, and here it's tried on the whole server. Ann is first in
+// line for every other pair, so joining one of those would rightly name her.
+test "a scholar can't tell what another has asked for, in a long random run" with scenarios {
+  set_time_limit(5m)
+  parity = each(0, 1)
+  two_worlds.run(play, worlds => {
+    (zainab, ann, bo) = (open_desk(3), joined("ann"), joined("bo"))
+    _ = worlds.secretly(owner: ann, outsiders: [bo], () => {
+      for at, (one, other) in rivals {
+        if at % 2 == parity { ask(ann, one, other) }
+      }
+
+      ann.post_call(Server.asking.propose(edge_of("1C"), edge_of("3C"), "The same hand"))
+    })
+
+    var rng = random.new(parity)
+    for _ in 0..60 {
+      at = rng.below(rivals.size)
+      (one, other) = rivals[at]
+      own = bo.send(Server.asking.mine()).first_where(it => it.test.pair == pair_of(one, other))
+      verdict = if at % 2 == parity { [Verdict.mismatch, :uncertain][rng.below(2)] } else { :join }
+      match rng.below(4) {
+        0 | 1 => _ = bo.post_call(Server.asking.propose(edge_of(one), edge_of(other), ""))
+        2 => _ = bo.post_call(Server.asking.withdraw(pair_of(one, other)))
+        _ if own?.tried_at is not none => take_back(zainab, one, other)
+        else => if own?.status == :waiting { decide(zainab, one, other, verdict) }
+      }
+    }
+  })
+}
+
 test "a scholar can't tell what a handling note says, or where a fragment is kept" with scenarios {
   set_time_limit(5m)
   two_worlds.run(play, worlds => {
@@ -138,6 +175,34 @@ test "a scholar can't tell what a handling note says, or where a fragment is kep
 fn write_secrets(cataloger: TestClient, note: Remarks, shelf: Place) -> Reply {
   decide(cataloger, "1A", "2C", :join, note)
   cataloger.post_call(Server.cataloging.add(Entry { ..plain_entry("IM 3"), shelf }))
+}
+
+test "a scholar can't tell that pieces are kept together, or why a join was undone" with scenarios {
+  set_time_limit(5m)
+  two_worlds.run(play, worlds => {
+    (zainab, ann) = (open_desk(3), joined("ann"))
+    make_join(zainab, ann, "1B", "2D")
+    make_join(zainab, ann, "2B", "3D")
+    ask(ann, "2B", "1A")
+    _ = worlds.secretly_either(
+      owner: zainab,
+      outsiders: [ann],
+      () => reshelve_and_undo(zainab, ["Vault", "Vault", "Vault"], "Crumbling"),
+      () => reshelve_and_undo(zainab, ["Loft", "Attic", ""], "The lines don't run on"),
+    )
+
+    ann.send(Server.asking.withdraw(pair_of("2B", "1A")))
+    ask(ann, "1C", "3A")
+  })
+}
+
+fn reshelve_and_undo(cataloger: TestClient, shelves: [Place], reason: Remarks) -> Reply {
+  for at, shelf in shelves {
+    saved = cataloger.send(Server.cataloging.entry(at + 1))
+    _ = cataloger.send(Server.cataloging.update(at + 1, Edit.of(saved, Entry { ..saved, shelf })))
+  }
+
+  cataloger.post_call(Server.deciding.undo(seen_now(cataloger, "2B", "3D"), reason))
 }
 
 test "no request breaks a rule or panics" (seed: request_search.Seed) with scenarios {
