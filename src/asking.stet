@@ -36,6 +36,14 @@ export query mine(user: User, db: State) -> List<OwnRequest> {
 
 pub fn own_request(user: User, db: State, pair: Pair) -> OwnRequest {
   claim result.test.pair == pair and result.status == db.status(pair)
+  claim result.blockers == naming.blockers(db, pair)
+
+  // They're told that the credit is theirs just when it is, and otherwise whose it is.
+  claim result.credit == match db.findings.row(pair)?.credited_id {
+    none => none
+    some(id) if id == user.id => some(Credit.own)
+    some(id) => some(Credit.other(db.names.row(id) else ""))
+  }
 
   ask = db.own_ask(user, pair) else panic("the pair came from their own requests")
   finding = db.findings.get(pair)

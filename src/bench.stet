@@ -175,6 +175,7 @@ export query test(staff: Staff, db: State, one: Edge, other: Edge) -> OpenTest {
 fn bench_test(staff: Staff, db: State, pair: Pair) -> BenchTest {
   // A result is recorded by the `standing`, so that has to be for the pair that's shown.
   claim result.test.pair == pair and result.standing.pair == pair
+  claim result.blockers == naming.blockers(db, pair)
 
   askers = db.asks(staff, pair)
     .map(ask => Asker { name: account.name_of(db, ask.asker_id), reason: ask.reason, at: ask.at })

@@ -74,6 +74,10 @@ fn record_of(db: State, id: FragmentId) -> Record {
 
   // Each edge is shown with the join that stands there, or as free if there's none.
   claim if succeeds {
+    db.fragments.row(id) is some(saved) and result.edges.map(it => it.edge) == saved.edges
+  }
+
+  claim if succeeds {
     every shown in result.edges {
       edge = Edge { fragment: id, label: shown.edge.label }
       if shown.join is some(join) {

@@ -31,6 +31,7 @@ pub spec fn are_linked(db: State, one: FragmentId, other: FragmentId) -> Bool {
   }
 }
 
+// Each is a group, and no fragment is in two of them.
 pub spec fn are_groups_apart(db: State, groups: [Group]) -> Bool {
   (every group in groups { is_group(db, group) }) and every i, one in groups {
     every j, other in groups {
@@ -38,6 +39,12 @@ pub spec fn are_groups_apart(db: State, groups: [Group]) -> Bool {
         if one.has(id) and other.has(id) { i == j }
       }
     }
+  }
+}
+
+spec fn are_all_for(groups: [Group], ids: [FragmentId]) -> Bool {
+  every group in groups {
+    any id in ids { group.has(id) }
   }
 }
 
@@ -105,37 +112,19 @@ pub fn groups_of(db: State, ids: [FragmentId]) -> List<Group> {
     succeeds == every id in ids { db.fragments.has(id) }
   }
 
-  claim if succeeds and db.is_valid() { are_groups_apart(db, result) }
+  claim if succeeds and db.is_valid() { are_groups_apart(db, result) and are_all_for(result, ids) }
   claim if succeeds and db.is_valid() {
     every id in ids {
       any group in result { group.has(id) }
     }
   }
 
-  claim if succeeds and db.is_valid() {
-    every group in result {
-      any id in ids { group.has(id) }
-    }
-  }
-
   var groups = List<Group>(), seen = Set<FragmentId>()
   for done, id in ids {
+    invariant has_pieces_of(db, seen, groups)
+    invariant if db.is_valid() { are_groups_apart(db, groups) and are_all_for(groups, ids) }
     invariant if db.is_valid() {
-      are_groups_apart(db, groups) and every i in 0..done { seen.has(ids[i]) }
-    }
-
-    invariant every it: FragmentId {
-      seen.has(it) == any group in groups { group.has(it) }
-    }
-
-    invariant every it: FragmentId {
-      if seen.has(it) { db.fragments.has(it) }
-    }
-
-    invariant if db.is_valid() {
-      every group in groups {
-        any it in ids { group.has(it) }
-      }
+      every i in 0..done { seen.has(ids[i]) }
     }
 
     if seen.has(id) { continue }

@@ -1,6 +1,6 @@
-// Proves that a scholar can't tell what anyone else has asked for, or what a handling note says.
-// Nothing calls this code. It makes the same call on two servers, and compares what comes of it,
-// refusals included.
+// Proves that a scholar can't tell what anyone else has asked for or what a handling note says, and
+// that a shelf isn't copied to where they could see it. Nothing calls this code. It makes the same
+// call on two servers, and compares what comes of it, refusals included.
 import calls { Edit, Seen }
 import extra/data_table { Query }
 import server/backend { Staff, Tx, User }

@@ -1,4 +1,4 @@
-// What stays true while `group_of` searches.
+// What stays true while `group_of` and `groups_of` search.
 part of grouping
 
 // All that it has seen is linked to the start, by joins that stand.
@@ -73,4 +73,14 @@ proof fn finished_search_missed_no_join(
   prove every pair: Pair {
     if db.is_valid() and db.is_joined(pair) { db.lists(pair.first) and db.lists(pair.second) }
   }
+}
+
+// `groups_of` has seen just the pieces of the groups that it has found.
+spec fn has_pieces_of(db: State, seen: Set<FragmentId>, groups: [Group]) -> Bool {
+  (every id: FragmentId {
+    seen.has(id) == any group in groups { group.has(id) }
+  })
+    and every id: FragmentId {
+      if seen.has(id) and db.is_valid() { db.fragments.has(id) }
+    }
 }
