@@ -35,6 +35,7 @@ The brief is silent on these. Each line says what the app does until the owner d
 - A join rules out every other open request for either of its edges.
 - Undoing a join restores the requests that it ruled out, unless another join still rules them out.
 - Only a test that somebody asked for gets a result.
+- A group is just the fragments that a chain of standing joins leads to.
 - Every result and every undoing is in the desk's log, and the log is never rewritten.
 
 ### Requests and credit
@@ -47,7 +48,8 @@ The brief is silent on these. Each line says what the app does until the owner d
 - A scholar can't tell what anyone else is waiting on, even by asking for the same pair.
 
 ### The desk
-- A group's tray has every waiting test that involves any of its fragments.
+- A group's tray has every waiting test that involves any of its fragments, and every waiting test
+  is on a tray that the desk lists.
 - Scholars never see handling notes, or where a fragment is kept.
 - No two fragments have the same museum number.
 - A fragment is never removed, and nor is an edge that a request names.

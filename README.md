@@ -7,28 +7,50 @@ Do these fragments join? Scholars name a broken edge on each of two clay tablet 
 It needs Node 22.15 or later. Sign in as that admin to add fragments under Catalog, and to invite catalogers under Desk, People. Anyone can join as a scholar, with a code that's mailed to them, and `stet run` prints the mail. Admins can demote or disable each other. [NOTES.md](NOTES.md) has the rules, and the questions that are still open.
 
 ## What's proved
-`stet prove` proves these for any saved data, taking Stet's store on trust.
+`stet prove` proves these of the server, for any data that it can have. They take Stet's store and sign-in on trust, and say nothing of a call that panics or runs out of time.
 
-- An edge joins at most one other edge.
-- The same two edges, in either order, are one test.
-- A join is credited to the first in its line of askers. People can only join the end of a line or leave it themselves, and not while the test has a result.
+**Joins and results**
+- An edge joins at most one other edge, and the same two edges, in either order, are one test.
 - A join rules out the open tests of its two edges, and changes no other test's status. Undoing it straight away restores each of them, and no test is ever ruled out unless a join that still stands has one of its edges.
 - Only catalogers and admins change the catalog, or record or undo a result. Each result and undoing is logged in their name, and the log is never rewritten.
-- The code that saves a result accepts every test that has been asked for and is waiting or uncertain, and no other.
+- A result is accepted just when its test has been asked for, is waiting or uncertain, and is as the cataloger saw it. An undoing is accepted just when there's a result, it's as they saw it, and they give a reason.
+- A fragment is never removed, and nor is an edge that a request names.
 
-The compiler also checks that handling notes and storage places are only opened by one function, which takes a cataloger's credentials.
+**Requests and credit**
+- A request is accepted just when its edges are in the catalog and on two fragments, the test has no result, and the caller isn't in its line already. It's then saved last in that line.
+- A withdrawal is accepted just when the test has no result. It takes the caller out of that line, and nobody else. Nothing else changes a line.
+- A scholar's list has every test that they've asked for and no other, each with its status.
+- A join is credited to the first in its line, and is sent with that person's name.
+
+**Groups and trays**
+- A fragment's record has each of its edges, with the join that stands there if there is one. A test that's ruled out names a standing join for each of its taken edges, and no other join.
+- The group on a fragment's record, on a tray or on the first screen has just the fragments that a chain of joins leads to. The code that finds it also gives just the joins between them.
+- A group's tray has every waiting test that involves any of its fragments, and no other. Every waiting test is on some tray in the desk's full list.
+
+**Secrets** (src/secrecy.stet)
+- What a scholar gets from the catalog, a fragment's record or photograph, the first screen and their own list doesn't depend on anyone else's requests, or on the desk's log and its notes. Nor does the answer when they ask or withdraw. That includes refusals, counts and order.
+- Someone else's asking or withdrawing changes none of that. A result is public, and so shows that somebody asked. But it doesn't give away its note, or who asked, except for a join's first asker. Nor does an undoing give away its reason.
+- Adding or correcting a fragment copies its shelf to nothing that a scholar can read. The compiler checks that only a cataloger's call can open a note or reach a shelf. That a scholar's replies don't vary with a shelf rests on that check and on tests, and has no proof of its own.
+- The calls that these proofs cover are listed by hand, so a new one isn't covered until it's added. They leave out joining, signing in and passwords, and how long a reply takes. An open page can also tell when something has been saved, though not what.
+
+## What's checked as it runs
+- The store refuses a second fragment with the same museum number.
+- A change is refused if it would remove the name of anyone who has asked for a test.
+- A new release doesn't start on saved data in which an edge joins two others, a request names an edge that isn't there, or a result has no request. The proofs about groups and trays rest on that.
 
 ## What's only tested
 `stet test --scripts` runs these.
 
-- That a scholar can't tell what others are waiting on, what a note says, or where a piece is kept. The tests play a scene with the secret and without it, and compare the replies. They don't compare timing, and an open page can tell when something has been saved, though not what.
-- Finding the groups and filling the trays, which are compared with a plain model over long random runs.
-- That museum numbers are unique, and that an edge keeps its label while a request names it.
+- The secrets on the whole server, through every route. The tests play fixed and random scenes with a secret and without it, and compare the replies.
+- That the first screen lists every group, and that the desk lists no tray whose tests are all on another. Statuses, groups and trays are also compared with a plain model over long random runs.
+- The order of each list, its counts, and which pieces a tray says to fetch.
+- Which museum numbers count as the same.
+- Accounts, roles and invitations, including that an invitation can't be withdrawn once it's accepted.
 - Screens that are out of date, catalogers who act at once, lost replies, crashes and restarts.
-- Everything on the page, including the drawings, and the name that's shown for a credit.
+- Everything on the page, including the drawings.
 
 ## Finding your way
-- src/state.stet and its parts are the saved data, and src/rules.stet has the rules for every change. src/promises.stet has the proofs about ruling out and restoring.
+- src/state.stet and its parts are the saved data, and src/rules.stet and src/invariants.stet have the rules for every change. src/promises.stet has the proofs about ruling out and restoring, and src/secrecy.stet those about secrets. Other claims are on the functions that they're about, with helpers in src/proofs/.
 - Scholars call src/catalog, overview and asking. Catalogers also call cataloging, photos, bench, deciding, register and history.
 - site/src/ has the screens, with the catalogers' in desk/, and drawing/ lays out and draws a group. share/ has the types that both sides use.
 
