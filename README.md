@@ -41,7 +41,7 @@ It needs Node 22.15 or later. Sign in as that admin to add fragments under Catal
 ## What's only tested
 `stet test --scripts` runs these.
 
-- The secrets on the whole server, through every route. The tests play fixed and random scenes with a secret and without it, and compare the replies.
+- The secrets on the running server. The tests play fixed and random scenes with a secret and without it, and compare the replies.
 - That the first screen lists every group, and that the desk lists no tray whose tests are all on another. Statuses, groups and trays are also compared with a plain model over long random runs.
 - The order of each list, its counts, and which pieces a tray says to fetch.
 - Which museum numbers count as the same.

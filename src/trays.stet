@@ -79,6 +79,17 @@ pub fn worth_listing(db: State, waiting: [Pair]) -> List<Tray> {
     if not is_covered { listed.push(tray) }
   }
 
+  // A test is on the trays at both of its ends, and they can't each be left out for the other.
+  prove if is_sound {
+    every pair in waiting {
+      tray_of.get(pair.first.fragment) is some(one)
+        and tray_of.get(pair.second.fragment) is some(other)
+        and trays[one].tests.has(pair)
+        and trays[other].tests.has(pair)
+        and (listed.has(trays[one]) or listed.has(trays[other]))
+    }
+  }
+
   listed.sorted_by(tray => tray.rank())
 }
 
