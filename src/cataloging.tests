@@ -113,3 +113,23 @@ test "a scholar isn't offered the catalog's forms, and can't open them" with sce
     }
   })
 }
+
+// A number that's pasted from a paper, or typed beside Arabic, has characters that don't show.
+test "a museum number is taken whatever its spaces, marks and digits" with scenarios {
+  number = each("IM\u{a0}55357", "IM\t55357", "\u{200f}IM 55357", "IM ٥٥٣٥٧")
+  play(() => {
+    admin = signed_in("admin")
+    _ = add_fragment(admin, "IM 55357")
+    expect add_fragment(admin, number) fails e
+      and e.message == "IM 55357 is already in the catalog."
+  })
+}
+
+test "an edge's label has no spaces or marks that don't show" with scenarios {
+  play(() => {
+    zainab = open_desk(1)
+    expect relabel(zainab, 1, Labels { top: "A\u{a0}B,\u{200f} C" }) == Labels { top: "A, B, C" }
+    expect relabel(zainab, 1, Labels { top: "A", left: "A\u{200f}" }) fails e
+      and e.message == "Two edges have the label A."
+  })
+}

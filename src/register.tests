@@ -1,6 +1,8 @@
 import test_tabs { css }
 import server/scenarios
 import ./main { play }
+import ./catalog
+import ./history
 import ./samples { sample_museum }
 
 test "the desk's list has every test once, and finds those that are ruled out"
@@ -21,5 +23,16 @@ test "the desk's list has every test once, and finds those that are ruled out"
     tab.click("IM 124501 edge A with IM 124571 edge C")
     expect tab.is_visible("Ruled out by the join of IM 124501 edge A with IM 124517 edge C.")
     expect tab.count(css("main form")) == 0
+  })
+}
+
+test "the catalog, the desk's list and the log each find a number however it's typed"
+    with scenarios {
+  query = Query { search: each("IM 124530", "im124530", "IM ١٢٤٥٣٠", "\u{200f}124530") }
+  play(() => {
+    zainab = sample_museum().zainab
+    expect zainab.send(Server.catalog.list(query)).total == 1
+    expect zainab.send(Server.register.list(query)).total == 3
+    expect zainab.send(Server.history.log(query)).total == 3
   })
 }
