@@ -3,6 +3,7 @@
 // starts with, and the proof of `State.is_valid` fails without them.
 import ../share/fragments { BrokenEdge, MuseumNumber }
 import ./asking { pair_of }
+import ./spellings { Spelling }
 
 fn fragment_numbered(number: MuseumNumber) -> Fragment {
   edges: BrokenEdges = [
@@ -76,6 +77,17 @@ test "only a cataloger changes the catalog" {
   expect broken_by("zainab", db => db.fragments.put(id, fragment_numbered("IM 9"))) == ""
   expect broken_by("ann", db => db.fragments.put(id, fragment_numbered("IM 9")))
     == "only a cataloger changes the catalog"
+}
+
+test "museum numbers are the same just when their letters and digits are" (
+  spelling: Spelling,
+  serial: u16,
+  other: u16,
+) {
+  typed = "{spelling.mark()}i{spelling.space()}m{spelling.digits("{serial}")}{spelling.mark()}"
+  expect number_key(typed) == number_key("IM {serial}")
+  expect (number_key(typed) == number_key("IM {other}")) == (other == serial)
+  expect number_key(typed) != number_key("IM {serial}a")
 }
 
 test "a fragment is never removed" {
