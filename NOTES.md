@@ -55,8 +55,11 @@ The brief is silent on these. Each line says what the app does until the owner d
 - A fragment is never removed, and nor is an edge that a request names.
 
 ## Other rules that a user would notice
-- Museum numbers are compared without regard to case or spaces, so "im55357" is "IM 55357".
-- An edge's label has one to three characters, and is kept in capitals. A fragment has 1 to 24.
+- Museum numbers are compared, and searched for, without regard to case, spaces, marks that don't
+  show, or the script of their digits. So "im55357" and "IM ٥٥٣٥٧" are "IM 55357". If an earlier
+  release saved one number twice, neither record can be corrected without renumbering one.
+- An edge's label has one to three characters, and is kept in capitals, with no spaces or marks
+  that don't show. A fragment has 1 to 24.
 - A result that's undone, of any kind, puts its test back among those waiting.
 - An uncertain test leaves the trays, to spare its pieces. A cataloger may still give it a new
   result, and a join can rule it out.

@@ -34,7 +34,7 @@ It needs Node 22.15 or later. Sign in as that admin to add fragments under Catal
 - The calls that these proofs cover are listed by hand, so a new one isn't covered until it's added. They leave out joining, signing in and passwords, and how long a reply takes. An open page can also tell when something has been saved, though not what.
 
 ## What's checked as it runs
-- The store refuses a second fragment with the same museum number.
+- A change is refused if it gives a fragment another's museum number.
 - A change is refused if it would remove the name of anyone who has asked for a test.
 - A new release doesn't start on saved data in which an edge joins two others, a request names an edge that isn't there, or a result has no request. The proofs about groups and trays rest on that.
 

@@ -1,6 +1,7 @@
 // A fragment as a cataloger types it. The page reads the labels too, to draw it as they type.
 import unicode
 import ./fragments { BrokenEdge, BrokenEdges, Details, Label, Place, Side, max_edges }
+import ./typing
 
 pub data Entry { details: Details, shelf: Place = "", labels: Labels }
 
@@ -9,11 +10,11 @@ pub data Labels { top: Text = "", right: Text = "", bottom: Text = "", left: Tex
 
 pub data BadLabels { message: Text }
 
-pub fn Labels.edges(self) -> BrokenEdges {
+// `saved` are the edges that the fragment has already.
+pub fn Labels.edges(self, saved: [BrokenEdge] = []) -> BrokenEdges {
   var edges = List<BrokenEdge>()
   for side in Side.all {
-    typed = unicode.upper(@on(side)).replace(",", " ").replace("،", " ")
-    for word in typed.words() {
+    for word in labels_in(@on(side), saved) {
       label = Label.of(word)
         else fail BadLabels { message: "The label {word} is too long. Use up to three characters." }
       if edges.size == max_edges {
@@ -33,6 +34,20 @@ pub fn Labels.edges(self) -> BrokenEdges {
   }
 
   edges
+}
+
+// A saved label is left just as it is, however odd, since a request may name it.
+fn labels_in(typed: Str, saved: [BrokenEdge]) -> List<Text> {
+  var labels = List<Text>()
+  for word in unicode.upper(typed).replace(",", " ").replace("،", " ").words() {
+    if saved.any(edge => edge.label == word) {
+      labels.push(word)
+    } else {
+      labels.append(typing.visible_words(word).map(part => unicode.nfc(part)))
+    }
+  }
+
+  labels
 }
 
 pub fn Labels.of(edges: [BrokenEdge]) -> Labels {

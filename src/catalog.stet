@@ -1,6 +1,5 @@
 // The catalog, as everyone who is signed in sees it.
 import fields
-import text_search
 import extra/data_table { Query, ServerPage }
 import extra/text_order
 import server/backend { User }
@@ -11,6 +10,7 @@ import ../share/results { Join, Verdict }
 import ./access
 import ./grouping
 import ./naming
+import ./searching { Search }
 import ./state { Finding, Fragment, State, number_key }
 
 pub data Listing { key id: FragmentId, details: Details, edge_count: Int, free_count: Int }
@@ -19,7 +19,7 @@ pub Listing is fields.Fields
 
 export query list(_: User, db: State, query: Query) -> ServerPage<Listing> {
   (periods, genres) = (query.filter_values("period"), query.filter_values("genre"))
-  var found = search(db, query.search_words())
+  var found = matching(db, Search(query))
   found.retain(it => periods.is_empty() or periods.has(it.details.period.name))
   found.retain(it => genres.is_empty() or genres.has(it.details.genre.name))
 
@@ -39,7 +39,7 @@ const suggestion_count = 10
 
 // A fragment whose whole number was typed comes first.
 export query suggest(_: User, db: State, typed: Text) -> List<Listing> {
-  var found = search(db, Query { search: typed }.search_words())
+  var found = matching(db, Search(Query { search: typed }))
   typed_key = number_key(typed)
   found.sort_by(it => number_key(it.details.number) != typed_key)
   found.truncate(suggestion_count)
@@ -117,12 +117,13 @@ fn tried(db: State, id: FragmentId) -> List<Tried> {
   found.sorted_by(it => it.at).reversed()
 }
 
-// Returns the fragments that have all of the words, in the order of their museum numbers.
-fn search(db: State, words: [Text]) -> List<Listing> {
+// Gives them in the order of their museum numbers.
+fn matching(db: State, search: Search) -> List<Listing> {
   var found = List<Listing>()
   for row in db.fragments.all() {
     fragment = row.value()
-    if words.all(word => mentions(fragment.details, word)) {
+    details = fragment.details
+    if search.finds([details.number], "{details.findspot} {details.description}") {
       found.push(listing(db, row.key(), fragment))
     }
   }
@@ -134,10 +135,4 @@ fn search(db: State, words: [Text]) -> List<Listing> {
 fn listing(db: State, id: FragmentId, fragment: Fragment) -> Listing {
   free_count = fragment.edges.count(it => not db.is_taken(Edge { fragment: id, label: it.label }))
   Listing { id, details: fragment.details, edge_count: fragment.edges.size, free_count }
-}
-
-fn mentions(details: Details, word: Str) -> Bool {
-  text_search.contains(number_key(details.number), word)
-    or text_search.contains(details.findspot, word)
-    or text_search.contains(details.description, word)
 }

@@ -2,14 +2,14 @@
 import calls { Edit }
 import server/backend { Staff }
 import ../share/entries { Entry, Labels }
-import ../share/fragments { FragmentId }
+import ../share/fragments { BrokenEdges, FragmentId }
 import ../share/pairs { Edge }
 import ./access
 import ./state { Fragment, State, number_key }
 
 export mutation add(staff: Staff, edit db: State, entry: Entry) -> FragmentId {
   id = db.fragments.size() + 1  // No fragment is ever removed, so this one is free.
-  db.fragments.insert(id, checked(staff, db, id, entry))
+  db.fragments.insert(id, checked(staff, db, id, entry, []))
   id
 }
 
@@ -19,7 +19,7 @@ export query entry(staff: Staff, db: State, id: FragmentId) -> Entry {
 
 export mutation update(staff: Staff, edit db: State, id: FragmentId, change: Edit<Entry>) -> Entry {
   saved = access.fragment(db, id)
-  corrected = checked(staff, db, id, change.over(entry_for(staff, saved)))
+  corrected = checked(staff, db, id, change.over(entry_for(staff, saved)), saved.edges)
   for edge in saved.edges {
     is_named = db.is_asked_about(staff, Edge { fragment: id, label: edge.label })
     if is_named and not corrected.has_edge(edge.label) {
@@ -36,14 +36,20 @@ fn entry_for(staff: Staff, fragment: Fragment) -> Entry {
   Entry { details: fragment.details, shelf, labels: Labels.of(fragment.edges) }
 }
 
-fn checked(staff: Staff, db: State, id: FragmentId, entry: Entry) -> Fragment {
-  number = entry.details.number
-  if db.fragments.find(it => it.number, number_key(number)) is some((other_id, other))
-      and other_id != id {
-    message = "{other.details.number} is already in the catalog."
-    fail calls.invalid(message, field: "details.number")
+fn checked(staff: Staff, db: State, id: FragmentId, entry: Entry, saved: BrokenEdges) -> Fragment {
+  check_number(db, id, entry.details.number)
+  edges = entry.labels.edges(saved: saved) catch problem { fail calls.invalid(problem.message) }
+  Fragment(staff, entry.details, edges, entry.shelf)
+}
+
+fn check_number(db: State, id: FragmentId, number: Str) {
+  key = number_key(number)
+  if key.is_empty() {
+    fail calls.invalid("Enter a museum number.", field: "details.number")
   }
 
-  edges = entry.labels.edges() catch problem { fail calls.invalid(problem.message) }
-  Fragment(staff, entry.details, edges, entry.shelf)
+  holders = db.fragments.all_with_key(it => it.number, key).keys()
+  other = holders.first_where(holder => holder != id) else return
+  message = "{access.fragment(db, other).details.number} is already in the catalog."
+  fail calls.invalid(message, field: "details.number")
 }

@@ -125,6 +125,12 @@ test "a museum number is taken whatever its spaces, marks and digits" with scena
   })
 }
 
+test "a museum number has to have something that shows" with scenarios {
+  play(() => {
+    expect add_fragment(signed_in("admin"), "\u{200f}") fails e and e.field == "details.number"
+  })
+}
+
 test "an edge's label has no spaces or marks that don't show" with scenarios {
   play(() => {
     zainab = open_desk(1)

@@ -1,6 +1,5 @@
 // The desk's log, with its handling notes, newest first. All of it is for catalogers only.
 import fields
-import text_search
 import extra/data_table { Query, ServerPage }
 import server/backend { Staff }
 import ../share/fragments { FragmentId }
@@ -9,6 +8,7 @@ import ../share/results { Verdict }
 import ./access
 import ./account
 import ./naming
+import ./searching { Search }
 import ./state { State }
 
 // `verdict` is none if a result was undone.
@@ -27,9 +27,9 @@ pub LogLine is fields.Fields
 pub data File { shelf: Text, lines: List<LogLine> }
 
 export query log(staff: Staff, db: State, query: Query) -> ServerPage<LogLine> {
-  words = query.search_words()
+  search = Search(query)
   var ids = db.log.all().reversed().keys()
-  if not words.is_empty() { ids.retain(id => mentions(line(staff, db, id), words)) }
+  if not search.is_empty() { ids.retain(id => is_found(line(staff, db, id), search)) }
   page = query.page_of(ids)
   ServerPage { rows: page.rows.map(id => line(staff, db, id)), total: page.total, query }
 }
@@ -60,7 +60,7 @@ fn line(staff: Staff, db: State, id: Str) -> LogLine {
   }
 }
 
-fn mentions(line: LogLine, words: [Text]) -> Bool {
-  text = "{line.test.title()} {line.cataloger} {line.note}"
-  words.all(word => text_search.contains(text, word))
+fn is_found(line: LogLine, search: Search) -> Bool {
+  numbers: [Str] = [line.test.first.number, line.test.second.number]
+  search.finds(numbers, "{line.test.title()} {line.cataloger} {line.note}")
 }

@@ -1,12 +1,12 @@
 // Every test that anyone has asked for, whatever its status, for catalogers to look through.
 import fields
-import text_search
 import extra/data_table { Query, ServerPage }
 import server/backend { Staff }
 import ../share/pairs { NamedPair, Pair }
 import ../share/results { Status }
 import ./account
 import ./naming
+import ./searching { Search }
 import ./state { State }
 
 // `askers` are in the order that they asked, and `asked_at` is when the first did.
@@ -15,11 +15,11 @@ pub data Registered { test: NamedPair, status: Status, askers: List<Text>, asked
 pub Registered is fields.Fields
 
 export query list(staff: Staff, db: State, query: Query) -> ServerPage<Registered> {
-  (statuses, words) = (query.filter_values("status"), query.search_words())
+  (statuses, search) = (query.filter_values("status"), Search(query))
   pairs =
     db.all_pairs(staff).filter(pair => statuses.is_empty() or statuses.has(db.status(pair).name))
   var found = pairs.map(pair => registered(staff, db, pair))
-  found.retain(it => words.all(word => mentions(it, word)))
+  found.retain(it => is_found(it, search))
 
   order = query.order("-asked")
   found.sort_by(it => it.asked_at)
@@ -38,7 +38,7 @@ fn registered(staff: Staff, db: State, pair: Pair) -> Registered {
   }
 }
 
-fn mentions(row: Registered, word: Str) -> Bool {
-  text_search.contains(row.test.title(), word)
-    or row.askers.any(name => text_search.contains(name, word))
+fn is_found(row: Registered, search: Search) -> Bool {
+  numbers: [Str] = [row.test.first.number, row.test.second.number]
+  search.finds(numbers, "{row.test.title()} {row.askers.join(" ")}")
 }

@@ -51,6 +51,14 @@ fn catalog_rules(before: State, after: State, edit tx: saved_state.Tx) {
   none_removed = after.fragments.all_changes(before.fragments, (_, _, saved) => saved is not none)
   kept_none_removed = tx.keeps_rule("a fragment is never removed", none_removed)
   proved require kept_none_removed
+
+  are_apart = after.fragments.all_new_values(
+    before.fragments,
+    fragment => number_key(fragment.details.number),
+    key => after.fragments.count_by(it => it.number, key) <= 1,
+  )
+
+  tx.guard_rule("no two fragments have the same museum number", are_apart)
 }
 
 fn request_rules(before: State, after: State, edit tx: saved_state.Tx) {

@@ -226,7 +226,15 @@ pub fn correcting_hides_the_shelf(
 
   (change, other_change) =
     (Edit.of(seen.0, entry), Edit.of(seen.1, Entry { ..entry, shelf: other_shelf }))
+
+  // Labels are read beside the saved edges, and those are the same on both servers.
+  prove if one.fragments.row(id) is some(saved) and other.fragments.row(id) is some(other_saved) {
+    identical(saved.edges, other_saved.edges)
+  }
+
   _ = cataloging.update(staff, edit one, id, change) catch _ { return proof_only(true) }
   _ = cataloging.update(staff, edit other, id, other_change) catch _ { return proof_only(true) }
+  prove one.fragments.row(id)?.details == other.fragments.row(id)?.details
+  prove one.fragments.row(id)?.edges == other.fragments.row(id)?.edges
   proof_only(look_alike_but_for_shelves(one, other, watcher_id))
 }

@@ -13,6 +13,7 @@ import server/store
 import ../share/fragments { BrokenEdges, Details, FragmentId, Place, Remarks }
 import ../share/pairs { Edge, Pair }
 import ../share/results { Status, Verdict, status_of }
+import ../share/typing
 import ./roles { Role }
 
 pub type UserName = Text
@@ -43,12 +44,20 @@ pub data FragmentIndexes { number: store.Index<Text> }
 
 pub FragmentIndexes is store.Indexes<FragmentId, Fragment> {
   fn add_keys(edit self, _id: FragmentId, fragment: Fragment) {
-    @number.add_unique(number_key(fragment.details.number))
+    // A rule keeps new numbers apart. With a unique index, one old duplicate would stop the server.
+    @number.add(number_key(fragment.details.number))
   }
 }
 
-// "IM 55357" and "im55357" are one museum number.
-pub fn number_key(number: Str) -> Text { unicode.name_key(number).replace(" ", "") }
+// "IM 55357", "im55357" and "IM ٥٥٣٥٧" are one museum number.
+pub fn number_key(number: Str) -> Text {
+  var key = ""
+  for char in unicode.name_key(typing.visible_words(number).join("")).chars {
+    if unicode.digit_value(char) is some(digit) { key.add("{digit}") } else { key.push_char(char) }
+  }
+
+  key
+}
 
 pub data Photo { file: SavedFile, added_at: Moment }
 

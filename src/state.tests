@@ -90,6 +90,11 @@ test "museum numbers are the same just when their letters and digits are" (
   expect number_key(typed) != number_key("IM {serial}a")
 }
 
+test "no two fragments have the same museum number" {
+  expect broken_by("zainab", db => db.fragments.put(each(1, 9), fragment_numbered("im2")))
+    == "no two fragments have the same museum number"
+}
+
 test "a fragment is never removed" {
   expect broken_by("zainab", db => db.fragments.remove(1)) == "a fragment is never removed"
 }
