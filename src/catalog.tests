@@ -99,3 +99,20 @@ test "a fragment's screen draws its group, and says what each edge joins"
     expect tab.address() == "/fragments/2"
   })
 }
+
+// The server would spend seconds on each of these, and anyone may join and send them.
+test "a search, a filter or a sort that no screen would send is refused" with scenarios {
+  long = List.filled_by(3_000, n => "a{n}").join(",")
+  (call, start, end) = each(
+    ("list", `{"query":{"search":"`, `"}}`),
+    ("list", `{"query":{"filter":"`, `"}}`),
+    ("list", `{"query":{"sort":"`, `"}}`),
+    ("suggest", `{"typed":"`, `"}`),
+  )
+
+  play(() => {
+    ann = joined("ann")
+    expect ann.post("/_calls/catalog/{call}", "{start}a{end}").status() == 200
+    expect ann.post("/_calls/catalog/{call}", "{start}{long}{end}").status() == 400
+  })
+}
