@@ -4,6 +4,7 @@
 import cores
 import settings
 import system
+import extra/data_table
 import server/backend
 import server/built_page
 import server/compression
@@ -19,6 +20,7 @@ import ./history
 import ./people
 import ./promises
 import ./routes
+import ./searching
 import ./secrecy
 import ./state { database }
 
@@ -36,6 +38,9 @@ claim never uses access.internal except [
   cataloging.entry,
   cataloging.update,
 ]
+
+// So every search goes through the type that limits its length.
+claim never uses data_table.Query.search_words except [searching.Search.new]
 
 fn main() {
   system.private_file_modes()  // so that this machine's other users can't read what it saves

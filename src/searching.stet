@@ -1,13 +1,13 @@
 // How every list is searched, so that what finds a fragment in one finds it in the others.
 import text_search
-import extra/data_table { Query }
+import ../share/searches { ListQuery }
 import ./state { number_key }
 
 data Word { text: Text, as_number: Text }
 
 pub type Search { words: List<Word> }
 
-pub fn Search.new(query: Query) -> Search {
+pub fn Search.new(query: ListQuery) -> Search {
   Search { words: query.search_words().map(text => Word { text, as_number: number_key(text) }) }
 }
 
