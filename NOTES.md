@@ -58,6 +58,7 @@ The brief is silent on these. Each line says what the app does until the owner d
 - Museum numbers are compared, and searched for, without regard to case, spaces, marks that don't
   show, or the script of their digits. So "im55357" and "IM ٥٥٣٥٧" are "IM 55357". If an earlier
   release saved one number twice, neither record can be corrected without renumbering one.
+- A search goes by its first 200 characters.
 - An edge's label has one to three characters, and is kept in capitals, with no spaces or marks
   that don't show. A fragment has 1 to 24.
 - A result that's undone, of any kind, puts its test back among those waiting.

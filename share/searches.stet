@@ -13,3 +13,16 @@ pub type ListQuery = Query
   where it.search.char_count() <= max_search_length
     and it.filter.char_count() <= max_choices_length
     and it.sort.char_count() <= max_choices_length
+
+// A page passes what was typed or is in its address through these, which cut off any excess.
+pub fn search_text(typed: Str) -> SearchText { typed.first_chars(max_search_length) }
+
+pub fn list_query(search: Str, filter: Str, sort: Str, page: Int, page_size: Int) -> ListQuery {
+  Query {
+    search: search_text(search),
+    filter: filter.first_chars(max_choices_length),
+    sort: sort.first_chars(max_choices_length),
+    page,
+    page_size,
+  }
+}

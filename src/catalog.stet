@@ -7,6 +7,7 @@ import ../share/fragments { BrokenEdge, Details, FragmentId }
 import ../share/groups { Group }
 import ../share/pairs { Edge, NamedPair }
 import ../share/results { Join, Verdict }
+import ../share/searches { ListQuery, SearchText }
 import ./access
 import ./grouping
 import ./naming
@@ -17,7 +18,7 @@ pub data Listing { key id: FragmentId, details: Details, edge_count: Int, free_c
 
 pub Listing is fields.Fields
 
-export query list(_: User, db: State, query: Query) -> ServerPage<Listing> {
+export query list(_: User, db: State, query: ListQuery) -> ServerPage<Listing> {
   (periods, genres) = (query.filter_values("period"), query.filter_values("genre"))
   var found = matching(db, Search(query))
   found.retain(it => periods.is_empty() or periods.has(it.details.period.name))
@@ -38,7 +39,7 @@ export query list(_: User, db: State, query: Query) -> ServerPage<Listing> {
 const suggestion_count = 10
 
 // A fragment whose whole number was typed comes first.
-export query suggest(_: User, db: State, typed: Text) -> List<Listing> {
+export query suggest(_: User, db: State, typed: SearchText) -> List<Listing> {
   var found = matching(db, Search(Query { search: typed }))
   typed_key = number_key(typed)
   found.sort_by(it => number_key(it.details.number) != typed_key)

@@ -116,3 +116,16 @@ test "a search, a filter or a sort that no screen would send is refused" with sc
     expect ann.post("/_calls/catalog/{call}", "{start}{long}{end}").status() == 400
   })
 }
+
+test "the longest search and the fullest filter that a screen can send both work"
+    with scenarios, test_tabs {
+  play(() => {
+    add_three(signed_in("admin"))
+    ticked = Period.all.map(it => "period:{it.name}") + Genre.all.map(it => "genre:{it.name}")
+    tab = joined("ann").open_tab("/fragments?filter={ticked.join(",")}")
+    expect tab.count(css("tbody a")) == 3
+    tab.type("Search", "hymn ".repeat(100))
+    test_tabs.wait(1s)
+    expect tab.texts(css("tbody a")) == ["IM 3"]
+  })
+}

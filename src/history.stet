@@ -1,10 +1,11 @@
 // The desk's log, with its handling notes, newest first. All of it is for catalogers only.
 import fields
-import extra/data_table { Query, ServerPage }
+import extra/data_table { ServerPage }
 import server/backend { Staff }
 import ../share/fragments { FragmentId }
 import ../share/pairs { NamedPair, Pair }
 import ../share/results { Verdict }
+import ../share/searches { ListQuery }
 import ./access
 import ./account
 import ./naming
@@ -26,7 +27,7 @@ pub LogLine is fields.Fields
 // What the desk knows of one fragment.
 pub data File { shelf: Text, lines: List<LogLine> }
 
-export query log(staff: Staff, db: State, query: Query) -> ServerPage<LogLine> {
+export query log(staff: Staff, db: State, query: ListQuery) -> ServerPage<LogLine> {
   search = Search(query)
   var ids = db.log.all().reversed().keys()
   if not search.is_empty() { ids.retain(id => is_found(line(staff, db, id), search)) }

@@ -1,9 +1,10 @@
 // Every test that anyone has asked for, whatever its status, for catalogers to look through.
 import fields
-import extra/data_table { Query, ServerPage }
+import extra/data_table { ServerPage }
 import server/backend { Staff }
 import ../share/pairs { NamedPair, Pair }
 import ../share/results { Status }
+import ../share/searches { ListQuery }
 import ./account
 import ./naming
 import ./searching { Search }
@@ -14,7 +15,7 @@ pub data Registered { test: NamedPair, status: Status, askers: List<Text>, asked
 
 pub Registered is fields.Fields
 
-export query list(staff: Staff, db: State, query: Query) -> ServerPage<Registered> {
+export query list(staff: Staff, db: State, query: ListQuery) -> ServerPage<Registered> {
   (statuses, search) = (query.filter_values("status"), Search(query))
   pairs =
     db.all_pairs(staff).filter(pair => statuses.is_empty() or statuses.has(db.status(pair).name))

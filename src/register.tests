@@ -1,4 +1,5 @@
 import test_tabs { css }
+import extra/data_table { Query }
 import server/scenarios
 import ./main { play }
 import ./catalog

@@ -2,12 +2,12 @@
 // that a shelf isn't copied to where they could see it. Nothing calls this code. It makes the same
 // call on two servers, and compares what comes of it, refusals included.
 import calls { Edit, Seen }
-import extra/data_table { Query }
 import server/backend { Staff, Tx, User }
 import ../share/entries { Entry }
 import ../share/fragments { FragmentId, Place, Remarks }
 import ../share/pairs { Edge, Pair }
 import ../share/results { Verdict }
+import ../share/searches { ListQuery, SearchText }
 import ./account
 import ./asking
 import ./catalog
@@ -43,8 +43,8 @@ fn outcome<T, E>(call: fn() -> T fails E) -> Outcome<T, E> {
 
 // Every read of the saved data that a scholar may make, but for their own list. Add each new one.
 pub type Read =
-  | list(Query)
-  | suggest(typed: Text)
+  | list(ListQuery)
+  | suggest(typed: SearchText)
   | record(FragmentId)
   | record_if_any(FragmentId?)
   | overview(page: Int)

@@ -1,6 +1,7 @@
 // The whole catalog, to search and sort. The server sends a page at a time.
-import extra/data_table { DataTable, FilterOption, Query, column }
+import extra/data_table { DataTable, FilterOption, column }
 import ../../share/fragments { Genre, Period }
+import ../../share/searches { list_query }
 import ../../src/account
 import ../../src/catalog { Listing }
 import ./layout { Shell }
@@ -12,21 +13,9 @@ view CatalogScreen(
   edit page: Int = 1,
   edit page_size: Int = 25,
 ) at "/fragments" in Shell {
-  live query = Query {
-    search: @search,
-    filter: @filter,
-    sort: @sort,
-    page: @page,
-    page_size: @page_size,
-  }
+  live query = list_query(@search, @filter, @sort, @page, @page_size)
 
-  live found = await Server.catalog.list(Query {
-    search: @search,
-    filter: @filter,
-    sort: @sort,
-    page: @page,
-    page_size: @page_size,
-  })
+  live found = await Server.catalog.list(list_query(@search, @filter, @sort, @page, @page_size))
 
   live is_cataloger = await Server.account.is_cataloger()
   live table = data_table.table(

@@ -1,13 +1,14 @@
 // Finds a fragment as its number or description is typed, and then offers its edges.
 import widgets/combobox { Combobox }
 import ../../share/fragments { FragmentId }
+import ../../share/searches { search_text }
 import ../../src/catalog { Record }
 import ./parts { provenance }
 
 // `record` is that of `id`, once it has come.
 pub view EdgePicker(name: Str, record: Record?, edit id: FragmentId?, edit label: Text) {
   var typed: Text? = none
-  live matches = Server.catalog.suggest(@typed else "")
+  live matches = Server.catalog.suggest(search_text(@typed else ""))
 
   <div class="picker">
     <label>

@@ -1,6 +1,7 @@
 // Every result and every undoing, newest first, with its handling note.
 import locale
-import extra/data_table { DataTable, Query, column }
+import extra/data_table { DataTable, column }
+import /share/searches { list_query }
 import /src/history { LogLine }
 import ./desk_layout { DeskLayout }
 import ./log_list { OutcomeBadge, TestLink }
@@ -10,9 +11,9 @@ view LogScreen(
   edit page: Int = 1,
   edit page_size: Int = 25,
 ) at "/desk/log" in DeskLayout {
-  live query = Query { search: @search, page: @page, page_size: @page_size }
+  live query = list_query(@search, "", "", @page, @page_size)
   live found =
-    await Server.history.log(Query { search: @search, page: @page, page_size: @page_size })
+    await Server.history.log(list_query(@search, "", "", @page, @page_size))
   live table = data_table.table(
     @found.rows,
     line => line.id,

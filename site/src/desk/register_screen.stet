@@ -1,7 +1,8 @@
 // Every request, including those that are ruled out or uncertain, and so aren't on a tray.
 import locale
-import extra/data_table { DataTable, FilterOption, Query, column }
+import extra/data_table { DataTable, FilterOption, column }
 import /share/results { Status }
+import /share/searches { list_query }
 import /src/register { Registered }
 import ../parts { StatusBadge }
 import ./desk_layout { DeskLayout }
@@ -14,21 +15,9 @@ view RegisterScreen(
   edit page: Int = 1,
   edit page_size: Int = 25,
 ) at "/desk/register" in DeskLayout {
-  live query = Query {
-    search: @search,
-    filter: @filter,
-    sort: @sort,
-    page: @page,
-    page_size: @page_size,
-  }
+  live query = list_query(@search, @filter, @sort, @page, @page_size)
 
-  live found = await Server.register.list(Query {
-    search: @search,
-    filter: @filter,
-    sort: @sort,
-    page: @page,
-    page_size: @page_size,
-  })
+  live found = await Server.register.list(list_query(@search, @filter, @sort, @page, @page_size))
 
   live table = data_table.table(
     @found.rows,
