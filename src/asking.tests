@@ -1,8 +1,10 @@
 import test_tabs { BrowserTab, css, role }
 import server/scenarios { TestClient, kill, start }
+import ../share/entries { Entry, Labels }
 import ../share/fragments { Label }
 import ./account { joined }
-import ./cataloging { open_desk }
+import ./bench
+import ./cataloging { open_desk, plain_entry }
 import ./deciding { decide, take_back }
 import ./main { play }
 import ./samples { sample_museum }
@@ -81,6 +83,31 @@ test "a request that's sent again after the server is killed is saved once" with
     start([])
     ask(same_call, "1C", "2A")
     expect titles(ann).size == 1
+  })
+}
+
+const many_labels = "A B C D E F G H I J K L M N O P Q R S T U V W X"
+
+// Adds two fragments with as many edges as they can have, and returns the 576 tests between them.
+fn every_test_of_two(cataloger: TestClient) -> List<(Text, Text)> {
+  for number in ["IM 1", "IM 2"] {
+    entry = Entry { ..plain_entry(number), labels: Labels { top: many_labels } }
+    _ = cataloger.send(Server.cataloging.add(entry))
+  }
+
+  labels = many_labels.words().list()
+  labels.flat_map(one => labels.map(other => (Text("1{one}"), Text("2{other}"))))
+}
+
+test "one scholar can't bury the desk by asking for everything" with scenarios {
+  set_time_limit(5m)
+  play(() => {
+    (zainab, eve) = (open_desk(0), joined("eve"))
+    for (one, other) in every_test_of_two(zainab) {
+      _ = eve.post_call(Server.asking.propose(edge_of(one), edge_of(other), ""))
+    }
+
+    expect zainab.send(Server.bench.waiting_count()) == 500
   })
 }
 
