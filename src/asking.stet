@@ -6,7 +6,8 @@ import ../share/pairs { Edge, NamedPair, Pair }
 import ../share/results { Join, Status }
 import ./account
 import ./naming
-import ./state { Ask, State }
+import ./roles { Role }
+import ./state { Ask, State, max_untried }
 
 pub type Credit = own | other(name: Text)
 
@@ -64,7 +65,7 @@ fn credit_for(user: User, db: State, credited_id: Str) -> Credit {
 
 // A request for an edge that's taken is accepted. It's ruled out until that join is undone.
 export mutation propose(
-  _: User,
+  user: User,
   edit db: State,
   edit tx: Tx,
   one: Edge,
@@ -77,7 +78,9 @@ export mutation propose(
       and old db.lists(other)
       and Pair.between(one, other) is some(asked)
       and not old db.findings.has(asked)
-      and not old db.has_asked(tx.user_id, asked))
+      and not old db.has_asked(tx.user_id, asked)
+      and (user.role >= Role.cataloger.rank()
+        or old db.own_pairs(user).count(it => db.findings.row(it) is none) < max_untried))
 
   // It goes last in its line, and no other line changes.
   claim every test: Pair {

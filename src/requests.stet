@@ -2,6 +2,10 @@
 // module, and other code gets only a user's own requests, unless it has a cataloger's `Staff`.
 part of state
 
+// Anyone can join, and the desk can't remove a request. So without a limit, one scholar could ask
+// for every pair, which would bury the desk and take all the credit.
+pub const max_untried = 500
+
 // One person's request for a test.
 pub data Ask { asker_id: Text, reason: Remarks, at: Moment }
 

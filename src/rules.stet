@@ -73,6 +73,15 @@ fn request_rules(before: State, after: State, edit tx: saved_state.Tx) {
   untried = after.tests.all_changes(before.tests, (pair, _, _) => not after.findings.has(pair))
   kept_untried = tx.keeps_rule("a test that has a result keeps its askers", untried)
   proved require kept_untried
+
+  none_added = after.tests.all_changes(before.tests, (_, old_test, new_test) => {
+    asks_of(new_test).size <= asks_of(old_test).size
+  })
+
+  tx.guard_rule(
+    "a scholar only asks while they're within their limit",
+    none_added or is_cataloger(tx) or untried_count(after, tx.user_id) <= max_untried,
+  )
 }
 
 fn result_rules(before: State, after: State, edit tx: saved_state.Tx) {
@@ -115,6 +124,10 @@ fn log_rules(before: State, after: State, edit tx: saved_state.Tx) {
 
   kept_true = tx.keeps_rule("the log only gains true entries, in the cataloger's own name", is_true)
   proved require kept_true
+}
+
+fn untried_count(db: State, user_id: Str) -> Int {
+  db.tests.all_with_key(it => it.asker, user_id).keys().count(pair => not db.findings.has(pair))
 }
 
 fn is_fair_move(user_id: Str, before: [Ask], after: [Ask]) -> Bool {

@@ -139,6 +139,22 @@ test "a test that has a result keeps its askers" {
     == "a test that has a result keeps its askers"
 }
 
+// Cy and Zainab each have `untried` requests with no result, and Cy has one with a result too.
+fn may_ask_again(user_id: Str, untried: Int) -> Bool {
+  var before = sample_state()
+  for n in 1..untried {
+    before.tests.insert(pair_of("1A", "{n + 3}A"), asked_by(["cy", "zainab"]))
+  }
+
+  before.tests.put(pair_of("2B", "3B"), asked_by(["cy", "zainab"]))
+  broken_from(before, user_id, db => db.tests.put(pair_of("1B", "3B"), asked_by([user_id]))) == ""
+}
+
+test "a scholar only asks while they're within their limit" {
+  expect may_ask_again("cy", 499) and not may_ask_again("cy", 500)
+  expect may_ask_again(each("ann", "zainab"), 500)
+}
+
 test "only a cataloger records or undoes a result" {
   expect broken_by("zainab", db => force_result(edit db, pair_of("1A", "2A"), :join, "ann")) == ""
   expect broken_by("ann", db => force_result(edit db, pair_of("1A", "2A"), :join, "ann"))
