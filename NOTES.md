@@ -13,7 +13,11 @@ The brief is silent on these. Each line says what the app does until the owner d
   puts them last.
 - **May a cataloger ask for a test, and record its result?** Yes, since they find joins too. They
   take their turn as anyone does, and the log says who recorded each result.
-- **May the desk decline a request without trying it?** Not yet. It can leave it waiting.
+- **May the desk decline a request without trying it?** Not yet. It can leave it waiting. That
+  includes a disabled scholar's requests, which keep their places in line.
+- **How many requests may one scholar have open?** 500 with no result, ruled out or not. Catalogers
+  have no limit. Someone with many email addresses can still multiply that, and until the desk can
+  decline requests, the only cure is to close joining, in share/joining.stet.
 
 ## Rules that must always hold
 
@@ -44,6 +48,7 @@ The brief is silent on these. Each line says what the app does until the owner d
 - Whoever has asked for a test keeps a name to be credited by. So an invitation can only be
   withdrawn before it's accepted.
 - Nobody jumps the line, asks in someone else's name, or withdraws someone else's request.
+- A scholar who has 500 requests with no result can't add another.
 - While a test has a result, nobody is added to its askers or taken off them.
 - A scholar can't tell what anyone else is waiting on, even by asking for the same pair.
 

@@ -17,7 +17,7 @@ It needs Node 22.15 or later. Sign in as that admin to add fragments under Catal
 - A fragment is never removed, and nor is an edge that a request names.
 
 **Requests and credit**
-- A request is accepted just when its edges are in the catalog and on two fragments, the test has no result, and the caller isn't in its line already. It's then saved last in that line.
+- A request is accepted just when its edges are in the catalog and on two fragments, the test has no result, the caller isn't in its line already, and they're a cataloger or have under 500 requests with no result. It's then saved last in that line.
 - A withdrawal is accepted just when the test has no result. It takes the caller out of that line, and nobody else. Nothing else changes a line.
 - A scholar's list has every test that they've asked for and no other, each with its status.
 - A join is credited to the first in its line, and is sent with that person's name.

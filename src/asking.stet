@@ -102,7 +102,17 @@ export mutation propose(
     fail calls.invalid("These edges have already been tried together.")
   }
 
+  if user.role < Role.cataloger.rank() and untried_count(user, db) >= max_untried {
+    fail calls.invalid(
+      "You have {max_untried} requests that haven't been tried. Withdraw one, or wait for a result."
+    )
+  }
+
   db.add_ask(tx, pair, reason)
+}
+
+pub fn untried_count(user: User, db: State) -> Int {
+  db.own_pairs(user).count(pair => not db.findings.has(pair))
 }
 
 // allow(mass-assignment): the pair only finds a row.

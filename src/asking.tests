@@ -108,6 +108,14 @@ test "one scholar can't bury the desk by asking for everything" with scenarios {
     }
 
     expect zainab.send(Server.bench.waiting_count()) == 500
+
+    // A result or a withdrawal makes room for one more, but being ruled out doesn't.
+    decide(zainab, "1A", "2A", :join)
+    ask(eve, "1X", "2B")
+    expect ask(eve, "1X", "2C") fails e and e.message.contains("Withdraw one")
+    eve.send(Server.asking.withdraw(pair_of("1A", "2B")))
+    ask(eve, "1X", "2C")
+    ask(joined("ann"), "1X", "2D")
   })
 }
 

@@ -113,8 +113,16 @@ pub fn writing_tells_nothing(
   edit tx: Tx,
   write: Write,
 ) -> ProofOnly<Bool> fails nothing {
-  proved require look_alike(one, other, tx.user_id)
+  proved require look_alike(one, other, tx.user_id) and user.id == tx.user_id
   claim result
+
+  // Their limit counts the same pairs on both.
+  prove every pair: Pair {
+    one.has_asked(user.id, pair) == other.has_asked(user.id, pair)
+  }
+
+  proof same_members_sorted(one.own_pairs(user), other.own_pairs(user), (a, b) => a < b)
+  prove asking.untried_count(user, one) == asking.untried_count(user, other)
 
   first = outcome(() => make(write, user, edit one, edit tx))
   second = outcome(() => make(write, user, edit other, edit tx))
