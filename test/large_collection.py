@@ -84,6 +84,17 @@ def check():
     assert timed("history/log", query={"search": "tight"})["total"] == len(joined)
 
 
+# Many requests name one edge, so each is a rival of all the others.
+def check_crowd():
+    rivals = [(other, label) for other in range(1, FRAGMENTS) for label in "ABC"]
+    with ThreadPoolExecutor(8) as pool:
+        list(pool.map(lambda rival: ask(*rival, FRAGMENTS, "D"), rivals))
+
+    tests = timed("bench/tray", fragment=FRAGMENTS)["tests"]
+    crowd = [test for test in tests if test["test"]["first"]["edge"]["label"] == "D"]
+    assert all(test["rival_count"] >= len(crowd) - 1 > FRAGMENTS for test in crowd)
+
+
 with tempfile.TemporaryDirectory() as data:
     admin = {"ADMIN_EMAIL": "admin@example.com", "ADMIN_PASSWORD": "a-long-password"}
     settings = {**os.environ, **admin, "DATA": f"{data}/data"}
@@ -93,6 +104,7 @@ with tempfile.TemporaryDirectory() as data:
         wait_until_up()
         call("account/sign_in", email=admin["ADMIN_EMAIL"], password=admin["ADMIN_PASSWORD"])
         check()
+        check_crowd()
     finally:
         server.terminate()
         server.wait()
