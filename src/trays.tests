@@ -45,6 +45,20 @@ fn model_waiting(tests: [ModelTest]) -> List<Pair> {
   waiting.map(it => it.pair()).sorted()
 }
 
+// How many other requests a join of this pair would rule out.
+fn model_rivals(tests: [ModelTest], pair: Pair) -> Int {
+  var after = List<ModelTest>()
+  for test in tests {
+    after.push(if test.pair() == pair { ModelTest { ..test, verdict: :join } } else { copy test })
+  }
+
+  after.count(it => {
+    not it.askers.is_empty()
+      and model_status(after, it) is :ruled_out
+      and model_status(tests, it) is not :ruled_out
+  })
+}
+
 // Takes one step on the server, and on the model if the brief allows it.
 fn step(
   edit tests: List<ModelTest>,
@@ -110,6 +124,10 @@ fn check_trays(tests: [ModelTest], desk: TestClient) {
     expected = waiting.filter(pair => fragments_of(pair).any(id => group.has(id)))
     expect tray.group.pieces.map(piece => piece.id) == group
     expect tray.tests.map(it => it.test.pair).sorted() == expected
+    for shown in tray.tests {
+      expect shown.rival_count == model_rivals(tests, shown.test.pair)
+    }
+
     expect listed.all(it => not it.group.has(fragment) or it.test_count == expected.size)
   }
 }

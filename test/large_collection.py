@@ -90,9 +90,27 @@ def check_crowd():
     with ThreadPoolExecutor(8) as pool:
         list(pool.map(lambda rival: ask(*rival, FRAGMENTS, "D"), rivals))
 
+    # They wait, are ruled out by a join, and are restored.
+    pair = {"first": {"fragment": 1, "label": "A"}, "second": {"fragment": FRAGMENTS, "label": "D"}}
+    count = read_crowd(pair)
+    assert count > FRAGMENTS
+    seen = {"pair": pair, "status": "waiting", "revision": 0}
+    timed("deciding/record", seen=seen, verdict="join", note="")
+    assert read_crowd(pair) == 0
+    timed("deciding/undo", seen={"pair": pair, "status": "joined", "revision": 1}, reason="No.")
+    assert read_crowd(pair) == count
+
+
+# Times every query that reads requests, and returns how many of the crowd are on the tray.
+def read_crowd(pair):
+    timed("asking/mine")
+    timed("bench/list", limit=24)
+    timed("register/list", query={"search": "im"})
+    assert timed("bench/test", one=pair["first"], other=pair["second"])["test"]["rival_count"] > 0
     tests = timed("bench/tray", fragment=FRAGMENTS)["tests"]
-    crowd = [test for test in tests if test["test"]["first"]["edge"]["label"] == "D"]
-    assert all(test["rival_count"] >= len(crowd) - 1 > FRAGMENTS for test in crowd)
+    crowd = [test for test in tests if test["test"]["pair"]["second"] == pair["second"]]
+    assert all(test["rival_count"] >= len(crowd) - 1 for test in crowd)
+    return len(crowd)
 
 
 with tempfile.TemporaryDirectory() as data:
