@@ -149,7 +149,8 @@ fn tests_on(staff: Staff, db: State, tray: Tray) -> List<BenchTest> {
     tray.tests.has(pair) == any it in result { it.test.pair == pair }
   }
 
-  var tests = tray.tests.map(pair => bench_test(staff, db, pair))
+  open = open_counts(staff, db, tray.tests)
+  var tests = tray.tests.map(pair => bench_test(staff, db, pair, open))
   for edit it in tests {
     if not tray.group.has(it.test.first.edge.fragment) { it.test = it.test.swapped() }
   }
@@ -165,14 +166,14 @@ export query test(staff: Staff, db: State, one: Edge, other: Edge) -> OpenTest {
   groups = grouping.groups_of(db, fragments)
   to_fetch = fragments.map(id => fetch(staff, db, id, false))
   OpenTest {
-    test: bench_test(staff, db, pair),
+    test: bench_test(staff, db, pair, open_counts(staff, db, [pair])),
     groups,
     to_fetch,
     history: history.of_test(staff, db, pair),
   }
 }
 
-fn bench_test(staff: Staff, db: State, pair: Pair) -> BenchTest {
+fn bench_test(staff: Staff, db: State, pair: Pair, open: OpenCounts) -> BenchTest {
   // A result is recorded by the `standing`, so that has to be for the pair that's shown.
   claim result.test.pair == pair and result.standing.pair == pair
   claim result.blockers == naming.blockers(db, pair)
@@ -185,18 +186,29 @@ fn bench_test(staff: Staff, db: State, pair: Pair) -> BenchTest {
     test: naming.pair(db, pair),
     askers,
     has_result: db.findings.has(pair),
-    rival_count: rival_count(staff, db, pair),
+    rival_count: rival_count(staff, db, pair, open),
     blockers: naming.blockers(db, pair),
   }
 }
 
-fn rival_count(staff: Staff, db: State, pair: Pair) -> Int {
-  rivals = db.pairs_naming(staff, pair.first) + db.pairs_naming(staff, pair.second)
+// How many open tests name each edge. Thousands may share one, so it's only counted once.
+type OpenCounts = Map<Edge, Int>
+
+fn open_counts(staff: Staff, db: State, tests: [Pair]) -> OpenCounts {
+  edges = Set.of(tests.map(pair => pair.first) + tests.map(pair => pair.second)).keys()
+  Map.of(edges, edge => {
+    (edge, db.pairs_naming(staff, edge).count(pair => db.status(pair).is_open))
+  })
+}
+
+fn rival_count(staff: Staff, db: State, pair: Pair, open: OpenCounts) -> Int {
   if db.status(pair) is :joined {
-    rivals.count(rival => naming.blockers(db, rival).size == 1)
-  } else {
-    rivals.count(rival => rival != pair and db.status(rival).is_open)
+    rivals = db.pairs_naming(staff, pair.first) + db.pairs_naming(staff, pair.second)
+    return rivals.count(rival => naming.blockers(db, rival).size == 1)
   }
+
+  own = if db.status(pair).is_open and not db.asks(staff, pair).is_empty() { 1 } else { 0 }
+  [pair.first, pair.second].sum(edge => (open.get(edge) else panic("it was counted")) - own)
 }
 
 spec fn is_in_catalog(db: State, tray: Tray) -> Bool {
