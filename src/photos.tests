@@ -12,9 +12,16 @@ fn one_pixel() -> List<u8> {
   ) else never
 }
 
-pub fn add_photo(sender: TestClient, id: FragmentId, bytes: [u8] = one_pixel()) {
+const clay_jpeg: [u8] = embed "test_pictures/clay.jpeg"
+
+pub fn add_photo(
+  sender: TestClient,
+  id: FragmentId,
+  bytes: [u8] = one_pixel(),
+  name: Str = "obverse.png",
+) {
   photo: PhotoUpload = calls.Upload {
-    client_file_name: "obverse.png",
+    client_file_name: name,
     client_content_type: "image/png",
     bytes,
   }
@@ -31,6 +38,24 @@ test "only a cataloger adds a photograph, and only those who are signed in see i
     expect ann.get("/photos/1").status() == 404
     add_photo(zainab, 1)
     expect ann.get("/photos/1").status() == 200 and anonymous().get("/photos/1").status() == 401
+  })
+}
+
+test "a photograph doesn't tell a scholar where it was taken" with scenarios {
+  play(() => {
+    xmp = "http://ns.adobe.com/xap/1.0/\u{0}<exif:GPSLatitude>33,19.7N</exif:GPSLatitude>"
+    header: List<u8> = [0xFF, 0xD8, 0xFF, 0xE1, 0, u8(xmp.size + 2)]
+    add_photo(open_desk(1), 1, bytes: concat([header, xmp, clay_jpeg[2..]]))
+    sent = joined("ann").get("/photos/1")
+    expect sent.status() == 200 and not sent.bytes().contains("33,19.7N")
+  })
+}
+
+test "a photograph's name doesn't tell a scholar where its fragment is kept" with scenarios {
+  play(() => {
+    add_photo(open_desk(1), 1, name: "vault-3-drawer-9.png")
+    sent = joined("ann").get("/photos/1")
+    expect sent.status() == 200 and not sent.header_text.contains("drawer")
   })
 }
 
