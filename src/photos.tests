@@ -4,6 +4,7 @@ import server/scenarios { TestClient, anonymous }
 import ./account { joined }
 import ./cataloging { open_desk }
 import ./main { play }
+import ./pictures { Annotated, clay_jpeg }
 import ./catalog
 
 fn one_pixel() -> List<u8> {
@@ -11,8 +12,6 @@ fn one_pixel() -> List<u8> {
     "iVBORw0KGgoAAAANSUhEUgAAAAEAAAABCAYAAAAfFcSJAAAADUlEQVR42mNk+M9QDwADhgGAWjR9awAAAABJRU5ErkJggg=="
   ) else never
 }
-
-const clay_jpeg: [u8] = embed "test_pictures/clay.jpeg"
 
 pub fn add_photo(
   sender: TestClient,
@@ -56,6 +55,18 @@ test "a photograph's name doesn't tell a scholar where its fragment is kept" wit
     add_photo(open_desk(1), 1, name: "vault-3-drawer-9.png")
     sent = joined("ann").get("/photos/1")
     expect sent.status() == 200 and not sent.header_text.contains("drawer")
+  })
+}
+
+test "a scholar is sent the picture, and nothing else of its file" (upload: Annotated)
+    with scenarios {
+  set_time_limit(5m)
+  play(() => {
+    (zainab, ann) = (open_desk(1), joined("ann"))
+    add_photo(zainab, 1, bytes: upload.bytes(), name: upload.note)
+    sent = ann.get("/photos/1")
+    expect sent.bytes() == upload.format.sample()
+    expect sent.header("content-disposition").contains(`"photograph.` + upload.format.name + `"`)
   })
 }
 

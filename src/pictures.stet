@@ -1,0 +1,1 @@
+// Takes everything but the picture out of a photograph's file.

@@ -1,0 +1,56 @@
+// The samples are from Chromium's and Go's encoders, and have nothing in them but a picture.
+pub const clay_jpeg: [u8] = embed "test_pictures/clay.jpeg"
+const clay_png: [u8] = embed "test_pictures/clay.png"
+const clay_webp: [u8] = embed "test_pictures/clay.webp"
+const clay_gif: [u8] = embed "test_pictures/clay.gif"
+
+pub type Format = jpeg | png | webp | gif
+
+pub table Format.sample(self) -> [u8] {
+  :jpeg => clay_jpeg
+  :png  => clay_png
+  :webp => clay_webp
+  :gif  => clay_gif
+}
+
+pub type Spot = before_pixels | after_pixels | past_the_end
+pub type Note = Text where 1 <= it.size <= 200
+
+// A sample with a note in it, in any of the ways that its format has room for one.
+pub data Annotated { format: Format, spot: Spot, kind: u8, note: Note }
+
+pub fn Annotated.bytes(self) -> List<u8> {
+  sample = @format.sample()
+  if @spot is :past_the_end { return concat([sample, @part()]) }
+  (head_size, tail_size) = match @format {
+    :jpeg => (2, 2)
+    :png => (33, 12)
+    :webp => (30, 0)
+    :gif => (19, 1)
+  }
+
+  at = if @spot is :before_pixels { head_size } else { sample.size - tail_size }
+  var file = concat([sample[..at], @part(), sample[at..]])
+  if @format is :webp {
+    (file[4], file[5]) = (u8.wrap(file.size - 8), u8.wrap((file.size - 8) >> 8))
+    file[20] = file[20] | 0x0C  // This says that it has EXIF and XMP.
+  }
+
+  file
+}
+
+fn Annotated.part(self) -> List<u8> {
+  (kind, size) = (Int(@kind), u8(@note.size))
+  match @format {
+    :jpeg => concat([[0xFF, if kind % 17 == 16 { 0xFE } else { u8(0xE0 + kind % 17) }, 0, size + 2], @note])
+    :png => {
+      name = ["tEXt", "zTXt", "iTXt", "eXIf", "tIME", "prVt"][kind % 6]
+      concat([[0, 0, 0, size], name, @note, "CRC!"])
+    }
+    :webp => {
+      name = ["EXIF", "XMP ", "prvt"][kind % 3]
+      concat([name, [size, 0, 0, 0], @note, List.filled(@note.size % 2, u8(0))])
+    }
+    :gif => concat([[0x21, u8([0xFE, 0xFF, 0x01][kind % 3]), size], @note, [0]])
+  }
+}
