@@ -74,5 +74,7 @@ The brief is silent on these. Each line says what the app does until the owner d
 - Two fragments of one group can still be tested, since a join may close a ring.
 - A test between two groups is on both trays. The desk doesn't list a tray if another has all of
   its tests.
-- A fragment has one photograph, of up to 10 MB. It's sent as it was uploaded, with whatever the
-  camera saved in it.
+- A fragment has one photograph, of up to 10 MB. Only its pixels, its colors and a JPEG's turn are
+  kept, so its location, caption and copyright line go, and a damaged file is refused. It's never
+  sent under the cataloger's file name. One that an earlier release saved still has whatever the
+  camera put in it, until it's uploaded again.

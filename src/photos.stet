@@ -5,6 +5,7 @@ import server/backend_uploads { SavedFile }
 import server/http
 import ../share/fragments { FragmentId }
 import ./access
+import ./pictures
 import ./state { Photo, State, database }
 
 pub type PhotoUpload = calls.Upload<10_000_000>
@@ -14,10 +15,7 @@ data NewPhoto { id: FragmentId, photo: PhotoUpload }
 NewPhoto is backend_uploads.Change {
   fn save(self, _: Staff, edit db: State, edit tx: Tx, file: SavedFile) {
     _ = access.fragment(db, @id)
-    if not file.is_picture() {
-      fail calls.invalid("Choose a JPEG, PNG, WebP or GIF picture.")
-    }
-
+    if not file.is_picture() { fail not_a_picture() }
     db.photos.put(@id, Photo { file, added_at: tx.now })
   }
 }
@@ -26,7 +24,12 @@ NewPhoto is backend_uploads.Change {
 export mutation set(_: Staff, id: FragmentId, photo: PhotoUpload) -> After<NewPhoto, ()> {
   run in background
 
-  After(NewPhoto { id, photo })
+  bytes = pictures.stripped(photo.bytes) else fail not_a_picture()
+  After(NewPhoto { id, photo: calls.Upload { ..photo, bytes } })
+}
+
+fn not_a_picture() -> calls.CallError {
+  calls.invalid("Choose a JPEG, PNG, WebP or GIF picture that isn't damaged.")
 }
 
 // `seen` is when the photograph that they saw was added, so a newer one isn't removed unseen.
@@ -47,6 +50,8 @@ pub fn send(caller: http.SignedIn<Text>, edit out: http.Stream, request: Request
   )
 }
 
+// A cataloger's own name for the file may say where the fragment is kept.
 pub fn file_of(db: State, id: FragmentId) -> SavedFile {
-  db.photos.get(id)?.file else fail calls.not_found()
+  file = db.photos.get(id)?.file else fail calls.not_found()
+  SavedFile { ..file, name: file.media_type.replace("image/", "photograph.") }
 }

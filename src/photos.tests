@@ -74,10 +74,18 @@ test "a photograph may have up to 10 MB" with scenarios {
   set_time_limit(2m)
   play(() => {
     zainab = open_desk(1)
-    var bytes = one_pixel()
-    bytes.grow_by(10_000_000 - bytes.size, 0)
+
+    // The bulk is a chunk of pixels, since anything else would be stripped.
+    small = one_pixel()
+    (end, bulk_size) = (small.size - 12, 10_000_000 - small.size - 12)
+    var bytes: List<u8> = copy small[..end]
+    bytes.put_be32(u32(bulk_size))
+    bytes.extend("IDAT")
+    bytes.grow_by(bulk_size + 4, 0)
+    bytes.extend(small[end..])
     add_photo(zainab, 1, bytes: bytes)
     expect zainab.send(Server.catalog.record(1)).photo_added_at is not none
+    expect zainab.get("/photos/1").bytes().size == 10_000_000
   })
 }
 

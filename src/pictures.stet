@@ -1,1 +1,155 @@
-// Takes everything but the picture out of a photograph's file.
+// Takes everything but the picture out of a photograph's file, since a camera saves where it was.
+// It copies only the parts that are known to be for drawing, so no pixel is changed.
+
+// Returns none unless it's a whole JPEG, PNG, WebP or GIF.
+pub fn stripped(file: [u8]) -> List<u8>? {
+  if file.starts_with([0xFF, 0xD8]) { return stripped_jpeg(file) }
+  if file.starts_with([0x89, 'P', 'N', 'G']) { return stripped_png(file) }
+  if file.starts_with("RIFF") { return stripped_webp(file) }
+  if file.starts_with("GIF8") { return stripped_gif(file) }
+  none
+}
+
+fn part_at(file: [u8], at: Int, size: Int) -> [u8]? {
+  if size < 0 or at > file.size - size { none } else { file[at..at + size] }
+}
+
+// ## JPEG
+
+// What follows the end is left out too, as a phone may put a video or another picture there.
+fn stripped_jpeg(file: [u8]) -> List<u8>? {
+  var kept: List<u8> = copy file[..2], at = 2
+  while file.get(at) == 0xFF {
+    marker = try file.get(at + 1)
+    if marker == 0xD9 { return concat([kept, file[at..at + 2]]) }
+    if marker == 0xFF {
+      at += 1  // This is padding.
+      continue
+    }
+
+    segment = try part_at(file, at, 2 + Int(try file.be16(at + 2)))
+    body = try part_at(segment, 4, segment.size - 4)
+    at += segment.size
+    if is_for_drawing(marker, body) { kept.extend(segment) }
+    if marker == 0xE1 and orientation(body) is some(turn) { kept.extend(exif_of(turn)) }
+    if marker == 0xDA {
+      end = try scan_end(file, at)
+      kept.extend(file[at..end])
+      at = end
+    }
+  }
+
+  none
+}
+
+fn is_for_drawing(marker: u8, body: [u8]) -> Bool {
+  match marker {
+    0xC0..=0xCF | 0xDA..=0xDD => true  // frames, scans and their tables
+    0xE0 => body.starts_with("JFIF\u{0}")
+    0xE2 => body.starts_with("ICC_PROFILE\u{0}")
+    0xEE => body.starts_with("Adobe")  // how its colors are coded
+    else => false
+  }
+}
+
+// A scan's pixels run up to the next marker that's neither an escaped 0xFF nor a restart.
+fn scan_end(file: [u8], start: Int) -> Int? {
+  for at in start..file.size - 1 {
+    if file[at] == 0xFF and file[at + 1] is not 0x00 | 0xD0..=0xD7 | 0xFF { return at }
+  }
+
+  none
+}
+
+const orientation_tag = 0x0112
+
+// A phone saves a photograph as its sensor lay, and says in EXIF how to turn it.
+fn orientation(body: [u8]) -> u8? {
+  exif = try body.strip_prefix("Exif\u{0}\u{0}")
+  entries = Int(try if exif.starts_with("MM") { exif.be32(4) } else { exif.le32(4) })
+  for n in 0..(try exif_number(exif, entries)) {
+    entry = entries + 2 + 12 * n
+    if (try exif_number(exif, entry)) == orientation_tag {
+      turn = try exif_number(exif, entry + 8)
+      return if 2 <= turn <= 8 { u8(turn) } else { none }
+    }
+  }
+
+  none
+}
+
+fn exif_number(exif: [u8], at: Int) -> Int? {
+  Int(try if exif.starts_with("MM") { exif.be16(at) } else { exif.le16(at) })
+}
+
+// A segment of EXIF whose one entry is the orientation.
+fn exif_of(turn: u8) -> List<u8> {
+  entry: [u8] = [0x01, 0x12, 0, 3, 0, 0, 0, 1, 0, turn, 0, 0]
+  concat([
+    [0xFF, 0xE1, 0, 34],
+    "Exif",
+    [0, 0],
+    "MM",
+    [0, 42, 0, 0, 0, 8, 0, 1],
+    entry,
+    [0, 0, 0, 0],
+  ])
+}
+
+// ## PNG, WebP and GIF
+
+const png_chunks: List<Str> = [
+  "IHDR", "PLTE", "IDAT", "IEND", "tRNS", "gAMA", "cHRM", "sRGB", "iCCP", "cICP", "sBIT", "pHYs",
+  "acTL", "fcTL", "fdAT",
+]
+
+fn stripped_png(file: [u8]) -> List<u8>? {
+  var kept: List<u8> = copy try part_at(file, 0, 8), at = 8
+  loop {
+    chunk = try part_at(file, at, 12 + Int(try file.be32(at)))
+    if png_chunks.any(name => name.bytes == chunk[4..8]) { kept.extend(chunk) }
+    if chunk[4..8] == "IEND" { return kept }
+    at += chunk.size
+  }
+}
+
+const webp_chunks: List<Str> = ["VP8X", "VP8 ", "VP8L", "ALPH", "ICCP", "ANIM", "ANMF"]
+const webp_metadata_flags: u8 = 0x0C
+
+fn stripped_webp(file: [u8]) -> List<u8>? {
+  var rest = try (try part_at(file, 8, try file.le32(4))).strip_prefix("WEBP")
+  var chunks = List<u8>()
+  while not rest.is_empty() {
+    size = Int(try rest.le32(4))
+    chunk = try part_at(rest, 0, 8 + size + size % 2)
+    if webp_chunks.any(name => chunk.starts_with(name)) { chunks.extend(chunk) }
+    rest = rest[chunk.size..]
+  }
+
+  if chunks.starts_with("VP8X") and chunks.size > 8 { chunks[8] = chunks[8] & ~webp_metadata_flags }
+  var kept = concat(["RIFF"])
+  kept.put_le32(try u32.of(4 + chunks.size))
+  concat([kept, "WEBP", chunks])
+}
+
+fn stripped_gif(file: [u8]) -> List<u8>? {
+  var at = 13 + palette_size(try file.get(10))
+  var kept: List<u8> = copy try part_at(file, 0, at)
+  loop {
+    (head_size, is_kept) = match try file.get(at) {
+      ';' => return concat([kept, ";"])
+      ',' => (11 + palette_size(try file.get(at + 9)), true)  // a frame
+      '!' => (2, file.get(at + 1) == 0xF9)  // Only this extension says how a frame is drawn.
+      else => return none
+    }
+
+    var end = at + head_size
+    while (try file.get(end)) != 0 { end += 1 + Int(file[end]) }
+    if is_kept { kept.extend(file[at..end + 1]) }
+    at = end + 1
+  }
+}
+
+fn palette_size(flags: u8) -> Int {
+  if (flags & 0x80) == 0 { 0 } else { 6 << Int(flags & 7) }
+}

@@ -1,3 +1,5 @@
+import codec
+
 // The samples are from Chromium's and Go's encoders, and have nothing in them but a picture.
 pub const clay_jpeg: [u8] = embed "test_pictures/clay.jpeg"
 const clay_png: [u8] = embed "test_pictures/clay.png"
@@ -42,7 +44,10 @@ pub fn Annotated.bytes(self) -> List<u8> {
 fn Annotated.part(self) -> List<u8> {
   (kind, size) = (Int(@kind), u8(@note.size))
   match @format {
-    :jpeg => concat([[0xFF, if kind % 17 == 16 { 0xFE } else { u8(0xE0 + kind % 17) }, 0, size + 2], @note])
+    :jpeg => concat([
+      [0xFF, if kind % 17 == 16 { 0xFE } else { u8(0xE0 + kind % 17) }, 0, size + 2],
+      @note,
+    ])
     :png => {
       name = ["tEXt", "zTXt", "iTXt", "eXIf", "tIME", "prVt"][kind % 6]
       concat([[0, 0, 0, size], name, @note, "CRC!"])
@@ -53,4 +58,35 @@ fn Annotated.part(self) -> List<u8> {
     }
     :gif => concat([[0x21, u8([0xFE, 0xFF, 0x01][kind % 3]), size], @note, [0]])
   }
+}
+
+test "only the picture is kept" (upload: Annotated) {
+  expect stripped(upload.bytes()) == upload.format.sample()
+}
+
+test "a file that's cut short is refused" {
+  sample = each(Format.all).sample()
+  for size in 0..sample.size { expect stripped(sample[..size]) is none }
+}
+
+test "a damaged file is refused or stripped, and never panics" (
+  upload: Annotated,
+  at: u16,
+  to: u8,
+) {
+  var file = upload.bytes()
+  file[at % file.size] = to
+  if stripped(file) is some(kept) { expect kept.size <= file.size and stripped(kept) == kept }
+}
+
+test "a phone's photograph keeps its turn, and the rest of its EXIF goes" {
+  // Each has an entry that points to GPS, and then the orientation, in one of the two byte orders.
+  entries = each(
+    "4d4d002a000000080002882500040000000100000026011200030000000100060000",
+    "49492a00080000000200258804000100000026000000120103000100000006000000",
+  )
+  exif = concat(["Exif", [0, 0], codec.from_hex(entries) else never, [0, 0, 0, 0], "33 N 44 E"])
+  file = concat([[0xFF, 0xD8, 0xFF, 0xE1, 0, u8(exif.size + 2)], exif, clay_jpeg[2..]])
+  only_turn = "ffd8ffe100224578696600004d4d002a00000008000101120003000000010006000000000000"
+  expect stripped(file) == concat([codec.from_hex(only_turn) else never, clay_jpeg[2..]])
 }

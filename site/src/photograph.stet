@@ -49,7 +49,7 @@ pub view PhotographButtons(record: Record) {
       <button class="ghost" on.click={remove()}>"Remove the photograph"</button>
     }
     <small class="muted">
-      "Scholars get the file as it is, with any location that the camera saved."
+      "Scholars get the picture alone, so check that no shelf label shows in it."
     </small>
   </div>
   <uploads.UploadList group="{record.id}"/>
