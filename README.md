@@ -11,14 +11,15 @@ It needs Node 22.15 or later. Sign in as that admin to add fragments under Catal
 
 **Joins and results**
 - An edge joins at most one other edge, and the same two edges, in either order, are one test.
+- A test shows as joined or a mismatch just when that's its result. Any other is ruled out just when a standing join has one of its edges, and is otherwise uncertain if that's its result, or waiting if it has none.
 - A join rules out the open tests of its two edges, and changes no other test's status. Undoing it straight away restores each of them, and no test is ever ruled out unless a join that still stands has one of its edges.
-- Only catalogers and admins change the catalog, or record or undo a result. Each result and undoing is logged in their name, and the log is never rewritten.
+- Only catalogers and admins change the catalog, or record or undo a result. Each result and undoing is logged in their name, with the note or reason that they gave, and the log is never rewritten.
 - A result is accepted just when its test has been asked for, is waiting or uncertain, and is as the cataloger saw it. An undoing is accepted just when there's a result, it's as they saw it, and they give a reason.
 - A fragment is never removed, and nor is an edge that a request names.
 
 **Requests and credit**
 - A request is accepted just when its edges are in the catalog and on two fragments, the test has no result, the caller isn't in its line already, and they're a cataloger or have under 500 requests with no result. It's then saved last in that line.
-- A withdrawal is accepted just when the test has no result. It takes the caller out of that line, and nobody else. Nothing else changes a line.
+- A withdrawal is accepted just when the test has no result. It takes the caller out of that line, and nobody else. Whatever else a call does, it can only put its own caller at the end of a line or take them out, and the compiler keeps the code for that to those two calls.
 - A scholar's list has every test that they've asked for and no other, each with its status.
 - A join is credited to the first in its line, and is sent with that person's name.
 
@@ -31,10 +32,12 @@ It needs Node 22.15 or later. Sign in as that admin to add fragments under Catal
 - What a scholar gets from the catalog, a fragment's record or photograph, the first screen and their own list doesn't depend on anyone else's requests, or on the desk's log and its notes. Nor does the answer when they ask or withdraw. That includes refusals, counts and order.
 - Someone else's asking or withdrawing changes none of that. A result is public, and so shows that somebody asked. But it doesn't give away its note, or who asked, except for a join's first asker. Nor does an undoing give away its reason.
 - Adding or correcting a fragment copies its shelf to nothing that a scholar can read. The compiler checks that only a cataloger's call can open a note or reach a shelf. That a scholar's replies don't vary with a shelf rests on that check and on tests, and has no proof of its own.
-- The calls that these proofs cover are listed by hand, so a new one isn't covered until it's added. They leave out joining, signing in and passwords, and how long a reply takes. An open page can also tell when something has been saved, though not what.
+- The calls that these proofs cover are listed by hand, so a new one isn't covered until it's added. But the compiler keeps any other call from using the code that asks, withdraws, records or undoes. The proofs leave out joining, signing in and passwords, what a photograph shows, and how long a reply takes. NOTES.md says what that time can give away.
 
 ## What's checked as it runs
 - A change is refused if it gives a fragment another's museum number.
+- A change is refused if it adds a scholar's request beyond their limit.
+- A search that's longer than a screen would send is refused.
 - A change is refused if it would remove the name of anyone who has asked for a test.
 - A new release doesn't start on saved data in which an edge joins two others, a request names an edge that isn't there, or a result has no request. The proofs about groups and trays rest on that.
 
@@ -44,7 +47,8 @@ It needs Node 22.15 or later. Sign in as that admin to add fragments under Catal
 - The secrets on the running server. The tests play fixed and random scenes with a secret and without it, and compare the replies.
 - That the first screen lists every group, and that the desk lists no tray whose tests are all on another. Statuses, groups and trays are also compared with a plain model over long random runs.
 - The order of each list, its counts, and which pieces a tray says to fetch.
-- Which museum numbers count as the same.
+- Which museum numbers count as the same, and how labels are read.
+- That a photograph is sent with nothing but its picture.
 - Accounts, roles and invitations, including that an invitation can't be withdrawn once it's accepted.
 - Screens that are out of date, catalogers who act at once, lost replies, crashes and restarts.
 - Everything on the page, including the drawings.

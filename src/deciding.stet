@@ -33,6 +33,7 @@ export mutation record(
       and not old db.line(pair).is_empty()
       and seen.value.status.is_open)
   claim if succeeds { db.findings.row(pair)?.verdict == verdict }
+  claim if succeeds { db.has_new_note(old db, pair, note) }
   claim db.findings.differs_only_at(old db.findings, pair)
 
   check_unchanged(db, seen)
@@ -44,7 +45,10 @@ export mutation undo(_: Staff, edit db: State, edit tx: Tx, seen: Seen<Standing>
   spec pair = seen.value.pair
   claim succeeds
     == (old is_current(db, seen.value) and old db.findings.has(pair) and not reason.is_blank())
-  claim if succeeds { not db.findings.has(pair) }
+  claim if succeeds {
+    not db.findings.has(pair) and db.has_new_note(old db, pair, reason)
+  }
+
   claim db.findings.differs_only_at(old db.findings, pair)
 
   if reason.is_blank() {

@@ -67,6 +67,17 @@ pub fn State.join_at(self, edge: Edge) -> Pair? {
 }
 
 pub fn State.status(self, pair: Pair) -> Status {
+  // Other claims take a status on trust, so these say what each one tells a scholar.
+  spec verdict = @findings.row(pair)?.verdict
+  spec is_in_the_way = any join: Pair {
+    @is_joined(join) and (join.has(pair.first) or join.has(pair.second))
+  }
+
+  claim (result is :joined) == (verdict == :join)
+  claim (result is :mismatch) == (verdict == :mismatch)
+  claim (result is :uncertain) == (verdict == :uncertain and not is_in_the_way)
+  claim (result is :waiting) == (verdict is none and not is_in_the_way)
+
   status_of(@findings.get(pair)?.verdict, @is_taken(pair.first) or @is_taken(pair.second))
 }
 
@@ -84,7 +95,8 @@ pub fn State.record(
   // The rules would all hold if every result were refused, so this says exactly when one is saved.
   claim succeeds == (old @tests.has(pair) and old @status(pair).is_open)
   claim if succeeds { @findings.row(pair)?.verdict == verdict }
-  claim @findings.differs_only_at(old @findings, pair)
+  claim @findings.differs_only_at(old @findings, pair) and identical(@tests, old @tests)
+  claim if succeeds { @has_new_note(old self, pair, note) }
 
   // Whatever a status means, nothing is recorded for an edge that's part of another join.
   claim every other: Pair {
@@ -108,10 +120,21 @@ pub fn State.record(
 pub fn State.undo(edit self, edit tx: saved_state.Tx, pair: Pair, reason: Remarks) {
   claim succeeds == old @findings.has(pair)
   claim not @findings.has(pair) and @findings.differs_only_at(old @findings, pair)
+  claim identical(@tests, old @tests)
+  claim if succeeds { @has_new_note(old self, pair, reason) }
 
   if not @findings.has(pair) { fail calls.invalid("This test has no result to undo.") }
   @findings.remove(pair)
   @write_log(edit tx, pair, none, reason)
+}
+
+pub spec fn State.has_new_note(self, before: State, pair: Pair, note: Remarks) -> Bool {
+  any id: Text {
+    before.log.row(id) is none
+      and @log.row(id) is some(entry)
+      and entry.pair == pair
+      and entry.note == Private(desk, note)
+  }
 }
 
 fn State.write_log(

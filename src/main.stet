@@ -14,8 +14,10 @@ import server/http
 import server/private_rows
 import server/saved_state
 import ./access
+import ./asking
 import ./bench
 import ./cataloging
+import ./deciding
 import ./history
 import ./people
 import ./promises
@@ -38,6 +40,13 @@ claim never uses access.internal except [
   cataloging.entry,
   cataloging.update,
 ]
+
+// These act on everyone's requests without a cataloger's `Staff`. So each is kept to the one export
+// whose claims say what it may change and give away.
+claim never uses state.State.add_ask except [asking.propose]
+claim never uses state.State.remove_ask except [asking.withdraw]
+claim never uses state.State.record except [deciding.record]
+claim never uses state.State.undo except [deciding.undo]
 
 // So every search goes through the type that limits its length.
 claim never uses data_table.Query.search_words except [searching.Search.new]

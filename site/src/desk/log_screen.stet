@@ -12,8 +12,7 @@ view LogScreen(
   edit page_size: Int = 25,
 ) at "/desk/log" in DeskLayout {
   live query = list_query(@search, "", "", @page, @page_size)
-  live found =
-    await Server.history.log(list_query(@search, "", "", @page, @page_size))
+  live found = await Server.history.log(list_query(@search, "", "", @page, @page_size))
   live table = data_table.table(
     @found.rows,
     line => line.id,
