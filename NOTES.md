@@ -18,6 +18,19 @@ The brief is silent on these. Each line says what the app does until the owner d
 - **How many requests may one scholar have open?** 500 with no result, ruled out or not. Catalogers
   have no limit. Someone with many email addresses can still multiply that, and until the desk can
   decline requests, the only cure is to close joining, in share/joining.stet.
+- **Is it acceptable that a reply's time can hint at a request?** Asking for or withdrawing a pair
+  takes about 0.05 to 0.15 ms longer if someone else is in its line. That showed after some 2,000
+  calls for each guessed pair, on the server's own machine, and it doesn't say who asked. Closing
+  it means saving each person's request in a row of its own, which is a migration.
+- **Do joined pieces leave the store together?** A tray fetches all of its own group, but only the
+  named piece of any other. So it doesn't warn of a fragile piece that's joined to that one, or show
+  its notes. If joins are glued, it should list the other group whole.
+- **Should a note be saved for a test that's withdrawn or ruled out while it's being tried?** It
+  isn't. The result is refused, and the page quotes what the cataloger had typed.
+- **May a cataloger move a label that a request or a join names?** Yes, to mend a mistake, and
+  that isn't logged. So swapping two labels points their requests and joins at each other's edges.
+- **May two people have the same name?** Yes, and a credit shows only the name. Nobody can change
+  theirs, and the first admin's is "Admin".
 
 ## Rules that must always hold
 
@@ -50,7 +63,7 @@ The brief is silent on these. Each line says what the app does until the owner d
 - Nobody jumps the line, asks in someone else's name, or withdraws someone else's request.
 - A scholar who has 500 requests with no result can't add another.
 - While a test has a result, nobody is added to its askers or taken off them.
-- A scholar can't tell what anyone else is waiting on, even by asking for the same pair.
+- No reply tells a scholar what anyone else is waiting on, even if they ask for the same pair.
 
 ### The desk
 - A group's tray has every waiting test that involves any of its fragments, and every waiting test
