@@ -17,7 +17,7 @@ The brief is silent on these. Each line says what the app does until the owner d
   includes a disabled scholar's requests, which keep their places in line.
 - **How many requests may one scholar have open?** 500 with no result, ruled out or not. Catalogers
   have no limit. Someone with many email addresses can still multiply that, and until the desk can
-  decline requests, the only cure is to close joining, in share/joining.stet.
+  decline requests, the only defense is to close joining, in share/joining.stet.
 - **Is it acceptable that a reply's time can hint at a request?** Asking for or withdrawing a pair
   takes about 0.05 to 0.15 ms longer if someone else is in its line. That showed after some 2,000
   calls for each guessed pair, on the server's own machine, and it doesn't say who asked. Closing

@@ -44,10 +44,11 @@ pub fn Annotated.bytes(self) -> List<u8> {
 fn Annotated.part(self) -> List<u8> {
   (kind, size) = (Int(@kind), u8(@note.size))
   match @format {
-    :jpeg => concat([
-      [0xFF, if kind % 17 == 16 { 0xFE } else { u8(0xE0 + kind % 17) }, 0, size + 2],
-      @note,
-    ])
+    :jpeg => {
+      // A segment is known by how it starts, and this one mustn't pass for one about colors.
+      marker = if kind % 17 == 16 { 0xFE } else { 0xE0 + kind % 17 }
+      concat([[0xFF, u8(marker), 0, size + 6], "Note", @note])
+    }
     :png => {
       name = ["tEXt", "zTXt", "iTXt", "eXIf", "tIME", "prVt"][kind % 6]
       concat([[0, 0, 0, size], name, @note, "CRC!"])
@@ -62,6 +63,11 @@ fn Annotated.part(self) -> List<u8> {
 
 test "only the picture is kept" (upload: Annotated) {
   expect stripped(upload.bytes()) == upload.format.sample()
+}
+
+test "a JPEG keeps the segment that says how its colors are coded" {
+  file = concat([[0xFF, 0xD8, 0xFF, 0xEE, 0, 14], "Adobe", [0, 100, 0, 0, 0, 0, 1], clay_jpeg[2..]])
+  expect stripped(file) == file
 }
 
 test "a file that's cut short is refused" {
