@@ -63,7 +63,12 @@ test "a scholar is sent the picture, and nothing else of its file" (upload: Anno
   set_time_limit(5m)
   play(() => {
     (zainab, ann) = (open_desk(1), joined("ann"))
-    add_photo(zainab, 1, bytes: upload.bytes(), name: "{codec.hex(upload.note.first_bytes(20))}.jpg")
+    add_photo(
+      zainab,
+      1,
+      bytes: upload.bytes(),
+      name: "{codec.hex(upload.note.first_bytes(20))}.jpg",
+    )
     sent = ann.get("/photos/1")
     expect sent.bytes() == upload.format.sample()
     expect sent.header("content-disposition").contains(`"photograph.` + upload.format.name + `"`)
