@@ -2,8 +2,8 @@ import test_tabs { BrowserTab, becomes_true, css }
 import server/scenarios { TestClient }
 import ./account { joined }
 import ./asking { ask, edge_of }
-import ./cataloging { open_desk, plain_entry }
-import ./deciding { decide, make_join }
+import ./cataloging { open_desk, open_shelved_desk, plain_entry }
+import ./deciding { decide, make_join, take_back }
 import ./main { play }
 import ./samples { sample_museum }
 
@@ -130,6 +130,56 @@ test "a cataloger works through a tray, and a join clears its rival" with scenar
     record_on(tab, "IM 124522 edge C with IM 124560 edge A", "Uncertain")
     expect tab.has_text(css(".empty"), "its pieces can go back")
     expect tab.texts(css("nav .badge")) == ["1"]
+  })
+}
+
+// IM 1 to IM 3 are one group, which is to be tried against IM 4. That's joined to the fragile IM 5.
+fn desk_with_two_groups() -> TestClient {
+  (zainab, ann) = (open_shelved_desk(8), joined("ann"))
+  for (one, other) in [("1B", "2D"), ("2B", "3D"), ("4B", "5D")] {
+    make_join(zainab, ann, one, other)
+  }
+
+  ask(ann, "5A", "6C")
+  decide(zainab, "5A", "6C", :mismatch, "IM 5 is flaking")
+  ask(ann, "3B", "4D")
+  zainab
+}
+
+test "a tray warns of a fragile piece that's joined to one it fetches" with scenarios, test_tabs {
+  play(() => {
+    tab = desk_with_two_groups().open_tab("/desk")
+    expect tab.texts(css(".tile h3")) == ["IM 1 + IM 2 + IM 3"]
+    expect tab.texts(css(".tile .badge")) == ["1 test", "Fragile"]
+    expect tab.texts(css(".tile p")) == ["5 pieces, first asked Mar 1, 2027"]
+
+    tab.click("Tray for IM 1 + IM 2 + IM 3")
+    expect_both_groups(tab)
+    expect tab.texts(css(".log p")) == ["IM 5 is flaking"]
+    tab.click("See them together")
+    expect_both_groups(tab)
+  })
+}
+
+fn expect_both_groups(tab: BrowserTab) {
+  expect tab.texts(css(".fetch a")) == ["IM 1", "IM 2", "IM 3", "IM 4", "IM 5"]
+  expect tab.texts(css(".fetch small"))
+    == ["Drawer 1", "Drawer 2", "Drawer 3", "Drawer 4", "Drawer 5"]
+  expect tab.texts(css(".fetch .badge.warning")) == ["Fragile"]
+}
+
+test "once its join is undone, a fragile piece stays in the store" with scenarios, test_tabs {
+  play(() => {
+    zainab = desk_with_two_groups()
+    take_back(zainab, "4B", "5D")
+    tab = zainab.open_tab("/desk/trays/1")
+    expect tab.texts(css(".fetch a")) == ["IM 1", "IM 2", "IM 3", "IM 4"]
+    expect not tab.is_visible("Fragile") and not tab.is_visible("IM 5 is flaking")
+
+    tab.visit("/desk")
+    expect tab.texts(css(".tile h3")) == ["IM 4"]
+    expect tab.texts(css(".tile .badge")) == ["2 tests", "Fragile"]
+    expect tab.texts(css(".tile p")) == ["5 pieces, first asked Mar 1, 2027"]
   })
 }
 

@@ -1,7 +1,7 @@
 import test_tabs { css }
 import server/scenarios { TestClient }
 import ../share/entries { Labels }
-import ../share/fragments { Details, MuseumNumber }
+import ../share/fragments { Details, MuseumNumber, Place }
 import ./account { joined, signed_in }
 import ./asking { ask }
 import ./main { play }
@@ -23,6 +23,19 @@ pub fn add_fragment(cataloger: TestClient, number: Str) -> FragmentId {
 pub fn open_desk(fragment_count: Int) -> TestClient {
   (zainab, _) = invited("zainab", :cataloger)
   for number in 1..=fragment_count { _ = add_fragment(zainab, "IM {number}") }
+  zainab
+}
+
+// The same, but IM 1 is kept in Drawer 1 and so on, and only IM 5 is fragile.
+pub fn open_shelved_desk(fragment_count: Int) -> TestClient {
+  zainab = open_desk(0)
+  for number in 1..=fragment_count {
+    var entry = plain_entry("IM {number}")
+    entry.shelf = Place.of("Drawer {number}") else panic("too long")
+    entry.details.is_fragile = number == 5
+    _ = zainab.send(Server.cataloging.add(entry))
+  }
+
   zainab
 }
 
