@@ -99,6 +99,14 @@ fn summary(staff: Staff, db: State, tray: Tray) -> TraySummary {
     result.group == tray.group and result.test_count == tray.tests.size
   }
 
+  // It's marked fragile just when a fragile piece would be lifted.
+  claim if succeeds and db.is_valid() and grouping.is_group(db, tray.group) {
+    result.is_fragile == any id: FragmentId {
+      is_fragile(db, id)
+        and (tray.group.has(id) or any pair in tray.tests { is_lifted_for(db, pair, id) })
+    }
+  }
+
   asks = tray.tests.flat_map(pair => db.asks(staff, pair))
   to_fetch = fragments_on(tray)
   TraySummary {
@@ -124,6 +132,16 @@ export query tray(staff: Staff, db: State, fragment: FragmentId) -> OpenTray {
         == (db.is_waiting(pair) and trays.involves(pair, result.group))
     }
   }
+
+  // It fetches its own group and whatever is lifted for its tests, and nothing else.
+  claim if succeeds and db.is_valid() {
+    every id: FragmentId {
+      fetches(result.to_fetch, id)
+        == (result.group.has(id) or any it in result.tests { is_lifted_for(db, it.test.pair, id) })
+    }
+  }
+
+  claim if succeeds and db.is_valid() { has_no_surprise(db, result.to_fetch) }
 
   found = trays.tray_for(grouping.group_of(db, fragment), db.waiting(staff))
   prove if db.is_valid() { is_in_catalog(db, found) }
@@ -161,6 +179,14 @@ fn tests_on(staff: Staff, db: State, tray: Tray) -> List<BenchTest> {
 }
 
 export query test(staff: Staff, db: State, one: Edge, other: Edge) -> OpenTest {
+  claim if succeeds and db.is_valid() {
+    every id: FragmentId {
+      fetches(result.to_fetch, id) == is_lifted_for(db, result.test.test.pair, id)
+    }
+  }
+
+  claim if succeeds and db.is_valid() { has_no_surprise(db, result.to_fetch) }
+
   pair = Pair.between(one, other) else fail calls.not_found("There's no such test.")
   fragments = trays.fragments_of(pair)
   groups = grouping.groups_of(db, fragments)
@@ -209,6 +235,27 @@ fn rival_count(staff: Staff, db: State, pair: Pair, open: OpenCounts) -> Int {
 
   own = if db.status(pair).is_open and not db.asks(staff, pair).is_empty() { 1 } else { 0 }
   [pair.first, pair.second].sum(edge => (open.get(edge) else panic("it was counted")) - own)
+}
+
+// Whoever lifts a fragment lifts every piece that a chain of joins leads to.
+spec fn is_lifted_for(db: State, test: Pair, id: FragmentId) -> Bool {
+  grouping.are_linked(db, test.first.fragment, id)
+    or grouping.are_linked(db, test.second.fragment, id)
+}
+
+// Whatever is joined to a piece to fetch is one too, and each that's fragile is marked.
+spec fn has_no_surprise(db: State, to_fetch: [Fetch]) -> Bool {
+  (every it in to_fetch { it.is_fragile == is_fragile(db, it.id) }) and every join: Pair {
+    if db.is_joined(join) {
+      fetches(to_fetch, join.first.fragment) == fetches(to_fetch, join.second.fragment)
+    }
+  }
+}
+
+spec fn fetches(to_fetch: [Fetch], id: FragmentId) -> Bool { any it in to_fetch { it.id == id } }
+
+spec fn is_fragile(db: State, id: FragmentId) -> Bool {
+  db.fragments.row(id) is some(saved) and saved.details.is_fragile
 }
 
 spec fn is_in_catalog(db: State, tray: Tray) -> Bool {

@@ -6,9 +6,10 @@ import ../share/results { Status, Verdict }
 import ./account { joined }
 import ./asking { ask }
 import ./bench
-import ./cataloging { open_desk }
+import ./cataloging { open_shelved_desk }
 import ./deciding { decide, take_back }
 import ./main { play }
+import ./history
 
 // Few edges, so that the tests often compete for one, and enough to make a ring.
 const candidates: List<(Str, Str)> = [
@@ -129,14 +130,42 @@ fn check_trays(tests: [ModelTest], desk: TestClient) {
     }
 
     expect listed.all(it => not it.group.has(fragment) or it.test_count == expected.size)
+
+    lifted = check_fetched(tests, tray.to_fetch, [fragment] + expected.flat_map(fragments_of))
+    for card in listed.filter(it => it.group.has(fragment)) {
+      expect card.fetch_count == lifted.size and card.is_fragile == lifted.has(5)
+    }
+
+    notes = lifted
+      .flat_map(id => desk.send(Server.history.file(id)).lines)
+      .filter(line => not line.note.is_blank())
+    expect tray.notes.map(line => copy line.id).sorted()
+      == Set.of(notes.map(line => copy line.id)).keys().sorted()
   }
+
+  for test in tests {
+    opened = desk.send(Server.bench.test(test.pair().first, test.pair().second))
+    _ = check_fetched(tests, opened.to_fetch, fragments_of(test.pair()))
+  }
+}
+
+// The named fragments' groups are fetched whole and in turn. Returns their pieces.
+fn check_fetched(
+  tests: [ModelTest],
+  to_fetch: [bench.Fetch],
+  named: [FragmentId],
+) -> List<FragmentId> {
+  lifted = Set.of(named.flat_map(id => model_group(tests, id))).keys()
+  expect to_fetch.map(it => it.id) == lifted
+  expect to_fetch.all(it => it.shelf == "Drawer {it.id}" and it.is_fragile == (it.id == 5))
+  lifted
 }
 
 test "statuses, credit, groups and trays match a plain model" with scenarios {
   set_time_limit(5m)
   seed = each(1..=6)
   play(() => {
-    (desk, scholars) = (open_desk(5), [joined("ann"), joined("bo"), joined("cy")])
+    (desk, scholars) = (open_shelved_desk(5), [joined("ann"), joined("bo"), joined("cy")])
     var rng = random.new(seed), tests = candidates.map(((one, other)) => ModelTest { one, other })
     for _ in 0..120 {
       step(edit tests, edit rng, desk, scholars)
