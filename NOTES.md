@@ -22,9 +22,6 @@ The brief is silent on these. Each line says what the app does until the owner d
   takes about 0.05 to 0.15 ms longer if someone else is in its line. That showed after some 2,000
   calls for each guessed pair, on the server's own machine, and it doesn't say who asked. Closing
   it means saving each person's request in a row of its own, which is a migration.
-- **Do joined pieces leave the store together?** A tray fetches all of its own group, but only the
-  named piece of any other. So it doesn't warn of a fragile piece that's joined to that one, or show
-  its notes. If joins are glued, it should list the other group whole.
 - **Should a note be saved for a test that's withdrawn or ruled out while it's being tried?** It
   isn't. The result is refused, and the page quotes what the cataloger had typed.
 - **May a cataloger move a label that a request or a join names?** Yes, to mend a mistake, and
@@ -68,6 +65,7 @@ The brief is silent on these. Each line says what the app does until the owner d
 ### The desk
 - A group's tray has every waiting test that involves any of its fragments, and every waiting test
   is on a tray that the desk lists.
+- Whatever is joined to a piece to fetch is itself a piece to fetch.
 - Scholars never see handling notes, or where a fragment is kept.
 - No two fragments have the same museum number.
 - A fragment is never removed, and nor is an edge that a request names.
@@ -87,6 +85,9 @@ The brief is silent on these. Each line says what the app does until the owner d
 - Two fragments of one group can still be tested, since a join may close a ring.
 - A test between two groups is on both trays. The desk doesn't list a tray if another has all of
   its tests.
+- The pieces to fetch, on a tray and on a test's own page, are the whole group of every fragment
+  that its tests name, listed group by group. A tray always fetches its own group, and lists that
+  first. Its handling notes, and its card's count of pieces and Fragile mark, go by all of them.
 - A fragment has one photograph, of up to 10 MB. Only its pixels, its colors and a JPEG's turn are
   kept, so its location, caption and copyright line go, and a damaged file is refused. It's never
   sent under the cataloger's file name. One that an earlier release saved still has whatever the

@@ -27,6 +27,7 @@ It needs Node 22.15 or later. Sign in as that admin to add fragments under Catal
 - A fragment's record has each of its edges, with the join that stands there if there is one. A test that's ruled out names a standing join for each of its taken edges, and no other join.
 - The group on a fragment's record, on a tray or on the first screen has just the fragments that a chain of joins leads to. The code that finds it also gives just the joins between them.
 - A group's tray has every waiting test that involves any of its fragments, and no other. Every waiting test is on some tray in the desk's full list.
+- Whatever is joined to a piece to fetch is itself a piece to fetch. A test's page fetches just the groups of its two fragments, and a tray just its own group and those of its tests. A piece to fetch is marked fragile just when the catalog says so, and a tray's card just when one of its pieces is.
 
 **Secrets** (src/secrecy.stet)
 - What a scholar gets from the catalog, a fragment's record or photograph, the first screen and their own list doesn't depend on anyone else's requests, or on the desk's log and its notes. Nor does the answer when they ask or withdraw. That includes refusals, counts and order.
@@ -46,7 +47,7 @@ It needs Node 22.15 or later. Sign in as that admin to add fragments under Catal
 
 - The secrets on the running server. The tests play fixed and random scenes with a secret and without it, and compare the replies.
 - That the first screen lists every group, and that the desk lists no tray whose tests are all on another. Statuses, groups and trays are also compared with a plain model over long random runs.
-- The order of each list, its counts, and which pieces a tray says to fetch.
+- The order of each list, and its counts. Which of the pieces to fetch are shown as joined, their shelves, and which notes a tray shows.
 - Which museum numbers count as the same, and how labels are read.
 - That a photograph is sent with nothing but its picture.
 - Accounts, roles and invitations, including that an invitation can't be withdrawn once it's accepted.

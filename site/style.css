@@ -78,6 +78,11 @@ h1 .badge { font-family: var(--font-sans); letter-spacing: normal; vertical-alig
 .verdicts label { flex: 1 0 8rem; margin: 0; padding: 0.5rem 0.7rem; border: 1px solid var(--input); border-radius: var(--radius); cursor: pointer }
 .verdicts label:has(:checked) { border-color: var(--lapis); outline: 1px solid var(--lapis) }
 
+/* Pieces to fetch. A gold bar runs beside those that are joined. */
+.fetch { border-inline-start: 3px solid var(--border); padding-inline-start: 0.75rem }
+.fetch.joined { border-color: var(--gold) }
+.fetch h3 { margin: 0; font: 600 0.85rem var(--font-sans) }
+
 @media print {
   .screen-only { display: none }
   .test { break-inside: avoid }

@@ -38,13 +38,14 @@ pub data TraySummary {
 
 pub data TrayList { tray_count: Int, trays: List<TraySummary> }
 
-// A fragment to bring from the store.
+// A fragment to bring from the store. Those with the same `group_id` are joined, and are listed
+// together.
 pub data Fetch {
   key id: FragmentId,
   number: Text,
   shelf: Text,
   is_fragile: Bool,
-  is_in_group: Bool,
+  group_id: FragmentId,
 }
 
 // `notes` are the log's lines that say something about a piece to fetch.
@@ -94,7 +95,7 @@ export query list(staff: Staff, db: State, limit: Size) -> TrayList {
 }
 
 fn summary(staff: Staff, db: State, tray: Tray) -> TraySummary {
-  claim if is_in_catalog(db, tray) { succeeds }
+  claim if db.is_valid() and is_in_catalog(db, tray) { succeeds }
   claim if succeeds {
     result.group == tray.group and result.test_count == tray.tests.size
   }
@@ -102,18 +103,18 @@ fn summary(staff: Staff, db: State, tray: Tray) -> TraySummary {
   // It's marked fragile just when a fragile piece would be lifted.
   claim if succeeds and db.is_valid() and grouping.is_group(db, tray.group) {
     result.is_fragile == any id: FragmentId {
-      is_fragile(db, id)
+      is_cataloged_fragile(db, id)
         and (tray.group.has(id) or any pair in tray.tests { is_lifted_for(db, pair, id) })
     }
   }
 
   asks = tray.tests.flat_map(pair => db.asks(staff, pair))
-  to_fetch = fragments_on(tray)
+  to_fetch = lifted_with(db, fragments_on(tray))
   TraySummary {
     group: tray.group,
     test_count: tray.tests.size,
     fetch_count: to_fetch.size,
-    is_fragile: to_fetch.any(id => access.fragment(db, id).details.is_fragile),
+    is_fragile: to_fetch.any(it => access.fragment(db, it.id).details.is_fragile),
     since: asks.map(ask => ask.at).min() else panic("a listed tray has a request"),
   }
 }
@@ -145,14 +146,16 @@ export query tray(staff: Staff, db: State, fragment: FragmentId) -> OpenTray {
 
   found = trays.tray_for(grouping.group_of(db, fragment), db.waiting(staff))
   prove if db.is_valid() { is_in_catalog(db, found) }
-  needed = fragments_on(found)
+  to_fetch = fetch_list(staff, db, fragments_on(found))
+  lines = history.of_fragments(staff, db, to_fetch.map(it => it.id))
+  tests = tests_on(staff, db, found)
   prove if db.is_valid() {
-    every id in needed { db.fragments.has(id) }
+    every id: FragmentId {
+      fetches(to_fetch, id)
+        == (found.group.has(id) or any pair in found.tests { is_lifted_for(db, pair, id) })
+    }
   }
 
-  to_fetch = needed.map(id => fetch(staff, db, id, found.group.has(id)))
-  lines = history.of_fragments(staff, db, needed)
-  tests = tests_on(staff, db, found)
   OpenTray {
     group: found.group,
     tests,
@@ -190,7 +193,7 @@ export query test(staff: Staff, db: State, one: Edge, other: Edge) -> OpenTest {
   pair = Pair.between(one, other) else fail calls.not_found("There's no such test.")
   fragments = trays.fragments_of(pair)
   groups = grouping.groups_of(db, fragments)
-  to_fetch = fragments.map(id => fetch(staff, db, id, false))
+  to_fetch = fetch_list(staff, db, fragments)
   OpenTest {
     test: bench_test(staff, db, pair, open_counts(staff, db, [pair])),
     groups,
@@ -245,16 +248,18 @@ spec fn is_lifted_for(db: State, test: Pair, id: FragmentId) -> Bool {
 
 // Whatever is joined to a piece to fetch is one too, and each that's fragile is marked.
 spec fn has_no_surprise(db: State, to_fetch: [Fetch]) -> Bool {
-  (every it in to_fetch { it.is_fragile == is_fragile(db, it.id) }) and every join: Pair {
+  (every it in to_fetch { it.is_fragile == is_cataloged_fragile(db, it.id) }) and every join: Pair {
     if db.is_joined(join) {
       fetches(to_fetch, join.first.fragment) == fetches(to_fetch, join.second.fragment)
     }
   }
 }
 
-spec fn fetches(to_fetch: [Fetch], id: FragmentId) -> Bool { any it in to_fetch { it.id == id } }
+spec fn fetches(to_fetch: [Fetch], id: FragmentId) -> Bool {
+  any it in to_fetch { it.id == id }
+}
 
-spec fn is_fragile(db: State, id: FragmentId) -> Bool {
+spec fn is_cataloged_fragile(db: State, id: FragmentId) -> Bool {
   db.fragments.row(id) is some(saved) and saved.details.is_fragile
 }
 
@@ -276,10 +281,60 @@ fn fragments_on(tray: Tray) -> List<FragmentId> {
   Set.of(tray.group.pieces.map(piece => piece.id) + tray.tests.flat_map(trays.fragments_of)).keys()
 }
 
-fn fetch(staff: Staff, db: State, id: FragmentId, is_in_group: Bool) -> Fetch {
+data Lifted { id: FragmentId, group_id: FragmentId }
+
+// Joined pieces leave the store together, so this gives each fragment's whole group in turn.
+fn lifted_with(db: State, named: [FragmentId]) -> List<Lifted> {
+  claim if db.is_valid() {
+    succeeds == every id in named { db.fragments.has(id) }
+  }
+
+  claim if succeeds and db.is_valid() {
+    every it in result { db.fragments.has(it.id) }
+  }
+
+  claim if succeeds and db.is_valid() {
+    every id: FragmentId {
+      (any it in result { it.id == id })
+        == any start in named { grouping.are_linked(db, start, id) }
+    }
+  }
+
+  groups = grouping.groups_of(db, named)
+  var lifted = List<Lifted>()
+  for done, group in groups {
+    invariant every id: FragmentId {
+      (any it in lifted { it.id == id }) == any i in 0..done { groups[i].has(id) }
+    }
+
+    lifted.append(group.pieces.map(piece => Lifted { id: piece.id, group_id: group.id() }))
+  }
+
+  lifted
+}
+
+fn fetch_list(staff: Staff, db: State, named: [FragmentId]) -> List<Fetch> {
+  claim if db.is_valid() {
+    succeeds == every id in named { db.fragments.has(id) }
+  }
+
+  claim if succeeds and db.is_valid() { has_no_surprise(db, result) }
+  claim if succeeds and db.is_valid() {
+    every id: FragmentId {
+      fetches(result, id) == any start in named { grouping.are_linked(db, start, id) }
+    }
+  }
+
+  lifted_with(db, named).map(it => fetch(staff, db, it.id, it.group_id))
+}
+
+fn fetch(staff: Staff, db: State, id: FragmentId, group_id: FragmentId) -> Fetch {
   claim succeeds == db.fragments.has(id)
+  claim if succeeds {
+    result.id == id and result.is_fragile == is_cataloged_fragile(db, id)
+  }
 
   fragment = access.fragment(db, id)
   (number, is_fragile) = (fragment.details.number, fragment.details.is_fragile)
-  Fetch { id, number, shelf: access.shelf(staff, fragment), is_fragile, is_in_group }
+  Fetch { id, number, shelf: access.shelf(staff, fragment), is_fragile, group_id }
 }

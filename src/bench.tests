@@ -166,6 +166,8 @@ fn expect_both_groups(tab: BrowserTab) {
   expect tab.texts(css(".fetch small"))
     == ["Drawer 1", "Drawer 2", "Drawer 3", "Drawer 4", "Drawer 5"]
   expect tab.texts(css(".fetch .badge.warning")) == ["Fragile"]
+  expect tab.texts(css(".fetch h3")) == ["These 3 are joined", "These 2 are joined"]
+  expect tab.texts(css(".fetch:last-child a")) == ["IM 4", "IM 5"]
 }
 
 test "once its join is undone, a fragile piece stays in the store" with scenarios, test_tabs {
@@ -174,6 +176,7 @@ test "once its join is undone, a fragile piece stays in the store" with scenario
     take_back(zainab, "4B", "5D")
     tab = zainab.open_tab("/desk/trays/1")
     expect tab.texts(css(".fetch a")) == ["IM 1", "IM 2", "IM 3", "IM 4"]
+    expect tab.texts(css(".fetch.joined a")) == ["IM 1", "IM 2", "IM 3"]
     expect not tab.is_visible("Fragile") and not tab.is_visible("IM 5 is flaking")
 
     tab.visit("/desk")

@@ -158,6 +158,7 @@ fn check_fetched(
   lifted = Set.of(named.flat_map(id => model_group(tests, id))).keys()
   expect to_fetch.map(it => it.id) == lifted
   expect to_fetch.all(it => it.shelf == "Drawer {it.id}" and it.is_fragile == (it.id == 5))
+  expect to_fetch.all(it => it.group_id == model_group(tests, it.id)[0])
   lifted
 }
 

@@ -38,7 +38,7 @@ view TrayScreen(fragment: Int) at "/desk/trays/{fragment}" in Shell {
         }
       </div>
       <div>
-        <FetchList pieces={@tray.to_fetch}/>
+        <FetchList pieces={@tray.to_fetch} own_group={@tray.group.id()}/>
         <LogList title="Handling notes" lines={@tray.notes}/>
       </div>
     </div>
