@@ -7,6 +7,9 @@ pub table Verdict | title: Str {
   uncertain       | "Uncertain"
 }
 
+// What a line of the desk's log says happened. `noted` is a handling note that was saved by itself.
+pub type LogKind = recorded(Verdict) | undone | noted
+
 // An open test may still be given a result.
 pub table Status | title: Str  | is_open: Bool {
   waiting        | "Waiting"   | true

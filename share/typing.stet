@@ -10,3 +10,5 @@ pub fn visible_words(typed: Str) -> List<Text> {
 
   unicode.words(visible).map(word => Text(word))
 }
+
+pub fn looks_blank(typed: Str) -> Bool { visible_words(typed).is_empty() }

@@ -12,6 +12,7 @@ import ./account { joined, signed_in }
 import ./asking { ask, edge_of, pair_of }
 import ./cataloging { add_fragment, open_desk, plain_entry, relabel }
 import ./deciding { decide, make_join, seen_now, take_back }
+import ./history { write_note }
 import ./main { play }
 import ./people { invite_and_withdraw, invited }
 import ./photos { add_photo }
@@ -72,6 +73,7 @@ fn set_up_users(name: Str) -> Customer {
   decide(clerk, "{one}B", "{other}D", :join)
   take_back(clerk, "{one}B", "{other}D")
   decide(clerk, "{one}B", "{other}D", :uncertain)
+  write_note(clerk, "{one}A", "{other}C", "Lift it from below")
   Customer {
     people: [user],
     staff: [copy admin, copy clerk],  // They may see every user's data.
@@ -175,6 +177,25 @@ test "a scholar can't tell what a handling note says, or where a fragment is kep
 fn write_secrets(cataloger: TestClient, note: Remarks, shelf: Place) -> Reply {
   decide(cataloger, "1A", "2C", :join, note)
   cataloger.post_call(Server.cataloging.add(Entry { ..plain_entry("IM 3"), shelf }))
+}
+
+test "a scholar can't tell that a note has been saved by itself" with scenarios {
+  set_time_limit(5m)
+  two_worlds.run(play, worlds => {
+    (zainab, ann) = (open_desk(3), joined("ann"))
+    make_join(zainab, ann, "1B", "2D")
+    ask(ann, "1A", "2C")
+    ask(ann, "2A", "3C")
+    ann.send(Server.asking.withdraw(pair_of("2A", "3C")))
+    _ = worlds.secretly(owner: zainab, outsiders: [ann, anonymous()], () => {
+      write_note(zainab, "1B", "2D", "Glued")
+      write_note(zainab, "1A", "2C", "Crumbling")
+      zainab.post_call(Server.history.add_note(pair_of("2A", "3C"), "A flake came off"))
+    })
+
+    ann.send(Server.asking.withdraw(pair_of("1A", "2C")))
+    ask(ann, "2A", "3C")
+  })
 }
 
 test "a scholar can't tell that pieces are kept together, or why a join was undone" with scenarios {

@@ -33,7 +33,7 @@ export mutation record(
       and not old db.line(pair).is_empty()
       and seen.value.status.is_open)
   claim if succeeds { db.findings.row(pair)?.verdict == verdict }
-  claim if succeeds { db.has_new_note(old db, pair, note) }
+  claim if succeeds { db.has_logged(old db, pair, :recorded(verdict), note) }
   claim db.findings.differs_only_at(old db.findings, pair)
 
   check_unchanged(db, seen)
@@ -46,7 +46,7 @@ export mutation undo(_: Staff, edit db: State, edit tx: Tx, seen: Seen<Standing>
   claim succeeds
     == (old is_current(db, seen.value) and old db.findings.has(pair) and not reason.is_blank())
   claim if succeeds {
-    not db.findings.has(pair) and db.has_new_note(old db, pair, reason)
+    not db.findings.has(pair) and db.has_logged(old db, pair, :undone, reason)
   }
 
   claim db.findings.differs_only_at(old db.findings, pair)

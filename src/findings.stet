@@ -23,8 +23,25 @@ pub FindingIndexes is store.Indexes<Pair, Finding> {
   }
 }
 
-// `verdict` is none if a result was undone.
 pub data LogEntry {
+  pair: Pair,
+  kind: LogKind,
+  cataloger_id: Text,
+  at: Moment,
+  note: Private<Remarks>,
+}
+
+pub LogEntry is store.Row {
+  version = 2
+
+  fn upgrade(take old: LogEntryV1) -> LogEntry {
+    kind: LogKind = if old.verdict is some(verdict) { :recorded(verdict) } else { :undone }
+    LogEntry { pair: old.pair, kind, cataloger_id: old.cataloger_id, at: old.at, note: old.note }
+  }
+}
+
+// An entry as earlier releases saved it. `verdict` is none if a result was undone.
+data LogEntryV1 {
   pair: Pair,
   verdict: Verdict?,
   cataloger_id: Text,
@@ -32,11 +49,18 @@ pub data LogEntry {
   note: Private<Remarks>,
 }
 
-pub data LogIndexes { pair: store.Index<Pair>, fragment: store.Index<FragmentId> }
+pub LogEntryV1 is store.Row
+
+pub data LogIndexes {
+  pair: store.Index<Pair>,
+  decision: store.Index<Pair>,
+  fragment: store.Index<FragmentId>,
+}
 
 pub LogIndexes is store.Indexes<Text, LogEntry> {
   fn add_keys(edit self, _id: Text, entry: LogEntry) {
     @pair.add(entry.pair)
+    if entry.kind is not :noted { @decision.add(entry.pair) }
     @fragment.add(entry.pair.first.fragment)
     @fragment.add(entry.pair.second.fragment)
   }
@@ -82,8 +106,8 @@ pub fn State.status(self, pair: Pair) -> Status {
 }
 
 // Goes up with each result and each undoing, so it tells one join from a later one of the same
-// pair.
-pub fn State.revision(self, pair: Pair) -> Int { @log.count_by(it => it.pair, pair) }
+// pair. A note leaves it alone, or it would stop a colleague's result.
+pub fn State.revision(self, pair: Pair) -> Int { @log.count_by(it => it.decision, pair) }
 
 pub fn State.record(
   edit self,
@@ -96,7 +120,7 @@ pub fn State.record(
   claim succeeds == (old @tests.has(pair) and old @status(pair).is_open)
   claim if succeeds { @findings.row(pair)?.verdict == verdict }
   claim @findings.differs_only_at(old @findings, pair) and identical(@tests, old @tests)
-  claim if succeeds { @has_new_note(old self, pair, note) }
+  claim if succeeds { @has_logged(old self, pair, :recorded(verdict), note) }
 
   // Whatever a status means, nothing is recorded for an edge that's part of another join.
   claim every other: Pair {
@@ -114,43 +138,44 @@ pub fn State.record(
 
   credited_id = if verdict is :join { some(first_asker) } else { none }
   @findings.put(pair, Finding { verdict, at: tx.now, credited_id })
-  @write_log(edit tx, pair, verdict, note)
+  @write_log(edit tx, pair, :recorded(verdict), note)
 }
 
 pub fn State.undo(edit self, edit tx: saved_state.Tx, pair: Pair, reason: Remarks) {
   claim succeeds == old @findings.has(pair)
   claim not @findings.has(pair) and @findings.differs_only_at(old @findings, pair)
   claim identical(@tests, old @tests)
-  claim if succeeds { @has_new_note(old self, pair, reason) }
+  claim if succeeds { @has_logged(old self, pair, :undone, reason) }
 
   if not @findings.has(pair) { fail calls.invalid("This test has no result to undo.") }
   @findings.remove(pair)
-  @write_log(edit tx, pair, none, reason)
+  @write_log(edit tx, pair, :undone, reason)
 }
 
-pub spec fn State.has_new_note(self, before: State, pair: Pair, note: Remarks) -> Bool {
+pub fn State.add_note(edit self, edit tx: saved_state.Tx, pair: Pair, note: Remarks) {
+  claim @has_logged(old self, pair, :noted, note)
+
+  @write_log(edit tx, pair, :noted, note)
+}
+
+pub spec fn State.has_logged(
+  self,
+  before: State,
+  pair: Pair,
+  kind: LogKind,
+  note: Remarks,
+) -> Bool {
   any id: Text {
     before.log.row(id) is none
       and @log.row(id) is some(entry)
       and entry.pair == pair
+      and entry.kind == kind
       and entry.note == Private(desk, note)
   }
 }
 
-fn State.write_log(
-  edit self,
-  edit tx: saved_state.Tx,
-  pair: Pair,
-  verdict: Verdict?,
-  note: Remarks,
-) {
-  entry = LogEntry {
-    pair,
-    verdict,
-    cataloger_id: tx.user_id,
-    at: tx.now,
-    note: Private(desk, note),
-  }
+fn State.write_log(edit self, edit tx: saved_state.Tx, pair: Pair, kind: LogKind, note: Remarks) {
+  entry = LogEntry { pair, kind, cataloger_id: tx.user_id, at: tx.now, note: Private(desk, note) }
 
   @log.insert(tx.new_id(), entry)
 }

@@ -1,22 +1,23 @@
 // The desk's log, with its handling notes, newest first. All of it is for catalogers only.
+import calls
 import fields
 import extra/data_table { ServerPage }
-import server/backend { Staff }
-import ../share/fragments { FragmentId }
+import server/backend { Staff, Tx }
+import ../share/fragments { FragmentId, Remarks }
 import ../share/pairs { NamedPair, Pair }
-import ../share/results { Verdict }
+import ../share/results { LogKind }
 import ../share/searches { ListQuery }
+import ../share/typing
 import ./access
 import ./account
 import ./naming
 import ./searching { Search }
 import ./state { State }
 
-// `verdict` is none if a result was undone.
 pub data LogLine {
   key id: Text,
   test: NamedPair,
-  verdict: Verdict?,
+  kind: LogKind,
   cataloger: Text,
   at: Moment,
   note: Text,
@@ -40,6 +41,29 @@ export query file(staff: Staff, db: State, id: FragmentId) -> File {
   File { shelf, lines: of_fragments(staff, db, [id]) }
 }
 
+// A note decides nothing, so it's saved whatever has become of its test since it was begun.
+// allow(mass-assignment): any cataloger may write a note on any pair.
+export mutation add_note(_: Staff, edit db: State, edit tx: Tx, pair: Pair, note: Remarks) {
+  claim succeeds
+    == (old db.lists(pair.first) and old db.lists(pair.second) and not typing.looks_blank(note))
+  claim if succeeds { db.has_logged(old db, pair, :noted, note) }
+
+  // No result, credit or request changes, and nor does what a colleague's decision is checked by.
+  claim identical(db.findings, old db.findings)
+  claim every test: Pair {
+    db.line(test) == old db.line(test)
+      and db.status(test) == old db.status(test)
+      and db.revision(test) == old db.revision(test)
+  }
+
+  if typing.looks_blank(note) { fail calls.invalid("Write the note first.", field: "note") }
+  if not db.has_edges(pair) {
+    fail calls.invalid("One of those edges isn't in the catalog.")
+  }
+
+  db.add_note(edit tx, pair, note)
+}
+
 pub fn of_fragments(staff: Staff, db: State, fragments: [FragmentId]) -> List<LogLine> {
   ids = fragments.flat_map(id => db.log.all_with_key(it => it.fragment, id).keys())
   Set.of(ids).keys().sorted().reversed().map(id => line(staff, db, id))
@@ -54,7 +78,7 @@ fn line(staff: Staff, db: State, id: Str) -> LogLine {
   LogLine {
     id,
     test: naming.pair(db, entry.pair),
-    verdict: entry.verdict,
+    kind: entry.kind,
     cataloger: account.name_of(db, entry.cataloger_id),
     at: entry.at,
     note: access.internal(staff, entry.note),

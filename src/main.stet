@@ -41,12 +41,13 @@ claim never uses access.internal except [
   cataloging.update,
 ]
 
-// These act on everyone's requests without a cataloger's `Staff`. So each is kept to the one export
-// whose claims say what it may change and give away.
+// These act on everyone's requests, or on the log, without a cataloger's `Staff`. So each is kept
+// to the one export whose claims say what it may change and give away.
 claim never uses state.State.add_ask except [asking.propose]
 claim never uses state.State.remove_ask except [asking.withdraw]
 claim never uses state.State.record except [deciding.record]
 claim never uses state.State.undo except [deciding.undo]
+claim never uses state.State.add_note except [history.add_note]
 
 // So every search goes through the type that limits its length.
 claim never uses data_table.Query.search_words except [searching.Search.new]

@@ -108,7 +108,10 @@ fn result_rules(before: State, after: State, edit tx: saved_state.Tx) {
 
 fn log_rules(before: State, after: State, edit tx: saved_state.Tx) {
   is_logged = after.findings.all_changes(before.findings, (pair, _, _) => {
-    not after.log.all_changes(before.log, (_, _, entry) => entry?.pair != pair)
+    not after.log.all_changes(
+      before.log,
+      (_, _, entry) => entry?.pair != pair or entry?.kind == :noted,
+    )
   })
 
   kept_logged = tx.keeps_rule("every result and every undoing is logged", is_logged)
@@ -119,11 +122,19 @@ fn log_rules(before: State, after: State, edit tx: saved_state.Tx) {
       and new_entry is some(entry)
       and is_cataloger(tx)
       and entry.cataloger_id == tx.user_id
-      and entry.verdict == after.findings.get(entry.pair)?.verdict
+      and is_true_of(after, entry)
   })
 
   kept_true = tx.keeps_rule("the log only gains true entries, in the cataloger's own name", is_true)
   proved require kept_true
+}
+
+fn is_true_of(db: State, entry: LogEntry) -> Bool {
+  match entry.kind {
+    :recorded(verdict) => db.findings.get(entry.pair)?.verdict == verdict
+    :undone => not db.findings.has(entry.pair)
+    :noted => db.has_edges(entry.pair)
+  }
 }
 
 fn untried_count(db: State, user_id: Str) -> Int {

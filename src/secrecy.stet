@@ -13,6 +13,7 @@ import ./asking
 import ./catalog
 import ./cataloging
 import ./deciding { Standing }
+import ./history
 import ./overview
 import ./photos
 import ./state { State }
@@ -190,6 +191,21 @@ pub fn an_undoing_keeps_its_reason(
   deciding.undo(staff, edit one, edit tx, seen.0, reasons.0) catch _ { return proof_only(true) }
   deciding.undo(staff, edit other, edit tx, seen.1, reasons.1) catch _ { return proof_only(true) }
   proof_only(look_alike(one, other, watcher_id))
+}
+
+// A note that's saved by itself doesn't even show that there is one.
+pub fn nobody_sees_a_note(
+  edit db: State,
+  staff: Staff,
+  edit tx: Tx,
+  pair: Pair,
+  note: Remarks,
+  watcher_id: Str,
+) -> ProofOnly<Bool> fails nothing {
+  claim result
+
+  _ = outcome(() => history.add_note(staff, edit db, edit tx, pair, note))
+  proof_only(look_alike(old db, db, watcher_id))
 }
 
 // ## Where a fragment is kept

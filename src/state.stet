@@ -12,7 +12,7 @@ import server/saved_state
 import server/store
 import ../share/fragments { BrokenEdges, Details, FragmentId, Place, Remarks }
 import ../share/pairs { Edge, Pair }
-import ../share/results { Status, Verdict, status_of }
+import ../share/results { LogKind, Status, Verdict, status_of }
 import ../share/typing
 import ./roles { Role }
 

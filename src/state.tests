@@ -31,11 +31,11 @@ fn sample_state() -> State {
 fn force_result(edit db: State, pair: Pair, verdict: Verdict, asker_id: Str, log_id: Str = "2") {
   credited_id = if verdict is :join { some(Text(asker_id)) } else { none }
   db.findings.put(pair, Finding { verdict, at: Moment.epoch(), credited_id })
-  db.log.put(log_id, entry_by("zainab", pair, verdict))
+  db.log.put(log_id, entry_by("zainab", pair, :recorded(verdict)))
 }
 
-fn entry_by(cataloger_id: Str, pair: Pair, verdict: Verdict?) -> LogEntry {
-  LogEntry { pair, verdict, cataloger_id, at: Moment.epoch(), note: Private(desk, Remarks("")) }
+fn entry_by(cataloger_id: Str, pair: Pair, kind: LogKind) -> LogEntry {
+  LogEntry { pair, kind, cataloger_id, at: Moment.epoch(), note: Private(desk, Remarks("")) }
 }
 
 const each_number: List<MuseumNumber> = ["IM 1", "IM 2", "IM 3"]
@@ -187,15 +187,39 @@ test "an edge joins at most one other, even if both joins come in one change" {
 test "every result and every undoing is logged" {
   expect broken_by("zainab", db => db.findings.remove(pair_of("2B", "3A")))
     == "every result and every undoing is logged"
+  expect broken_by("zainab", db => {
+    db.findings.remove(pair_of("2B", "3A"))
+    db.log.put("2", entry_by("zainab", pair_of("2B", "3A"), :noted))
+  }) == "every result and every undoing is logged"
 }
 
 test "the log only gains true entries, in the cataloger's own name" {
   (rule, joined) =
     ("the log only gains true entries, in the cataloger's own name", pair_of("2B", "3A"))
   expect broken_by("zainab", db => db.log.remove("1")) == rule
-  expect broken_by("zainab", db => db.log.put("1", entry_by("zainab", pair_of("1A", "2A"), none)))
+  expect broken_by(
+    "zainab",
+    db => db.log.put("1", entry_by("zainab", pair_of("1A", "2A"), :undone)),
+  ) == rule
+  expect broken_by("zainab", db => db.log.put("2", entry_by("omar", joined, :recorded(:join))))
     == rule
-  expect broken_by("zainab", db => db.log.put("2", entry_by("omar", joined, :join))) == rule
-  expect broken_by("zainab", db => db.log.put("2", entry_by("zainab", joined, :mismatch))) == rule
-  expect broken_by("cy", db => db.log.put("2", entry_by("cy", joined, :join))) == rule
+  expect broken_by(
+    "zainab",
+    db => db.log.put("2", entry_by("zainab", joined, :recorded(:mismatch))),
+  ) == rule
+  expect broken_by("cy", db => db.log.put("2", entry_by("cy", joined, :recorded(:join)))) == rule
+  expect broken_by("zainab", db => db.log.put("2", entry_by("zainab", joined, :undone))) == rule
+
+  expect broken_by("zainab", db => db.log.put("2", entry_by("zainab", joined, :noted))) == ""
+  expect broken_by("cy", db => db.log.put("2", entry_by("cy", joined, :noted))) == rule
+  missing = pair_of("1A", "2Z")
+  expect broken_by("zainab", db => db.log.put("2", entry_by("zainab", missing, :noted))) == rule
+}
+
+test "an earlier release's log entry is read as the result or the undoing that it was" {
+  (verdict, kind) =
+    each<(Verdict?, LogKind)>((some(:mismatch), :recorded(:mismatch)), (none, :undone))
+  (pair, at, note) = (pair_of("1A", "2A"), Moment.epoch() + 1h, Private(desk, Remarks("Worn")))
+  expect LogEntry.upgrade(LogEntryV1 { pair, verdict, cataloger_id: "zainab", at, note })
+    == LogEntry { pair, kind, cataloger_id: "zainab", at, note }
 }

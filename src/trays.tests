@@ -9,7 +9,7 @@ import ./bench
 import ./cataloging { open_shelved_desk }
 import ./deciding { decide, take_back }
 import ./main { play }
-import ./history
+import ./history { write_note }
 
 // Few edges, so that the tests often compete for one, and enough to make a ring.
 const candidates: List<(Str, Str)> = [
@@ -168,8 +168,12 @@ test "statuses, credit, groups and trays match a plain model" with scenarios {
   play(() => {
     (desk, scholars) = (open_shelved_desk(5), [joined("ann"), joined("bo"), joined("cy")])
     var rng = random.new(seed), tests = candidates.map(((one, other)) => ModelTest { one, other })
-    for _ in 0..120 {
+    for turn in 0..120 {
       step(edit tests, edit rng, desk, scholars)
+
+      // The model takes no notice of a note.
+      (one, other) = candidates[turn / 5 % candidates.size]
+      if turn % 5 == 0 { write_note(desk, one, other, "Flaking") }
       for who, scholar in scholars { check_scholar(tests, scholar, who) }
       check_trays(tests, desk)
     }

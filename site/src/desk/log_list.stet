@@ -1,7 +1,8 @@
 // Lines from the desk's log, beside a tray, a test or a fragment.
+import icons { Icon }
 import locale
 import /share/pairs { NamedPair, Pair }
-import /share/results { Verdict }
+import /share/results { LogKind }
 import /src/history { LogLine }
 import ../parts { VerdictBadge }
 
@@ -16,7 +17,7 @@ pub view LogList(title: Str, lines: [LogLine]) {
               <TestLink test={line.test}/>
               <p class="prose" dir="auto">{line.note}</p>
               <small>
-                <OutcomeBadge verdict={line.verdict}/>
+                <KindBadge kind={line.kind}/>
                 " {line.cataloger}, {locale.moment_date(line.at)}"
               </small>
             </div>
@@ -27,11 +28,11 @@ pub view LogList(title: Str, lines: [LogLine]) {
   }
 }
 
-pub view OutcomeBadge(verdict: Verdict?) {
-  if verdict is some(found) {
-    <VerdictBadge verdict={found}/>
-  } else {
-    <span class="badge danger">"Undone"</span>
+pub view KindBadge(kind: LogKind) {
+  match kind {
+    :recorded(verdict) => <VerdictBadge verdict={verdict}/>
+    :undone => <span class="badge danger">"Undone"</span>
+    :noted => <span class="badge"><Icon name={icons.sticky_note}/>"Note"</span>
   }
 }
 

@@ -1,10 +1,10 @@
-// Every result and every undoing, newest first, with its handling note.
+// Every result, undoing and handling note, newest first.
 import locale
 import extra/data_table { DataTable, column }
 import /share/searches { list_query }
 import /src/history { LogLine }
 import ./desk_layout { DeskLayout }
-import ./log_list { OutcomeBadge, TestLink }
+import ./log_list { KindBadge, TestLink }
 
 view LogScreen(
   edit search: Text = "",
@@ -32,7 +32,7 @@ view LogScreen(
 fn columns() -> List<data_table.Column> {
   [
     column("test", "Test", sortable: false, cell_class: "wrap"),
-    column("result", "Result", sortable: false),
+    column("kind", "Entry", sortable: false),
     column("note", "Handling note", sortable: false, cell_class: "wrap"),
     column("cataloger", "Cataloger", sortable: false),
     column("at", "When", sortable: false),
@@ -42,7 +42,7 @@ fn columns() -> List<data_table.Column> {
 view Cell(line: LogLine, field: Str) {
   match field {
     "test" => <TestLink class="row-link" test={line.test}/>
-    "result" => <OutcomeBadge verdict={line.verdict}/>
+    "kind" => <KindBadge kind={line.kind}/>
     "note" => <span class="prose" dir="auto">{line.note}</span>
     "cataloger" => "{line.cataloger}"
     else => "{locale.date_time(line.at)}"
