@@ -22,8 +22,6 @@ The brief is silent on these. Each line says what the app does until the owner d
   takes about 0.05 to 0.15 ms longer if someone else is in its line. That showed after some 2,000
   calls for each guessed pair, on the server's own machine, and it doesn't say who asked. Closing
   it means saving each person's request in a row of its own, which is a migration.
-- **Should a note be saved for a test that's withdrawn or ruled out while it's being tried?** It
-  isn't. The result is refused, and the page quotes what the cataloger had typed.
 - **May a cataloger move a label that a request or a join names?** Yes, to mend a mistake, and
   that isn't logged. So swapping two labels points their requests and joins at each other's edges.
 - **May two people have the same name?** Yes, and a credit shows only the name. Nobody can change
@@ -40,7 +38,7 @@ The brief is silent on these. Each line says what the app does until the owner d
 | See other people's requests | | | yes | yes |
 | See handling notes, and where a fragment is kept | | | yes | yes |
 | Add or correct a fragment, or its photograph | | | yes | yes |
-| Record a result, or undo one | | | yes | yes |
+| Record a result, undo one, or save a handling note | | | yes | yes |
 | Invite or disable a scholar | | | yes | yes |
 | Give out roles | | | | yes |
 
@@ -67,6 +65,8 @@ The brief is silent on these. Each line says what the app does until the owner d
   is on a tray that the desk lists.
 - Whatever is joined to a piece to fetch is itself a piece to fetch.
 - Scholars never see handling notes, or where a fragment is kept.
+- A note that's saved by itself changes no status, request or credit, and nothing that a scholar
+  can see.
 - No two fragments have the same museum number.
 - A fragment is never removed, and nor is an edge that a request names.
 
@@ -82,6 +82,12 @@ The brief is silent on these. Each line says what the app does until the owner d
   result, and a join can rule it out.
 - A join or a mismatch has to be undone before the test gets another result, and undoing takes a
   reason.
+- A handling note can be saved by itself on any test of two cataloged edges, whatever its status,
+  and even if nobody is asking for it. One with nothing that shows is refused. It's logged with its
+  writer and the time, shows as a "Note" wherever that test's other notes do, and doesn't stop a
+  colleague's result. It doesn't keep an edge from being moved or removed.
+- A note that's being typed stays, whatever becomes of its test. On a tray, its card stays until
+  the note is saved or discarded, or the cataloger reloads or leaves that screen.
 - Two fragments of one group can still be tested, since a join may close a ring.
 - A test between two groups is on both trays. The desk doesn't list a tray if another has all of
   its tests.

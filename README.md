@@ -15,6 +15,7 @@ It needs Node 22.15 or later. Sign in as that admin to add fragments under Catal
 - A join rules out the open tests of its two edges, and changes no other test's status. Undoing it straight away restores each of them, and no test is ever ruled out unless a join that still stands has one of its edges.
 - Only catalogers and admins change the catalog, or record or undo a result. Each result and undoing is logged in their name, with the note or reason that they gave, and the log is never rewritten.
 - A result is accepted just when its test has been asked for, is waiting or uncertain, and is as the cataloger saw it. An undoing is accepted just when there's a result, it's as they saw it, and they give a reason.
+- A note by itself is accepted just when it's a cataloger's, both edges are in the catalog, and it isn't blank. It's logged as a note, in their name. It changes no status, request or credit, and nothing that a colleague's result is checked against.
 - A fragment is never removed, and nor is an edge that a request names.
 
 **Requests and credit**
@@ -31,9 +32,9 @@ It needs Node 22.15 or later. Sign in as that admin to add fragments under Catal
 
 **Secrets** (src/secrecy.stet)
 - What a scholar gets from the catalog, a fragment's record or photograph, the first screen and their own list doesn't depend on anyone else's requests, or on the desk's log and its notes. Nor does the answer when they ask or withdraw. That includes refusals, counts and order.
-- Someone else's asking or withdrawing changes none of that. A result is public, and so shows that somebody asked. But it doesn't give away its note, or who asked, except for a join's first asker. Nor does an undoing give away its reason.
+- Someone else's asking or withdrawing changes none of that. A result is public, and so shows that somebody asked. But it doesn't give away its note, or who asked, except for a join's first asker. Nor does an undoing give away its reason, and a note that's saved by itself doesn't show at all.
 - Adding or correcting a fragment copies its shelf to nothing that a scholar can read. The compiler checks that only a cataloger's call can open a note or reach a shelf. That a scholar's replies don't vary with a shelf rests on that check and on tests, and has no proof of its own.
-- The calls that these proofs cover are listed by hand, so a new one isn't covered until it's added. But the compiler keeps any other call from using the code that asks, withdraws, records or undoes. The proofs leave out joining, signing in and passwords, what a photograph shows, and how long a reply takes. NOTES.md says what that time can give away.
+- The calls that these proofs cover are listed by hand, so a new one isn't covered until it's added. But the compiler keeps any other call from using the code that asks, withdraws, records, undoes or saves a note. The proofs leave out joining, signing in and passwords, what a photograph shows, and how long a reply takes. NOTES.md says what that time can give away.
 
 ## What's checked as it runs
 - A change is refused if it gives a fragment another's museum number.
@@ -48,11 +49,11 @@ It needs Node 22.15 or later. Sign in as that admin to add fragments under Catal
 - The secrets on the running server. The tests play fixed and random scenes with a secret and without it, and compare the replies.
 - That the first screen lists every group, and that the desk lists no tray whose tests are all on another. Statuses, groups and trays are also compared with a plain model over long random runs.
 - The order of each list, and its counts. Which of the pieces to fetch are shown as joined, their shelves, and which notes a tray shows.
-- Which museum numbers count as the same, and how labels are read.
+- Which museum numbers count as the same, how labels are read, and which notes count as blank.
 - That a photograph is sent with nothing but its picture.
 - Accounts, roles and invitations, including that an invitation can't be withdrawn once it's accepted.
 - Screens that are out of date, catalogers who act at once, lost replies, crashes and restarts.
-- Everything on the page, including the drawings.
+- Everything on the page, including the drawings, and that a note being typed outlasts any change to its test.
 
 ## Finding your way
 - src/state.stet and its parts are the saved data, and src/rules.stet and src/invariants.stet have the rules for every change. src/promises.stet has the proofs about ruling out and restoring, and src/secrecy.stet those about secrets. Other claims are on the functions that they're about, with helpers in src/proofs/.
@@ -67,6 +68,6 @@ Of Stet's page parts, it uses the look, data_table, zoomable, uploads, icons, co
 For a hosting service, run `stet release --verify --target x86_64-linux-gnu` and then `stet deploy docker`, which adds a Dockerfile and out/backup. Ship everything in out/, and give it these settings. `stet doc DEPLOY BACKUPS` has the rest.
 - HOST=0.0.0.0 serves other machines, and PORT is 8080 by default. HOSTS lists the names that people call it by, separated by commas, such as notes.example.com or a router's nas.lan or nas.fritz.box. The server refuses any other, apart from an address or a local name such as localhost.
 - STET_BEHIND_PROXY=https says that a proxy in front of it handles TLS. With no proxy, as on a local network, set it to `none`. Passwords and cookies then travel unencrypted.
-- DATA is the folder that it saves in, which has to be on a disk that lasts. After the first start, set DATA_THERE=1, so that it won't start empty if that disk is missing. Back it up with `out/backup --from FOLDER --to NEW_FOLDER`, and never with cp.
+- DATA is the folder that it saves in, which has to be on a disk that lasts. After the first start, set DATA_THERE=1, so that it won't start empty if that disk is missing. Back it up with `out/backup --from FOLDER --to NEW_FOLDER`, and never with cp. Do that before an upgrade too, since a release from before notes could be saved by themselves can't read the log that this one writes.
 - ADMIN_EMAIL and ADMIN_PASSWORD add an admin. Use an address that's yours, since its mail can reset the password. If no admin can sign in, a new address adds another.
 - SMTP is the mail relay's HOST:PORT, and SMTP_LOGIN is user:password@HOST if it needs a login. MAIL_FROM is the sender's address, and SITE_URL is where a mail's links lead.

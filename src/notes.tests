@@ -7,9 +7,12 @@ import ./asking { ask, pair_of, request_for }
 import ./bench { record_on }
 import ./cataloging { open_desk }
 import ./deciding { decide, make_join, take_back }
+import ./history { write_note }
 import ./main { play }
+import ./people { invited }
 
 const title = "IM 7 edge A with IM 8 edge C"
+const test_page = "/desk/test?one=7&one_edge=A&other=8&other_edge=C"
 const flake = "A flake came off IM 8"
 
 // The card for 7A with 8C, or a part of it.
@@ -66,6 +69,55 @@ test "a note can be saved after the scholar has withdrawn" with scenarios, test_
   })
 }
 
+test "a colleague's note leaves an open result as it is" with scenarios, test_tabs {
+  address = each("/desk/trays/7", test_page)
+  play(() => {
+    (zainab, (omar, _)) = (open_desk(8), invited("omar", :cataloger))
+    ask(joined("ann"), "7A", "8C")
+    tab = omar.open_tab(address)
+    tab.click("Mismatch")
+    tab.type(css("textarea"), "Too thick")
+    write_note(zainab, "7A", "8C", flake)
+    expect becomes_true(15s, () => tab.is_visible(flake))
+    expect tab.is_checked("Mismatch") and tab.value(css("textarea")) == "Too thick"
+
+    tab.click("Record result")
+    expect log_rows(zainab)
+      == ["{title} | Mismatch | Too thick | omar", "{title} | Note | {flake} | zainab"]
+    expect tab.texts(css(".log .badge")) == ["Mismatch", "Note"]
+    if address == test_page {
+      expect tab.value(css("textarea")) == ""
+    } else {
+      expect tab.count(css(".test")) == 0
+    }
+  })
+}
+
+test "saving only the note records no result, whether or not one is chosen"
+    with scenarios, test_tabs {
+  play(() => {
+    (zainab, ann) = (open_desk(8), joined("ann"))
+    ask(ann, "7A", "8C")
+    tab = zainab.open_tab("/desk/trays/7")
+    tab.type(css("textarea"), "  ")
+    save_note(tab)
+    expect tab.is_visible("Write the note first.")
+
+    tab.type(css("textarea"), "Dusty")
+    tab.click("Record result")
+    expect tab.is_visible("Choose a result.") and tab.count(css(".log")) == 0
+    save_note(tab)
+    tab.click("Join")
+    tab.type(css("textarea"), flake)
+    save_note(tab)
+    expect tab.texts(css(".log p")) == [flake, "Dusty"] and tab.value(css("textarea")) == ""
+    expect tab.is_checked("Join") and request_for(ann, "7A", "8C").status is :waiting
+
+    tab.click("Record result")
+    expect log_rows(zainab)[0] == "{title} | Joined |  | zainab"
+  })
+}
+
 // ## Whatever happens while it's being typed
 
 // Everything that anyone else can do to a waiting test, or to the tray that it's on.
@@ -89,7 +141,7 @@ const interruptions: List<Interruption> = [
 ]
 
 // IM 6 is joined to IM 7, so the first is the tray that the test is on.
-const screens = ["/desk/trays/6", "/desk/test?one=7&one_edge=A&other=8&other_edge=C"]
+const screens = ["/desk/trays/6", test_page]
 
 fn interrupt(interruption: Interruption, scholar: TestClient) {
   colleague = signed_in("admin")
@@ -152,5 +204,51 @@ test "a note can be saved if the result that it was sent with is refused"
     expect tab.count(field) == 1 and tab.value(field) == flake
     save_note(tab)
     expect_saved_once(zainab)
+  })
+}
+
+test "a card that has left its tray stays in its place, until its note is discarded"
+    with scenarios, test_tabs {
+  play(() => {
+    (_, ann, tab) = begin_note("/desk/trays/6")
+    titles = tab.texts(css(".test h2"))
+    interrupt(:withdrawn, ann)
+    expect tab.texts(css(".test h2")) == titles and titles[1] == title
+    expect tab.texts(css(on_card("button"))) == ["Save note only", "Discard"]
+    expect tab.is_visible("2 tests waiting") and tab.count(css(on_card("input"))) == 0
+
+    tab.type(css(on_card("textarea")), "")
+    tab.click("Discard")
+    expect tab.texts(css(".test h2")) == [copy titles[0], copy titles[2]]
+  })
+}
+
+test "a note that has come back after a reload or Back is held in the same way"
+    with scenarios, test_tabs {
+  is_reloaded = each(true, false)
+  play(() => {
+    (zainab, ann, tab) = begin_note("/desk/trays/6")
+    tab.click(css(on_card("label"), text: "Mismatch"))
+    if is_reloaded {
+      tab.reload()
+    } else {
+      tab.click(css(on_card("a"), text: "See them together"))
+      tab.back()
+    }
+
+    expect tab.is_checked(css(on_card("input[value=mismatch]")))
+    interrupt(:withdrawn, ann)
+    save_note(tab)
+    expect_saved_once(zainab)
+  })
+}
+
+test "a colleague's result clears the choice that was open, but not the note"
+    with scenarios, test_tabs {
+  play(() => {
+    (_, ann, tab) = begin_note(test_page)
+    tab.click("Mismatch")
+    interrupt(:decided(:uncertain), ann)
+    expect not tab.is_checked("Mismatch") and tab.value(css("textarea")) == flake
   })
 }

@@ -32,7 +32,7 @@ pub view KindBadge(kind: LogKind) {
   match kind {
     :recorded(verdict) => <VerdictBadge verdict={verdict}/>
     :undone => <span class="badge danger">"Undone"</span>
-    :noted => <span class="badge"><Icon name={icons.sticky_note}/>"Note"</span>
+    :noted => <span class="badge primary"><Icon name={icons.sticky_note}/>"Note"</span>
   }
 }
 

@@ -6,42 +6,80 @@ import /share/fragments { Remarks }
 import /share/results { Verdict }
 import /src/bench { Asker, BenchTest }
 import /src/deciding
+import /src/history
 import ../layout { Field }
 import ../parts { Blockers, TestName }
 
-// The children go beside its name.
-pub view TestCard(shown: BenchTest, children: view()) {
+// The children go beside its name. `on.unsaved` says whether it holds a note that isn't saved yet.
+// If it `has_left` its tray, `shown` is out of date, and it's only there to save that note.
+pub view TestCard(shown: BenchTest, children: view(), has_left: Bool = false, on.unsaved: Bool) {
+  var note = ""
   live decision = calls.deciding_on(shown.standing)
   live status = shown.standing.status
+  live is_open = @status.is_open and not shown.askers.is_empty() and not has_left
 
-  action record(verdict: Verdict, note: Remarks) {
+  // Once it has left, it stays until it's saved or discarded, even if the text is rubbed out.
+  task report_note {
+    run while not has_left
+    restart on @note.is_empty()
+
+    on.unsaved(not @note.is_empty())
+  }
+
+  action save(verdict: Verdict?, note: Remarks, is_note_only: Bool) {
     skip if running
 
     title = shown.test.title()
-    await Server.deciding.record(@decision.seen, verdict, note)
-    toasts.show("Recorded “{verdict.title}” for {title}.", kind: :success)
+    if is_note_only {
+      await Server.history.add_note(shown.test.pair, note)
+      toasts.show("Saved the note on {title}.", kind: :success)
+    } else {
+      chosen = verdict else fail calls.invalid("Choose a result.", field: "verdict")
+      await Server.deciding.record(@decision.seen, chosen, note)
+      toasts.show("Recorded “{chosen.title}” for {title}.", kind: :success)
+    }
+
+    clear_note()
+  }
+
+  fn clear_note() {
+    @note = ""
+    on.unsaved(false)
   }
 
   <article class="card stack test" aria-label={shown.test.title()} tabindex="-1">
     <div class="row">
       <h2><TestName test={shown.test}/></h2>
-      <span class="end">children()</span>
+      if not has_left { <span class="end">children()</span> }
     </div>
-    <Askers askers={shown.askers}/>
-    <Blockers joins={shown.blockers}/>
-    if @status.is_open and not shown.askers.is_empty() {
-      <form key={shown.standing.revision} on.submit={record(form)}>
-        <ResultFields/>
-        <div class="row">
-          <button class="primary screen-only">"Record result"</button>
-          if shown.rival_count > 0 {
-            <small class="muted rivals">
-              "A join will rule out {other_requests(shown.rival_count)}."
-            </small>
-          }
-        </div>
-      </form>
+    if has_left {
+      <p class="warning" role="status">
+        "This test has left the tray, but you can still save your note."
+      </p>
+    } else {
+      <Askers askers={shown.askers}/>
+      <Blockers joins={shown.blockers}/>
     }
+    // The form outlasts any change to the test, and only the choice of a result starts over.
+    <form key={shown.test.pair} on.submit={save(form)}>
+      if @is_open { <VerdictChoices key={shown.standing.revision}/> }
+      <label>
+        "Handling note (only catalogers see this)"
+        <textarea name="note" dir="auto" value={edit @note}></textarea>
+      </label>
+      <div class="row">
+        if @is_open { <button class="primary screen-only">"Record result"</button> }
+        <button class="screen-only" name="is_note_only" value="true">"Save note only"</button>
+        if has_left {
+          <button type="button" class="ghost screen-only" on.click={clear_note()}>"Discard"</button>
+        }
+        if @is_open and shown.rival_count > 0 {
+          <small class="muted rivals">
+            "A join will rule out {other_requests(shown.rival_count)}."
+          </small>
+        }
+      </div>
+    </form>
     if shown.has_result {
       <form
         key={shown.standing.revision}
@@ -63,18 +101,15 @@ pub view TestCard(shown: BenchTest, children: view()) {
 
 fn other_requests(count: Int) -> Text { count.with_noun("other request", "other requests") }
 
-view ResultFields() {
+view VerdictChoices() {
   <fieldset class="verdicts" name="verdict">
     <legend class="sr-only">"Result"</legend>
     for verdict in Verdict.all {
       <label>
-        <input type="radio" name="verdict" value={verdict.name} required/>{verdict.title}
+        <input type="radio" name="verdict" value={verdict.name}/>{verdict.title}
       </label>
     }
   </fieldset>
-  <label>
-    "Handling note (only catalogers see this)" <textarea name="note" dir="auto"></textarea>
-  </label>
 }
 
 view Askers(askers: [Asker]) {
