@@ -4,6 +4,7 @@ import ../share/entries { Labels }
 import ../share/fragments { Details, MuseumNumber, Place }
 import ./account { joined, signed_in }
 import ./asking { ask }
+import ./deciding { decide, make_join, take_back }
 import ./main { play }
 import ./people { invited }
 
@@ -151,4 +152,44 @@ test "an edge's label has no spaces or marks that don't show" with scenarios {
     expect relabel(zainab, 1, Labels { top: "A", left: "A\u{200f}" }) fails e
       and e.message == "Two edges have the label A."
   })
+}
+
+// ## Moving an edge that has been tried
+
+test "a joined edge can't be moved until its join is undone" with scenarios, test_tabs {
+  play(() => {
+    zainab = open_desk(2)
+    make_join(zainab, joined("ann"), "1B", "2D")
+    tab = zainab.open_tab("/fragments/1/edit")
+    tab.type("Top", "B")
+    tab.type("Right", "A")
+    tab.type("Description", "Relabeled")
+    tab.click("Save")
+    expect zainab.send(Server.cataloging.entry(1)) == plain_entry("IM 1")
+    expect tab.is_visible(refusal("B", "IM 1 edge B with IM 2 edge D"))
+
+    take_back(zainab, "1B", "2D")
+    tab.click("Save")
+    saved = zainab.send(Server.cataloging.entry(1))
+    expect saved.labels == Labels { top: "B", right: "A", bottom: "C", left: "D" }
+    expect saved.details.description == "Relabeled"
+  })
+}
+
+test "a tried edge keeps its order on its side, and other labels come and go" with scenarios {
+  play(() => {
+    zainab = open_desk(9)
+    _ = relabel(zainab, 9, Labels { top: "A, B" })
+    ask(joined("ann"), "9A", "8C")
+    decide(zainab, "9A", "8C", :uncertain)
+    expect relabel(zainab, 9, Labels { top: "B, A" }) fails e
+      and e.message == refusal("A", "IM 8 edge C with IM 9 edge A")
+    for labels in [Labels { top: "E, A, B" }, Labels { top: "E, A", left: "B" }] {
+      expect relabel(zainab, 9, labels) == labels
+    }
+  })
+}
+
+fn refusal(label: Str, test: Str) -> Text {
+  "Edge {label} has been tried, so it can't be moved. First undo the result of {test}."
 }
