@@ -27,6 +27,10 @@ pub proof fn order_makes_no_difference(one: Edge, other: Edge) {
 
 pub fn Pair.has(self, edge: Edge) -> Bool { @first == edge or @second == edge }
 
+pub fn Pair.edge_on(self, fragment: FragmentId) -> Edge {
+  if @first.fragment == fragment { @first } else { @second }
+}
+
 // The edge that isn't on this fragment.
 pub fn Pair.across_from(self, fragment: FragmentId) -> Edge {
   if @first.fragment == fragment { @second } else { @first }

@@ -1,10 +1,13 @@
+import random
 import test_tabs { css }
 import server/scenarios { TestClient }
 import ../share/entries { Labels }
 import ../share/fragments { Details, MuseumNumber, Place }
+import ../share/results { Verdict }
 import ./account { joined, signed_in }
 import ./asking { ask }
 import ./deciding { decide, make_join, take_back }
+import ./history { write_note }
 import ./main { play }
 import ./people { invited }
 
@@ -187,6 +190,81 @@ test "a tried edge keeps its order on its side, and other labels come and go" wi
     for labels in [Labels { top: "E, A, B" }, Labels { top: "E, A", left: "B" }] {
       expect relabel(zainab, 9, labels) == labels
     }
+  })
+}
+
+// The labels on the top, the right, the bottom and the left, a letter each.
+type Sides = List<Text>
+
+// Takes a label off, and usually puts it back anywhere. Requests name A, B and C, so those stay.
+fn shuffle_one(edit sides: Sides, edit rng: random.Rng) {
+  label = ["A", "B", "C", "D", "E"][rng.below(5)]
+  for edit side in sides { side = side.replace(label, "") }
+  if label is "D" | "E" and rng.below(3) == 0 { return }
+  edit side = sides[[0, 0, 0, 1, 2, 3][rng.below(6)]]
+  at = rng.below(side.size + 1)
+  side = "{side[..at]}{label}{side[at..]}"
+}
+
+// A plain model. Of the labels that stay on its side, it does, and has the same ones before it.
+fn stays_put(label: Char, before: Sides, after: Sides) -> Bool {
+  var is_same = false
+  for i, side in before {
+    was = side.chars.list().filter(it => after[i].contains("{it}"))
+    now = after[i].chars.list().filter(it => side.contains("{it}"))
+    if was.find(label) is some(from) and now.find(label) is some(to) {
+      is_same = was[..from].sorted() == now[..to].sorted()
+    }
+  }
+
+  is_same
+}
+
+fn labels_of(sides: Sides) -> Labels {
+  typed = sides.map(side => side.chars.list().map(it => "{it}").join(", "))
+  Labels { top: typed[0], right: typed[1], bottom: typed[2], left: typed[3] }
+}
+
+test "a correction is refused just when it moves an edge that has a result" with scenarios {
+  set_time_limit(5m)
+  verdict = each(Verdict.all)
+  play(() => {
+    (zainab, ann) = (open_desk(4), joined("ann"))
+    for (one, other) in [("1A", "2A"), ("2B", "3A"), ("2C", "3C"), ("2C", "4C")] {
+      ask(ann, one, other)
+    }
+
+    // Edge A has the verdict, and B an uncertain test that's since been ruled out. C has no result.
+    decide(zainab, "1A", "2A", verdict)
+    decide(zainab, "2B", "3A", :uncertain)
+    make_join(zainab, ann, "3A", "4A")
+    decide(zainab, "2C", "3C", :join)
+    take_back(zainab, "2C", "3C")
+    write_note(zainab, "2C", "4C", "Dusty")
+
+    var sides: Sides = ["A", "B", "C", "D"]
+    var rng = random.new(Int(verdict)), accepted = 0
+    for _ in 0..300 {
+      var next = copy sides
+      for _ in 0..=rng.below(3) { shuffle_one(edit next, edit rng) }
+      (a_stays, b_stays) = (stays_put('A', sides, next), stays_put('B', sides, next))
+      if a_stays and b_stays {
+        _ = relabel(zainab, 2, labels_of(next))
+        (sides, accepted) = (next, accepted + 1)
+      } else {
+        expect relabel(zainab, 2, labels_of(next)) fails e
+          and e.message
+            == if a_stays {
+              refusal("B", "IM 2 edge B with IM 3 edge A")
+            } else {
+              refusal("A", "IM 1 edge A with IM 2 edge A")
+            }
+      }
+
+      expect zainab.send(Server.cataloging.entry(2)).labels == labels_of(sides)
+    }
+
+    expect 50 < accepted < 250
   })
 }
 

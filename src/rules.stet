@@ -52,6 +52,14 @@ fn catalog_rules(before: State, after: State, edit tx: saved_state.Tx) {
   kept_none_removed = tx.keeps_rule("a fragment is never removed", none_removed)
   proved require kept_none_removed
 
+  none_moved = after.fragments.all_changes(before.fragments, (id, old_fragment, new_fragment) => {
+    (some(was), some(now)) = (old_fragment, new_fragment) else return true
+    after.result_moved_by(id, was.edges, now.edges) is none
+  })
+
+  kept_none_moved = tx.keeps_rule("an edge isn't moved while a test of it has a result", none_moved)
+  proved require kept_none_moved
+
   are_apart = after.fragments.all_new_values(
     before.fragments,
     fragment => number_key(fragment.details.number),

@@ -10,7 +10,9 @@ import server/members
 import server/private_rows { Private }
 import server/saved_state
 import server/store
-import ../share/fragments { BrokenEdges, Details, FragmentId, Place, Remarks }
+import ../share/fragments {
+  BrokenEdge, BrokenEdges, Details, FragmentId, Place, Remarks, has_moved,
+}
 import ../share/pairs { Edge, Pair }
 import ../share/results { LogKind, Status, Verdict, status_of }
 import ../share/typing

@@ -110,6 +110,17 @@ test "an edge that a request names is never removed" {
     == "an edge that a request names is never removed"
 }
 
+test "an edge isn't moved while a test of it has a result" {
+  swapped = Fragment {
+    ..fragment_numbered("IM 9"),
+    edges: [BrokenEdge { label: "B", side: :top }, BrokenEdge { label: "A", side: :left }],
+  }
+
+  expect broken_by("zainab", db => db.fragments.put(1, swapped)) == ""
+  expect broken_by("zainab", db => db.fragments.put(each(2, 3), swapped))
+    == "an edge isn't moved while a test of it has a result"
+}
+
 test "a request names edges that are in the catalog" {
   expect broken_by("cy", db => db.tests.put(pair_of("1A", "3B"), asked_by(["cy"]))) == ""
   missing = each(pair_of("1A", "3Z"), pair_of("1Z", "3A"), pair_of("1A", "9A"))
