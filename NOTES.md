@@ -22,8 +22,6 @@ The brief is silent on these. Each line says what the app does until the owner d
   takes about 0.05 to 0.15 ms longer if someone else is in its line. That showed after some 2,000
   calls for each guessed pair, on the server's own machine, and it doesn't say who asked. Closing
   it means saving each person's request in a row of its own, which is a migration.
-- **May a cataloger move a label that a request or a join names?** Yes, to mend a mistake, and
-  that isn't logged. So swapping two labels points their requests and joins at each other's edges.
 - **May two people have the same name?** Yes, and a credit shows only the name. Nobody can change
   theirs, and the first admin's is "Admin".
 
@@ -48,6 +46,7 @@ The brief is silent on these. Each line says what the app does until the owner d
 - Undoing a join restores the requests that it ruled out, unless another join still rules them out.
 - Only a test that somebody asked for gets a result.
 - A group is just the fragments that a chain of standing joins leads to.
+- No correction moves an edge while a test of it has a result.
 - Every result and every undoing is in the desk's log, and the log is never rewritten.
 
 ### Requests and credit
@@ -77,6 +76,10 @@ The brief is silent on these. Each line says what the app does until the owner d
 - A search goes by its first 200 characters.
 - An edge's label has one to three characters, and is kept in capitals, with no spaces or marks
   that don't show. A fragment has 1 to 24.
+- An edge moves if it goes to another side, or changes order with a label that's on its side both
+  before and after. While a test of it has a result of any kind, such a correction is refused
+  whole, and the refusal names the edge and a test to undo. Any other label may be moved, even if a
+  request names it, and that isn't logged.
 - A result that's undone, of any kind, puts its test back among those waiting.
 - An uncertain test leaves the trays, to spare its pieces. A cataloger may still give it a new
   result, and a join can rule it out.

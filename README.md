@@ -17,6 +17,7 @@ It needs Node 22.15 or later. Sign in as that admin to add fragments under Catal
 - A result is accepted just when its test has been asked for, is waiting or uncertain, and is as the cataloger saw it. An undoing is accepted just when there's a result, it's as they saw it, and they give a reason.
 - A note by itself is accepted just when it's a cataloger's, both edges are in the catalog, and it isn't blank. It's logged as a note, in their name. It changes no status, request or credit, and nothing that a colleague's result is checked against.
 - A fragment is never removed, and nor is an edge that a request names.
+- While a test has a result, no correction puts either of its edges on another side, or changes its order with a label that stays on its side.
 
 **Requests and credit**
 - A request is accepted just when its edges are in the catalog and on two fragments, the test has no result, the caller isn't in its line already, and they're a cataloger or have under 500 requests with no result. It's then saved last in that line.
@@ -49,6 +50,7 @@ It needs Node 22.15 or later. Sign in as that admin to add fragments under Catal
 - The secrets on the running server. The tests play fixed and random scenes with a secret and without it, and compare the replies.
 - That the first screen lists every group, and that the desk lists no tray whose tests are all on another. Statuses, groups and trays are also compared with a plain model over long random runs.
 - The order of each list, and its counts. Which of the pieces to fetch are shown as joined, their shelves, and which notes a tray shows.
+- That a correction which moves no such edge is accepted, and what a refusal names.
 - Which museum numbers count as the same, how labels are read, and which notes count as blank.
 - That a photograph is sent with nothing but its picture.
 - Accounts, roles and invitations, including that an invitation can't be withdrawn once it's accepted.

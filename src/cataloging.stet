@@ -5,6 +5,7 @@ import ../share/entries { Entry, Labels }
 import ../share/fragments { BrokenEdges, FragmentId }
 import ../share/pairs { Edge }
 import ./access
+import ./naming
 import ./state { Fragment, State, number_key }
 
 export mutation add(staff: Staff, edit db: State, entry: Entry) -> FragmentId {
@@ -25,6 +26,13 @@ export mutation update(staff: Staff, edit db: State, id: FragmentId, change: Edi
     if is_named and not corrected.has_edge(edge.label) {
       fail calls.invalid("A request names edge {edge.label}, so it has to keep that label.")
     }
+  }
+
+  if db.result_moved_by(id, saved.edges, corrected.edges) is some(tried) {
+    (label, test) = (tried.edge_on(id).label, naming.pair(db, tried).title())
+    fail calls.invalid(
+      "Edge {label} has been tried, so it can't be moved. First undo the result of {test}."
+    )
   }
 
   db.fragments.put(id, corrected)
