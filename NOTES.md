@@ -1,29 +1,7 @@
 # Notes
 
 ## Open questions
-The brief is silent on these. Each line says what the app does until the owner decides otherwise.
-
-- **Is "the same pair" two fragments, or two edges?** Two edges. The same two fragments on other
-  edges are another test.
-- **Is a request for an edge that's already taken refused?** No. It's accepted and flagged as ruled
-  out, so that a scholar who doubts a join has their place if it's undone.
-- **Is an uncertain result still a pending proposal?** No. Every result is public, so that nobody
-  asks for the same pieces to be handled again. But who asked is only made public with a join.
-- **Does a first asker who withdraws keep the credit?** No. It passes to the next, and asking again
-  puts them last.
-- **May a cataloger ask for a test, and record its result?** Yes, since they find joins too. They
-  take their turn as anyone does, and the log says who recorded each result.
-- **May the desk decline a request without trying it?** Not yet. It can leave it waiting. That
-  includes a disabled scholar's requests, which keep their places in line.
-- **How many requests may one scholar have open?** 500 with no result, ruled out or not. Catalogers
-  have no limit. Someone with many email addresses can still multiply that, and until the desk can
-  decline requests, the only defense is to close joining, in share/joining.stet.
-- **Is it acceptable that a reply's time can hint at a request?** Asking for or withdrawing a pair
-  takes about 0.05 to 0.15 ms longer if someone else is in its line. That showed after some 2,000
-  calls for each guessed pair, on the server's own machine, and it doesn't say who asked. Closing
-  it means saving each person's request in a row of its own, which is a migration.
-- **May two people have the same name?** Yes, and a credit shows only the name. Nobody can change
-  theirs, and the first admin's is "Admin".
+None.
 
 ## Rules that must always hold
 
@@ -57,7 +35,8 @@ The brief is silent on these. Each line says what the app does until the owner d
 - Nobody jumps the line, asks in someone else's name, or withdraws someone else's request.
 - A scholar who has 500 requests with no result can't add another.
 - While a test has a result, nobody is added to its askers or taken off them.
-- No reply tells a scholar what anyone else is waiting on, even if they ask for the same pair.
+- Nothing in a reply tells a scholar what anyone else is waiting on, even if they ask for the same
+  pair. How long it takes may hint at that, as README.md says.
 
 ### The desk
 - A group's tray has every waiting test that involves any of its fragments, and every waiting test
@@ -70,6 +49,21 @@ The brief is silent on these. Each line says what the app does until the owner d
 - A fragment is never removed, and nor is an edge that a request names.
 
 ## Other rules that a user would notice
+- A pair is two edges. The same two fragments on other edges are another test.
+- A request for an edge that's already taken is accepted and flagged as ruled out, so that a
+  scholar who doubts a join has their place if it's undone.
+- Every result is public, even an uncertain one, so that nobody asks for the same pieces to be
+  handled again. Who asked is only made public with a join.
+- If a first asker withdraws, the credit passes to the next, and asking again puts them last.
+- A cataloger may ask for a test, and record its result. They take their turn as anyone does, and
+  the log says who recorded each result.
+- The desk can't decline a request, but can leave it waiting. That includes a disabled scholar's
+  requests, which keep their places in line.
+- A scholar's limit of 500 counts ruled-out requests too, and catalogers have none. It's for each
+  account, so the only defense against someone with many is to close joining, in
+  share/joining.stet.
+- Two people may have the same name, and a credit shows only the name. Nobody can change theirs,
+  and the first admin's is "Admin".
 - Museum numbers are compared, and searched for, without regard to case, spaces, marks that don't
   show, or the script of their digits. So "im55357" and "IM ٥٥٣٥٧" are "IM 55357". If an earlier
   release saved one number twice, neither record can be corrected without renumbering one.

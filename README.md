@@ -4,7 +4,7 @@ Do these fragments join? Scholars name a broken edge on each of two clay tablet 
 
     ADMIN_EMAIL=you@example.com ADMIN_PASSWORD=… stet run    # then open http://127.0.0.1:8080
 
-It needs Node 22.15 or later. Sign in as that admin to add fragments under Catalog, and to invite catalogers under Desk, People. Anyone can join as a scholar, with a code that's mailed to them, and `stet run` prints the mail. Admins can demote or disable each other. [NOTES.md](NOTES.md) has the rules, and the questions that are still open.
+It needs Node 22.15 or later. Sign in as that admin to add fragments under Catalog, and to invite catalogers under Desk, People. Anyone can join as a scholar, with a code that's mailed to them, and `stet run` prints the mail. Admins can demote or disable each other. [NOTES.md](NOTES.md) has the rules.
 
 ## What's proved
 `stet prove` proves these of the server, for any data that it can have. They take Stet's store and sign-in on trust, and say nothing of a call that panics or runs out of time.
@@ -35,7 +35,9 @@ It needs Node 22.15 or later. Sign in as that admin to add fragments under Catal
 - What a scholar gets from the catalog, a fragment's record or photograph, the first screen and their own list doesn't depend on anyone else's requests, or on the desk's log and its notes. Nor does the answer when they ask or withdraw. That includes refusals, counts and order.
 - Someone else's asking or withdrawing changes none of that. A result is public, and so shows that somebody asked. But it doesn't give away its note, or who asked, except for a join's first asker. Nor does an undoing give away its reason, and a note that's saved by itself doesn't show at all.
 - Adding or correcting a fragment copies its shelf to nothing that a scholar can read. The compiler checks that only a cataloger's call can open a note or reach a shelf. That a scholar's replies don't vary with a shelf rests on that check and on tests, and has no proof of its own.
-- The calls that these proofs cover are listed by hand, so a new one isn't covered until it's added. But the compiler keeps any other call from using the code that asks, withdraws, records, undoes or saves a note. The proofs leave out joining, signing in and passwords, what a photograph shows, and how long a reply takes. NOTES.md says what that time can give away.
+- The calls that these proofs cover are listed by hand, so a new one isn't covered until it's added. But the compiler keeps any other call from using the code that asks, withdraws, records, undoes or saves a note. The proofs leave out joining, signing in and passwords, what a photograph shows, and how long a reply takes.
+
+**A reply's time can hint at a request.** Asking for or withdrawing a pair takes about 0.05 to 0.15 ms longer if someone else has asked for it. That showed after some 2,000 calls for each guessed pair, on the server's own machine, and it doesn't say who asked.
 
 ## What's checked as it runs
 - A change is refused if it gives a fragment another's museum number.
