@@ -84,6 +84,23 @@ def check():
     assert timed("history/log", query={"search": "tight"})["total"] == len(joined)
 
 
+# Many trays each have a test with the long group, and so fetch all of it.
+def check_neighbors():
+    lone = range(FRAGMENTS // 2 + CHAIN + 1, FRAGMENTS // 2 + 2 * CHAIN + 1)
+    with ThreadPoolExecutor(8) as pool:
+        list(pool.map(lambda other: ask(1, "A", other, "C"), lone))
+
+    trays = timed("bench/list", limit=FRAGMENTS)["trays"]
+    neighbors = [tray for tray in trays if tray["group"]["pieces"][0]["id"] in lone]
+    assert [tray["fetch_count"] for tray in neighbors] == [1 + CHAIN + 2] * CHAIN
+    assert len(timed("bench/tray", fragment=lone[0])["to_fetch"]) == 1 + CHAIN + 2
+
+    pair = ask(2, "A", lone[0], "B")
+    timed("history/add_note", pair=pair, note="ش" * 2000)
+    opened = timed("bench/test", one=pair["first"], other=pair["second"])
+    assert len(opened["to_fetch"]) == CHAIN + 1 and len(opened["history"]) == 1
+
+
 # Many requests name one edge, so each is a rival of all the others.
 def check_crowd():
     rivals = [(other, label) for other in range(1, FRAGMENTS) for label in "ABC"]
@@ -122,6 +139,7 @@ with tempfile.TemporaryDirectory() as data:
         wait_until_up()
         call("account/sign_in", email=admin["ADMIN_EMAIL"], password=admin["ADMIN_PASSWORD"])
         check()
+        check_neighbors()
         check_crowd()
     finally:
         server.terminate()
