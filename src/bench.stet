@@ -84,9 +84,14 @@ export query list(staff: Staff, db: State, limit: Size) -> TrayList {
     }
   }
 
+  // A tray is marked fragile just when working through it would lift a fragile piece.
+  claim if succeeds and db.is_valid() {
+    every it in result.trays { it.is_fragile == lifts_fragile(db, it.group) }
+  }
+
   listed = trays.worth_listing(db, db.waiting(staff))
   prove if db.is_valid() {
-    every tray in listed { is_in_catalog(db, tray) }
+    every tray in listed { is_in_catalog(db, tray) and has_its_tests(db, tray) }
   }
 
   var summaries = List<TraySummary>()
@@ -100,12 +105,11 @@ fn summary(staff: Staff, db: State, tray: Tray) -> TraySummary {
     result.group == tray.group and result.test_count == tray.tests.size
   }
 
-  // It's marked fragile just when a fragile piece would be lifted.
-  claim if succeeds and db.is_valid() and grouping.is_group(db, tray.group) {
-    result.is_fragile == any id: FragmentId {
-      is_cataloged_fragile(db, id)
-        and (tray.group.has(id) or any pair in tray.tests { is_lifted_for(db, pair, id) })
-    }
+  claim if succeeds
+      and db.is_valid()
+      and grouping.is_group(db, tray.group)
+      and has_its_tests(db, tray) {
+    result.is_fragile == lifts_fragile(db, tray.group)
   }
 
   asks = tray.tests.flat_map(pair => db.asks(staff, pair))
@@ -244,6 +248,21 @@ fn rival_count(staff: Staff, db: State, pair: Pair, open: OpenCounts) -> Int {
 spec fn is_lifted_for(db: State, test: Pair, id: FragmentId) -> Bool {
   grouping.are_linked(db, test.first.fragment, id)
     or grouping.are_linked(db, test.second.fragment, id)
+}
+
+spec fn lifts_fragile(db: State, group: Group) -> Bool {
+  any id: FragmentId {
+    is_cataloged_fragile(db, id)
+      and (group.has(id) or any pair: Pair {
+        db.is_waiting(pair) and trays.involves(pair, group) and is_lifted_for(db, pair, id)
+      })
+  }
+}
+
+spec fn has_its_tests(db: State, tray: Tray) -> Bool {
+  every pair: Pair {
+    tray.tests.has(pair) == (db.is_waiting(pair) and trays.involves(pair, tray.group))
+  }
 }
 
 // Whatever is joined to a piece to fetch is one too, and each that's fragile is marked.
