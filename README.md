@@ -52,7 +52,7 @@ It needs Node 22.15 or later. Sign in as that admin to add fragments under Catal
 - The secrets on the running server. The tests play fixed and random scenes with a secret and without it, and compare the replies.
 - That the first screen lists every group, and that the desk lists no tray whose tests are all on another. Statuses, groups and trays are also compared with a plain model over long random runs.
 - The order of each list, and its counts. Which of the pieces to fetch are shown as joined, their shelves, and which notes a tray shows.
-- That a correction which moves no such edge is accepted, and what a refusal names.
+- That a correction is accepted if it moves no edge that has a result, and what its refusal names if it does.
 - Which museum numbers count as the same, how labels are read, and which notes count as blank.
 - That a photograph is sent with nothing but its picture.
 - Accounts, roles and invitations, including that an invitation can't be withdrawn once it's accepted.

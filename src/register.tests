@@ -23,7 +23,8 @@ test "the desk's list has every test once, and finds those that are ruled out"
     expect tab.count(css("tbody tr")) == 1
     tab.click("IM 124501 edge A with IM 124571 edge C")
     expect tab.is_visible("Ruled out by the join of IM 124501 edge A with IM 124517 edge C.")
-    expect tab.count(css("main form")) == 0
+    expect tab.texts(css("main form button")) == ["Save note only"]
+    expect tab.count(css("main form input")) == 0
   })
 }
 
