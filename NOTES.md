@@ -15,6 +15,8 @@ None.
 | See handling notes, and where a fragment is kept | | | yes | yes |
 | Add or correct a fragment, or its photograph | | | yes | yes |
 | Record a result, undo one, or save a handling note | | | yes | yes |
+| See benches, and a piece's place, trips and moves | | | yes | yes |
+| Take pieces out, or take over or put back from any bench | | | yes | yes |
 | Invite or disable a scholar | | | yes | yes |
 | Give out roles | | | | yes |
 
@@ -47,6 +49,20 @@ None.
   can see.
 - No two fragments have the same museum number.
 - A fragment is never removed, and nor is an edge that a request names.
+
+### Places and benches
+- Each piece is in exactly one place: the store, where it starts, or one cataloger's bench.
+- Joined pieces are always in the same place. So a move is of whole groups, and a join is refused
+  unless both fragments are in one place, which may be the store.
+- Only taking out, taking over and putting back change a place. Each brings pieces to the store or
+  to the mover's own bench.
+- A move is refused whole if its pieces, or their places, aren't as the mover's screen showed them.
+- Every move is recorded, with from where, to where, by whom and when, and is never rewritten. A
+  piece makes one trip each time it leaves the store.
+- A move changes no status, request or credit, nothing in the desk's log, and nothing that a scholar
+  can see.
+- A bench shows every waiting test that involves a piece on it, and no other. A group says "Can go
+  back" just when it has none.
 
 ## Other rules that a user would notice
 - A pair is two edges. The same two fragments on other edges are another test.
@@ -83,14 +99,31 @@ None.
   and even if nobody is asking for it. One with nothing that shows is refused. It's logged with its
   writer and the time, shows as a "Note" wherever that test's other notes do, and doesn't stop a
   colleague's result. It doesn't keep an edge from being moved or removed.
-- A note that's being typed stays, whatever becomes of its test. On a tray, its card stays until
-  the note is saved or discarded, or the cataloger reloads or leaves that screen.
+- A note that's being typed stays, whatever becomes of its test. On a tray or a bench, its card
+  stays until the note is saved or discarded, or the cataloger reloads or leaves that screen.
 - Two fragments of one group can still be tested, since a join may close a ring.
 - A test between two groups is on both trays. The desk doesn't list a tray if another has all of
   its tests.
 - The pieces to fetch, on a tray and on a test's own page, are the whole group of every fragment
   that its tests name, listed group by group. A tray always fetches its own group, and lists that
   first. Its handling notes, and its card's count of pieces and Fragile mark, go by all of them.
+- Taking out a tray or a test brings its pieces to fetch, and leaves any that the cataloger already
+  has. If a colleague has one, it's refused whole, and the refusal names a piece and who has it.
+- Taking over and putting back are of one group, from any bench, even one whose owner is disabled or
+  demoted. The desk lists every bench that has pieces, by its owner's name.
+- A piece that has been moved and moved back since a screen showed it counts as having changed its
+  place, so that a request that arrives late can't undo a newer move.
+- Putting back a group that waiting tests involve says how many, and asks first. So it's refused if
+  more are waiting than the screen showed, and the cataloger can press again.
+- On a bench, a waiting test is "Ready to try" if both of its fragments are there, and "Needs more
+  pieces" if one is. Both lists go by the oldest request that still stands. A missing group can only
+  be taken out or over from one's own bench's page, since that's where it goes.
+- A piece that's taken over keeps the time that it left the store.
+- A refused join says where each fragment is. No other result, and no note, undoing or correction,
+  depends on places, and anyone at the desk may record a result for pieces on a colleague's bench.
+- A list of pieces to fetch gives each one's trips, and who has it. A tray's card says if any of
+  them is out, on anyone's bench.
+- On a phone or on paper, a tray's or a bench's pieces and handling notes come before its tests.
 - A fragment has one photograph, of up to 10 MB. Only its pixels, its colors and a JPEG's turn are
   kept, so its location, caption and copyright line go, and a damaged file is refused. It's never
   sent under the cataloger's file name. One that an earlier release saved still has whatever the
