@@ -11,7 +11,8 @@ pub State is saved_state.Stored {
 
   fn rules(before: State, after: State, edit tx: saved_state.Tx) {
     // A new table won't compile until it's listed here.
-    State { names, fragments: _, photos: _, tests: _, findings: _, log: _ } = after
+    State { names, fragments: _, photos: _, tests: _, findings: _, log: _, places: _, moves: _ } =
+      after
 
     only_own_name = names.all_changes(before.names, (member_id, _, _) => member_id == tx.user_id)
     kept_own_name =
@@ -30,6 +31,7 @@ pub State is saved_state.Stored {
     request_rules(before, after, edit tx)
     result_rules(before, after, edit tx)
     log_rules(before, after, edit tx)
+    move_rules(before, after, edit tx)
   }
 
   // This is also tested on all the rows that a new release starts with.
@@ -143,6 +145,51 @@ fn is_true_of(db: State, entry: LogEntry) -> Bool {
     :undone => not db.findings.has(entry.pair)
     :noted => db.has_edges(entry.pair)
   }
+}
+
+fn move_rules(before: State, after: State, edit tx: saved_state.Tx) {
+  none_moved = after.places.all_changes(before.places, (_, _, _) => false)
+  kept_movers = tx.keeps_rule("only a cataloger moves a piece", none_moved or is_cataloger(tx))
+  proved require kept_movers
+
+  is_recorded = after.places.all_changes(before.places, (id, _, _) => {
+    was = before.find(id)
+    after.moves.get((id, was.move_count)) is some(move)
+      and not before.moves.has((id, was.move_count))
+      and after.find(id) == was.after(move)
+  })
+
+  kept_recorded = tx.keeps_rule("a place and its trips only change by a new move", is_recorded)
+  proved require kept_recorded
+
+  are_true = after.moves.all_changes(before.moves, ((id, number), old_move, new_move) => {
+    (was, now) = (before.find(id), after.find(id))
+    old_move is none
+      and number == was.move_count
+      and was.holder != now.holder
+      and new_move
+        == Move { from: was.holder, to: now.holder, cataloger_id: tx.user_id, at: tx.now }
+  })
+
+  kept_true = tx.keeps_rule("moves are true, in the mover's name, and never rewritten", are_true)
+  proved require kept_true
+
+  to_own_bench = after.places.all_changes(before.places, (id, _, _) => {
+    after.find(id).holder is none or after.find(id).holder == tx.user_id
+  })
+
+  kept_to_own = tx.keeps_rule("a piece goes to the store, or to its mover's bench", to_own_bench)
+  proved require kept_to_own
+
+  is_rest_same = after.fragments.all_changes(before.fragments, (_, _, _) => false)
+    and after.tests.all_changes(before.tests, (_, _, _) => false)
+    and after.findings.all_changes(before.findings, (_, _, _) => false)
+    and after.log.all_changes(before.log, (_, _, _) => false)
+  kept_apart = tx.keeps_rule(
+    "no correction, request, result or note moves a piece",
+    none_moved or is_rest_same,
+  )
+  proved require kept_apart
 }
 
 fn untried_count(db: State, user_id: Str) -> Int {

@@ -1,6 +1,6 @@
 // What the server saves. rules.stet has the rules that every change has to follow. Rows are held in
 // memory, and each change is synced to a log on disk before the reply is sent.
-part findings, invariants, requests, rules
+part findings, invariants, places, requests, rules
 
 import calls
 import unicode
@@ -72,6 +72,9 @@ pub type State {
   tests: store.Table<Pair, Test, store.InMemory, TestIndexes> = store.Table(),
   pub findings: store.Table<Pair, Finding, store.InMemory, FindingIndexes> = store.Table(),
   pub log: store.Table<Text, LogEntry, store.InMemory, LogIndexes> = store.Table(),  // oldest first
+  // See places.stet. A piece that has never moved has no row, and its moves are numbered from 0.
+  places: store.Table<FragmentId, Whereabouts, store.InMemory, PlaceIndexes> = store.Table(),
+  moves: store.Table<(FragmentId, Int), Move> = store.Table(),
 }
 
 pub State is store.Tables

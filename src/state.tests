@@ -234,3 +234,80 @@ test "an earlier release's log entry is read as the result or the undoing that i
   expect LogEntry.upgrade(LogEntryV1 { pair, verdict, cataloger_id: "zainab", at, note })
     == LogEntry { pair, kind, cataloger_id: "zainab", at, note }
 }
+
+// Makes a move in this user's name.
+fn force_move(edit db: State, user_id: Str, ids: [FragmentId], to: Holder) {
+  db.move(saved_state.fake_tx(user_id, Moment.epoch(), 0), ids, to)
+}
+
+// Omar has IM 1.
+fn state_with_piece_out() -> State {
+  var sample = sample_state()
+  force_move(edit sample, "omar", [1], "omar")
+  sample
+}
+
+test "a piece makes a trip each time it leaves the store, and none if it's taken over" {
+  var db = sample_state()
+  holders: List<Holder> = ["omar", "omar", "zainab", none, none, "zainab", "omar"]
+  for hour, to in holders {
+    db.move(saved_state.fake_tx("zainab", Moment.epoch() + 1h * hour, 1), [1, 1], to)
+  }
+
+  left_at = Moment.epoch() + 5h
+  expect db.find(1) == Whereabouts { holder: "omar", move_count: 5, trips: 2, left_at }
+  expect db.find(2) == Whereabouts {} and db.moves.size() == 5
+}
+
+test "only a cataloger moves a piece" {
+  expect broken_by("zainab", db => force_move(edit db, "zainab", [1], "zainab")) == ""
+  expect broken_by("ann", db => force_move(edit db, "ann", [1], "ann"))
+    == "only a cataloger moves a piece"
+}
+
+test "a place and its trips only change by a new move" {
+  (before, rule) = (state_with_piece_out(), "a place and its trips only change by a new move")
+  expect broken_from(before, "zainab", db => db.places.remove(1)) == rule
+  expect broken_from(before, "zainab", db => {
+    db.places.put(1, Whereabouts { ..before.find(1), holder: "zainab" })
+  }) == rule
+
+  expect broken_from(before, "zainab", db => {
+    force_move(edit db, "zainab", [1], "zainab")
+    db.places.put(1, Whereabouts { ..db.find(1), trips: 2 })
+  }) == rule
+}
+
+test "moves are true, in the mover's name, and never rewritten" {
+  before = state_with_piece_out()
+  rule = "moves are true, in the mover's name, and never rewritten"
+  move = Move { from: "omar", to: none, cataloger_id: "zainab", at: Moment.epoch() }
+  expect broken_from(before, "zainab", db => db.moves.remove((1, 0))) == rule
+  expect broken_from(before, "zainab", db => db.moves.put((1, each(0, 1)), move)) == rule
+  expect broken_from(before, "zainab", db => force_move(edit db, "omar", [1], none)) == rule
+  expect broken_from(before, "zainab", db => {
+    force_move(edit db, "zainab", [1], none)
+    db.moves.put((1, 1), Move { ..move, from: "zainab" })
+  }) == rule
+}
+
+test "a piece goes to the store, or to its mover's bench" {
+  to = each<Holder>(none, "zainab")
+  expect broken_from(state_with_piece_out(), "zainab", db => force_move(edit db, "zainab", [1], to))
+    == ""
+  expect broken_by("zainab", db => force_move(edit db, "zainab", [1], "omar"))
+    == "a piece goes to the store, or to its mover's bench"
+}
+
+test "no correction, request, result or note moves a piece" {
+  kind = each(0..4)
+  expect broken_by("zainab", db => {
+    force_move(edit db, "zainab", [1], "zainab")
+    match kind {
+      0 => db.fragments.put(1, fragment_numbered("IM 9"))
+      1 => db.tests.put(pair_of("1B", "3B"), asked_by(["zainab"]))
+      2 => force_result(edit db, pair_of("1A", "2A"), :mismatch, "")
+      else => db.log.put("2", entry_by("zainab", pair_of("1A", "2A"), :noted))
+    }
+  }) == "no correction, request, result or note moves a piece"
+}

@@ -1,0 +1,55 @@
+// Where each piece is, and how it got there. These tables are private to this module, and other
+// code only reads them with a cataloger's `Staff`.
+part of state
+
+// The user id of the cataloger whose bench a piece is on, or none for the store.
+pub type Holder = Text?
+
+pub data Move { from: Holder, to: Holder, cataloger_id: Text, at: Moment }
+
+// What a piece's moves add up to. `left_at` is when its latest trip began.
+pub data Whereabouts {
+  holder: Holder = none,
+  move_count: Int = 0,
+  trips: Int = 0,
+  left_at: Moment? = none,
+}
+
+fn Whereabouts.after(self, move: Move) -> Whereabouts {
+  is_trip = @holder is none
+  Whereabouts {
+    holder: move.to,
+    move_count: @move_count + 1,
+    trips: if is_trip { @trips + 1 } else { @trips },
+    left_at: if is_trip { some(move.at) } else { @left_at },
+  }
+}
+
+pub data PlaceIndexes { holder: store.Index<Text> }
+
+pub PlaceIndexes is store.Indexes<FragmentId, Whereabouts> {
+  fn add_keys(edit self, _id: FragmentId, whereabouts: Whereabouts) {
+    if whereabouts.holder is some(holder) { @holder.add(holder) }
+  }
+}
+
+// Only claims can call this, so it gives nothing away.
+pub spec fn State.place(self, id: FragmentId) -> Whereabouts { @places.row(id) else Whereabouts {} }
+
+fn State.find(self, id: FragmentId) -> Whereabouts {
+  // The rules and the code both call this, so only this claim would notice a mistake in it.
+  claim result == @place(id)
+
+  @places.get(id) else Whereabouts {}
+}
+
+// Brings these pieces to one place. Any that's there already stays, with no move recorded.
+pub fn State.move(edit self, tx: saved_state.Tx, ids: [FragmentId], to: Holder) {
+  for id in ids {
+    was = @find(id)
+    if was.holder == to { continue }
+    move = Move { from: was.holder, to, cataloger_id: tx.user_id, at: tx.now }
+    @moves.insert((id, was.move_count), move)
+    @places.put(id, was.after(move))
+  }
+}
