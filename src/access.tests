@@ -14,6 +14,7 @@ import ./cataloging { add_fragment, open_desk, plain_entry, relabel }
 import ./deciding { decide, make_join, seen_now, take_back }
 import ./history { write_note }
 import ./main { play }
+import ./moving { put_back_now, take_out_now, take_over_now }
 import ./people { invite_and_withdraw, invited }
 import ./photos { add_photo }
 import ./catalog
@@ -74,12 +75,15 @@ fn set_up_users(name: Str) -> Customer {
   take_back(clerk, "{one}B", "{other}D")
   decide(clerk, "{one}B", "{other}D", :uncertain)
   write_note(clerk, "{one}A", "{other}C", "Lift it from below")
+  take_out_now(clerk, :tray(one))
+  take_over_now(admin, one)
+  put_back_now(clerk, other)
   Customer {
     people: [user],
     staff: [copy admin, copy clerk],  // They may see every user's data.
     staff_only: [
       "/_calls/people/*", "/_calls/cataloging/*", "/_calls/deciding/*", "/_calls/bench/*",
-      "/_calls/history/*", "/_calls/register/*", "/_calls/photos/*",
+      "/_calls/history/*", "/_calls/register/*", "/_calls/photos/*", "/_calls/moving/*",
     ],
     refused: [(signed_out, "/_calls/account/my_name"), (clerk, only_for_admins)],
     leavers: [(leaver, admin.new_call(Server.people.set_disabled(leaver_id, true)))],

@@ -4,6 +4,7 @@ import server/backend { Staff }
 import ../share/fragments { FragmentId }
 import ../share/groups { Group }
 import ../share/pairs { Edge, NamedPair, Pair }
+import ../share/places { Errand, Location }
 import ../share/results { Join }
 import ./access
 import ./account
@@ -46,6 +47,7 @@ pub data Fetch {
   shelf: Text,
   is_fragile: Bool,
   group_id: FragmentId,
+  location: Location,
 }
 
 // `notes` are the log's lines that say something about a piece to fetch.
@@ -244,6 +246,39 @@ fn rival_count(staff: Staff, db: State, pair: Pair, open: OpenCounts) -> Int {
   [pair.first, pair.second].sum(edge => (open.get(edge) else panic("it was counted")) - own)
 }
 
+// The pieces that a move is of. For a tray or a test, those are its pieces to fetch.
+pub fn pieces_for(staff: Staff, db: State, errand: Errand) -> List<FragmentId> {
+  claim if db.is_valid() { succeeds == is_cataloged(db, errand) }
+  claim if succeeds and db.is_valid() {
+    every id: FragmentId { result.has(id) == is_wanted(db, errand, id) }
+  }
+
+  named: List<FragmentId> = match errand {
+    :tray(id) => fragments_on(trays.tray_for(grouping.group_of(db, id), db.waiting(staff)))
+    :test(pair) => trays.fragments_of(pair)
+    :group(id) => [id]
+  }
+
+  lifted_with(db, named).map(it => it.id)
+}
+
+pub spec fn is_cataloged(db: State, errand: Errand) -> Bool {
+  match errand {
+    :tray(id) | :group(id) => db.fragments.has(id)
+    :test(pair) => db.fragments.has(pair.first.fragment) and db.fragments.has(pair.second.fragment)
+  }
+}
+
+pub spec fn is_wanted(db: State, errand: Errand, id: FragmentId) -> Bool {
+  match errand {
+    :tray(own) => grouping.are_linked(db, own, id) or any pair: Pair {
+      db.is_waiting(pair) and is_lifted_for(db, pair, own) and is_lifted_for(db, pair, id)
+    }
+    :test(pair) => is_lifted_for(db, pair, id)
+    :group(own) => grouping.are_linked(db, own, id)
+  }
+}
+
 // Whoever lifts a fragment lifts every piece that a chain of joins leads to.
 spec fn is_lifted_for(db: State, test: Pair, id: FragmentId) -> Bool {
   grouping.are_linked(db, test.first.fragment, id)
@@ -355,5 +390,6 @@ fn fetch(staff: Staff, db: State, id: FragmentId, group_id: FragmentId) -> Fetch
 
   fragment = access.fragment(db, id)
   (number, is_fragile) = (fragment.details.number, fragment.details.is_fragile)
-  Fetch { id, number, shelf: access.shelf(staff, fragment), is_fragile, group_id }
+  location = naming.location(staff, db, id)
+  Fetch { id, number, shelf: access.shelf(staff, fragment), is_fragile, group_id, location }
 }

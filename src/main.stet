@@ -19,6 +19,7 @@ import ./bench
 import ./cataloging
 import ./deciding
 import ./history
+import ./moving
 import ./people
 import ./promises
 import ./routes
@@ -48,6 +49,9 @@ claim never uses state.State.remove_ask except [asking.withdraw]
 claim never uses state.State.record except [deciding.record]
 claim never uses state.State.undo except [deciding.undo]
 claim never uses state.State.add_note except [history.add_note]
+
+// Nothing but the three moves changes a place.
+claim never uses state.State.move except [moving.take_out, moving.take_over, moving.put_back]
 
 // So every search goes through the type that limits its length.
 claim never uses data_table.Query.search_words except [searching.Search.new]

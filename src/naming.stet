@@ -1,5 +1,8 @@
 // Puts museum numbers and people's names to the ids that are saved.
+import server/backend { Staff }
+import ../share/fragments { FragmentId }
 import ../share/pairs { Edge, NamedEdge, NamedPair, Pair }
+import ../share/places { Location, Owner }
 import ../share/results { Join }
 import ./account
 import ./state { State }
@@ -61,4 +64,21 @@ pub fn blockers(db: State, test: Pair) -> List<Join> {
 
   if db.status(test) is not :ruled_out { return [] }
   [test.first, test.second].filter_map(edge => join_at(db, edge))
+}
+
+pub fn owner(staff: Staff, db: State, id: Str) -> Owner {
+  Owner { id, name: account.name_of(db, id), is_me: id == staff.id }
+}
+
+pub fn location(staff: Staff, db: State, id: FragmentId) -> Location {
+  claim result.bench?.id == db.place(id).holder and result.trips == db.place(id).trips
+  claim result.move_count == db.place(id).move_count
+
+  found = db.whereabouts(staff, id)
+  Location {
+    bench: found.holder.map(holder => owner(staff, db, holder)),
+    move_count: found.move_count,
+    trips: found.trips,
+    left_at: found.left_at,
+  }
 }

@@ -43,6 +43,19 @@ fn State.find(self, id: FragmentId) -> Whereabouts {
   @places.get(id) else Whereabouts {}
 }
 
+pub fn State.whereabouts(self, _: Staff, id: FragmentId) -> Whereabouts { @find(id) }
+
+// For a refusal, such as "IM 5 is with Zainab".
+pub fn State.say_where(self, _: Staff, id: FragmentId) -> Text {
+  number = @fragments.get(id)?.details.number else panic("a fragment is never removed")
+  holder = @find(id).holder else return "{number} is in the store"
+  "{number} is with {account.name_of(self, holder)}"
+}
+
+pub spec fn State.differs_only_in_places(self, before: State) -> Bool {
+  identical(self, State { ..before, places: @places, moves: @moves })
+}
+
 // Brings these pieces to one place. Any that's there already stays, with no move recorded.
 pub fn State.move(edit self, tx: saved_state.Tx, ids: [FragmentId], to: Holder) {
   for id in ids {

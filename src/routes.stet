@@ -10,6 +10,7 @@ import ./asking
 import ./deciding
 import ./overview
 import ./bench
+import ./moving
 import ./history
 import ./register
 import ./photos
@@ -33,6 +34,7 @@ pub fn add(edit router: backend.Router) {
   deciding.add_routes(edit router)
   overview.add_routes(edit router)
   bench.add_routes(edit router)
+  moving.add_routes(edit router)
   history.add_routes(edit router)
   register.add_routes(edit router)
   photos.add_routes(edit router)

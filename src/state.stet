@@ -16,6 +16,7 @@ import ../share/fragments {
 import ../share/pairs { Edge, Pair }
 import ../share/results { LogKind, Status, Verdict, status_of }
 import ../share/typing
+import ./account
 import ./roles { Role }
 
 pub type UserName = Text

@@ -1,9 +1,10 @@
 // A tray is a group with every waiting test that involves it, so that its pieces come out once.
 part proofs/trays
 
+import server/backend { Staff }
 import ../share/fragments { FragmentId }
 import ../share/groups { Group }
-import ../share/pairs { Pair }
+import ../share/pairs { Edge, Pair }
 import ./grouping
 import ./state { State }
 
@@ -25,6 +26,20 @@ pub fn tray_for(group: Group, waiting: [Pair]) -> Tray {
 
   tests = waiting.filter(pair => group.has(pair.first.fragment) or group.has(pair.second.fragment))
   Tray { group, tests }
+}
+
+// The same tests as on the group's tray, found by its edges. That suits a bench of many groups.
+pub fn waiting_for(staff: Staff, db: State, group: Group) -> Set<Pair> {
+  claim if db.is_valid() and grouping.is_group(db, group) {
+    every pair: Pair { result.has(pair) == (db.is_waiting(pair) and involves(pair, group)) }
+  }
+
+  edges = group.pieces.flat_map(piece => {
+    piece.edges.map(broken => Edge { fragment: piece.id, label: broken.label })
+  })
+
+  asked = edges.flat_map(edge => db.pairs_naming(staff, edge))
+  Set.of(asked.filter(pair => db.status(pair) is :waiting))
 }
 
 // Gives the fullest first. A test between two groups is on both of their trays, so a tray is left

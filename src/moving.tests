@@ -1,0 +1,233 @@
+import tasks
+import server/scenarios { TestClient }
+import ./account { joined, signed_in }
+import ./asking { ask, edge_of, pair_of }
+import ./bench { Fetch }
+import ./cataloging { open_shelved_desk }
+import ./deciding { decide, make_join, take_back }
+import ./main { play }
+import ./people { invited }
+
+pub data Desk { zainab: TestClient, omar: TestClient, ann: TestClient }
+
+// IM 1 to IM 8 are in the store, and only IM 5 is fragile.
+pub fn empty_desk() -> Desk {
+  Desk { zainab: open_shelved_desk(8), omar: invited("omar", :cataloger).0, ann: joined("ann") }
+}
+
+// The tray for IM 1 fetches IM 1 to IM 5, of which the last two are joined.
+pub fn busy_desk() -> Desk {
+  desk = empty_desk()
+  make_join(desk.zainab, desk.ann, "4B", "5D")
+  for (one, other) in [("1C", "4A"), ("1A", "2C"), ("1B", "3D"), ("5B", "6D"), ("2B", "3A")] {
+    ask(desk.ann, one, other)
+  }
+
+  desk
+}
+
+// The same, once Zainab has taken that tray out.
+pub fn desk_with_tray_out() -> Desk {
+  desk = busy_desk()
+  take_out_now(desk.zainab, :tray(1))
+  desk
+}
+
+fn listed_for(cataloger: TestClient, errand: Errand) -> List<Fetch> {
+  match errand {
+    :tray(id) => cataloger.send(Server.bench.tray(id)).to_fetch
+    :test(pair) => cataloger.send(Server.bench.test(pair.first, pair.second)).to_fetch
+    :group(id) => {
+      tray = cataloger.send(Server.bench.tray(id))
+      tray.to_fetch.filter(it => tray.group.has(it.id))
+    }
+  }
+}
+
+// What a fresh screen would show.
+pub fn seen_for(cataloger: TestClient, errand: Errand) -> List<SeenPiece> {
+  listed_for(cataloger, errand)
+    .map(it => SeenPiece { id: it.id, move_count: it.location.move_count })
+}
+
+pub fn take_out_now(cataloger: TestClient, errand: Errand) {
+  cataloger.send(Server.moving.take_out(errand, seen_for(cataloger, errand)))
+}
+
+pub fn take_over_now(cataloger: TestClient, id: FragmentId) {
+  cataloger.send(Server.moving.take_over(id, seen_for(cataloger, :group(id))))
+}
+
+pub fn put_back_now(cataloger: TestClient, id: FragmentId) {
+  waiting_count = cataloger.send(Server.bench.tray(id)).tests.size
+  cataloger.send(Server.moving.put_back(id, seen_for(cataloger, :group(id)), waiting_count))
+}
+
+fn locations(cataloger: TestClient) -> List<places.Location> {
+  List.filled_by(8, i => {
+    listed_for(cataloger, :group(i + 1)).first_where(it => it.id == i + 1)?.location
+      else panic("a group has its own fragment")
+  })
+}
+
+// For IM 1 to IM 8, the initial of whoever has it, or a dash for the store.
+pub fn holders(cataloger: TestClient) -> Text {
+  locations(cataloger).map(it => Text(it.bench?.name.first_chars(1) else "-")).join("")
+}
+
+// A digit for each of IM 1 to IM 8.
+pub fn trips(cataloger: TestClient) -> Text {
+  locations(cataloger).map(it => "{it.trips}").join("")
+}
+
+pub fn move_counts(cataloger: TestClient) -> Text {
+  locations(cataloger).map(it => "{it.move_count}").join("")
+}
+
+test "taking out brings whole groups, and leaves those that I have" with scenarios {
+  play(() => {
+    Desk { zainab, .. } = desk_with_tray_out()
+    expect holders(zainab) == "zzzzz---"
+    take_out_now(zainab, :test(pair_of("5B", "6D")))
+    take_out_now(zainab, :tray(1))
+    expect holders(zainab) == "zzzzzz--"
+    expect trips(zainab) == "11111100" and move_counts(zainab) == "11111100"
+  })
+}
+
+test "taking out is refused whole if a colleague has a piece, until it's taken over"
+    with scenarios {
+  play(() => {
+    Desk { omar, .. } = desk_with_tray_out()
+    expect take_out_now(omar, :test(pair_of("5B", "6D"))) fails e
+      and e.message == "Nothing was taken out, because IM 4 is with zainab."
+    expect holders(omar) == "zzzzz---"
+
+    take_over_now(omar, 5)
+    take_out_now(omar, :test(pair_of("5B", "6D")))
+    expect holders(omar) == "zzzooo--"
+    expect trips(omar) == "11111100" and move_counts(omar) == "11122100"
+  })
+}
+
+test "only a colleague's group is taken over, and only one that's out is put back" with scenarios {
+  play(() => {
+    Desk { zainab, .. } = desk_with_tray_out()
+    for id in [1, 6] {
+      expect take_over_now(zainab, id) fails e
+        and e.message.contains("isn't on a colleague's bench")
+    }
+
+    expect put_back_now(zainab, 6) fails e and e.message.contains("in the store already")
+    expect zainab.send(Server.moving.take_out(:group(9), [])) fails e and e.kind is :not_found
+    expect move_counts(zainab) == "11111000"
+  })
+}
+
+test "an admin moves pieces as any cataloger does, and a scholar can't" with scenarios {
+  play(() => {
+    (Desk { zainab, ann, .. }, admin) = (desk_with_tray_out(), signed_in("admin"))
+    (out, stored) = (seen_for(zainab, :group(1)), seen_for(zainab, :group(7)))
+    expect ann.send(Server.moving.take_out(:group(7), stored)) fails e and e.kind is :forbidden
+    expect ann.send(Server.moving.take_over(1, out)) fails e and e.kind is :forbidden
+    expect ann.send(Server.moving.put_back(1, out, 3)) fails e and e.kind is :forbidden
+
+    take_out_now(admin, :group(7))
+    take_over_now(admin, 1)
+    put_back_now(admin, 4)
+    expect holders(zainab) == "Azz---A-"
+  })
+}
+
+// ## Screens that are out of date
+
+const out_of_date = "have changed since you saw them"
+
+test "a tray isn't taken out if a request has added a piece, or a withdrawal removed one"
+    with scenarios {
+  play(() => {
+    Desk { zainab, ann, .. } = empty_desk()
+    ask(ann, "7A", "8C")
+    two = Server.moving.take_out(:tray(7), seen_for(zainab, :tray(7)))
+    ask(ann, "7B", "5D")
+    expect zainab.send(two) fails e and e.message.contains(out_of_date)
+
+    three = Server.moving.take_out(:tray(7), seen_for(zainab, :tray(7)))
+    ann.send(Server.asking.withdraw(pair_of("7B", "5D")))
+    expect zainab.send(three) fails e and e.message.contains(out_of_date)
+    expect move_counts(zainab) == "00000000"
+
+    // Another test of the same pieces changes nothing that's lifted.
+    ask(ann, "7B", "8D")
+    zainab.send(two)
+    expect holders(zainab) == "------zz"
+  })
+}
+
+type Change = grown | split | taken_over | put_back | away_and_back
+
+test "a group isn't moved if it has grown, split or moved since it was shown" with scenarios {
+  change = each(Change.all)
+  play(() => {
+    (Desk { zainab, omar, .. }, admin) = (desk_with_tray_out(), signed_in("admin"))
+    seen = seen_for(admin, :group(4))
+    match change {
+      :grown => decide(zainab, "1C", "4A", :join)
+      :split => take_back(zainab, "4B", "5D")
+      :taken_over => take_over_now(omar, 4)
+      :put_back | :away_and_back => put_back_now(zainab, 4)
+    }
+
+    if change is :away_and_back { take_out_now(zainab, :group(4)) }
+    before = move_counts(admin)
+    expect admin.send(Server.moving.take_over(4, seen)) fails e and e.message.contains(out_of_date)
+    expect admin.send(Server.moving.put_back(4, seen, 9)) fails e
+      and e.message.contains(out_of_date)
+    expect move_counts(admin) == before
+  })
+}
+
+test "a group isn't put back if more tests are waiting than the page said" with scenarios {
+  play(() => {
+    Desk { zainab, ann, .. } = empty_desk()
+    take_out_now(zainab, :group(5))
+    seen = seen_for(zainab, :group(5))
+    ask(ann, "7B", "5D")
+    expect zainab.send(Server.moving.put_back(5, seen, 0)) fails e
+      and e.message == "Nothing was put back, because 1 test is now waiting for this group."
+    ask(ann, "7A", "5D")
+    expect zainab.send(Server.moving.put_back(5, seen, 1)) fails _
+
+    ann.send(Server.asking.withdraw(pair_of("7A", "5D")))
+    zainab.send(Server.moving.put_back(5, seen, 2))
+    expect holders(zainab) == "--------"
+  })
+}
+
+// ## Races and faults
+
+test "of two who take a tray out at once, one gets all of it" with scenarios {
+  play(() => {
+    Desk { zainab, omar, ann } = empty_desk()
+    for (one, other) in [("7A", "8C"), ("7B", "5D")] { ask(ann, one, other) }
+    catalogers = [zainab, omar]
+    taking = Server.moving.take_out(:tray(7), seen_for(catalogers[0], :tray(7)))
+    simulate(only: [], () => {
+      won = tasks.map_index(2, i => catalogers[i].post_call(taking).status() == 200)
+      expect won[0] != won[1]
+      expect holders(catalogers[0]) == if won[0] { "----z-zz" } else { "----o-oo" }
+      expect trips(catalogers[0]) == "00001011"
+    })
+  })
+}
+
+test "a tray is taken out once, even if the server crashes or its disk fails" with scenarios {
+  play(() => {
+    Desk { zainab, .. } = busy_desk()
+    same_call = zainab.with_header("idempotency-key", "k1")
+    taking = Server.moving.take_out(:tray(1), seen_for(zainab, :tray(1)))
+    _ = simulate(() => same_call.post_call(taking))
+    same_call.send(taking)
+    expect holders(zainab) == "zzzzz---" and move_counts(zainab) == "11111000"
+  })
+}
