@@ -31,7 +31,8 @@ export mutation record(
   claim succeeds
     == (old is_current(db, seen.value)
       and not old db.line(pair).is_empty()
-      and seen.value.status.is_open)
+      and seen.value.status.is_open
+      and (verdict is not :join or old db.has_in_one_place(pair)))
   claim if succeeds { db.findings.row(pair)?.verdict == verdict }
   claim if succeeds { db.has_logged(old db, pair, :recorded(verdict), note) }
   claim db.findings.differs_only_at(old db.findings, pair)

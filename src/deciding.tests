@@ -1,10 +1,15 @@
 import tasks
 import server/scenarios { TestClient }
+import ../share/entries { Labels }
 import ./account { joined }
 import ./asking { ask, edge_of, pair_of, request_for, statuses }
 import ./bench
-import ./cataloging { open_desk }
+import ./cataloging { open_desk, relabel }
+import ./history { write_note }
 import ./main { play }
+import ./moving {
+  Desk, busy_desk, desk_with_tray_out, holders, move_counts, seen_for, take_out_now,
+}
 
 // Decides on a test as the cataloger would see it now.
 pub fn decide(cataloger: TestClient, one: Str, other: Str, verdict: Verdict, note: Remarks = "") {
@@ -139,5 +144,53 @@ test "a join is saved once, even if the server crashes or its disk fails" with s
     _ = simulate(() => same_call.post_call(joining))
     same_call.send(joining)
     expect seen_now(zainab, "1C", "2A").value.revision == 1
+  })
+}
+
+// ## Places
+
+test "a join needs both fragments in one place, and the refusal says where each is" with scenarios {
+  play(() => {
+    Desk { zainab, omar, ann } = desk_with_tray_out()
+    refusal = "A join needs both fragments in one place, but IM 5 is with zainab and IM 6 is"
+    expect decide(zainab, "5B", "6D", :join) fails e and e.message == "{refusal} in the store."
+    take_out_now(omar, :group(6))
+    expect decide(omar, "5B", "6D", :join) fails e and e.message == "{refusal} with omar."
+
+    // It needn't be the recorder's own bench, and it may be the store.
+    decide(omar, "1C", "4A", :join)
+    make_join(omar, ann, "7A", "8C")
+    expect holders(omar) == "zzzzzo--" and move_counts(omar) == "11111100"
+  })
+}
+
+test "other results, notes, undoings and corrections take no notice of places" with scenarios {
+  verdict = each(Verdict.mismatch, :uncertain)
+  play(() => {
+    Desk { omar, .. } = desk_with_tray_out()
+    decide(omar, "5B", "6D", verdict)
+    write_note(omar, "5B", "6D", "Flaking")
+    take_back(omar, "5B", "6D")
+    take_back(omar, "4B", "5D")
+    _ = relabel(omar, 5, Labels { top: "A E", right: "B", left: "D" })
+    expect holders(omar) == "zzzzz---" and move_counts(omar) == "11111000"
+  })
+}
+
+test "of a join and a move of one of its pieces that are sent at once, exactly one is saved"
+    with scenarios {
+  play(() => {
+    Desk { zainab, omar, .. } = busy_desk()
+    joining = Server.deciding.record(seen_now(zainab, "5B", "6D"), :join, "")
+    taking = Server.moving.take_out(:group(6), seen_for(omar, :group(6)))
+    simulate(only: [], () => {
+      saved = tasks.map_index(2, i => {
+        reply = if i == 0 { zainab.post_call(joining) } else { omar.post_call(taking) }
+        reply.status() == 200
+      })
+
+      expect saved[0] != saved[1]
+      expect holders(omar) == if saved[0] { "--------" } else { "-----o--" }
+    })
   })
 }

@@ -142,7 +142,10 @@ pub fn State.record(
   note: Remarks,
 ) {
   // The rules would all hold if every result were refused, so this says exactly when one is saved.
-  claim succeeds == (old @tests.has(pair) and old @status(pair).is_open)
+  claim succeeds
+    == (old @tests.has(pair)
+      and old @status(pair).is_open
+      and (verdict is not :join or old @has_in_one_place(pair)))
   claim if succeeds { @findings.row(pair)?.verdict == verdict }
   claim @findings.differs_only_at(old @findings, pair) and identical(@tests, old @tests)
   claim if succeeds { @has_logged(old self, pair, :recorded(verdict), note) }
@@ -159,6 +162,11 @@ pub fn State.record(
     :waiting | :uncertain => {}
     :ruled_out => fail calls.invalid("One of these edges has joined another, so this is ruled out.")
     :joined | :mismatch => fail calls.invalid("This test already has a result. Undo that first.")
+  }
+
+  if verdict is :join and not @are_together(pair) {
+    (one, other) = (@place_in_words(pair.first.fragment), @place_in_words(pair.second.fragment))
+    fail calls.invalid("A join needs both fragments in one place, but {one} and {other}.")
   }
 
   credited_id = if verdict is :join { some(first_asker) } else { none }

@@ -4,7 +4,10 @@ part of state
 // What the invariants add up to. A new server starts out valid and every change keeps it so, which
 // lets the claims about groups and trays take it for granted.
 pub spec fn State.is_valid(self) -> Bool {
-  @names_real_edges() and @has_only_asked_results() and @joins_edges_once()
+  @names_real_edges()
+    and @has_only_asked_results()
+    and @joins_edges_once()
+    and @keeps_joined_together()
 }
 
 pub proof fn new_state_is_valid() { claim State {}.is_valid() }
@@ -30,6 +33,12 @@ spec fn State.joins_edges_once(self) -> Bool {
 spec fn State.has_no_rival_join(self, pair: Pair) -> Bool {
   every other: Pair {
     if @is_joined(other) and (other.has(pair.first) or other.has(pair.second)) { other == pair }
+  }
+}
+
+spec fn State.keeps_joined_together(self) -> Bool {
+  every pair: Pair {
+    if @is_joined(pair) { @has_in_one_place(pair) }
   }
 }
 
@@ -94,4 +103,18 @@ fn edge_invariants(before: State, after: State, edit checks: saved_state.Checks)
 
   kept_edges = checks.keeps_rule("an edge that a request names is never removed", edges_stay)
   proved require kept_edges
+}
+
+// Either a join or a move could leave two joined pieces apart.
+fn parts_no_join(before: State, after: State) -> Bool {
+  joined_together = after.findings.all_changes(before.findings, (pair, _, finding) => {
+    finding?.verdict != :join or after.are_together(pair)
+  })
+
+  moved_together = after.places.all_changes(before.places, (id, _, _) => {
+    tried = after.findings.all_with_key(it => it.fragment, id).keys()
+    tried.all(pair => after.findings.get(pair)?.verdict != :join or after.are_together(pair))
+  })
+
+  joined_together and moved_together
 }

@@ -45,8 +45,21 @@ fn State.find(self, id: FragmentId) -> Whereabouts {
 
 pub fn State.whereabouts(self, _: Staff, id: FragmentId) -> Whereabouts { @find(id) }
 
+fn State.are_together(self, pair: Pair) -> Bool {
+  // The rules and the code both call this, so only this claim would notice a mistake in it.
+  claim result == @has_in_one_place(pair)
+
+  @find(pair.first.fragment).holder == @find(pair.second.fragment).holder
+}
+
+pub spec fn State.has_in_one_place(self, pair: Pair) -> Bool {
+  @place(pair.first.fragment).holder == @place(pair.second.fragment).holder
+}
+
+pub fn State.say_where(self, _: Staff, id: FragmentId) -> Text { @place_in_words(id) }
+
 // For a refusal, such as "IM 5 is with Zainab".
-pub fn State.say_where(self, _: Staff, id: FragmentId) -> Text {
+fn State.place_in_words(self, id: FragmentId) -> Text {
   number = @fragments.get(id)?.details.number else panic("a fragment is never removed")
   holder = @find(id).holder else return "{number} is in the store"
   "{number} is with {account.name_of(self, holder)}"

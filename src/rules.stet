@@ -32,12 +32,18 @@ pub State is saved_state.Stored {
     result_rules(before, after, edit tx)
     log_rules(before, after, edit tx)
     move_rules(before, after, edit tx)
+
+    // No call breaks this invariant, though that can only be proved from a valid state.
+    if not tx.skips_proof {
+      proved require if before.is_valid() { parts_no_join(before, after) }
+    }
   }
 
   // This is also tested on all the rows that a new release starts with.
   fn invariants(before: State, after: State, edit checks: saved_state.Checks) {
     join_invariants(before, after, edit checks)
     edge_invariants(before, after, edit checks)
+    checks.guard_rule("joined pieces are in the same place", parts_no_join(before, after))
     proved require if before.is_valid() and checks.have_passed() { after.is_valid() }
   }
 }

@@ -311,3 +311,13 @@ test "no correction, request, result or note moves a piece" {
     }
   }) == "no correction, request, result or note moves a piece"
 }
+
+test "joined pieces are in the same place" {
+  rule = "joined pieces are in the same place"
+  expect broken_by("zainab", db => force_move(edit db, "zainab", [2, 3], "zainab")) == ""
+  expect broken_by("zainab", db => force_move(edit db, "zainab", [each(2, 3)], "zainab")) == rule
+
+  (before, pair) = (state_with_piece_out(), pair_of("1A", "2A"))
+  expect broken_from(before, "zainab", db => force_result(edit db, pair, :mismatch, "")) == ""
+  expect broken_from(before, "zainab", db => force_result(edit db, pair, :join, "ann")) == rule
+}
