@@ -27,9 +27,10 @@ pub fn Group.free_edge_count(self) -> Int {
   @pieces.sum(piece => piece.edges.size) - 2 * @joins.size
 }
 
+pub fn Group.title(self) -> Text { title_of(@pieces.map(piece => copy piece.number)) }
+
 // Assyriologists write a join with a plus sign.
-pub fn Group.title(self) -> Text {
-  numbers = @pieces.map(piece => copy piece.number)
+pub fn title_of(numbers: [Text]) -> Text {
   if numbers.size <= 3 { return numbers.join(" + ") }
   "{numbers[..2].join(" + ")} + {numbers.size - 2} more"
 }

@@ -36,6 +36,8 @@ fieldset[name=code] { display: contents }
   .welcome { grid-template-columns: 28rem 22rem }
   .with-aside { grid-template-columns: minmax(0, 1fr) 22rem }
   .with-aside.aside-first { grid-template-columns: 24rem minmax(0, 1fr) }
+  /* The pieces are read first, and on a wide screen they're still at the side. */
+  .with-aside.pieces-first > :first-child { order: 1 }
 }
 
 /* Text */
@@ -82,6 +84,8 @@ h1 .badge { font-family: var(--font-sans); letter-spacing: normal; vertical-alig
 .fetch { border-inline-start: 3px solid var(--border); padding-inline-start: 0.75rem }
 .fetch.joined { border-color: var(--gold) }
 .fetch h3 { margin: 0; font: 600 0.85rem var(--font-sans) }
+.whereabouts { display: block; font-size: 0.875em; color: var(--muted-foreground) }
+.whereabouts b { color: var(--foreground); font-weight: 600 }
 
 @media print {
   .screen-only { display: none }

@@ -28,12 +28,13 @@ pub data BenchTest {
   blockers: List<Join>,
 }
 
-// `is_fragile` is true if any of the pieces to fetch is.
+// `is_fragile` and `has_piece_out` go by all of the pieces to fetch.
 pub data TraySummary {
   group: Group,
   test_count: Int,
   fetch_count: Int,
   is_fragile: Bool,
+  has_piece_out: Bool,
   since: Moment,
 }
 
@@ -121,6 +122,7 @@ fn summary(staff: Staff, db: State, tray: Tray) -> TraySummary {
     test_count: tray.tests.size,
     fetch_count: to_fetch.size,
     is_fragile: to_fetch.any(it => access.fragment(db, it.id).details.is_fragile),
+    has_piece_out: to_fetch.any(it => db.whereabouts(staff, it.id).holder is not none),
     since: asks.map(ask => ask.at).min() else panic("a listed tray has a request"),
   }
 }

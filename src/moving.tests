@@ -1,10 +1,12 @@
 import tasks
+import test_tabs { BrowserTab, becomes_true, css }
 import server/scenarios { TestClient }
 import ./account { joined, signed_in }
 import ./asking { ask, edge_of, pair_of }
-import ./bench { Fetch }
+import ./bench { Fetch, record_on }
 import ./cataloging { open_shelved_desk }
 import ./deciding { decide, make_join, take_back }
+import ./history { write_note }
 import ./main { play }
 import ./people { invited }
 
@@ -230,4 +232,108 @@ test "a tray is taken out once, even if the server crashes or its disk fails" wi
     same_call.send(taking)
     expect holders(zainab) == "zzzzz---" and move_counts(zainab) == "11111000"
   })
+}
+
+// ## On a tray and a test's page
+
+pub const page_of_5b_6d = "/desk/test?one=5&one_edge=B&other=6&other_edge=D"
+
+test "a tray says where each piece is and its trips, and its card says if any is out"
+    with scenarios, test_tabs {
+  play(() => {
+    Desk { zainab, omar, .. } = busy_desk()
+    (tab, desk) = (zainab.open_tab("/desk/trays/1"), omar.open_tab("/desk"))
+    expect tab.texts(css(".whereabouts")) == List.filled(5, Text("In the store · 0 trips"))
+    expect desk.texts(css(".tile h3")) == ["IM 1", "IM 4 + IM 5", "IM 2", "IM 3"]
+    expect not desk.is_visible("Pieces out")
+
+    // It's only a piece that the second tray is tried against.
+    take_out_now(omar, :group(6))
+    expect becomes_true(15s, () => desk.is_visible("Pieces out"))
+    expect desk.texts(css(".tile .badge"))
+      == ["3 tests", "Fragile", "2 tests", "Fragile", "Pieces out", "2 tests", "2 tests"]
+
+    tests = tab.texts(css(".test h2"))
+    tab.click("Take out")
+    expect tab.is_visible("Took 5 pieces out to your bench.") and not tab.is_visible("Take out")
+    expect tab.texts(css(".test h2")) == tests
+    tab.visit("/desk/trays/6")
+    expect tab.texts(css(".whereabouts"))
+      == ["With omar · 1 trip", "On your bench · 1 trip", "On your bench · 1 trip"]
+  })
+}
+
+test "a test's page refuses to take out a colleague's piece, and offers to take it over"
+    with scenarios, test_tabs {
+  play(() => {
+    Desk { omar, .. } = desk_with_tray_out()
+    tab = omar.open_tab(page_of_5b_6d)
+    tab.click("Take out")
+    expect tab.is_visible("Nothing was taken out, because IM 4 is with zainab.")
+    expect tab.texts(css(".whereabouts"))
+      == ["With zainab · 1 trip", "With zainab · 1 trip", "In the store · 0 trips"]
+
+    tab.click("Take over IM 4 + IM 5")
+    tab.click("Take out")
+    expect tab.is_visible("Took 1 piece out to your bench.") and holders(omar) == "zzzooo--"
+  })
+}
+
+test "a note stays when its join is refused, and is saved with a mismatch"
+    with scenarios, test_tabs {
+  address = each(page_of_5b_6d, "/desk/trays/5")
+  play(() => {
+    tab = desk_with_tray_out().zainab.open_tab(address)
+    title = "IM 5 edge B with IM 6 edge D"
+    card: Text = `article[aria-label="` + title + `"]`
+    record_on(tab, title, "Join", note: "Nearly")
+    expect tab.has_text(css(card), "IM 5 is with zainab and IM 6 is in the store.")
+    expect tab.value(css("{card} textarea")) == "Nearly"
+
+    tab.click(css("{card} label", text: "Mismatch"))
+    tab.click(css("{card} button.primary"))
+    expect tab.texts(css(".log p"))[0] == "Nearly"
+      and tab.texts(css(".log .badge"))[0] == "Mismatch"
+  })
+}
+
+test "a tray that has grown since it was pressed isn't taken out, and a lost reply makes one trip"
+    with scenarios, test_tabs {
+  play(() => {
+    Desk { zainab, ann, .. } = empty_desk()
+    ask(ann, "7A", "8C")
+    tab = zainab.open_tab("/desk/trays/7")
+    tab.set_network(:late_request(2s))
+    tab.click("Take out")
+    ask(ann, "7B", "5D")
+    expect becomes_true(15s, () => tab.has_text(css("body"), out_of_date))
+    expect holders(zainab) == "--------"
+
+    expect becomes_true(15s, () => tab.is_visible("IM 5"))
+    tab.set_network(:lost_reply(1))
+    tab.click("Take out")
+    expect becomes_true(30s, () => tab.is_visible("Took 3 pieces out to your bench."))
+    expect holders(zainab) == "----z-zz" and move_counts(zainab) == "00001011"
+  })
+}
+
+test "a tray's pieces and notes come before its tests on a phone, and beside them on a wide screen"
+    with scenarios, test_tabs {
+  play(() => {
+    zainab = busy_desk().zainab
+    write_note(zainab, "1C", "4A", "Flaking")
+    expect_pieces_first(zainab.open_tab("/desk/trays/1"))
+  })
+}
+
+pub fn expect_pieces_first(tab: BrowserTab) {
+  tab.resize(390, 800)
+  first_test = tab.bounding_boxes(css(".test"))[0]
+  expect tab.bounding_boxes(css(".pieces-first > :first-child :is(.fetch, .log)"))
+    .all(box => box.y + box.height <= first_test.y)
+  expect tab.bounding_box(css(".log")).y < first_test.y
+    and not tab.overflows_horizontally(css("main"))
+
+  tab.resize(1200, 800)
+  expect tab.bounding_box(css(".log")).x > tab.bounding_boxes(css(".test"))[0].x
 }

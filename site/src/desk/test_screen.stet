@@ -36,7 +36,7 @@ view TestScreen(
         </TestCard>
       </div>
       <div>
-        <FetchList pieces={@found.to_fetch}/>
+        <FetchList pieces={@found.to_fetch} errand={:test(@named.pair)}/>
         <LogList title="History" lines={@found.history}/>
       </div>
     </div>

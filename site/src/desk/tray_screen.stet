@@ -37,7 +37,11 @@ view TrayScreen(fragment: Int) at "/desk/trays/{fragment}" in Shell {
         <Icon name={icons.printer}/>"Print"
       </button>
     </header>
-    <div class="with-aside">
+    <div class="with-aside pieces-first">
+      <div>
+        <FetchList pieces={@tray.to_fetch} errand={:tray(@tray.group.id())}/>
+        <LogList title="Handling notes" lines={@tray.notes}/>
+      </div>
       <div>
         <Figure groups={[@tray.group]} marked={@edges} marks_mean="To try"/>
         if @tray.tests.is_empty() {
@@ -55,10 +59,6 @@ view TrayScreen(fragment: Int) at "/desk/trays/{fragment}" in Shell {
             <a class="screen-only" href={address_of(test.test.pair)}>"See them together"</a>
           </TestCard>
         }
-      </div>
-      <div>
-        <FetchList pieces={@tray.to_fetch} own_group={@tray.group.id()}/>
-        <LogList title="Handling notes" lines={@tray.notes}/>
       </div>
     </div>
   </main>

@@ -39,6 +39,7 @@ view TrayCard(tray: TraySummary) {
       <div class="row">
         <span class="badge primary">{tray.test_count.with_noun("test", "tests")}</span>
         if tray.is_fragile { <FragileBadge/> }
+        if tray.has_piece_out { <span class="badge">"Pieces out"</span> }
       </div>
     </a>
   </li>

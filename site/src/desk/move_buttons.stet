@@ -1,0 +1,44 @@
+// The three moves. Each sends its pieces as they're drawn, and the server refuses if they're no
+// longer so.
+import icons { Icon }
+import widgets/toasts
+import /share/groups
+import /share/places { Errand, SeenPiece }
+import /src/bench { Fetch }
+import /src/moving
+
+pub view TakeOutButton(errand: Errand, pieces: [Fetch], ...button) {
+  <button
+    class="screen-only"
+    on.click={
+      count = pieces.count(it => not is_mine(it))
+      await Server.moving.take_out(errand, as_seen(pieces))
+      toasts.show("Took {count.with_noun("piece", "pieces")} out to your bench.", kind: :success)
+    }
+    ...
+  >
+    <Icon name={icons.package_open}/>"Take out"
+  </button>
+}
+
+pub view TakeOverButton(group: [Fetch]) {
+  <button
+    class="small screen-only"
+    aria-label="Take over {title_of(group)}"
+    on.click={
+      title = title_of(group)
+      await Server.moving.take_over(group[0].id, as_seen(group))
+      toasts.show("Took {title} over to your bench.", kind: :success)
+    }
+  >
+    "Take over"
+  </button>
+}
+
+pub fn is_mine(piece: Fetch) -> Bool { piece.location.bench?.is_me == true }
+
+pub fn title_of(group: [Fetch]) -> Text { groups.title_of(group.map(it => copy it.number)) }
+
+fn as_seen(pieces: [Fetch]) -> List<SeenPiece> {
+  pieces.map(it => SeenPiece { id: it.id, move_count: it.location.move_count })
+}
