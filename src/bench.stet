@@ -1,4 +1,5 @@
-// What a cataloger works from: the list of trays, one tray, and one test.
+// What a cataloger works from: the list of trays, one tray, and one test. The pieces that they
+// have out are in benches.stet.
 import calls
 import server/backend { Staff }
 import ../share/fragments { FragmentId }
@@ -155,7 +156,7 @@ export query tray(staff: Staff, db: State, fragment: FragmentId) -> OpenTray {
   found = trays.tray_for(grouping.group_of(db, fragment), db.waiting(staff))
   prove if db.is_valid() { is_in_catalog(db, found) }
   to_fetch = fetch_list(staff, db, fragments_on(found))
-  lines = history.of_fragments(staff, db, to_fetch.map(it => it.id))
+  notes = history.notes_on(staff, db, to_fetch.map(it => it.id))
   tests = tests_on(staff, db, found)
   prove if db.is_valid() {
     every id: FragmentId {
@@ -164,12 +165,7 @@ export query tray(staff: Staff, db: State, fragment: FragmentId) -> OpenTray {
     }
   }
 
-  OpenTray {
-    group: found.group,
-    tests,
-    to_fetch,
-    notes: lines.filter(it => not it.note.is_blank()),
-  }
+  OpenTray { group: found.group, tests, to_fetch, notes }
 }
 
 // Tests of the same edge come together, with the earliest request first.
@@ -178,8 +174,7 @@ fn tests_on(staff: Staff, db: State, tray: Tray) -> List<BenchTest> {
     tray.tests.has(pair) == any it in result { it.test.pair == pair }
   }
 
-  open = open_counts(staff, db, tray.tests)
-  var tests = tray.tests.map(pair => bench_test(staff, db, pair, open))
+  var tests = cards(staff, db, tray.tests)
   for edit it in tests {
     if not tray.group.has(it.test.first.edge.fragment) { it.test = it.test.swapped() }
   }
@@ -208,6 +203,13 @@ export query test(staff: Staff, db: State, one: Edge, other: Edge) -> OpenTest {
     to_fetch,
     history: history.of_test(staff, db, pair),
   }
+}
+
+pub fn cards(staff: Staff, db: State, pairs: [Pair]) -> List<BenchTest> {
+  claim result.size == pairs.size and every i, it in result { it.test.pair == pairs[i] }
+
+  open = open_counts(staff, db, pairs)
+  pairs.map(pair => bench_test(staff, db, pair, open))
 }
 
 fn bench_test(staff: Staff, db: State, pair: Pair, open: OpenCounts) -> BenchTest {
@@ -303,7 +305,7 @@ spec fn has_its_tests(db: State, tray: Tray) -> Bool {
 }
 
 // Whatever is joined to a piece to fetch is one too, and each that's fragile is marked.
-spec fn has_no_surprise(db: State, to_fetch: [Fetch]) -> Bool {
+pub spec fn has_no_surprise(db: State, to_fetch: [Fetch]) -> Bool {
   (every it in to_fetch { it.is_fragile == is_cataloged_fragile(db, it.id) }) and every join: Pair {
     if db.is_joined(join) {
       fetches(to_fetch, join.first.fragment) == fetches(to_fetch, join.second.fragment)
@@ -311,7 +313,7 @@ spec fn has_no_surprise(db: State, to_fetch: [Fetch]) -> Bool {
   }
 }
 
-spec fn fetches(to_fetch: [Fetch], id: FragmentId) -> Bool {
+pub spec fn fetches(to_fetch: [Fetch], id: FragmentId) -> Bool {
   any it in to_fetch { it.id == id }
 }
 
@@ -369,7 +371,7 @@ fn lifted_with(db: State, named: [FragmentId]) -> List<Lifted> {
   lifted
 }
 
-fn fetch_list(staff: Staff, db: State, named: [FragmentId]) -> List<Fetch> {
+pub fn fetch_list(staff: Staff, db: State, named: [FragmentId]) -> List<Fetch> {
   claim if db.is_valid() {
     succeeds == every id in named { db.fragments.has(id) }
   }
@@ -384,7 +386,7 @@ fn fetch_list(staff: Staff, db: State, named: [FragmentId]) -> List<Fetch> {
   lifted_with(db, named).map(it => fetch(staff, db, it.id, it.group_id))
 }
 
-fn fetch(staff: Staff, db: State, id: FragmentId, group_id: FragmentId) -> Fetch {
+pub fn fetch(staff: Staff, db: State, id: FragmentId, group_id: FragmentId) -> Fetch {
   claim succeeds == db.fragments.has(id)
   claim if succeeds {
     result.id == id and result.is_fragile == is_cataloged_fragile(db, id)

@@ -64,7 +64,12 @@ export mutation add_note(_: Staff, edit db: State, edit tx: Tx, pair: Pair, note
   db.add_note(edit tx, pair, note)
 }
 
-pub fn of_fragments(staff: Staff, db: State, fragments: [FragmentId]) -> List<LogLine> {
+// The lines that have something to say about handling these fragments.
+pub fn notes_on(staff: Staff, db: State, fragments: [FragmentId]) -> List<LogLine> {
+  of_fragments(staff, db, fragments).filter(it => not it.note.is_blank())
+}
+
+fn of_fragments(staff: Staff, db: State, fragments: [FragmentId]) -> List<LogLine> {
   ids = fragments.flat_map(id => db.log.all_with_key(it => it.fragment, id).keys())
   Set.of(ids).keys().sorted().reversed().map(id => line(staff, db, id))
 }

@@ -16,6 +16,7 @@ import server/saved_state
 import ./access
 import ./asking
 import ./bench
+import ./benches
 import ./cataloging
 import ./deciding
 import ./history
@@ -36,6 +37,7 @@ claim never uses private_rows.Private.read_for_index
 claim never uses access.internal except [
   bench.tray,
   bench.test,
+  benches.get,
   history.log,
   history.file,
   cataloging.entry,

@@ -56,6 +56,18 @@ pub spec fn State.has_in_one_place(self, pair: Pair) -> Bool {
   @place(pair.first.fragment).holder == @place(pair.second.fragment).holder
 }
 
+// The pieces on this person's bench, in the order that they were cataloged.
+pub fn State.pieces_with(self, _: Staff, holder: Str) -> List<FragmentId> {
+  claim every id: FragmentId { result.has(id) == (@place(id).holder == holder) }
+
+  @places.all_with_key(it => it.holder, holder).keys()
+}
+
+// Everyone whose bench has a piece.
+pub fn State.holders(self, _: Staff) -> List<Text> {
+  Set.of(@places.all_by(it => it.holder).values().filter_map(it => it.holder)).keys()
+}
+
 pub fn State.say_where(self, _: Staff, id: FragmentId) -> Text { @place_in_words(id) }
 
 // For a refusal, such as "IM 5 is with Zainab".

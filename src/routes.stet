@@ -10,6 +10,7 @@ import ./asking
 import ./deciding
 import ./overview
 import ./bench
+import ./benches
 import ./moving
 import ./history
 import ./register
@@ -34,6 +35,7 @@ pub fn add(edit router: backend.Router) {
   deciding.add_routes(edit router)
   overview.add_routes(edit router)
   bench.add_routes(edit router)
+  benches.add_routes(edit router)
   moving.add_routes(edit router)
   history.add_routes(edit router)
   register.add_routes(edit router)

@@ -31,7 +31,9 @@ pub fn tray_for(group: Group, waiting: [Pair]) -> Tray {
 // The same tests as on the group's tray, found by its edges. That suits a bench of many groups.
 pub fn waiting_for(staff: Staff, db: State, group: Group) -> Set<Pair> {
   claim if db.is_valid() and grouping.is_group(db, group) {
-    every pair: Pair { result.has(pair) == (db.is_waiting(pair) and involves(pair, group)) }
+    every pair: Pair {
+      result.has(pair) == (db.is_waiting(pair) and involves(pair, group))
+    }
   }
 
   edges = group.pieces.flat_map(piece => {

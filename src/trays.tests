@@ -17,11 +17,11 @@ const candidates: List<(Str, Str)> = [
   ("3B", "4A"), ("1B", "4A"), ("4B", "5A"), ("1A", "5A"), ("2C", "5B"),
 ]
 
-data ModelTest { one: Text, other: Text, askers: List<Int> = [], verdict: Verdict? = none }
+pub data ModelTest { one: Text, other: Text, askers: List<Int> = [], verdict: Verdict? = none }
 
-fn ModelTest.pair(self) -> Pair { asking.pair_of(@one, @other) }
+pub fn ModelTest.pair(self) -> Pair { asking.pair_of(@one, @other) }
 
-fn model_status(tests: [ModelTest], test: ModelTest) -> Status {
+pub fn model_status(tests: [ModelTest], test: ModelTest) -> Status {
   if test.verdict == :join { return :joined }
   if test.verdict == :mismatch { return :mismatch }
   taken = tests.filter(it => it.verdict == :join).flat_map(it => [copy it.one, copy it.other])
@@ -29,7 +29,7 @@ fn model_status(tests: [ModelTest], test: ModelTest) -> Status {
   if test.verdict == :uncertain { :uncertain } else { :waiting }
 }
 
-fn model_group(tests: [ModelTest], start: FragmentId) -> List<FragmentId> {
+pub fn model_group(tests: [ModelTest], start: FragmentId) -> List<FragmentId> {
   var group: List<FragmentId> = [start]
   for _ in tests {
     for test in tests {
@@ -41,7 +41,7 @@ fn model_group(tests: [ModelTest], start: FragmentId) -> List<FragmentId> {
   Set.of(group).keys().sorted()
 }
 
-fn model_waiting(tests: [ModelTest]) -> List<Pair> {
+pub fn model_waiting(tests: [ModelTest]) -> List<Pair> {
   waiting = tests.filter(it => not it.askers.is_empty() and model_status(tests, it) is :waiting)
   waiting.map(it => it.pair()).sorted()
 }

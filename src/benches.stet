@@ -1,0 +1,129 @@
+// Catalogers' benches: which have pieces, and what can be done with the pieces on one.
+import calls
+import unicode
+import server/backend { Staff }
+import ../share/fragments { FragmentId }
+import ../share/groups { Group }
+import ../share/pairs { NamedPair, Pair }
+import ../share/places { Owner }
+import ./bench { BenchTest, Fetch, fetches, has_no_surprise }
+import ./grouping
+import ./history { LogLine }
+import ./naming
+import ./state { State }
+import ./trays
+
+pub data BenchSummary { owner: Owner, piece_count: Int }
+
+pub data BenchList { own_id: Text, in_use: List<BenchSummary> }
+
+pub data BenchGroup { key id: FragmentId, pieces: List<Fetch>, waiting_count: Size }
+
+// A waiting test whose fragment `missing` is somewhere else.
+pub data Need { test: NamedPair, asked_at: Moment, missing: FragmentId }
+
+// `to_fetch` has each missing group once, however many tests need it.
+pub data OpenBench {
+  owner: Owner,
+  groups: List<BenchGroup>,
+  notes: List<LogLine>,
+  ready: List<BenchTest>,
+  needs: List<Need>,
+  to_fetch: List<Fetch>,
+}
+
+// Gives them by their owners' names.
+export query list(staff: Staff, db: State) -> BenchList {
+  in_use = db.holders(staff).map(id => BenchSummary {
+    owner: naming.owner(staff, db, id),
+    piece_count: db.pieces_with(staff, id).size,
+  })
+
+  BenchList { own_id: staff.id, in_use: in_use.sorted_by(it => unicode.name_key(it.owner.name)) }
+}
+
+// Whoever has an account has a bench, so that one outlasts its owner's role.
+export query get(staff: Staff, db: State, owner_id: Text) -> OpenBench {
+  // It has just the pieces that are on it.
+  claim if succeeds and db.is_valid() {
+    every id: FragmentId {
+      (any group in result.groups { fetches(group.pieces, id) }) == is_on(db, owner_id, id)
+    }
+  }
+
+  // It shows every waiting test that involves one of them, and no other.
+  claim if succeeds {
+    every pair: Pair {
+      (any it in result.ready { it.test.pair == pair })
+        == (db.is_waiting(pair) and count_on(db, owner_id, pair) == 2)
+    }
+  }
+
+  claim if succeeds {
+    every pair: Pair {
+      (any it in result.needs { it.test.pair == pair })
+        == (db.is_waiting(pair) and count_on(db, owner_id, pair) == 1)
+    }
+  }
+
+  claim if succeeds and db.is_valid() {
+    every group in result.groups { is_truly_shown(db, group) }
+  }
+
+  // Each test that needs more names the fragment that's elsewhere, and all of that one's group is
+  // there to be fetched.
+  claim if succeeds and db.is_valid() {
+    has_no_surprise(db, result.to_fetch) and every it in result.needs {
+      it.test.pair.names(it.missing)
+        and not is_on(db, owner_id, it.missing)
+        and fetches(result.to_fetch, it.missing)
+    }
+  }
+
+  if not db.names.has(owner_id) { fail calls.not_found("There's no such bench.") }
+  ids = db.pieces_with(staff, owner_id)
+  here = Set.of(ids)
+  waiting = db.waiting(staff)
+    .filter(pair => here.has(pair.first.fragment) or here.has(pair.second.fragment))
+    .sorted_by(pair => (asked_at(staff, db, pair), pair))
+  ready = waiting.filter(pair => here.has(pair.first.fragment) and here.has(pair.second.fragment))
+  needs = waiting.filter_map(pair => need_of(staff, db, pair, here))
+  OpenBench {
+    owner: naming.owner(staff, db, owner_id),
+    groups: grouping.groups_of(db, ids).map(group => bench_group(staff, db, group)),
+    notes: history.notes_on(staff, db, ids),
+    ready: bench.cards(staff, db, ready),
+    needs,
+    to_fetch: bench.fetch_list(staff, db, needs.map(it => it.missing)),
+  }
+}
+
+fn bench_group(staff: Staff, db: State, group: Group) -> BenchGroup {
+  BenchGroup {
+    id: group.id(),
+    pieces: group.pieces.map(piece => bench.fetch(staff, db, piece.id, group.id())),
+    waiting_count: trays.waiting_for(staff, db, group).size,
+  }
+}
+
+fn need_of(staff: Staff, db: State, pair: Pair, here: Set<FragmentId>) -> Need? {
+  missing = try trays.fragments_of(pair).first_where(id => not here.has(id))
+  Need { test: naming.pair(db, pair), asked_at: asked_at(staff, db, pair), missing }
+}
+
+fn asked_at(staff: Staff, db: State, waiting: Pair) -> Moment { db.asks(staff, waiting)[0].at }
+
+spec fn is_on(db: State, owner_id: Str, id: FragmentId) -> Bool { db.place(id).holder == owner_id }
+
+spec fn count_on(db: State, owner_id: Str, test: Pair) -> Int {
+  (if is_on(db, owner_id, test.first.fragment) { 1 } else { 0 })
+    + (if is_on(db, owner_id, test.second.fragment) { 1 } else { 0 })
+}
+
+// It's whole, and it can go back just when no waiting test involves any of its pieces.
+spec fn is_truly_shown(db: State, group: BenchGroup) -> Bool {
+  has_no_surprise(db, group.pieces) and (group.waiting_count > 0) == any pair: Pair {
+    db.is_waiting(pair)
+      and (fetches(group.pieces, pair.first.fragment) or fetches(group.pieces, pair.second.fragment))
+  }
+}
