@@ -85,9 +85,14 @@ h1 .badge { font-family: var(--font-sans); letter-spacing: normal; vertical-alig
 .fetch.joined { border-color: var(--gold) }
 .fetch h3 { margin: 0; font: 600 0.85rem var(--font-sans) }
 .whereabouts { display: block; font-size: 0.875em; color: var(--muted-foreground) }
-.whereabouts b { color: var(--foreground); font-weight: 600 }
+
+/* Benches */
+.benches { --gap: 0.5rem 1.5rem; max-width: none; padding: 0; list-style: none }
+.with-aside :is(.pieces, .ready, .needs) { gap: 1rem }
+.need { --gap: 0.5rem }
+.need > .row h3 { margin: 0; font-size: 1.05rem }
 
 @media print {
   .screen-only { display: none }
-  .test { break-inside: avoid }
+  .test, .need { break-inside: avoid }
 }

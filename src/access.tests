@@ -83,7 +83,8 @@ fn set_up_users(name: Str) -> Customer {
     staff: [copy admin, copy clerk],  // They may see every user's data.
     staff_only: [
       "/_calls/people/*", "/_calls/cataloging/*", "/_calls/deciding/*", "/_calls/bench/*",
-      "/_calls/history/*", "/_calls/register/*", "/_calls/photos/*", "/_calls/moving/*", "/_calls/benches/*",
+      "/_calls/history/*", "/_calls/register/*", "/_calls/photos/*", "/_calls/moving/*",
+      "/_calls/benches/*",
     ],
     refused: [(signed_out, "/_calls/account/my_name"), (clerk, only_for_admins)],
     leavers: [(leaver, admin.new_call(Server.people.set_disabled(leaver_id, true)))],

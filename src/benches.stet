@@ -122,8 +122,10 @@ spec fn count_on(db: State, owner_id: Str, test: Pair) -> Int {
 
 // It's whole, and it can go back just when no waiting test involves any of its pieces.
 spec fn is_truly_shown(db: State, group: BenchGroup) -> Bool {
-  has_no_surprise(db, group.pieces) and (group.waiting_count > 0) == any pair: Pair {
-    db.is_waiting(pair)
-      and (fetches(group.pieces, pair.first.fragment) or fetches(group.pieces, pair.second.fragment))
-  }
+  has_no_surprise(db, group.pieces)
+    and (group.waiting_count > 0) == any pair: Pair {
+      db.is_waiting(pair)
+        and (fetches(group.pieces, pair.first.fragment)
+          or fetches(group.pieces, pair.second.fragment))
+    }
 }

@@ -1,4 +1,4 @@
-// A tray is a group with every waiting test that involves it, so that its pieces come out once.
+// A tray is a group with every waiting test that involves it, so that they can be tried together.
 part proofs/trays
 
 import server/backend { Staff }

@@ -6,6 +6,7 @@ import ./layout { Layout }
 import ./account_screen
 import ./ask_screen
 import ./catalog_screen
+import ./desk/bench_screen
 import ./desk/log_screen
 import ./desk/register_screen
 import ./desk/test_screen

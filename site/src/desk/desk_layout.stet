@@ -2,7 +2,9 @@
 import router
 import widgets/tabs
 import /src/bench
+import /src/benches { BenchSummary }
 import ../layout { Shell }
+import ./whereabouts { address_of_bench }
 
 table Section | title: Str     | address: Href {
   trays       | "Trays"        | "/desk"
@@ -12,6 +14,7 @@ table Section | title: Str     | address: Href {
 
 pub view DeskLayout(children: view()) in Shell {
   live waiting_count = await Server.bench.waiting_count()
+  live bench_list = await Server.benches.list()
   live section = Section.from_name(router.segments().get(1) else "") else :trays
 
   <main class="flow">
@@ -20,7 +23,13 @@ pub view DeskLayout(children: view()) in Shell {
         <h1>"Desk"</h1><p>"{@waiting_count.with_noun("test is", "tests are")} waiting."</p>
       </hgroup>
       <a class="button" href="/people">"People"</a>
+      <a class="button primary" href={address_of_bench(@bench_list.own_id)}>"My bench"</a>
     </header>
+    if not @bench_list.in_use.is_empty() {
+      <ul class="row benches" aria-label="Benches that have pieces">
+        for it in @bench_list.in_use key it.owner.id { <BenchLink summary={it}/> }
+      </ul>
+    }
     <tabs.Tabs
       id="desk"
       aria-label="Desk"
@@ -32,4 +41,12 @@ pub view DeskLayout(children: view()) in Shell {
     </tabs.Tabs>
     <tabs.Panel id="desk" class="stack">children()</tabs.Panel>
   </main>
+}
+
+view BenchLink(summary: BenchSummary) {
+  <li>
+    <a href={address_of_bench(summary.owner.id)}><bdi>{summary.owner.name}</bdi>"’s bench"</a>
+    " "
+    <span class="badge">{summary.piece_count.with_noun("piece", "pieces")}</span>
+  </li>
 }

@@ -1,7 +1,9 @@
 // The three moves. Each sends its pieces as they're drawn, and the server refuses if they're no
 // longer so.
 import icons { Icon }
+import widgets/dialog
 import widgets/toasts
+import /share/fragments { FragmentId }
 import /share/groups
 import /share/places { Errand, SeenPiece }
 import /src/bench { Fetch }
@@ -33,6 +35,32 @@ pub view TakeOverButton(group: [Fetch]) {
   >
     "Take over"
   </button>
+}
+
+pub view PutBackButton(group: [Fetch], waiting_count: Size) {
+  <button
+    class="small screen-only"
+    aria-label="Put back {title_of(group)}"
+    on.click={await put_back(group[0].id, title_of(group), as_seen(group), waiting_count)}
+  >
+    "Put back"
+  </button>
+}
+
+// These are the values at the press, so a change while the question is open stops the move.
+fn put_back(id: FragmentId, title: Text, seen: List<SeenPiece>, waiting_count: Size) {
+  if waiting_count > 0 {
+    waiting = waiting_count.with_noun("test is", "tests are")
+    is_sure = await dialog.confirm(
+      "Put back {title}?",
+      detail: "{waiting} waiting for it, so it would have to come out again.",
+      accept: "Put back",
+    )
+    if not is_sure { return }
+  }
+
+  await Server.moving.put_back(id, seen, waiting_count)
+  toasts.show("Put {title} back in the store.", kind: :success)
 }
 
 pub fn is_mine(piece: Fetch) -> Bool { piece.location.bench?.is_me == true }

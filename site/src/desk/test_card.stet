@@ -11,16 +11,18 @@ import ../layout { Field }
 import ../parts { Blockers, TestName }
 
 // The children go beside its name. `on.unsaved` says whether it holds a note that isn't saved yet.
-// If it `has_left` its tray, `shown` is out of date, and it's only there to save that note.
-pub view TestCard(shown: BenchTest, children: view(), has_left: Bool = false, on.unsaved: Bool) {
+// Once it has left its list, `why_gone` says so. Then `shown` is out of date, and it's only there
+// to save that note.
+pub view TestCard(shown: BenchTest, children: view(), why_gone: Str? = none, on.unsaved: Bool) {
   var note = ""
+  live has_left = why_gone is not none
   live decision = calls.deciding_on(shown.standing)
   live status = shown.standing.status
-  live is_open = @status.is_open and not shown.askers.is_empty() and not has_left
+  live is_open = @status.is_open and not shown.askers.is_empty() and not @has_left
 
   // Once it has left, it stays until it's saved or discarded, even if the text is rubbed out.
   task report_note {
-    run while not has_left
+    run while not @has_left
     restart on @note.is_empty()
 
     on.unsaved(not @note.is_empty())
@@ -50,12 +52,10 @@ pub view TestCard(shown: BenchTest, children: view(), has_left: Bool = false, on
   <article class="card stack test" aria-label={shown.test.title()} tabindex="-1">
     <div class="row">
       <h2><TestName test={shown.test}/></h2>
-      if not has_left { <span class="end">children()</span> }
+      if not @has_left { <span class="end">children()</span> }
     </div>
-    if has_left {
-      <p class="warning" role="status">
-        "This test has left the tray, but you can still save your note."
-      </p>
+    if why_gone is some(why) {
+      <p class="warning" role="status">"{why}, but you can still save your note."</p>
     } else {
       <Askers askers={shown.askers}/>
       <Blockers joins={shown.blockers}/>
@@ -70,7 +70,7 @@ pub view TestCard(shown: BenchTest, children: view(), has_left: Bool = false, on
       <div class="row">
         if @is_open { <button class="primary screen-only">"Record result"</button> }
         <button class="screen-only" name="is_note_only" value="true">"Save note only"</button>
-        if has_left {
+        if @has_left {
           <button type="button" class="ghost screen-only" on.click={clear_note()}>"Discard"</button>
         }
         if @is_open and shown.rival_count > 0 {

@@ -19,7 +19,8 @@ view TraysScreen(limit: Size = trays_at_a_time) at "/desk" in DeskLayout {
     </div>
   } else {
     <p class="muted">
-      "A tray has every waiting test of one group, so its pieces only come out once."
+      "A tray has every waiting test of one group, but its pieces may be wanted for other tests too. "
+      "Take it out to your bench, which shows those, and says when each piece can go back."
     </p>
     <ul class="gallery">
       for tray in @listed.trays key tray.group.id() { <TrayCard tray={tray}/> }

@@ -1,0 +1,106 @@
+// One cataloger's bench: its pieces, and every waiting test that involves them. It prints as a
+// worksheet.
+import icons { Icon }
+import locale
+import /src/bench { Fetch }
+import /src/benches { BenchGroup, Need }
+import ../layout { Shell }
+import ../parts { TestName }
+import ./fetch_list { FetchGroup, by_group }
+import ./log_list { LogList, address_of }
+import ./move_buttons { PutBackButton, TakeOutButton, TakeOverButton, title_of }
+import ./test_cards { TestCards }
+
+view BenchScreen(owner_id: Text) at "/desk/benches/{owner_id}" in Shell {
+  live found = await Server.benches.get(owner_id)
+  live is_own = @found.owner.is_me
+  live piece_count = @found.groups.sum(group => group.pieces.size)
+  live missing_groups = by_group(@found.to_fetch)
+  live group_ids = Map.of(@found.to_fetch, it => (it.id, it.group_id))
+
+  <title>"{@found.owner.name}’s bench"</title>
+  <main class="flow">
+    <header>
+      <hgroup>
+        <h1><bdi>{@found.owner.name}</bdi>"’s bench"</h1>
+        <p>"{@piece_count.with_noun("piece", "pieces")} out"</p>
+      </hgroup>
+      <button class="screen-only" on.click={Window.print()}>
+        <Icon name={icons.printer}/>"Print"
+      </button>
+    </header>
+    <div class="with-aside pieces-first">
+      <div>
+        <section class="pieces">
+          <h2>"Pieces"</h2>
+          if @found.groups.is_empty() {
+            <p class="muted">"Nothing is on this bench. " <a href="/desk">"Choose a tray"</a></p>
+          }
+          for group in @found.groups { <GroupOnBench group={group} is_own={@is_own}/> }
+        </section>
+        <LogList title="Handling notes" lines={@found.notes}/>
+      </div>
+      <div>
+        <section class="ready">
+          <h2>"Ready to try"</h2>
+          if @found.ready.is_empty() {
+            <p class="muted">"No waiting test has both of its fragments here."</p>
+          }
+          <TestCards tests={@found.ready} sheet={:bench}/>
+        </section>
+        <section class="needs">
+          <h2>"Needs more pieces"</h2>
+          if @found.needs.is_empty() {
+            <p class="muted">"No waiting test has just one of its fragments here."</p>
+          }
+          for need in @found.needs key need.test.pair {
+            group_id = @group_ids.get(need.missing) else panic("it's a piece to fetch")
+            missing = @missing_groups.get(group_id) else panic("it has that piece")
+            <NeedCard need={need} missing={missing} is_own={@is_own}/>
+          }
+        </section>
+      </div>
+    </div>
+  </main>
+}
+
+view GroupOnBench(group: BenchGroup, is_own: Bool) {
+  <FetchGroup pieces={group.pieces} is_on_bench={true}>
+    <div class="row">
+      if group.waiting_count == 0 {
+        <span class="badge success waiting">"Can go back"</span>
+      } else {
+        <span class="badge primary waiting">
+          {group.waiting_count.with_noun("waiting test", "waiting tests")}
+        </span>
+      }
+      <span class="row end">
+        if not is_own { <TakeOverButton group={group.pieces}/> }
+        <PutBackButton group={group.pieces} waiting_count={group.waiting_count}/>
+      </span>
+    </div>
+  </FetchGroup>
+}
+
+// A move brings the group to my bench, so it's no help to a test on a colleague's.
+view NeedCard(need: Need, missing: [Fetch], is_own: Bool) {
+  <article class="card stack need" aria-label="Pieces for {need.test.title()}">
+    <div class="row">
+      <h3><TestName test={need.test}/></h3>
+      <a class="end screen-only" href={address_of(need.test.pair)}>"See them together"</a>
+    </div>
+    <small class="muted">"First asked {locale.date_time(need.asked_at)}"</small>
+    <FetchGroup pieces={missing}>
+      if is_own and missing[0].location.bench is none {
+        <TakeOutButton
+          class="small"
+          aria-label="Take out {title_of(missing)}"
+          errand={:group(need.missing)}
+          pieces={missing}
+        />
+      } else if is_own {
+        <TakeOverButton group={missing}/>
+      }
+    </FetchGroup>
+  </article>
+}

@@ -1,0 +1,42 @@
+// The cards of a tray's or a bench's tests. One with an unsaved note stays, even once its test has
+// left the list.
+import /share/pairs { Pair }
+import /src/bench { BenchTest }
+import ./log_list { address_of }
+import ./test_card { TestCard }
+
+pub table Worksheet | why_gone: Str {
+  tray              | "This test has left the tray"
+  bench             | "This test is no longer ready to try here"
+}
+
+pub view TestCards(tests: [BenchTest], sheet: Worksheet) {
+  var with_notes = Map<Pair, BenchTest>()
+  live listed = Set.of(tests.map(it => it.test.pair))
+  live left = @with_notes.values().filter(it => not @listed.has(it.test.pair))
+  live cards = in_order(tests + @left, sheet)
+
+  fn set_unsaved(test: BenchTest, is_unsaved: Bool) {
+    pair = test.test.pair
+    if is_unsaved == @with_notes.has(pair) { return }  // Each card reports as it appears.
+    if is_unsaved { @with_notes[pair] = test } else { _ = @with_notes.swap_remove(pair) }
+  }
+
+  for test in @cards key test.test.pair {
+    <TestCard
+      shown={test}
+      why_gone={if @listed.has(test.test.pair) { none } else { sheet.why_gone }}
+      on.unsaved={set_unsaved(test, value)}
+    >
+      <a class="screen-only" href={address_of(test.test.pair)}>"See them together"</a>
+    </TestCard>
+  }
+}
+
+// This is the server's order, so a card that has left stays where it was.
+fn in_order(cards: [BenchTest], sheet: Worksheet) -> List<BenchTest> {
+  match sheet {
+    :tray => cards.sorted_by(it => (it.test.first.edge, it.askers[0].at))
+    :bench => cards.sorted_by(it => (it.askers[0].at, it.test.pair))
+  }
+}
