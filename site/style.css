@@ -84,11 +84,12 @@ h1 .badge { font-family: var(--font-sans); letter-spacing: normal; vertical-alig
 .fetch { border-inline-start: 3px solid var(--border); padding-inline-start: 0.75rem }
 .fetch.joined { border-color: var(--gold) }
 .fetch h3 { margin: 0; font: 600 0.85rem var(--font-sans) }
+.fetch > .list { margin-bottom: 0 }
 .whereabouts { display: block; font-size: 0.875em; color: var(--muted-foreground) }
 
 /* Benches */
 .benches { --gap: 0.5rem 1.5rem; max-width: none; padding: 0; list-style: none }
-.with-aside :is(.pieces, .ready, .needs) { gap: 1rem }
+.with-aside :is(.pieces + section, .needs) { margin-top: 1rem }
 .need { --gap: 0.5rem }
 .need > .row h3 { margin: 0; font-size: 1.05rem }
 

@@ -17,6 +17,7 @@ import ./main { play }
 import ./moving { seen_for }
 import ./people { invited }
 import ./trays { ModelTest, model_group, model_status, model_waiting }
+import ./history
 
 const piece_count = 6
 
@@ -121,9 +122,11 @@ fn make_move(edit model: Model, press: Press, people: [Person], who: Int) {
   }
 }
 
+fn name_of(people: [Person], who: Int?) -> Text? { who.map(it => copy people[it].name) }
+
 fn check_pieces(model: Model, people: [Person], pieces: [Fetch]) {
   for piece in pieces {
-    expect piece.location.bench?.name == model.holder(piece.id).map(who => copy people[who].name)
+    expect piece.location.bench?.name == name_of(people, model.holder(piece.id))
     expect piece.location.trips == model.moves.count(it => it.id == piece.id and it.from is none)
     expect piece.shelf == "Drawer {piece.id}" and piece.is_fragile == (piece.id == 5)
   }
@@ -162,6 +165,12 @@ fn check_desk(model: Model, people: [Person]) {
 
   for id in 1..=piece_count {
     check_pieces(model, people, people[0].client.send(Server.bench.tray(id)).to_fetch)
+    moves = people[0].client.send(Server.history.file(id)).moves
+    expect moves.map(it => [it.from, it.to, some(it.cataloger)])
+      == model.moves.filter(it => it.id == id).reversed().map(it => {
+        [name_of(people, it.from), name_of(people, it.to), name_of(people, it.mover)]
+      })
+
     expect model_group(model.tests, id).all(other => model.holder(other) == model.holder(id))
   }
 }

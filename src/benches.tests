@@ -1,6 +1,7 @@
 // The ticket's cases, through the page. moving.tests has those that need no bench's page.
 import test_tabs { BrowserTab, becomes_true, css }
-import server/scenarios { TestClient }
+import server/scenarios { TestClient, kill, start }
+import ./account { signed_in }
 import ./asking { ask, pair_of }
 import ./bench { record_on }
 import ./deciding { decide, take_back }
@@ -10,6 +11,7 @@ import ./moving {
   Desk, busy_desk, desk_with_tray_out, empty_desk, expect_pieces_first, holders, move_counts,
   page_of_5b_6d, put_back_now, take_out_now, take_over_now, trips,
 }
+import ./people
 
 pub fn open_bench(cataloger: TestClient) -> BrowserTab {
   tab = cataloger.open_tab("/desk")
@@ -199,5 +201,50 @@ test "a withdrawal moves nothing, and the bench then says that its piece can go 
     expect scholars.count(css(".pieces")) == 0 and scholars.is_visible("Go to the first page")
     tab.visit("/desk/benches/nobody")
     expect tab.is_visible("There's no such bench.")
+  })
+}
+
+test "a disabled or demoted cataloger's bench can be cleared, and every move outlasts a restart"
+    with scenarios, test_tabs {
+  is_disabled = each(true, false)
+  play(() => {
+    (Desk { zainab, omar, .. }, admin) = (desk_with_tray_out(), signed_in("admin"))
+    id = zainab.send(Server.benches.list()).own_id
+    admin.send(
+      if is_disabled {
+        Server.people.set_disabled(id, true)
+      } else {
+        Server.people.set_role(id, :scholar)
+      }
+    )
+    expect zainab.send(Server.benches.get(id)) fails _
+
+    scenarios.wait(2m)
+    tab = omar.open_tab("/desk")
+    tab.click("zainab’s bench")
+    tab.click("Put back IM 2")
+    tab.click(css("dialog button", text: "Put back"))
+    tab.click("Take over IM 3")
+    expect pieces(tab) == "IM 1, IM 4, IM 5"
+    expect listed_benches(omar) == ["omar’s bench 1 piece", "zainab’s bench 3 pieces"]
+
+    files = List.filled_by(8, i => omar.send(Server.history.file(i + 1)))
+    kill()
+    start([])
+    expect List.filled_by(8, i => omar.send(Server.history.file(i + 1))) == files
+
+    tab.visit("/fragments/2")
+    expect tab.texts(css(".whereabouts")) == ["In the store · 1 trip"]
+    expect tab.texts(css(".moves span"))
+      == ["From zainab’s bench to the store", "From the store to zainab’s bench"]
+    expect tab.texts(css(".moves small"))
+      == ["By omar, Mar 1, 2027, 9:02 AM", "By zainab, Mar 1, 2027, 9:00 AM"]
+    expect tab.count(css(".log")) == 0
+
+    tab.visit("/fragments/5")
+    expect tab.texts(css(".whereabouts")) == ["With zainab · 1 trip"]
+    tab.visit("/fragments/7")
+    expect tab.texts(css(".whereabouts")) == ["In the store · 0 trips"]
+      and tab.count(css(".moves")) == 0
   })
 }

@@ -1,10 +1,12 @@
-// The desk's log, with its handling notes, newest first. All of it is for catalogers only.
+// The desk's log, with its handling notes, and each piece's moves, newest first. All of it is for
+// catalogers only.
 import calls
 import fields
 import extra/data_table { ServerPage }
 import server/backend { Staff, Tx }
 import ../share/fragments { FragmentId, Remarks }
 import ../share/pairs { NamedPair, Pair }
+import ../share/places { Location }
 import ../share/results { LogKind }
 import ../share/searches { ListQuery }
 import ../share/typing
@@ -25,8 +27,11 @@ pub data LogLine {
 
 pub LogLine is fields.Fields
 
+// `from` and `to` each name a bench's owner, or are none for the store.
+pub data MoveLine { from: Text?, to: Text?, cataloger: Text, at: Moment }
+
 // What the desk knows of one fragment.
-pub data File { shelf: Text, lines: List<LogLine> }
+pub data File { shelf: Text, lines: List<LogLine>, location: Location, moves: List<MoveLine> }
 
 export query log(staff: Staff, db: State, query: ListQuery) -> ServerPage<LogLine> {
   search = Search(query)
@@ -38,7 +43,19 @@ export query log(staff: Staff, db: State, query: ListQuery) -> ServerPage<LogLin
 
 export query file(staff: Staff, db: State, id: FragmentId) -> File {
   shelf = Text(access.shelf(staff, access.fragment(db, id)))
-  File { shelf, lines: of_fragments(staff, db, [id]) }
+  moves = db.moves_of(staff, id).map(move => MoveLine {
+    from: move.from.map(holder => account.name_of(db, holder)),
+    to: move.to.map(holder => account.name_of(db, holder)),
+    cataloger: account.name_of(db, move.cataloger_id),
+    at: move.at,
+  })
+
+  File {
+    shelf,
+    lines: of_fragments(staff, db, [id]),
+    location: naming.location(staff, db, id),
+    moves,
+  }
 }
 
 // A note decides nothing, so it's saved whatever has become of its test since it was begun.

@@ -66,10 +66,7 @@ pub fn put_back_now(cataloger: TestClient, id: FragmentId) {
 }
 
 fn locations(cataloger: TestClient) -> List<places.Location> {
-  List.filled_by(8, i => {
-    listed_for(cataloger, :group(i + 1)).first_where(it => it.id == i + 1)?.location
-      else panic("a group has its own fragment")
-  })
+  List.filled_by(8, i => cataloger.send(Server.history.file(i + 1)).location)
 }
 
 // For IM 1 to IM 8, the initial of whoever has it, or a dash for the store.
@@ -83,7 +80,7 @@ pub fn trips(cataloger: TestClient) -> Text {
 }
 
 pub fn move_counts(cataloger: TestClient) -> Text {
-  locations(cataloger).map(it => "{it.move_count}").join("")
+  List.filled_by(8, i => "{cataloger.send(Server.history.file(i + 1)).moves.size}").join("")
 }
 
 test "taking out brings whole groups, and leaves those that I have" with scenarios {

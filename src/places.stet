@@ -56,6 +56,11 @@ pub spec fn State.has_in_one_place(self, pair: Pair) -> Bool {
   @place(pair.first.fragment).holder == @place(pair.second.fragment).holder
 }
 
+// Gives the newest first.
+pub fn State.moves_of(self, _: Staff, id: FragmentId) -> List<Move> {
+  @moves.all().under(id).reversed().values()
+}
+
 // The pieces on this person's bench, in the order that they were cataloged.
 pub fn State.pieces_with(self, _: Staff, holder: Str) -> List<FragmentId> {
   claim every id: FragmentId { result.has(id) == (@place(id).holder == holder) }

@@ -7,6 +7,7 @@ import ../../src/account
 import ../../src/catalog { EdgeState, Record, Tried }
 import ../../src/history
 import ./desk/log_list { LogList }
+import ./desk/whereabouts { MoveList, Whereabouts }
 import ./drawing/figure { Figure }
 import ./layout { Shell }
 import ./parts { EdgeLink, FragileBadge, TestName, VerdictBadge, provenance }
@@ -65,13 +66,21 @@ view DeskFile(record: Record) {
   <div class="card stack">
     <div class="row">
       <Icon name={icons.lock}/>
-      <p>
-        if file.shelf.is_blank() { "No place is recorded for it." } else { "Kept in {file.shelf}" }
-      </p>
+      <div>
+        <p>
+          if file.shelf.is_blank() {
+            "No shelf is recorded for it."
+          } else {
+            "Kept in {file.shelf}"
+          }
+        </p>
+        <Whereabouts location={file.location}/>
+      </div>
       <a class="end" href="/desk/trays/{record.id}">"Open its tray"</a>
     </div>
     <PhotographButtons record={record}/>
     <LogList title="From the desk's log" lines={file.lines}/>
+    <MoveList moves={file.moves}/>
   </div>
 }
 

@@ -1,6 +1,7 @@
-// Where a piece is, and how often it has been out.
+// Where a piece is, how often it has been out, and its moves.
 import locale
 import /share/places { Location }
+import /src/history { MoveLine }
 
 pub view Whereabouts(location: Location) {
   <span class="whereabouts">
@@ -19,6 +20,30 @@ pub view Outing(location: Location) {
   left_at = location.left_at else return
 
   <span class="whereabouts">"Out since {locale.date_time(left_at)} · {trips(location)}"</span>
+}
+
+pub view MoveList(moves: [MoveLine]) {
+  if not moves.is_empty() {
+    <section>
+      <h2>"Moves"</h2>
+      <ul class="list moves">
+        for i, move in moves key moves.size - i {
+          <li>
+            <div>
+              <span>
+                "From " <PlaceName owner={move.from}/> " to " <PlaceName owner={move.to}/>
+              </span>
+              <small>"By " <bdi>{move.cataloger}</bdi>", {locale.date_time(move.at)}"</small>
+            </div>
+          </li>
+        }
+      </ul>
+    </section>
+  }
+}
+
+view PlaceName(owner: Text?) {
+  if owner is some(name) { <bdi>{name}</bdi>"’s bench" } else { "the store" }
 }
 
 fn trips(location: Location) -> Text { location.trips.with_noun("trip", "trips") }
