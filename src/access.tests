@@ -7,6 +7,7 @@ import server/scenarios { Reply, TestClient, anonymous }
 import server/two_worlds
 import ../share/entries { Entry, Labels }
 import ../share/fragments { Place, Remarks }
+import ../share/places { SeenPiece }
 import ../share/results { Verdict }
 import ./account { joined, signed_in }
 import ./asking { ask, edge_of, pair_of }
@@ -14,10 +15,11 @@ import ./cataloging { add_fragment, open_desk, plain_entry, relabel }
 import ./deciding { decide, make_join, seen_now, take_back }
 import ./history { write_note }
 import ./main { play }
-import ./moving { put_back_now, take_out_now, take_over_now }
+import ./moving { Desk, busy_desk, put_back_now, seen_for, take_out_now, take_over_now }
 import ./people { invite_and_withdraw, invited }
 import ./photos { add_photo }
 import ./catalog
+import ./benches
 
 // This fails if a user can see or change what's another's, or use what's only for staff. It finds
 // each export by itself. What the app is meant to share is listed here.
@@ -229,6 +231,33 @@ fn reshelve_and_undo(cataloger: TestClient, shelves: [Place], reason: Remarks) -
   }
 
   cataloger.post_call(Server.deciding.undo(seen_now(cataloger, "2B", "3D"), reason))
+}
+
+test "a scholar can't tell that pieces have been moved, or who has them" with scenarios {
+  set_time_limit(5m)
+  two_worlds.run(play, worlds => {
+    Desk { zainab, omar, ann } = busy_desk()
+    _ = worlds.secretly(owner: zainab, outsiders: [ann, anonymous()], () => {
+      take_out_now(omar, :tray(1))
+      put_back_now(zainab, 2)
+      take_over_now(zainab, 3)
+      zainab.post_call(Server.moving.take_out(:group(6), seen_for(zainab, :group(6))))
+    })
+
+    ann.send(Server.asking.withdraw(pair_of("1B", "3D")))
+    ann.send(Server.asking.withdraw(pair_of("2B", "3A")))
+    ask(ann, "5A", "7C")
+
+    // These guesses would be right if the pieces had stayed in the store.
+    guess: List<SeenPiece> = [SeenPiece { id: 3, move_count: 0 }]
+    expect ann.send(Server.moving.take_out(:group(3), guess)) fails e and e.kind is :forbidden
+    expect ann.send(Server.moving.take_over(3, guess)) fails e and e.kind is :forbidden
+    expect ann.send(Server.moving.put_back(3, guess, 0)) fails e and e.kind is :forbidden
+    expect ann.send(Server.history.file(3)) fails e and e.kind is :forbidden
+    expect ann.send(Server.benches.list()) fails e and e.kind is :forbidden
+    own_id = zainab.send(Server.benches.list()).own_id
+    expect ann.send(Server.benches.get(own_id)) fails e and e.kind is :forbidden
+  })
 }
 
 test "no request breaks a rule or panics" (seed: request_search.Seed) with scenarios {

@@ -1,11 +1,12 @@
-// Proves that a scholar can't tell what anyone else has asked for or what a handling note says, and
-// that a shelf isn't copied to where they could see it. Nothing calls this code. It makes the same
-// call on two servers, and compares what comes of it, refusals included.
+// Proves that a scholar can't tell what anyone else has asked for, what a handling note says or who
+// has a piece, and that a shelf isn't copied to where they could see it. Nothing calls this code.
+// It makes the same call on two servers, and compares what comes of it, refusals included.
 import calls { Edit, Seen }
 import server/backend { Staff, Tx, User }
 import ../share/entries { Entry }
 import ../share/fragments { FragmentId, Place, Remarks }
 import ../share/pairs { Edge, Pair }
+import ../share/places { Errand, SeenPiece }
 import ../share/results { Verdict }
 import ../share/searches { ListQuery, SearchText }
 import ./account
@@ -14,12 +15,13 @@ import ./catalog
 import ./cataloging
 import ./deciding { Standing }
 import ./history
+import ./moving
 import ./overview
 import ./photos
 import ./state { State }
 
 // All that a scholar may know. The two can differ in anything else: in everyone else's requests,
-// in the scholar's own place in a line, in the whole log, and in any table that's added later.
+// in the scholar's own place in a line, in the whole log, in where the pieces are, and in any table that's added later.
 spec fn look_alike(one: State, other: State, user_id: Str) -> Bool {
   identical(one.fragments, other.fragments) and look_alike_outside_catalog(one, other, user_id)
 }
@@ -205,6 +207,28 @@ pub fn nobody_sees_a_note(
   claim result
 
   _ = outcome(() => history.add_note(staff, edit db, edit tx, pair, note))
+  proof_only(look_alike(old db, db, watcher_id))
+}
+
+pub type Move = take_out(Errand) | take_over(FragmentId) | put_back(FragmentId, told_waiting: Size)
+
+// Nor does a move show.
+pub fn nobody_sees_a_move(
+  edit db: State,
+  staff: Staff,
+  edit tx: Tx,
+  move: Move,
+  seen: List<SeenPiece>,
+  watcher_id: Str,
+) -> ProofOnly<Bool> fails nothing {
+  claim result
+
+  _ = outcome(() => match move {
+    :take_out(errand) => moving.take_out(staff, edit db, edit tx, errand, seen)
+    :take_over(id) => moving.take_over(staff, edit db, edit tx, id, seen)
+    :put_back(id, told_waiting) => moving.put_back(staff, edit db, edit tx, id, seen, told_waiting)
+  })
+
   proof_only(look_alike(old db, db, watcher_id))
 }
 
