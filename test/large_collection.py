@@ -130,6 +130,34 @@ def read_crowd(pair):
     return len(crowd)
 
 
+def as_seen(pieces):
+    return [{"id": piece["id"], "move_count": piece["location"]["move_count"]} for piece in pieces]
+
+
+# The crowded tray brings nearly the whole collection to one bench. The long group then goes back,
+# so that hundreds of tests need it, and comes out again.
+def check_bench():
+    pieces = call("bench/tray", fragment=FRAGMENTS)["to_fetch"]
+    assert len(pieces) > FRAGMENTS - 10
+    timed("moving/take_out", errand={"tray": FRAGMENTS}, seen=as_seen(pieces))
+    benches = timed("benches/list")
+    assert [bench["piece_count"] for bench in benches["in_use"]] == [len(pieces)]
+    assert all(tray["has_piece_out"] for tray in timed("bench/list", limit=FRAGMENTS)["trays"])
+    timed("bench/tray", fragment=FRAGMENTS)
+
+    bench = timed("benches/get", owner_id=benches["own_id"])
+    assert len(bench["ready"]) + len(bench["needs"]) == call("bench/waiting_count")
+    chain = bench["groups"][0]
+    seen, waiting = as_seen(chain["pieces"]), chain["waiting_count"]
+    timed("moving/put_back", fragment=1, seen=seen, told_waiting=waiting)
+
+    bench = timed("benches/get", owner_id=benches["own_id"])
+    assert len(bench["needs"]) == waiting and len(bench["to_fetch"]) == CHAIN
+    timed("moving/take_out", errand={"group": 1}, seen=as_seen(bench["to_fetch"]))
+    file = timed("history/file", id=1)
+    assert file["location"]["trips"] == 2 and len(file["moves"]) == 3
+
+
 with tempfile.TemporaryDirectory() as data:
     admin = {"ADMIN_EMAIL": "admin@example.com", "ADMIN_PASSWORD": "a-long-password"}
     settings = {**os.environ, **admin, "DATA": f"{data}/data"}
@@ -141,6 +169,7 @@ with tempfile.TemporaryDirectory() as data:
         check()
         check_neighbors()
         check_crowd()
+        check_bench()
     finally:
         server.terminate()
         server.wait()
