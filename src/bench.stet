@@ -257,13 +257,63 @@ pub fn pieces_for(staff: Staff, db: State, errand: Errand) -> List<FragmentId> {
     every id: FragmentId { result.has(id) == is_wanted(db, errand, id) }
   }
 
+  claim if succeeds and db.is_valid() {
+    every id in result { db.fragments.has(id) }
+  }
+
+  // No join leads out of them.
+  claim if succeeds and db.is_valid() {
+    every join: Pair {
+      if db.is_joined(join) {
+        result.has(join.first.fragment) == result.has(join.second.fragment)
+      }
+    }
+  }
+
   named: List<FragmentId> = match errand {
-    :tray(id) => fragments_on(trays.tray_for(grouping.group_of(db, id), db.waiting(staff)))
+    :tray(id) => named_on_tray(staff, db, id)
     :test(pair) => trays.fragments_of(pair)
     :group(id) => [id]
   }
 
   lifted_with(db, named).map(it => it.id)
+}
+
+fn named_on_tray(staff: Staff, db: State, own: FragmentId) -> List<FragmentId> {
+  claim if db.is_valid() { succeeds == db.fragments.has(own) }
+  claim if succeeds and db.is_valid() {
+    every id in result { db.fragments.has(id) }
+  }
+
+  claim if succeeds and db.is_valid() {
+    every id: FragmentId {
+      (any start in result { grouping.are_linked(db, start, id) }) == is_wanted(db, :tray(own), id)
+    }
+  }
+
+  found = trays.tray_for(grouping.group_of(db, own), db.waiting(staff))
+  prove if db.is_valid() { is_in_catalog(db, found) and has_its_tests(db, found) }
+  prove if db.is_valid() {
+    every id: FragmentId { found.group.has(id) == grouping.are_linked(db, own, id) }
+  }
+
+  prove if db.is_valid() {
+    every pair: Pair {
+      trays.involves(pair, found.group) == is_lifted_for(db, pair, own)
+    }
+  }
+
+  prove if db.is_valid() {
+    every id: FragmentId {
+      every start: FragmentId {
+        if is_needed(found, start) and grouping.are_linked(db, start, id) {
+          is_wanted(db, :tray(own), id)
+        }
+      }
+    }
+  }
+
+  fragments_on(found)
 }
 
 pub spec fn is_cataloged(db: State, errand: Errand) -> Bool {
@@ -304,13 +354,20 @@ spec fn has_its_tests(db: State, tray: Tray) -> Bool {
   }
 }
 
-// Whatever is joined to a piece to fetch is one too, and each that's fragile is marked.
+// Whatever is joined to a piece to fetch is one too, and each is truly described.
 pub spec fn has_no_surprise(db: State, to_fetch: [Fetch]) -> Bool {
-  (every it in to_fetch { it.is_fragile == is_cataloged_fragile(db, it.id) }) and every join: Pair {
+  (every it in to_fetch { is_true_of_piece(db, it) }) and every join: Pair {
     if db.is_joined(join) {
       fetches(to_fetch, join.first.fragment) == fetches(to_fetch, join.second.fragment)
     }
   }
+}
+
+spec fn is_true_of_piece(db: State, shown: Fetch) -> Bool {
+  shown.is_fragile == is_cataloged_fragile(db, shown.id)
+    and shown.location.bench?.id == db.place(shown.id).holder
+    and shown.location.trips == db.place(shown.id).trips
+    and shown.location.move_count == db.place(shown.id).move_count
 }
 
 pub spec fn fetches(to_fetch: [Fetch], id: FragmentId) -> Bool {
@@ -388,9 +445,7 @@ pub fn fetch_list(staff: Staff, db: State, named: [FragmentId]) -> List<Fetch> {
 
 pub fn fetch(staff: Staff, db: State, id: FragmentId, group_id: FragmentId) -> Fetch {
   claim succeeds == db.fragments.has(id)
-  claim if succeeds {
-    result.id == id and result.is_fragile == is_cataloged_fragile(db, id)
-  }
+  claim if succeeds { result.id == id and is_true_of_piece(db, result) }
 
   fragment = access.fragment(db, id)
   (number, is_fragile) = (fragment.details.number, fragment.details.is_fragile)

@@ -44,6 +44,8 @@ export query list(staff: Staff, db: State) -> BenchList {
 
 // Whoever has an account has a bench, so that one outlasts its owner's role.
 export query get(staff: Staff, db: State, owner_id: Text) -> OpenBench {
+  claim if db.is_valid() { succeeds == db.names.has(owner_id) }
+
   // It has just the pieces that are on it.
   claim if succeeds and db.is_valid() {
     every id: FragmentId {
@@ -82,33 +84,94 @@ export query get(staff: Staff, db: State, owner_id: Text) -> OpenBench {
 
   if not db.names.has(owner_id) { fail calls.not_found("There's no such bench.") }
   ids = db.pieces_with(staff, owner_id)
-  here = Set.of(ids)
-  waiting = db.waiting(staff)
-    .filter(pair => here.has(pair.first.fragment) or here.has(pair.second.fragment))
-    .sorted_by(pair => (asked_at(staff, db, pair), pair))
-  ready = waiting.filter(pair => here.has(pair.first.fragment) and here.has(pair.second.fragment))
-  needs = waiting.filter_map(pair => need_of(staff, db, pair, here))
+  (ready, needs) = tests_with(staff, db, Set.of(ids))
   OpenBench {
     owner: naming.owner(staff, db, owner_id),
-    groups: grouping.groups_of(db, ids).map(group => bench_group(staff, db, group)),
+    groups: groups_with(staff, db, ids),
     notes: history.notes_on(staff, db, ids),
-    ready: bench.cards(staff, db, ready),
+    ready,
     needs,
     to_fetch: bench.fetch_list(staff, db, needs.map(it => it.missing)),
   }
 }
 
+// Gives the tests that are ready, and those that need more. Each list has the oldest request first.
+fn tests_with(staff: Staff, db: State, here: Set<FragmentId>) -> (List<BenchTest>, List<Need>) {
+  claim every pair: Pair {
+    (any it in result.0 { it.test.pair == pair })
+      == (db.is_waiting(pair) and here.has(pair.first.fragment) and here.has(pair.second.fragment))
+  }
+
+  claim every pair: Pair {
+    (any it in result.1 { it.test.pair == pair })
+      == (db.is_waiting(pair) and here.has(pair.first.fragment) != here.has(pair.second.fragment))
+  }
+
+  claim every it in result.1 { it.test.pair.names(it.missing) and not here.has(it.missing) }
+
+  waiting = db.waiting(staff)
+    .filter(pair => here.has(pair.first.fragment) or here.has(pair.second.fragment))
+    .sorted_by(pair => (asked_at(staff, db, pair), pair))
+  ready = waiting.filter(pair => here.has(pair.first.fragment) == here.has(pair.second.fragment))
+  short = waiting.filter(pair => here.has(pair.first.fragment) != here.has(pair.second.fragment))
+  (bench.cards(staff, db, ready), short.map(pair => need(staff, db, pair, here)))
+}
+
+fn need(staff: Staff, db: State, pair: Pair, here: Set<FragmentId>) -> Need {
+  missing = if here.has(pair.first.fragment) { pair.second.fragment } else { pair.first.fragment }
+  Need { test: naming.pair(db, pair), asked_at: asked_at(staff, db, pair), missing }
+}
+
+fn groups_with(staff: Staff, db: State, ids: [FragmentId]) -> List<BenchGroup> {
+  claim if db.is_valid() {
+    succeeds == every id in ids { db.fragments.has(id) }
+  }
+
+  claim if succeeds and db.is_valid() {
+    every shown in result { is_truly_shown(db, shown) }
+  }
+
+  claim if succeeds and db.is_valid() {
+    every id in ids {
+      any shown in result { fetches(shown.pieces, id) }
+    }
+  }
+
+  claim if succeeds and db.is_valid() {
+    every shown in result {
+      every it in shown.pieces {
+        any id in ids { db.place(it.id).holder == db.place(id).holder }
+      }
+    }
+  }
+
+  groups = grouping.groups_of(db, ids)
+  prove every group in groups {
+    every id: FragmentId {
+      if db.is_valid() and group.has(id) { db.place(id).holder == db.place(group.id()).holder }
+    }
+  } by {
+    if db.is_valid() { grouping.group_is_in_one_place(db, group) }
+  }
+
+  groups.map(group => bench_group(staff, db, group))
+}
+
 fn bench_group(staff: Staff, db: State, group: Group) -> BenchGroup {
+  claim if grouping.is_group(db, group) { succeeds }
+  claim if succeeds {
+    every id: FragmentId { fetches(result.pieces, id) == group.has(id) }
+  }
+
+  claim if succeeds and db.is_valid() and grouping.is_group(db, group) {
+    is_truly_shown(db, result)
+  }
+
   BenchGroup {
     id: group.id(),
     pieces: group.pieces.map(piece => bench.fetch(staff, db, piece.id, group.id())),
     waiting_count: trays.waiting_for(staff, db, group).size,
   }
-}
-
-fn need_of(staff: Staff, db: State, pair: Pair, here: Set<FragmentId>) -> Need? {
-  missing = try trays.fragments_of(pair).first_where(id => not here.has(id))
-  Need { test: naming.pair(db, pair), asked_at: asked_at(staff, db, pair), missing }
 }
 
 fn asked_at(staff: Staff, db: State, waiting: Pair) -> Moment { db.asks(staff, waiting)[0].at }

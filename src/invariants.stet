@@ -8,6 +8,7 @@ pub spec fn State.is_valid(self) -> Bool {
     and @has_only_asked_results()
     and @joins_edges_once()
     and @keeps_joined_together()
+    and @places_real_pieces()
 }
 
 pub proof fn new_state_is_valid() { claim State {}.is_valid() }
@@ -33,6 +34,12 @@ spec fn State.joins_edges_once(self) -> Bool {
 spec fn State.has_no_rival_join(self, pair: Pair) -> Bool {
   every other: Pair {
     if @is_joined(other) and (other.has(pair.first) or other.has(pair.second)) { other == pair }
+  }
+}
+
+spec fn State.places_real_pieces(self) -> Bool {
+  every id: FragmentId {
+    if @places.row(id) is not none { @fragments.has(id) }
   }
 }
 
@@ -105,8 +112,12 @@ fn edge_invariants(before: State, after: State, edit checks: saved_state.Checks)
   proved require kept_edges
 }
 
-// Either a join or a move could leave two joined pieces apart.
-fn parts_no_join(before: State, after: State) -> Bool {
+// That no call breaks these rests on a valid state, so it's proved in `State.rules`.
+fn place_invariants(before: State, after: State, edit checks: saved_state.Checks) {
+  are_real = after.places.all_changes(before.places, (id, _, _) => after.fragments.has(id))
+    and after.fragments.all_changes(before.fragments, (_, _, saved) => saved is not none)
+  checks.guard_rule("only a fragment in the catalog has a place", are_real)
+
   joined_together = after.findings.all_changes(before.findings, (pair, _, finding) => {
     finding?.verdict != :join or after.are_together(pair)
   })
@@ -116,5 +127,5 @@ fn parts_no_join(before: State, after: State) -> Bool {
     tried.all(pair => after.findings.get(pair)?.verdict != :join or after.are_together(pair))
   })
 
-  joined_together and moved_together
+  checks.guard_rule("joined pieces are in the same place", joined_together and moved_together)
 }

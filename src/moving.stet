@@ -98,9 +98,22 @@ export mutation put_back(
     fail calls.invalid("That group is in the store already.")
   }
 
-  waiting_count = trays.waiting_for(staff, db, group).size
-  if waiting_count > told_waiting {
-    waiting = waiting_count.with_noun("test is", "tests are")
+  tests = trays.waiting_for(staff, db, group)
+  prove every id: FragmentId { shows(seen, id) == group.has(id) }
+  prove every pair: Pair {
+    trays.involves(pair, group)
+      == (shows(seen, pair.first.fragment) or shows(seen, pair.second.fragment))
+  }
+
+  prove if db.is_valid() {
+    every pair: Pair {
+      tests.has(pair) == (db.is_waiting(pair) and any it in seen { pair.names(it.id) })
+    }
+  }
+
+  if tests.size > told_waiting {
+    prove tests.has(tests.keys()[0])
+    waiting = tests.size.with_noun("test is", "tests are")
     fail calls.invalid("Nothing was put back, because {waiting} now waiting for this group.")
   }
 

@@ -88,11 +88,47 @@ pub spec fn State.differs_only_in_places(self, before: State) -> Bool {
 
 // Brings these pieces to one place. Any that's there already stays, with no move recorded.
 pub fn State.move(edit self, tx: saved_state.Tx, ids: [FragmentId], to: Holder) {
-  for id in ids {
+  claim @has_moved_just(old self, ids, to, tx.user_id, tx.now)
+
+  for done, id in ids {
+    invariant @has_moved_just(old self, ids[..done], to, tx.user_id, tx.now)
+
     was = @find(id)
     if was.holder == to { continue }
     move = Move { from: was.holder, to, cataloger_id: tx.user_id, at: tx.now }
     @moves.insert((id, was.move_count), move)
     @places.put(id, was.after(move))
+  }
+}
+
+// Each of these that was elsewhere has one more move, and nothing else has changed.
+spec fn State.has_moved_just(
+  self,
+  before: State,
+  ids: [FragmentId],
+  to: Holder,
+  cataloger_id: Str,
+  at: Moment,
+) -> Bool {
+  @differs_only_in_places(before) and every id: FragmentId {
+    (was, now) = (before.place(id), @place(id))
+    is_moved = ids.has(id) and was.holder != to
+    is_trip = was.holder is none
+    (if is_moved {
+      now.holder == to
+        and now.move_count == was.move_count + 1
+        and now.trips == was.trips + (if is_trip { 1 } else { 0 })
+        and now.left_at == (if is_trip { some(at) } else { was.left_at })
+    } else {
+      @places.row(id) == before.places.row(id)
+    })
+      and every number: Int {
+        if is_moved and number == was.move_count {
+          before.moves.row((id, number)) is none
+            and @moves.row((id, number)) == Move { from: was.holder, to, cataloger_id, at }
+        } else {
+          @moves.row((id, number)) == before.moves.row((id, number))
+        }
+      }
   }
 }

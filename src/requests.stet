@@ -71,6 +71,10 @@ pub fn State.waiting(self, _: Staff) -> List<Pair> {
 }
 
 pub fn State.pairs_naming(self, _: Staff, edge: Edge) -> List<Pair> {
+  claim every pair: Pair {
+    result.has(pair) == (not @line(pair).is_empty() and pair.has(edge))
+  }
+
   @tests.all_with_key(it => it.edge, edge).keys()
 }
 

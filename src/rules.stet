@@ -33,9 +33,11 @@ pub State is saved_state.Stored {
     log_rules(before, after, edit tx)
     move_rules(before, after, edit tx)
 
-    // No call breaks this invariant, though that can only be proved from a valid state.
+    // No call breaks `place_invariants`.
     if not tx.skips_proof {
-      proved require if before.is_valid() { parts_no_join(before, after) }
+      proved require if before.is_valid() {
+        after.keeps_joined_together() and after.places_real_pieces()
+      }
     }
   }
 
@@ -43,7 +45,11 @@ pub State is saved_state.Stored {
   fn invariants(before: State, after: State, edit checks: saved_state.Checks) {
     join_invariants(before, after, edit checks)
     edge_invariants(before, after, edit checks)
-    checks.guard_rule("joined pieces are in the same place", parts_no_join(before, after))
+    place_invariants(before, after, edit checks)
+
+    // The first two are parts of the third, which is too much to prove of a start at once.
+    proved require if before.is_valid() and checks.have_passed() { after.keeps_joined_together() }
+    proved require if before.is_valid() and checks.have_passed() { after.places_real_pieces() }
     proved require if before.is_valid() and checks.have_passed() { after.is_valid() }
   }
 }

@@ -21,7 +21,8 @@ import ./photos
 import ./state { State }
 
 // All that a scholar may know. The two can differ in anything else: in everyone else's requests,
-// in the scholar's own place in a line, in the whole log, in where the pieces are, and in any table that's added later.
+// in the scholar's own place in a line, in the whole log, in where the pieces are, and in any table
+// that's added later.
 spec fn look_alike(one: State, other: State, user_id: Str) -> Bool {
   identical(one.fragments, other.fragments) and look_alike_outside_catalog(one, other, user_id)
 }

@@ -321,3 +321,8 @@ test "joined pieces are in the same place" {
   expect broken_from(before, "zainab", db => force_result(edit db, pair, :mismatch, "")) == ""
   expect broken_from(before, "zainab", db => force_result(edit db, pair, :join, "ann")) == rule
 }
+
+test "only a fragment in the catalog has a place" {
+  expect broken_by("zainab", db => force_move(edit db, "zainab", [9], "zainab"))
+    == "only a fragment in the catalog has a place"
+}

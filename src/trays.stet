@@ -3,7 +3,7 @@ part proofs/trays
 
 import server/backend { Staff }
 import ../share/fragments { FragmentId }
-import ../share/groups { Group }
+import ../share/groups { Group, Piece }
 import ../share/pairs { Edge, Pair }
 import ./grouping
 import ./state { State }
@@ -36,12 +36,24 @@ pub fn waiting_for(staff: Staff, db: State, group: Group) -> Set<Pair> {
     }
   }
 
-  edges = group.pieces.flat_map(piece => {
-    piece.edges.map(broken => Edge { fragment: piece.id, label: broken.label })
-  })
+  asked = group.pieces.flat_map(piece => asked_about(staff, db, piece))
+  prove if db.is_valid() and grouping.is_group(db, group) {
+    every pair: Pair {
+      asked.has(pair) == (not db.line(pair).is_empty() and involves(pair, group))
+    }
+  }
 
-  asked = edges.flat_map(edge => db.pairs_naming(staff, edge))
   Set.of(asked.filter(pair => db.status(pair) is :waiting))
+}
+
+fn asked_about(staff: Staff, db: State, piece: Piece) -> List<Pair> {
+  claim if db.is_valid() and db.fragments.row(piece.id)?.edges == piece.edges {
+    every pair: Pair {
+      result.has(pair) == (not db.line(pair).is_empty() and pair.names(piece.id))
+    }
+  }
+
+  piece.edges.flat_map(it => db.pairs_naming(staff, Edge { fragment: piece.id, label: it.label }))
 }
 
 // Gives the fullest first. A test between two groups is on both of their trays, so a tray is left

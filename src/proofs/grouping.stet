@@ -84,3 +84,20 @@ spec fn has_pieces_of(db: State, seen: Set<FragmentId>, groups: [Group]) -> Bool
       if seen.has(id) and db.is_valid() { db.fragments.has(id) }
     }
 }
+
+// The pieces that share this one's place have no join to any other, so they're the whole group.
+pub proof fn group_is_in_one_place(db: State, group: Group) {
+  require db.is_valid() and is_group(db, group)
+  claim every id: FragmentId {
+    if group.has(id) { db.place(id).holder == db.place(group.id()).holder }
+  }
+
+  pieces = group.pieces.filter(piece => db.place(piece.id).holder == db.place(group.id()).holder)
+  prove pieces.has(group.pieces[0])
+  alike = Group { pieces, joins: [] }
+  prove every id: FragmentId {
+    alike.has(id) == (group.has(id) and db.place(id).holder == db.place(group.id()).holder)
+  }
+
+  prove is_whole(db, alike)
+}
