@@ -27,7 +27,7 @@ pub proof fn order_makes_no_difference(one: Edge, other: Edge) {
 
 pub fn Pair.has(self, edge: Edge) -> Bool { @first == edge or @second == edge }
 
-pub fn Pair.names(self, fragment: FragmentId) -> Bool {
+pub spec fn Pair.names(self, fragment: FragmentId) -> Bool {
   @first.fragment == fragment or @second.fragment == fragment
 }
 

@@ -67,13 +67,13 @@ view DeskFile(record: Record) {
     <div class="row">
       <Icon name={icons.lock}/>
       <div>
-        <p>
+        <span>
           if file.shelf.is_blank() {
             "No shelf is recorded for it."
           } else {
             "Kept in {file.shelf}"
           }
-        </p>
+        </span>
         <Whereabouts location={file.location}/>
       </div>
       <a class="end" href="/desk/trays/{record.id}">"Open its tray"</a>
