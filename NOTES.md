@@ -118,6 +118,8 @@ None.
 - On a bench, a waiting test is "Ready to try" if both of its fragments are there, and "Needs more
   pieces" if one is. Both lists go by the oldest request that still stands. A missing group can only
   be taken out or over from one's own bench's page, since that's where it goes.
+- If several of a bench's tests need one group of more than eight pieces, only the first lists their
+  shelves and trips. Each still names them all, says where they are, and which are fragile.
 - A piece that's taken over keeps the time that it left the store.
 - A refused join says where each fragment is. No other result, and no note, undoing or correction,
   depends on places, and anyone at the desk may record a result for pieces on a colleague's bench.

@@ -91,6 +91,7 @@ h1 .badge { font-family: var(--font-sans); letter-spacing: normal; vertical-alig
 .benches { --gap: 0.5rem 1.5rem; max-width: none; padding: 0; list-style: none }
 .with-aside :is(.pieces + section, .needs) { margin-top: 1rem }
 .need { --gap: 0.5rem }
+.brief p { margin: 0.4rem 0 0 }
 .need > .row h3 { margin: 0; font-size: 1.05rem }
 
 @media print {

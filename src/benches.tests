@@ -4,7 +4,8 @@ import server/scenarios { TestClient, kill, start }
 import ./account { signed_in }
 import ./asking { ask, pair_of }
 import ./bench { record_on }
-import ./deciding { decide, take_back }
+import ./cataloging { open_shelved_desk }
+import ./deciding { decide, make_join, take_back }
 import ./history { write_note }
 import ./main { play }
 import ./moving {
@@ -169,6 +170,26 @@ test "an undone join leaves two groups on the bench, which can go back apart"
     tab.click(css(".need a", text: "See them together"))
     tab.click("Take out")
     expect holders(zainab) == "zzzzz---" and trips(zainab) == "11112000"
+  })
+}
+
+test "a large group that several tests need has its rows once, and is named in full on each"
+    with scenarios, test_tabs {
+  play(() => {
+    zainab = open_shelved_desk(10)
+    for id in 1..9 { make_join(zainab, zainab, "{id}B", "{id + 1}D") }
+    for (one, other) in [("9A", "10A"), ("1A", "10B")] { ask(zainab, one, other) }
+    take_out_now(zainab, :group(10))
+    tab = open_bench(zainab)
+    expect needs(tab) == "9A-10A 1A-10B" and tab.count(css(".need li")) == 9
+    expect tab.texts(css(".need:last-child .brief p")) == [
+      "IM 1, IM 2, IM 3, IM 4, IM 5, IM 6, IM 7, IM 8, IM 9",
+      "Fragile IM 5",
+      "In the store · Shelves and trips are listed above",
+    ]
+
+    tab.click(css(".need:last-child button"))
+    expect ready(tab) == "9A-10A 1A-10B"
   })
 }
 

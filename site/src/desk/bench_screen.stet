@@ -5,18 +5,17 @@ import locale
 import /src/bench { Fetch }
 import /src/benches { BenchGroup, Need }
 import ../layout { Shell }
-import ../parts { TestName }
+import ../parts { FragileBadge, TestName }
 import ./fetch_list { FetchGroup, by_group }
 import ./log_list { LogList, address_of }
 import ./move_buttons { PutBackButton, TakeOutButton, TakeOverButton, title_of }
 import ./test_cards { TestCards }
+import ./whereabouts { Keeper }
 
 view BenchScreen(owner_id: Text) at "/desk/benches/{owner_id}" in Shell {
   live found = await Server.benches.get(owner_id)
   live is_own = @found.owner.is_me
   live piece_count = @found.groups.sum(group => group.pieces.size)
-  live missing_groups = by_group(@found.to_fetch)
-  live group_ids = Map.of(@found.to_fetch, it => (it.id, it.group_id))
 
   <title>"{@found.owner.name}’s bench"</title>
   <main class="flow">
@@ -53,11 +52,7 @@ view BenchScreen(owner_id: Text) at "/desk/benches/{owner_id}" in Shell {
           if @found.needs.is_empty() {
             <p class="muted">"No waiting test has just one of its fragments here."</p>
           }
-          for need in @found.needs key need.test.pair {
-            group_id = @group_ids.get(need.missing) else panic("it's a piece to fetch")
-            missing = @missing_groups.get(group_id) else panic("it has that piece")
-            <NeedCard need={need} missing={missing} is_own={@is_own}/>
-          }
+          <NeedCards needs={@found.needs} to_fetch={@found.to_fetch} is_own={@is_own}/>
         </section>
       </div>
     </div>
@@ -82,25 +77,64 @@ view GroupOnBench(group: BenchGroup, is_own: Bool) {
   </FetchGroup>
 }
 
-// A move brings the group to my bench, so it's no help to a test on a colleague's.
-view NeedCard(need: Need, missing: [Fetch], is_own: Bool) {
+view NeedCards(needs: [Need], to_fetch: [Fetch], is_own: Bool) {
+  live groups = by_group(to_fetch)
+  live group_ids = Map.of(to_fetch, it => (it.id, it.group_id))
+  live needed = needs.map(it => @group_ids.get(it.missing) else panic("it's a piece to fetch"))
+
+  for i, need in needs key need.test.pair {
+    missing = @groups.get(@needed[i]) else panic("it has that piece")
+    <NeedCard
+      need={need}
+      missing={missing}
+      is_repeat={@needed[..i].has(@needed[i])}
+      is_own={is_own}
+    />
+  }
+}
+
+view NeedCard(need: Need, missing: [Fetch], is_repeat: Bool, is_own: Bool) {
   <article class="card stack need" aria-label="Pieces for {need.test.title()}">
     <div class="row">
       <h3><TestName test={need.test}/></h3>
       <a class="end screen-only" href={address_of(need.test.pair)}>"See them together"</a>
     </div>
     <small class="muted">"First asked {locale.date_time(need.asked_at)}"</small>
-    <FetchGroup pieces={missing}>
-      if is_own and missing[0].location.bench is none {
-        <TakeOutButton
-          class="small"
-          aria-label="Take out {title_of(missing)}"
-          errand={:group(need.missing)}
-          pieces={missing}
-        />
-      } else if is_own {
-        <TakeOverButton group={missing}/>
-      }
-    </FetchGroup>
+    if is_repeat and missing.size > max_repeated_rows {
+      <BriefGroup pieces={missing}/>
+    } else {
+      <FetchGroup pieces={missing}/>
+    }
+    // A move brings the group to my bench, so it's no help to a test on a colleague's.
+    if is_own {
+      <div class="row screen-only">
+        if missing[0].location.bench is none {
+          <TakeOutButton
+            class="small"
+            aria-label="Take out {title_of(missing)}"
+            errand={:group(need.missing)}
+            pieces={missing}
+          />
+        } else {
+          <TakeOverButton group={missing}/>
+        }
+      </div>
+    }
   </article>
+}
+
+// A large group may be needed by hundreds of tests, so only the first gives each piece a row.
+const max_repeated_rows = 8
+
+view BriefGroup(pieces: [Fetch]) {
+  live fragile = pieces.filter(it => it.is_fragile).map(it => copy it.number)
+
+  <div class="fetch joined brief">
+    <h3>"These {pieces.size} are joined"</h3>
+    <p>{pieces.map(it => copy it.number).join(", ")}</p>
+    if not @fragile.is_empty() { <p><FragileBadge/>" {@fragile.join(", ")}"</p> }
+    <p class="whereabouts">
+      <Keeper location={pieces[0].location}/>" · Shelves and trips are listed above"
+    </p>
+  </div>
 }

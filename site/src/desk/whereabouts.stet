@@ -4,15 +4,17 @@ import /share/places { Location }
 import /src/history { MoveLine }
 
 pub view Whereabouts(location: Location) {
-  <span class="whereabouts">
-    match location.bench {
-      none => "In the store"
-      some(owner) => <a href={address_of_bench(owner.id)}>
-        if owner.is_me { "On your bench" } else { "With " <bdi>{owner.name}</bdi> }
-      </a>
-    }
-    " · {trips(location)}"
-  </span>
+  <span class="whereabouts"><Keeper location={location}/>" · {trips(location)}"</span>
+}
+
+pub view Keeper(location: Location) {
+  if location.bench is some(owner) {
+    <a href={address_of_bench(owner.id)}>
+      if owner.is_me { "On your bench" } else { "With " <bdi>{owner.name}</bdi> }
+    </a>
+  } else {
+    "In the store"
+  }
 }
 
 // For a piece that's out.
