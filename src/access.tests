@@ -72,6 +72,8 @@ fn set_up_users(name: Str) -> Customer {
   _ = relabel(clerk, one, Labels { top: "A", right: "B" })
   add_photo(clerk, one)
   ask(user, "{one}A", "{other}C", reason: "{name} knows this hand")
+  ask(user, "{one}B", "{other}B")
+  user.send(Server.asking.withdraw(pair_of("{one}B", "{other}B")))
   ask(user, "{one}B", "{other}D")
   decide(clerk, "{one}B", "{other}D", :join)
   take_back(clerk, "{one}B", "{other}D")
