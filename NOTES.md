@@ -1,7 +1,11 @@
 # Notes
 
 ## Open questions
-None.
+- **Should a changed request keep its turn for the credit too?** The ticket says that it keeps its
+  date, "and so keeps its turn". But if someone has already asked for the new edges, an older date
+  would put it ahead of them, and anyone could take a join's credit by changing an old guess. That
+  breaks "nobody jumps the line". So it keeps its date, and its turn in the desk's lists, but goes
+  last in line for the new test's credit.
 
 ## Rules that must always hold
 
@@ -10,7 +14,7 @@ None.
 |-|-|-|-|-|
 | Create an account, as a scholar | yes | | | |
 | See the catalog, the groups and the results | | yes | yes | yes |
-| Ask for a test, and see or withdraw their own requests | | yes | yes | yes |
+| Ask for a test, and see, change or withdraw their own requests | | yes | yes | yes |
 | See other people's requests | | | yes | yes |
 | See handling notes, and where a fragment is kept | | | yes | yes |
 | Add or correct a fragment, or its photograph | | | yes | yes |
@@ -31,10 +35,15 @@ None.
 
 ### Requests and credit
 - The same pair of edges, in either order, is one test.
-- A join is credited to whoever asked for it first.
+- A join is credited to whoever asked for it first. For that, a changed request counts from when it
+  was changed to those edges, whatever its date.
 - Whoever has asked for a test keeps a name to be credited by. So an invitation can only be
   withdrawn before it's accepted.
 - Nobody jumps the line, asks in someone else's name, or withdraws someone else's request.
+- Only the person who made a request can change its edges, and only while it has no result.
+- A change of edges leaves its asker with as many requests as before, and one that's refused changes
+  nothing.
+- A change of edges alters no result, no handling note and no piece's place.
 - A scholar who has 500 requests with no result can't add another.
 - While a test has a result, nobody is added to its askers or taken off them.
 - Nothing in a reply tells a scholar what anyone else is waiting on, even if they ask for the same
@@ -71,13 +80,24 @@ None.
 - Every result is public, even an uncertain one, so that nobody asks for the same pieces to be
   handled again. Who asked is only made public with a join.
 - If a first asker withdraws, the credit passes to the next, and asking again puts them last.
+- A request with no result, even one that's ruled out, can be changed to other edges of the same two
+  fragments. It keeps its reason and its date. For the old test it's a withdrawal, and that test's
+  handling notes stay there. So changing back puts the asker last. A taken edge gets the same
+  warning as when asking.
+- A change is refused, with the reason, if they no longer have the request or it has a result, if
+  the new test has a result or they've already asked for it, or if a new edge isn't in the catalog
+  or is on another fragment. Choosing the edges that a request with no result has does nothing.
+- A test's date, on trays, benches and the list of all requests, is that of its oldest request that
+  still stands, which may not be the first in line. Its card lists the askers in line, and says so
+  if one with an older date changed to these edges later.
 - A cataloger may ask for a test, and record its result. They take their turn as anyone does, and
   the log says who recorded each result.
 - The desk can't decline a request, but can leave it waiting. That includes a disabled scholar's
   requests, which keep their places in line.
 - A scholar's limit of 500 counts ruled-out requests too, and catalogers have none. It's for each
   account, so the only defense against someone with many is to close joining, in
-  share/joining.stet.
+  share/joining.stet. It never stops a change, even for someone whom an undoing or a demotion has
+  left with more than 500.
 - Two people may have the same name, and a credit shows only the name. Nobody can change theirs,
   and the first admin's is "Admin".
 - Museum numbers are compared, and searched for, without regard to case, spaces, marks that don't
