@@ -31,6 +31,13 @@ pub spec fn Pair.names(self, fragment: FragmentId) -> Bool {
   @first.fragment == fragment or @second.fragment == fragment
 }
 
+// Returns none unless there's one edge on each of this pair's fragments.
+pub fn Pair.with_edges(self, one: Edge, other: Edge) -> Pair? {
+  pair = try Pair.between(one, other)
+  is_same = pair.first.fragment == @first.fragment and pair.second.fragment == @second.fragment
+  if is_same { pair } else { none }
+}
+
 pub fn Pair.edge_on(self, fragment: FragmentId) -> Edge {
   if @first.fragment == fragment { @first } else { @second }
 }

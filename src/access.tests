@@ -12,6 +12,7 @@ import ../share/results { Verdict }
 import ./account { joined, signed_in }
 import ./asking { ask, edge_of, pair_of }
 import ./cataloging { add_fragment, open_desk, plain_entry, relabel }
+import ./changes { change }
 import ./deciding { decide, make_join, seen_now, take_back }
 import ./history { write_note }
 import ./main { play }
@@ -33,6 +34,7 @@ test "each route keeps users apart" with scenarios {
     :shared("GET /photos/:id"),
     :shared_input("POST /_calls/asking/propose", "fragment"),
     :shared_input("POST /_calls/asking/withdraw", "fragment"),
+    :shared_input("POST /_calls/asking/change_edges", "fragment"),
   ])
 }
 
@@ -74,7 +76,8 @@ fn set_up_users(name: Str) -> Customer {
   ask(user, "{one}A", "{other}C", reason: "{name} knows this hand")
   ask(user, "{one}B", "{other}B")
   user.send(Server.asking.withdraw(pair_of("{one}B", "{other}B")))
-  ask(user, "{one}B", "{other}D")
+  ask(user, "{one}B", "{other}A")
+  change(user, "{one}B-{other}A", "{one}B-{other}D")
   decide(clerk, "{one}B", "{other}D", :join)
   take_back(clerk, "{one}B", "{other}D")
   decide(clerk, "{one}B", "{other}D", :uncertain)

@@ -92,6 +92,18 @@ export mutation propose(
   }
 
   pair = Pair.between(one, other) else fail calls.invalid("Choose two different fragments.")
+  check_may_join_line(db, tx, pair)
+
+  if user.role < Role.cataloger.rank() and untried_count(user, db) >= max_untried {
+    fail calls.invalid(
+      "You have {max_untried} requests that haven't been tried. Withdraw one, or wait for a result."
+    )
+  }
+
+  db.add_ask(tx, pair, reason)
+}
+
+fn check_may_join_line(db: State, tx: Tx, pair: Pair) {
   if not db.has_edges(pair) {
     fail calls.invalid("One of those edges is no longer in the catalog. Choose again.")
   }
@@ -101,14 +113,6 @@ export mutation propose(
   if db.findings.has(pair) {
     fail calls.invalid("These edges have already been tried together.")
   }
-
-  if user.role < Role.cataloger.rank() and untried_count(user, db) >= max_untried {
-    fail calls.invalid(
-      "You have {max_untried} requests that haven't been tried. Withdraw one, or wait for a result."
-    )
-  }
-
-  db.add_ask(tx, pair, reason)
 }
 
 pub fn untried_count(user: User, db: State) -> Int {
@@ -133,4 +137,26 @@ export mutation withdraw(_: User, edit db: State, edit tx: Tx, pair: Pair) {
   }
 
   db.remove_ask(tx, pair)
+}
+
+// Makes the caller's request for `pair` one for other edges of the same two fragments.
+// allow(mass-assignment): the pair only finds a row.
+export mutation change_edges(
+  _: User,
+  edit db: State,
+  edit tx: Tx,
+  pair: Pair,
+  one: Edge,
+  other: Edge,
+) {
+  if not db.has_caller_in_line(tx, pair) { fail calls.invalid("You no longer have this request.") }
+  if db.findings.has(pair) {
+    fail calls.invalid("This request has been tried, so it can't be changed.")
+  }
+
+  chosen = pair.with_edges(one, other)
+    else fail calls.invalid("Choose one edge on each of this request's two fragments.")
+  if chosen == pair { return }
+  check_may_join_line(db, tx, chosen)
+  db.move_ask(tx, pair, chosen)
 }

@@ -6,10 +6,11 @@ part of state
 // for every pair, which would bury the desk and take all the credit.
 pub const max_untried = 500
 
-// One person's request for a test.
+// One person's request for a test. It keeps `at` if its edges are changed, so a line's dates needn't
+// be in order.
 pub data Ask { asker_id: Text, reason: Remarks, at: Moment }
 
-// Everyone who has asked for one pair, in the order that they asked.
+// Everyone who has asked for one pair, in the order that they asked for it or changed to it.
 pub data Test { asks: List<Ask> } where not asks.is_empty()
 
 pub data TestIndexes { asker: store.Index<Text>, edge: store.Index<Edge> }
@@ -102,6 +103,15 @@ pub fn State.add_ask(edit self, tx: saved_state.Tx, pair: Pair, reason: Remarks)
 pub fn State.remove_ask(edit self, tx: saved_state.Tx, pair: Pair) {
   asks = asks_of(@tests.get(pair)).filter(ask => ask.asker_id != tx.user_id)
   if asks.is_empty() { @tests.remove(pair) } else { @tests.put(pair, Test { asks }) }
+}
+
+// Takes the caller's request out of one line, and puts it last in another that they aren't in. To
+// place it by its date would let an old guess be changed to take someone else's credit.
+pub fn State.move_ask(edit self, tx: saved_state.Tx, from: Pair, to: Pair) {
+  ask = asks_of(@tests.get(from)).first_where(it => it.asker_id == tx.user_id)
+    else panic("the caller is in that line")
+  @remove_ask(tx, from)
+  @tests.put(to, Test { asks: asks_of(@tests.get(to)) + [ask] })
 }
 
 fn State.first_asker(self, pair: Pair) -> Text? { asks_of(@tests.get(pair)).first()?.asker_id }

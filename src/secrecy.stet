@@ -100,12 +100,16 @@ pub fn own_list_tells_nothing(one: State, other: State, user: User) -> ProofOnly
 // ## What a scholar changes
 
 // Every change that a scholar may make to the requests.
-pub type Write = propose(one: Edge, other: Edge, reason: Remarks) | withdraw(Pair)
+pub type Write =
+  | propose(one: Edge, other: Edge, reason: Remarks)
+  | withdraw(Pair)
+  | change_edges(Pair, one: Edge, other: Edge)
 
 fn make(write: Write, user: User, edit db: State, edit tx: Tx) {
   match write {
     :propose(one, other, reason) => asking.propose(user, edit db, edit tx, one, other, reason)
     :withdraw(pair) => asking.withdraw(user, edit db, edit tx, pair)
+    :change_edges(pair, one, other) => asking.change_edges(user, edit db, edit tx, pair, one, other)
   }
 }
 
@@ -133,7 +137,7 @@ pub fn writing_tells_nothing(
   proof_only(identical(first, second) and look_alike(one, other, tx.user_id))
 }
 
-// When someone asks or withdraws, the server looks to everyone else just as it did before.
+// When someone asks, withdraws or changes edges, the server looks the same to everyone else.
 pub fn nobody_else_sees_a_write(
   edit db: State,
   user: User,

@@ -1,0 +1,147 @@
+// Changing the edges of a request. These tests write a test as "1A-2C".
+import tasks
+import server/scenarios { TestClient }
+import ../share/pairs { Pair }
+import ./account { joined }
+import ./asking { ask, edge_of, pair_of, request_for }
+import ./bench
+import ./cataloging { open_desk }
+import ./deciding { decide, seen_now }
+import ./main { play }
+
+pub fn change(scholar: TestClient, from: Str, to: Str) {
+  ([one, other], [new_one, new_other]) =
+    (from.split('-').list(), to.split('-').list()) else panic("not two tests")
+  scholar.send(
+    Server.asking.change_edges(pair_of(one, other), edge_of(new_one), edge_of(new_other))
+  )
+}
+
+fn short(pair: Pair) -> Text {
+  "{pair.first.fragment}{pair.first.label}-{pair.second.fragment}{pair.second.label}"
+}
+
+fn listed(scholar: TestClient) -> List<Text> {
+  scholar.send(Server.asking.mine()).map(it => "{short(it.test.pair)} {it.status.name}")
+}
+
+fn askers(cataloger: TestClient, one: Str, other: Str) -> List<Text> {
+  cataloger.send(Server.bench.test(edge_of(one), edge_of(other))).test.askers
+    .map(it => copy it.name)
+}
+
+test "a change leaves the old test, and its credit, to whoever else asked for it" with scenarios {
+  play(() => {
+    (zainab, ann, bo) = (open_desk(4), joined("ann"), joined("bo"))
+    ask(ann, "1A", "2C", reason: "same hand")
+    ask(bo, "1A", "2C")
+    (hers, his) = (request_for(ann, "1A", "2C"), bo.send(Server.asking.mine()))
+    scenarios.wait(1h)
+    change(ann, "1A-2C", "2D-1B")
+    changed = request_for(ann, "1B", "2D")
+    expect listed(ann) == ["1B-2D waiting"] and changed.reason == "same hand"
+    expect changed.asked_at == hers.asked_at and bo.send(Server.asking.mine()) == his
+    expect zainab.send(Server.bench.waiting_count()) == 2
+
+    decide(zainab, "1A", "2C", :join)
+    decide(zainab, "1B", "2D", :join)
+    expect request_for(bo, "1A", "2C").credit == some(:own)
+    expect request_for(ann, "1B", "2D").credit == some(:own)
+  })
+}
+
+test "an older request that's changed takes nobody's credit" with scenarios {
+  play(() => {
+    (zainab, ann, bo) = (open_desk(4), joined("ann"), joined("bo"))
+    ask(ann, "1A", "2C")
+    scenarios.wait(24h)
+    ask(bo, "1B", "2C")
+    change(ann, "1A-2C", "1B-2C")
+    expect request_for(ann, "1B", "2C").asked_at < request_for(bo, "1B", "2C").asked_at
+
+    decide(zainab, "1B", "2C", :join)
+    expect request_for(bo, "1B", "2C").credit == some(:own)
+    expect request_for(ann, "1B", "2C").credit == some(:other("bo"))
+  })
+}
+
+test "choosing the same edges keeps one's place, and changing back loses it" with scenarios {
+  play(() => {
+    (zainab, ann, bo) = (open_desk(4), joined("ann"), joined("bo"))
+    ask(ann, "1A", "2C")
+    ask(bo, "1A", "2C")
+    change(ann, "1A-2C", "2C-1A")
+    expect askers(zainab, "1A", "2C") == ["ann", "bo"]
+    change(ann, "1A-2C", "1B-2C")
+    change(ann, "1B-2C", "1A-2C")
+    expect askers(zainab, "1A", "2C") == ["bo", "ann"] and askers(zainab, "1B", "2C").is_empty()
+  })
+}
+
+test "a change is refused, with the reason, and both lists stay as they were" with scenarios {
+  play(() => {
+    (zainab, ann, bo) = (open_desk(4), joined("ann"), joined("bo"))
+    ask(ann, "1A", "2C")
+    ask(ann, "1B", "2C")
+    ask(bo, "1C", "2C")
+    decide(zainab, "1C", "2C", :mismatch)
+    lists = [ann.send(Server.asking.mine()), bo.send(Server.asking.mine())]
+
+    elsewhere = "Choose one edge on each of this request's two fragments."
+    gone = "You no longer have this request."
+    tried = "This request has been tried, so it can't be changed."
+    refusals: List<(TestClient, Str, Str, Str)> = [
+      (ann, "1A-2C", "1B-2C", "You've already asked for this test."),
+      (ann, "1A-2C", "1C-2C", "These edges have already been tried together."),
+      (ann, "1A-2C", "1Z-2C", "One of those edges is no longer in the catalog. Choose again."),
+      (ann, "1A-2C", "1A-3C", elsewhere),
+      (ann, "1A-2C", "2A-3C", elsewhere),
+      (ann, "1A-2C", "1A-1B", elsewhere),
+      (bo, "1A-2C", "1D-2C", gone),
+      (bo, "1A-2C", "1A-2C", gone),
+      (zainab, "1A-2C", "1D-2C", gone),
+      (bo, "1C-2C", "1D-2C", tried),
+      (bo, "1C-2C", "1C-2C", tried),
+    ]
+    for (who, from, to, message) in refusals {
+      expect change(who, from, to) fails e and e.message == message
+      expect [ann.send(Server.asking.mine()), bo.send(Server.asking.mine())] == lists
+    }
+
+    change(ann, "1A-2C", "1A-2C")
+    expect [ann.send(Server.asking.mine()), bo.send(Server.asking.mine())] == lists
+  })
+}
+
+test "of a result and two changes that come at once, just one is saved" with scenarios {
+  play(() => {
+    (zainab, ann) = (open_desk(4), joined("ann"))
+    ask(ann, "1A", "2C")
+    joining = Server.deciding.record(seen_now(zainab, "1A", "2C"), :join, "")
+    changes = ["1B", "1D"].map(
+      to => Server.asking.change_edges(pair_of("1A", "2C"), edge_of(to), edge_of("2C"))
+    )
+    outcomes = ["1B-2C waiting", "1D-2C waiting", "1A-2C joined"]
+    simulate(only: [], () => {
+      saved = tasks.map_index(3, i => {
+        reply = if i == 2 { zainab.post_call(joining) } else { ann.post_call(changes[i]) }
+        reply.status() == 200
+      })
+
+      expect saved.count(it => it) == 1
+      expect listed(ann) == [Text(outcomes[saved.find(true) else panic("one was saved")])]
+    })
+  })
+}
+
+test "a change is saved once, even if the server crashes or its disk fails" with scenarios {
+  play(() => {
+    (_, ann) = (open_desk(4), joined("ann"))
+    ask(ann, "1A", "2C")
+    same_call = ann.with_header("idempotency-key", "k1")
+    changing = Server.asking.change_edges(pair_of("1A", "2C"), edge_of("1B"), edge_of("2C"))
+    _ = simulate(() => same_call.post_call(changing))
+    same_call.send(changing)
+    expect listed(ann) == ["1B-2C waiting"]
+  })
+}
