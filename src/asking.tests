@@ -89,7 +89,7 @@ test "a request that's sent again after the server is killed is saved once" with
 const many_labels = "A B C D E F G H I J K L M N O P Q R S T U V W X"
 
 // Adds two fragments with as many edges as they can have, and returns the 576 tests between them.
-fn every_test_of_two(cataloger: TestClient) -> List<(Text, Text)> {
+pub fn every_test_of_two(cataloger: TestClient) -> List<(Text, Text)> {
   for number in ["IM 1", "IM 2"] {
     entry = Entry { ..plain_entry(number), labels: Labels { top: many_labels } }
     _ = cataloger.send(Server.cataloging.add(entry))

@@ -3,10 +3,10 @@ import tasks
 import server/scenarios { TestClient }
 import ../share/pairs { Pair }
 import ./account { joined }
-import ./asking { ask, edge_of, pair_of, request_for }
+import ./asking { ask, edge_of, every_test_of_two, pair_of, request_for }
 import ./bench
 import ./cataloging { open_desk }
-import ./deciding { decide, seen_now }
+import ./deciding { decide, seen_now, take_back }
 import ./main { play }
 
 pub fn change(scholar: TestClient, from: Str, to: Str) {
@@ -110,6 +110,30 @@ test "a change is refused, with the reason, and both lists stay as they were" wi
 
     change(ann, "1A-2C", "1A-2C")
     expect [ann.send(Server.asking.mine()), bo.send(Server.asking.mine())] == lists
+  })
+}
+
+// Ann has 500 requests with no result. One is 1A-2C, and nobody has asked for 1B-2C or any of 1X.
+fn scholar_at_limit(cataloger: TestClient) -> TestClient {
+  ann = joined("ann")
+  tests = every_test_of_two(cataloger).filter(((one, other)) => one != "1B" or other != "2C")
+  for (one, other) in tests[..500] { ask(ann, one, other) }
+  ann
+}
+
+test "a scholar whom an undoing has left over their limit can still change a request"
+    with scenarios {
+  set_time_limit(5m)
+  play(() => {
+    zainab = open_desk(0)
+    ann = scholar_at_limit(zainab)
+    decide(zainab, "1A", "2A", :mismatch)
+    ask(ann, "1X", "2A")
+    take_back(zainab, "1A", "2A")
+
+    change(ann, "1A-2C", "1B-2C")
+    expect listed(ann).size == 501 and listed(ann).has("1B-2C waiting")
+    expect ask(ann, "1A", "2C") fails e and e.message.contains("Withdraw one")
   })
 }
 

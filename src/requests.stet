@@ -6,8 +6,8 @@ part of state
 // for every pair, which would bury the desk and take all the credit.
 pub const max_untried = 500
 
-// One person's request for a test. It keeps `at` if its edges are changed, so a line's dates needn't
-// be in order.
+// One person's request for a test. It keeps `at` if its edges are changed, so a line's dates
+// needn't be in order.
 pub data Ask { asker_id: Text, reason: Remarks, at: Moment }
 
 // Everyone who has asked for one pair, in the order that they asked for it or changed to it.

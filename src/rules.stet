@@ -100,9 +100,12 @@ fn request_rules(before: State, after: State, edit tx: saved_state.Tx) {
     asks_of(new_test).size <= asks_of(old_test).size
   })
 
+  // An undoing or a demotion can leave someone over the limit, and they may still change edges.
   tx.guard_rule(
     "a scholar only asks while they're within their limit",
-    none_added or is_cataloger(tx) or untried_count(after, tx.user_id) <= max_untried,
+    none_added
+      or is_cataloger(tx)
+      or untried_count(after, tx.user_id) <= max(max_untried, untried_count(before, tx.user_id)),
   )
 }
 

@@ -151,19 +151,32 @@ test "a test that has a result keeps its askers" {
 }
 
 // Cy and Zainab each have `untried` requests with no result, and Cy has one with a result too.
-fn may_ask_again(user_id: Str, untried: Int) -> Bool {
+fn state_with_untried(untried: Int) -> State {
   var before = sample_state()
   for n in 1..untried {
     before.tests.insert(pair_of("1A", "{n + 3}A"), asked_by(["cy", "zainab"]))
   }
 
   before.tests.put(pair_of("2B", "3B"), asked_by(["cy", "zainab"]))
+  before
+}
+
+fn may_ask_again(user_id: Str, untried: Int) -> Bool {
+  before = state_with_untried(untried)
   broken_from(before, user_id, db => db.tests.put(pair_of("1B", "3B"), asked_by([user_id]))) == ""
 }
 
 test "a scholar only asks while they're within their limit" {
   expect may_ask_again("cy", 499) and not may_ask_again("cy", 500)
   expect may_ask_again(each("ann", "zainab"), 500)
+}
+
+test "a scholar who is at their limit or over it may change a request, but not add one" {
+  untried = each(500, 501)
+  tx = saved_state.fake_tx("cy", Moment.epoch(), 0)
+  (from, to) = (pair_of("2B", "3B"), pair_of("2A", "3B"))
+  expect broken_from(state_with_untried(untried), "cy", db => db.move_ask(tx, from, to)) == ""
+  expect not may_ask_again("cy", untried)
 }
 
 test "only a cataloger records or undoes a result" {
