@@ -180,7 +180,7 @@ fn tests_on(staff: Staff, db: State, tray: Tray) -> List<BenchTest> {
   }
 
   prove tests.size == tray.tests.size and every i, it in tests { it.test.pair == tray.tests[i] }
-  tests.sort_by(it => (it.test.first.edge, it.askers[0].at))
+  tests.sort_by(it => (it.test.first.edge, db.asked_at(staff, it.test.pair)))
   tests
 }
 

@@ -111,7 +111,7 @@ fn tests_with(staff: Staff, db: State, here: Set<FragmentId>) -> (List<BenchTest
 
   waiting = db.waiting(staff)
     .filter(pair => here.has(pair.first.fragment) or here.has(pair.second.fragment))
-    .sorted_by(pair => (asked_at(staff, db, pair), pair))
+    .sorted_by(pair => (db.asked_at(staff, pair), pair))
   ready = waiting.filter(pair => here.has(pair.first.fragment) == here.has(pair.second.fragment))
   short = waiting.filter(pair => here.has(pair.first.fragment) != here.has(pair.second.fragment))
   (bench.cards(staff, db, ready), short.map(pair => need(staff, db, pair, here)))
@@ -119,7 +119,7 @@ fn tests_with(staff: Staff, db: State, here: Set<FragmentId>) -> (List<BenchTest
 
 fn need(staff: Staff, db: State, pair: Pair, here: Set<FragmentId>) -> Need {
   missing = if here.has(pair.first.fragment) { pair.second.fragment } else { pair.first.fragment }
-  Need { test: naming.pair(db, pair), asked_at: asked_at(staff, db, pair), missing }
+  Need { test: naming.pair(db, pair), asked_at: db.asked_at(staff, pair), missing }
 }
 
 fn groups_with(staff: Staff, db: State, ids: [FragmentId]) -> List<BenchGroup> {
@@ -173,8 +173,6 @@ fn bench_group(staff: Staff, db: State, group: Group) -> BenchGroup {
     waiting_count: trays.waiting_for(staff, db, group).size,
   }
 }
-
-fn asked_at(staff: Staff, db: State, waiting: Pair) -> Moment { db.asks(staff, waiting)[0].at }
 
 spec fn is_on(db: State, owner_id: Str, id: FragmentId) -> Bool { db.place(id).holder == owner_id }
 

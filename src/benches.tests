@@ -31,9 +31,9 @@ fn short(titles: [Text]) -> Text {
   titles.join(" ").replace("IM ", "").replace(" edge ", "").replace(" with ", "-")
 }
 
-fn ready(tab: BrowserTab) -> Text { short(tab.texts(css(".ready .test h2"))) }
+pub fn ready(tab: BrowserTab) -> Text { short(tab.texts(css(".ready .test h2"))) }
 
-fn needs(tab: BrowserTab) -> Text { short(tab.texts(css(".need > .row h3"))) }
+pub fn needs(tab: BrowserTab) -> Text { short(tab.texts(css(".need > .row h3"))) }
 
 fn listed_benches(cataloger: TestClient) -> List<Text> {
   cataloger.open_tab("/desk").texts(css(".benches li"))

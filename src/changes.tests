@@ -1,13 +1,19 @@
 // Changing the edges of a request. These tests write a test as "1A-2C".
 import tasks
+import test_tabs { becomes_true, css }
+import extra/data_table { Query }
 import server/scenarios { TestClient }
 import ../share/pairs { Pair }
 import ./account { joined }
 import ./asking { ask, edge_of, every_test_of_two, pair_of, request_for }
 import ./bench
+import ./benches { needs, open_bench, ready }
 import ./cataloging { open_desk }
 import ./deciding { decide, seen_now, take_back }
+import ./history
 import ./main { play }
+import ./moving { take_out_now }
+import ./register
 
 pub fn change(scholar: TestClient, from: Str, to: Str) {
   ([one, other], [new_one, new_other]) =
@@ -167,5 +173,65 @@ test "a change is saved once, even if the server crashes or its disk fails" with
     _ = simulate(() => same_call.post_call(changing))
     same_call.send(changing)
     expect listed(ann) == ["1B-2C waiting"]
+  })
+}
+
+// ## At the desk
+
+test "a test that an older request is changed to waits from that date, with its line unchanged"
+    with scenarios, test_tabs {
+  play(() => {
+    (zainab, ann, bo) = (open_desk(4), joined("ann"), joined("bo"))
+    ask(ann, "1A", "2C")
+    scenarios.wait(24h)
+    ask(bo, "1B", "2A")
+    scenarios.wait(24h)
+    ask(bo, "1B", "2C")
+    change(ann, "1A-2C", "1B-2C")
+
+    expect zainab.send(Server.bench.tray(1)).tests.map(it => short(it.test.pair))
+      == ["1B-2C", "1B-2A"]
+    tab = zainab.open_tab("/desk/trays/1")
+    expect tab.texts(css(".askers small")) == [
+      "asked first, Mar 3, 2027, 9:00 AM",
+      "changed to these edges later, having asked on Mar 1, 2027, 9:00 AM",
+      "asked first, Mar 2, 2027, 9:00 AM",
+    ]
+
+    tab.visit("/desk/register")
+    expect tab.texts(css("tbody td"))[4..]
+      == ["IM 1 edge B with IM 2 edge C", "Waiting", "bo, then ann", "Mar 1, 2027, 9:00 AM"]
+
+    take_out_now(zainab, :group(1))
+    on_bench = open_bench(zainab)
+    expect needs(on_bench) == "1B-2C 1B-2A"
+    expect on_bench.texts(css(".need > small"))[0] == "First asked Mar 1, 2027, 9:00 AM"
+    take_out_now(zainab, :group(2))
+    expect becomes_true(15s, () => ready(on_bench) == "1B-2C 1B-2A")
+
+    ann.send(Server.asking.withdraw(pair_of("1B", "2C")))
+    expect becomes_true(15s, () => ready(on_bench) == "1B-2A 1B-2C")
+  })
+}
+
+test "a note that's being typed when its request is changed is saved on the old test"
+    with scenarios, test_tabs {
+  play(() => {
+    (zainab, ann) = (open_desk(4), joined("ann"))
+    ask(ann, "1A", "2C")
+    take_out_now(zainab, :tray(1))
+    (tab, seen) = (open_bench(zainab), seen_now(zainab, "1A", "2C"))
+    tab.type(css("textarea"), "edge A is flaking")
+    change(ann, "1A-2C", "1B-2C")
+    expect becomes_true(15s, () => ready(tab) == "1A-2C 1B-2C")
+    expect zainab.send(Server.deciding.record(seen, :mismatch, "")) fails e
+      and e.message == "That request has been withdrawn."
+
+    card = `article[aria-label="IM 1 edge A with IM 2 edge C"]`
+    expect tab.texts(css("{card} button")) == ["Save note only", "Discard"]
+    tab.click(css("{card} button", text: "Save note only"))
+    expect ready(tab) == "1B-2C"
+    log = zainab.send(Server.history.log(Query {})).rows
+    expect log.map(it => "{short(it.test.pair)} {it.note}") == ["1A-2C edge A is flaking"]
   })
 }

@@ -10,7 +10,7 @@ import ./naming
 import ./searching { Search }
 import ./state { State }
 
-// `askers` are in the order that they asked, and `asked_at` is when the first did.
+// `askers` are in line for the credit, and `asked_at` is the date of the oldest request.
 pub data Registered { test: NamedPair, status: Status, askers: List<Text>, asked_at: Moment }
 
 pub Registered is fields.Fields
@@ -30,12 +30,11 @@ export query list(staff: Staff, db: State, query: ListQuery) -> ServerPage<Regis
 }
 
 fn registered(staff: Staff, db: State, pair: Pair) -> Registered {
-  asks = db.asks(staff, pair)
   Registered {
     test: naming.pair(db, pair),
     status: db.status(pair),
-    askers: asks.map(ask => account.name_of(db, ask.asker_id)),
-    asked_at: asks[0].at,
+    askers: db.asks(staff, pair).map(ask => account.name_of(db, ask.asker_id)),
+    asked_at: db.asked_at(staff, pair),
   }
 }
 

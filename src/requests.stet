@@ -56,6 +56,11 @@ pub fn State.own_pairs(self, user: User) -> List<Pair> {
 
 pub fn State.asks(self, _: Staff, pair: Pair) -> List<Ask> { asks_of(@tests.get(pair)) }
 
+// A test waits from its oldest request, which after a change of edges may not be the first in line.
+pub fn State.asked_at(self, _: Staff, asked: Pair) -> Moment {
+  asks_of(@tests.get(asked)).map(ask => ask.at).min() else panic("somebody has asked for it")
+}
+
 pub fn State.all_pairs(self, _: Staff) -> List<Pair> { @tests.all().keys() }
 
 // Somebody has asked for it, it has no result, and no join has either of its edges.

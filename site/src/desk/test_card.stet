@@ -119,7 +119,13 @@ view Askers(askers: [Asker]) {
       <li>
         <b>{asker.name}</b>
         <small class="muted">
-          if place == 0 { " asked first, " } else { " also asked, " }
+          if place == 0 {
+            " asked first, "
+          } else if askers[..place].any(ahead => ahead.at > asker.at) {
+            " changed to these edges later, having asked on "
+          } else {
+            " also asked, "
+          }
           {locale.date_time(asker.at)}
         </small>
         <p class="prose" dir="auto">{asker.reason}</p>

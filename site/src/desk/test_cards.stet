@@ -36,7 +36,11 @@ pub view TestCards(tests: [BenchTest], sheet: Worksheet) {
 // This is the server's order, so a card that has left stays where it was.
 fn in_order(cards: [BenchTest], sheet: Worksheet) -> List<BenchTest> {
   match sheet {
-    :tray => cards.sorted_by(it => (it.test.first.edge, it.askers[0].at))
-    :bench => cards.sorted_by(it => (it.askers[0].at, it.test.pair))
+    :tray => cards.sorted_by(it => (it.test.first.edge, asked_at(it)))
+    :bench => cards.sorted_by(it => (asked_at(it), it.test.pair))
   }
+}
+
+fn asked_at(card: BenchTest) -> Moment {
+  card.askers.map(asker => asker.at).min() else panic("a listed test has a request")
 }
