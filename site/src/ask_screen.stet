@@ -3,16 +3,13 @@ import icons { Icon }
 import router
 import widgets/toasts
 import ../../share/fragments { Remarks }
-import ../../share/groups { Group }
-import ../../share/pairs { Edge, Pair }
 import ../../src/asking
-import ../../src/catalog { Record }
+import ../../src/catalog
 import ./drawing/figure { Comparison }
 import ./edge_picker { EdgePicker }
 import ./layout { Shell }
-import ./parts { TestName }
 import ./photograph { Photograph }
-import ../../share/results { Join }
+import ./trial { Trial, TrialAlert }
 
 // The choices are kept in the address, so that a fragment's screen can link to one of its edges.
 view AskScreen(
@@ -23,24 +20,14 @@ view AskScreen(
 ) at "/ask" in Shell {
   live first = await Server.catalog.record_if_any(@one)
   live second = await Server.catalog.record_if_any(@other)
-  live edges = chosen_edge(@first, @one_edge) + chosen_edge(@second, @other_edge)
-  live pair = if @edges is [a, b] { Pair.between(a, b) } else { none }
-  live tried = (@first?.tried else []).first_where(it => it.test.pair == @pair)
-  live joins = joins_at(@first, @one_edge) + joins_at(@second, @other_edge)
-  live obstacle: Text? = if @one is not none and @one == @other {
-    "Choose two different fragments."
-  } else if @joins.any(join => join.test.pair == @pair) {
-    "These edges are already joined."
-  } else {
-    @tried.map(
-      it => "These edges have already been tried, and the result was “{it.verdict.title}”."
-    )
-  }
+  live trial = Trial(@first, @one_edge, @second, @other_edge)
+  live obstacle: Text? =
+    if @one is not none and @one == @other { "Choose two different fragments." } else { @trial.obstacle }
 
   action send(reason: Remarks) {
     skip if running
 
-    chosen = @pair else return
+    chosen = @trial.pair else return
     await Server.asking.propose(chosen.first, chosen.second, reason)
     toasts.show("Your request is with the desk.", kind: :success)
     router.push("/requests")
@@ -60,11 +47,7 @@ view AskScreen(
       <form on.submit={send(form)}>
         <EdgePicker name="First" record={@first} id={edit @one} label={edit @one_edge}/>
         <EdgePicker name="Second" record={@second} id={edit @other} label={edit @other_edge}/>
-        if @obstacle is some(reason) {
-          <p class="alert danger" role="status">{reason}</p>
-        } else if not @joins.is_empty() {
-          <TakenWarning joins={@joins}/>
-        }
+        <TrialAlert obstacle={@obstacle} joins={@trial.joins}/>
         <label>
           "Why might they join?"
           <textarea
@@ -73,7 +56,7 @@ view AskScreen(
             placeholder="The hand, the clay, a line that runs on…"
           ></textarea>
         </label>
-        <button class="primary" disabled={@pair is none or @obstacle is not none}>
+        <button class="primary" disabled={@trial.pair is none or @obstacle is not none}>
           "Send request"
         </button>
       </form>
@@ -84,7 +67,7 @@ view AskScreen(
             <p>"The pieces that you choose are drawn here."</p>
           </div>
         }
-        <Comparison groups={groups_of(@first, @second)} edges={@edges} marks_mean="To try"/>
+        <Comparison groups={@trial.groups} edges={@trial.edges} marks_mean="To try"/>
         <div class="previews">
           if @first is some(record) { <Photograph key={record.id} record={record}/> }
           if @second is some(record) { <Photograph key={record.id} record={record}/> }
@@ -92,32 +75,4 @@ view AskScreen(
       </div>
     </div>
   </main>
-}
-
-view TakenWarning(joins: [Join]) {
-  <div class="alert warning" role="status">
-    <div>
-      for join in joins key join.test.pair {
-        <p>"Already joined: " <TestName test={join.test}/></p>
-      }
-      <p>"You can still ask, but your request will be ruled out unless that's undone."</p>
-    </div>
-  </div>
-}
-
-// This is empty until the label is one of the fragment's.
-fn chosen_edge(record: Record?, label: Str) -> List<Edge> {
-  found = record else return []
-  chosen = found.edges.filter(state => state.edge.label == label)
-  chosen.map(state => Edge { fragment: found.id, label: state.edge.label })
-}
-
-fn joins_at(record: Record?, label: Str) -> List<Join> {
-  found = record else return []
-  found.edges.filter(state => state.edge.label == label).filter_map(state => copy state.join)
-}
-
-fn groups_of(first: Record?, second: Record?) -> List<Group> {
-  groups = [first, second].filter_map(record => record?.group)
-  if groups is [a, b] and a.id() == b.id() { [a] } else { groups }
 }

@@ -1,6 +1,6 @@
 // Finds a fragment as its number or description is typed, and then offers its edges.
 import widgets/combobox { Combobox }
-import ../../share/fragments { FragmentId }
+import ../../share/fragments { FragmentId, Label }
 import ../../share/searches { search_text }
 import ../../src/catalog { Record }
 import ./parts { provenance }
@@ -32,21 +32,25 @@ pub view EdgePicker(name: Str, record: Record?, edit id: FragmentId?, edit label
       </Combobox>
     </label>
     if record is some(found) {
-      <div class="row edge-choices" role="group" aria-label="{name} fragment's edge">
-        <span class="muted">"Which edge?"</span>
-        for state in found.edges key state.edge.label {
-          <button
-            type="button"
-            class="small"
-            aria-label="{found.details.number} edge {state.edge.label}"
-            aria-pressed={@label == state.edge.label}
-            on.click={@label = state.edge.label}
-          >
-            <b>{state.edge.label}</b>
-            if state.join is none { " {state.edge.side.name}" } else { " taken" }
-          </button>
-        }
-      </div>
+      <EdgeChoices name="{name} fragment" record={found} chosen={@label} on.choose={@label = value}/>
+    }
+  </div>
+}
+
+pub view EdgeChoices(name: Str, record: Record, chosen: Str, on.choose: Label) {
+  <div class="row edge-choices" role="group" aria-label="{name}'s edge">
+    <span class="muted">"Which edge?"</span>
+    for state in record.edges key state.edge.label {
+      <button
+        type="button"
+        class="small"
+        aria-label="{record.details.number} edge {state.edge.label}"
+        aria-pressed={chosen == state.edge.label}
+        on.click={on.choose(state.edge.label)}
+      >
+        <b>{state.edge.label}</b>
+        if state.join is none { " {state.edge.side.name}" } else { " taken" }
+      </button>
     }
   </div>
 }
