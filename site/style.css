@@ -46,6 +46,8 @@ h1 .badge { font-family: var(--font-sans); letter-spacing: normal; vertical-alig
 .prose:empty { display: none }
 .excerpt { display: -webkit-box; -webkit-box-orient: vertical; -webkit-line-clamp: 2; overflow: hidden }
 .edge { display: inline-block }
+.requests li { flex-wrap: wrap }
+.requests li > div { flex-basis: 18rem }
 .requests li > div, .log li > div, .tried li > div { display: grid; gap: 0.3rem }
 
 /* Drawings and photographs */
@@ -68,6 +70,7 @@ h1 .badge { font-family: var(--font-sans); letter-spacing: normal; vertical-alig
 .field-grid.sides { grid-template-columns: repeat(auto-fit, minmax(7rem, 1fr)) }
 .picker { display: grid; gap: 0.5rem }
 .suggestion { display: grid; padding-block: 0.2rem }
+.change form + .previews { margin-top: 1.25rem }
 .edge-choices [aria-pressed=true] { background: var(--lapis); color: #fff }
 
 /* A test at the desk */

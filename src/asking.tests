@@ -184,7 +184,8 @@ test "a scholar's list follows the desk's decisions" with scenarios, test_tabs {
     expect tab.texts(css(".requests .badge"))
       == ["Waiting", "Ruled out", "Ruled out", "Joined", "Mismatch", "Joined", "Joined"]
     expect tab.is_visible("Credited to Layla, who asked before you, Mar 1, 2027")
-    expect tab.count(css(".requests button")) == 3
+    expect tab.texts(css(".requests button")).chunks(2).map(row => row.join(", "))
+      == List.filled(3, "Change edges, Withdraw")
 
     take_back(museum.zainab, "2B", "5A")
     expect test_tabs.becomes_true(15s, () => tab.texts(css(".stats dd")) == ["3", "1", "2"])

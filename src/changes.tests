@@ -1,15 +1,15 @@
 // Changing the edges of a request. These tests write a test as "1A-2C".
 import tasks
-import test_tabs { becomes_true, css }
+import test_tabs { BrowserTab, becomes_true, css }
 import extra/data_table { Query }
-import server/scenarios { TestClient }
+import server/scenarios { TestClient, kill, start }
 import ../share/pairs { Pair }
 import ./account { joined }
 import ./asking { ask, edge_of, every_test_of_two, pair_of, request_for }
 import ./bench
 import ./benches { needs, open_bench, ready }
 import ./cataloging { open_desk }
-import ./deciding { decide, seen_now, take_back }
+import ./deciding { decide, make_join, seen_now, take_back }
 import ./history
 import ./main { play }
 import ./moving { take_out_now }
@@ -29,6 +29,10 @@ fn short(pair: Pair) -> Text {
 
 fn listed(scholar: TestClient) -> List<Text> {
   scholar.send(Server.asking.mine()).map(it => "{short(it.test.pair)} {it.status.name}")
+}
+
+fn on_tray(cataloger: TestClient, fragment: Int) -> List<Text> {
+  cataloger.send(Server.bench.tray(fragment)).tests.map(it => short(it.test.pair))
 }
 
 fn askers(cataloger: TestClient, one: Str, other: Str) -> List<Text> {
@@ -189,8 +193,7 @@ test "a test that an older request is changed to waits from that date, with its 
     ask(bo, "1B", "2C")
     change(ann, "1A-2C", "1B-2C")
 
-    expect zainab.send(Server.bench.tray(1)).tests.map(it => short(it.test.pair))
-      == ["1B-2C", "1B-2A"]
+    expect on_tray(zainab, 1) == ["1B-2C", "1B-2A"]
     tab = zainab.open_tab("/desk/trays/1")
     expect tab.texts(css(".askers small")) == [
       "asked first, Mar 3, 2027, 9:00 AM",
@@ -233,5 +236,154 @@ test "a note that's being typed when its request is changed is saved on the old 
     expect ready(tab) == "1B-2C"
     log = zainab.send(Server.history.log(Query {})).rows
     expect log.map(it => "{short(it.test.pair)} {it.note}") == ["1A-2C edge A is flaking"]
+  })
+}
+
+// ## On My requests
+
+// Opens the dialog for one request, and chooses the edges of another without sending them.
+fn begin_change(tab: BrowserTab, from: Str, to: Str) {
+  tab.click("Change edges of {from.split('-').list().map(in_words).join(" with ")}")
+  expect pressed(tab) == from.split('-').list().map(edge => Text(edge[1..]))
+  for edge in to.split('-') { tab.click(in_words(edge)) }
+}
+
+fn in_words(edge: Str) -> Text { "IM {edge[..1]} edge {edge[1..]}" }
+
+fn pressed(tab: BrowserTab) -> List<Text> { tab.texts(css("dialog [aria-pressed=true] b")) }
+
+fn is_dialog_open(tab: BrowserTab) -> Bool { tab.count(css("dialog.change")) > 0 }
+
+test "a request that's changed on a phone keeps its reason, its date and its turn"
+    with scenarios, test_tabs {
+  play(() => {
+    (zainab, ann, bo) = (open_desk(4), joined("ann"), joined("bo"))
+    ask(ann, "1A", "2C", reason: "same hand")
+    scenarios.wait(24h)
+    ask(bo, "1B", "3D")
+    take_out_now(zainab, :tray(1))
+    scenarios.wait(24h)
+    tab = ann.open_tab("/requests")
+    tab.resize(390, 800)
+    begin_change(tab, "1A-2C", "1D-2C")
+    expect tab.texts(css(".edge-tag.marked")) == ["D", "C"]
+    tab.click("Change request")
+    expect tab.is_visible("Your request is now for IM 1 edge D with IM 2 edge C.")
+    expect not is_dialog_open(tab)
+
+    for _ in 0..2 {
+      expect tab.texts(css(".requests p")) == ["IM 1 edge D with IM 2 edge C", "same hand"]
+      expect tab.texts(css(".requests small > span")) == ["Waiting", "Asked Mar 1, 2027"]
+      expect ready(open_bench(zainab)) == "1D-2C 1B-3D"
+      expect zainab.send(Server.register.list(Query {})).rows.map(it => short(it.test.pair))
+        == ["1B-3D", "1D-2C"]
+      expect zainab.send(Server.history.log(Query {})).total == 0
+      expect List.filled_by(4, i => Int(zainab.send(Server.history.file(i + 1)).moves.size))
+        == [1, 1, 1, 0]
+
+      kill()
+      start([])
+      tab.reload()
+    }
+  })
+}
+
+test "a request can be changed away from a taken edge, or to one after a warning"
+    with scenarios, test_tabs {
+  play(() => {
+    (zainab, ann) = (open_desk(4), joined("ann"))
+    make_join(zainab, joined("bo"), "1A", "3C")
+    ask(ann, "1A", "2C")
+    tab = ann.open_tab("/requests")
+    expect tab.texts(css(".requests .badge")) == ["Ruled out"]
+    begin_change(tab, "1A-2C", "1B-2C")
+    expect tab.count(css("dialog .alert")) == 0
+    tab.click("Change request")
+    expect listed(ann) == ["1B-2C waiting"] and on_tray(zainab, 1) == ["1B-2C"]
+
+    begin_change(tab, "1B-2C", "1A-2D")
+    expect tab.texts(css("dialog .alert.warning p")) == [
+      "Already joined: IM 1 edge A with IM 3 edge C",
+      "You can still ask, but your request will be ruled out unless that's undone.",
+    ]
+    tab.click("Change request")
+    expect listed(ann) == ["1A-2D ruled_out"] and zainab.send(Server.bench.waiting_count()) == 0
+
+    take_back(zainab, "1A", "3C")
+    expect on_tray(zainab, 1) == ["1A-3C", "1A-2D"]
+    expect zainab.send(Server.bench.waiting_count()) == 2
+  })
+}
+
+test "a cataloger changes their own request, and is told why they can't have some edges"
+    with scenarios, test_tabs {
+  play(() => {
+    (zainab, bo) = (open_desk(4), joined("bo"))
+    for (one, other) in [("1A", "2C"), ("1B", "2C")] { ask(zainab, one, other) }
+    ask(bo, "1C", "2C")
+    decide(zainab, "1C", "2C", :mismatch)
+    (tab, before) = (zainab.open_tab("/requests"), zainab.send(Server.asking.mine()))
+    begin_change(tab, "1A-2C", "1B-2C")
+    tab.click("Change request")
+    expect tab.has_text(css("dialog form"), "You've already asked for this test.")
+    tab.click("IM 1 edge C")
+    expect tab.has_text(css("dialog .alert.danger"), "and the result was “Mismatch”.")
+    expect tab.is_disabled("Change request")
+    tab.click("Cancel")
+
+    begin_change(tab, "1A-2C", "1A-2C")
+    tab.click("Change request")
+    expect not is_dialog_open(tab) and not tab.screen().contains("is now for")
+    expect zainab.send(Server.asking.mine()) == before
+
+    begin_change(tab, "1A-2C", "1D-2A")
+    tab.click("Change request")
+    expect listed(zainab).sorted() == ["1B-2C waiting", "1D-2A waiting"]
+  })
+}
+
+test "a change that's begun is refused once its request is tried or withdrawn"
+    with scenarios, test_tabs {
+  play(() => {
+    (zainab, ann) = (open_desk(4), joined("ann"))
+    for (one, other) in [("1A", "2C"), ("3A", "4C")] { ask(ann, one, other) }
+    tab = ann.open_tab("/requests")
+    begin_change(tab, "1A-2C", "1B-2C")
+    decide(zainab, "1A", "2C", :uncertain)
+    test_tabs.wait(10s)
+    tab.click("Change request")
+    expect tab.has_text(css("dialog form"), "has been tried, so it can't be changed.")
+    tab.click("Cancel")
+    expect tab.texts(css("[aria-label=Tried] .edge")) == ["IM 1 edge A", "IM 2 edge C"]
+    expect tab.count(css("[aria-label=Tried] button")) == 0
+
+    begin_change(tab, "3A-4C", "3B-4C")
+    other_tab = ann.open_tab("/requests")
+    other_tab.click("Withdraw IM 3 edge A with IM 4 edge C")
+    other_tab.click("Withdraw it")
+    test_tabs.wait(10s)
+    tab.click("Change request")
+    expect tab.has_text(css("dialog form"), "You no longer have this request.")
+    expect listed(ann) == ["1A-2C uncertain"] and zainab.send(Server.bench.waiting_count()) == 0
+  })
+}
+
+test "a scholar at their limit changes a request, and sees no error if the reply is lost"
+    with scenarios, test_tabs {
+  set_time_limit(5m)
+  play(() => {
+    ann = scholar_at_limit(open_desk(0))
+    tab = ann.open_tab("/requests")
+    begin_change(tab, "1A-2C", "1B-2C")
+    tab.set_network(:lost_reply(1))
+    tab.click("Change request")
+    expect becomes_true(45s, () => not is_dialog_open(tab))
+    expect tab.is_visible("Your request is now for IM 1 edge B with IM 2 edge C.")
+    expect not tab.screen().contains("no longer")
+
+    requests = listed(ann)
+    expect requests.has("1B-2C waiting") and not requests.has("1A-2C waiting")
+    expect requests.size == 500 and tab.texts(css(".stats dd")) == ["500", "0", "0"]
+    expect ask(ann, "1A", "2C") fails e and e.message.contains("Withdraw one")
   })
 }

@@ -21,8 +21,11 @@ view AskScreen(
   live first = await Server.catalog.record_if_any(@one)
   live second = await Server.catalog.record_if_any(@other)
   live trial = Trial(@first, @one_edge, @second, @other_edge)
-  live obstacle: Text? =
-    if @one is not none and @one == @other { "Choose two different fragments." } else { @trial.obstacle }
+  live obstacle: Text? = if @one is not none and @one == @other {
+    "Choose two different fragments."
+  } else {
+    @trial.obstacle
+  }
 
   action send(reason: Remarks) {
     skip if running

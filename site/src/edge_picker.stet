@@ -32,7 +32,12 @@ pub view EdgePicker(name: Str, record: Record?, edit id: FragmentId?, edit label
       </Combobox>
     </label>
     if record is some(found) {
-      <EdgeChoices name="{name} fragment" record={found} chosen={@label} on.choose={@label = value}/>
+      <EdgeChoices
+        name="{name} fragment"
+        record={found}
+        chosen={@label}
+        on.choose={@label = value}
+      />
     }
   </div>
 }

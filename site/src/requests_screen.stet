@@ -2,11 +2,14 @@
 import icons { Icon }
 import locale
 import widgets/dialog
+import ../../share/pairs { NamedPair }
 import ../../src/asking { OwnRequest }
+import ./change_dialog { ChangeDialog }
 import ./layout { Shell }
 import ./parts { Blockers, StatusBadge, TestName }
 
 view RequestsScreen() at "/requests" in Shell {
+  var changing: NamedPair? = none
   live requests = await Server.asking.mine()
   live untried = @requests.filter(it => it.tried_at is none)
   live tried = @requests
@@ -37,24 +40,31 @@ view RequestsScreen() at "/requests" in Shell {
         </div>
       </dl>
       <div class="columns">
-        <RequestList title="Not yet tried" requests={@untried}/>
+        <RequestList title="Not yet tried" requests={@untried} on.change_edges={@changing = value}/>
         <RequestList title="Tried" requests={@tried}/>
       </div>
     }
   </main>
+
+  // It isn't in its request's row, which may go before the answer has come.
+  if @changing is some(test) {
+    <ChangeDialog key={test.pair} test={test} on.close={@changing = none}/>
+  }
 }
 
-view RequestList(title: Str, requests: [OwnRequest]) {
+view RequestList(title: Str, requests: [OwnRequest], on.change_edges: NamedPair) {
   <section aria-label={title}>
     <h2>{title}</h2>
     if requests.is_empty() { <p class="muted">"There are none."</p> }
     <ul class="list requests">
-      for request in requests key request.test.pair { <RequestRow request={request}/> }
+      for request in requests key request.test.pair {
+        <RequestRow request={request} on.change_edges={on.change_edges(request.test)}/>
+      }
     </ul>
   </section>
 }
 
-view RequestRow(request: OwnRequest) {
+view RequestRow(request: OwnRequest, on.change_edges) {
   action withdraw() {
     skip if running
 
@@ -80,9 +90,18 @@ view RequestRow(request: OwnRequest) {
       </small>
     </div>
     if request.tried_at is none {
-      <button class="small" aria-label="Withdraw {request.test.title()}" on.click={withdraw()}>
-        "Withdraw"
-      </button>
+      <span class="row">
+        <button
+          class="small"
+          aria-label="Change edges of {request.test.title()}"
+          on.click={on.change_edges()}
+        >
+          "Change edges"
+        </button>
+        <button class="small" aria-label="Withdraw {request.test.title()}" on.click={withdraw()}>
+          "Withdraw"
+        </button>
+      </span>
     }
   </li>
 }
