@@ -120,6 +120,25 @@ test "a scholar can't tell what another has asked for" with scenarios {
   })
 }
 
+// Bo's request is older than Ann's. He changes it to the edges that she has left, and then to hers.
+test "a scholar can't tell what another has changed, even by changing to the same edges"
+    with scenarios {
+  set_time_limit(5m)
+  two_worlds.run(play, worlds => {
+    (_, ann, bo) = (open_desk(2), joined("ann"), joined("bo"))
+    ask(bo, "1D", "2D")
+    _ = worlds.secretly(owner: ann, outsiders: [bo, anonymous()], () => {
+      ask(ann, "1A", "2C")
+      ann.post_call(Server.asking.change_edges(pair_of("1A", "2C"), edge_of("1B"), edge_of("2C")))
+    })
+
+    expect change(bo, "1B-2C", "1C-2C") fails _
+    change(bo, "1D-2D", "1A-2C")
+    change(bo, "1A-2C", "1B-2C")
+    _ = bo.send(Server.asking.mine())
+  })
+}
+
 test "a scholar can't tell who else asked for a test that didn't join" with scenarios {
   set_time_limit(5m)
   verdict = each(Verdict.mismatch, :uncertain)

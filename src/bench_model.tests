@@ -12,11 +12,12 @@ import ./asking { ask }
 import ./bench { Fetch }
 import ./benches
 import ./cataloging { open_shelved_desk }
+import ./changes { change }
 import ./deciding { decide, take_back }
 import ./main { play }
 import ./moving { seen_for }
 import ./people { invited }
-import ./trays { ModelTest, model_group, model_status, model_waiting }
+import ./trays { ModelTest, model_group, model_status, model_waiting, siblings }
 import ./history
 
 const piece_count = 6
@@ -78,6 +79,18 @@ fn change_test(edit model: Model, edit rng: random.Rng, desk: TestClient, schola
     expect is_allowed != (decide(desk, test.one, test.other, verdict) fails _)
     if is_allowed { model.tests[at].verdict = verdict }
   }
+}
+
+// A request whose edges are changed keeps its turn on the benches.
+fn change_edges(edit model: Model, edit rng: random.Rng, scholar: TestClient) {
+  from = rng.below(model.tests.size)
+  to = siblings(model.tests, from).first_where(it => it != from) else return
+  turn = model.line.find(model.tests[from].pair()) else return
+  if model.tests[from].verdict is not none or not model.tests[to].askers.is_empty() { return }
+  change(scholar, model.tests[from].short(), model.tests[to].short())
+  model.tests[from].askers = []
+  model.tests[to].askers = [0]
+  model.line[turn] = model.tests[to].pair()
 }
 
 type Kind = take_out | take_over | put_back
@@ -191,6 +204,7 @@ test "places, trips and benches match a plain model" with scenarios {
     for _ in 0..80 {
       change_test(edit model, edit rng, desk, ann)
       press = draw_press(model, edit rng, desk)
+      change_edges(edit model, edit rng, ann)
 
       // Others may get in before the press arrives.
       if rng.below(3) == 0 {

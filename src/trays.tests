@@ -7,6 +7,7 @@ import ./account { joined }
 import ./asking { ask }
 import ./bench
 import ./cataloging { open_shelved_desk }
+import ./changes { change }
 import ./deciding { decide, take_back }
 import ./main { play }
 import ./history { write_note }
@@ -17,9 +18,13 @@ const candidates: List<(Str, Str)> = [
   ("3B", "4A"), ("1B", "4A"), ("4B", "5A"), ("1A", "5A"), ("2C", "5B"),
 ]
 
+const names = ["ann", "bo", "cy"]
+
 pub data ModelTest { one: Text, other: Text, askers: List<Int> = [], verdict: Verdict? = none }
 
 pub fn ModelTest.pair(self) -> Pair { asking.pair_of(@one, @other) }
+
+pub fn ModelTest.short(self) -> Text { "{@one}-{@other}" }
 
 pub fn model_status(tests: [ModelTest], test: ModelTest) -> Status {
   if test.verdict == :join { return :joined }
@@ -95,6 +100,28 @@ fn step(
   }
 }
 
+// The tests that are of the same two fragments as this one, which is among them.
+pub fn siblings(tests: [ModelTest], at: Int) -> List<Int> {
+  ends = fragments_of(tests[at].pair())
+  List.filled_by(tests.size, i => Int(i)).filter(i => fragments_of(tests[i].pair()) == ends)
+}
+
+// Tries to change a request's edges, mostly to others of the same fragments.
+fn change_step(edit tests: List<ModelTest>, edit rng: random.Rng, scholars: [TestClient]) {
+  (from, who) = (rng.below(tests.size), rng.below(scholars.size))
+  near = siblings(tests, from)
+  to = if rng.below(4) == 0 { rng.below(tests.size) } else { near[rng.below(near.size)] }
+  is_allowed = tests[from].askers.has(who)
+    and tests[from].verdict is none
+    and (to == from
+      or (near.has(to) and tests[to].verdict is none and not tests[to].askers.has(who)))
+  expect is_allowed != (change(scholars[who], tests[from].short(), tests[to].short()) fails _)
+  if is_allowed and to != from {
+    tests[from].askers.retain(asker => asker != who)
+    tests[to].askers.push(who)
+  }
+}
+
 fn check_scholar(tests: [ModelTest], scholar: TestClient, who: Int) {
   sent = scholar.send(Server.asking.mine())
   expected = tests.filter(it => it.askers.has(who))
@@ -145,6 +172,7 @@ fn check_trays(tests: [ModelTest], desk: TestClient) {
 
   for test in tests {
     opened = desk.send(Server.bench.test(test.pair().first, test.pair().second))
+    expect opened.test.askers.map(it => copy it.name) == test.askers.map(who => Text(names[who]))
     _ = check_fetched(tests, opened.to_fetch, fragments_of(test.pair()))
   }
 }
@@ -166,10 +194,11 @@ test "statuses, credit, groups and trays match a plain model" with scenarios {
   set_time_limit(5m)
   seed = each(1..=6)
   play(() => {
-    (desk, scholars) = (open_shelved_desk(5), [joined("ann"), joined("bo"), joined("cy")])
+    (desk, scholars) = (open_shelved_desk(5), names.map(name => joined(name)))
     var rng = random.new(seed), tests = candidates.map(((one, other)) => ModelTest { one, other })
     for turn in 0..120 {
       step(edit tests, edit rng, desk, scholars)
+      change_step(edit tests, edit rng, scholars)
 
       // The model takes no notice of a note.
       (one, other) = candidates[turn / 5 % candidates.size]

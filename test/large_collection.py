@@ -117,6 +117,12 @@ def check_crowd():
     timed("deciding/undo", seen={"pair": pair, "status": "joined", "revision": 1}, reason="No.")
     assert read_crowd(pair) == count
 
+    # One of them is changed to another edge, and back.
+    elsewhere = {**pair, "second": {"fragment": FRAGMENTS, "label": "B"}}
+    timed("asking/change_edges", pair=pair, one=pair["first"], other=elsewhere["second"])
+    assert read_crowd(pair) == count - 1
+    timed("asking/change_edges", pair=elsewhere, one=pair["first"], other=pair["second"])
+
 
 # Times every query that reads requests, and returns how many of the crowd are on the tray.
 def read_crowd(pair):
