@@ -149,6 +149,46 @@ export mutation change_edges(
   one: Edge,
   other: Edge,
 ) {
+  spec before = old db
+  spec is_same = pair.has(one) and pair.has(other)
+
+  // This says exactly when it's accepted, and so that no limit stops it.
+  claim succeeds
+    == (before.has_asked(tx.user_id, pair)
+      and not before.findings.has(pair)
+      and pair.names(one.fragment)
+      and pair.names(other.fragment)
+      and Pair.between(one, other) is some(asked)
+      and (is_same
+        or (before.lists(one)
+          and before.lists(other)
+          and not before.findings.has(asked)
+          and not before.has_asked(tx.user_id, asked))))
+
+  claim if fails or is_same { identical(db, before) }
+  claim db.differs_only_in_requests(before)
+
+  // It leaves its line, and goes last in the new one with its reason and date. No other changes.
+  claim if succeeds and not is_same {
+    before.line(pair).first_where(it => it.asker_id == tx.user_id) is some(ask)
+      and every test: Pair {
+        if test == pair {
+          db.line(test) == before.line(test).filter(it => it.asker_id != tx.user_id)
+        } else if test.has(one) and test.has(other) {
+          db.line(test) == before.line(test) + [ask]
+        } else {
+          db.line(test) == before.line(test)
+        }
+      }
+  }
+
+  // However old the request is, whoever else was first for a credit still is.
+  claim every test: Pair {
+    if before.line(test).first() is some(first) and first.asker_id != tx.user_id {
+      db.line(test).first() == first
+    }
+  }
+
   if not db.has_caller_in_line(tx, pair) { fail calls.invalid("You no longer have this request.") }
   if db.findings.has(pair) {
     fail calls.invalid("This request has been tried, so it can't be changed.")

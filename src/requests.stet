@@ -119,6 +119,10 @@ pub fn State.move_ask(edit self, tx: saved_state.Tx, from: Pair, to: Pair) {
   @tests.put(to, Test { asks: asks_of(@tests.get(to)) + [ask] })
 }
 
+pub spec fn State.differs_only_in_requests(self, before: State) -> Bool {
+  identical(self, State { ..before, tests: @tests })
+}
+
 fn State.first_asker(self, pair: Pair) -> Text? { asks_of(@tests.get(pair)).first()?.asker_id }
 
 fn asks_of(test: Test?) -> List<Ask> {
