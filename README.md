@@ -21,7 +21,10 @@ It needs Node 22.15 or later. Sign in as that admin to add fragments under Catal
 
 **Requests and credit**
 - A request is accepted just when its edges are in the catalog and on two fragments, the test has no result, the caller isn't in its line already, and they're a cataloger or have under 500 requests with no result. It's then saved last in that line.
-- A withdrawal is accepted just when the test has no result. It takes the caller out of that line, and nobody else. Whatever else a call does, it can only put its own caller at the end of a line or take them out, and the compiler keeps the code for that to those two calls.
+- A withdrawal is accepted just when the test has no result. It takes the caller out of that line, and nobody else.
+- A change of edges is accepted just when the request is the caller's and has no result, there's one edge on each of its fragments, and either they're the edges that it has, or they're in the catalog and their test has no result and doesn't have the caller in its line. The request leaves its line, and goes last in the new one with its reason and date. So whoever else was first for a credit still is.
+- A change leaves its asker with as many requests as before, and changes nothing but those two lines: no result, note or place. One that's refused, or is to the same edges, changes nothing.
+- Whatever else a call does, it can only put its own caller at the end of a line or take them out, and the compiler keeps the code for that to those three calls.
 - A scholar's list has every test that they've asked for and no other, each with its status.
 - A join is credited to the first in its line, and is sent with that person's name.
 
@@ -40,16 +43,16 @@ It needs Node 22.15 or later. Sign in as that admin to add fragments under Catal
 - A group on a bench is sent with a count of no waiting tests, which the page shows as "Can go back", just when none involves it.
 
 **Secrets** (src/secrecy.stet)
-- What a scholar gets from the catalog, a fragment's record or photograph, the first screen and their own list doesn't depend on anyone else's requests, on the desk's log and its notes, or on where the pieces are. Nor does the answer when they ask or withdraw. That includes refusals, counts and order.
-- Someone else's asking or withdrawing changes none of that. A result is public, and so shows that somebody asked. But it doesn't give away its note, or who asked, except for a join's first asker. Nor does an undoing give away its reason, and neither a move nor a note that's saved by itself shows at all.
+- What a scholar gets from the catalog, a fragment's record or photograph, the first screen and their own list doesn't depend on anyone else's requests, on the desk's log and its notes, or on where the pieces are. Nor does the answer when they ask, withdraw or change edges. That includes refusals, counts and order.
+- Someone else's asking, withdrawing or changing of edges changes none of that. A result is public, and so shows that somebody asked. But it doesn't give away its note, or who asked, except for a join's first asker. Nor does an undoing give away its reason, and neither a move nor a note that's saved by itself shows at all.
 - Adding or correcting a fragment copies its shelf to nothing that a scholar can read. The compiler checks that only a cataloger's call can open a note or reach a shelf. That a scholar's replies don't vary with a shelf rests on that check and on tests, and has no proof of its own.
-- The calls that these proofs cover are listed by hand, so a new one isn't covered until it's added. But the compiler keeps any other call from using the code that asks, withdraws, records, undoes, saves a note or moves a piece. The proofs leave out joining, signing in and passwords, what a photograph shows, and how long a reply takes.
+- The calls that these proofs cover are listed by hand, so a new one isn't covered until it's added. But the compiler keeps any other call from using the code that asks, withdraws, changes edges, records, undoes, saves a note or moves a piece. The proofs leave out joining, signing in and passwords, what a photograph shows, and how long a reply takes.
 
-**A reply's time can hint at a request.** Asking for or withdrawing a pair takes about 0.05 to 0.15 ms longer if someone else has asked for it. That showed after some 2,000 calls for each guessed pair, on the server's own machine, and it doesn't say who asked.
+**A reply's time can hint at a request.** Asking for or withdrawing a pair takes about 0.05 to 0.15 ms longer if someone else has asked for it. That showed after some 2,000 calls for each guessed pair, on the server's own machine, and it doesn't say who asked. Changing to or from a pair does the same work, and hasn't been measured.
 
 ## What's checked as it runs
 - A change is refused if it gives a fragment another's museum number.
-- A change is refused if it adds a scholar's request beyond their limit.
+- A change is refused if it takes a scholar's count of requests beyond their limit, or further beyond it.
 - A search that's longer than a screen would send is refused.
 - A change is refused if it would remove the name of anyone who has asked for a test.
 - A new release doesn't start on saved data in which an edge joins two others, a request names an edge that isn't there, a result has no request, joined pieces are apart, or a piece that isn't in the catalog has a place. The proofs about groups, trays and benches rest on that.
@@ -58,8 +61,9 @@ It needs Node 22.15 or later. Sign in as that admin to add fragments under Catal
 `stet test --scripts` runs these.
 
 - The secrets on the running server. The tests play fixed and random scenes with a secret and without it, and compare the replies.
-- That the first screen lists every group, and that the desk lists no tray whose tests are all on another. Statuses, groups, trays, moves and benches are also compared with a plain model over long random runs.
-- The order of each list, and its counts. Which of the pieces to fetch are shown as joined, their shelves, and which notes a tray or a bench shows.
+- That the first screen lists every group, and that the desk lists no tray whose tests are all on another. Statuses, changes of edges, groups, trays, moves and benches are also compared with a plain model over long random runs.
+- That the check on a scholar's limit lets a change of edges through, and what a refused change says.
+- The order of each list, its counts, and the date that the desk gives a test. Which of the pieces to fetch are shown as joined, their shelves, and which notes a tray or a bench shows.
 - Putting back a group that has waiting tests, once the page has asked. Which benches the desk lists, which trays' cards say that pieces are out, when a bench says that a piece left the store, and the place, trips and moves on a fragment's record.
 - The names that are put to benches, and what a refused move or join says.
 - That a correction is accepted if it moves no edge that has a result, and what its refusal names if it does.
@@ -70,7 +74,7 @@ It needs Node 22.15 or later. Sign in as that admin to add fragments under Catal
 - Everything on the page, including the drawings, and that a note being typed outlasts any change to its test, or a move of its pieces.
 
 ## Finding your way
-- src/state.stet and its parts are the saved data, and src/rules.stet and src/invariants.stet have the rules for every change. src/promises.stet has the proofs about ruling out and restoring, and src/secrecy.stet those about secrets. Other claims are on the functions that they're about, with helpers in src/proofs/.
+- src/state.stet and its parts are the saved data, and src/rules.stet and src/invariants.stet have the rules for every change. src/promises.stet has the proofs about ruling out, restoring and a change's count of requests, and src/secrecy.stet those about secrets. Other claims are on the functions that they're about, with helpers in src/proofs/.
 - Scholars call src/catalog, overview and asking. Catalogers also call cataloging, photos, deciding, moving, register and history, along with bench for the trays and a test's page, and benches for the pieces that are out.
 - site/src/ has the screens, with the catalogers' in desk/, and drawing/ lays out and draws a group. share/ has the types that both sides use.
 

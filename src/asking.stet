@@ -152,7 +152,7 @@ export mutation change_edges(
   spec before = old db
   spec is_same = pair.has(one) and pair.has(other)
 
-  // This says exactly when it's accepted, and so that no limit stops it.
+  // This says exactly when it's accepted, which doesn't depend on how many requests they have.
   claim succeeds
     == (before.has_asked(tx.user_id, pair)
       and not before.findings.has(pair)
