@@ -112,6 +112,9 @@ test "a scholar can't tell what another has asked for" with scenarios {
 
     bo.send(Server.asking.withdraw(pair_of("2C", "3A")))
     ask(bo, "2C", "1A")
+    ask(bo, "1A", "3D")
+    change(bo, "1A-3D", "1B-3D")
+    bo.send(Server.asking.withdraw(pair_of("1B", "3D")))
     ask(bo, "1B", "3D")
     bo.send(Server.asking.withdraw(pair_of("1B", "3D")))
     make_join(zainab, bo, "2B", "3A")
@@ -151,6 +154,9 @@ test "a scholar can't tell who else asked for a test that didn't join" with scen
     ask(bo, "1A", "2C")
     decide(zainab, "1A", "2C", verdict)
     expect bo.send(Server.asking.withdraw(pair_of("1A", "2C"))) fails _
+    ask(bo, "1B", "2C")
+    expect change(bo, "1B-2C", "1A-2C") fails _
+    change(bo, "1B-2C", "1D-2C")
   })
 }
 
@@ -226,6 +232,7 @@ test "a scholar can't tell that a note has been saved by itself" with scenarios 
 
     ann.send(Server.asking.withdraw(pair_of("1A", "2C")))
     ask(ann, "2A", "3C")
+    change(ann, "2A-3C", "2B-3C")
   })
 }
 
@@ -271,6 +278,7 @@ test "a scholar can't tell that pieces have been moved, or who has them" with sc
     ann.send(Server.asking.withdraw(pair_of("1B", "3D")))
     ann.send(Server.asking.withdraw(pair_of("2B", "3A")))
     ask(ann, "5A", "7C")
+    change(ann, "5A-7C", "5C-7A")
 
     // These guesses would be right if the pieces had stayed in the store.
     guess: List<SeenPiece> = [SeenPiece { id: 3, move_count: 0 }]
