@@ -7,25 +7,28 @@ Do these fragments join? Scholars name a broken edge on each of two clay tablet 
 It needs Node 22.15 or later. Sign in as that admin to add fragments under Catalog, and to invite catalogers under Desk, People. Anyone can join as a scholar, with a code that's mailed to them, and `stet run` prints the mail. Admins can demote or disable each other. [NOTES.md](NOTES.md) has the rules.
 
 ## What's proved
-`stet prove` proves these of the server, for any data that it can have. They take Stet's store and sign-in on trust, and say nothing of a call that panics or runs out of time.
+`stet prove` proves these of the server, for any data that it can have. They take Stet's store and sign-in on trust, and say nothing of a call that panics or runs out of time. A call that's "accepted" here still has to pass the checks in the next section, and that those let it through is only tested.
+
+A *test* is a pair of edges, and its *line* is everyone who has asked for it, in turn for the credit. A test is *open* if it's waiting or uncertain.
 
 **Joins and results**
 - An edge joins at most one other edge, and the same two edges, in either order, are one test.
-- A test shows as joined or a mismatch just when that's its result. Any other is ruled out just when a standing join has one of its edges, and is otherwise uncertain if that's its result, or waiting if it has none.
+- A test shows as joined or a mismatch just when that's its result. Any other test is ruled out just when a standing join has one of its edges. The rest show as uncertain if that's their result, and as waiting if they have none.
 - A join rules out the open tests of its two edges, and changes no other test's status. Undoing it straight away restores each of them, and no test is ever ruled out unless a join that still stands has one of its edges.
 - Only catalogers and admins change the catalog, or record or undo a result. Each result and undoing is logged in their name, with the note or reason that they gave, and the log is never rewritten.
-- A result is accepted just when its test has been asked for, is waiting or uncertain, is as the cataloger saw it, and, for a join, has both fragments in one place. An undoing is accepted just when there's a result, it's as they saw it, and they give a reason.
+- A result is accepted just when its test has been asked for, is open, is as the cataloger saw it, and, for a join, has both fragments in one place. An undoing is accepted just when there's a result, it's as they saw it, and they give a reason.
 - A note by itself is accepted just when it's a cataloger's, both edges are in the catalog, and it isn't blank. It's logged as a note, in their name. It changes no status, request or credit, and nothing that a colleague's result is checked against.
 - A fragment is never removed, and nor is an edge that a request names.
-- While a test has a result, no correction puts either of its edges on another side, or changes its order with a label that stays on its side.
+- While a test has a result, no correction puts either of its edges on another side, or changes its order with a label that stays on its side. That's proved for a fragment whose labels all differ. Refusing a label that's used twice is only tested.
 
 **Requests and credit**
 - A request is accepted just when its edges are in the catalog and on two fragments, the test has no result, the caller isn't in its line already, and they're a cataloger or have under 500 requests with no result. It's then saved last in that line.
 - A withdrawal is accepted just when the test has no result. It takes the caller out of that line, and nobody else.
-- A change of edges is accepted just when the request is the caller's and has no result, there's one edge on each of its fragments, and either they're the edges that it has, or they're in the catalog and their test has no result and doesn't have the caller in its line. The request leaves its line, and goes last in the new one with its reason and date. So whoever else was first for a credit still is.
-- A change leaves its asker with as many requests as before, and changes nothing but those two lines: no result, note or place. One that's refused, or is to the same edges, changes nothing.
-- Whatever else a call does, it can only put its own caller at the end of a line or take them out, and the compiler keeps the code for that to those three calls.
-- A scholar's list has every test that they've asked for and no other, each with its status.
+- Only its asker can change a request's edges, and only while it has no result. Given that, a change to other edges is accepted just when they're in the catalog, one on each of the same two fragments, and their test has no result and doesn't have the asker in its line already.
+- A changed request is saved last in its new line, with its reason and date, and leaves its old one. So whoever else was first for a credit still is.
+- A change of edges leaves its asker with as many requests as before, and alters no other line, and no result, note or place. One that's refused, or is to the edges that the request already has, alters nothing.
+- No call alters a line except by putting its own caller last or taking them out. The compiler keeps the code for that to asking, withdrawing and changing edges.
+- A scholar's list has every test that they've asked for and no other, each with its status. The reason and date that it shows are only tested.
 - A join is credited to the first in its line, and is sent with that person's name.
 
 **Groups and trays**
@@ -40,7 +43,7 @@ It needs Node 22.15 or later. Sign in as that admin to add fragments under Catal
 - A move changes the places of just the pieces that it was sent, and nothing but places and moves. A piece gains a trip just when it leaves the store.
 - No move is accepted unless it's sent just the pieces of its tray, test or group, and none of them has moved since it was shown. Given that, taking out is accepted just when no colleague has any of them, and taking over just when a colleague has the group. Putting back a group that was shown with no waiting tests is accepted just when it's out, and still has none.
 - A bench has just the pieces that are on it, in whole groups. Its tests that are ready are just the waiting ones with both fragments there, and those that need more pieces are just the waiting ones with one. Each of those is sent with the whole group of its other fragment.
-- A group on a bench is sent with a count of no waiting tests, which the page shows as "Can go back", just when none involves it.
+- A group on a bench has a count of its waiting tests, which is zero just when none involves it. The page shows zero as "Can go back".
 
 **Secrets** (src/secrecy.stet)
 - What a scholar gets from the catalog, a fragment's record or photograph, the first screen and their own list doesn't depend on anyone else's requests, on the desk's log and its notes, or on where the pieces are. Nor does the answer when they ask, withdraw or change edges. That includes refusals, counts and order.
@@ -48,13 +51,13 @@ It needs Node 22.15 or later. Sign in as that admin to add fragments under Catal
 - Adding or correcting a fragment copies its shelf to nothing that a scholar can read. The compiler checks that only a cataloger's call can open a note or reach a shelf. That a scholar's replies don't vary with a shelf rests on that check and on tests, and has no proof of its own.
 - The calls that these proofs cover are listed by hand, so a new one isn't covered until it's added. But the compiler keeps any other call from using the code that asks, withdraws, changes edges, records, undoes, saves a note or moves a piece. The proofs leave out joining, signing in and passwords, what a photograph shows, and how long a reply takes.
 
-**A reply's time can hint at a request.** Asking for or withdrawing a pair takes about 0.05 to 0.15 ms longer if someone else has asked for it. That showed after some 2,000 calls for each guessed pair, on the server's own machine, and it doesn't say who asked. Changing to or from a pair does the same work, and hasn't been measured.
+**A reply's time can hint at a request.** Asking for or withdrawing a pair takes about 0.05 to 0.15 ms longer if someone else has asked for it. That showed after some 2,000 calls for each guessed pair, on the server's own machine, and it doesn't say who asked. Changing to or from a pair does much the same work, though 1,500 tries for each pair showed no difference.
 
 ## What's checked as it runs
-- A change is refused if it gives a fragment another's museum number.
-- A change is refused if it takes a scholar's count of requests beyond their limit, or further beyond it.
+- Nothing is saved that gives a fragment another's museum number.
+- Nothing is saved that takes a scholar's count of requests beyond their limit, or further beyond it.
 - A search that's longer than a screen would send is refused.
-- A change is refused if it would remove the name of anyone who has asked for a test.
+- Nothing is saved that removes the name of anyone who has asked for a test.
 - A new release doesn't start on saved data in which an edge joins two others, a request names an edge that isn't there, a result has no request, joined pieces are apart, or a piece that isn't in the catalog has a place. The proofs about groups, trays and benches rest on that.
 
 ## What's only tested
@@ -62,8 +65,8 @@ It needs Node 22.15 or later. Sign in as that admin to add fragments under Catal
 
 - The secrets on the running server. The tests play fixed and random scenes with a secret and without it, and compare the replies.
 - That the first screen lists every group, and that the desk lists no tray whose tests are all on another. Statuses, changes of edges, groups, trays, moves and benches are also compared with a plain model over long random runs.
-- That the check on a scholar's limit lets a change of edges through, and what a refused change says.
-- The order of each list, its counts, and the date that the desk gives a test. Which of the pieces to fetch are shown as joined, their shelves, and which notes a tray or a bench shows.
+- That the check on a scholar's limit lets their 500th request and any change of edges through, and what a refused change says.
+- The order of each list, its counts, and the date that the desk gives a test. Which of the pieces to fetch are shown as joined, their shelves, and which notes the log, a tray or a bench shows.
 - Putting back a group that has waiting tests, once the page has asked. Which benches the desk lists, which trays' cards say that pieces are out, when a bench says that a piece left the store, and the place, trips and moves on a fragment's record.
 - The names that are put to benches, and what a refused move or join says.
 - That a correction is accepted if it moves no edge that has a result, and what its refusal names if it does.
