@@ -4,7 +4,7 @@ import server/scenarios { TestClient, anonymous }
 import ./account { joined }
 import ./cataloging { open_desk }
 import ./main { play }
-import ./pictures { Annotated, clay_jpeg }
+import ./pictures { Annotated, Format, clay_jpeg, large_png, progressive_jpeg }
 import ./catalog
 
 fn one_pixel() -> List<u8> {
@@ -118,5 +118,57 @@ test "a photograph shows as a scholar compares two pieces, until it's removed"
     desk.click("Remove the photograph")
     desk.click("Remove it")
     expect test_tabs.becomes_true(15s, () => study.count(css(".photograph")) == 0)
+  })
+}
+
+// ## Damage
+
+fn with_bit_flipped(file: [u8], at: Int) -> List<u8> {
+  concat([file[..at], [file[at] ^ 1], file[at + 1..]])
+}
+
+fn damaged_files() -> List<List<u8>> {
+  png = Format.png.sample()
+  scan_at = clay_jpeg.find_bytes([0xFF, 0xDA]) else panic("it has a scan")
+  [
+    with_bit_flipped(png, 19),
+    with_bit_flipped(large_png, large_png.size / 2),
+    concat([png[..8], png[png.size - 12..]]),
+    [0xFF, 0xD8, 0xFF, 0xD9],
+    concat([clay_jpeg[..scan_at], [0xFF, 0xD9]]),
+    concat(["RIFF", [4, 0, 0, 0], "WEBP"]),
+    concat([Format.gif.sample()[..19], ";"]),
+  ]
+}
+
+test "a damaged photograph is refused, and the good one stays" with scenarios {
+  damaged = each(damaged_files())
+  play(() => {
+    (zainab, ann) = (open_desk(1), joined("ann"))
+    add_photo(zainab, 1, bytes: clay_jpeg)
+    expect add_photo(zainab, 1, bytes: damaged) fails e and e.message.contains("is damaged")
+    expect ann.get("/photos/1").bytes() == clay_jpeg
+  })
+}
+
+test "a sound picture of each kind takes the place of the one before" with scenarios {
+  play(() => {
+    (zainab, ann) = (open_desk(1), joined("ann"))
+    for sound in Format.all.map(it => it.sample()) + [large_png, progressive_jpeg] {
+      add_photo(zainab, 1, bytes: sound)
+      expect ann.get("/photos/1").bytes() == sound
+    }
+  })
+}
+
+test "the page says that a photograph is damaged" with scenarios, test_tabs {
+  play(() => {
+    zainab = open_desk(1)
+    add_photo(zainab, 1)
+    tab = zainab.open_tab("/fragments/1")
+    tab.add_file("reverse.png", "image/png", damaged_files()[0])
+    tab.type(css("input[type=file]"), "reverse.png")
+    expect test_tabs.becomes_true(10s, () => tab.has_text(css(".uploads"), "is damaged"))
+    expect tab.count(css(".photograph")) == 1
   })
 }

@@ -6,6 +6,10 @@ const clay_png: [u8] = embed "test_pictures/clay.png"
 const clay_webp: [u8] = embed "test_pictures/clay.webp"
 const clay_gif: [u8] = embed "test_pictures/clay.gif"
 
+// This one is 800 by 600, and zlib packed its pixels. The next was written by hand, in two scans.
+pub const large_png: [u8] = embed "test_pictures/large.png"
+pub const progressive_jpeg: [u8] = embed "test_pictures/progressive.jpeg"
+
 pub type Format = jpeg | png | webp | gif
 
 pub table Format.sample(self) -> [u8] {
