@@ -4,7 +4,7 @@ import server/scenarios { TestClient, anonymous }
 import ./account { joined }
 import ./cataloging { open_desk }
 import ./main { play }
-import ./pictures { Annotated, Format, clay_jpeg, large_png, progressive_jpeg }
+import ./pictures { Annotated, Format, clay_jpeg, large_png, png_chunk, progressive_jpeg, with_bit_flipped }
 import ./catalog
 
 fn one_pixel() -> List<u8> {
@@ -83,12 +83,8 @@ test "a photograph may have up to 10 MB" with scenarios {
     // The bulk is a chunk of pixels, since anything else would be stripped.
     small = one_pixel()
     (end, bulk_size) = (small.size - 12, 10_000_000 - small.size - 12)
-    var bytes: List<u8> = copy small[..end]
-    bytes.put_be32(u32(bulk_size))
-    bytes.extend("IDAT")
-    bytes.grow_by(bulk_size + 4, 0)
-    bytes.extend(small[end..])
-    add_photo(zainab, 1, bytes: bytes)
+    bulk = png_chunk("IDAT", List.filled(bulk_size, u8(0)))
+    add_photo(zainab, 1, bytes: concat([small[..end], bulk, small[end..]]))
     expect zainab.send(Server.catalog.record(1)).photo_added_at is not none
     expect zainab.get("/photos/1").bytes().size == 10_000_000
   })
@@ -122,10 +118,6 @@ test "a photograph shows as a scholar compares two pieces, until it's removed"
 }
 
 // ## Damage
-
-fn with_bit_flipped(file: [u8], at: Int) -> List<u8> {
-  concat([file[..at], [file[at] ^ 1], file[at + 1..]])
-}
 
 fn damaged_files() -> List<List<u8>> {
   png = Format.png.sample()

@@ -1,4 +1,5 @@
 import codec
+import crc
 
 // The samples are from Chromium's and Go's encoders, and have nothing in them but a picture.
 pub const clay_jpeg: [u8] = embed "test_pictures/clay.jpeg"
@@ -55,14 +56,28 @@ fn Annotated.part(self) -> List<u8> {
     }
     :png => {
       name = ["tEXt", "zTXt", "iTXt", "eXIf", "tIME", "prVt"][kind % 6]
-      concat([[0, 0, 0, size], name, @note, "CRC!"])
+      png_chunk(name, @note)
     }
     :webp => {
       name = ["EXIF", "XMP ", "prvt"][kind % 3]
-      concat([name, [size, 0, 0, 0], @note, List.filled(@note.size % 2, u8(0))])
+      webp_chunk(name, @note)
     }
     :gif => concat([[0x21, u8([0xFE, 0xFF, 0x01][kind % 3]), size], @note, [0]])
   }
+}
+
+pub fn png_chunk(name: Str, body: [u8]) -> List<u8> {
+  var chunk = List<u8>()
+  chunk.put_be32(u32(body.size))
+  chunk.append(concat([name, body]))
+  chunk.put_be32(crc.crc32(0, chunk[4..]))
+  chunk
+}
+
+fn webp_chunk(name: Str, body: [u8]) -> List<u8> {
+  var head = concat([name])
+  head.put_le32(u32(body.size))
+  concat([head, body, List.filled(body.size % 2, u8(0))])
 }
 
 test "only the picture is kept" (upload: Annotated) {
@@ -99,4 +114,105 @@ test "a phone's photograph keeps its turn, and the rest of its EXIF goes" {
   file = concat([[0xFF, 0xD8, 0xFF, 0xE1, 0, u8(exif.size + 2)], exif, clay_jpeg[2..]])
   only_turn = "ffd8ffe100224578696600004d4d002a00000008000101120003000000010006000000000000"
   expect stripped(file) == concat([codec.from_hex(only_turn) else never, clay_jpeg[2..]])
+}
+
+// ## Damage
+
+test "a PNG with any one bit wrong is refused, even in a part that would be stripped" {
+  file = Annotated { format: :png, spot: :after_pixels, kind: each(0, 1), note: "Note" }.bytes()
+  expect stripped(file) == clay_png
+  for at in 0..8 * file.size {
+    expect stripped(with_bit_flipped(file, at / 8, at % 8)) is none
+  }
+}
+
+pub fn with_bit_flipped(file: [u8], at: Int, bit: Int = 0) -> List<u8> {
+  concat([file[..at], [file[at] ^ u8(1 << bit)], file[at + 1..]])
+}
+
+// Its pixels have a checksum of their own, inside that of their chunk.
+test "a PNG is refused if its pixels were damaged before their chunk was written" (
+  at: u16,
+  bit: u8,
+) {
+  packed = large_png[41..large_png.size - 16]
+  (head, tail) = (large_png[..33], large_png[large_png.size - 12..])
+  expect stripped(concat([head, png_chunk("IDAT", packed), tail])) == large_png
+
+  // The byte before that checksum ends in spare bits, which mean nothing.
+  spot = packed.size - 1 - at % packed.size
+  damaged = with_bit_flipped(packed, spot, if spot == packed.size - 5 { 0 } else { bit % 8 })
+  expect stripped(concat([head, png_chunk("IDAT", damaged), tail])) is none
+}
+
+// A sample, taken apart. Each of the `blanks` is well formed, but has no pixels.
+data Parts { head: List<u8>, pixels: List<List<u8>>, blanks: List<List<u8>>, tail: List<u8> }
+
+fn Format.parts(self) -> Parts {
+  match self {
+    :jpeg => {
+      scan = clay_jpeg.find_bytes([0xFF, 0xDA]) else panic("it has a scan")
+      scan_head = clay_jpeg[scan..scan + 14]
+      Parts {
+        head: clay_jpeg[..scan],
+        pixels: [clay_jpeg[scan..clay_jpeg.size - 2]],
+        blanks: [
+          scan_head,
+          concat([scan_head, [0xFF, 0xD0, 0xFF]]),
+          [0xFF, 0xFE, 0, 4, 0xFF, 0xDA],
+        ],
+        tail: [0xFF, 0xD9],
+      }
+    }
+    :png => Parts {
+      head: clay_png[..33],
+      pixels: [clay_png[33..85]],
+      blanks: [
+        png_chunk("IDAT", []),
+        png_chunk("IDAT", [0x78, 0x9C, 3, 0, 0, 0, 0, 1]),
+        png_chunk("tEXt", "IDAT"),
+      ],
+      tail: clay_png[85..],
+    }
+    :webp => {
+      (alpha, lossy, frame_head) = (clay_webp[494..512], clay_webp[512..], List.filled(16, u8(0)))
+      lossless: [u8] = [0x2F, 0, 0, 0, 0x10, 0x07, 0x10, 0x11, 0x11, 0x88, 0x88, 0xFE, 0x07]
+      Parts {
+        head: clay_webp[8..494],
+        pixels: [
+          lossy,
+          webp_chunk("VP8L", lossless),
+          webp_chunk("ANMF", concat([frame_head, lossy])),
+        ],
+        blanks: [
+          alpha,
+          webp_chunk("VP8 ", lossy[8..18]),
+          webp_chunk("VP8L", lossless[..5]),
+          webp_chunk("ANMF", concat([frame_head, alpha])),
+          webp_chunk("EXIF", lossy),
+        ],
+        tail: [],
+      }
+    }
+    :gif => Parts {
+      head: clay_gif[..19],
+      pixels: [clay_gif[27..44]],
+      blanks: [clay_gif[19..27], concat([clay_gif[27..38], [0]]), [0x21, 0xFE, 1, ',', 0]],
+      tail: [';'],
+    }
+  }
+}
+
+fn Format.file_of(self, middle: [u8]) -> List<u8> {
+  whole = concat([@parts().head, middle, @parts().tail])
+  if self is :webp { webp_chunk("RIFF", whole) } else { whole }
+}
+
+test "a file is accepted just when some part of it has pixels" (format: Format, picks: List<u8>) {
+  parts = format.parts()
+  blanks = picks.flat_map(pick => copy parts.blanks[pick % parts.blanks.size])
+  expect stripped(format.file_of(blanks)) is none
+  for pixels in parts.pixels {
+    expect stripped(format.file_of(concat([pixels, blanks]))) is not none
+  }
 }
