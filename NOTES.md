@@ -57,6 +57,7 @@
 - A note that's saved by itself changes no status, request or credit, and nothing that a scholar
   can see.
 - No two fragments have the same museum number.
+- A refused photograph leaves the old one in place.
 - A fragment is never removed, and nor is an edge that a request names.
 
 ### Places and benches

@@ -76,6 +76,14 @@ A *test* is a pair of edges, and its *line* is everyone who has asked for it, in
 - Screens that are out of date, catalogers who act at once, lost replies, crashes and restarts.
 - Everything on the page, including the drawings, and that a note being typed outlasts any change to its test, or a move of its pieces.
 
+## Damaged photographs
+A photograph is refused as damaged, and the old one stays, if it's:
+- cut short, or its parts don't fit together;
+- a JPEG, PNG, WebP or GIF with no picture data at all;
+- a PNG in which the checksum of any chunk fails, or the one inside its packed pixels or color profile. Packed captions are dropped without being unpacked.
+
+JPEG, WebP and GIF have no checksums, so one whose picture data is there but wrong, or partly missing, is accepted. So is a PNG that was written wrongly, with true checksums. Look at a photograph once it's uploaded, and keep the original, since the app keeps no earlier ones.
+
 ## Finding your way
 - src/state.stet and its parts are the saved data, and src/rules.stet and src/invariants.stet have the rules for every change. src/promises.stet has the proofs about ruling out, restoring and a change's count of requests, and src/secrecy.stet those about secrets. Other claims are on the functions that they're about, with helpers in src/proofs/.
 - Scholars call src/catalog, overview and asking. Catalogers also call cataloging, photos, deciding, moving, register and history, along with bench for the trays and a test's page, and benches for the pieces that are out.

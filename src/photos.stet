@@ -21,15 +21,22 @@ NewPhoto is backend_uploads.Change {
 }
 
 // It takes the place of any earlier one.
-export mutation set(_: Staff, id: FragmentId, photo: PhotoUpload) -> After<NewPhoto, ()> {
+export mutation set(
+  _: Staff,
+  request: Request,
+  id: FragmentId,
+  photo: PhotoUpload,
+) -> After<NewPhoto, ()> {
   run in background
 
-  bytes = pictures.stripped(photo.bytes) else fail not_a_picture()
+  bytes = request.compute(() => pictures.stripped(photo.bytes)) else fail not_a_picture()
   After(NewPhoto { id, photo: calls.Upload { ..photo, bytes } })
 }
 
 fn not_a_picture() -> calls.CallError {
-  calls.invalid("Choose a JPEG, PNG, WebP or GIF picture that isn't damaged.")
+  calls.invalid(
+    "That file is damaged, or isn't a picture that we take. Choose a JPEG, PNG, WebP or GIF."
+  )
 }
 
 // `seen` is when the photograph that they saw was added, so a newer one isn't removed unseen.

@@ -4,7 +4,9 @@ import server/scenarios { TestClient, anonymous }
 import ./account { joined }
 import ./cataloging { open_desk }
 import ./main { play }
-import ./pictures { Annotated, Format, clay_jpeg, large_png, png_chunk, progressive_jpeg, with_bit_flipped }
+import ./pictures {
+  Annotated, Format, clay_jpeg, large_png, png_chunk, progressive_jpeg, with_bit_flipped,
+}
 import ./catalog
 
 fn one_pixel() -> List<u8> {

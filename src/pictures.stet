@@ -1,10 +1,13 @@
 // Takes everything but the picture out of a photograph's file, since a camera saves where it was.
 // It copies only the parts that are known to be for drawing, so no pixel is changed.
+import crc
+import ./zlib
 
-// Returns none unless it's a whole JPEG, PNG, WebP or GIF.
+// Returns none unless it's a whole JPEG, PNG, WebP or GIF that has some pixels. Only a PNG has
+// checksums, so in the others, damage to the pixels goes unnoticed.
 pub fn stripped(file: [u8]) -> List<u8>? {
   if file.starts_with([0xFF, 0xD8]) { return stripped_jpeg(file) }
-  if file.starts_with([0x89, 'P', 'N', 'G']) { return stripped_png(file) }
+  if file.starts_with(png_signature) { return stripped_png(file) }
   if file.starts_with("RIFF") { return stripped_webp(file) }
   if file.starts_with("GIF8") { return stripped_gif(file) }
   none
@@ -18,10 +21,13 @@ fn part_at(file: [u8], at: Int, size: Int) -> [u8]? {
 
 // What follows the end is left out too, as a phone may put a video or another picture there.
 fn stripped_jpeg(file: [u8]) -> List<u8>? {
-  var kept: List<u8> = copy file[..2], at = 2
+  var kept: List<u8> = copy file[..2], at = 2, has_frame = false, has_pixels = false
   while file.get(at) == 0xFF {
     marker = try file.get(at + 1)
-    if marker == 0xD9 { return concat([kept, file[at..at + 2]]) }
+    if marker == 0xD9 {
+      return if has_pixels { concat([kept, file[at..at + 2]]) } else { none }
+    }
+
     if marker == 0xFF {
       at += 1  // This is padding.
       continue
@@ -32,8 +38,10 @@ fn stripped_jpeg(file: [u8]) -> List<u8>? {
     at += segment.size
     if is_for_drawing(marker, body) { kept.extend(segment) }
     if marker == 0xE1 and orientation(body) is some(turn) { kept.extend(exif_of(turn)) }
+    if marker is 0xC0..=0xC3 | 0xC5..=0xC7 | 0xC9..=0xCB | 0xCD..=0xCF { has_frame = true }
     if marker == 0xDA {
       end = try scan_end(file, at)
+      if has_frame and (file[at] != 0xFF or file[at + 1] == 0x00) { has_pixels = true }
       kept.extend(file[at..end])
       at = end
     }
@@ -98,46 +106,90 @@ fn exif_of(turn: u8) -> List<u8> {
 
 // ## PNG, WebP and GIF
 
+const png_signature: [u8] = [0x89, 'P', 'N', 'G', 0x0D, 0x0A, 0x1A, 0x0A]
+
 const png_chunks: List<Str> = [
   "IHDR", "PLTE", "IDAT", "IEND", "tRNS", "gAMA", "cHRM", "sRGB", "iCCP", "cICP", "sBIT", "pHYs",
   "acTL", "fcTL", "fdAT",
 ]
 
 fn stripped_png(file: [u8]) -> List<u8>? {
-  var kept: List<u8> = copy try part_at(file, 0, 8), at = 8
+  if (try part_at(file, 12, 4)) != "IHDR" { return none }
+
+  // These are the packed pixels of the picture, and then of each later frame of an animation.
+  var frames: List<List<u8>> = [[]]
+  var kept: List<u8> = copy png_signature, at = 8
   loop {
     chunk = try part_at(file, at, 12 + Int(try file.be32(at)))
-    if png_chunks.any(name => name.bytes == chunk[4..8]) { kept.extend(chunk) }
-    if chunk[4..8] == "IEND" { return kept }
+    end = chunk.size - 4
+    (name, body) = (chunk[4..8], chunk[8..end])
+    if chunk.be32(end) != crc.crc32(0, chunk[4..end]) { return none }
+    if name == "iCCP" and not unpacks(try body.cut_bytes([0, 0]).1) { return none }
+    if name == "fcTL" and not frames[0].is_empty() { frames.push([]) }
+    if name == "IDAT" { frames[0].extend(body) }
+    if name == "fdAT" {
+      frames[frames.size - 1].extend(try part_at(body, 4, body.size - 4))
+    }
+
+    if png_chunks.any(known => known.bytes == name) { kept.extend(chunk) }
+    if name == "IEND" {
+      return if frames.all(packed => unpacks(packed)) { kept } else { none }
+    }
+
     at += chunk.size
   }
 }
+
+fn unpacks(packed: [u8]) -> Bool { zlib.unpacked_size(packed) is some(size) and size > 0 }
 
 const webp_chunks: List<Str> = ["VP8X", "VP8 ", "VP8L", "ALPH", "ICCP", "ANIM", "ANMF"]
 const webp_metadata_flags: u8 = 0x0C
 
 fn stripped_webp(file: [u8]) -> List<u8>? {
   var rest = try (try part_at(file, 8, try file.le32(4))).strip_prefix("WEBP")
-  var chunks = List<u8>()
+  var chunks = List<u8>(), has_pixels = false
   while not rest.is_empty() {
-    size = Int(try rest.le32(4))
-    chunk = try part_at(rest, 0, 8 + size + size % 2)
+    chunk = try first_webp_chunk(rest)
     if webp_chunks.any(name => chunk.starts_with(name)) { chunks.extend(chunk) }
+    if is_webp_pixels(chunk) or is_frame_with_pixels(chunk) { has_pixels = true }
     rest = rest[chunk.size..]
   }
 
+  if not has_pixels { return none }
   if chunks.starts_with("VP8X") and chunks.size > 8 { chunks[8] = chunks[8] & ~webp_metadata_flags }
   var kept = concat(["RIFF"])
   kept.put_le32(try u32.of(4 + chunks.size))
   concat([kept, "WEBP", chunks])
 }
 
+fn first_webp_chunk(chunks: [u8]) -> [u8]? {
+  size = Int(try chunks.le32(4))
+  part_at(chunks, 0, 8 + size + size % 2)
+}
+
+// The pixels follow a header of ten bytes, or of five if they're lossless.
+fn is_webp_pixels(chunk: [u8]) -> Bool {
+  size = chunk.le32(4) else return false
+  (chunk.starts_with("VP8 ") and size > 10) or (chunk.starts_with("VP8L") and size > 5)
+}
+
+// An animation's frame has chunks of its own, after its place and its time.
+fn is_frame_with_pixels(chunk: [u8]) -> Bool {
+  if not chunk.starts_with("ANMF") { return false }
+  var rest = part_at(chunk, 24, chunk.size - 24) else return false
+  loop {
+    inner = first_webp_chunk(rest) else return false
+    if is_webp_pixels(inner) { return true }
+    rest = rest[inner.size..]
+  }
+}
+
 fn stripped_gif(file: [u8]) -> List<u8>? {
   var at = 13 + palette_size(try file.get(10))
-  var kept: List<u8> = copy try part_at(file, 0, at)
+  var kept: List<u8> = copy try part_at(file, 0, at), has_pixels = false
   loop {
     (head_size, is_kept) = match try file.get(at) {
-      ';' => return concat([kept, ";"])
+      ';' => return if has_pixels { concat([kept, ";"]) } else { none }
       ',' => (11 + palette_size(try file.get(at + 9)), true)  // a frame
       '!' => (2, file.get(at + 1) == 0xF9)  // Only this extension says how a frame is drawn.
       else => return none
@@ -146,6 +198,7 @@ fn stripped_gif(file: [u8]) -> List<u8>? {
     var end = at + head_size
     while (try file.get(end)) != 0 { end += 1 + Int(file[end]) }
     if is_kept { kept.extend(file[at..end + 1]) }
+    if file[at] == ',' and end > at + head_size { has_pixels = true }
     at = end + 1
   }
 }

@@ -216,3 +216,24 @@ test "a file is accepted just when some part of it has pixels" (format: Format, 
     expect stripped(format.file_of(concat([pixels, blanks]))) is not none
   }
 }
+
+test "a PNG's color profile and each frame of its animation have checksums too" {
+  packed = concat([clay_png[41..63], clay_png[75..81]])
+  for stream in [copy packed, with_bit_flipped(packed, packed.size - 1)] {
+    profile = png_chunk("iCCP", concat(["Clay", [0, 0], stream]))
+    control = png_chunk("fcTL", List.filled(26, u8(0)))
+    frame =
+      [stream[..20], stream[20..]].flat_map(part => png_chunk("fdAT", concat([[0, 0, 0, 0], part])))
+    with_profile = concat([clay_png[..33], profile, clay_png[33..]])
+    animated = concat([clay_png[..33], control, clay_png[33..85], control, frame, clay_png[85..]])
+    for file in [with_profile, animated] {
+      expect stripped(file) == if stream == packed { some(file) } else { none }
+    }
+  }
+}
+
+test "pixels are refused if nothing gives the picture's size" {
+  frame = clay_jpeg.find_bytes([0xFF, 0xC0]) else panic("it has a frame")
+  expect stripped(concat([clay_jpeg[..frame], clay_jpeg[frame + 19..]])) is none
+  expect stripped(concat([clay_png[..8], clay_png[33..]])) is none
+}
