@@ -52,6 +52,15 @@ test "a photograph doesn't tell a scholar where it was taken" with scenarios {
   })
 }
 
+test "a scholar isn't sent the thumbnail in a JPEG's header" with scenarios {
+  play(() => {
+    header = codec.from_hex("ffd8ffe0001c4a46494600010100000100010202") else never
+    add_photo(open_desk(1), 1, bytes: concat([header, "SHELF CAB 12", clay_jpeg[20..]]))
+    sent = joined("ann").get("/photos/1")
+    expect not sent.bytes().contains("SHELF CAB 12") and sent.bytes() == clay_jpeg
+  })
+}
+
 test "a photograph's name doesn't tell a scholar where its fragment is kept" with scenarios {
   play(() => {
     add_photo(open_desk(1), 1, name: "vault-3-drawer-9.png")
