@@ -89,6 +89,35 @@ test "a JPEG keeps the segment that says how its colors are coded" {
   expect stripped(file) == file
 }
 
+fn jpeg_segment(marker: u8, body: [u8]) -> List<u8> {
+  var head: List<u8> = [0xFF, marker]
+  head.put_be16(u16(body.size + 2))
+  concat([head, body])
+}
+
+// The headers of which some part is kept, and JFIF's extension for thumbnails.
+type Header = jfif | jfxx | exif | adobe
+
+test "a JPEG's header keeps only how to draw it, whatever thumbnail it holds" (
+  width: u8,
+  height: u8,
+  thumbnail: List<u8>,
+) {
+  jfif = clay_jpeg[6..18]
+  adobe = concat(["Adobe", [0, 100, 0, 0, 0, 0, 1]])
+  (segment, kept) = match each(Header.all) {
+    :jfif =>
+      (jpeg_segment(0xE0, concat([jfif, [width, height], thumbnail])), concat([clay_jpeg[2..20]]))
+    :jfxx => (jpeg_segment(0xE0, concat(["JFXX", [0, 0x13, width, height], thumbnail])), List<u8>())
+    :exif => (jpeg_segment(0xE1, concat([exif_of(6)[4..], thumbnail])), exif_of(6))
+    :adobe => (jpeg_segment(0xEE, concat([adobe, thumbnail])), jpeg_segment(0xEE, adobe))
+  }
+
+  at = each(2, 20, clay_jpeg.size - 2)
+  expect stripped(concat([clay_jpeg[..at], segment, clay_jpeg[at..]]))
+    == concat([clay_jpeg[..at], kept, clay_jpeg[at..]])
+}
+
 test "a file that's cut short is refused" {
   sample = each(Format.all).sample()
   for size in 0..sample.size { expect stripped(sample[..size]) is none }
