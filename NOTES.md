@@ -148,6 +148,6 @@
   them is out, on anyone's bench.
 - On a phone or on paper, a tray's or a bench's pieces and handling notes come before its tests.
 - A fragment has one photograph, of up to 10 MB. Only its pixels, its colors and a JPEG's turn are
-  kept, so its location, caption and copyright line go, and a damaged file is refused. It's never
-  sent under the cataloger's file name. One that an earlier release saved still has whatever the
-  camera put in it, until it's uploaded again.
+  kept, so its location, caption, copyright line and thumbnail go. README.md says what damage is
+  refused. It's never sent under the cataloger's file name. One that an earlier release saved still
+  has whatever that release left in it, such as a thumbnail, until it's uploaded again.

@@ -71,7 +71,7 @@ A *test* is a pair of edges, and its *line* is everyone who has asked for it, in
 - The names that are put to benches, and what a refused move or join says.
 - That a correction is accepted if it moves no edge that has a result, and what its refusal names if it does.
 - Which museum numbers count as the same, how labels are read, and which notes count as blank.
-- That a photograph is sent with nothing but its picture.
+- That a photograph is sent with nothing but its picture, which files are refused as damaged, and that the old photograph then stays.
 - Accounts, roles and invitations, including that an invitation can't be withdrawn once it's accepted.
 - Screens that are out of date, catalogers who act at once, lost replies, crashes and restarts.
 - Everything on the page, including the drawings, and that a note being typed outlasts any change to its test, or a move of its pieces.

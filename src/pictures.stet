@@ -36,7 +36,12 @@ fn stripped_jpeg(file: [u8]) -> List<u8>? {
     segment = try part_at(file, at, 2 + Int(try file.be16(at + 2)))
     body = try part_at(segment, 4, segment.size - 4)
     at += segment.size
-    if is_for_drawing(marker, body) { kept.extend(segment) }
+    if part_for_drawing(marker, body) is some(part) {
+      kept.extend([0xFF, marker])
+      kept.put_be16(u16(part.size + 2))
+      kept.extend(part)
+    }
+
     if marker == 0xE1 and orientation(body) is some(turn) { kept.extend(exif_of(turn)) }
     if marker is 0xC0..=0xC3 | 0xC5..=0xC7 | 0xC9..=0xCB | 0xCD..=0xCF { has_frame = true }
     if marker == 0xDA {
@@ -50,15 +55,18 @@ fn stripped_jpeg(file: [u8]) -> List<u8>? {
   none
 }
 
-fn is_for_drawing(marker: u8, body: [u8]) -> Bool {
+fn part_for_drawing(marker: u8, body: [u8]) -> List<u8>? {
   match marker {
-    0xC0..=0xCF | 0xDA..=0xDD => true  // frames, scans and their tables
-    0xE0 => body.starts_with("JFIF\u{0}")
-    0xE2 => body.starts_with("ICC_PROFILE\u{0}")
-    0xEE => body.starts_with("Adobe")  // how its colors are coded
-    else => false
+    0xC0..=0xCF | 0xDA..=0xDD => body  // frames, scans and their tables
+    0xE0 if body.starts_with("JFIF\u{0}") => concat([try part_at(body, 0, 12), no_thumbnail])
+    0xE2 if body.starts_with("ICC_PROFILE\u{0}") => body
+    0xEE if body.starts_with("Adobe") => try part_at(body, 0, 12)  // how its colors are coded
+    else => none
   }
 }
+
+// A JFIF header gives the shape of the pixels, and then a thumbnail's width, height and pixels.
+const no_thumbnail: [u8] = [0, 0]
 
 // A scan's pixels run up to the next marker that's neither an escaped 0xFF nor a restart.
 fn scan_end(file: [u8], start: Int) -> Int? {
