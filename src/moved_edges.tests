@@ -1,0 +1,92 @@
+// A result for an edge that a correction has moved while its card was open.
+import calls { Edit }
+import test_tabs { BrowserTab, css }
+import server/scenarios { TestClient }
+import ../share/entries { Labels }
+import ../share/results { Verdict }
+import ./account { joined }
+import ./asking { ask, request_for }
+import ./benches { open_bench }
+import ./cataloging { add_fragment, relabel }
+import ./history
+import ./main { play }
+import ./moving { Desk, empty_desk, take_out_now }
+
+type Screen = tray | bench | own_page
+
+// The fragment has to have just one waiting test.
+fn open_card(cataloger: TestClient, screen: Screen, fragment: Int = 1) -> BrowserTab {
+  if screen is :bench {
+    take_out_now(cataloger, :tray(fragment))
+    return open_bench(cataloger)
+  }
+
+  tab = cataloger.open_tab("/desk/trays/{fragment}")
+  if screen is :own_page { tab.click("See them together") }
+  tab
+}
+
+// The page drops a press that comes just after another, or just after the button has shifted.
+fn press_record(tab: BrowserTab) {
+  test_tabs.wait(3s)
+  tab.click("Record result")
+}
+
+fn logged_notes(cataloger: TestClient) -> List<Text> {
+  cataloger.send(Server.history.file(1)).lines.map(line => copy line.note)
+}
+
+const as_cataloged = Labels { top: "A", right: "B", bottom: "C", left: "D" }
+const upside_down = Labels { ..as_cataloged, top: "C", bottom: "A" }
+
+test "a result is refused once if its edge has moved, even if it has been moved back"
+    with scenarios, test_tabs {
+  set_time_limit(5m)
+  (screen, verdict, is_moved_back) = (each(Screen.all), each(Verdict.all), each(false, true))
+  play(() => {
+    Desk { zainab, omar, ann } = empty_desk()
+    ask(ann, "1A", "2C")
+    tab = open_card(zainab, screen)
+    tab.click(verdict.title)
+    tab.type(css("textarea"), "tight fit")
+    expect relabel(omar, 1, upside_down) == upside_down
+    if is_moved_back { _ = relabel(omar, 1, as_cataloged) }
+
+    press_record(tab)
+    expect request_for(ann, "1A", "2C").status is :waiting and logged_notes(zainab).is_empty()
+    expect tab.has_text(css(".test form"), "IM 1 edge A has been moved")
+    expect tab.value(css("textarea")) == "tight fit"
+
+    tab.click("Mismatch")
+    press_record(tab)
+    expect request_for(ann, "1A", "2C").status is :mismatch
+      and logged_notes(zainab) == ["tight fit"]
+  })
+}
+
+test "other corrections don't stop a result, but a change of order on its side does"
+    with scenarios, test_tabs {
+  play(() => {
+    Desk { zainab, omar, ann } = empty_desk()
+    ask(ann, "1A", "2C")
+    tab = open_card(zainab, :tray)
+    tab.click("Join")
+    saved = omar.send(Server.cataloging.entry(1))
+    var corrected = copy saved
+    corrected.details.description = "A corner"
+    corrected.labels = Labels { top: "A, E", right: "D", bottom: "C", left: "B" }
+    _ = omar.send(Server.cataloging.update(1, Edit.of(saved, corrected)))
+    press_record(tab)
+    expect request_for(ann, "1A", "2C").status is :joined
+
+    bo = joined("bo")
+    _ = relabel(omar, add_fragment(omar, "IM 9"), Labels { top: "A, B" })
+    ask(bo, "9A", "8C")
+    tab.visit("/desk/trays/9")
+    tab.click("Join")
+    _ = relabel(omar, 9, Labels { top: "B, A" })
+    press_record(tab)
+    expect request_for(bo, "9A", "8C").status is :waiting
+    expect tab.has_text(css(".test form"), "IM 9 edge A has been moved")
+  })
+}
