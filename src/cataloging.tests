@@ -194,10 +194,10 @@ test "a tried edge keeps its order on its side, and other labels come and go" wi
 }
 
 // The labels on the top, the right, the bottom and the left, a letter each.
-type Sides = List<Text>
+pub type Sides = List<Text>
 
 // Takes a label off, and usually puts it back anywhere. Requests name A, B and C, so those stay.
-fn shuffle_one(edit sides: Sides, edit rng: random.Rng) {
+pub fn shuffle_one(edit sides: Sides, edit rng: random.Rng) {
   label = ["A", "B", "C", "D", "E"][rng.below(5)]
   for edit side in sides { side = side.replace(label, "") }
   if label is "D" | "E" and rng.below(3) == 0 { return }
@@ -207,7 +207,7 @@ fn shuffle_one(edit sides: Sides, edit rng: random.Rng) {
 }
 
 // A plain model. Of the labels that stay on its side, it does, and has the same ones before it.
-fn stays_put(label: Char, before: Sides, after: Sides) -> Bool {
+pub fn stays_put(label: Char, before: Sides, after: Sides) -> Bool {
   var is_same = false
   for i, side in before {
     was = side.chars.list().filter(it => after[i].contains("{it}"))
@@ -220,7 +220,7 @@ fn stays_put(label: Char, before: Sides, after: Sides) -> Bool {
   is_same
 }
 
-fn labels_of(sides: Sides) -> Labels {
+pub fn labels_of(sides: Sides) -> Labels {
   typed = sides.map(side => side.chars.list().map(it => "{it}").join(", "))
   Labels { top: typed[0], right: typed[1], bottom: typed[2], left: typed[3] }
 }

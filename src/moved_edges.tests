@@ -1,5 +1,6 @@
 // A result for an edge that a correction has moved while its card was open.
 import calls { Edit }
+import random
 import test_tabs { BrowserTab, css }
 import server/scenarios { TestClient }
 import ../share/entries { Labels }
@@ -7,7 +8,7 @@ import ../share/results { Verdict }
 import ./account { joined }
 import ./asking { ask, request_for }
 import ./benches { open_bench }
-import ./cataloging { add_fragment, relabel }
+import ./cataloging { Sides, add_fragment, labels_of, relabel, shuffle_one, stays_put }
 import ./history
 import ./main { play }
 import ./moving { Desk, empty_desk, take_out_now }
@@ -89,4 +90,59 @@ test "other corrections don't stop a result, but a change of order on its side d
     expect request_for(bo, "9A", "8C").status is :waiting
     expect tab.has_text(css(".test form"), "IM 9 edge A has been moved")
   })
+}
+
+// One card stays open throughout, and sometimes the corrections overtake its result on the way.
+test "a result is refused just when a correction has moved its edge, and the refusal says which"
+    with scenarios, test_tabs {
+  set_time_limit(5m)
+  seed = each(0, 1)
+  play(() => {
+    Desk { zainab, omar, ann } = empty_desk()
+    ask(ann, "1A", "2C")
+    tab = open_card(zainab, :own_page)
+    var sides: List<Sides> = [["A", "B", "C", "D"], ["A", "B", "C", "D"]]
+    var rng = random.new(seed), outcomes = Set<List<Bool>>()
+    for _ in 0..30 {
+      test_tabs.wait(3s)
+      tab.click(Verdict.all[rng.below(3)].title)
+      is_on_its_way = rng.below(2) == 0
+      if is_on_its_way {
+        tab.set_network(:late_request(2s))
+        press_record(tab)
+      }
+
+      var moved: List<Bool> = [false, false]
+      for _ in 0..rng.below(8) {
+        at = rng.below(2)
+        before = copy sides[at]
+        shuffle_one(edit sides[at], edit rng)
+        _ = relabel(omar, at + 1, labels_of(sides[at]))
+        if not stays_put(if at == 0 { 'A' } else { 'C' }, before, sides[at]) { moved[at] = true }
+      }
+
+      tab.set_network(:ok)
+      if is_on_its_way { test_tabs.wait(10s) } else { press_record(tab) }
+      if refusal_for(moved[0], moved[1]) is some(refusal) {
+        expect request_for(ann, "1A", "2C").status is :waiting
+        expect tab.has_text(css(".test form"), "because {refusal} been moved")
+        press_record(tab)
+      }
+
+      expect request_for(ann, "1A", "2C").tried_at is not none
+      test_tabs.wait(3s)
+      tab.type("Why is it being undone?", "To try again")
+      tab.click("Undo this result")
+      outcomes.add(moved)
+    }
+
+    expect outcomes.size == 4
+  })
+}
+
+table refusal_for(has_first_moved: Bool, has_second_moved: Bool) -> Str? {
+  false | false => none
+  true  | false => "IM 1 edge A has"
+  false | true  => "IM 2 edge C has"
+  true  | true  => "IM 1 edge A and IM 2 edge C have"
 }
