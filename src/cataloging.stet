@@ -2,7 +2,7 @@
 import calls { Edit }
 import server/backend { Staff }
 import ../share/entries { Entry, Labels }
-import ../share/fragments { BrokenEdges, FragmentId }
+import ../share/fragments { BrokenEdges, FragmentId, has_moved }
 import ../share/pairs { Edge }
 import ./access
 import ./naming
@@ -19,6 +19,17 @@ export query entry(staff: Staff, db: State, id: FragmentId) -> Entry {
 }
 
 export mutation update(staff: Staff, edit db: State, id: FragmentId, change: Edit<Entry>) -> Entry {
+  // A new revision stops a colleague's result, so an edge gets one just when it's moved or removed.
+  claim if succeeds
+      and (old db).fragments.row(id) is some(was)
+      and db.fragments.row(id) is some(now) {
+    every edge: Edge {
+      is_removed = old db.lists(edge) and not db.lists(edge)
+      (db.edge_revision(edge) != old db.edge_revision(edge))
+        == (is_removed or (edge.fragment == id and has_moved(edge.label, was.edges, now.edges)))
+    }
+  }
+
   saved = access.fragment(db, id)
   corrected = checked(staff, db, id, change.over(entry_for(staff, saved)), saved.edges)
   for edge in saved.edges {
@@ -35,7 +46,7 @@ export mutation update(staff: Staff, edit db: State, id: FragmentId, change: Edi
     )
   }
 
-  db.fragments.put(id, corrected)
+  db.correct(id, corrected)
   entry_for(staff, corrected)
 }
 

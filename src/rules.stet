@@ -11,8 +11,17 @@ pub State is saved_state.Stored {
 
   fn rules(before: State, after: State, edit tx: saved_state.Tx) {
     // A new table won't compile until it's listed here.
-    State { names, fragments: _, photos: _, tests: _, findings: _, log: _, places: _, moves: _ } =
-      after
+    State {
+      names,
+      fragments: _,
+      edge_revisions: _,
+      photos: _,
+      tests: _,
+      findings: _,
+      log: _,
+      places: _,
+      moves: _,
+    } = after
 
     only_own_name = names.all_changes(before.names, (member_id, _, _) => member_id == tx.user_id)
     kept_own_name =
@@ -28,6 +37,7 @@ pub State is saved_state.Stored {
     tx.guard_rule("whoever has asked for a test keeps a name", askers_stay_named)
 
     catalog_rules(before, after, edit tx)
+    revision_rules(before, after, edit tx)
     request_rules(before, after, edit tx)
     result_rules(before, after, edit tx)
     log_rules(before, after, edit tx)
@@ -81,6 +91,28 @@ fn catalog_rules(before: State, after: State, edit tx: saved_state.Tx) {
   )
 
   tx.guard_rule("no two fragments have the same museum number", are_apart)
+}
+
+// Together, these mean that an edge whose revision is as it was hasn't moved in between.
+fn revision_rules(before: State, after: State, edit tx: saved_state.Tx) {
+  are_counted = after.fragments.all_changes(before.fragments, (id, old_fragment, new_fragment) => {
+    (some(was), some(now)) = (old_fragment, new_fragment) else return true
+    was.edges.all(broken => {
+      edge = Edge { fragment: id, label: broken.label }
+      not is_displaced(edge.label, was.edges, now.edges)
+        or after.edge_revision(edge) > before.edge_revision(edge)
+    })
+  })
+
+  kept_counted = tx.keeps_rule("an edge that's moved or removed gets a new revision", are_counted)
+  proved require kept_counted
+
+  only_up = after.edge_revisions.all_changes(before.edge_revisions, (_, was, now) => {
+    (now else 0) >= (was else 0)
+  })
+
+  kept_only_up = tx.keeps_rule("an edge's revision never goes back", only_up)
+  proved require kept_only_up
 }
 
 fn request_rules(before: State, after: State, edit tx: saved_state.Tx) {

@@ -1,6 +1,6 @@
 // What the server saves. rules.stet has the rules that every change has to follow. Rows are held in
 // memory, and each change is synced to a log on disk before the reply is sent.
-part findings, invariants, places, requests, rules
+part corrections, findings, invariants, places, requests, rules
 
 import calls
 import unicode
@@ -68,6 +68,8 @@ pub type State {
   // By user id. Show these to others, and not email addresses.
   pub names: store.Table<Text, UserName> = store.Table(),
   pub fragments: store.Table<FragmentId, Fragment, store.InMemory, FragmentIndexes> = store.Table(),
+  // See corrections.stet. It's by fragment and label, and an edge that has never moved has no row.
+  edge_revisions: store.Table<(FragmentId, Text), Int> = store.Table(),
   pub photos: store.Table<FragmentId, Photo> = store.Table(),
   // See requests.stet.
   tests: store.Table<Pair, Test, store.InMemory, TestIndexes> = store.Table(),

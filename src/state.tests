@@ -105,8 +105,8 @@ test "an edge that a request names is never removed" {
     edges: [BrokenEdge { label: "A", side: :top }],
   }
 
-  expect broken_by("zainab", db => db.fragments.put(1, without_b)) == ""
-  expect broken_by("zainab", db => db.fragments.put(each(2, 3), without_b))
+  expect broken_by("zainab", db => db.correct(1, without_b)) == ""
+  expect broken_by("zainab", db => db.correct(each(2, 3), without_b))
     == "an edge that a request names is never removed"
 }
 
@@ -116,9 +116,21 @@ test "an edge isn't moved while a test of it has a result" {
     edges: [BrokenEdge { label: "B", side: :top }, BrokenEdge { label: "A", side: :left }],
   }
 
-  expect broken_by("zainab", db => db.fragments.put(1, swapped)) == ""
-  expect broken_by("zainab", db => db.fragments.put(each(2, 3), swapped))
+  expect broken_by("zainab", db => db.correct(1, swapped)) == ""
+  expect broken_by("zainab", db => db.correct(each(2, 3), swapped))
     == "an edge isn't moved while a test of it has a result"
+}
+
+test "an edge that's moved or removed gets a new revision, which never goes back" {
+  var corrected = fragment_numbered("IM 1")
+  if each(true, false) { corrected.edges[1].side = :right } else { corrected.edges.truncate(1) }
+  expect broken_by("zainab", db => db.fragments.put(1, corrected))
+    == "an edge that's moved or removed gets a new revision"
+
+  var before = sample_state()
+  before.correct(1, corrected)
+  expect broken_from(before, "zainab", db => db.edge_revisions.remove((1, "B")))
+    == "an edge's revision never goes back"
 }
 
 test "a request names edges that are in the catalog" {
