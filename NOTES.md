@@ -31,6 +31,8 @@
 - Only a test that somebody asked for gets a result.
 - A group is just the fragments that a chain of standing joins leads to.
 - No correction moves an edge while a test of it has a result.
+- No result is accepted for an edge that has moved since its card appeared, even if it has been
+  moved back.
 - Every result and every undoing is in the desk's log, and the log is never rewritten.
 
 ### Requests and credit
@@ -110,7 +112,11 @@
 - An edge moves if it goes to another side, or changes order with a label that's on its side both
   before and after. While a test of it has a result of any kind, such a correction is refused
   whole, and the refusal names the edge and a test to undo. Any other label may be moved, even if a
-  request names it, and that isn't logged.
+  request names it, which then follows its label. That isn't logged.
+- A result that's refused because an edge has moved names each such edge and its fragment. The note
+  and the choice stay, and the card counts as appearing afresh, so the next press is accepted unless
+  an edge moves again. Removing a card's label and adding it again counts as a move. No other
+  correction stops a result.
 - A result that's undone, of any kind, puts its test back among those waiting.
 - An uncertain test leaves the trays, to spare its pieces. A cataloger may still give it a new
   result, and a join can rule it out.

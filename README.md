@@ -16,10 +16,11 @@ A *test* is a pair of edges, and its *line* is everyone who has asked for it, in
 - A test shows as joined or a mismatch just when that's its result. Any other test is ruled out just when a standing join has one of its edges. The rest show as uncertain if that's their result, and as waiting if they have none.
 - A join rules out the open tests of its two edges, and changes no other test's status. Undoing it straight away restores each of them, and no test is ever ruled out unless a join that still stands has one of its edges.
 - Only catalogers and admins change the catalog, or record or undo a result. Each result and undoing is logged in their name, with the note or reason that they gave, and the log is never rewritten.
-- A result is accepted just when its test has been asked for, is open, is as the cataloger saw it, and, for a join, has both fragments in one place. An undoing is accepted just when there's a result, it's as they saw it, and they give a reason.
+- A result is accepted just when its test has been asked for, is open, is as the cataloger saw it, is sent with the present revision of both its edges, and, for a join, has both fragments in one place. An undoing is accepted just when there's a result, it's as they saw it, and they give a reason.
 - A note by itself is accepted just when it's a cataloger's, both edges are in the catalog, and it isn't blank. It's logged as a note, in their name. It changes no status, request or credit, and nothing that a colleague's result is checked against.
 - A fragment is never removed, and nor is an edge that a request names.
-- While a test has a result, no correction puts either of its edges on another side, or changes its order with a label that stays on its side. That's proved for a fragment whose labels all differ. Refusing a label that's used twice is only tested.
+- An edge's revision goes up just when a correction moves or removes it, and never goes back. So a result that's sent with the revisions from before a move is refused, even if the edge has been moved back. That a card sends those from when it appeared, and what the refusal names, are only tested.
+- While a test has a result, no correction puts either of its edges on another side, or changes its order with a label that stays on its side. That, and what counts as a move for a revision, are proved for a fragment whose labels all differ. Refusing a label that's used twice is only tested.
 
 **Requests and credit**
 - A request is accepted just when its edges are in the catalog and on two fragments, the test has no result, the caller isn't in its line already, and they're a cataloger or have under 500 requests with no result. It's then saved last in that line.

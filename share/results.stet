@@ -31,3 +31,14 @@ pub table status_of(verdict: Verdict?, has_taken_edge: Bool) -> Status {
 
 // A join, as everyone may see it.
 pub data Join { test: NamedPair, credit: Text, at: Moment }
+
+// The revisions of a pair's first and second edges. Each goes up when a correction moves that edge.
+pub data EdgeRevisions { first: Int, second: Int }
+
+// A refusal for a moved edge has this as its code, so the page knows just which moves it told of.
+pub fn EdgeRevisions.refusal_code(self) -> Text { "edge_moved {@first} {@second}" }
+
+pub fn EdgeRevisions.from_refusal_code(code: Str) -> EdgeRevisions? {
+  ["edge_moved", first, second] = code.words().list() else return none
+  EdgeRevisions { first: try first.to_int(), second: try second.to_int() }
+}

@@ -6,7 +6,7 @@ import ../share/fragments { FragmentId }
 import ../share/groups { Group }
 import ../share/pairs { Edge, NamedPair, Pair }
 import ../share/places { Errand, Location }
-import ../share/results { Join }
+import ../share/results { EdgeRevisions, Join }
 import ./access
 import ./account
 import ./deciding { Standing }
@@ -22,6 +22,7 @@ pub data Asker { name: Text, reason: Text, at: Moment }
 // rule out, or if it has joined, how many undoing that would restore.
 pub data BenchTest {
   standing: Standing,
+  edge_revisions: EdgeRevisions,
   test: NamedPair,
   askers: List<Asker>,
   has_result: Bool,
@@ -222,6 +223,7 @@ fn bench_test(staff: Staff, db: State, pair: Pair, open: OpenCounts) -> BenchTes
 
   BenchTest {
     standing: deciding.standing(db, pair),
+    edge_revisions: deciding.edge_revisions(db, pair),
     test: naming.pair(db, pair),
     askers,
     has_result: db.findings.has(pair),

@@ -9,7 +9,7 @@ import ./asking { ask, edge_of, every_test_of_two, pair_of, request_for }
 import ./bench
 import ./benches { needs, open_bench, ready }
 import ./cataloging { open_desk }
-import ./deciding { decide, make_join, seen_now, take_back }
+import ./deciding { decide, make_join, never_moved, seen_now, take_back }
 import ./history
 import ./main { play }
 import ./moving { take_out_now }
@@ -151,7 +151,7 @@ test "of a result and two changes that come at once, just one is saved" with sce
   play(() => {
     (zainab, ann) = (open_desk(4), joined("ann"))
     ask(ann, "1A", "2C")
-    joining = Server.deciding.record(seen_now(zainab, "1A", "2C"), :join, "")
+    joining = Server.deciding.record(seen_now(zainab, "1A", "2C"), never_moved, :join, "")
     changes = ["1B", "1D"].map(
       to => Server.asking.change_edges(pair_of("1A", "2C"), edge_of(to), edge_of("2C"))
     )
@@ -227,7 +227,7 @@ test "a note that's being typed when its request is changed is saved on the old 
     tab.type(css("textarea"), "edge A is flaking")
     change(ann, "1A-2C", "1B-2C")
     expect becomes_true(15s, () => ready(tab) == "1A-2C 1B-2C")
-    expect zainab.send(Server.deciding.record(seen, :mismatch, "")) fails e
+    expect zainab.send(Server.deciding.record(seen, never_moved, :mismatch, "")) fails e
       and e.message == "That request has been withdrawn."
 
     card = `article[aria-label="IM 1 edge A with IM 2 edge C"]`

@@ -13,8 +13,11 @@ import ./moving {
 
 // Decides on a test as the cataloger would see it now.
 pub fn decide(cataloger: TestClient, one: Str, other: Str, verdict: Verdict, note: Remarks = "") {
-  cataloger.send(Server.deciding.record(seen_now(cataloger, one, other), verdict, note))
+  card = cataloger.send(Server.bench.test(edge_of(one), edge_of(other))).test
+  cataloger.send(Server.deciding.record(Seen.of(card.standing), card.edge_revisions, verdict, note))
 }
+
+pub const never_moved = EdgeRevisions { first: 0, second: 0 }
 
 pub fn make_join(cataloger: TestClient, asker: TestClient, one: Str, other: Str) {
   ask(asker, one, other)
@@ -105,7 +108,8 @@ test "a mistaken decision is refused, with the reason" with scenarios {
     seen = seen_now(zainab, "1C", "2A")
     expect zainab.send(Server.deciding.undo(seen, " ")) fails e and e.field == "reason"
     expect ann.send(Server.deciding.undo(seen, "Mine!")) fails e and e.kind is :forbidden
-    expect ann.send(Server.deciding.record(seen, :join, "")) fails e and e.kind is :forbidden
+    expect ann.send(Server.deciding.record(seen, never_moved, :join, "")) fails e
+      and e.kind is :forbidden
   })
 }
 
@@ -126,7 +130,8 @@ test "of three joins for one edge that are recorded at once, exactly one is save
     (zainab, ann) = (open_desk(4), joined("ann"))
     tests = [("1C", "2A"), ("1C", "3A"), ("1C", "4A")]
     for (one, other) in tests { ask(ann, one, other) }
-    joins = tests.map(it => Server.deciding.record(seen_now(zainab, it.0, it.1), :join, ""))
+    joins =
+      tests.map(it => Server.deciding.record(seen_now(zainab, it.0, it.1), never_moved, :join, ""))
     simulate(only: [], () => {
       replies = tasks.map_index(joins.size, i => zainab.post_call(joins[i]))
       expect replies.count(reply => reply.status() == 200) == 1
@@ -140,7 +145,7 @@ test "a join is saved once, even if the server crashes or its disk fails" with s
     (zainab, ann) = (open_desk(2), joined("ann"))
     ask(ann, "1C", "2A")
     same_call = zainab.with_header("idempotency-key", "k1")
-    joining = Server.deciding.record(seen_now(zainab, "1C", "2A"), :join, "")
+    joining = Server.deciding.record(seen_now(zainab, "1C", "2A"), never_moved, :join, "")
     _ = simulate(() => same_call.post_call(joining))
     same_call.send(joining)
     expect seen_now(zainab, "1C", "2A").value.revision == 1
@@ -181,7 +186,7 @@ test "of a join and a move of one of its pieces that are sent at once, exactly o
     with scenarios {
   play(() => {
     Desk { zainab, omar, .. } = busy_desk()
-    joining = Server.deciding.record(seen_now(zainab, "5B", "6D"), :join, "")
+    joining = Server.deciding.record(seen_now(zainab, "5B", "6D"), never_moved, :join, "")
     taking = Server.moving.take_out(:group(6), seen_for(omar, :group(6)))
     simulate(only: [], () => {
       saved = tasks.map_index(2, i => {

@@ -5,7 +5,7 @@ import fields
 import extra/data_table { ServerPage }
 import server/backend { Staff, Tx }
 import ../share/fragments { FragmentId, Remarks }
-import ../share/pairs { NamedPair, Pair }
+import ../share/pairs { Edge, NamedPair, Pair }
 import ../share/places { Location }
 import ../share/results { LogKind }
 import ../share/searches { ListQuery }
@@ -72,6 +72,8 @@ export mutation add_note(_: Staff, edit db: State, edit tx: Tx, pair: Pair, note
       and db.status(test) == old db.status(test)
       and db.revision(test) == old db.revision(test)
   }
+
+  claim every edge: Edge { db.edge_revision(edge) == old db.edge_revision(edge) }
 
   if typing.looks_blank(note) { fail calls.invalid("Write the note first.", field: "note") }
   if not db.has_edges(pair) {

@@ -7,7 +7,7 @@ import ./samples { sample_museum }
 import ./account { joined }
 import ./asking { ask, pair_of, statuses }
 import ./cataloging { open_desk }
-import ./deciding { decide, make_join, seen_now }
+import ./deciding { decide, make_join, never_moved, seen_now }
 import ./people { invited }
 
 test "a join is undone with a reason, and the request that it ruled out is waiting again"
@@ -125,7 +125,7 @@ test "notes and a result that are sent at once are all saved" with scenarios {
   play(() => {
     (zainab, (omar, _)) = (open_desk(2), invited("omar", :cataloger))
     ask(joined("ann"), "1C", "2A")
-    joining = Server.deciding.record(seen_now(omar, "1C", "2A"), :join, "")
+    joining = Server.deciding.record(seen_now(omar, "1C", "2A"), never_moved, :join, "")
     noting = Server.history.add_note(pair_of("1C", "2A"), "A flake")
     simulate(only: [], () => {
       replies = tasks.map_index(3, i => if i == 1 {

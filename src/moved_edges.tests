@@ -1,14 +1,16 @@
 // A result for an edge that a correction has moved while its card was open.
 import calls { Edit }
 import random
+import tasks
 import test_tabs { BrowserTab, css }
 import server/scenarios { TestClient }
-import ../share/entries { Labels }
+import ../share/entries { Entry, Labels }
 import ../share/results { Verdict }
 import ./account { joined }
-import ./asking { ask, request_for }
+import ./asking { ask, pair_of, request_for }
 import ./benches { open_bench }
 import ./cataloging { Sides, add_fragment, labels_of, relabel, shuffle_one, stays_put }
+import ./deciding { never_moved, seen_now }
 import ./history
 import ./main { play }
 import ./moving { Desk, empty_desk, take_out_now }
@@ -145,4 +147,37 @@ table refusal_for(has_first_moved: Bool, has_second_moved: Bool) -> Str? {
   true  | false => "IM 1 edge A has"
   false | true  => "IM 2 edge C has"
   true  | true  => "IM 1 edge A and IM 2 edge C have"
+}
+
+test "a result is refused if its label was removed, and then added on another side" with scenarios {
+  play(() => {
+    Desk { zainab, omar, ann } = empty_desk()
+    ask(ann, "1A", "2C")
+    joining = Server.deciding.record(seen_now(zainab, "1A", "2C"), never_moved, :join, "")
+    ann.send(Server.asking.withdraw(pair_of("1A", "2C")))
+    for labels in [Labels { right: "B" }, upside_down] { _ = relabel(omar, 1, labels) }
+    ask(ann, "1A", "2C")
+    scenarios.kill()
+    scenarios.start([])
+    expect zainab.send(joining) fails e and e.message.contains("IM 1 edge A has been moved")
+  })
+}
+
+test "of a join and a correction that moves its edge, sent at once, exactly one is saved"
+    with scenarios {
+  play(() => {
+    Desk { zainab, omar, ann } = empty_desk()
+    ask(ann, "1A", "2C")
+    joining = Server.deciding.record(seen_now(zainab, "1A", "2C"), never_moved, :join, "")
+    entry = omar.send(Server.cataloging.entry(1))
+    swapping = Server.cataloging.update(1, Edit.of(entry, Entry { ..entry, labels: upside_down }))
+    simulate(only: [], () => {
+      saved = tasks.map_index(2, i => {
+        reply = if i == 0 { zainab.post_call(joining) } else { omar.post_call(swapping) }
+        reply.status() == 200
+      })
+
+      expect saved[0] != saved[1]
+    })
+  })
 }

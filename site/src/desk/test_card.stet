@@ -3,7 +3,7 @@ import calls
 import locale
 import widgets/toasts
 import /share/fragments { Remarks }
-import /share/results { Verdict }
+import /share/results { EdgeRevisions, Verdict }
 import /src/bench { Asker, BenchTest }
 import /src/deciding
 import /src/history
@@ -15,6 +15,9 @@ import ../parts { Blockers, TestName }
 // to save that note.
 pub view TestCard(shown: BenchTest, children: view(), why_gone: Str? = none, on.unsaved: Bool) {
   var note = ""
+
+  // This doesn't follow `shown`, since a correction can't change which edges have been tried.
+  var tried = shown.edge_revisions
   live has_left = why_gone is not none
   live decision = calls.deciding_on(shown.standing)
   live status = shown.standing.status
@@ -37,7 +40,12 @@ pub view TestCard(shown: BenchTest, children: view(), why_gone: Str? = none, on.
       toasts.show("Saved the note on {title}.", kind: :success)
     } else {
       chosen = verdict else fail calls.invalid("Choose a result.", field: "verdict")
-      await Server.deciding.record(@decision.seen, chosen, note)
+      await Server.deciding.record(@decision.seen, @tried, chosen, note) catch error {
+        // Once they've been told of a move, it doesn't stop their next result.
+        if EdgeRevisions.from_refusal_code(error.code else "") is some(told) { @tried = told }
+        fail error
+      }
+
       toasts.show("Recorded “{chosen.title}” for {title}.", kind: :success)
     }
 
