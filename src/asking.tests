@@ -121,7 +121,7 @@ test "one scholar can't bury the desk by asking for everything" with scenarios {
 
 // ## Through the page
 
-fn pick(tab: BrowserTab, field: Str, number: Str, label: Str) {
+pub fn pick(tab: BrowserTab, field: Str, number: Str, label: Str) {
   tab.type(field, number)
   test_tabs.wait(1s)
   tab.press_in(field, "enter")
