@@ -5,7 +5,10 @@ import server/scenarios
 import ./account { joined, sign_in_by_form }
 import ./asking { ask, pick }
 import ./cataloging { open_desk }
+import ./deciding { make_join }
+import ./history { write_note }
 import ./main { play }
+import ./moving { take_out_now }
 
 fn sit_down(name: Str) -> BrowserTab {
   tab = open_tab("/account")
@@ -86,4 +89,49 @@ test "a test's page can be reloaded, but tells the next scholar nothing" with sc
       expect not names_both(shown) and not shown.contains("same hand")
     }
   })
+}
+
+// This follows every link that it finds, so it covers screens that are added later. The two
+// fragments may be joined already by other edges, which puts both in their group's name.
+test "no address or title in the app has both fragments of a waiting test"
+    with scenarios, test_tabs {
+  set_time_limit(5m)
+  is_one_group = each(false, true)
+  play(() => {
+    (zainab, ann) = (open_desk(8), joined("ann"))
+    if is_one_group { make_join(zainab, ann, "7B", "8D") }
+    for asker in [copy ann, copy zainab] { ask(asker, "7A", "8C") }
+    write_note(zainab, "7A", "8C", "Dusty")
+    take_out_now(zainab, :group(7))
+
+    tab = zainab.open_tab("/")
+    var found: List<Text> = ["/", "/desk/register", "/desk/log"], done = 0
+    while done < found.size {
+      tab.visit(found[done])
+      loop {
+        fresh = `a[href^="/"]` + found.map(it => `:not([href="` + it + `"])`).join("")
+        if tab.count(css(fresh)) == 0 { break }
+        found.push(tab.attribute(css(first_match(fresh)), "href") else panic("it has one"))
+      }
+
+      // The desk's lists are searched by a test's name.
+      if found[done].starts_with("/desk") and tab.count(css("input[type=search]")) > 0 {
+        tab.type(css("input[type=search]"), "IM 7 edge A with IM 8 edge C")
+        test_tabs.wait(2s)
+        expect tab.has_text(css("tbody"), "IM 7 edge A with IM 8 edge C")
+      }
+
+      in_history = "{tab.address()} {tab.title()}"
+      expect not names_both(in_history)
+      done += 1
+    }
+
+    expect found.any(it => it.starts_with("/desk/test")) and found.has("/desk/trays/8")
+  })
+}
+
+// A selector for just the first element that this one matches.
+fn first_match(selector: Str) -> Text {
+  earlier = ":is({selector}, :has({selector}))"
+  "{selector}:not({earlier} ~ *, {earlier} ~ * *)"
 }
