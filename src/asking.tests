@@ -125,7 +125,9 @@ pub fn pick(tab: BrowserTab, field: Str, number: Str, label: Str) {
   tab.type(field, number)
   test_tabs.wait(1s)
   tab.press_in(field, "enter")
-  tab.click("{number} edge {label}")
+  tab.click(
+    css(`[aria-label="` + field + `'s edge"] [aria-label="` + "{number} edge {label}" + `"]`)
+  )
 }
 
 test "a scholar starts from a free edge, asks, and later withdraws" with scenarios, test_tabs {
@@ -150,7 +152,8 @@ test "a scholar starts from a free edge, asks, and later withdraws" with scenari
 
 test "the form flags a taken edge, and stops a pair that has been tried" with scenarios, test_tabs {
   play(() => {
-    tab = sample_museum().tom.open_tab("/ask?one=1&one_edge=A&other=5&other_edge=C")
+    tab = sample_museum().tom.open_tab("/ask?one=1&one_edge=A")
+    pick(tab, "Second fragment", "IM 124544", "C")
     expect tab.has_text(
       css("form .alert"),
       "Already joined: IM 124501 edge A with IM 124517 edge C",
@@ -160,12 +163,13 @@ test "the form flags a taken edge, and stops a pair that has been tried" with sc
     expect tab.is_enabled("Send request") and tab.count(css(".drawing")) == 2
 
     stopped = [
-      ("one=2&one_edge=C&other=1&other_edge=A", "These edges are already joined."),
-      ("one=12&one_edge=A&other=4&other_edge=C", "and the result was “Mismatch”."),
-      ("one=5&one_edge=A&other=5&other_edge=B", "Choose two different fragments."),
+      ("one=2&one_edge=C", "IM 124501", "A", "These edges are already joined."),
+      ("one=12&one_edge=A", "IM 124530", "C", "and the result was “Mismatch”."),
+      ("one=5&one_edge=A", "IM 124544", "B", "Choose two different fragments."),
     ]
-    for (choices, message) in stopped {
-      tab.visit("/ask?{choices}")
+    for (start_at, number, label, message) in stopped {
+      tab.visit("/ask?{start_at}")
+      pick(tab, "Second fragment", number, label)
       expect tab.has_text(css("form .alert"), message) and tab.is_disabled("Send request")
     }
   })

@@ -2,6 +2,7 @@ import codec
 import test_tabs { css }
 import server/scenarios { TestClient, anonymous }
 import ./account { joined }
+import ./asking { pick }
 import ./cataloging { open_desk }
 import ./main { play }
 import ./pictures {
@@ -120,7 +121,8 @@ test "a photograph shows as a scholar compares two pieces, until it's removed"
     desk.type(css("input[type=file]"), "obverse.png")
     expect test_tabs.becomes_true(10s, () => desk.is_visible("Replace the photograph"))
 
-    study = joined("ann").open_tab("/ask?one=1&other=2")
+    study = joined("ann").open_tab("/ask?one=1")
+    pick(study, "Second fragment", "IM 2", "A")
     expect study.texts(css(".photograph figcaption")) == ["Photograph of IM 2"]
     desk.click("Remove the photograph")
     desk.click("Remove it")

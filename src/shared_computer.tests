@@ -57,7 +57,9 @@ test "the next scholar finds no request by Back or Forward, whether or not it wa
     as_visitor = retrace(tab)
     sign_in_by_form(tab, "bo", "a-password")
     as_bo = retrace(tab)
-    expect as_bo.any(shown => shown.contains("Why might they join?"))
+
+    // Signing out takes the page that it's pressed on out of the history.
+    expect as_bo.any(shown => shown.contains("Why might they join?")) == (way_out != "Sign out")
     for shown in as_visitor + as_bo {
       expect not names_both(shown) and not shown.contains("same hand")
     }

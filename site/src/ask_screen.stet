@@ -4,22 +4,31 @@ import router
 import widgets/toasts
 import ../../share/fragments { Remarks }
 import ../../src/asking
-import ../../src/catalog
+import ../../src/catalog { Record }
 import ./drawing/figure { Comparison }
 import ./edge_picker { EdgePicker }
 import ./layout { Shell }
 import ./photograph { Photograph }
 import ./trial { Trial, TrialAlert }
 
-// The choices are kept in the address, so that a fragment's screen can link to one of its edges.
-view AskScreen(
-  edit one: Int? = none,
-  edit one_edge: Text = "",
-  edit other: Int? = none,
-  edit other_edge: Text = "",
-) at "/ask" in Shell {
-  live first = await Server.catalog.record_if_any(@one)
-  live second = await Server.catalog.record_if_any(@other)
+// A fragment's screen can link to one of its edges. What's chosen here stays out of the address,
+// since the browser's history outlasts a sign-out.
+view AskScreen(one: Int? = none, one_edge: Text = "") at "/ask" in Shell {
+  live start = await Server.catalog.record_if_any(one)
+
+  <title>"Ask for a test"</title>
+  <AskForm key={(@start?.id, one_edge)} start={@start} start_edge={one_edge}/>
+}
+
+view AskForm(start: Record?, start_edge: Text) {
+  var one = start?.id
+  var one_edge = start_edge
+  var other: Int? = none
+  var other_edge = ""
+  live first_found = Server.catalog.record_if_any(@one)
+  live second_found = Server.catalog.record_if_any(@other)
+  live first: Record? = if @one == start?.id { start } else { @first_found else none }
+  live second: Record? = @second_found else none
   live trial = Trial(@first, @one_edge, @second, @other_edge)
   live obstacle: Text? = if @one is not none and @one == @other {
     "Choose two different fragments."
@@ -36,7 +45,6 @@ view AskScreen(
     router.push("/requests")
   }
 
-  <title>"Ask for a test"</title>
   <main class="flow">
     <header>
       <hgroup>
@@ -47,7 +55,8 @@ view AskScreen(
       </hgroup>
     </header>
     <div class="with-aside aside-first">
-      <form on.submit={send(form)}>
+      // Otherwise a browser may fill the fields in again after Back, whoever is signed in by then.
+      <form autocomplete="off" on.submit={send(form)}>
         <EdgePicker name="First" record={@first} id={edit @one} label={edit @one_edge}/>
         <EdgePicker name="Second" record={@second} id={edit @other} label={edit @other_edge}/>
         <TrialAlert obstacle={@obstacle} joins={@trial.joins}/>
