@@ -20,6 +20,7 @@ import ./moving { Desk, busy_desk, put_back_now, seen_for, take_out_now, take_ov
 import ./people { invite_and_withdraw, invited }
 import ./photos { add_photo }
 import ./catalog
+import ./bench
 import ./benches
 
 // This fails if a user can see or change what's another's, or use what's only for staff. It finds
@@ -82,6 +83,7 @@ fn set_up_users(name: Str) -> Customer {
   take_back(clerk, "{one}B", "{other}D")
   decide(clerk, "{one}B", "{other}D", :uncertain)
   write_note(clerk, "{one}A", "{other}C", "Lift it from below")
+  _ = clerk.send(Server.bench.test_by_code(clerk.send(Server.history.file(one)).lines[0].test_code))
   take_out_now(clerk, :tray(one))
   take_over_now(admin, one)
   put_back_now(clerk, other)

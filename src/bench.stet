@@ -24,6 +24,7 @@ pub data BenchTest {
   standing: Standing,
   edge_revisions: EdgeRevisions,
   test: NamedPair,
+  test_code: Text,
   askers: List<Asker>,
   has_result: Bool,
   rival_count: Int,
@@ -185,6 +186,11 @@ fn tests_on(staff: Staff, db: State, tray: Tray) -> List<BenchTest> {
   tests
 }
 
+export query test_by_code(staff: Staff, db: State, code: Text) -> OpenTest {
+  pair = db.pair_with_code(staff, code) else fail calls.not_found("There's no such test.")
+  test(staff, db, pair.first, pair.second)
+}
+
 export query test(staff: Staff, db: State, one: Edge, other: Edge) -> OpenTest {
   claim if succeeds and db.is_valid() {
     every id: FragmentId {
@@ -225,6 +231,7 @@ fn bench_test(staff: Staff, db: State, pair: Pair, open: OpenCounts) -> BenchTes
     standing: deciding.standing(db, pair),
     edge_revisions: deciding.edge_revisions(db, pair),
     test: naming.pair(db, pair),
+    test_code: db.test_code(staff, pair),
     askers,
     has_result: db.findings.has(pair),
     rival_count: rival_count(staff, db, pair, open),

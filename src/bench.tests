@@ -92,6 +92,11 @@ test "undoing a join isn't said to restore a request that another join rules out
 
 // ## Through the page
 
+// The address of a test's own page.
+pub fn page_of(cataloger: TestClient, one: Str, other: Str) -> Text {
+  "/desk/tests/{cataloger.send(Server.bench.test(edge_of(one), edge_of(other))).test.test_code}"
+}
+
 // Records a result on the card that has this title.
 pub fn record_on(tab: BrowserTab, title: Str, verdict: Str, note: Str = "") {
   card: Text = `article[aria-label="` + title + `"]`

@@ -20,7 +20,7 @@ pub data BenchList { own_id: Text, in_use: List<BenchSummary> }
 pub data BenchGroup { key id: FragmentId, pieces: List<Fetch>, waiting_count: Size }
 
 // A waiting test whose fragment `missing` is somewhere else.
-pub data Need { test: NamedPair, asked_at: Moment, missing: FragmentId }
+pub data Need { test: NamedPair, test_code: Text, asked_at: Moment, missing: FragmentId }
 
 // `to_fetch` has each missing group once, however many tests need it.
 pub data OpenBench {
@@ -119,7 +119,7 @@ fn tests_with(staff: Staff, db: State, here: Set<FragmentId>) -> (List<BenchTest
 
 fn need(staff: Staff, db: State, pair: Pair, here: Set<FragmentId>) -> Need {
   missing = if here.has(pair.first.fragment) { pair.second.fragment } else { pair.first.fragment }
-  Need { test: naming.pair(db, pair), asked_at: db.asked_at(staff, pair), missing }
+  Need { test: naming.pair(db, pair), test_code: db.test_code(staff, pair), asked_at: db.asked_at(staff, pair), missing }
 }
 
 fn groups_with(staff: Staff, db: State, ids: [FragmentId]) -> List<BenchGroup> {

@@ -3,14 +3,14 @@ import test_tabs { BrowserTab, becomes_true, css }
 import server/scenarios { TestClient, kill, start }
 import ./account { signed_in }
 import ./asking { ask, pair_of }
-import ./bench { record_on }
+import ./bench { page_of, record_on }
 import ./cataloging { open_shelved_desk }
 import ./deciding { decide, make_join, take_back }
 import ./history { write_note }
 import ./main { play }
 import ./moving {
   Desk, busy_desk, desk_with_tray_out, empty_desk, expect_pieces_first, holders, move_counts,
-  page_of_5b_6d, put_back_now, take_out_now, take_over_now, trips,
+  put_back_now, take_out_now, take_over_now, trips,
 }
 import ./people
 
@@ -93,7 +93,7 @@ test "working through a bench takes each piece out once" with scenarios, test_ta
 test "a note outlasts a colleague's taking its piece over" with scenarios, test_tabs {
   play(() => {
     Desk { zainab, omar, .. } = desk_with_tray_out()
-    (hers, his) = (open_bench(zainab), omar.open_tab(page_of_5b_6d))
+    (hers, his) = (open_bench(zainab), omar.open_tab(page_of(omar, "5B", "6D")))
     card = `article[aria-label="IM 1 edge C with IM 4 edge A"]`
     hers.type(css("{card} textarea"), "A flake came off")
     test_tabs.wait(2m)

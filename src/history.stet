@@ -19,6 +19,7 @@ import ./state { State }
 pub data LogLine {
   key id: Text,
   test: NamedPair,
+  test_code: Text,
   kind: LogKind,
   cataloger: Text,
   at: Moment,
@@ -102,6 +103,7 @@ fn line(staff: Staff, db: State, id: Str) -> LogLine {
   LogLine {
     id,
     test: naming.pair(db, entry.pair),
+    test_code: db.test_code(staff, entry.pair),
     kind: entry.kind,
     cataloger: account.name_of(db, entry.cataloger_id),
     at: entry.at,

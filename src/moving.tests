@@ -3,7 +3,7 @@ import test_tabs { BrowserTab, becomes_true, css }
 import server/scenarios { TestClient }
 import ./account { joined, signed_in }
 import ./asking { ask, edge_of, pair_of }
-import ./bench { Fetch, record_on }
+import ./bench { Fetch, page_of, record_on }
 import ./cataloging { open_shelved_desk }
 import ./deciding { decide, make_join, take_back }
 import ./history { write_note }
@@ -233,8 +233,6 @@ test "a tray is taken out once, even if the server crashes or its disk fails" wi
 
 // ## On a tray and a test's page
 
-pub const page_of_5b_6d = "/desk/test?one=5&one_edge=B&other=6&other_edge=D"
-
 test "a tray says where each piece is and its trips, and its card says if any is out"
     with scenarios, test_tabs {
   play(() => {
@@ -264,7 +262,7 @@ test "a test's page refuses to take out a colleague's piece, and offers to take 
     with scenarios, test_tabs {
   play(() => {
     Desk { omar, .. } = desk_with_tray_out()
-    tab = omar.open_tab(page_of_5b_6d)
+    tab = omar.open_tab(page_of(omar, "5B", "6D"))
     tab.click("Take out")
     expect tab.is_visible("Nothing was taken out, because IM 4 is with zainab.")
     expect tab.texts(css(".whereabouts"))
@@ -278,9 +276,10 @@ test "a test's page refuses to take out a colleague's piece, and offers to take 
 
 test "a note stays when its join is refused, and is saved with a mismatch"
     with scenarios, test_tabs {
-  address = each(page_of_5b_6d, "/desk/trays/5")
+  is_own_page = each(true, false)
   play(() => {
-    tab = desk_with_tray_out().zainab.open_tab(address)
+    Desk { zainab, .. } = desk_with_tray_out()
+    tab = zainab.open_tab(if is_own_page { page_of(zainab, "5B", "6D") } else { "/desk/trays/5" })
     title = "IM 5 edge B with IM 6 edge D"
     card: Text = `article[aria-label="` + title + `"]`
     record_on(tab, title, "Join", note: "Nearly")

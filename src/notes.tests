@@ -4,7 +4,7 @@ import server/scenarios { TestClient }
 import ../share/results { Verdict }
 import ./account { joined, signed_in }
 import ./asking { ask, pair_of, request_for }
-import ./bench { record_on }
+import ./bench { page_of, record_on }
 import ./cataloging { open_desk }
 import ./deciding { decide, make_join, take_back }
 import ./history { write_note }
@@ -12,8 +12,16 @@ import ./main { play }
 import ./people { invited }
 
 const title = "IM 7 edge A with IM 8 edge C"
-const test_page = "/desk/test?one=7&one_edge=A&other=8&other_edge=C"
 const flake = "A flake came off IM 8"
+
+type Screen = tray(fragment: Int) | test_page
+
+fn Screen.open_for(self, cataloger: TestClient) -> BrowserTab {
+  match self {
+    :tray(fragment) => cataloger.open_tab("/desk/trays/{fragment}")
+    :test_page => cataloger.open_tab(page_of(cataloger, "7A", "8C"))
+  }
+}
 
 // The card for 7A with 8C, or a part of it.
 fn on_card(part: Str = "") -> Text { `article[aria-label="` + title + `"] ` + part }
@@ -70,11 +78,11 @@ test "a note can be saved after the scholar has withdrawn" with scenarios, test_
 }
 
 test "a colleague's note leaves an open result as it is" with scenarios, test_tabs {
-  address = each("/desk/trays/7", test_page)
+  screen = each(Screen.tray(7), :test_page)
   play(() => {
     (zainab, (omar, _)) = (open_desk(8), invited("omar", :cataloger))
     ask(joined("ann"), "7A", "8C")
-    tab = omar.open_tab(address)
+    tab = screen.open_for(omar)
     tab.click("Mismatch")
     tab.type(css("textarea"), "Too thick")
     write_note(zainab, "7A", "8C", flake)
@@ -85,7 +93,7 @@ test "a colleague's note leaves an open result as it is" with scenarios, test_ta
     expect log_rows(zainab)
       == ["{title} | Mismatch | Too thick | omar", "{title} | Note | {flake} | zainab"]
     expect tab.texts(css(".log .badge")) == ["Mismatch", "Note"]
-    if address == test_page {
+    if screen is :test_page {
       expect tab.value(css("textarea")) == ""
     } else {
       expect tab.count(css(".test")) == 0
@@ -141,7 +149,7 @@ const interruptions: List<Interruption> = [
 ]
 
 // IM 6 is joined to IM 7, so the first is the tray that the test is on.
-const screens = ["/desk/trays/6", test_page]
+const screens: List<Screen> = [:tray(6), :test_page]
 
 fn interrupt(interruption: Interruption, scholar: TestClient) {
   colleague = signed_in("admin")
@@ -160,11 +168,11 @@ fn interrupt(interruption: Interruption, scholar: TestClient) {
 }
 
 // Tests that come before and after it stay on the tray throughout.
-fn begin_note(address: Str) -> (TestClient, TestClient, BrowserTab) {
+fn begin_note(screen: Screen) -> (TestClient, TestClient, BrowserTab) {
   (zainab, ann) = (open_desk(8), joined("ann"))
   make_join(zainab, ann, "6B", "7D")
   for (one, other) in [("6A", "1C"), ("7A", "8C"), ("7B", "2D")] { ask(ann, one, other) }
-  tab = zainab.open_tab(address)
+  tab = screen.open_for(zainab)
   tab.type(css(on_card("textarea")), flake)
   (zainab, ann, tab)
 }
@@ -177,9 +185,9 @@ fn expect_saved_once(cataloger: TestClient) {
 test "whatever becomes of its test, a note stays under the cursor and can be saved"
     with scenarios, test_tabs {
   set_time_limit(5m)
-  (address, interruption) = (each(screens), each(interruptions))
+  (screen, interruption) = (each(screens), each(interruptions))
   play(() => {
-    (zainab, ann, tab) = begin_note(address)
+    (zainab, ann, tab) = begin_note(screen)
     interrupt(interruption, ann)
     field = css(on_card("textarea"))
     expect tab.count(field) == 1 and tab.value(field) == flake and tab.is_focused(field)
@@ -191,10 +199,10 @@ test "whatever becomes of its test, a note stays under the cursor and can be sav
 test "a note can be saved if the result that it was sent with is refused"
     with scenarios, test_tabs {
   set_time_limit(5m)
-  address = each(screens)
+  screen = each(screens)
   interruption = each(Interruption.withdrawn, :ruled_out, :decided(:uncertain))
   play(() => {
-    (zainab, ann, tab) = begin_note(address)
+    (zainab, ann, tab) = begin_note(screen)
     tab.set_network(:late_request(2s))
     record_on(tab, title, "Join", note: flake)
     interrupt(interruption, ann)
@@ -210,7 +218,7 @@ test "a note can be saved if the result that it was sent with is refused"
 test "a card that has left its tray stays in its place, until its note is discarded"
     with scenarios, test_tabs {
   play(() => {
-    (_, ann, tab) = begin_note("/desk/trays/6")
+    (_, ann, tab) = begin_note(:tray(6))
     titles = tab.texts(css(".test h2"))
     interrupt(:withdrawn, ann)
     expect tab.texts(css(".test h2")) == titles and titles[1] == title
@@ -227,7 +235,7 @@ test "a note that has come back after a reload or Back is held in the same way"
     with scenarios, test_tabs {
   is_reloaded = each(true, false)
   play(() => {
-    (zainab, ann, tab) = begin_note("/desk/trays/6")
+    (zainab, ann, tab) = begin_note(:tray(6))
     tab.click(css(on_card("label"), text: "Mismatch"))
     if is_reloaded {
       tab.reload()
@@ -246,7 +254,7 @@ test "a note that has come back after a reload or Back is held in the same way"
 test "a colleague's result clears the choice that was open, but not the note"
     with scenarios, test_tabs {
   play(() => {
-    (_, ann, tab) = begin_note(test_page)
+    (_, ann, tab) = begin_note(:test_page)
     tab.click("Mismatch")
     interrupt(:decided(:uncertain), ann)
     expect not tab.is_checked("Mismatch") and tab.value(css("textarea")) == flake

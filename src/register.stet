@@ -11,7 +11,13 @@ import ./searching { Search }
 import ./state { State }
 
 // `askers` are in line for the credit, and `asked_at` is the date of the oldest request.
-pub data Registered { test: NamedPair, status: Status, askers: List<Text>, asked_at: Moment }
+pub data Registered {
+  test: NamedPair,
+  test_code: Text,
+  status: Status,
+  askers: List<Text>,
+  asked_at: Moment,
+}
 
 pub Registered is fields.Fields
 
@@ -32,6 +38,7 @@ export query list(staff: Staff, db: State, query: ListQuery) -> ServerPage<Regis
 fn registered(staff: Staff, db: State, pair: Pair) -> Registered {
   Registered {
     test: naming.pair(db, pair),
+    test_code: db.test_code(staff, pair),
     status: db.status(pair),
     askers: db.asks(staff, pair).map(ask => account.name_of(db, ask.asker_id)),
     asked_at: db.asked_at(staff, pair),

@@ -21,6 +21,7 @@ pub State is saved_state.Stored {
       log: _,
       places: _,
       moves: _,
+      code_key: _,
     } = after
 
     only_own_name = names.all_changes(before.names, (member_id, _, _) => member_id == tx.user_id)

@@ -74,6 +74,8 @@ test "a test's page can be reloaded, but tells the next scholar nothing" with sc
     tab = sit_down("zainab")
     tab.visit("/desk/trays/7")
     tab.click("See them together")
+    scenarios.kill()
+    scenarios.start([])
     tab.reload()
     expect tab.texts(css(".test h2")) == ["IM 7 edge A with IM 8 edge C"]
     address = tab.address()

@@ -8,6 +8,7 @@ import server/backend { Staff, User }
 import server/backend_uploads { SavedFile }
 import server/members
 import server/private_rows { Private }
+import server/rules { no_caller }
 import server/saved_state
 import server/store
 import ../share/fragments {
@@ -18,6 +19,7 @@ import ../share/results { LogKind, Status, Verdict, status_of }
 import ../share/typing
 import ./account
 import ./roles { Role }
+import ./test_codes
 
 pub type UserName = Text
   where not it.is_blank() and it.char_count() <= 100, "Enter a name of up to 100 characters."
@@ -78,6 +80,8 @@ pub type State {
   // See places.stet. A piece that has never moved has no row, and its moves are numbered from 0.
   places: store.Table<FragmentId, Whereabouts, store.InMemory, PlaceIndexes> = store.Table(),
   moves: store.Table<(FragmentId, Int), Move> = store.Table(),
+  // See test_codes.stet. The first start chooses it.
+  code_key: List<u8> = [],
 }
 
 pub State is store.Tables
@@ -99,7 +103,19 @@ pub fn State.has_edges(self, pair: Pair) -> Bool {
   @has_edge(pair.first) and @has_edge(pair.second)
 }
 
+pub fn State.test_code(self, _: Staff, pair: Pair) -> Text { test_codes.code_of(@code_key, pair) }
+
+pub fn State.pair_with_code(self, _: Staff, code: Str) -> Pair? {
+  test_codes.pair_for(@code_key, code)
+}
+
 pub const database = saved_state.Database<State>.new()
+
+pub fn choose_code_key() {
+  database.change(no_caller(), (db, _) => {
+    if db.code_key.is_empty() { db.code_key = Random.bytes(32) }
+  })
+}
 
 // Users sign in with an email address that they've shown is theirs. Their session is in a cookie.
 pub const store_options: saved_state.Options = saved_state.Options {

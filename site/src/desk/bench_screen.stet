@@ -97,7 +97,7 @@ view NeedCard(need: Need, missing: [Fetch], is_repeat: Bool, is_own: Bool) {
   <article class="card stack need" aria-label="Pieces for {need.test.title()}">
     <div class="row">
       <h3><TestName test={need.test}/></h3>
-      <a class="end screen-only" href={address_of(need.test.pair)}>"See them together"</a>
+      <a class="end screen-only" href={address_of(need.test_code)}>"See them together"</a>
     </div>
     <small class="muted">"First asked {locale.date_time(need.asked_at)}"</small>
     if is_repeat and missing.size > max_repeated_rows {

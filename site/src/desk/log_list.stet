@@ -1,7 +1,7 @@
 // Lines from the desk's log, beside a tray, a test or a fragment.
 import icons { Icon }
 import locale
-import /share/pairs { NamedPair, Pair }
+import /share/pairs { NamedPair }
 import /share/results { LogKind }
 import /src/history { LogLine }
 import ../parts { VerdictBadge }
@@ -14,7 +14,7 @@ pub view LogList(title: Str, lines: [LogLine]) {
         for line in lines {
           <li>
             <div>
-              <TestLink test={line.test}/>
+              <TestLink test={line.test} code={line.test_code}/>
               <p class="prose" dir="auto">{line.note}</p>
               <small>
                 <KindBadge kind={line.kind}/>
@@ -36,10 +36,9 @@ pub view KindBadge(kind: LogKind) {
   }
 }
 
-pub view TestLink(test: NamedPair, ...a) {<a href={address_of(test.pair)} ...>{test.title()}</a>}
+pub view TestLink(test: NamedPair, code: Str, ...a) {
+  <a href={address_of(code)} ...>{test.title()}</a>
+}
 
 // The test's own screen, where its result can be undone.
-pub fn address_of(pair: Pair) -> Href {
-  (one, other) = (pair.first, pair.second)
-  "/desk/test?one={one.fragment}&one_edge={one.label}&other={other.fragment}&other_edge={other.label}"
-}
+pub fn address_of(test_code: Str) -> Href { "/desk/tests/{test_code}" }

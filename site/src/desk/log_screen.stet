@@ -41,7 +41,7 @@ fn columns() -> List<data_table.Column> {
 
 view Cell(line: LogLine, field: Str) {
   match field {
-    "test" => <TestLink class="row-link" test={line.test}/>
+    "test" => <TestLink class="row-link" test={line.test} code={line.test_code}/>
     "kind" => <KindBadge kind={line.kind}/>
     "note" => <span class="prose" dir="auto">{line.note}</span>
     "cataloger" => "{line.cataloger}"

@@ -48,7 +48,7 @@ fn columns() -> List<data_table.Column> {
 
 view Cell(row: Registered, field: Str) {
   match field {
-    "test" => <TestLink class="row-link" test={row.test}/>
+    "test" => <TestLink class="row-link" test={row.test} code={row.test_code}/>
     "status" => <StatusBadge status={row.status}/>
     "askers" => "{row.askers.join(", then ")}"
     else => "{locale.date_time(row.asked_at)}"

@@ -28,7 +28,7 @@ pub view TestCards(tests: [BenchTest], sheet: Worksheet) {
       why_gone={if @listed.has(test.test.pair) { none } else { sheet.why_gone }}
       on.unsaved={set_unsaved(test, value)}
     >
-      <a class="screen-only" href={address_of(test.test.pair)}>"See them together"</a>
+      <a class="screen-only" href={address_of(test.test_code)}>"See them together"</a>
     </TestCard>
   }
 }

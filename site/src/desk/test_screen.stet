@@ -1,6 +1,4 @@
 // One test, whatever its status, with the pieces drawn together and all that has been recorded.
-import /share/fragments { Label }
-import /share/pairs { Edge }
 import /src/bench
 import ../drawing/figure { Comparison }
 import ../layout { Shell }
@@ -9,19 +7,12 @@ import ./fetch_list { FetchList }
 import ./log_list { LogList }
 import ./test_card { TestCard }
 
-view TestScreen(
-  one: Int = 0,
-  one_edge: Label = "A",
-  other: Int = 0,
-  other_edge: Label = "A",
-) at "/desk/test" in Shell {
-  live found = await Server.bench.test(
-    Edge { fragment: one, label: one_edge },
-    Edge { fragment: other, label: other_edge },
-  )
+// Its address and its title stay in the browser's history, so neither names the fragments.
+view TestScreen(code: Text) at "/desk/tests/{code}" in Shell {
+  live found = await Server.bench.test_by_code(code)
   live named = @found.test.test
 
-  <title>{@named.title()}</title>
+  <title>"A test at the desk"</title>
   <main class="flow">
     <h1>"{@named.first.number} with {@named.second.number}"</h1>
     <div class="with-aside">
