@@ -50,6 +50,8 @@
 - While a test has a result, nobody is added to its askers or taken off them.
 - Nothing in a reply tells a scholar what anyone else is waiting on, even if they ask for the same
   pair. How long it takes may hint at that, as README.md says.
+- Signing out leaves the next person at that browser no pending request to see. No address or title
+  gives away both fragments of a test that has no result.
 
 ### The desk
 - A group's tray has every waiting test that involves any of its fragments, and every waiting test
@@ -107,6 +109,11 @@
   show, or the script of their digits. So "im55357" and "IM ٥٥٣٥٧" are "IM 55357". If an earlier
   release saved one number twice, neither record can be corrected without renumbering one.
 - A search goes by its first 200 characters.
+- A search of all requests or of the log isn't in the address. A tab keeps the latest of each for
+  Back or a reload, until a sign-out.
+- After a reload or Back, the form for asking has only the fragment and edge that it was opened on.
+- A test's page keeps one address, which any cataloger can open. Its title names no fragment, and a
+  tray's title names only the one in its address.
 - An edge's label has one to three characters, and is kept in capitals, with no spaces or marks
   that don't show. A fragment has 1 to 24.
 - An edge moves if it goes to another side, or changes order with a label that's on its side both

@@ -75,7 +75,13 @@ A *test* is a pair of edges, and its *line* is everyone who has asked for it, in
 - That a photograph is sent with nothing but its picture, which files are refused as damaged, and that the old photograph then stays.
 - Accounts, roles and invitations, including that an invitation can't be withdrawn once it's accepted.
 - Screens that are out of date, catalogers who act at once, lost replies, crashes and restarts.
+- What's left in a browser's history after a sign-out, and a test's code.
 - Everything on the page, including the drawings, and that a note being typed outlasts any change to its test, or a move of its pieces.
+
+## On a shared computer
+Once someone has signed out, Back and Forward show the next person neither their pair nor their reason, and the app puts no pair in an address or a title. A test's page goes by a code that only the server can read.
+
+**The browser's history still shows which single fragments were opened,** as a record, a tray or the start of a request, and so which were opened one after the other. It also has whatever was typed in the catalog's search, and any addresses that an earlier release left there. To hide those, use a private window or clear the history.
 
 ## Damaged photographs
 A photograph is refused as damaged, and the old one stays, if it's:
@@ -98,6 +104,6 @@ Of Stet's page parts, it uses the look, data_table, zoomable, uploads, icons, co
 For a hosting service, run `stet release --verify --target x86_64-linux-gnu` and then `stet deploy docker`, which adds a Dockerfile and out/backup. Ship everything in out/, and give it these settings. `stet doc DEPLOY BACKUPS` has the rest.
 - HOST=0.0.0.0 serves other machines, and PORT is 8080 by default. HOSTS lists the names that people call it by, separated by commas, such as notes.example.com or a router's nas.lan or nas.fritz.box. The server refuses any other, apart from an address or a local name such as localhost.
 - STET_BEHIND_PROXY=https says that a proxy in front of it handles TLS. With no proxy, as on a local network, set it to `none`. Passwords and cookies then travel unencrypted.
-- DATA is the folder that it saves in, which has to be on a disk that lasts. After the first start, set DATA_THERE=1, so that it won't start empty if that disk is missing. Back it up with `out/backup --from FOLDER --to NEW_FOLDER`, and never with cp. Do that before an upgrade too, since a release from before benches won't start on data that has moves.
+- DATA is the folder that it saves in, which has to be on a disk that lasts. After the first start, set DATA_THERE=1, so that it won't start empty if that disk is missing. Back it up with `out/backup --from FOLDER --to NEW_FOLDER`, and never with cp. Do that before an upgrade too, since an earlier release won't start on data that this one has opened.
 - ADMIN_EMAIL and ADMIN_PASSWORD add an admin. Use an address that's yours, since its mail can reset the password. If no admin can sign in, a new address adds another.
 - SMTP is the mail relay's HOST:PORT, and SMTP_LOGIN is user:password@HOST if it needs a login. MAIL_FROM is the sender's address, and SITE_URL is where a mail's links lead.

@@ -18,6 +18,10 @@ test "the desk's list has every test once, and finds those that are ruled out"
     test_tabs.wait(1s)
     expect tab.texts(css("tbody td"))[..3]
       == ["IM 124517 edge B with IM 124544 edge A", "Waiting", "Layla, then Tom"]
+    tab.click("IM 124517 edge B with IM 124544 edge A")
+    tab.back()
+    tab.reload()
+    expect tab.value("Search") == "124544 tom" and tab.count(css("tbody tr")) == 1
 
     tab.visit("/desk/register?filter=status:ruled_out")
     expect tab.count(css("tbody tr")) == 1

@@ -1,26 +1,33 @@
 // Every result, undoing and handling note, newest first.
+import calls
 import locale
+import storage
 import extra/data_table { DataTable, column }
 import /share/searches { list_query }
 import /src/history { LogLine }
 import ./desk_layout { DeskLayout }
 import ./log_list { KindBadge, TestLink }
 
-view LogScreen(
-  edit search: Text = "",
-  edit page: Int = 1,
-  edit page_size: Int = 25,
-) at "/desk/log" in DeskLayout {
-  live query = list_query(@search, "", "", @page, @page_size)
-  live found = await Server.history.log(list_query(@search, "", "", @page, @page_size))
+// A search may name both fragments of a test, so the address only says that there is one. This
+// keeps it for Back or a reload, until a sign-out erases it.
+live search = storage.slot("log search", Text(""), area: :session)
+
+view LogScreen(edit searching: Bool = false, edit page: Int = 1, edit page_size: Int = 25) at "/desk/log" in DeskLayout {
+  live query = list_query(if @searching { @search.value } else { "" }, "", "", @page, @page_size)
+  live latest = Server.history.log(@query)
+  live found = calls.keep_previous(@latest)
   live table = data_table.table(
-    @found.rows,
+    @found.value?.rows else [],
     line => line.id,
     columns(),
     @query,
-    server_total: @found.total,
-    is_loading: @found.query != @query,
-    on.query: (@search, @page, @page_size) = (value.search, value.page, value.page_size),
+    server_total: @found.value?.total else 0,
+    is_loading: @latest is none,
+    on.query: {
+      @search.set(value.search)
+      @searching = not value.search.is_empty()
+      (@page, @page_size) = (value.page, value.page_size)
+    },
   )
 
   <title>"The desk's log"</title>

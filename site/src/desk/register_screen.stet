@@ -1,5 +1,7 @@
 // Every request, including those that are ruled out or uncertain, and so aren't on a tray.
+import calls
 import locale
+import storage
 import extra/data_table { DataTable, FilterOption, column }
 import /share/results { Status }
 import /share/searches { list_query }
@@ -8,26 +10,33 @@ import ../parts { StatusBadge }
 import ./desk_layout { DeskLayout }
 import ./log_list { TestLink }
 
+// A search may name both fragments of a test, so the address only says that there is one. This
+// keeps it for Back or a reload, until a sign-out erases it.
+live search = storage.slot("register search", Text(""), area: :session)
+
 view RegisterScreen(
-  edit search: Text = "",
+  edit searching: Bool = false,
   edit filter: Text = "",
   edit sort: Text = "",
   edit page: Int = 1,
   edit page_size: Int = 25,
 ) at "/desk/register" in DeskLayout {
-  live query = list_query(@search, @filter, @sort, @page, @page_size)
-
-  live found = await Server.register.list(list_query(@search, @filter, @sort, @page, @page_size))
-
+  live query = list_query(if @searching { @search.value } else { "" }, @filter, @sort, @page, @page_size)
+  live latest = Server.register.list(@query)
+  live found = calls.keep_previous(@latest)
   live table = data_table.table(
-    @found.rows,
+    @found.value?.rows else [],
     row => row.test.title(),
     columns(),
     @query,
     default_sort: "-asked",
-    server_total: @found.total,
-    is_loading: @found.query != @query,
-    on.query: (@search, @filter, @sort, @page, @page_size) = value.parts(),
+    server_total: @found.value?.total else 0,
+    is_loading: @latest is none,
+    on.query: {
+      @search.set(value.search)
+      @searching = not value.search.is_empty()
+      (@filter, @sort, @page, @page_size) = (value.filter, value.sort, value.page, value.page_size)
+    },
   )
 
   <title>"All requests"</title>
