@@ -105,6 +105,8 @@
   left with more than 500.
 - Two people may have the same name, and a credit shows only the name. Nobody can change theirs,
   and the first admin's is "Admin".
+- A name, or the reason for an undoing, with nothing that shows is refused as an empty one is. That's
+  one of only spaces, control characters and marks that don't show.
 - Museum numbers are compared, and searched for, without regard to case, spaces, marks that don't
   show, or the script of their digits. So "im55357" and "IM ٥٥٣٥٧" are "IM 55357". If an earlier
   release saved one number twice, neither record can be corrected without renumbering one.

@@ -16,7 +16,7 @@ A *test* is a pair of edges, and its *line* is everyone who has asked for it, in
 - A test shows as joined or a mismatch just when that's its result. Any other test is ruled out just when a standing join has one of its edges. The rest show as uncertain if that's their result, and as waiting if they have none.
 - A join rules out the open tests of its two edges, and changes no other test's status. Undoing it straight away restores each of them, and no test is ever ruled out unless a join that still stands has one of its edges.
 - Only catalogers and admins change the catalog, or record or undo a result. Each result and undoing is logged in their name, with the note or reason that they gave, and the log is never rewritten.
-- A result is accepted just when its test has been asked for, is open, is as the cataloger saw it, is sent with the present revision of both its edges, and, for a join, has both fragments in one place. An undoing is accepted just when there's a result, it's as they saw it, and they give a reason.
+- A result is accepted just when its test has been asked for, is open, is as the cataloger saw it, is sent with the present revision of both its edges, and, for a join, has both fragments in one place. An undoing is accepted just when there's a result, it's as they saw it, and they give a reason that isn't blank.
 - A note by itself is accepted just when it's a cataloger's, both edges are in the catalog, and it isn't blank. It's logged as a note, in their name. It changes no status, request or credit, and nothing that a colleague's result is checked against.
 - A fragment is never removed, and nor is an edge that a request names.
 - An edge's revision goes up just when a correction moves or removes it, and never goes back. So a result that's sent with the revisions from before a move is refused, even if the edge has been moved back. That a card sends those from when it appeared, and what the refusal names, are only tested.
@@ -71,7 +71,7 @@ A *test* is a pair of edges, and its *line* is everyone who has asked for it, in
 - Putting back a group that has waiting tests, once the page has asked. Which benches the desk lists, which trays' cards say that pieces are out, when a bench says that a piece left the store, and the place, trips and moves on a fragment's record.
 - The names that are put to benches, and what a refused move or join says.
 - That a correction is accepted if it moves no edge that has a result, and what its refusal names if it does.
-- Which museum numbers count as the same, how labels are read, and which notes count as blank.
+- Which museum numbers count as the same, how labels are read, and which names, reasons and notes count as blank.
 - That a photograph is sent with nothing but its picture, which files are refused as damaged, and that the old photograph then stays.
 - Accounts, roles and invitations, including that an invitation can't be withdrawn once it's accepted.
 - Screens that are out of date, catalogers who act at once, lost replies, crashes and restarts.

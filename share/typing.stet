@@ -11,4 +11,12 @@ pub fn visible_words(typed: Str) -> List<Text> {
   unicode.words(visible).map(word => Text(word))
 }
 
-pub fn looks_blank(typed: Str) -> Bool { visible_words(typed).is_empty() }
+pub fn looks_blank(typed: Str) -> Bool {
+  visible_words(typed).all(word => unicode.trim_where(word, draws_nothing).is_empty())
+}
+
+// Unicode counts these as neither spaces nor marks to ignore. They're the controls, Braille's blank
+// and music's, and the marks for where an annotation or an object goes.
+fn draws_nothing(char: Char) -> Bool {
+  unicode.category(char) is :control or char is '\u{2800}' | '\u{1d159}' | '\u{fff9}'..='\u{fffc}'
+}

@@ -2,11 +2,14 @@
 import calls
 import server/backend { Password, Session, User }
 import ../share/joining { anyone_may_join }
+import ../share/typing
 import ./account_mail
 import ./roles { Role }
 import ./state { database, State }
 
-pub type UserName = state.UserName
+// This asks more than `state.UserName`, which has to fit the names that earlier releases saved.
+pub type NewName = Text
+  where not it.is_blank() and it.char_count() <= 100 and not typing.looks_blank(it), "Enter a name of up to 100 characters."
 
 pub fn name_of(db: State, user_id: Str) -> Text { db.names.get(user_id) else "" }
 
@@ -21,7 +24,7 @@ export query is_admin(user: User) -> Bool { user.role >= Role.admin.rank() }
 // save rows.
 export mutation join(
   edit session: Session,
-  name: UserName,
+  name: NewName,
   email: Text,
   password: Password,
   code: Text?,

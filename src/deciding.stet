@@ -4,6 +4,7 @@ import server/backend { Staff, Tx }
 import ../share/fragments { Remarks }
 import ../share/pairs { Pair }
 import ../share/results { EdgeRevisions, Status, Verdict }
+import ../share/typing
 import ./naming
 import ./state { State }
 
@@ -55,14 +56,14 @@ export mutation record(
 export mutation undo(_: Staff, edit db: State, edit tx: Tx, seen: Seen<Standing>, reason: Remarks) {
   spec pair = seen.value.pair
   claim succeeds
-    == (old is_current(db, seen.value) and old db.findings.has(pair) and not reason.is_blank())
+    == (old is_current(db, seen.value) and old db.findings.has(pair) and not typing.looks_blank(reason))
   claim if succeeds {
     not db.findings.has(pair) and db.has_logged(old db, pair, :undone, reason)
   }
 
   claim db.findings.differs_only_at(old db.findings, pair)
 
-  if reason.is_blank() {
+  if typing.looks_blank(reason) {
     fail calls.invalid("Say why it's being undone.", field: "reason")
   }
 
