@@ -107,6 +107,8 @@
   and the first admin's is "Admin".
 - A name, or the reason for an undoing, with nothing that shows is refused as an empty one is. That's
   one of only spaces, control characters and marks that don't show.
+- No name changes how the words around it read. It runs in the direction of its own letters, and is
+  shown without any character that would override that.
 - Museum numbers are compared, and searched for, without regard to case, spaces, marks that don't
   show, or the script of their digits. So "im55357" and "IM ٥٥٣٥٧" are "IM 55357". If an earlier
   release saved one number twice, neither record can be corrected without renumbering one.

@@ -76,7 +76,7 @@ A *test* is a pair of edges, and its *line* is everyone who has asked for it, in
 - Accounts, roles and invitations, including that an invitation can't be withdrawn once it's accepted.
 - Screens that are out of date, catalogers who act at once, lost replies, crashes and restarts.
 - What's left in a browser's history after a sign-out, and a test's code.
-- Everything on the page, including the drawings, and that a note being typed outlasts any change to its test, or a move of its pieces.
+- Everything on the page, including the drawings, that no name reorders the words around it, and that a note being typed outlasts any change to its test, or a move of its pieces.
 
 ## On a shared computer
 Once someone has signed out, Back and Forward show the next person neither their pair nor their reason, and the app puts no pair in an address or a title. A test's page goes by a code that only the server can read.

@@ -79,7 +79,7 @@ pub fn State.say_where(self, _: Staff, id: FragmentId) -> Text { @place_in_words
 fn State.place_in_words(self, id: FragmentId) -> Text {
   number = @fragments.get(id)?.details.number else panic("a fragment is never removed")
   holder = @find(id).holder else return "{number} is in the store"
-  "{number} is with {account.name_of(self, holder)}"
+  "{number} is with {in_plain_text(account.name_of(self, holder))}"
 }
 
 pub spec fn State.differs_only_in_places(self, before: State) -> Bool {

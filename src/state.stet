@@ -14,6 +14,7 @@ import server/store
 import ../share/fragments {
   BrokenEdge, BrokenEdges, Details, FragmentId, Place, Remarks, has_moved,
 }
+import ../share/names { in_plain_text }
 import ../share/pairs { Edge, Pair }
 import ../share/results { LogKind, Status, Verdict, status_of }
 import ../share/typing

@@ -10,7 +10,7 @@ import ./desk/log_list { LogList }
 import ./desk/whereabouts { MoveList, Whereabouts }
 import ./drawing/figure { Figure }
 import ./layout { Shell }
-import ./parts { EdgeLink, FragileBadge, TestName, VerdictBadge, provenance }
+import ./parts { EdgeLink, FragileBadge, PersonName, TestName, VerdictBadge, provenance }
 import ./photograph { Photograph, PhotographButtons }
 
 view FragmentScreen(id: Int) at "/fragments/{id}" in Shell {
@@ -91,7 +91,7 @@ view EdgeRow(id: FragmentId, state: EdgeState) {
       other = if join.test.first.edge.fragment == id { join.test.second } else { join.test.first }
       <div>
         <span>"Joins " <EdgeLink named={other}/></span>
-        <small>"Credited to {join.credit}, {locale.moment_date(join.at)}"</small>
+        <small>"Credited to " <PersonName name={join.credit}/>", {locale.moment_date(join.at)}"</small>
       </div>
     } else {
       <div>"Free" <small>"On the {state.edge.side.name} side"</small></div>

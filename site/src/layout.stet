@@ -4,9 +4,11 @@ import icons { Icon }
 import router
 import widgets/dialog
 import widgets/toasts
+import ../../share/names
 import ../../src/account
 import ../../src/bench
 import ./sign_in { SignInAgain }
+import ./parts { PersonName }
 
 // Goes around every screen, including the sign-in form.
 pub view Layout(children: view()) {
@@ -42,8 +44,8 @@ pub view Shell(children: view()) in Layout {
       </nav>
       <div class="row">
         <a class="account" href="/account" aria-label="Your account">
-          <Avatar name={@name}/>
-          <span class="wide-only">{@name}</span>
+          <Avatar name={names.contained(@name)}/>
+          <span class="wide-only"><PersonName name={@name}/></span>
         </a>
         // This waits for unfinished saves itself, and holds even if the tab is closed meanwhile.
         <button class="ghost small" on.click={Server.sign_out("/")}>"Sign out"</button>

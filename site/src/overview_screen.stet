@@ -5,6 +5,7 @@ import ../../share/groups { Group }
 import ../../src/overview { Overview }
 import ./drawing/group_drawing { GroupDrawing }
 import ./layout { Shell }
+import ./parts { PersonName }
 
 view OverviewScreen(page: Int = 1) at "/" in Shell {
   live overview = await Server.overview.get(page)
@@ -41,7 +42,7 @@ view OverviewScreen(page: Int = 1) at "/" in Shell {
                   <a href="/fragments/{join.test.pair.first.fragment}">
                     "{join.test.first.number} + {join.test.second.number}"
                   </a>
-                  <small>"Credited to {join.credit}, {locale.moment_date(join.at)}"</small>
+                  <small>"Credited to " <PersonName name={join.credit}/>", {locale.moment_date(join.at)}"</small>
                 </div>
               </li>
             }

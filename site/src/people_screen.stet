@@ -3,6 +3,7 @@ import ../../src/account
 import ../../src/people { Person }
 import ../../src/roles { Role }
 import ./layout { Field, Shell }
+import ./parts { PersonName }
 
 view PeopleScreen() at "/people" in Shell {
   live everyone = await Server.people.list()
@@ -43,7 +44,7 @@ view PeopleScreen() at "/people" in Shell {
 view PersonRow(person: Person, is_admin: Bool) {
   <li tabindex="-1">
     <div>
-      "{person.name} ({person.email})"
+      <PersonName name={person.name}/>" ({person.email})"
       <small>
         {person.role.name}
         if person.is_invited { ", invited" }

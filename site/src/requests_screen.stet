@@ -6,7 +6,7 @@ import ../../share/pairs { NamedPair }
 import ../../src/asking { OwnRequest }
 import ./change_dialog { ChangeDialog }
 import ./layout { Shell }
-import ./parts { Blockers, StatusBadge, TestName }
+import ./parts { Blockers, PersonName, StatusBadge, TestName }
 
 view RequestsScreen() at "/requests" in Shell {
   var changing: NamedPair? = none
@@ -86,7 +86,7 @@ view RequestRow(request: OwnRequest, on.change_edges) {
       <Blockers joins={request.blockers}/>
       <small>
         <StatusBadge status={request.status}/>
-        " " <span>{summary(request)}</span>
+        " " <span><Summary request={request}/></span>
       </small>
     </div>
     if request.tried_at is none {
@@ -106,12 +106,14 @@ view RequestRow(request: OwnRequest, on.change_edges) {
   </li>
 }
 
-fn summary(request: OwnRequest) -> Text {
-  tried_at = request.tried_at else return "Asked {locale.moment_date(request.asked_at)}"
-  day = locale.moment_date(tried_at)
+view Summary(request: OwnRequest) {
+  day = locale.moment_date(request.tried_at else request.asked_at)
+
   match request.credit {
     some(:own) => "Credited to you, {day}"
-    some(:other(name)) => "Credited to {name}, who asked before you, {day}"
-    none => "Tried {day}"
+    some(:other(name)) => {
+      "Credited to " <PersonName name={name}/>", who asked before you, {day}"
+    }
+    none => if request.tried_at is none { "Asked {day}" } else { "Tried {day}" }
   }
 }

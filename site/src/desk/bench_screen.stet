@@ -2,10 +2,11 @@
 // worksheet.
 import icons { Icon }
 import locale
+import /share/names
 import /src/bench { Fetch }
 import /src/benches { BenchGroup, Need }
 import ../layout { Shell }
-import ../parts { FragileBadge, TestName }
+import ../parts { FragileBadge, PersonName, TestName }
 import ./fetch_list { FetchGroup, by_group }
 import ./log_list { LogList, address_of }
 import ./move_buttons { PutBackButton, TakeOutButton, TakeOverButton, title_of }
@@ -17,11 +18,11 @@ view BenchScreen(owner_id: Text) at "/desk/benches/{owner_id}" in Shell {
   live is_own = @found.owner.is_me
   live piece_count = @found.groups.sum(group => group.pieces.size)
 
-  <title>"{@found.owner.name}’s bench"</title>
+  <title>"{names.in_plain_text(@found.owner.name)}’s bench"</title>
   <main class="flow">
     <header>
       <hgroup>
-        <h1><bdi>{@found.owner.name}</bdi>"’s bench"</h1>
+        <h1><PersonName name={@found.owner.name}/>"’s bench"</h1>
         <p>"{@piece_count.with_noun("piece", "pieces")} out"</p>
       </hgroup>
       <button class="screen-only" on.click={Window.print()}>

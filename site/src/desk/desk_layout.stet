@@ -5,6 +5,7 @@ import /src/bench
 import /src/benches { BenchSummary }
 import ../layout { Shell }
 import ./whereabouts { address_of_bench }
+import ../parts { PersonName }
 
 table Section | title: Str     | address: Href {
   trays       | "Trays"        | "/desk"
@@ -45,7 +46,7 @@ pub view DeskLayout(children: view()) in Shell {
 
 view BenchLink(summary: BenchSummary) {
   <li>
-    <a href={address_of_bench(summary.owner.id)}><bdi>{summary.owner.name}</bdi>"’s bench"</a>
+    <a href={address_of_bench(summary.owner.id)}><PersonName name={summary.owner.name}/>"’s bench"</a>
     " "
     <span class="badge">{summary.piece_count.with_noun("piece", "pieces")}</span>
   </li>

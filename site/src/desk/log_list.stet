@@ -4,7 +4,7 @@ import locale
 import /share/pairs { NamedPair }
 import /share/results { LogKind }
 import /src/history { LogLine }
-import ../parts { VerdictBadge }
+import ../parts { PersonName, VerdictBadge }
 
 pub view LogList(title: Str, lines: [LogLine]) {
   if not lines.is_empty() {
@@ -18,7 +18,7 @@ pub view LogList(title: Str, lines: [LogLine]) {
               <p class="prose" dir="auto">{line.note}</p>
               <small>
                 <KindBadge kind={line.kind}/>
-                " {line.cataloger}, {locale.moment_date(line.at)}"
+                " " <PersonName name={line.cataloger}/>", {locale.moment_date(line.at)}"
               </small>
             </div>
           </li>

@@ -7,6 +7,7 @@ import /share/searches { list_query }
 import /src/history { LogLine }
 import ./desk_layout { DeskLayout }
 import ./log_list { KindBadge, TestLink }
+import ../parts { PersonName }
 
 // A search may name both fragments of a test, so the address only says that there is one. This
 // keeps it for Back or a reload, until a sign-out erases it.
@@ -51,7 +52,7 @@ view Cell(line: LogLine, field: Str) {
     "test" => <TestLink class="row-link" test={line.test} code={line.test_code}/>
     "kind" => <KindBadge kind={line.kind}/>
     "note" => <span class="prose" dir="auto">{line.note}</span>
-    "cataloger" => "{line.cataloger}"
+    "cataloger" => <PersonName name={line.cataloger}/>
     else => "{locale.date_time(line.at)}"
   }
 }

@@ -6,7 +6,7 @@ import extra/data_table { DataTable, FilterOption, column }
 import /share/results { Status }
 import /share/searches { list_query }
 import /src/register { Registered }
-import ../parts { StatusBadge }
+import ../parts { PersonName, StatusBadge }
 import ./desk_layout { DeskLayout }
 import ./log_list { TestLink }
 
@@ -59,7 +59,12 @@ view Cell(row: Registered, field: Str) {
   match field {
     "test" => <TestLink class="row-link" test={row.test} code={row.test_code}/>
     "status" => <StatusBadge status={row.status}/>
-    "askers" => "{row.askers.join(", then ")}"
+    "askers" => {
+      for place, name in row.askers key place {
+        if place > 0 { ", then " }
+        <PersonName name={name}/>
+      }
+    }
     else => "{locale.date_time(row.asked_at)}"
   }
 }

@@ -8,7 +8,7 @@ import /src/bench { Asker, BenchTest }
 import /src/deciding
 import /src/history
 import ../layout { Field }
-import ../parts { Blockers, TestName }
+import ../parts { Blockers, PersonName, TestName }
 
 // The children go beside its name. `on.unsaved` says whether it holds a note that isn't saved yet.
 // Once it has left its list, `why_gone` says so. Then `shown` is out of date, and it's only there
@@ -125,7 +125,7 @@ view Askers(askers: [Asker]) {
   <ol class="askers">
     for place, asker in askers key place {
       <li>
-        <b>{asker.name}</b>
+        <b><PersonName name={asker.name}/></b>
         <small class="muted">
           if place == 0 {
             " asked first, "

@@ -2,6 +2,7 @@
 import locale
 import /share/places { Location }
 import /src/history { MoveLine }
+import ../parts { PersonName }
 
 pub view Whereabouts(location: Location) {
   <span class="whereabouts"><Keeper location={location}/>" · {trips(location)}"</span>
@@ -10,7 +11,7 @@ pub view Whereabouts(location: Location) {
 pub view Keeper(location: Location) {
   if location.bench is some(owner) {
     <a href={address_of_bench(owner.id)}>
-      if owner.is_me { "On your bench" } else { "With " <bdi>{owner.name}</bdi> }
+      if owner.is_me { "On your bench" } else { "With " <PersonName name={owner.name}/> }
     </a>
   } else {
     "In the store"
@@ -35,7 +36,7 @@ pub view MoveList(moves: [MoveLine]) {
               <span>
                 "From " <PlaceName owner={move.from}/> " to " <PlaceName owner={move.to}/>
               </span>
-              <small>"By " <bdi>{move.cataloger}</bdi>", {locale.date_time(move.at)}"</small>
+              <small>"By " <PersonName name={move.cataloger}/>", {locale.date_time(move.at)}"</small>
             </div>
           </li>
         }
@@ -45,7 +46,7 @@ pub view MoveList(moves: [MoveLine]) {
 }
 
 view PlaceName(owner: Text?) {
-  if owner is some(name) { <bdi>{name}</bdi>"’s bench" } else { "the store" }
+  if owner is some(name) { <PersonName name={name}/>"’s bench" } else { "the store" }
 }
 
 fn trips(location: Location) -> Text { location.trips.with_noun("trip", "trips") }
