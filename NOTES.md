@@ -1,11 +1,11 @@
 # Notes
 
 ## Open questions
-- **Should a changed request keep its turn for the credit too?** The ticket says that it keeps its
-  date, "and so keeps its turn". But if someone has already asked for the new edges, an older date
-  would put it ahead of them, and anyone could take a join's credit by changing an old guess. That
-  breaks "nobody jumps the line". So it keeps its date, and its turn in the desk's lists, but goes
-  last in line for the new test's credit.
+- **Should two corrections that together reorder an edge stop a result?** "Moved" means what it does
+  for corrections, which are judged one at a time. So making "A, B" into "A" and then "B, A" never
+  moves A, and a result from a card that was open for A throughout is accepted.
+- **What should a credit say for a name with nothing that shows, if it's already saved?** It's still
+  blank, since nobody can change a name.
 
 ## Rules that must always hold
 
@@ -37,8 +37,8 @@
 
 ### Requests and credit
 - The same pair of edges, in either order, is one test.
-- A join is credited to whoever asked for it first. For that, a changed request counts from when it
-  was changed to those edges, whatever its date.
+- A join is credited to whoever asked for it first. A changed request goes last for the credit,
+  though it keeps its date, and so its turn in the desk's lists.
 - Whoever has asked for a test keeps a name to be credited by. So an invitation can only be
   withdrawn before it's accepted.
 - Nobody jumps the line, asks in someone else's name, or withdraws someone else's request.

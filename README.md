@@ -91,6 +91,9 @@ A photograph is refused as damaged, and the old one stays, if it's:
 
 JPEG, WebP and GIF have no checksums, so one whose picture data is there but wrong, or partly missing, is accepted. So is a PNG that was written wrongly, with true checksums. Look at a photograph once it's uploaded, and keep the original, since the app keeps no earlier ones.
 
+## Large trays
+A tray of thousands of tests is slow to open: 2,000 took 25 seconds. So is a bench with as many. The time goes on drawing the cards in the browser.
+
 ## Finding your way
 - src/state.stet and its parts are the saved data, and src/rules.stet and src/invariants.stet have the rules for every change. src/promises.stet has the proofs about ruling out, restoring and a change's count of requests, and src/secrecy.stet those about secrets. Other claims are on the functions that they're about, with helpers in src/proofs/.
 - Scholars call src/catalog, overview and asking. Catalogers also call cataloging, photos, deciding, moving, register and history, along with bench for the trays and a test's page, and benches for the pieces that are out.
