@@ -1,5 +1,5 @@
-// A person's name among the app's own words. It may run from the right, and mustn't take them along,
-// so it's always shown in an isolate. On the page, PersonName does that.
+// A person's name among the app's own words. It may run from the right, and mustn't take them
+// along, so it's always shown in an isolate. On the page, PersonName does that.
 import unicode
 
 // Leaves out whatever could turn the name backward, or break out of its isolate.

@@ -9,7 +9,8 @@ import ./state { database, State }
 
 // This asks more than `state.UserName`, which has to fit the names that earlier releases saved.
 pub type NewName = Text
-  where not it.is_blank() and it.char_count() <= 100 and not typing.looks_blank(it), "Enter a name of up to 100 characters."
+  where not it.is_blank() and it.char_count() <= 100 and not typing.looks_blank(it),
+    "Enter a name of up to 100 characters."
 
 pub fn name_of(db: State, user_id: Str) -> Text { db.names.get(user_id) else "" }
 

@@ -119,7 +119,12 @@ fn tests_with(staff: Staff, db: State, here: Set<FragmentId>) -> (List<BenchTest
 
 fn need(staff: Staff, db: State, pair: Pair, here: Set<FragmentId>) -> Need {
   missing = if here.has(pair.first.fragment) { pair.second.fragment } else { pair.first.fragment }
-  Need { test: naming.pair(db, pair), test_code: db.test_code(staff, pair), asked_at: db.asked_at(staff, pair), missing }
+  Need {
+    test: naming.pair(db, pair),
+    test_code: db.test_code(staff, pair),
+    asked_at: db.asked_at(staff, pair),
+    missing,
+  }
 }
 
 fn groups_with(staff: Staff, db: State, ids: [FragmentId]) -> List<BenchGroup> {

@@ -56,7 +56,9 @@ export mutation record(
 export mutation undo(_: Staff, edit db: State, edit tx: Tx, seen: Seen<Standing>, reason: Remarks) {
   spec pair = seen.value.pair
   claim succeeds
-    == (old is_current(db, seen.value) and old db.findings.has(pair) and not typing.looks_blank(reason))
+    == (old is_current(db, seen.value)
+      and old db.findings.has(pair)
+      and not typing.looks_blank(reason))
   claim if succeeds {
     not db.findings.has(pair) and db.has_logged(old db, pair, :undone, reason)
   }
@@ -80,7 +82,9 @@ fn check_unchanged(db: State, seen: Seen<Standing>) {
 fn check_unmoved(db: State, pair: Pair, tried: EdgeRevisions) {
   current = edge_revisions(db, pair)
   if current == tried { return }
-  if not db.has_edges(pair) { fail calls.invalid("One of those edges isn't in the catalog.") }
+  if not db.has_edges(pair) {
+    fail calls.invalid("One of those edges isn't in the catalog.")
+  }
 
   var moved = List<Text>()
   if current.first != tried.first { moved.push(naming.edge(db, pair.first).title()) }

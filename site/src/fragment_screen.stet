@@ -91,7 +91,9 @@ view EdgeRow(id: FragmentId, state: EdgeState) {
       other = if join.test.first.edge.fragment == id { join.test.second } else { join.test.first }
       <div>
         <span>"Joins " <EdgeLink named={other}/></span>
-        <small>"Credited to " <PersonName name={join.credit}/>", {locale.moment_date(join.at)}"</small>
+        <small>
+          "Credited to " <PersonName name={join.credit}/>", {locale.moment_date(join.at)}"
+        </small>
       </div>
     } else {
       <div>"Free" <small>"On the {state.edge.side.name} side"</small></div>

@@ -42,7 +42,9 @@ view OverviewScreen(page: Int = 1) at "/" in Shell {
                   <a href="/fragments/{join.test.pair.first.fragment}">
                     "{join.test.first.number} + {join.test.second.number}"
                   </a>
-                  <small>"Credited to " <PersonName name={join.credit}/>", {locale.moment_date(join.at)}"</small>
+                  <small>
+                    "Credited to " <PersonName name={join.credit}/>", {locale.moment_date(join.at)}"
+                  </small>
                 </div>
               </li>
             }

@@ -5,7 +5,7 @@ import ../../share/names
 import ../../share/pairs { NamedEdge, NamedPair }
 import ../../share/results { Join, Status, Verdict }
 
-pub view PersonName(name: Str) {<bdi>{names.contained(name)}</bdi>}
+pub view PersonName(name: Str) { <bdi>{names.contained(name)}</bdi> }
 
 pub view EdgeLink(named: NamedEdge) {
   <span class="edge">

@@ -46,7 +46,9 @@ pub view DeskLayout(children: view()) in Shell {
 
 view BenchLink(summary: BenchSummary) {
   <li>
-    <a href={address_of_bench(summary.owner.id)}><PersonName name={summary.owner.name}/>"’s bench"</a>
+    <a href={address_of_bench(summary.owner.id)}>
+      <PersonName name={summary.owner.name}/>"’s bench"
+    </a>
     " "
     <span class="badge">{summary.piece_count.with_noun("piece", "pieces")}</span>
   </li>

@@ -13,7 +13,11 @@ import ../parts { PersonName }
 // keeps it for Back or a reload, until a sign-out erases it.
 live search = storage.slot("log search", Text(""), area: :session)
 
-view LogScreen(edit searching: Bool = false, edit page: Int = 1, edit page_size: Int = 25) at "/desk/log" in DeskLayout {
+view LogScreen(
+  edit searching: Bool = false,
+  edit page: Int = 1,
+  edit page_size: Int = 25,
+) at "/desk/log" in DeskLayout {
   live query = list_query(if @searching { @search.value } else { "" }, "", "", @page, @page_size)
   live latest = Server.history.log(@query)
   live found = calls.keep_previous(@latest)

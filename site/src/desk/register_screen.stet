@@ -21,7 +21,8 @@ view RegisterScreen(
   edit page: Int = 1,
   edit page_size: Int = 25,
 ) at "/desk/register" in DeskLayout {
-  live query = list_query(if @searching { @search.value } else { "" }, @filter, @sort, @page, @page_size)
+  live query =
+    list_query(if @searching { @search.value } else { "" }, @filter, @sort, @page, @page_size)
   live latest = Server.register.list(@query)
   live found = calls.keep_previous(@latest)
   live table = data_table.table(

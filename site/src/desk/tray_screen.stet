@@ -10,7 +10,8 @@ import ./test_cards { TestCards }
 view TrayScreen(fragment: Int) at "/desk/trays/{fragment}" in Shell {
   live tray = await Server.bench.tray(fragment)
   live edges = @tray.tests.flat_map(it => [it.test.pair.first, it.test.pair.second])
-  live opened = @tray.group.pieces.first_where(it => it.id == fragment) else panic("it's in its group")
+  live opened =
+    @tray.group.pieces.first_where(it => it.id == fragment) else panic("it's in its group")
 
   // The browser's history keeps this, and a test may be waiting between two pieces of one group.
   <title>"Tray for {@opened.number}"</title>

@@ -36,7 +36,9 @@ pub view MoveList(moves: [MoveLine]) {
               <span>
                 "From " <PlaceName owner={move.from}/> " to " <PlaceName owner={move.to}/>
               </span>
-              <small>"By " <PersonName name={move.cataloger}/>", {locale.date_time(move.at)}"</small>
+              <small>
+                "By " <PersonName name={move.cataloger}/>", {locale.date_time(move.at)}"
+              </small>
             </div>
           </li>
         }
