@@ -2,7 +2,7 @@
 import calls { Edit }
 import server/backend { Staff }
 import ../share/entries { Entry, Labels }
-import ../share/fragments { BrokenEdges, FragmentId, has_moved }
+import ../share/fragments { BrokenEdges, FragmentId }
 import ../share/pairs { Edge }
 import ./access
 import ./naming
@@ -19,26 +19,9 @@ export query entry(staff: Staff, db: State, id: FragmentId) -> Entry {
 }
 
 export mutation update(staff: Staff, edit db: State, id: FragmentId, change: Edit<Entry>) -> Entry {
-  // A new revision stops a colleague's result, so an edge gets one just when it's moved or removed.
-  claim if succeeds
-      and (old db).fragments.row(id) is some(was)
-      and db.fragments.row(id) is some(now) {
-    every edge: Edge {
-      is_removed = old db.lists(edge) and not db.lists(edge)
-      (db.edge_revision(edge) != old db.edge_revision(edge))
-        == (is_removed or (edge.fragment == id and has_moved(edge.label, was.edges, now.edges)))
-    }
-  }
-
   saved = access.fragment(db, id)
   corrected = checked(staff, db, id, change.over(entry_for(staff, saved)), saved.edges)
-  for edge in saved.edges {
-    is_named = db.is_asked_about(staff, Edge { fragment: id, label: edge.label })
-    if is_named and not corrected.has_edge(edge.label) {
-      fail calls.invalid("A request names edge {edge.label}, so it has to keep that label.")
-    }
-  }
-
+  check_labels_stay(staff, db, id, saved, corrected)
   if db.result_moved_by(id, saved.edges, corrected.edges) is some(tried) {
     (label, test) = (tried.edge_on(id).label, naming.pair(db, tried).title())
     fail calls.invalid(
@@ -48,6 +31,25 @@ export mutation update(staff: Staff, edit db: State, id: FragmentId, change: Edi
 
   db.correct(id, corrected)
   entry_for(staff, corrected)
+}
+
+fn check_labels_stay(
+  staff: Staff,
+  db: State,
+  id: FragmentId,
+  saved: Fragment,
+  corrected: Fragment,
+) {
+  claim if succeeds and db.is_valid() and identical(db.fragments.row(id), some(saved)) {
+    db.has_asked_labels(id, corrected.edges)
+  }
+
+  for edge in saved.edges {
+    is_named = db.is_asked_about(staff, Edge { fragment: id, label: edge.label })
+    if is_named and not corrected.has_edge(edge.label) {
+      fail calls.invalid("A request names edge {edge.label}, so it has to keep that label.")
+    }
+  }
 }
 
 fn entry_for(staff: Staff, fragment: Fragment) -> Entry {

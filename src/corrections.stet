@@ -12,21 +12,53 @@ fn is_displaced(label: Str, before: [BrokenEdge], after: [BrokenEdge]) -> Bool {
 }
 
 pub fn State.correct(edit self, id: FragmentId, corrected: Fragment) {
+  // A new revision stops a colleague's result, so an edge gets one just when it's moved or removed.
+  claim (old @fragments).row(id) is some(was) and every edge: Edge {
+    is_removed = has_label(was.edges, edge.label) and not has_label(corrected.edges, edge.label)
+    (@edge_revision(edge) != old @edge_revision(edge))
+      == (edge.fragment == id and (is_removed or has_moved(edge.label, was.edges, corrected.edges)))
+  }
+
+  claim if old @is_valid() and old @has_asked_labels(id, corrected.edges) { @is_valid() }
+
   edges = @fragments.get(id)?.edges else panic("only a fragment in the catalog is corrected")
-  displaced = edges.filter(it => is_displaced(it.label, edges, corrected.edges))
-  for done, broken in displaced {
-    invariant identical(self, State { ..old self, edge_revisions: @edge_revisions })
+  revise(edit @edge_revisions, id, edges, corrected.edges)
+  @fragments.put(id, corrected)
+}
+
+// Whether these edges have each of this fragment's labels that a request names.
+pub spec fn State.has_asked_labels(self, id: FragmentId, edges: [BrokenEdge]) -> Bool {
+  every pair: Pair {
+    if @tests.row(pair) is not none {
+      (pair.first.fragment != id or has_label(edges, pair.first.label))
+        and (pair.second.fragment != id or has_label(edges, pair.second.label))
+    }
+  }
+}
+
+spec fn has_label(edges: [BrokenEdge], label: Str) -> Bool {
+  any edge in edges { edge.label == label }
+}
+
+fn revise(
+  edit revisions: store.Table<(FragmentId, Text), Int>,
+  id: FragmentId,
+  before: [BrokenEdge],
+  after: [BrokenEdge],
+) {
+  for done, broken in before {
     invariant every key: (FragmentId, Text) {
-      if key.0 == id and (any it in displaced[..done] { it.label == key.1 }) {
-        (@edge_revisions.row(key) else 0) > ((old @edge_revisions).row(key) else 0)
+      is_done = key.0 == id and any it in before[..done] { it.label == key.1 }
+      if is_done and is_displaced(key.1, before, after) {
+        (revisions.row(key) else 0) > ((old revisions).row(key) else 0)
       } else {
-        @edge_revisions.row(key) == (old @edge_revisions).row(key)
+        revisions.row(key) == (old revisions).row(key)
       }
     }
 
-    revision = @edge_revision(Edge { fragment: id, label: broken.label })
-    @edge_revisions.put((id, broken.label), revision + 1)
+    if is_displaced(broken.label, before, after) {
+      key = (id, Text(broken.label))
+      revisions.put(key, (revisions.get(key) else 0) + 1)
+    }
   }
-
-  @fragments.put(id, corrected)
 }
