@@ -91,6 +91,8 @@ A photograph is refused as damaged, and the old one stays, if it's:
 
 JPEG, WebP and GIF have no checksums, so one whose picture data is there but wrong, or partly missing, is accepted. So is a PNG that was written wrongly, with true checksums. Look at a photograph once it's uploaded, and keep the original, since the app keeps no earlier ones.
 
+Checking a 9 MB PNG takes about 0.2 seconds. One that's made to unpack to 10 GB takes 20.
+
 ## Large trays
 A tray of thousands of tests is slow to open: 2,000 took 25 seconds. So is a bench with as many. The time goes on drawing the cards in the browser.
 
