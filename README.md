@@ -96,6 +96,13 @@ Checking a 9 MB PNG takes about 0.2 seconds. One that's made to unpack to 10 GB 
 ## Large trays
 A tray of thousands of tests is slow to open: 2,000 took 25 seconds. So is a bench with as many. The time goes on drawing the cards in the browser.
 
+## Other limits
+- Corrections are judged one at a time. So changing a side from "A, B" to "A", and then to "B, A", reorders A and B, though neither step counts as shifting A or stops a result for it.
+- A blank name that an earlier release saved stays blank, and so does its credit.
+- A photograph that an earlier release saved keeps whatever that release left in it, such as a thumbnail, until it's uploaded again.
+- A scholar's limit on requests is for each account. The only defense against someone with many accounts is to close joining, in share/joining.stet.
+- The first admin's name is always "Admin".
+
 ## Finding your way
 - src/state.stet and its parts are the saved data, and src/rules.stet and src/invariants.stet have the rules for every change. src/promises.stet has the proofs about ruling out, restoring and a change's count of requests, and src/secrecy.stet those about secrets. Other claims are on the functions that they're about, with helpers in src/proofs/.
 - Scholars call src/catalog, overview and asking. Catalogers also call cataloging, photos, deciding, moving, register and history, along with bench for the trays and a test's page, and benches for the pieces that are out.
