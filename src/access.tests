@@ -10,9 +10,8 @@ import ../share/fragments { Place, Remarks }
 import ../share/places { SeenPiece }
 import ../share/results { Verdict }
 import ./account { joined, signed_in }
-import ./asking { ask, edge_of, pair_of }
+import ./asking { ask, change, change_of, pair_of, proposal, withdraw_from, withdrawal }
 import ./cataloging { add_fragment, open_desk, plain_entry, relabel }
-import ./changes { change }
 import ./deciding { decide, make_join, seen_now, take_back }
 import ./history { write_note }
 import ./main { play }
@@ -74,15 +73,15 @@ fn set_up_users(name: Str) -> Customer {
   (one, other) = (add_fragment(clerk, "IM {count + 1}"), add_fragment(clerk, "IM {count + 2}"))
   _ = relabel(clerk, one, Labels { top: "A", right: "B" })
   add_photo(clerk, one)
-  ask(user, "{one}A", "{other}C", reason: "{name} knows this hand")
-  ask(user, "{one}B", "{other}B")
-  user.send(Server.asking.withdraw(pair_of("{one}B", "{other}B")))
-  ask(user, "{one}B", "{other}A")
+  ask(user, "{one}A-{other}C", reason: "{name} knows this hand")
+  ask(user, "{one}B-{other}B")
+  withdraw_from(user, "{one}B-{other}B")
+  ask(user, "{one}B-{other}A")
   change(user, "{one}B-{other}A", "{one}B-{other}D")
-  decide(clerk, "{one}B", "{other}D", :join)
-  take_back(clerk, "{one}B", "{other}D")
-  decide(clerk, "{one}B", "{other}D", :uncertain)
-  write_note(clerk, "{one}A", "{other}C", "Lift it from below")
+  decide(clerk, "{one}B-{other}D", :join)
+  take_back(clerk, "{one}B-{other}D")
+  decide(clerk, "{one}B-{other}D", :uncertain)
+  write_note(clerk, "{one}A-{other}C", "Lift it from below")
   _ = clerk.send(Server.bench.test_by_code(clerk.send(Server.history.file(one)).lines[0].test_code))
   take_out_now(clerk, :tray(one))
   take_over_now(admin, one)
@@ -107,21 +106,21 @@ test "a scholar can't tell what another has asked for" with scenarios {
   two_worlds.run(play, worlds => {
     (zainab, ann, bo) = (open_desk(3), joined("ann"), joined("bo"))
     _ = worlds.secretly(owner: ann, outsiders: [bo, anonymous()], () => {
-      ask(ann, "1B", "3D")
-      ask(ann, "2C", "3A")
-      ann.post_call(Server.asking.propose(edge_of("1A"), edge_of("2C"), "The same hand"))
+      ask(ann, "1B-3D")
+      ask(ann, "2C-3A")
+      ann.post_call(proposal("1A-2C", "The same hand"))
     })
 
-    bo.send(Server.asking.withdraw(pair_of("2C", "3A")))
-    ask(bo, "2C", "1A")
-    ask(bo, "1A", "3D")
+    withdraw_from(bo, "2C-3A")
+    ask(bo, "2C-1A")
+    ask(bo, "1A-3D")
     change(bo, "1A-3D", "1B-3D")
-    bo.send(Server.asking.withdraw(pair_of("1B", "3D")))
-    ask(bo, "1B", "3D")
-    bo.send(Server.asking.withdraw(pair_of("1B", "3D")))
-    make_join(zainab, bo, "2B", "3A")
+    withdraw_from(bo, "1B-3D")
+    ask(bo, "1B-3D")
+    withdraw_from(bo, "1B-3D")
+    make_join(zainab, bo, "2B-3A")
     _ = bo.send(Server.asking.mine())
-    take_back(zainab, "2B", "3A")
+    take_back(zainab, "2B-3A")
   })
 }
 
@@ -131,10 +130,10 @@ test "a scholar can't tell what another has changed, even by changing to the sam
   set_time_limit(5m)
   two_worlds.run(play, worlds => {
     (_, ann, bo) = (open_desk(2), joined("ann"), joined("bo"))
-    ask(bo, "1D", "2D")
+    ask(bo, "1D-2D")
     _ = worlds.secretly(owner: ann, outsiders: [bo, anonymous()], () => {
-      ask(ann, "1A", "2C")
-      ann.post_call(Server.asking.change_edges(pair_of("1A", "2C"), edge_of("1B"), edge_of("2C")))
+      ask(ann, "1A-2C")
+      ann.post_call(change_of("1A-2C", "1B-2C"))
     })
 
     expect change(bo, "1B-2C", "1C-2C") fails _
@@ -150,21 +149,19 @@ test "a scholar can't tell who else asked for a test that didn't join" with scen
   two_worlds.run(play, worlds => {
     (zainab, ann, bo) = (open_desk(2), joined("ann"), joined("bo"))
     _ = worlds.secretly(owner: ann, outsiders: [bo], () => {
-      ann.post_call(Server.asking.propose(edge_of("1A"), edge_of("2C"), "A wild guess"))
+      ann.post_call(proposal("1A-2C", "A wild guess"))
     })
 
-    ask(bo, "1A", "2C")
-    decide(zainab, "1A", "2C", verdict)
-    expect bo.send(Server.asking.withdraw(pair_of("1A", "2C"))) fails _
-    ask(bo, "1B", "2C")
+    ask(bo, "1A-2C")
+    decide(zainab, "1A-2C", verdict)
+    expect withdraw_from(bo, "1A-2C") fails _
+    ask(bo, "1B-2C")
     expect change(bo, "1B-2C", "1A-2C") fails _
     change(bo, "1B-2C", "1D-2C")
   })
 }
 
-const rivals: List<(Str, Str)> = [
-  ("1A", "2A"), ("1A", "3A"), ("2A", "3A"), ("1B", "2B"), ("2B", "3B"), ("1B", "3B"),
-]
+const rivals: List<Str> = ["1A-2A", "1A-3A", "2A-3A", "1B-2B", "2B-3B", "1B-3B"]
 
 // secrecy.stet proves this of the exports, and here it's tried on the whole server. Ann is first in
 // line for every other pair, so joining one of those would rightly name her.
@@ -174,24 +171,24 @@ test "a scholar can't tell what another has asked for, in a long random run" wit
   two_worlds.run(play, worlds => {
     (zainab, ann, bo) = (open_desk(3), joined("ann"), joined("bo"))
     _ = worlds.secretly(owner: ann, outsiders: [bo], () => {
-      for at, (one, other) in rivals {
-        if at % 2 == parity { ask(ann, one, other) }
+      for at, test in rivals {
+        if at % 2 == parity { ask(ann, test) }
       }
 
-      ann.post_call(Server.asking.propose(edge_of("1C"), edge_of("3C"), "The same hand"))
+      ann.post_call(proposal("1C-3C", "The same hand"))
     })
 
     var rng = random.new(parity)
     for _ in 0..60 {
       at = rng.below(rivals.size)
-      (one, other) = rivals[at]
-      own = bo.send(Server.asking.mine()).first_where(it => it.test.pair == pair_of(one, other))
+      test = rivals[at]
+      own = bo.send(Server.asking.mine()).first_where(it => it.test.pair == pair_of(test))
       verdict = if at % 2 == parity { [Verdict.mismatch, :uncertain][rng.below(2)] } else { :join }
       match rng.below(4) {
-        0 | 1 => _ = bo.post_call(Server.asking.propose(edge_of(one), edge_of(other), ""))
-        2 => _ = bo.post_call(Server.asking.withdraw(pair_of(one, other)))
-        _ if own?.tried_at is not none => take_back(zainab, one, other)
-        else => if own?.status == :waiting { decide(zainab, one, other, verdict) }
+        0 | 1 => _ = bo.post_call(proposal(test))
+        2 => _ = bo.post_call(withdrawal(test))
+        _ if own?.tried_at is not none => take_back(zainab, test)
+        else => if own?.status == :waiting { decide(zainab, test, verdict) }
       }
     }
   })
@@ -201,7 +198,7 @@ test "a scholar can't tell what a handling note says, or where a fragment is kep
   set_time_limit(5m)
   two_worlds.run(play, worlds => {
     (zainab, ann) = (open_desk(2), joined("ann"))
-    ask(ann, "1A", "2C")
+    ask(ann, "1A-2C")
     _ = worlds.secretly_either(
       owner: zainab,
       outsiders: [ann, anonymous()],
@@ -209,12 +206,12 @@ test "a scholar can't tell what a handling note says, or where a fragment is kep
       () => write_secrets(zainab, "Sound", "Attic"),
     )
 
-    expect ann.send(Server.asking.withdraw(pair_of("1A", "2C"))) fails _
+    expect withdraw_from(ann, "1A-2C") fails _
   })
 }
 
 fn write_secrets(cataloger: TestClient, note: Remarks, shelf: Place) -> Reply {
-  decide(cataloger, "1A", "2C", :join, note)
+  decide(cataloger, "1A-2C", :join, note)
   cataloger.post_call(Server.cataloging.add(Entry { ..plain_entry("IM 3"), shelf }))
 }
 
@@ -222,18 +219,18 @@ test "a scholar can't tell that a note has been saved by itself" with scenarios 
   set_time_limit(5m)
   two_worlds.run(play, worlds => {
     (zainab, ann) = (open_desk(3), joined("ann"))
-    make_join(zainab, ann, "1B", "2D")
-    ask(ann, "1A", "2C")
-    ask(ann, "2A", "3C")
-    ann.send(Server.asking.withdraw(pair_of("2A", "3C")))
+    make_join(zainab, ann, "1B-2D")
+    ask(ann, "1A-2C")
+    ask(ann, "2A-3C")
+    withdraw_from(ann, "2A-3C")
     _ = worlds.secretly(owner: zainab, outsiders: [ann, anonymous()], () => {
-      write_note(zainab, "1B", "2D", "Glued")
-      write_note(zainab, "1A", "2C", "Crumbling")
-      zainab.post_call(Server.history.add_note(pair_of("2A", "3C"), "A flake came off"))
+      write_note(zainab, "1B-2D", "Glued")
+      write_note(zainab, "1A-2C", "Crumbling")
+      zainab.post_call(Server.history.add_note(pair_of("2A-3C"), "A flake came off"))
     })
 
-    ann.send(Server.asking.withdraw(pair_of("1A", "2C")))
-    ask(ann, "2A", "3C")
+    withdraw_from(ann, "1A-2C")
+    ask(ann, "2A-3C")
     change(ann, "2A-3C", "2B-3C")
   })
 }
@@ -242,9 +239,9 @@ test "a scholar can't tell that pieces are kept together, or why a join was undo
   set_time_limit(5m)
   two_worlds.run(play, worlds => {
     (zainab, ann) = (open_desk(3), joined("ann"))
-    make_join(zainab, ann, "1B", "2D")
-    make_join(zainab, ann, "2B", "3D")
-    ask(ann, "2B", "1A")
+    make_join(zainab, ann, "1B-2D")
+    make_join(zainab, ann, "2B-3D")
+    ask(ann, "2B-1A")
     _ = worlds.secretly_either(
       owner: zainab,
       outsiders: [ann],
@@ -252,8 +249,8 @@ test "a scholar can't tell that pieces are kept together, or why a join was undo
       () => reshelve_and_undo(zainab, ["Loft", "Attic", ""], "The lines don't run on"),
     )
 
-    ann.send(Server.asking.withdraw(pair_of("2B", "1A")))
-    ask(ann, "1C", "3A")
+    withdraw_from(ann, "2B-1A")
+    ask(ann, "1C-3A")
   })
 }
 
@@ -263,7 +260,7 @@ fn reshelve_and_undo(cataloger: TestClient, shelves: [Place], reason: Remarks) -
     _ = cataloger.send(Server.cataloging.update(at + 1, Edit.of(saved, Entry { ..saved, shelf })))
   }
 
-  cataloger.post_call(Server.deciding.undo(seen_now(cataloger, "2B", "3D"), reason))
+  cataloger.post_call(Server.deciding.undo(seen_now(cataloger, "2B-3D"), reason))
 }
 
 test "a scholar can't tell that pieces have been moved, or who has them" with scenarios {
@@ -277,9 +274,9 @@ test "a scholar can't tell that pieces have been moved, or who has them" with sc
       zainab.post_call(Server.moving.take_out(:group(6), seen_for(zainab, :group(6))))
     })
 
-    ann.send(Server.asking.withdraw(pair_of("1B", "3D")))
-    ann.send(Server.asking.withdraw(pair_of("2B", "3A")))
-    ask(ann, "5A", "7C")
+    withdraw_from(ann, "1B-3D")
+    withdraw_from(ann, "2B-3A")
+    ask(ann, "5A-7C")
     change(ann, "5A-7C", "5C-7A")
 
     // These guesses would be right if the pieces had stayed in the store.

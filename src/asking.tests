@@ -1,3 +1,4 @@
+import calls { ExportCall }
 import test_tabs { BrowserTab, css, role }
 import server/scenarios { TestClient, kill, start }
 import ../share/entries { Entry, Labels }
@@ -9,31 +10,57 @@ import ./deciding { decide, take_back }
 import ./main { play }
 import ./samples { sample_museum }
 
-// Tests write edge A of fragment 12 as "12A".
-pub fn edge_of(short: Str) -> Edge {
-  split = short.size - 1
+// Tests write a test as "12A-3C", which is edge A of fragment 12 with edge C of fragment 3.
+pub fn edges_of(test: Str) -> (Edge, Edge) {
+  [one, other] = test.split('-').list() else panic("not two edges")
+  (edge_of(one), edge_of(other))
+}
+
+fn edge_of(written: Str) -> Edge {
+  split = written.size - 1
   Edge {
-    fragment: short[..split].to_int() else panic("no id"),
-    label: Label.of(short[split..]) else panic("no label"),
+    fragment: written[..split].to_int() else panic("no id"),
+    label: Label.of(written[split..]) else panic("no label"),
   }
 }
 
-pub fn pair_of(one: Str, other: Str) -> Pair {
-  Pair.between(edge_of(one), edge_of(other)) else panic("one fragment")
+pub fn pair_of(test: Str) -> Pair {
+  (one, other) = edges_of(test)
+  Pair.between(one, other) else panic("one fragment")
 }
 
-pub fn ask(scholar: TestClient, one: Str, other: Str, reason: Str = "") {
-  remarks = Remarks.of(reason) else panic("too long")
-  scholar.send(Server.asking.propose(edge_of(one), edge_of(other), remarks))
+// The title "IM 1 edge C with IM 4 edge A" is "1C-4A".
+pub fn short(title: Str) -> Text {
+  title.replace("IM ", "").replace(" edge ", "").replace(" with ", "-")
 }
 
-pub fn request_for(scholar: TestClient, one: Str, other: Str) -> OwnRequest {
+pub fn proposal(test: Str, reason: Str = "") -> ExportCall<()> {
+  (one, other) = edges_of(test)
+  Server.asking.propose(one, other, Remarks.of(reason) else panic("too long"))
+}
+
+pub fn ask(scholar: TestClient, test: Str, reason: Str = "") {
+  scholar.send(proposal(test, reason))
+}
+
+pub fn withdrawal(test: Str) -> ExportCall<()> { Server.asking.withdraw(pair_of(test)) }
+
+pub fn withdraw_from(scholar: TestClient, test: Str) { scholar.send(withdrawal(test)) }
+
+pub fn change_of(from: Str, to: Str) -> ExportCall<()> {
+  (one, other) = edges_of(to)
+  Server.asking.change_edges(pair_of(from), one, other)
+}
+
+pub fn change(scholar: TestClient, from: Str, to: Str) { scholar.send(change_of(from, to)) }
+
+pub fn request_for(scholar: TestClient, test: Str) -> OwnRequest {
   requests = scholar.send(Server.asking.mine())
-  requests.first_where(it => it.test.pair == pair_of(one, other)) else panic("not asked for")
+  requests.first_where(it => it.test.pair == pair_of(test)) else panic("not asked for")
 }
 
-pub fn statuses(scholar: TestClient, tests: [(Str, Str)]) -> List<Status> {
-  tests.map(((one, other)) => request_for(scholar, one, other).status)
+pub fn statuses(scholar: TestClient, tests: [Str]) -> List<Status> {
+  tests.map(test => request_for(scholar, test).status)
 }
 
 fn titles(scholar: TestClient) -> List<Text> {
@@ -43,10 +70,10 @@ fn titles(scholar: TestClient) -> List<Text> {
 test "each scholar sees their own requests, newest first" with scenarios {
   play(() => {
     (_, ann, bo) = (open_desk(3), joined("ann"), joined("bo"))
-    ask(ann, "2B", "3D")
+    ask(ann, "2B-3D")
     scenarios.wait(1m)
-    ask(ann, "2A", "1C", reason: "Same hand")
-    ask(bo, "1C", "2A", reason: "Same clay")
+    ask(ann, "2A-1C", reason: "Same hand")
+    ask(bo, "1C-2A", reason: "Same clay")
     expect titles(ann) == ["IM 1 edge C with IM 2 edge A", "IM 2 edge B with IM 3 edge D"]
     expect bo.send(Server.asking.mine()).map(request => request.reason) == ["Same clay"]
   })
@@ -55,11 +82,11 @@ test "each scholar sees their own requests, newest first" with scenarios {
 test "a mistaken request is refused, with the reason" with scenarios {
   play(() => {
     (_, ann) = (open_desk(2), joined("ann"))
-    ask(ann, "1C", "2A")
-    expect ask(ann, "2A", "1C") fails e and e.message == "You've already asked for this test."
-    expect ask(ann, "1A", "1C") fails e and e.message == "Choose two different fragments."
-    for missing in ["2Z", "9A"] {
-      expect ask(ann, "1A", missing) fails e and e.message.contains("no longer in the catalog")
+    ask(ann, "1C-2A")
+    expect ask(ann, "2A-1C") fails e and e.message == "You've already asked for this test."
+    expect ask(ann, "1A-1C") fails e and e.message == "Choose two different fragments."
+    for missing in ["1A-2Z", "1A-9A"] {
+      expect ask(ann, missing) fails e and e.message.contains("no longer in the catalog")
     }
   })
 }
@@ -67,9 +94,9 @@ test "a mistaken request is refused, with the reason" with scenarios {
 test "withdrawing takes back only one's own request" with scenarios {
   play(() => {
     (_, ann, bo, cy) = (open_desk(2), joined("ann"), joined("bo"), joined("cy"))
-    ask(ann, "1C", "2A")
-    ask(bo, "1C", "2A")
-    for scholar in [copy ann, cy] { scholar.send(Server.asking.withdraw(pair_of("1C", "2A"))) }
+    ask(ann, "1C-2A")
+    ask(bo, "1C-2A")
+    for scholar in [copy ann, cy] { withdraw_from(scholar, "1C-2A") }
     expect titles(ann).is_empty() and titles(bo).size == 1
   })
 }
@@ -78,10 +105,10 @@ test "a request that's sent again after the server is killed is saved once" with
   play(() => {
     (_, ann) = (open_desk(2), joined("ann"))
     same_call = ann.with_header("idempotency-key", "k1")
-    ask(same_call, "1C", "2A")
+    ask(same_call, "1C-2A")
     kill()
     start([])
-    ask(same_call, "1C", "2A")
+    ask(same_call, "1C-2A")
     expect titles(ann).size == 1
   })
 }
@@ -89,33 +116,31 @@ test "a request that's sent again after the server is killed is saved once" with
 const many_labels = "A B C D E F G H I J K L M N O P Q R S T U V W X"
 
 // Adds two fragments with as many edges as they can have, and returns the 576 tests between them.
-pub fn every_test_of_two(cataloger: TestClient) -> List<(Text, Text)> {
+pub fn every_test_of_two(cataloger: TestClient) -> List<Text> {
   for number in ["IM 1", "IM 2"] {
     entry = Entry { ..plain_entry(number), labels: Labels { top: many_labels } }
     _ = cataloger.send(Server.cataloging.add(entry))
   }
 
   labels = many_labels.words().list()
-  labels.flat_map(one => labels.map(other => (Text("1{one}"), Text("2{other}"))))
+  labels.flat_map(one => labels.map(other => Text("1{one}-2{other}")))
 }
 
 test "one scholar can't bury the desk by asking for everything" with scenarios {
   set_time_limit(5m)
   play(() => {
     (zainab, eve) = (open_desk(0), joined("eve"))
-    for (one, other) in every_test_of_two(zainab) {
-      _ = eve.post_call(Server.asking.propose(edge_of(one), edge_of(other), ""))
-    }
+    for test in every_test_of_two(zainab) { _ = eve.post_call(proposal(test)) }
 
     expect zainab.send(Server.bench.waiting_count()) == 500
 
     // A result or a withdrawal makes room for one more, but being ruled out doesn't.
-    decide(zainab, "1A", "2A", :join)
-    ask(eve, "1X", "2B")
-    expect ask(eve, "1X", "2C") fails e and e.message.contains("Withdraw one")
-    eve.send(Server.asking.withdraw(pair_of("1A", "2B")))
-    ask(eve, "1X", "2C")
-    ask(joined("ann"), "1X", "2D")
+    decide(zainab, "1A-2A", :join)
+    ask(eve, "1X-2B")
+    expect ask(eve, "1X-2C") fails e and e.message.contains("Withdraw one")
+    withdraw_from(eve, "1A-2B")
+    ask(eve, "1X-2C")
+    ask(joined("ann"), "1X-2D")
   })
 }
 
@@ -183,7 +208,7 @@ test "a scholar's list follows the desk's decisions" with scenarios, test_tabs {
     expect tab.texts(css(".blocker"))
       == ["Ruled out by the join of IM 124501 edge A with IM 124517 edge C."]
 
-    decide(museum.zainab, "2B", "5A", :join)
+    decide(museum.zainab, "2B-5A", :join)
     expect test_tabs.becomes_true(15s, () => tab.texts(css(".stats dd")) == ["1", "2", "2"])
     expect tab.texts(css(".requests .badge"))
       == ["Waiting", "Ruled out", "Ruled out", "Joined", "Mismatch", "Joined", "Joined"]
@@ -191,7 +216,7 @@ test "a scholar's list follows the desk's decisions" with scenarios, test_tabs {
     expect tab.texts(css(".requests button")).chunks(2).map(row => row.join(", "))
       == List.filled(3, "Change edges, Withdraw")
 
-    take_back(museum.zainab, "2B", "5A")
+    take_back(museum.zainab, "2B-5A")
     expect test_tabs.becomes_true(15s, () => tab.texts(css(".stats dd")) == ["3", "1", "2"])
   })
 }

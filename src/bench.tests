@@ -1,38 +1,35 @@
 import test_tabs { BrowserTab, becomes_true, css }
 import server/scenarios { TestClient }
 import ./account { joined }
-import ./asking { ask, edge_of }
+import ./asking { ask, edges_of, short }
 import ./cataloging { open_desk, open_shelved_desk, plain_entry }
 import ./deciding { decide, make_join, take_back }
 import ./main { play }
 import ./samples { sample_museum }
 
-fn listed(cataloger: TestClient) -> List<Text> {
+pub fn open_test(cataloger: TestClient, test: Str) -> OpenTest {
+  (one, other) = edges_of(test)
+  cataloger.send(Server.bench.test(one, other))
+}
+
+fn tray_counts(cataloger: TestClient) -> List<Text> {
   cataloger.send(Server.bench.list(50)).trays.map(it => "{it.group.title()}: {it.test_count}")
 }
 
-fn on_tray(cataloger: TestClient, fragment: FragmentId) -> List<Text> {
-  cataloger.send(Server.bench.tray(fragment)).tests.map(it => it.test.title())
+pub fn on_tray(cataloger: TestClient, fragment: FragmentId) -> List<Text> {
+  cataloger.send(Server.bench.tray(fragment)).tests.map(it => short(it.test.title()))
 }
 
 test "a tray gathers the waiting tests of every piece in its group" with scenarios {
   play(() => {
     (zainab, ann) = (open_desk(7), joined("ann"))
-    make_join(zainab, ann, "2B", "3D")
-    for (one, other) in [
-      ("3C", "4A"), ("1C", "2A"), ("2C", "3A"), ("2B", "5D"), ("6B", "7D"), ("3B", "5A"),
-    ] {
-      ask(ann, one, other)
-    }
+    make_join(zainab, ann, "2B-3D")
+    for test in ["3C-4A", "1C-2A", "2C-3A", "2B-5D", "6B-7D", "3B-5A"] { ask(ann, test) }
 
-    decide(zainab, "3B", "5A", :uncertain)
-    expect listed(zainab) == ["IM 2 + IM 3: 3", "IM 6: 1"]
+    decide(zainab, "3B-5A", :uncertain)
+    expect tray_counts(zainab) == ["IM 2 + IM 3: 3", "IM 6: 1"]
     expect on_tray(zainab, 3) == on_tray(zainab, 2)
-    expect on_tray(zainab, 3) == [
-      "IM 2 edge A with IM 1 edge C",
-      "IM 2 edge C with IM 3 edge A",
-      "IM 3 edge C with IM 4 edge A",
-    ]
+    expect on_tray(zainab, 3) == ["2A-1C", "2C-3A", "3C-4A"]
     expect zainab.send(Server.bench.tray(3)).to_fetch.map(it => it.id) == [2, 3, 1, 4]
   })
 }
@@ -40,23 +37,23 @@ test "a tray gathers the waiting tests of every piece in its group" with scenari
 test "a join brings the new piece's tests onto the tray" with scenarios {
   play(() => {
     (zainab, ann) = (open_desk(4), joined("ann"))
-    for (one, other) in [("1B", "2D"), ("2B", "3D"), ("3B", "4D")] { ask(ann, one, other) }
-    expect listed(zainab) == ["IM 2: 2", "IM 3: 2"]
-    decide(zainab, "1B", "2D", :join)
-    expect on_tray(zainab, 1) == ["IM 2 edge B with IM 3 edge D"]
-    expect listed(zainab) == ["IM 3: 2"]
+    for test in ["1B-2D", "2B-3D", "3B-4D"] { ask(ann, test) }
+    expect tray_counts(zainab) == ["IM 2: 2", "IM 3: 2"]
+    decide(zainab, "1B-2D", :join)
+    expect on_tray(zainab, 1) == ["2B-3D"]
+    expect tray_counts(zainab) == ["IM 3: 2"]
   })
 }
 
 test "the same pair in either order is one test, with its askers in turn" with scenarios {
   play(() => {
     (zainab, ann, bo) = (open_desk(3), joined("ann"), joined("bo"))
-    ask(bo, "2A", "1C")
-    ask(ann, "1C", "2A")
-    for (one, other) in [("1C", "3A"), ("2A", "3C"), ("2A", "3B")] { ask(ann, one, other) }
-    decide(zainab, "2A", "3B", :mismatch)
+    ask(bo, "2A-1C")
+    ask(ann, "1C-2A")
+    for test in ["1C-3A", "2A-3C", "2A-3B"] { ask(ann, test) }
+    decide(zainab, "2A-3B", :mismatch)
 
-    found = zainab.send(Server.bench.test(edge_of("2A"), edge_of("1C"))).test
+    found = open_test(zainab, "2A-1C").test
     expect found.askers.map(asker => asker.name) == ["bo", "ann"] and found.rival_count == 2
     expect zainab.send(Server.bench.waiting_count()) == 3
   })
@@ -69,32 +66,32 @@ test "a tray dates from its earliest request, and is fragile if a piece to fetch
     var flake = plain_entry("IM 3")
     flake.details.is_fragile = true
     _ = zainab.send(Server.cataloging.add(flake))
-    ask(ann, "1B", "2D")
+    ask(ann, "1B-2D")
     expect not zainab.send(Server.bench.list(50)).trays[0].is_fragile
 
     scenarios.wait(1m)
-    ask(ann, "1C", "3A")
+    ask(ann, "1C-3A")
     tray = copy zainab.send(Server.bench.list(50)).trays[0]
-    expect tray.is_fragile and tray.since == asking.request_for(ann, "1B", "2D").asked_at
+    expect tray.is_fragile and tray.since == asking.request_for(ann, "1B-2D").asked_at
   })
 }
 
 test "undoing a join isn't said to restore a request that another join rules out" with scenarios {
   play(() => {
     (zainab, ann) = (open_desk(4), joined("ann"))
-    make_join(zainab, ann, "1C", "2A")
-    make_join(zainab, ann, "3C", "4A")
-    ask(ann, "1C", "4A")
-    ask(ann, "1C", "3A")
-    expect zainab.send(Server.bench.test(edge_of("1C"), edge_of("2A"))).test.rival_count == 1
+    make_join(zainab, ann, "1C-2A")
+    make_join(zainab, ann, "3C-4A")
+    ask(ann, "1C-4A")
+    ask(ann, "1C-3A")
+    expect open_test(zainab, "1C-2A").test.rival_count == 1
   })
 }
 
 // ## Through the page
 
 // The address of a test's own page.
-pub fn page_of(cataloger: TestClient, one: Str, other: Str) -> Text {
-  "/desk/tests/{cataloger.send(Server.bench.test(edge_of(one), edge_of(other))).test.test_code}"
+pub fn page_of(cataloger: TestClient, test: Str) -> Text {
+  "/desk/tests/{open_test(cataloger, test).test.test_code}"
 }
 
 // Records a result on the card that has this title.
@@ -141,13 +138,11 @@ test "a cataloger works through a tray, and a join clears its rival" with scenar
 // IM 1 to IM 3 are one group, which is to be tried against IM 4. That's joined to the fragile IM 5.
 fn desk_with_two_groups() -> TestClient {
   (zainab, ann) = (open_shelved_desk(8), joined("ann"))
-  for (one, other) in [("1B", "2D"), ("2B", "3D"), ("4B", "5D")] {
-    make_join(zainab, ann, one, other)
-  }
+  for test in ["1B-2D", "2B-3D", "4B-5D"] { make_join(zainab, ann, test) }
 
-  ask(ann, "5A", "6C")
-  decide(zainab, "5A", "6C", :mismatch, "IM 5 is flaking")
-  ask(ann, "3B", "4D")
+  ask(ann, "5A-6C")
+  decide(zainab, "5A-6C", :mismatch, "IM 5 is flaking")
+  ask(ann, "3B-4D")
   zainab
 }
 
@@ -178,7 +173,7 @@ fn expect_both_groups(tab: BrowserTab) {
 test "once its join is undone, a fragile piece stays in the store" with scenarios, test_tabs {
   play(() => {
     zainab = desk_with_two_groups()
-    take_back(zainab, "4B", "5D")
+    take_back(zainab, "4B-5D")
     tab = zainab.open_tab("/desk/trays/1")
     expect tab.texts(css(".fetch a")) == ["IM 1", "IM 2", "IM 3", "IM 4"]
     expect tab.texts(css(".fetch.joined a")) == ["IM 1", "IM 2", "IM 3"]
@@ -197,9 +192,9 @@ test "a cataloger whose join is overtaken by a rival is told so" with scenarios,
     tab = museum.zainab.open_tab("/desk/trays/1")
     tab.set_network(:late_request(2s))
     record_on(tab, "IM 124517 edge B with IM 124560 edge A", "Join")
-    decide(account.signed_in("admin"), "2B", "5A", :join)
+    decide(account.signed_in("admin"), "2B-5A", :join)
     expect becomes_true(15s, () => tab.has_text(css("body"), "Its status is now “Ruled out”."))
-    expect asking.request_for(museum.tom, "2B", "6A").status is :ruled_out
+    expect asking.request_for(museum.tom, "2B-6A").status is :ruled_out
   })
 }
 

@@ -8,11 +8,10 @@ import ../share/pairs { Pair }
 import ../share/results { Verdict }
 import ../share/places { Errand, SeenPiece }
 import ./account { joined }
-import ./asking { ask }
+import ./asking { ask, change, withdraw_from }
 import ./bench { Fetch }
 import ./benches
 import ./cataloging { open_shelved_desk }
-import ./changes { change }
 import ./deciding { decide, take_back }
 import ./main { play }
 import ./moving { seen_for }
@@ -23,9 +22,9 @@ import ./history
 const piece_count = 6
 
 // These can make a ring, and two of them are between the same two fragments.
-const candidates: List<(Str, Str)> = [
-  ("1A", "2A"), ("1A", "3A"), ("2B", "3B"), ("1B", "3C"), ("1C", "2C"),
-  ("3B", "4A"), ("4B", "5A"), ("2D", "5B"), ("5C", "6A"), ("4C", "6A"),
+const candidates: List<Str> = [
+  "1A-2A", "1A-3A", "2B-3B", "1B-3C", "1C-2C",
+  "3B-4A", "4B-5A", "2D-5B", "5C-6A", "4C-6A",
 ]
 
 data Person { client: TestClient, id: Text, name: Text }
@@ -61,22 +60,22 @@ fn change_test(edit model: Model, edit rng: random.Rng, desk: TestClient, schola
   test = copy model.tests[at]
   pair = test.pair()
   if test.verdict is not none {
-    take_back(desk, test.one, test.other)
+    take_back(desk, test.name)
     model.tests[at].verdict = none
   } else if test.askers.is_empty() {
     scenarios.wait(1s)
-    ask(scholar, test.one, test.other)
+    ask(scholar, test.name)
     model.tests[at].askers = [0]
     model.line.push(pair)
   } else if rng.below(4) == 0 {
-    scholar.send(Server.asking.withdraw(pair))
+    withdraw_from(scholar, test.name)
     model.tests[at].askers = []
     model.line.retain(it => it != pair)
   } else {
     verdict = [Verdict.join, :join, :join, :mismatch, :uncertain][rng.below(5)]
     are_together = model.holder(pair.first.fragment) == model.holder(pair.second.fragment)
     is_allowed = model_status(model.tests, test) is :waiting and (are_together or verdict != :join)
-    expect is_allowed != (decide(desk, test.one, test.other, verdict) fails _)
+    expect is_allowed != (decide(desk, test.name, verdict) fails _)
     if is_allowed { model.tests[at].verdict = verdict }
   }
 }
@@ -87,7 +86,7 @@ fn change_edges(edit model: Model, edit rng: random.Rng, scholar: TestClient) {
   to = siblings(model.tests, from).first_where(it => it != from) else return
   turn = model.line.find(model.tests[from].pair()) else return
   if model.tests[from].verdict is not none or not model.tests[to].askers.is_empty() { return }
-  change(scholar, model.tests[from].short(), model.tests[to].short())
+  change(scholar, model.tests[from].name, model.tests[to].name)
   model.tests[from].askers = []
   model.tests[to].askers = [0]
   model.line[turn] = model.tests[to].pair()
@@ -200,7 +199,7 @@ test "places, trips and benches match a plain model" with scenarios {
     (desk, ann) = (open_shelved_desk(piece_count), joined("ann"))
     people = [cataloger("omar"), cataloger("huda")]
     var rng = random.new(seed)
-    var model = Model { tests: candidates.map(((one, other)) => ModelTest { one, other }) }
+    var model = Model { tests: candidates.map(name => ModelTest { name }) }
     for _ in 0..80 {
       change_test(edit model, edit rng, desk, ann)
       press = draw_press(model, edit rng, desk)

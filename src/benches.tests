@@ -2,7 +2,7 @@
 import test_tabs { BrowserTab, becomes_true, css }
 import server/scenarios { TestClient, kill, start }
 import ./account { signed_in }
-import ./asking { ask, pair_of }
+import ./asking { ask, short, withdraw_from }
 import ./bench { page_of, record_on }
 import ./cataloging { open_shelved_desk }
 import ./deciding { decide, make_join, take_back }
@@ -26,14 +26,13 @@ fn pieces(tab: BrowserTab) -> Text { tab.texts(css(".pieces {numbers}")).join(",
 
 fn waiting(tab: BrowserTab) -> List<Text> { tab.texts(css(".pieces .waiting")) }
 
-// "IM 1 edge C with IM 4 edge A" is "1C-4A".
-fn short(titles: [Text]) -> Text {
-  titles.join(" ").replace("IM ", "").replace(" edge ", "").replace(" with ", "-")
+pub fn ready(tab: BrowserTab) -> Text {
+  tab.texts(css(".ready .test h2")).map(title => short(title)).join(" ")
 }
 
-pub fn ready(tab: BrowserTab) -> Text { short(tab.texts(css(".ready .test h2"))) }
-
-pub fn needs(tab: BrowserTab) -> Text { short(tab.texts(css(".need > .row h3"))) }
+pub fn needs(tab: BrowserTab) -> Text {
+  tab.texts(css(".need > .row h3")).map(title => short(title)).join(" ")
+}
 
 fn listed_benches(cataloger: TestClient) -> List<Text> {
   cataloger.open_tab("/desk").texts(css(".benches li"))
@@ -43,8 +42,8 @@ test "a tray's pieces bring all of their tests to the bench, oldest first"
     with scenarios, test_tabs {
   play(() => {
     Desk { zainab, omar, .. } = busy_desk()
-    write_note(omar, "5A", "7C", "IM 5 is flaking")
-    write_note(omar, "6A", "7C", "Not on this bench")
+    write_note(omar, "5A-7C", "IM 5 is flaking")
+    write_note(omar, "6A-7C", "Not on this bench")
     tab = zainab.open_tab("/desk")
     tab.click("Tray for IM 1")
     tab.click("Take out")
@@ -93,7 +92,7 @@ test "working through a bench takes each piece out once" with scenarios, test_ta
 test "a note outlasts a colleague's taking its piece over" with scenarios, test_tabs {
   play(() => {
     Desk { zainab, omar, .. } = desk_with_tray_out()
-    (hers, his) = (open_bench(zainab), omar.open_tab(page_of(omar, "5B", "6D")))
+    (hers, his) = (open_bench(zainab), omar.open_tab(page_of(omar, "5B-6D")))
     card = `article[aria-label="IM 1 edge C with IM 4 edge A"]`
     hers.type(css("{card} textarea"), "A flake came off")
     test_tabs.wait(2m)
@@ -123,7 +122,7 @@ test "a note outlasts a colleague's taking its piece over" with scenarios, test_
 test "a note outlasts the emptying of its bench" with scenarios, test_tabs {
   play(() => {
     Desk { zainab, omar, ann } = empty_desk()
-    ask(ann, "7A", "8C")
+    ask(ann, "7A-8C")
     take_out_now(zainab, :tray(7))
     tab = open_bench(zainab)
     tab.type(css("textarea"), "Dusty")
@@ -142,7 +141,7 @@ test "a join on a colleague's bench moves nothing, and its group goes back whole
     (hers, his) = (open_bench(zainab), omar.open_tab("/desk"))
     his.click("zainab’s bench")
     expect his.count(css(".need")) == 1 and his.count(css(".need button")) == 0
-    decide(zainab, "5B", "6D", :mismatch)
+    decide(zainab, "5B-6D", :mismatch)
     record_on(his, "IM 1 edge C with IM 4 edge A", "Join")
     expect move_counts(omar) == "11111000"
 
@@ -160,7 +159,7 @@ test "an undone join leaves two groups on the bench, which can go back apart"
     with scenarios, test_tabs {
   play(() => {
     zainab = desk_with_tray_out().zainab
-    take_back(zainab, "4B", "5D")
+    take_back(zainab, "4B-5D")
     tab = open_bench(zainab)
     expect waiting(tab).size == 5 and ready(tab) == "4B-5D 1C-4A 1A-2C 1B-3D 2B-3A"
     tab.click("Put back IM 5")
@@ -177,8 +176,8 @@ test "a large group that several tests need has its rows once, and is named in f
     with scenarios, test_tabs {
   play(() => {
     zainab = open_shelved_desk(10)
-    for id in 1..9 { make_join(zainab, zainab, "{id}B", "{id + 1}D") }
-    for (one, other) in [("9A", "10A"), ("1A", "10B")] { ask(zainab, one, other) }
+    for id in 1..9 { make_join(zainab, zainab, "{id}B-{id + 1}D") }
+    for test in ["9A-10A", "1A-10B"] { ask(zainab, test) }
     take_out_now(zainab, :group(10))
     tab = open_bench(zainab)
     expect needs(tab) == "9A-10A 1A-10B" and tab.count(css(".need li")) == 9
@@ -199,7 +198,7 @@ test "a group that changes while the question is open isn't put back" with scena
     Desk { zainab, omar, ann } = desk_with_tray_out()
     tab = open_bench(zainab)
     tab.click("Put back IM 1")
-    if is_joined { decide(omar, "1C", "4A", :join) } else { ask(ann, "1D", "8B") }
+    if is_joined { decide(omar, "1C-4A", :join) } else { ask(ann, "1D-8B") }
     test_tabs.wait(10s)
     tab.click(css("dialog button", text: "Put back"))
     expect tab.has_text(css("body"), "Nothing was") and holders(omar) == "zzzzz---"
@@ -211,9 +210,7 @@ test "a withdrawal moves nothing, and the bench then says that its piece can go 
   play(() => {
     Desk { zainab, ann, .. } = desk_with_tray_out()
     tab = open_bench(zainab)
-    for (one, other) in [("1B", "3D"), ("2B", "3A")] {
-      ann.send(Server.asking.withdraw(pair_of(one, other)))
-    }
+    for test in ["1B-3D", "2B-3A"] { withdraw_from(ann, test) }
 
     expect becomes_true(15s, () => tab.is_visible("Can go back"))
     expect waiting(tab) == ["2 waiting tests", "1 waiting test", "Can go back", "2 waiting tests"]

@@ -49,10 +49,10 @@ test "the catalog is searched, filtered and sorted, but not by a visitor" with s
 test "a fragment's record has its joins and results, but no waiting request" with scenarios {
   play(() => {
     (zainab, ann) = (open_desk(3), joined("ann"))
-    make_join(zainab, ann, "1B", "2D")
-    ask(ann, "2C", "3A")
-    ask(ann, "2A", "3C")
-    decide(zainab, "2A", "3C", :mismatch)
+    make_join(zainab, ann, "1B-2D")
+    ask(ann, "2C-3A")
+    ask(ann, "2A-3C")
+    decide(zainab, "2A-3C", :mismatch)
 
     record = joined("bo").send(Server.catalog.record(2))
     expect record.edges.map(it => it.join?.credit else "") == ["", "", "", "ann"]

@@ -71,7 +71,7 @@ test "an edge may be moved or removed, but one that a request names keeps its la
     with scenarios {
   play(() => {
     zainab = open_desk(2)
-    ask(joined("ann"), "1C", "2A")
+    ask(joined("ann"), "1C-2A")
     expect relabel(zainab, 1, Labels { left: "c e" }) == Labels { left: "C, E" }
     expect relabel(zainab, 2, Labels { top: "B" }) fails e
       and e.message == "A request names edge A, so it has to keep that label."
@@ -162,7 +162,7 @@ test "an edge's label has no spaces or marks that don't show" with scenarios {
 test "a joined edge can't be moved until its join is undone" with scenarios, test_tabs {
   play(() => {
     zainab = open_desk(2)
-    make_join(zainab, joined("ann"), "1B", "2D")
+    make_join(zainab, joined("ann"), "1B-2D")
     tab = zainab.open_tab("/fragments/1/edit")
     tab.type("Top", "B")
     tab.type("Right", "A")
@@ -171,7 +171,7 @@ test "a joined edge can't be moved until its join is undone" with scenarios, tes
     expect zainab.send(Server.cataloging.entry(1)) == plain_entry("IM 1")
     expect tab.is_visible(refusal("B", "IM 1 edge B with IM 2 edge D"))
 
-    take_back(zainab, "1B", "2D")
+    take_back(zainab, "1B-2D")
     tab.click("Save")
     saved = zainab.send(Server.cataloging.entry(1))
     expect saved.labels == Labels { top: "B", right: "A", bottom: "C", left: "D" }
@@ -183,8 +183,8 @@ test "a tried edge keeps its order on its side, and other labels come and go" wi
   play(() => {
     zainab = open_desk(9)
     _ = relabel(zainab, 9, Labels { top: "A, B" })
-    ask(joined("ann"), "9A", "8C")
-    decide(zainab, "9A", "8C", :uncertain)
+    ask(joined("ann"), "9A-8C")
+    decide(zainab, "9A-8C", :uncertain)
     expect relabel(zainab, 9, Labels { top: "B, A" }) fails e
       and e.message == refusal("A", "IM 8 edge C with IM 9 edge A")
     for labels in [Labels { top: "E, A, B" }, Labels { top: "E, A", left: "B" }] {
@@ -230,17 +230,15 @@ test "a correction is refused just when it moves an edge that has a result" with
   verdict = each(Verdict.all)
   play(() => {
     (zainab, ann) = (open_desk(4), joined("ann"))
-    for (one, other) in [("1A", "2A"), ("2B", "3A"), ("2C", "3C"), ("2C", "4C")] {
-      ask(ann, one, other)
-    }
+    for test in ["1A-2A", "2B-3A", "2C-3C", "2C-4C"] { ask(ann, test) }
 
     // Edge A has the verdict, and B an uncertain test that's since been ruled out. C has no result.
-    decide(zainab, "1A", "2A", verdict)
-    decide(zainab, "2B", "3A", :uncertain)
-    make_join(zainab, ann, "3A", "4A")
-    decide(zainab, "2C", "3C", :join)
-    take_back(zainab, "2C", "3C")
-    write_note(zainab, "2C", "4C", "Dusty")
+    decide(zainab, "1A-2A", verdict)
+    decide(zainab, "2B-3A", :uncertain)
+    make_join(zainab, ann, "3A-4A")
+    decide(zainab, "2C-3C", :join)
+    take_back(zainab, "2C-3C")
+    write_note(zainab, "2C-4C", "Dusty")
 
     var sides: Sides = ["A", "B", "C", "D"]
     var rng = random.new(Int(verdict)), accepted = 0

@@ -1,12 +1,11 @@
-// Changing the edges of a request. These tests write a test as "1A-2C".
+// Changing the edges of a request.
 import tasks
 import test_tabs { BrowserTab, becomes_true, css }
 import extra/data_table { Query }
 import server/scenarios { TestClient, kill, start }
-import ../share/pairs { Pair }
 import ./account { joined }
-import ./asking { ask, edge_of, every_test_of_two, pair_of, request_for }
-import ./bench
+import ./asking { ask, change, change_of, every_test_of_two, request_for, short, withdraw_from }
+import ./bench { on_tray, open_test }
 import ./benches { needs, open_bench, ready }
 import ./cataloging { open_desk }
 import ./deciding { decide, make_join, never_moved, seen_now, take_back }
@@ -15,86 +14,69 @@ import ./main { play }
 import ./moving { take_out_now }
 import ./register
 
-pub fn change(scholar: TestClient, from: Str, to: Str) {
-  ([one, other], [new_one, new_other]) =
-    (from.split('-').list(), to.split('-').list()) else panic("not two tests")
-  scholar.send(
-    Server.asking.change_edges(pair_of(one, other), edge_of(new_one), edge_of(new_other))
-  )
+fn requests_of(scholar: TestClient) -> List<Text> {
+  scholar.send(Server.asking.mine()).map(it => "{short(it.test.title())} {it.status.name}")
 }
 
-fn short(pair: Pair) -> Text {
-  "{pair.first.fragment}{pair.first.label}-{pair.second.fragment}{pair.second.label}"
-}
-
-fn listed(scholar: TestClient) -> List<Text> {
-  scholar.send(Server.asking.mine()).map(it => "{short(it.test.pair)} {it.status.name}")
-}
-
-fn on_tray(cataloger: TestClient, fragment: Int) -> List<Text> {
-  cataloger.send(Server.bench.tray(fragment)).tests.map(it => short(it.test.pair))
-}
-
-fn askers(cataloger: TestClient, one: Str, other: Str) -> List<Text> {
-  cataloger.send(Server.bench.test(edge_of(one), edge_of(other))).test.askers
-    .map(it => copy it.name)
+fn askers(cataloger: TestClient, test: Str) -> List<Text> {
+  open_test(cataloger, test).test.askers.map(it => copy it.name)
 }
 
 test "a change leaves the old test, and its credit, to whoever else asked for it" with scenarios {
   play(() => {
     (zainab, ann, bo) = (open_desk(4), joined("ann"), joined("bo"))
-    ask(ann, "1A", "2C", reason: "same hand")
-    ask(bo, "1A", "2C")
-    (hers, his) = (request_for(ann, "1A", "2C"), bo.send(Server.asking.mine()))
+    ask(ann, "1A-2C", reason: "same hand")
+    ask(bo, "1A-2C")
+    (hers, his) = (request_for(ann, "1A-2C"), bo.send(Server.asking.mine()))
     scenarios.wait(1h)
     change(ann, "1A-2C", "2D-1B")
-    changed = request_for(ann, "1B", "2D")
-    expect listed(ann) == ["1B-2D waiting"] and changed.reason == "same hand"
+    changed = request_for(ann, "1B-2D")
+    expect requests_of(ann) == ["1B-2D waiting"] and changed.reason == "same hand"
     expect changed.asked_at == hers.asked_at and bo.send(Server.asking.mine()) == his
     expect zainab.send(Server.bench.waiting_count()) == 2
 
-    decide(zainab, "1A", "2C", :join)
-    decide(zainab, "1B", "2D", :join)
-    expect request_for(bo, "1A", "2C").credit == some(:own)
-    expect request_for(ann, "1B", "2D").credit == some(:own)
+    decide(zainab, "1A-2C", :join)
+    decide(zainab, "1B-2D", :join)
+    expect request_for(bo, "1A-2C").credit == some(:own)
+    expect request_for(ann, "1B-2D").credit == some(:own)
   })
 }
 
 test "an older request that's changed takes nobody's credit" with scenarios {
   play(() => {
     (zainab, ann, bo) = (open_desk(4), joined("ann"), joined("bo"))
-    ask(ann, "1A", "2C")
+    ask(ann, "1A-2C")
     scenarios.wait(24h)
-    ask(bo, "1B", "2C")
+    ask(bo, "1B-2C")
     change(ann, "1A-2C", "1B-2C")
-    expect request_for(ann, "1B", "2C").asked_at < request_for(bo, "1B", "2C").asked_at
+    expect request_for(ann, "1B-2C").asked_at < request_for(bo, "1B-2C").asked_at
 
-    decide(zainab, "1B", "2C", :join)
-    expect request_for(bo, "1B", "2C").credit == some(:own)
-    expect request_for(ann, "1B", "2C").credit == some(:other("bo"))
+    decide(zainab, "1B-2C", :join)
+    expect request_for(bo, "1B-2C").credit == some(:own)
+    expect request_for(ann, "1B-2C").credit == some(:other("bo"))
   })
 }
 
 test "choosing the same edges keeps one's place, and changing back loses it" with scenarios {
   play(() => {
     (zainab, ann, bo) = (open_desk(4), joined("ann"), joined("bo"))
-    ask(ann, "1A", "2C")
-    ask(bo, "1A", "2C")
+    ask(ann, "1A-2C")
+    ask(bo, "1A-2C")
     change(ann, "1A-2C", "2C-1A")
-    expect askers(zainab, "1A", "2C") == ["ann", "bo"]
+    expect askers(zainab, "1A-2C") == ["ann", "bo"]
     change(ann, "1A-2C", "1B-2C")
     change(ann, "1B-2C", "1A-2C")
-    expect askers(zainab, "1A", "2C") == ["bo", "ann"] and askers(zainab, "1B", "2C").is_empty()
+    expect askers(zainab, "1A-2C") == ["bo", "ann"] and askers(zainab, "1B-2C").is_empty()
   })
 }
 
 test "a change is refused, with the reason, and both lists stay as they were" with scenarios {
   play(() => {
     (zainab, ann, bo) = (open_desk(4), joined("ann"), joined("bo"))
-    ask(ann, "1A", "2C")
-    ask(ann, "1B", "2C")
-    ask(bo, "1C", "2C")
-    decide(zainab, "1C", "2C", :mismatch)
+    ask(ann, "1A-2C")
+    ask(ann, "1B-2C")
+    ask(bo, "1C-2C")
+    decide(zainab, "1C-2C", :mismatch)
     lists = [ann.send(Server.asking.mine()), bo.send(Server.asking.mine())]
 
     elsewhere = "Choose one edge on each of this request's two fragments."
@@ -126,8 +108,8 @@ test "a change is refused, with the reason, and both lists stay as they were" wi
 // Ann has 500 requests with no result. One is 1A-2C, and nobody has asked for 1B-2C or any of 1X.
 fn scholar_at_limit(cataloger: TestClient) -> TestClient {
   ann = joined("ann")
-  tests = every_test_of_two(cataloger).filter(((one, other)) => one != "1B" or other != "2C")
-  for (one, other) in tests[..500] { ask(ann, one, other) }
+  tests = every_test_of_two(cataloger).filter(test => test != "1B-2C")
+  for test in tests[..500] { ask(ann, test) }
   ann
 }
 
@@ -137,24 +119,22 @@ test "a scholar whom an undoing has left over their limit can still change a req
   play(() => {
     zainab = open_desk(0)
     ann = scholar_at_limit(zainab)
-    decide(zainab, "1A", "2A", :mismatch)
-    ask(ann, "1X", "2A")
-    take_back(zainab, "1A", "2A")
+    decide(zainab, "1A-2A", :mismatch)
+    ask(ann, "1X-2A")
+    take_back(zainab, "1A-2A")
 
     change(ann, "1A-2C", "1B-2C")
-    expect listed(ann).size == 501 and listed(ann).has("1B-2C waiting")
-    expect ask(ann, "1A", "2C") fails e and e.message.contains("Withdraw one")
+    expect requests_of(ann).size == 501 and requests_of(ann).has("1B-2C waiting")
+    expect ask(ann, "1A-2C") fails e and e.message.contains("Withdraw one")
   })
 }
 
 test "of a result and two changes that come at once, just one is saved" with scenarios {
   play(() => {
     (zainab, ann) = (open_desk(4), joined("ann"))
-    ask(ann, "1A", "2C")
-    joining = Server.deciding.record(seen_now(zainab, "1A", "2C"), never_moved, :join, "")
-    changes = ["1B", "1D"].map(
-      to => Server.asking.change_edges(pair_of("1A", "2C"), edge_of(to), edge_of("2C"))
-    )
+    ask(ann, "1A-2C")
+    joining = Server.deciding.record(seen_now(zainab, "1A-2C"), never_moved, :join, "")
+    changes = ["1B-2C", "1D-2C"].map(to => change_of("1A-2C", to))
     outcomes = ["1B-2C waiting", "1D-2C waiting", "1A-2C joined"]
     simulate(only: [], () => {
       saved = tasks.map_index(3, i => {
@@ -163,7 +143,7 @@ test "of a result and two changes that come at once, just one is saved" with sce
       })
 
       expect saved.count(it => it) == 1
-      expect listed(ann) == [Text(outcomes[saved.find(true) else panic("one was saved")])]
+      expect requests_of(ann) == [Text(outcomes[saved.find(true) else panic("one was saved")])]
     })
   })
 }
@@ -171,12 +151,12 @@ test "of a result and two changes that come at once, just one is saved" with sce
 test "a change is saved once, even if the server crashes or its disk fails" with scenarios {
   play(() => {
     (_, ann) = (open_desk(4), joined("ann"))
-    ask(ann, "1A", "2C")
+    ask(ann, "1A-2C")
     same_call = ann.with_header("idempotency-key", "k1")
-    changing = Server.asking.change_edges(pair_of("1A", "2C"), edge_of("1B"), edge_of("2C"))
+    changing = change_of("1A-2C", "1B-2C")
     _ = simulate(() => same_call.post_call(changing))
     same_call.send(changing)
-    expect listed(ann) == ["1B-2C waiting"]
+    expect requests_of(ann) == ["1B-2C waiting"]
   })
 }
 
@@ -186,11 +166,11 @@ test "a test that an older request is changed to waits from that date, with its 
     with scenarios, test_tabs {
   play(() => {
     (zainab, ann, bo) = (open_desk(4), joined("ann"), joined("bo"))
-    ask(ann, "1A", "2C")
+    ask(ann, "1A-2C")
     scenarios.wait(24h)
-    ask(bo, "1B", "2A")
+    ask(bo, "1B-2A")
     scenarios.wait(24h)
-    ask(bo, "1B", "2C")
+    ask(bo, "1B-2C")
     change(ann, "1A-2C", "1B-2C")
 
     expect on_tray(zainab, 1) == ["1B-2C", "1B-2A"]
@@ -212,7 +192,7 @@ test "a test that an older request is changed to waits from that date, with its 
     take_out_now(zainab, :group(2))
     expect becomes_true(15s, () => ready(on_bench) == "1B-2C 1B-2A")
 
-    ann.send(Server.asking.withdraw(pair_of("1B", "2C")))
+    withdraw_from(ann, "1B-2C")
     expect becomes_true(15s, () => ready(on_bench) == "1B-2A 1B-2C")
   })
 }
@@ -221,9 +201,9 @@ test "a note that's being typed when its request is changed is saved on the old 
     with scenarios, test_tabs {
   play(() => {
     (zainab, ann) = (open_desk(4), joined("ann"))
-    ask(ann, "1A", "2C")
+    ask(ann, "1A-2C")
     take_out_now(zainab, :tray(1))
-    (tab, seen) = (open_bench(zainab), seen_now(zainab, "1A", "2C"))
+    (tab, seen) = (open_bench(zainab), seen_now(zainab, "1A-2C"))
     tab.type(css("textarea"), "edge A is flaking")
     change(ann, "1A-2C", "1B-2C")
     expect becomes_true(15s, () => ready(tab) == "1A-2C 1B-2C")
@@ -235,7 +215,7 @@ test "a note that's being typed when its request is changed is saved on the old 
     tab.click(css("{card} button", text: "Save note only"))
     expect ready(tab) == "1B-2C"
     log = zainab.send(Server.history.log(Query {})).rows
-    expect log.map(it => "{short(it.test.pair)} {it.note}") == ["1A-2C edge A is flaking"]
+    expect log.map(it => "{short(it.test.title())} {it.note}") == ["1A-2C edge A is flaking"]
   })
 }
 
@@ -258,9 +238,9 @@ test "a request that's changed on a phone keeps its reason, its date and its tur
     with scenarios, test_tabs {
   play(() => {
     (zainab, ann, bo) = (open_desk(4), joined("ann"), joined("bo"))
-    ask(ann, "1A", "2C", reason: "same hand")
+    ask(ann, "1A-2C", reason: "same hand")
     scenarios.wait(24h)
-    ask(bo, "1B", "3D")
+    ask(bo, "1B-3D")
     take_out_now(zainab, :tray(1))
     scenarios.wait(24h)
     tab = ann.open_tab("/requests")
@@ -275,7 +255,7 @@ test "a request that's changed on a phone keeps its reason, its date and its tur
       expect tab.texts(css(".requests p")) == ["IM 1 edge D with IM 2 edge C", "same hand"]
       expect tab.texts(css(".requests small > span")) == ["Waiting", "Asked Mar 1, 2027"]
       expect ready(open_bench(zainab)) == "1D-2C 1B-3D"
-      expect zainab.send(Server.register.list(Query {})).rows.map(it => short(it.test.pair))
+      expect zainab.send(Server.register.list(Query {})).rows.map(it => short(it.test.title()))
         == ["1B-3D", "1D-2C"]
       expect zainab.send(Server.history.log(Query {})).total == 0
       expect List.filled_by(4, i => Int(zainab.send(Server.history.file(i + 1)).moves.size))
@@ -292,14 +272,14 @@ test "a request can be changed away from a taken edge, or to one after a warning
     with scenarios, test_tabs {
   play(() => {
     (zainab, ann) = (open_desk(4), joined("ann"))
-    make_join(zainab, joined("bo"), "1A", "3C")
-    ask(ann, "1A", "2C")
+    make_join(zainab, joined("bo"), "1A-3C")
+    ask(ann, "1A-2C")
     tab = ann.open_tab("/requests")
     expect tab.texts(css(".requests .badge")) == ["Ruled out"]
     begin_change(tab, "1A-2C", "1B-2C")
     expect tab.count(css("dialog .alert")) == 0
     tab.click("Change request")
-    expect listed(ann) == ["1B-2C waiting"] and on_tray(zainab, 1) == ["1B-2C"]
+    expect requests_of(ann) == ["1B-2C waiting"] and on_tray(zainab, 1) == ["1B-2C"]
 
     begin_change(tab, "1B-2C", "1A-2D")
     expect tab.texts(css("dialog .alert.warning p")) == [
@@ -307,9 +287,10 @@ test "a request can be changed away from a taken edge, or to one after a warning
       "You can still ask, but your request will be ruled out unless that's undone.",
     ]
     tab.click("Change request")
-    expect listed(ann) == ["1A-2D ruled_out"] and zainab.send(Server.bench.waiting_count()) == 0
+    expect requests_of(ann) == ["1A-2D ruled_out"]
+      and zainab.send(Server.bench.waiting_count()) == 0
 
-    take_back(zainab, "1A", "3C")
+    take_back(zainab, "1A-3C")
     expect on_tray(zainab, 1) == ["1A-3C", "1A-2D"]
     expect zainab.send(Server.bench.waiting_count()) == 2
   })
@@ -319,9 +300,9 @@ test "a cataloger changes their own request, and is told why they can't have som
     with scenarios, test_tabs {
   play(() => {
     (zainab, bo) = (open_desk(4), joined("bo"))
-    for (one, other) in [("1A", "2C"), ("1B", "2C")] { ask(zainab, one, other) }
-    ask(bo, "1C", "2C")
-    decide(zainab, "1C", "2C", :mismatch)
+    for test in ["1A-2C", "1B-2C"] { ask(zainab, test) }
+    ask(bo, "1C-2C")
+    decide(zainab, "1C-2C", :mismatch)
     (tab, before) = (zainab.open_tab("/requests"), zainab.send(Server.asking.mine()))
     begin_change(tab, "1A-2C", "1B-2C")
     tab.click("Change request")
@@ -338,7 +319,7 @@ test "a cataloger changes their own request, and is told why they can't have som
 
     begin_change(tab, "1A-2C", "1D-2A")
     tab.click("Change request")
-    expect listed(zainab).sorted() == ["1B-2C waiting", "1D-2A waiting"]
+    expect requests_of(zainab).sorted() == ["1B-2C waiting", "1D-2A waiting"]
   })
 }
 
@@ -346,10 +327,10 @@ test "a change that's begun is refused once its request is tried or withdrawn"
     with scenarios, test_tabs {
   play(() => {
     (zainab, ann) = (open_desk(4), joined("ann"))
-    for (one, other) in [("1A", "2C"), ("3A", "4C")] { ask(ann, one, other) }
+    for test in ["1A-2C", "3A-4C"] { ask(ann, test) }
     tab = ann.open_tab("/requests")
     begin_change(tab, "1A-2C", "1B-2C")
-    decide(zainab, "1A", "2C", :uncertain)
+    decide(zainab, "1A-2C", :uncertain)
     test_tabs.wait(10s)
     tab.click("Change request")
     expect tab.has_text(css("dialog form"), "has been tried, so it can't be changed.")
@@ -364,7 +345,8 @@ test "a change that's begun is refused once its request is tried or withdrawn"
     test_tabs.wait(10s)
     tab.click("Change request")
     expect tab.has_text(css("dialog form"), "You no longer have this request.")
-    expect listed(ann) == ["1A-2C uncertain"] and zainab.send(Server.bench.waiting_count()) == 0
+    expect requests_of(ann) == ["1A-2C uncertain"]
+      and zainab.send(Server.bench.waiting_count()) == 0
   })
 }
 
@@ -381,9 +363,9 @@ test "a scholar at their limit changes a request, and sees no error if the reply
     expect tab.is_visible("Your request is now for IM 1 edge B with IM 2 edge C.")
     expect not tab.screen().contains("no longer")
 
-    requests = listed(ann)
+    requests = requests_of(ann)
     expect requests.has("1B-2C waiting") and not requests.has("1A-2C waiting")
     expect requests.size == 500 and tab.texts(css(".stats dd")) == ["500", "0", "0"]
-    expect ask(ann, "1A", "2C") fails e and e.message.contains("Withdraw one")
+    expect ask(ann, "1A-2C") fails e and e.message.contains("Withdraw one")
   })
 }

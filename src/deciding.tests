@@ -2,8 +2,8 @@ import tasks
 import server/scenarios { TestClient }
 import ../share/entries { Labels }
 import ./account { joined }
-import ./asking { ask, edge_of, pair_of, request_for, statuses }
-import ./bench
+import ./asking { ask, pair_of, request_for, statuses, withdraw_from }
+import ./bench { open_test }
 import ./cataloging { open_desk, relabel }
 import ./history { write_note }
 import ./main { play }
@@ -12,41 +12,41 @@ import ./moving {
 }
 
 // Decides on a test as the cataloger would see it now.
-pub fn decide(cataloger: TestClient, one: Str, other: Str, verdict: Verdict, note: Remarks = "") {
-  card = cataloger.send(Server.bench.test(edge_of(one), edge_of(other))).test
+pub fn decide(cataloger: TestClient, test: Str, verdict: Verdict, note: Remarks = "") {
+  card = open_test(cataloger, test).test
   cataloger.send(Server.deciding.record(Seen.of(card.standing), card.edge_revisions, verdict, note))
 }
 
 pub const never_moved = EdgeRevisions { first: 0, second: 0 }
 
-pub fn make_join(cataloger: TestClient, asker: TestClient, one: Str, other: Str) {
-  ask(asker, one, other)
-  decide(cataloger, one, other, :join)
+pub fn make_join(cataloger: TestClient, asker: TestClient, test: Str) {
+  ask(asker, test)
+  decide(cataloger, test, :join)
 }
 
-pub fn take_back(cataloger: TestClient, one: Str, other: Str) {
-  cataloger.send(Server.deciding.undo(seen_now(cataloger, one, other), "The lines don't run on."))
+pub fn take_back(cataloger: TestClient, test: Str) {
+  cataloger.send(Server.deciding.undo(seen_now(cataloger, test), "The lines don't run on."))
 }
 
-pub fn seen_now(cataloger: TestClient, one: Str, other: Str) -> Seen<Standing> {
-  Seen.of(cataloger.send(Server.bench.test(edge_of(one), edge_of(other))).test.standing)
+pub fn seen_now(cataloger: TestClient, test: Str) -> Seen<Standing> {
+  Seen.of(open_test(cataloger, test).test.standing)
 }
 
 test "a join rules out the other requests for its edges, and undoing it restores them"
     with scenarios {
   play(() => {
     (zainab, ann) = (open_desk(3), joined("ann"))
-    tests = [("1C", "2A"), ("1C", "3A"), ("2A", "3C"), ("2A", "3D"), ("1C", "3B"), ("1B", "2D")]
-    for (one, other) in tests { ask(ann, one, other) }
-    decide(zainab, "2A", "3D", :uncertain)
-    decide(zainab, "1C", "3B", :mismatch)
+    tests = ["1C-2A", "1C-3A", "2A-3C", "2A-3D", "1C-3B", "1B-2D"]
+    for test in tests { ask(ann, test) }
+    decide(zainab, "2A-3D", :uncertain)
+    decide(zainab, "1C-3B", :mismatch)
 
-    decide(zainab, "1C", "2A", :join)
+    decide(zainab, "1C-2A", :join)
     expect statuses(ann, tests)
       == [:joined, :ruled_out, :ruled_out, :ruled_out, :mismatch, :waiting]
-    expect decide(zainab, "1C", "3A", :join) fails e and e.message.contains("ruled out")
+    expect decide(zainab, "1C-3A", :join) fails e and e.message.contains("ruled out")
 
-    take_back(zainab, "1C", "2A")
+    take_back(zainab, "1C-2A")
     expect statuses(ann, tests) == [:waiting, :waiting, :waiting, :uncertain, :mismatch, :waiting]
   })
 }
@@ -54,31 +54,30 @@ test "a join rules out the other requests for its edges, and undoing it restores
 test "a request that two joins rule out only comes back when both are undone" with scenarios {
   play(() => {
     (zainab, ann) = (open_desk(4), joined("ann"))
-    make_join(zainab, ann, "1C", "2A")
-    make_join(zainab, ann, "3C", "4A")
-    ask(ann, "1C", "4A")
-    expect request_for(ann, "1C", "4A").blockers.size == 2
-    take_back(zainab, "1C", "2A")
-    expect request_for(ann, "1C", "4A").blockers.map(join => join.test.pair)
-      == [pair_of("3C", "4A")]
-    take_back(zainab, "3C", "4A")
-    expect request_for(ann, "1C", "4A").status is :waiting
+    make_join(zainab, ann, "1C-2A")
+    make_join(zainab, ann, "3C-4A")
+    ask(ann, "1C-4A")
+    expect request_for(ann, "1C-4A").blockers.size == 2
+    take_back(zainab, "1C-2A")
+    expect request_for(ann, "1C-4A").blockers.map(join => join.test.pair) == [pair_of("3C-4A")]
+    take_back(zainab, "3C-4A")
+    expect request_for(ann, "1C-4A").status is :waiting
   })
 }
 
 test "a join is credited to the first asker who is still in line" with scenarios {
   play(() => {
     (zainab, ann, bo, cy) = (open_desk(2), joined("ann"), joined("bo"), joined("cy"))
-    ask(cy, "1C", "2A")
-    ask(bo, "2A", "1C")
-    ask(ann, "1C", "2A")
-    cy.send(Server.asking.withdraw(pair_of("1C", "2A")))
-    ask(cy, "1C", "2A")
+    ask(cy, "1C-2A")
+    ask(bo, "2A-1C")
+    ask(ann, "1C-2A")
+    withdraw_from(cy, "1C-2A")
+    ask(cy, "1C-2A")
 
-    decide(zainab, "1C", "2A", :join)
-    expect request_for(bo, "1C", "2A").credit is some(:own)
+    decide(zainab, "1C-2A", :join)
+    expect request_for(bo, "1C-2A").credit is some(:own)
     for later in [ann, cy] {
-      expect request_for(later, "1C", "2A").credit == some(:other("bo"))
+      expect request_for(later, "1C-2A").credit == some(:other("bo"))
     }
   })
 }
@@ -87,25 +86,24 @@ test "once a test has a result, nobody is added to its askers or taken off" with
   verdict = each(Verdict.all)
   play(() => {
     (zainab, ann, bo) = (open_desk(2), joined("ann"), joined("bo"))
-    ask(ann, "1C", "2A")
-    decide(zainab, "1C", "2A", verdict)
-    expect ask(bo, "1C", "2A") fails e and e.message.contains("already been tried")
-    expect ann.send(Server.asking.withdraw(pair_of("1C", "2A"))) fails e
-      and e.message.contains("can't be withdrawn")
+    ask(ann, "1C-2A")
+    decide(zainab, "1C-2A", verdict)
+    expect ask(bo, "1C-2A") fails e and e.message.contains("already been tried")
+    expect withdraw_from(ann, "1C-2A") fails e and e.message.contains("can't be withdrawn")
   })
 }
 
 test "a mistaken decision is refused, with the reason" with scenarios {
   play(() => {
     (zainab, ann) = (open_desk(2), joined("ann"))
-    expect decide(zainab, "1C", "2A", :join) fails e and e.message.contains("withdrawn")
-    ask(ann, "1C", "2A")
-    expect take_back(zainab, "1C", "2A") fails e and e.message.contains("no result to undo")
-    decide(zainab, "1C", "2A", :uncertain)
-    decide(zainab, "1C", "2A", :mismatch)
-    expect decide(zainab, "1C", "2A", :join) fails e and e.message.contains("Undo that first")
+    expect decide(zainab, "1C-2A", :join) fails e and e.message.contains("withdrawn")
+    ask(ann, "1C-2A")
+    expect take_back(zainab, "1C-2A") fails e and e.message.contains("no result to undo")
+    decide(zainab, "1C-2A", :uncertain)
+    decide(zainab, "1C-2A", :mismatch)
+    expect decide(zainab, "1C-2A", :join) fails e and e.message.contains("Undo that first")
 
-    seen = seen_now(zainab, "1C", "2A")
+    seen = seen_now(zainab, "1C-2A")
     expect zainab.send(Server.deciding.undo(seen, " ")) fails e and e.field == "reason"
     expect ann.send(Server.deciding.undo(seen, "Mine!")) fails e and e.kind is :forbidden
     expect ann.send(Server.deciding.record(seen, never_moved, :join, "")) fails e
@@ -116,11 +114,11 @@ test "a mistaken decision is refused, with the reason" with scenarios {
 test "a late undo doesn't remove a newer join of the same pair" with scenarios {
   play(() => {
     (zainab, ann) = (open_desk(2), joined("ann"))
-    ask(ann, "1C", "2A")
-    decide(zainab, "1C", "2A", :join)
-    late = Server.deciding.undo(seen_now(zainab, "1C", "2A"), "Doubtful")
-    take_back(zainab, "1C", "2A")
-    decide(zainab, "1C", "2A", :join)
+    ask(ann, "1C-2A")
+    decide(zainab, "1C-2A", :join)
+    late = Server.deciding.undo(seen_now(zainab, "1C-2A"), "Doubtful")
+    take_back(zainab, "1C-2A")
+    decide(zainab, "1C-2A", :join)
     expect zainab.send(late) fails e and e.code == "changed_elsewhere"
   })
 }
@@ -128,10 +126,9 @@ test "a late undo doesn't remove a newer join of the same pair" with scenarios {
 test "of three joins for one edge that are recorded at once, exactly one is saved" with scenarios {
   play(() => {
     (zainab, ann) = (open_desk(4), joined("ann"))
-    tests = [("1C", "2A"), ("1C", "3A"), ("1C", "4A")]
-    for (one, other) in tests { ask(ann, one, other) }
-    joins =
-      tests.map(it => Server.deciding.record(seen_now(zainab, it.0, it.1), never_moved, :join, ""))
+    tests = ["1C-2A", "1C-3A", "1C-4A"]
+    for test in tests { ask(ann, test) }
+    joins = tests.map(it => Server.deciding.record(seen_now(zainab, it), never_moved, :join, ""))
     simulate(only: [], () => {
       replies = tasks.map_index(joins.size, i => zainab.post_call(joins[i]))
       expect replies.count(reply => reply.status() == 200) == 1
@@ -143,12 +140,12 @@ test "of three joins for one edge that are recorded at once, exactly one is save
 test "a join is saved once, even if the server crashes or its disk fails" with scenarios {
   play(() => {
     (zainab, ann) = (open_desk(2), joined("ann"))
-    ask(ann, "1C", "2A")
+    ask(ann, "1C-2A")
     same_call = zainab.with_header("idempotency-key", "k1")
-    joining = Server.deciding.record(seen_now(zainab, "1C", "2A"), never_moved, :join, "")
+    joining = Server.deciding.record(seen_now(zainab, "1C-2A"), never_moved, :join, "")
     _ = simulate(() => same_call.post_call(joining))
     same_call.send(joining)
-    expect seen_now(zainab, "1C", "2A").value.revision == 1
+    expect seen_now(zainab, "1C-2A").value.revision == 1
   })
 }
 
@@ -158,13 +155,13 @@ test "a join needs both fragments in one place, and the refusal says where each 
   play(() => {
     Desk { zainab, omar, ann } = desk_with_tray_out()
     refusal = "A join needs both fragments in one place, but IM 5 is with zainab and IM 6 is"
-    expect decide(zainab, "5B", "6D", :join) fails e and e.message == "{refusal} in the store."
+    expect decide(zainab, "5B-6D", :join) fails e and e.message == "{refusal} in the store."
     take_out_now(omar, :group(6))
-    expect decide(omar, "5B", "6D", :join) fails e and e.message == "{refusal} with omar."
+    expect decide(omar, "5B-6D", :join) fails e and e.message == "{refusal} with omar."
 
     // It needn't be the recorder's own bench, and it may be the store.
-    decide(omar, "1C", "4A", :join)
-    make_join(omar, ann, "7A", "8C")
+    decide(omar, "1C-4A", :join)
+    make_join(omar, ann, "7A-8C")
     expect holders(omar) == "zzzzzo--" and move_counts(omar) == "11111100"
   })
 }
@@ -173,10 +170,10 @@ test "other results, notes, undoings and corrections take no notice of places" w
   verdict = each(Verdict.mismatch, :uncertain)
   play(() => {
     Desk { omar, .. } = desk_with_tray_out()
-    decide(omar, "5B", "6D", verdict)
-    write_note(omar, "5B", "6D", "Flaking")
-    take_back(omar, "5B", "6D")
-    take_back(omar, "4B", "5D")
+    decide(omar, "5B-6D", verdict)
+    write_note(omar, "5B-6D", "Flaking")
+    take_back(omar, "5B-6D")
+    take_back(omar, "4B-5D")
     _ = relabel(omar, 5, Labels { top: "A E", right: "B", left: "D" })
     expect holders(omar) == "zzzzz---" and move_counts(omar) == "11111000"
   })
@@ -186,7 +183,7 @@ test "of a join and a move of one of its pieces that are sent at once, exactly o
     with scenarios {
   play(() => {
     Desk { zainab, omar, .. } = busy_desk()
-    joining = Server.deciding.record(seen_now(zainab, "5B", "6D"), never_moved, :join, "")
+    joining = Server.deciding.record(seen_now(zainab, "5B-6D"), never_moved, :join, "")
     taking = Server.moving.take_out(:group(6), seen_for(omar, :group(6)))
     simulate(only: [], () => {
       saved = tasks.map_index(2, i => {

@@ -1,7 +1,7 @@
 import tasks
 import test_tabs { css }
 import server/scenarios { TestClient, kill, start }
-import ./bench { record_on }
+import ./bench { open_test, record_on }
 import ./main { play }
 import ./samples { sample_museum }
 import ./account { joined }
@@ -27,7 +27,7 @@ test "a join is undone with a reason, and the request that it ruled out is waiti
 
     kill()
     start([])
-    expect asking.request_for(museum.tom, "1A", "9C").status is :waiting
+    expect asking.request_for(museum.tom, "1A-9C").status is :waiting
   })
 }
 
@@ -67,29 +67,28 @@ test "the log has every result, newest first, and finds a note" with scenarios, 
 
 // ## A note by itself
 
-pub fn write_note(cataloger: TestClient, one: Str, other: Str, note: Remarks) {
-  cataloger.send(Server.history.add_note(pair_of(one, other), note))
+pub fn write_note(cataloger: TestClient, test: Str, note: Remarks) {
+  cataloger.send(Server.history.add_note(pair_of(test), note))
 }
 
-fn history_of(cataloger: TestClient, one: Str, other: Str) -> List<LogLine> {
-  pair = pair_of(one, other)
-  cataloger.send(Server.bench.test(pair.first, pair.second)).history
+fn history_of(cataloger: TestClient, test: Str) -> List<LogLine> {
+  open_test(cataloger, test).history
 }
 
 test "a note is saved on a test of any status, or one that nobody asks for" with scenarios {
   play(() => {
     (zainab, ann) = (open_desk(3), joined("ann"))
-    tests = [("1A", "2A"), ("1A", "3A"), ("1B", "2B"), ("1C", "2C"), ("1D", "2D")]
-    for (one, other) in tests { ask(ann, one, other) }
-    decide(zainab, "1A", "2A", :join)
-    decide(zainab, "1B", "2B", :mismatch)
-    decide(zainab, "1C", "2C", :uncertain)
+    tests = ["1A-2A", "1A-3A", "1B-2B", "1C-2C", "1D-2D"]
+    for test in tests { ask(ann, test) }
+    decide(zainab, "1A-2A", :join)
+    decide(zainab, "1B-2B", :mismatch)
+    decide(zainab, "1C-2C", :uncertain)
     scenarios.wait(1h)
 
-    for (one, other) in tests[..] + [("2D", "3D")] {
+    for test in tests[..] + ["2D-3D"] {
       began = Clock.now()
-      write_note(zainab, one, other, "Salt bloom")
-      line = copy history_of(zainab, one, other)[0]
+      write_note(zainab, test, "Salt bloom")
+      line = copy history_of(zainab, test)[0]
       expect line.kind is :noted and line.note == "Salt bloom" and line.cataloger == "zainab"
       expect (line.at - began).abs() < 1m
     }
@@ -98,25 +97,25 @@ test "a note is saved on a test of any status, or one that nobody asks for" with
     start([])
     expect statuses(ann, tests) == [:joined, :ruled_out, :mismatch, :uncertain, :waiting]
     expect zainab.send(Server.bench.waiting_count()) == 1
-    expect history_of(zainab, "1A", "2A").map(line => line.kind) == [:noted, :recorded(:join)]
+    expect history_of(zainab, "1A-2A").map(line => line.kind) == [:noted, :recorded(:join)]
   })
 }
 
 test "a note is refused if it's blank, names no edge or is a scholar's" with scenarios {
   play(() => {
     (zainab, ann) = (open_desk(8), joined("ann"))
-    ask(ann, "7A", "8C")
+    ask(ann, "7A-8C")
     blanks: List<Remarks> = ["", "   ", "\n\t", "\u{a0}\u{200f}"]
     for blank in blanks {
-      expect write_note(zainab, "7A", "8C", blank) fails e and e.field == "note"
+      expect write_note(zainab, "7A-8C", blank) fails e and e.field == "note"
     }
 
-    for (one, other) in [("7A", "8Z"), ("7Z", "8C"), ("7A", "9C")] {
-      expect write_note(zainab, one, other, "A flake") fails e
+    for test in ["7A-8Z", "7Z-8C", "7A-9C"] {
+      expect write_note(zainab, test, "A flake") fails e
         and e.message == "One of those edges isn't in the catalog."
     }
 
-    expect write_note(ann, "7A", "8C", "A flake") fails e and e.kind is :forbidden
+    expect write_note(ann, "7A-8C", "A flake") fails e and e.kind is :forbidden
     expect zainab.send(Server.history.file(7)).lines.is_empty()
   })
 }
@@ -124,9 +123,9 @@ test "a note is refused if it's blank, names no edge or is a scholar's" with sce
 test "notes and a result that are sent at once are all saved" with scenarios {
   play(() => {
     (zainab, (omar, _)) = (open_desk(2), invited("omar", :cataloger))
-    ask(joined("ann"), "1C", "2A")
-    joining = Server.deciding.record(seen_now(omar, "1C", "2A"), never_moved, :join, "")
-    noting = Server.history.add_note(pair_of("1C", "2A"), "A flake")
+    ask(joined("ann"), "1C-2A")
+    joining = Server.deciding.record(seen_now(omar, "1C-2A"), never_moved, :join, "")
+    noting = Server.history.add_note(pair_of("1C-2A"), "A flake")
     simulate(only: [], () => {
       replies = tasks.map_index(3, i => if i == 1 {
         omar.post_call(joining)
@@ -135,7 +134,7 @@ test "notes and a result that are sent at once are all saved" with scenarios {
       })
 
       expect replies.all(reply => reply.status() == 200)
-      kinds = history_of(omar, "1C", "2A").map(line => line.kind)
+      kinds = history_of(omar, "1C-2A").map(line => line.kind)
       expect kinds.size == 3 and kinds.count(kind => kind is :noted) == 2
     })
   })

@@ -7,7 +7,7 @@ import server/scenarios { TestClient }
 import ../share/entries { Entry, Labels }
 import ../share/results { Verdict }
 import ./account { joined }
-import ./asking { ask, pair_of, request_for }
+import ./asking { ask, request_for, withdraw_from }
 import ./benches { open_bench }
 import ./cataloging { Sides, add_fragment, labels_of, relabel, shuffle_one, stays_put }
 import ./deciding { never_moved, seen_now }
@@ -48,7 +48,7 @@ test "a result is refused once if its edge has moved, even if it has been moved 
   (screen, verdict, is_moved_back) = (each(Screen.all), each(Verdict.all), each(false, true))
   play(() => {
     Desk { zainab, omar, ann } = empty_desk()
-    ask(ann, "1A", "2C")
+    ask(ann, "1A-2C")
     tab = open_card(zainab, screen)
     tab.click(verdict.title)
     tab.type(css("textarea"), "tight fit")
@@ -56,14 +56,13 @@ test "a result is refused once if its edge has moved, even if it has been moved 
     if is_moved_back { _ = relabel(omar, 1, as_cataloged) }
 
     press_record(tab)
-    expect request_for(ann, "1A", "2C").status is :waiting and logged_notes(zainab).is_empty()
+    expect request_for(ann, "1A-2C").status is :waiting and logged_notes(zainab).is_empty()
     expect tab.has_text(css(".test form"), "IM 1 edge A has been moved")
     expect tab.value(css("textarea")) == "tight fit"
 
     tab.click("Mismatch")
     press_record(tab)
-    expect request_for(ann, "1A", "2C").status is :mismatch
-      and logged_notes(zainab) == ["tight fit"]
+    expect request_for(ann, "1A-2C").status is :mismatch and logged_notes(zainab) == ["tight fit"]
   })
 }
 
@@ -71,7 +70,7 @@ test "other corrections don't stop a result, but a change of order on its side d
     with scenarios, test_tabs {
   play(() => {
     Desk { zainab, omar, ann } = empty_desk()
-    ask(ann, "1A", "2C")
+    ask(ann, "1A-2C")
     tab = open_card(zainab, :tray)
     tab.click("Join")
     saved = omar.send(Server.cataloging.entry(1))
@@ -80,16 +79,16 @@ test "other corrections don't stop a result, but a change of order on its side d
     corrected.labels = Labels { top: "A, E", right: "D", bottom: "C", left: "B" }
     _ = omar.send(Server.cataloging.update(1, Edit.of(saved, corrected)))
     press_record(tab)
-    expect request_for(ann, "1A", "2C").status is :joined
+    expect request_for(ann, "1A-2C").status is :joined
 
     bo = joined("bo")
     _ = relabel(omar, add_fragment(omar, "IM 9"), Labels { top: "A, B" })
-    ask(bo, "9A", "8C")
+    ask(bo, "9A-8C")
     tab.visit("/desk/trays/9")
     tab.click("Join")
     _ = relabel(omar, 9, Labels { top: "B, A" })
     press_record(tab)
-    expect request_for(bo, "9A", "8C").status is :waiting
+    expect request_for(bo, "9A-8C").status is :waiting
     expect tab.has_text(css(".test form"), "IM 9 edge A has been moved")
   })
 }
@@ -101,7 +100,7 @@ test "a result is refused just when a correction has moved its edge, and the ref
   seed = each(0, 1)
   play(() => {
     Desk { zainab, omar, ann } = empty_desk()
-    ask(ann, "1A", "2C")
+    ask(ann, "1A-2C")
     tab = open_card(zainab, :own_page)
     var sides: List<Sides> = [["A", "B", "C", "D"], ["A", "B", "C", "D"]]
     var rng = random.new(seed), outcomes = Set<List<Bool>>()
@@ -126,12 +125,12 @@ test "a result is refused just when a correction has moved its edge, and the ref
       tab.set_network(:ok)
       if is_on_its_way { test_tabs.wait(10s) } else { press_record(tab) }
       if refusal_for(moved[0], moved[1]) is some(refusal) {
-        expect request_for(ann, "1A", "2C").status is :waiting
+        expect request_for(ann, "1A-2C").status is :waiting
         expect tab.has_text(css(".test form"), "because {refusal} been moved")
         press_record(tab)
       }
 
-      expect request_for(ann, "1A", "2C").tried_at is not none
+      expect request_for(ann, "1A-2C").tried_at is not none
       test_tabs.wait(3s)
       tab.type("Why is it being undone?", "To try again")
       tab.click("Undo this result")
@@ -152,11 +151,11 @@ table refusal_for(has_first_moved: Bool, has_second_moved: Bool) -> Str? {
 test "a result is refused if its label was removed, and then added on another side" with scenarios {
   play(() => {
     Desk { zainab, omar, ann } = empty_desk()
-    ask(ann, "1A", "2C")
-    joining = Server.deciding.record(seen_now(zainab, "1A", "2C"), never_moved, :join, "")
-    ann.send(Server.asking.withdraw(pair_of("1A", "2C")))
+    ask(ann, "1A-2C")
+    joining = Server.deciding.record(seen_now(zainab, "1A-2C"), never_moved, :join, "")
+    withdraw_from(ann, "1A-2C")
     for labels in [Labels { right: "B" }, upside_down] { _ = relabel(omar, 1, labels) }
-    ask(ann, "1A", "2C")
+    ask(ann, "1A-2C")
     scenarios.kill()
     scenarios.start([])
     expect zainab.send(joining) fails e and e.message.contains("IM 1 edge A has been moved")
@@ -167,8 +166,8 @@ test "of a join and a correction that moves its edge, sent at once, exactly one 
     with scenarios {
   play(() => {
     Desk { zainab, omar, ann } = empty_desk()
-    ask(ann, "1A", "2C")
-    joining = Server.deciding.record(seen_now(zainab, "1A", "2C"), never_moved, :join, "")
+    ask(ann, "1A-2C")
+    joining = Server.deciding.record(seen_now(zainab, "1A-2C"), never_moved, :join, "")
     entry = omar.send(Server.cataloging.entry(1))
     swapping = Server.cataloging.update(1, Edit.of(entry, Entry { ..entry, labels: upside_down }))
     simulate(only: [], () => {

@@ -2,7 +2,7 @@ import tasks
 import test_tabs { BrowserTab, becomes_true, css }
 import server/scenarios { TestClient }
 import ./account { joined, signed_in }
-import ./asking { ask, edge_of, pair_of }
+import ./asking { ask, pair_of, withdraw_from }
 import ./bench { Fetch, page_of, record_on }
 import ./cataloging { open_shelved_desk }
 import ./deciding { decide, make_join, take_back }
@@ -20,10 +20,8 @@ pub fn empty_desk() -> Desk {
 // The tray for IM 1 fetches IM 1 to IM 5, of which the last two are joined.
 pub fn busy_desk() -> Desk {
   desk = empty_desk()
-  make_join(desk.zainab, desk.ann, "4B", "5D")
-  for (one, other) in [("1C", "4A"), ("1A", "2C"), ("1B", "3D"), ("5B", "6D"), ("2B", "3A")] {
-    ask(desk.ann, one, other)
-  }
+  make_join(desk.zainab, desk.ann, "4B-5D")
+  for test in ["1C-4A", "1A-2C", "1B-3D", "5B-6D", "2B-3A"] { ask(desk.ann, test) }
 
   desk
 }
@@ -87,7 +85,7 @@ test "taking out brings whole groups, and leaves those that I have" with scenari
   play(() => {
     Desk { zainab, .. } = desk_with_tray_out()
     expect holders(zainab) == "zzzzz---"
-    take_out_now(zainab, :test(pair_of("5B", "6D")))
+    take_out_now(zainab, :test(pair_of("5B-6D")))
     take_out_now(zainab, :tray(1))
     expect holders(zainab) == "zzzzzz--"
     expect trips(zainab) == "11111100" and move_counts(zainab) == "11111100"
@@ -98,12 +96,12 @@ test "taking out is refused whole if a colleague has a piece, until it's taken o
     with scenarios {
   play(() => {
     Desk { omar, .. } = desk_with_tray_out()
-    expect take_out_now(omar, :test(pair_of("5B", "6D"))) fails e
+    expect take_out_now(omar, :test(pair_of("5B-6D"))) fails e
       and e.message == "Nothing was taken out, because IM 4 is with zainab."
     expect holders(omar) == "zzzzz---"
 
     take_over_now(omar, 5)
-    take_out_now(omar, :test(pair_of("5B", "6D")))
+    take_out_now(omar, :test(pair_of("5B-6D")))
     expect holders(omar) == "zzzooo--"
     expect trips(omar) == "11111100" and move_counts(omar) == "11122100"
   })
@@ -146,18 +144,18 @@ test "a tray isn't taken out if a request has added a piece, or a withdrawal rem
     with scenarios {
   play(() => {
     Desk { zainab, ann, .. } = empty_desk()
-    ask(ann, "7A", "8C")
+    ask(ann, "7A-8C")
     two = Server.moving.take_out(:tray(7), seen_for(zainab, :tray(7)))
-    ask(ann, "7B", "5D")
+    ask(ann, "7B-5D")
     expect zainab.send(two) fails e and e.message.contains(out_of_date)
 
     three = Server.moving.take_out(:tray(7), seen_for(zainab, :tray(7)))
-    ann.send(Server.asking.withdraw(pair_of("7B", "5D")))
+    withdraw_from(ann, "7B-5D")
     expect zainab.send(three) fails e and e.message.contains(out_of_date)
     expect move_counts(zainab) == "00000000"
 
     // Another test of the same pieces changes nothing that's lifted.
-    ask(ann, "7B", "8D")
+    ask(ann, "7B-8D")
     zainab.send(two)
     expect holders(zainab) == "------zz"
   })
@@ -171,8 +169,8 @@ test "a group isn't moved if it has grown, split or moved since it was shown" wi
     (Desk { zainab, omar, .. }, admin) = (desk_with_tray_out(), signed_in("admin"))
     seen = seen_for(admin, :group(4))
     match change {
-      :grown => decide(zainab, "1C", "4A", :join)
-      :split => take_back(zainab, "4B", "5D")
+      :grown => decide(zainab, "1C-4A", :join)
+      :split => take_back(zainab, "4B-5D")
       :taken_over => take_over_now(omar, 4)
       :put_back | :away_and_back => put_back_now(zainab, 4)
     }
@@ -191,13 +189,13 @@ test "a group isn't put back if more tests are waiting than the page said" with 
     Desk { zainab, ann, .. } = empty_desk()
     take_out_now(zainab, :group(5))
     seen = seen_for(zainab, :group(5))
-    ask(ann, "7B", "5D")
+    ask(ann, "7B-5D")
     expect zainab.send(Server.moving.put_back(5, seen, 0)) fails e
       and e.message == "Nothing was put back, because 1 test is now waiting for this group."
-    ask(ann, "7A", "5D")
+    ask(ann, "7A-5D")
     expect zainab.send(Server.moving.put_back(5, seen, 1)) fails _
 
-    ann.send(Server.asking.withdraw(pair_of("7A", "5D")))
+    withdraw_from(ann, "7A-5D")
     zainab.send(Server.moving.put_back(5, seen, 2))
     expect holders(zainab) == "--------"
   })
@@ -208,7 +206,7 @@ test "a group isn't put back if more tests are waiting than the page said" with 
 test "of two who take a tray out at once, one gets all of it" with scenarios {
   play(() => {
     Desk { zainab, omar, ann } = empty_desk()
-    for (one, other) in [("7A", "8C"), ("7B", "5D")] { ask(ann, one, other) }
+    for test in ["7A-8C", "7B-5D"] { ask(ann, test) }
     catalogers = [zainab, omar]
     taking = Server.moving.take_out(:tray(7), seen_for(catalogers[0], :tray(7)))
     simulate(only: [], () => {
@@ -262,7 +260,7 @@ test "a test's page refuses to take out a colleague's piece, and offers to take 
     with scenarios, test_tabs {
   play(() => {
     Desk { omar, .. } = desk_with_tray_out()
-    tab = omar.open_tab(page_of(omar, "5B", "6D"))
+    tab = omar.open_tab(page_of(omar, "5B-6D"))
     tab.click("Take out")
     expect tab.is_visible("Nothing was taken out, because IM 4 is with zainab.")
     expect tab.texts(css(".whereabouts"))
@@ -279,7 +277,7 @@ test "a note stays when its join is refused, and is saved with a mismatch"
   is_own_page = each(true, false)
   play(() => {
     Desk { zainab, .. } = desk_with_tray_out()
-    tab = zainab.open_tab(if is_own_page { page_of(zainab, "5B", "6D") } else { "/desk/trays/5" })
+    tab = zainab.open_tab(if is_own_page { page_of(zainab, "5B-6D") } else { "/desk/trays/5" })
     title = "IM 5 edge B with IM 6 edge D"
     card: Text = `article[aria-label="` + title + `"]`
     record_on(tab, title, "Join", note: "Nearly")
@@ -297,11 +295,11 @@ test "a tray that has grown since it was pressed isn't taken out, and a lost rep
     with scenarios, test_tabs {
   play(() => {
     Desk { zainab, ann, .. } = empty_desk()
-    ask(ann, "7A", "8C")
+    ask(ann, "7A-8C")
     tab = zainab.open_tab("/desk/trays/7")
     tab.set_network(:late_request(2s))
     tab.click("Take out")
-    ask(ann, "7B", "5D")
+    ask(ann, "7B-5D")
     expect becomes_true(15s, () => tab.has_text(css("body"), out_of_date))
     expect holders(zainab) == "--------"
 
@@ -317,7 +315,7 @@ test "a tray's pieces and notes come before its tests on a phone, and beside the
     with scenarios, test_tabs {
   play(() => {
     zainab = busy_desk().zainab
-    write_note(zainab, "1C", "4A", "Flaking")
+    write_note(zainab, "1C-4A", "Flaking")
     expect_pieces_first(zainab.open_tab("/desk/trays/1"))
   })
 }

@@ -41,11 +41,11 @@ test "a name with nothing that shows is refused, in joining and in an invitation
 test "an undoing whose reason doesn't show is refused" with scenarios {
   play(() => {
     (zainab, ann) = (open_desk(2), joined("ann"))
-    ask(ann, "1A", "2C")
-    decide(zainab, "1A", "2C", :mismatch)
-    expect zainab.send(Server.deciding.undo(seen_now(zainab, "1A", "2C"), "\u{200f}")) fails e
+    ask(ann, "1A-2C")
+    decide(zainab, "1A-2C", :mismatch)
+    expect zainab.send(Server.deciding.undo(seen_now(zainab, "1A-2C"), "\u{200f}")) fails e
       and e.message == "Say why it's being undone."
-    expect request_for(ann, "1A", "2C").status is :mismatch
+    expect request_for(ann, "1A-2C").status is :mismatch
     expect zainab.send(Server.history.file(1)).lines.size == 1
   })
 }
@@ -60,7 +60,7 @@ fn named(login: Str, name: Str) -> TestClient {
 
 test "a name doesn't turn its credit backward" with scenarios, test_tabs {
   play(() => {
-    make_join(open_desk(2), named("bo", "\u{202e}Bo"), "1A", "2C")
+    make_join(open_desk(2), named("bo", "\u{202e}Bo"), "1A-2C")
     expect joined("ann").open_tab("/").texts(css(".latest small"))
       == ["Credited to Bo, Mar 1, 2027"]
   })
@@ -108,11 +108,11 @@ test "on every screen, a name is kept from reordering the words around it"
   )
   play(() => {
     (zainab, bo) = (open_desk(4), named("bo", name))
-    for (one, other) in [("1A", "2C"), ("3A", "4C")] {
-      for asker in [copy bo, copy zainab] { ask(asker, one, other) }
+    for test in ["1A-2C", "3A-4C"] {
+      for asker in [copy bo, copy zainab] { ask(asker, test) }
     }
 
-    decide(bo, "1A", "2C", :join, "Tight")
+    decide(bo, "1A-2C", :join, "Tight")
     for id in [1, 3] { take_out_now(bo, :group(id)) }
     expect_isolated(bo.open_tab("/account"), shown)
 
@@ -126,7 +126,7 @@ test "on every screen, a name is kept from reordering the words around it"
       "/desk/register",
       "/desk/log",
       "/desk/benches/{bo.send(Server.benches.list()).own_id}",
-      page_of(bo, "1A", "2C"),
+      page_of(bo, "1A-2C"),
       "/desk/trays/3",
     ]
     for address in addresses {

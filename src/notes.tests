@@ -3,7 +3,7 @@ import test_tabs { BrowserTab, becomes_true, css }
 import server/scenarios { TestClient }
 import ../share/results { Verdict }
 import ./account { joined, signed_in }
-import ./asking { ask, pair_of, request_for }
+import ./asking { ask, request_for, withdraw_from }
 import ./bench { page_of, record_on }
 import ./cataloging { open_desk }
 import ./deciding { decide, make_join, take_back }
@@ -19,7 +19,7 @@ type Screen = tray(fragment: Int) | test_page
 fn Screen.open_for(self, cataloger: TestClient) -> BrowserTab {
   match self {
     :tray(fragment) => cataloger.open_tab("/desk/trays/{fragment}")
-    :test_page => cataloger.open_tab(page_of(cataloger, "7A", "8C"))
+    :test_page => cataloger.open_tab(page_of(cataloger, "7A-8C"))
   }
 }
 
@@ -37,8 +37,8 @@ fn log_rows(cataloger: TestClient) -> List<Text> {
 test "a note can be saved after a rival's join has ruled its test out" with scenarios, test_tabs {
   play(() => {
     (zainab, ann) = (open_desk(8), joined("ann"))
-    ask(ann, "7A", "8C")
-    ask(ann, "7A", "6C")
+    ask(ann, "7A-8C")
+    ask(ann, "7A-6C")
     tab = zainab.open_tab("/desk/trays/7")
     tab.type(css(on_card("textarea")), flake)
     record_on(tab, "IM 7 edge A with IM 6 edge C", "Join")
@@ -46,7 +46,7 @@ test "a note can be saved after a rival's join has ruled its test out" with scen
     save_note(tab)
     expect tab.count(css(".test")) == 0 and tab.texts(css(".log p")) == [flake]
 
-    request = request_for(ann, "7A", "8C")
+    request = request_for(ann, "7A-8C")
     expect request.status is :ruled_out and request.tried_at is none
     expect log_rows(zainab)
       == ["{title} | Note | {flake} | zainab", "IM 6 edge C with IM 7 edge A | Joined |  | zainab"]
@@ -55,7 +55,7 @@ test "a note can be saved after a rival's join has ruled its test out" with scen
       expect tab.texts(css(".log p")) == [flake] and tab.texts(css(".log .badge"))[0] == "Note"
     }
 
-    take_back(zainab, "7A", "6C")
+    take_back(zainab, "7A-6C")
     tab.visit("/desk/trays/8")
     expect tab.texts(css(".test h2")) == ["IM 8 edge C with IM 7 edge A"]
     expect tab.texts(css(".log p")) == ["The lines don't run on.", flake]
@@ -65,10 +65,10 @@ test "a note can be saved after a rival's join has ruled its test out" with scen
 test "a note can be saved after the scholar has withdrawn" with scenarios, test_tabs {
   play(() => {
     (zainab, ann) = (open_desk(8), joined("ann"))
-    ask(ann, "7A", "8C")
+    ask(ann, "7A-8C")
     tab = zainab.open_tab("/desk/trays/7")
     tab.type(css(on_card("textarea")), flake)
-    ann.send(Server.asking.withdraw(pair_of("7A", "8C")))
+    withdraw_from(ann, "7A-8C")
     expect becomes_true(15s, () => tab.is_visible("0 tests waiting"))
     expect tab.count(css(on_card("textarea"))) == 1
     save_note(tab)
@@ -81,11 +81,11 @@ test "a colleague's note leaves an open result as it is" with scenarios, test_ta
   screen = each(Screen.tray(7), :test_page)
   play(() => {
     (zainab, (omar, _)) = (open_desk(8), invited("omar", :cataloger))
-    ask(joined("ann"), "7A", "8C")
+    ask(joined("ann"), "7A-8C")
     tab = screen.open_for(omar)
     tab.click("Mismatch")
     tab.type(css("textarea"), "Too thick")
-    write_note(zainab, "7A", "8C", flake)
+    write_note(zainab, "7A-8C", flake)
     expect becomes_true(15s, () => tab.is_visible(flake))
     expect tab.is_checked("Mismatch") and tab.value(css("textarea")) == "Too thick"
 
@@ -105,7 +105,7 @@ test "saving only the note records no result, whether or not one is chosen"
     with scenarios, test_tabs {
   play(() => {
     (zainab, ann) = (open_desk(8), joined("ann"))
-    ask(ann, "7A", "8C")
+    ask(ann, "7A-8C")
     tab = zainab.open_tab("/desk/trays/7")
     tab.type(css("textarea"), "  ")
     save_note(tab)
@@ -119,7 +119,7 @@ test "saving only the note records no result, whether or not one is chosen"
     tab.type(css("textarea"), flake)
     save_note(tab)
     expect tab.texts(css(".log p")) == [flake, "Dusty"] and tab.value(css("textarea")) == ""
-    expect tab.is_checked("Join") and request_for(ann, "7A", "8C").status is :waiting
+    expect tab.is_checked("Join") and request_for(ann, "7A-8C").status is :waiting
 
     tab.click("Record result")
     expect log_rows(zainab)[0] == "{title} | Joined |  | zainab"
@@ -154,24 +154,24 @@ const screens: List<Screen> = [:tray(6), :test_page]
 fn interrupt(interruption: Interruption, scholar: TestClient) {
   colleague = signed_in("admin")
   match interruption {
-    :withdrawn => scholar.send(Server.asking.withdraw(pair_of("7A", "8C")))
-    :ruled_out | :ruled_out_and_restored => make_join(colleague, scholar, "5A", "8C")
-    :decided(verdict) => decide(colleague, "7A", "8C", verdict)
-    :decided_and_undone => decide(colleague, "7A", "8C", :mismatch)
-    :group_split => take_back(colleague, "6B", "7D")
+    :withdrawn => withdraw_from(scholar, "7A-8C")
+    :ruled_out | :ruled_out_and_restored => make_join(colleague, scholar, "5A-8C")
+    :decided(verdict) => decide(colleague, "7A-8C", verdict)
+    :decided_and_undone => decide(colleague, "7A-8C", :mismatch)
+    :group_split => take_back(colleague, "6B-7D")
   }
 
   test_tabs.wait(5s)
-  if interruption is :decided_and_undone { take_back(colleague, "7A", "8C") }
-  if interruption is :ruled_out_and_restored { take_back(colleague, "5A", "8C") }
+  if interruption is :decided_and_undone { take_back(colleague, "7A-8C") }
+  if interruption is :ruled_out_and_restored { take_back(colleague, "5A-8C") }
   test_tabs.wait(5s)
 }
 
 // Tests that come before and after it stay on the tray throughout.
 fn begin_note(screen: Screen) -> (TestClient, TestClient, BrowserTab) {
   (zainab, ann) = (open_desk(8), joined("ann"))
-  make_join(zainab, ann, "6B", "7D")
-  for (one, other) in [("6A", "1C"), ("7A", "8C"), ("7B", "2D")] { ask(ann, one, other) }
+  make_join(zainab, ann, "6B-7D")
+  for test in ["6A-1C", "7A-8C", "7B-2D"] { ask(ann, test) }
   tab = screen.open_for(zainab)
   tab.type(css(on_card("textarea")), flake)
   (zainab, ann, tab)

@@ -14,19 +14,19 @@ fn group_titles(reader: TestClient, page: Int = 1) -> List<Text> {
 test "groups grow with each join, and split when the last link is undone" with scenarios {
   play(() => {
     (zainab, ann) = (open_desk(5), joined("ann"))
-    ask(ann, "1A", "5C")
-    decide(zainab, "1A", "5C", :mismatch)
-    make_join(zainab, ann, "1B", "2D")
-    make_join(zainab, ann, "3C", "5A")
-    make_join(zainab, ann, "4B", "5D")
+    ask(ann, "1A-5C")
+    decide(zainab, "1A-5C", :mismatch)
+    make_join(zainab, ann, "1B-2D")
+    make_join(zainab, ann, "3C-5A")
+    make_join(zainab, ann, "4B-5D")
     expect group_titles(ann) == ["IM 3 + IM 4 + IM 5", "IM 1 + IM 2"]
 
-    make_join(zainab, ann, "2B", "3D")
-    make_join(zainab, ann, "2C", "4A")
+    make_join(zainab, ann, "2B-3D")
+    make_join(zainab, ann, "2C-4A")
     expect group_titles(ann) == ["IM 1 + IM 2 + 3 more"]
-    take_back(zainab, "2B", "3D")
+    take_back(zainab, "2B-3D")
     expect group_titles(ann) == ["IM 1 + IM 2 + 3 more"]
-    take_back(zainab, "4B", "5D")
+    take_back(zainab, "4B-5D")
     expect group_titles(ann) == ["IM 1 + IM 2 + IM 4", "IM 3 + IM 5"]
   })
 }
@@ -34,7 +34,7 @@ test "groups grow with each join, and split when the last link is undone" with s
 test "the second page of groups starts where the first one ends" with scenarios {
   play(() => {
     zainab = open_desk(26)
-    for first in 1..26 by 2 { make_join(zainab, zainab, "{first}B", "{first + 1}D") }
+    for first in 1..26 by 2 { make_join(zainab, zainab, "{first}B-{first + 1}D") }
     expect group_titles(zainab, page: -5).last() == "IM 23 + IM 24"
     expect group_titles(zainab, page: 2) == ["IM 25 + IM 26"]
     expect group_titles(zainab, page: Int.max_value()) == ["IM 25 + IM 26"]

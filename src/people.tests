@@ -92,7 +92,7 @@ test "withdrawing an invitation ends its link, frees its address and leaves the 
     with scenarios, test_tabs {
   play(() => {
     zainab = open_desk(2)
-    make_join(zainab, invited("ann").0, "1C", "2A")
+    make_join(zainab, invited("ann").0, "1C-2A")
     code = invitation_code(zainab, "bo")
 
     tab = zainab.open_tab("/people")
@@ -110,7 +110,7 @@ test "someone who has signed in can't be withdrawn or renamed, so their credit k
   (was_invited, is_disabled) = (each(true, false), each(true, false))
   play(() => {
     (zainab, ann) = (open_desk(2), if was_invited { invited("ann").0 } else { joined("ann") })
-    make_join(zainab, ann, "1C", "2A")
+    make_join(zainab, ann, "1C-2A")
     id = id_of(zainab, "ann")
     if is_disabled { zainab.send(Server.people.set_disabled(id, true)) }
 

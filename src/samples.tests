@@ -16,29 +16,29 @@ pub fn sample_museum() -> Museum {
   (zainab, layla, tom) = (open_desk(0), joined("Layla"), joined("Tom"))
   for entry in sample_entries() { _ = zainab.send(Server.cataloging.add(entry)) }
 
-  ask(tom, "1A", "9C", reason: "The ruling continues, and both are by a left-leaning hand.")
-  make_join(zainab, layla, "1A", "2C")
+  ask(tom, "1A-9C", reason: "The ruling continues, and both are by a left-leaning hand.")
+  make_join(zainab, layla, "1A-2C")
   wait(1m)
-  ask(tom, "1B", "3A")
-  decide(zainab, "1B", "3A", :join, "Tight fit. Salt bloom on the reverse, so lift it from below.")
+  ask(tom, "1B-3A")
+  decide(zainab, "1B-3A", :join, "Tight fit. Salt bloom on the reverse, so lift it from below.")
   wait(1m)
-  make_join(zainab, layla, "1C", "4A")
-  make_join(zainab, layla, "3B", "4D")
+  make_join(zainab, layla, "1C-4A")
+  make_join(zainab, layla, "3B-4D")
   wait(1m)
-  make_join(zainab, tom, "7B", "8A")
+  make_join(zainab, tom, "7B-8A")
   wait(1m)
-  make_join(zainab, layla, "10A", "11A")
-  ask(layla, "2B", "9A", reason: "The lament for Enkidu should go on here.")
-  decide(zainab, "2B", "9A", :uncertain, "Surfaces too worn to lock. Try again after cleaning.")
-  ask(tom, "4C", "12A")
-  decide(zainab, "4C", "12A", :mismatch, "Different thickness.")
+  make_join(zainab, layla, "10A-11A")
+  ask(layla, "2B-9A", reason: "The lament for Enkidu should go on here.")
+  decide(zainab, "2B-9A", :uncertain, "Surfaces too worn to lock. Try again after cleaning.")
+  ask(tom, "4C-12A")
+  decide(zainab, "4C-12A", :mismatch, "Different thickness.")
 
-  ask(layla, "2B", "5A", reason: "Line 14 breaks off at the sign that opens this piece.")
+  ask(layla, "2B-5A", reason: "Line 14 breaks off at the sign that opens this piece.")
   wait(1m)
-  ask(tom, "5A", "2B", reason: "Same clay and the same column width.")
-  ask(tom, "2B", "6A", reason: "Found in the same niche of the library.")
-  ask(layla, "3C", "6A")
-  ask(tom, "8B", "12B", reason: "The total matches the entries above it.")
+  ask(tom, "5A-2B", reason: "Same clay and the same column width.")
+  ask(tom, "2B-6A", reason: "Found in the same niche of the library.")
+  ask(layla, "3C-6A")
+  ask(tom, "8B-12B", reason: "The total matches the entries above it.")
   Museum { zainab, layla, tom }
 }
 

@@ -70,7 +70,7 @@ test "a test's page can be reloaded, but tells the next scholar nothing" with sc
   set_time_limit(5m)
   play(() => {
     _ = (open_desk(8), joined("bo"))
-    ask(joined("ann"), "7A", "8C", reason: "same hand")
+    ask(joined("ann"), "7A-8C", reason: "same hand")
     tab = sit_down("zainab")
     tab.visit("/desk/trays/7")
     tab.click("See them together")
@@ -103,9 +103,9 @@ test "no address or title in the app has both fragments of a waiting test"
   is_one_group = each(false, true)
   play(() => {
     (zainab, ann) = (open_desk(8), joined("ann"))
-    if is_one_group { make_join(zainab, ann, "7B", "8D") }
-    for asker in [copy ann, copy zainab] { ask(asker, "7A", "8C") }
-    write_note(zainab, "7A", "8C", "Dusty")
+    if is_one_group { make_join(zainab, ann, "7B-8D") }
+    for asker in [copy ann, copy zainab] { ask(asker, "7A-8C") }
+    write_note(zainab, "7A-8C", "Dusty")
     take_out_now(zainab, :group(7))
 
     tab = zainab.open_tab("/")

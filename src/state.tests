@@ -21,9 +21,9 @@ fn sample_state() -> State {
     sample.fragments.insert(id, fragment_numbered(each_number[id - 1]))
   }
 
-  sample.tests.insert(pair_of("1A", "2A"), asked_by(["ann", "bo"]))
-  for other in ["3A", "3B"] { sample.tests.insert(pair_of("2B", other), asked_by(["cy"])) }
-  force_result(edit sample, pair_of("2B", "3A"), :join, "cy", log_id: "1")
+  sample.tests.insert(pair_of("1A-2A"), asked_by(["ann", "bo"]))
+  for test in ["2B-3A", "2B-3B"] { sample.tests.insert(pair_of(test), asked_by(["cy"])) }
+  force_result(edit sample, pair_of("2B-3A"), :join, "cy", log_id: "1")
   sample
 }
 
@@ -134,14 +134,14 @@ test "an edge that's moved or removed gets a new revision, which never goes back
 }
 
 test "a request names edges that are in the catalog" {
-  expect broken_by("cy", db => db.tests.put(pair_of("1A", "3B"), asked_by(["cy"]))) == ""
-  missing = each(pair_of("1A", "3Z"), pair_of("1Z", "3A"), pair_of("1A", "9A"))
+  expect broken_by("cy", db => db.tests.put(pair_of("1A-3B"), asked_by(["cy"]))) == ""
+  missing = each(pair_of("1A-3Z"), pair_of("1Z-3A"), pair_of("1A-9A"))
   expect broken_by("cy", db => db.tests.put(missing, asked_by(["cy"])))
     == "a request names edges that are in the catalog"
 }
 
 fn may_make_line(user_id: Str, askers: [Str]) -> Bool {
-  broken_by(user_id, db => db.tests.put(pair_of("1A", "2A"), asked_by(askers))) == ""
+  broken_by(user_id, db => db.tests.put(pair_of("1A-2A"), asked_by(askers))) == ""
 }
 
 test "people only join the end of a line, or leave it themselves" {
@@ -152,13 +152,13 @@ test "people only join the end of a line, or leave it themselves" {
   expect not may_make_line("bo", ["bo", "ann"])
   expect not may_make_line("bo", ["ann", "bo", "bo"])
   expect not may_make_line(each("bo", "zainab"), ["bo"])
-  expect broken_by("bo", db => db.tests.remove(pair_of("1A", "2A"))) != ""
+  expect broken_by("bo", db => db.tests.remove(pair_of("1A-2A"))) != ""
 }
 
 test "a test that has a result keeps its askers" {
-  expect broken_by("di", db => db.tests.put(pair_of("2B", "3A"), asked_by(["cy", "di"])))
+  expect broken_by("di", db => db.tests.put(pair_of("2B-3A"), asked_by(["cy", "di"])))
     == "a test that has a result keeps its askers"
-  expect broken_by("cy", db => db.tests.remove(pair_of("2B", "3A")))
+  expect broken_by("cy", db => db.tests.remove(pair_of("2B-3A")))
     == "a test that has a result keeps its askers"
 }
 
@@ -166,16 +166,16 @@ test "a test that has a result keeps its askers" {
 fn state_with_untried(untried: Int) -> State {
   var before = sample_state()
   for n in 1..untried {
-    before.tests.insert(pair_of("1A", "{n + 3}A"), asked_by(["cy", "zainab"]))
+    before.tests.insert(pair_of("1A-{n + 3}A"), asked_by(["cy", "zainab"]))
   }
 
-  before.tests.put(pair_of("2B", "3B"), asked_by(["cy", "zainab"]))
+  before.tests.put(pair_of("2B-3B"), asked_by(["cy", "zainab"]))
   before
 }
 
 fn may_ask_again(user_id: Str, untried: Int) -> Bool {
   before = state_with_untried(untried)
-  broken_from(before, user_id, db => db.tests.put(pair_of("1B", "3B"), asked_by([user_id]))) == ""
+  broken_from(before, user_id, db => db.tests.put(pair_of("1B-3B"), asked_by([user_id]))) == ""
 }
 
 test "a scholar only asks while they're within their limit" {
@@ -186,57 +186,55 @@ test "a scholar only asks while they're within their limit" {
 test "a scholar who is at their limit or over it may change a request, but not add one" {
   untried = each(500, 501)
   tx = saved_state.fake_tx("cy", Moment.epoch(), 0)
-  (from, to) = (pair_of("2B", "3B"), pair_of("2A", "3B"))
+  (from, to) = (pair_of("2B-3B"), pair_of("2A-3B"))
   expect broken_from(state_with_untried(untried), "cy", db => db.move_ask(tx, from, to)) == ""
   expect not may_ask_again("cy", untried)
 }
 
 test "only a cataloger records or undoes a result" {
-  expect broken_by("zainab", db => force_result(edit db, pair_of("1A", "2A"), :join, "ann")) == ""
-  expect broken_by("ann", db => force_result(edit db, pair_of("1A", "2A"), :join, "ann"))
+  expect broken_by("zainab", db => force_result(edit db, pair_of("1A-2A"), :join, "ann")) == ""
+  expect broken_by("ann", db => force_result(edit db, pair_of("1A-2A"), :join, "ann"))
     == "only a cataloger records or undoes a result"
-  expect broken_by("cy", db => db.findings.remove(pair_of("2B", "3A")))
+  expect broken_by("cy", db => db.findings.remove(pair_of("2B-3A")))
     == "only a cataloger records or undoes a result"
 }
 
 test "only an open request gets a result" {
-  closed = each(pair_of("1B", "3B"), pair_of("2B", "3A"), pair_of("2B", "3B"))
+  closed = each(pair_of("1B-3B"), pair_of("2B-3A"), pair_of("2B-3B"))
   expect broken_by("zainab", db => force_result(edit db, closed, :mismatch, ""))
     == "only an open request gets a result"
 }
 
 test "a join is credited to its first asker" {
-  expect broken_by("zainab", db => force_result(edit db, pair_of("1A", "2A"), :join, "bo"))
+  expect broken_by("zainab", db => force_result(edit db, pair_of("1A-2A"), :join, "bo"))
     == "a join is credited to its first asker"
 }
 
 test "an edge joins at most one other, even if both joins come in one change" {
   var before = sample_state()
-  rival = each(pair_of("1A", "3B"), pair_of("1B", "2A"), pair_of("2A", "3B"))
+  rival = each(pair_of("1A-3B"), pair_of("1B-2A"), pair_of("2A-3B"))
   before.tests.insert(rival, asked_by(["bo"]))
   expect broken_from(before, "zainab", db => {
-    force_result(edit db, pair_of("1A", "2A"), :join, "ann")
+    force_result(edit db, pair_of("1A-2A"), :join, "ann")
     force_result(edit db, rival, :join, "bo", log_id: "3")
   }) == "an edge joins at most one other"
 }
 
 test "every result and every undoing is logged" {
-  expect broken_by("zainab", db => db.findings.remove(pair_of("2B", "3A")))
+  expect broken_by("zainab", db => db.findings.remove(pair_of("2B-3A")))
     == "every result and every undoing is logged"
   expect broken_by("zainab", db => {
-    db.findings.remove(pair_of("2B", "3A"))
-    db.log.put("2", entry_by("zainab", pair_of("2B", "3A"), :noted))
+    db.findings.remove(pair_of("2B-3A"))
+    db.log.put("2", entry_by("zainab", pair_of("2B-3A"), :noted))
   }) == "every result and every undoing is logged"
 }
 
 test "the log only gains true entries, in the cataloger's own name" {
   (rule, joined) =
-    ("the log only gains true entries, in the cataloger's own name", pair_of("2B", "3A"))
+    ("the log only gains true entries, in the cataloger's own name", pair_of("2B-3A"))
   expect broken_by("zainab", db => db.log.remove("1")) == rule
-  expect broken_by(
-    "zainab",
-    db => db.log.put("1", entry_by("zainab", pair_of("1A", "2A"), :undone)),
-  ) == rule
+  expect broken_by("zainab", db => db.log.put("1", entry_by("zainab", pair_of("1A-2A"), :undone)))
+    == rule
   expect broken_by("zainab", db => db.log.put("2", entry_by("omar", joined, :recorded(:join))))
     == rule
   expect broken_by(
@@ -248,14 +246,14 @@ test "the log only gains true entries, in the cataloger's own name" {
 
   expect broken_by("zainab", db => db.log.put("2", entry_by("zainab", joined, :noted))) == ""
   expect broken_by("cy", db => db.log.put("2", entry_by("cy", joined, :noted))) == rule
-  missing = pair_of("1A", "2Z")
+  missing = pair_of("1A-2Z")
   expect broken_by("zainab", db => db.log.put("2", entry_by("zainab", missing, :noted))) == rule
 }
 
 test "an earlier release's log entry is read as the result or the undoing that it was" {
   (verdict, kind) =
     each<(Verdict?, LogKind)>((some(:mismatch), :recorded(:mismatch)), (none, :undone))
-  (pair, at, note) = (pair_of("1A", "2A"), Moment.epoch() + 1h, Private(desk, Remarks("Worn")))
+  (pair, at, note) = (pair_of("1A-2A"), Moment.epoch() + 1h, Private(desk, Remarks("Worn")))
   expect LogEntry.upgrade(LogEntryV1 { pair, verdict, cataloger_id: "zainab", at, note })
     == LogEntry { pair, kind, cataloger_id: "zainab", at, note }
 }
@@ -330,9 +328,9 @@ test "no correction, request, result or note moves a piece" {
     force_move(edit db, "zainab", [1], "zainab")
     match kind {
       0 => db.fragments.put(1, fragment_numbered("IM 9"))
-      1 => db.tests.put(pair_of("1B", "3B"), asked_by(["zainab"]))
-      2 => force_result(edit db, pair_of("1A", "2A"), :mismatch, "")
-      else => db.log.put("2", entry_by("zainab", pair_of("1A", "2A"), :noted))
+      1 => db.tests.put(pair_of("1B-3B"), asked_by(["zainab"]))
+      2 => force_result(edit db, pair_of("1A-2A"), :mismatch, "")
+      else => db.log.put("2", entry_by("zainab", pair_of("1A-2A"), :noted))
     }
   }) == "no correction, request, result or note moves a piece"
 }
@@ -342,7 +340,7 @@ test "joined pieces are in the same place" {
   expect broken_by("zainab", db => force_move(edit db, "zainab", [2, 3], "zainab")) == ""
   expect broken_by("zainab", db => force_move(edit db, "zainab", [each(2, 3)], "zainab")) == rule
 
-  (before, pair) = (state_with_piece_out(), pair_of("1A", "2A"))
+  (before, pair) = (state_with_piece_out(), pair_of("1A-2A"))
   expect broken_from(before, "zainab", db => force_result(edit db, pair, :mismatch, "")) == ""
   expect broken_from(before, "zainab", db => force_result(edit db, pair, :join, "ann")) == rule
 }

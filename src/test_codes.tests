@@ -20,7 +20,7 @@ test "the longest labels fit" {
 }
 
 test "a code that's mistyped or cut short finds no test" {
-  code = code_of("a key", pair_of("7A", "8C"))
+  code = code_of("a key", pair_of("7A-8C"))
   for at in 0..code.size {
     mistyped = "{code[..at]}{if code[at] == '0' { 1 } else { 0 }}{code[at + 1..]}"
     expect pair_for("a key", mistyped) is none and pair_for("a key", code[..at]) is none
@@ -29,7 +29,7 @@ test "a code that's mistyped or cut short finds no test" {
 
 // A result makes one test public, and its code may be in the same history.
 test "the codes of two tests that share an edge don't look alike" {
-  one = code_of("a key", pair_of("7A", "8C"))
-  other = code_of("a key", each(pair_of("7A", "8D"), pair_of("6A", "8C")))
+  one = code_of("a key", pair_of("7A-8C"))
+  other = code_of("a key", each(pair_of("7A-8D"), pair_of("6A-8C")))
   for at in 0..one.size by 4 { expect one[at..at + 4] != other[at..at + 4] }
 }

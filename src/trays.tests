@@ -4,33 +4,32 @@ import random
 import server/scenarios { TestClient }
 import ../share/results { Status, Verdict }
 import ./account { joined }
-import ./asking { ask }
-import ./bench
+import ./asking { ask, change, pair_of, withdraw_from }
+import ./bench { open_test }
 import ./cataloging { open_shelved_desk }
-import ./changes { change }
 import ./deciding { decide, take_back }
 import ./main { play }
 import ./history { write_note }
 
 // Few edges, so that the tests often compete for one, and enough to make a ring.
-const candidates: List<(Str, Str)> = [
-  ("1A", "2A"), ("1A", "3A"), ("2A", "3A"), ("1B", "2B"), ("2B", "3B"),
-  ("3B", "4A"), ("1B", "4A"), ("4B", "5A"), ("1A", "5A"), ("2C", "5B"),
+const candidates: List<Str> = [
+  "1A-2A", "1A-3A", "2A-3A", "1B-2B", "2B-3B",
+  "3B-4A", "1B-4A", "4B-5A", "1A-5A", "2C-5B",
 ]
 
 const names = ["ann", "bo", "cy"]
 
-pub data ModelTest { one: Text, other: Text, askers: List<Int> = [], verdict: Verdict? = none }
+pub data ModelTest { name: Text, askers: List<Int> = [], verdict: Verdict? = none }
 
-pub fn ModelTest.pair(self) -> Pair { asking.pair_of(@one, @other) }
+pub fn ModelTest.pair(self) -> Pair { pair_of(@name) }
 
-pub fn ModelTest.short(self) -> Text { "{@one}-{@other}" }
+fn ModelTest.edges(self) -> List<Text> { @name.split('-').list().map(edge => Text(edge)) }
 
 pub fn model_status(tests: [ModelTest], test: ModelTest) -> Status {
   if test.verdict == :join { return :joined }
   if test.verdict == :mismatch { return :mismatch }
-  taken = tests.filter(it => it.verdict == :join).flat_map(it => [copy it.one, copy it.other])
-  if taken.has(test.one) or taken.has(test.other) { return :ruled_out }
+  taken = tests.filter(it => it.verdict == :join).flat_map(it => it.edges())
+  if test.edges().any(edge => taken.has(edge)) { return :ruled_out }
   if test.verdict == :uncertain { :uncertain } else { :waiting }
 }
 
@@ -78,23 +77,23 @@ fn step(
   match rng.below(8) {
     0..=2 => {
       is_allowed = test.verdict is none and not test.askers.has(who)
-      (one, other) = if who == 0 { (test.one, test.other) } else { (test.other, test.one) }
-      expect is_allowed != (ask(scholars[who], one, other) fails _)
+      written = if who == 0 { copy test.name } else { test.edges().reversed().join("-") }
+      expect is_allowed != (ask(scholars[who], written) fails _)
       if is_allowed { test.askers.push(who) }
     }
     3 => {
       is_allowed = test.verdict is none
-      expect is_allowed != (scholars[who].send(Server.asking.withdraw(test.pair())) fails _)
+      expect is_allowed != (withdraw_from(scholars[who], test.name) fails _)
       if is_allowed { test.askers.retain(asker => asker != who) }
     }
     4..=6 => {
       verdict = [Verdict.join, :join, :mismatch, :uncertain][rng.below(4)]
       is_allowed = is_open and not test.askers.is_empty()
-      expect is_allowed != (decide(desk, test.one, test.other, verdict) fails _)
+      expect is_allowed != (decide(desk, test.name, verdict) fails _)
       if is_allowed { test.verdict = verdict }
     }
     else => {
-      expect (test.verdict is none) == (take_back(desk, test.one, test.other) fails _)
+      expect (test.verdict is none) == (take_back(desk, test.name) fails _)
       test.verdict = none
     }
   }
@@ -115,7 +114,7 @@ fn change_step(edit tests: List<ModelTest>, edit rng: random.Rng, scholars: [Tes
     and tests[from].verdict is none
     and (to == from
       or (near.has(to) and tests[to].verdict is none and not tests[to].askers.has(who)))
-  expect is_allowed != (change(scholars[who], tests[from].short(), tests[to].short()) fails _)
+  expect is_allowed != (change(scholars[who], tests[from].name, tests[to].name) fails _)
   if is_allowed and to != from {
     tests[from].askers.retain(asker => asker != who)
     tests[to].askers.push(who)
@@ -171,7 +170,7 @@ fn check_trays(tests: [ModelTest], desk: TestClient) {
   }
 
   for test in tests {
-    opened = desk.send(Server.bench.test(test.pair().first, test.pair().second))
+    opened = open_test(desk, test.name)
     expect opened.test.askers.map(it => copy it.name) == test.askers.map(who => Text(names[who]))
     _ = check_fetched(tests, opened.to_fetch, fragments_of(test.pair()))
   }
@@ -195,14 +194,14 @@ test "statuses, credit, groups and trays match a plain model" with scenarios {
   seed = each(1..=6)
   play(() => {
     (desk, scholars) = (open_shelved_desk(5), names.map(name => joined(name)))
-    var rng = random.new(seed), tests = candidates.map(((one, other)) => ModelTest { one, other })
+    var rng = random.new(seed), tests = candidates.map(name => ModelTest { name })
     for turn in 0..120 {
       step(edit tests, edit rng, desk, scholars)
       change_step(edit tests, edit rng, scholars)
 
       // The model takes no notice of a note.
-      (one, other) = candidates[turn / 5 % candidates.size]
-      if turn % 5 == 0 { write_note(desk, one, other, "Flaking") }
+      test = candidates[turn / 5 % candidates.size]
+      if turn % 5 == 0 { write_note(desk, test, "Flaking") }
       for who, scholar in scholars { check_scholar(tests, scholar, who) }
       check_trays(tests, desk)
     }
