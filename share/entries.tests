@@ -1,4 +1,4 @@
-import /src/spellings { Spelling }
+import /src/helpers/spellings { Spelling }
 
 test "labels are read as they look, whatever spaces and marks are typed" (spelling: Spelling) {
   typed = "{spelling.mark()}a{spelling.space()}b{spelling.mark()}2,{spelling.mark()} e\u{301}"

@@ -9,18 +9,24 @@ import ../share/entries { Entry, Labels }
 import ../share/fragments { Place, Remarks }
 import ../share/places { SeenPiece }
 import ../share/results { Verdict }
-import ./account { joined, signed_in }
-import ./asking { ask, change, change_of, pair_of, proposal, withdraw_from, withdrawal }
-import ./cataloging { add_fragment, open_desk, plain_entry, relabel }
-import ./deciding { decide, make_join, seen_now, take_back }
-import ./history { write_note }
-import ./main { play }
-import ./moving { Desk, busy_desk, put_back_now, seen_for, take_out_now, take_over_now }
-import ./people { invite_and_withdraw, invited }
-import ./photos { add_photo }
-import ./catalog
+import ./asking
 import ./bench
 import ./benches
+import ./catalog
+import ./cataloging
+import ./deciding
+import ./history
+import ./main { play }
+import ./moving
+import ./people
+import ./helpers/accounts { invite_and_withdraw, invited, joined, signed_in }
+import ./helpers/catalog_entries { add_fragment, plain_entry, relabel }
+import ./helpers/decisions { decide, make_join, seen_now, take_back, write_note }
+import ./helpers/desks { Desk, busy_desk, open_desk }
+import ./helpers/moves { put_back_now, seen_for, take_out_now, take_over_now }
+import ./helpers/photographs { add_photo }
+import ./helpers/requests { ask, change, change_of, proposal, withdraw_from, withdrawal }
+import ./helpers/shorthand { pair_of }
 
 // This fails if a user can see or change what's another's, or use what's only for staff. It finds
 // each export by itself. What the app is meant to share is listed here.

@@ -1,67 +1,15 @@
-import calls { ExportCall }
-import test_tabs { BrowserTab, css, role }
+import calls
+import test_tabs { css }
 import server/scenarios { TestClient, kill, start }
-import ../share/entries { Entry, Labels }
-import ../share/fragments { Label }
-import ./account { joined }
 import ./bench
-import ./cataloging { open_desk, plain_entry }
-import ./deciding { decide, take_back }
 import ./main { play }
-import ./samples { sample_museum }
-
-// Tests write a test as "12A-3C", which is edge A of fragment 12 with edge C of fragment 3.
-pub fn edges_of(test: Str) -> (Edge, Edge) {
-  [one, other] = test.split('-').list() else panic("not two edges")
-  (edge_of(one), edge_of(other))
-}
-
-fn edge_of(written: Str) -> Edge {
-  split = written.size - 1
-  Edge {
-    fragment: written[..split].to_int() else panic("no id"),
-    label: Label.of(written[split..]) else panic("no label"),
-  }
-}
-
-pub fn pair_of(test: Str) -> Pair {
-  (one, other) = edges_of(test)
-  Pair.between(one, other) else panic("one fragment")
-}
-
-// The title "IM 1 edge C with IM 4 edge A" is "1C-4A".
-pub fn short(title: Str) -> Text {
-  title.replace("IM ", "").replace(" edge ", "").replace(" with ", "-")
-}
-
-pub fn proposal(test: Str, reason: Str = "") -> ExportCall<()> {
-  (one, other) = edges_of(test)
-  Server.asking.propose(one, other, Remarks.of(reason) else panic("too long"))
-}
-
-pub fn ask(scholar: TestClient, test: Str, reason: Str = "") {
-  scholar.send(proposal(test, reason))
-}
-
-pub fn withdrawal(test: Str) -> ExportCall<()> { Server.asking.withdraw(pair_of(test)) }
-
-pub fn withdraw_from(scholar: TestClient, test: Str) { scholar.send(withdrawal(test)) }
-
-pub fn change_of(from: Str, to: Str) -> ExportCall<()> {
-  (one, other) = edges_of(to)
-  Server.asking.change_edges(pair_of(from), one, other)
-}
-
-pub fn change(scholar: TestClient, from: Str, to: Str) { scholar.send(change_of(from, to)) }
-
-pub fn request_for(scholar: TestClient, test: Str) -> OwnRequest {
-  requests = scholar.send(Server.asking.mine())
-  requests.first_where(it => it.test.pair == pair_of(test)) else panic("not asked for")
-}
-
-pub fn statuses(scholar: TestClient, tests: [Str]) -> List<Status> {
-  tests.map(test => request_for(scholar, test).status)
-}
+import ./helpers/accounts { joined }
+import ./helpers/catalog_entries { every_test_of_two }
+import ./helpers/decisions { decide, take_back }
+import ./helpers/desks { open_desk }
+import ./helpers/pages { pick }
+import ./helpers/requests { ask, proposal, withdraw_from }
+import ./helpers/samples { sample_museum }
 
 fn titles(scholar: TestClient) -> List<Text> {
   scholar.send(Server.asking.mine()).map(request => request.test.title())
@@ -113,19 +61,6 @@ test "a request that's sent again after the server is killed is saved once" with
   })
 }
 
-const many_labels = "A B C D E F G H I J K L M N O P Q R S T U V W X"
-
-// Adds two fragments with as many edges as they can have, and returns the 576 tests between them.
-pub fn every_test_of_two(cataloger: TestClient) -> List<Text> {
-  for number in ["IM 1", "IM 2"] {
-    entry = Entry { ..plain_entry(number), labels: Labels { top: many_labels } }
-    _ = cataloger.send(Server.cataloging.add(entry))
-  }
-
-  labels = many_labels.words().list()
-  labels.flat_map(one => labels.map(other => Text("1{one}-2{other}")))
-}
-
 test "one scholar can't bury the desk by asking for everything" with scenarios {
   set_time_limit(5m)
   play(() => {
@@ -145,15 +80,6 @@ test "one scholar can't bury the desk by asking for everything" with scenarios {
 }
 
 // ## Through the page
-
-pub fn pick(tab: BrowserTab, field: Str, number: Str, label: Str) {
-  tab.type(field, number)
-  test_tabs.wait(1s)
-  tab.press_in(field, "enter")
-  tab.click(
-    css(`[aria-label="` + field + `'s edge"] [aria-label="` + "{number} edge {label}" + `"]`)
-  )
-}
 
 test "a scholar starts from a free edge, asks, and later withdraws" with scenarios, test_tabs {
   play(() => {

@@ -1,23 +1,17 @@
 import test_tabs { BrowserTab, becomes_true, css }
 import server/scenarios { TestClient }
-import ./account { joined }
-import ./asking { ask, edges_of, short }
-import ./cataloging { open_desk, open_shelved_desk, plain_entry }
-import ./deciding { decide, make_join, take_back }
+import ./cataloging
 import ./main { play }
-import ./samples { sample_museum }
-
-pub fn open_test(cataloger: TestClient, test: Str) -> OpenTest {
-  (one, other) = edges_of(test)
-  cataloger.send(Server.bench.test(one, other))
-}
+import ./helpers/accounts { joined, signed_in }
+import ./helpers/catalog_entries { plain_entry }
+import ./helpers/decisions { decide, make_join, on_tray, open_test, take_back }
+import ./helpers/desks { open_desk, open_shelved_desk }
+import ./helpers/pages { record_on }
+import ./helpers/requests { ask, request_for }
+import ./helpers/samples { sample_museum }
 
 fn tray_counts(cataloger: TestClient) -> List<Text> {
   cataloger.send(Server.bench.list(50)).trays.map(it => "{it.group.title()}: {it.test_count}")
-}
-
-pub fn on_tray(cataloger: TestClient, fragment: FragmentId) -> List<Text> {
-  cataloger.send(Server.bench.tray(fragment)).tests.map(it => short(it.test.title()))
 }
 
 test "a tray gathers the waiting tests of every piece in its group" with scenarios {
@@ -72,7 +66,7 @@ test "a tray dates from its earliest request, and is fragile if a piece to fetch
     scenarios.wait(1m)
     ask(ann, "1C-3A")
     tray = copy zainab.send(Server.bench.list(50)).trays[0]
-    expect tray.is_fragile and tray.since == asking.request_for(ann, "1B-2D").asked_at
+    expect tray.is_fragile and tray.since == request_for(ann, "1B-2D").asked_at
   })
 }
 
@@ -88,19 +82,6 @@ test "undoing a join isn't said to restore a request that another join rules out
 }
 
 // ## Through the page
-
-// The address of a test's own page.
-pub fn page_of(cataloger: TestClient, test: Str) -> Text {
-  "/desk/tests/{open_test(cataloger, test).test.test_code}"
-}
-
-// Records a result on the card that has this title.
-pub fn record_on(tab: BrowserTab, title: Str, verdict: Str, note: Str = "") {
-  card: Text = `article[aria-label="` + title + `"]`
-  tab.click(css("{card} label", text: verdict))
-  tab.type(css("{card} textarea"), note)
-  tab.click(css("{card} button.primary"))
-}
 
 test "a cataloger works through a tray, and a join clears its rival" with scenarios, test_tabs {
   play(() => {
@@ -192,9 +173,9 @@ test "a cataloger whose join is overtaken by a rival is told so" with scenarios,
     tab = museum.zainab.open_tab("/desk/trays/1")
     tab.set_network(:late_request(2s))
     record_on(tab, "IM 124517 edge B with IM 124560 edge A", "Join")
-    decide(account.signed_in("admin"), "2B-5A", :join)
+    decide(signed_in("admin"), "2B-5A", :join)
     expect becomes_true(15s, () => tab.has_text(css("body"), "Its status is now “Ruled out”."))
-    expect asking.request_for(museum.tom, "2B-6A").status is :ruled_out
+    expect request_for(museum.tom, "2B-6A").status is :ruled_out
   })
 }
 

@@ -5,19 +5,19 @@ import random
 import server/scenarios { TestClient }
 import ../share/fragments { FragmentId }
 import ../share/pairs { Pair }
-import ../share/results { Verdict }
 import ../share/places { Errand, SeenPiece }
-import ./account { joined }
-import ./asking { ask, change, withdraw_from }
+import ../share/results { Verdict }
 import ./bench { Fetch }
 import ./benches
-import ./cataloging { open_shelved_desk }
-import ./deciding { decide, take_back }
-import ./main { play }
-import ./moving { seen_for }
-import ./people { invited }
-import ./trays { ModelTest, model_group, model_status, model_waiting, siblings }
 import ./history
+import ./main { play }
+import ./moving
+import ./helpers/accounts { invited, joined }
+import ./helpers/decisions { decide, take_back }
+import ./helpers/desks { open_shelved_desk }
+import ./helpers/model { ModelTest, ends_of, model_group, model_status, model_waiting, siblings }
+import ./helpers/moves { seen_for }
+import ./helpers/requests { ask, change, withdraw_from }
 
 const piece_count = 6
 
@@ -51,8 +51,6 @@ fn Model.pieces_for(self, errand: Errand) -> List<FragmentId> {
 
   Set.of(named.flat_map(id => model_group(@tests, id))).keys().sorted()
 }
-
-fn ends_of(pair: Pair) -> List<FragmentId> { [pair.first.fragment, pair.second.fragment] }
 
 // Asks for, withdraws, decides or undoes one test.
 fn change_test(edit model: Model, edit rng: random.Rng, desk: TestClient, scholar: TestClient) {

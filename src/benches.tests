@@ -1,38 +1,21 @@
 // The ticket's cases, through the page. moving.tests has those that need no bench's page.
 import test_tabs { BrowserTab, becomes_true, css }
 import server/scenarios { TestClient, kill, start }
-import ./account { signed_in }
-import ./asking { ask, short, withdraw_from }
-import ./bench { page_of, record_on }
-import ./cataloging { open_shelved_desk }
-import ./deciding { decide, make_join, take_back }
-import ./history { write_note }
+import ./history
 import ./main { play }
-import ./moving {
-  Desk, busy_desk, desk_with_tray_out, empty_desk, expect_pieces_first, holders, move_counts,
-  put_back_now, take_out_now, take_over_now, trips,
-}
 import ./people
-
-pub fn open_bench(cataloger: TestClient) -> BrowserTab {
-  tab = cataloger.open_tab("/desk")
-  tab.click("My bench")
-  tab
-}
+import ./helpers/accounts { signed_in }
+import ./helpers/decisions { decide, make_join, take_back, write_note }
+import ./helpers/desks { Desk, busy_desk, desk_with_tray_out, empty_desk, open_shelved_desk }
+import ./helpers/moves { holders, move_counts, put_back_now, take_out_now, trips }
+import ./helpers/pages { expect_pieces_first, needs, open_bench, page_of, ready, record_on }
+import ./helpers/requests { ask, withdraw_from }
 
 const numbers = "li > div > a"
 
 fn pieces(tab: BrowserTab) -> Text { tab.texts(css(".pieces {numbers}")).join(", ") }
 
 fn waiting(tab: BrowserTab) -> List<Text> { tab.texts(css(".pieces .waiting")) }
-
-pub fn ready(tab: BrowserTab) -> Text {
-  tab.texts(css(".ready .test h2")).map(title => short(title)).join(" ")
-}
-
-pub fn needs(tab: BrowserTab) -> Text {
-  tab.texts(css(".need > .row h3")).map(title => short(title)).join(" ")
-}
 
 fn listed_benches(cataloger: TestClient) -> List<Text> {
   cataloger.open_tab("/desk").texts(css(".benches li"))

@@ -1,12 +1,14 @@
 import test_tabs { css }
 import server/scenarios { TestClient, anonymous }
 import ../share/fragments { Genre, Period, Place, Remarks }
-import ./account { joined, signed_in }
-import ./asking { ask }
-import ./cataloging { open_desk, plain_entry }
-import ./deciding { decide, make_join }
+import ./cataloging
 import ./main { play }
-import ./samples { sample_museum }
+import ./helpers/accounts { joined, signed_in }
+import ./helpers/catalog_entries { plain_entry }
+import ./helpers/decisions { decide, make_join }
+import ./helpers/desks { open_desk }
+import ./helpers/requests { ask }
+import ./helpers/samples { sample_museum }
 
 fn add_three(cataloger: TestClient) {
   add(cataloger, "IM 100", :ur_iii, :legal, "Nippur", "Sale of a field")

@@ -3,16 +3,22 @@ import tasks
 import test_tabs { BrowserTab, becomes_true, css }
 import extra/data_table { Query }
 import server/scenarios { TestClient, kill, start }
-import ./account { joined }
-import ./asking { ask, change, change_of, every_test_of_two, request_for, short, withdraw_from }
-import ./bench { on_tray, open_test }
-import ./benches { needs, open_bench, ready }
-import ./cataloging { open_desk }
-import ./deciding { decide, make_join, never_moved, seen_now, take_back }
+import ./asking
+import ./bench
+import ./deciding
 import ./history
 import ./main { play }
-import ./moving { take_out_now }
 import ./register
+import ./helpers/accounts { joined }
+import ./helpers/catalog_entries { every_test_of_two }
+import ./helpers/decisions {
+  decide, make_join, never_moved, on_tray, open_test, seen_now, take_back,
+}
+import ./helpers/desks { open_desk }
+import ./helpers/moves { take_out_now }
+import ./helpers/pages { needs, open_bench, ready }
+import ./helpers/requests { ask, change, change_of, request_for, withdraw_from }
+import ./helpers/shorthand { short }
 
 fn requests_of(scholar: TestClient) -> List<Text> {
   scholar.send(Server.asking.mine()).map(it => "{short(it.test.title())} {it.status.name}")

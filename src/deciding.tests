@@ -1,36 +1,15 @@
 import tasks
-import server/scenarios { TestClient }
+import server/scenarios
 import ../share/entries { Labels }
-import ./account { joined }
-import ./asking { ask, pair_of, request_for, statuses, withdraw_from }
-import ./bench { open_test }
-import ./cataloging { open_desk, relabel }
-import ./history { write_note }
 import ./main { play }
-import ./moving {
-  Desk, busy_desk, desk_with_tray_out, holders, move_counts, seen_for, take_out_now,
-}
-
-// Decides on a test as the cataloger would see it now.
-pub fn decide(cataloger: TestClient, test: Str, verdict: Verdict, note: Remarks = "") {
-  card = open_test(cataloger, test).test
-  cataloger.send(Server.deciding.record(Seen.of(card.standing), card.edge_revisions, verdict, note))
-}
-
-pub const never_moved = EdgeRevisions { first: 0, second: 0 }
-
-pub fn make_join(cataloger: TestClient, asker: TestClient, test: Str) {
-  ask(asker, test)
-  decide(cataloger, test, :join)
-}
-
-pub fn take_back(cataloger: TestClient, test: Str) {
-  cataloger.send(Server.deciding.undo(seen_now(cataloger, test), "The lines don't run on."))
-}
-
-pub fn seen_now(cataloger: TestClient, test: Str) -> Seen<Standing> {
-  Seen.of(open_test(cataloger, test).test.standing)
-}
+import ./moving
+import ./helpers/accounts { joined }
+import ./helpers/catalog_entries { relabel }
+import ./helpers/decisions { decide, make_join, never_moved, seen_now, take_back, write_note }
+import ./helpers/desks { Desk, busy_desk, desk_with_tray_out, open_desk }
+import ./helpers/moves { holders, move_counts, seen_for, take_out_now }
+import ./helpers/requests { ask, request_for, statuses, withdraw_from }
+import ./helpers/shorthand { pair_of }
 
 test "a join rules out the other requests for its edges, and undoing it restores them"
     with scenarios {

@@ -1,14 +1,16 @@
 import tasks
 import test_tabs { css }
 import server/scenarios { TestClient, kill, start }
-import ./bench { open_test, record_on }
+import ./bench
+import ./deciding
 import ./main { play }
-import ./samples { sample_museum }
-import ./account { joined }
-import ./asking { ask, pair_of, statuses }
-import ./cataloging { open_desk }
-import ./deciding { decide, make_join, never_moved, seen_now }
-import ./people { invited }
+import ./helpers/accounts { invited, joined }
+import ./helpers/decisions { decide, never_moved, open_test, seen_now, write_note }
+import ./helpers/desks { open_desk }
+import ./helpers/pages { record_on }
+import ./helpers/requests { ask, request_for, statuses }
+import ./helpers/samples { sample_museum }
+import ./helpers/shorthand { pair_of }
 
 test "a join is undone with a reason, and the request that it ruled out is waiting again"
     with scenarios, test_tabs {
@@ -27,7 +29,7 @@ test "a join is undone with a reason, and the request that it ruled out is waiti
 
     kill()
     start([])
-    expect asking.request_for(museum.tom, "1A-9C").status is :waiting
+    expect request_for(museum.tom, "1A-9C").status is :waiting
   })
 }
 
@@ -66,10 +68,6 @@ test "the log has every result, newest first, and finds a note" with scenarios, 
 }
 
 // ## A note by itself
-
-pub fn write_note(cataloger: TestClient, test: Str, note: Remarks) {
-  cataloger.send(Server.history.add_note(pair_of(test), note))
-}
 
 fn history_of(cataloger: TestClient, test: Str) -> List<LogLine> {
   open_test(cataloger, test).history

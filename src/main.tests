@@ -1,7 +1,7 @@
-// Scenes run the real main on a simulated network, disk and clock. catalog.tests has examples.
+// Scenes run the real main on a simulated network, disk and clock. helpers/ has what they share.
 import server/scenarios
-import ./account { joined }         // so that stet eval has it
-import ./samples { sample_museum }  // for the same reason
+import ./helpers/accounts { joined }        // so that stet eval has it
+import ./helpers/samples { sample_museum }  // for the same reason
 
 // Starts the server and runs a scene. Put any settings that the server needs here, as in "LIMIT=5".
 pub fn play(scene: fn()) {

@@ -1,4 +1,4 @@
-// A result for an edge that a correction has moved while its card was open.
+// Corrections that move an edge, after it has been tried or while its card is open.
 import calls { Edit }
 import random
 import tasks
@@ -6,14 +6,132 @@ import test_tabs { BrowserTab, css }
 import server/scenarios { TestClient }
 import ../share/entries { Entry, Labels }
 import ../share/results { Verdict }
-import ./account { joined }
-import ./asking { ask, request_for, withdraw_from }
-import ./benches { open_bench }
-import ./cataloging { Sides, add_fragment, labels_of, relabel, shuffle_one, stays_put }
-import ./deciding { never_moved, seen_now }
+import ./cataloging
+import ./deciding
 import ./history
 import ./main { play }
-import ./moving { Desk, empty_desk, take_out_now }
+import ./helpers/accounts { joined }
+import ./helpers/catalog_entries { add_fragment, plain_entry, relabel }
+import ./helpers/decisions { decide, make_join, never_moved, seen_now, take_back, write_note }
+import ./helpers/desks { Desk, empty_desk, open_desk }
+import ./helpers/moves { take_out_now }
+import ./helpers/pages { open_bench }
+import ./helpers/requests { ask, request_for, withdraw_from }
+
+// The labels on the top, the right, the bottom and the left, a letter each.
+type Sides = List<Text>
+
+// Takes a label off, and usually puts it back anywhere. Requests name A, B and C, so those stay.
+fn shuffle_one(edit sides: Sides, edit rng: random.Rng) {
+  label = ["A", "B", "C", "D", "E"][rng.below(5)]
+  for edit side in sides { side = side.replace(label, "") }
+  if label is "D" | "E" and rng.below(3) == 0 { return }
+  edit side = sides[[0, 0, 0, 1, 2, 3][rng.below(6)]]
+  at = rng.below(side.size + 1)
+  side = "{side[..at]}{label}{side[at..]}"
+}
+
+// A plain model. Of the labels that stay on its side, it does, and has the same ones before it.
+fn stays_put(label: Char, before: Sides, after: Sides) -> Bool {
+  var is_same = false
+  for i, side in before {
+    was = side.chars.list().filter(it => after[i].contains("{it}"))
+    now = after[i].chars.list().filter(it => side.contains("{it}"))
+    if was.find(label) is some(from) and now.find(label) is some(to) {
+      is_same = was[..from].sorted() == now[..to].sorted()
+    }
+  }
+
+  is_same
+}
+
+fn labels_of(sides: Sides) -> Labels {
+  typed = sides.map(side => side.chars.list().map(it => "{it}").join(", "))
+  Labels { top: typed[0], right: typed[1], bottom: typed[2], left: typed[3] }
+}
+
+// ## Moving an edge that has been tried
+
+test "a joined edge can't be moved until its join is undone" with scenarios, test_tabs {
+  play(() => {
+    zainab = open_desk(2)
+    make_join(zainab, joined("ann"), "1B-2D")
+    tab = zainab.open_tab("/fragments/1/edit")
+    tab.type("Top", "B")
+    tab.type("Right", "A")
+    tab.type("Description", "Relabeled")
+    tab.click("Save")
+    expect zainab.send(Server.cataloging.entry(1)) == plain_entry("IM 1")
+    expect tab.is_visible(correction_refusal("B", "IM 1 edge B with IM 2 edge D"))
+
+    take_back(zainab, "1B-2D")
+    tab.click("Save")
+    saved = zainab.send(Server.cataloging.entry(1))
+    expect saved.labels == Labels { top: "B", right: "A", bottom: "C", left: "D" }
+    expect saved.details.description == "Relabeled"
+  })
+}
+
+test "a tried edge keeps its order on its side, and other labels come and go" with scenarios {
+  play(() => {
+    zainab = open_desk(9)
+    _ = relabel(zainab, 9, Labels { top: "A, B" })
+    ask(joined("ann"), "9A-8C")
+    decide(zainab, "9A-8C", :uncertain)
+    expect relabel(zainab, 9, Labels { top: "B, A" }) fails e
+      and e.message == correction_refusal("A", "IM 8 edge C with IM 9 edge A")
+    for labels in [Labels { top: "E, A, B" }, Labels { top: "E, A", left: "B" }] {
+      expect relabel(zainab, 9, labels) == labels
+    }
+  })
+}
+
+test "a correction is refused just when it moves an edge that has a result" with scenarios {
+  set_time_limit(5m)
+  verdict = each(Verdict.all)
+  play(() => {
+    (zainab, ann) = (open_desk(4), joined("ann"))
+    for test in ["1A-2A", "2B-3A", "2C-3C", "2C-4C"] { ask(ann, test) }
+
+    // Edge A has the verdict, and B an uncertain test that's since been ruled out. C has no result.
+    decide(zainab, "1A-2A", verdict)
+    decide(zainab, "2B-3A", :uncertain)
+    make_join(zainab, ann, "3A-4A")
+    decide(zainab, "2C-3C", :join)
+    take_back(zainab, "2C-3C")
+    write_note(zainab, "2C-4C", "Dusty")
+
+    var sides: Sides = ["A", "B", "C", "D"]
+    var rng = random.new(Int(verdict)), accepted = 0
+    for _ in 0..300 {
+      var next = copy sides
+      for _ in 0..=rng.below(3) { shuffle_one(edit next, edit rng) }
+      (a_stays, b_stays) = (stays_put('A', sides, next), stays_put('B', sides, next))
+      if a_stays and b_stays {
+        _ = relabel(zainab, 2, labels_of(next))
+        (sides, accepted) = (next, accepted + 1)
+      } else {
+        expect relabel(zainab, 2, labels_of(next)) fails e
+          and e.message
+            == if a_stays {
+              correction_refusal("B", "IM 2 edge B with IM 3 edge A")
+            } else {
+              correction_refusal("A", "IM 1 edge A with IM 2 edge A")
+            }
+      }
+
+      expect zainab.send(Server.cataloging.entry(2)).labels == labels_of(sides)
+    }
+
+    expect 50 < accepted < 250
+  })
+}
+
+fn correction_refusal(label: Str, test: Str) -> Text {
+  "Edge {label} has been tried, so it can't be moved. First undo the result of {test}."
+}
+
+// ## Moving an edge while its card is open
 
 type Screen = tray | bench | own_page
 

@@ -1,85 +1,16 @@
 import tasks
-import test_tabs { BrowserTab, becomes_true, css }
-import server/scenarios { TestClient }
-import ./account { joined, signed_in }
-import ./asking { ask, pair_of, withdraw_from }
-import ./bench { Fetch, page_of, record_on }
-import ./cataloging { open_shelved_desk }
-import ./deciding { decide, make_join, take_back }
-import ./history { write_note }
+import test_tabs { becomes_true, css }
+import server/scenarios
 import ./main { play }
-import ./people { invited }
-
-pub data Desk { zainab: TestClient, omar: TestClient, ann: TestClient }
-
-// IM 1 to IM 8 are in the store, and only IM 5 is fragile.
-pub fn empty_desk() -> Desk {
-  Desk { zainab: open_shelved_desk(8), omar: invited("omar", :cataloger).0, ann: joined("ann") }
+import ./helpers/accounts { signed_in }
+import ./helpers/decisions { decide, take_back, write_note }
+import ./helpers/desks { Desk, busy_desk, desk_with_tray_out, empty_desk }
+import ./helpers/moves {
+  holders, move_counts, put_back_now, seen_for, take_out_now, take_over_now, trips,
 }
-
-// The tray for IM 1 fetches IM 1 to IM 5, of which the last two are joined.
-pub fn busy_desk() -> Desk {
-  desk = empty_desk()
-  make_join(desk.zainab, desk.ann, "4B-5D")
-  for test in ["1C-4A", "1A-2C", "1B-3D", "5B-6D", "2B-3A"] { ask(desk.ann, test) }
-
-  desk
-}
-
-// The same, once Zainab has taken that tray out.
-pub fn desk_with_tray_out() -> Desk {
-  desk = busy_desk()
-  take_out_now(desk.zainab, :tray(1))
-  desk
-}
-
-fn listed_for(cataloger: TestClient, errand: Errand) -> List<Fetch> {
-  match errand {
-    :tray(id) => cataloger.send(Server.bench.tray(id)).to_fetch
-    :test(pair) => cataloger.send(Server.bench.test(pair.first, pair.second)).to_fetch
-    :group(id) => {
-      tray = cataloger.send(Server.bench.tray(id))
-      tray.to_fetch.filter(it => tray.group.has(it.id))
-    }
-  }
-}
-
-// What a fresh screen would show.
-pub fn seen_for(cataloger: TestClient, errand: Errand) -> List<SeenPiece> {
-  listed_for(cataloger, errand)
-    .map(it => SeenPiece { id: it.id, move_count: it.location.move_count })
-}
-
-pub fn take_out_now(cataloger: TestClient, errand: Errand) {
-  cataloger.send(Server.moving.take_out(errand, seen_for(cataloger, errand)))
-}
-
-pub fn take_over_now(cataloger: TestClient, id: FragmentId) {
-  cataloger.send(Server.moving.take_over(id, seen_for(cataloger, :group(id))))
-}
-
-pub fn put_back_now(cataloger: TestClient, id: FragmentId) {
-  waiting_count = cataloger.send(Server.bench.tray(id)).tests.size
-  cataloger.send(Server.moving.put_back(id, seen_for(cataloger, :group(id)), waiting_count))
-}
-
-fn locations(cataloger: TestClient) -> List<places.Location> {
-  List.filled_by(8, i => cataloger.send(Server.history.file(i + 1)).location)
-}
-
-// For IM 1 to IM 8, the initial of whoever has it, or a dash for the store.
-pub fn holders(cataloger: TestClient) -> Text {
-  locations(cataloger).map(it => Text(it.bench?.name.first_chars(1) else "-")).join("")
-}
-
-// A digit for each of IM 1 to IM 8.
-pub fn trips(cataloger: TestClient) -> Text {
-  locations(cataloger).map(it => "{it.trips}").join("")
-}
-
-pub fn move_counts(cataloger: TestClient) -> Text {
-  List.filled_by(8, i => "{cataloger.send(Server.history.file(i + 1)).moves.size}").join("")
-}
+import ./helpers/pages { expect_pieces_first, page_of, record_on }
+import ./helpers/requests { ask, withdraw_from }
+import ./helpers/shorthand { pair_of }
 
 test "taking out brings whole groups, and leaves those that I have" with scenarios {
   play(() => {
@@ -318,16 +249,4 @@ test "a tray's pieces and notes come before its tests on a phone, and beside the
     write_note(zainab, "1C-4A", "Flaking")
     expect_pieces_first(zainab.open_tab("/desk/trays/1"))
   })
-}
-
-pub fn expect_pieces_first(tab: BrowserTab) {
-  tab.resize(390, 800)
-  first_test = tab.bounding_boxes(css(".test"))[0]
-  expect tab.bounding_boxes(css(".pieces-first > :first-child :is(.fetch, .log)"))
-    .all(box => box.y + box.height <= first_test.y)
-  expect tab.bounding_box(css(".log")).y < first_test.y
-    and not tab.overflows_horizontally(css("main"))
-
-  tab.resize(1200, 800)
-  expect tab.bounding_box(css(".log")).x > tab.bounding_boxes(css(".test"))[0].x
 }

@@ -2,18 +2,19 @@
 import json
 import test_tabs { BrowserTab, css, open_tab }
 import server/scenarios { TestClient, anonymous, checkpoint }
-import ./account { joined, mailed_code, signed_in }
-import ./asking { ask, request_for }
-import ./bench { page_of }
 import ./benches
-import ./cataloging { open_desk }
-import ./deciding { decide, make_join, seen_now }
+import ./deciding
 import ./history
 import ./main { play }
-import ./moving { take_out_now }
 import ./people
 import ./reset
-import ./spellings { Spelling }
+import ./helpers/accounts { joined, mailed_code, signed_in }
+import ./helpers/decisions { decide, make_join, seen_now }
+import ./helpers/desks { open_desk }
+import ./helpers/moves { take_out_now }
+import ./helpers/pages { page_of }
+import ./helpers/requests { ask, request_for }
+import ./helpers/spellings { Spelling }
 
 const no_name = "Enter a name of up to 100 characters."
 

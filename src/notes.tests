@@ -2,14 +2,13 @@
 import test_tabs { BrowserTab, becomes_true, css }
 import server/scenarios { TestClient }
 import ../share/results { Verdict }
-import ./account { joined, signed_in }
-import ./asking { ask, request_for, withdraw_from }
-import ./bench { page_of, record_on }
-import ./cataloging { open_desk }
-import ./deciding { decide, make_join, take_back }
-import ./history { write_note }
+import ./bench
 import ./main { play }
-import ./people { invited }
+import ./helpers/accounts { invited, joined, signed_in }
+import ./helpers/decisions { decide, make_join, take_back, write_note }
+import ./helpers/desks { open_desk }
+import ./helpers/pages { page_of, record_on }
+import ./helpers/requests { ask, request_for, withdraw_from }
 
 const title = "IM 7 edge A with IM 8 edge C"
 const flake = "A flake came off IM 8"

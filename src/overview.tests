@@ -1,11 +1,11 @@
 import test_tabs { css }
 import server/scenarios { TestClient }
-import ./account { joined }
-import ./asking { ask }
-import ./cataloging { open_desk }
-import ./deciding { decide, make_join, take_back }
 import ./main { play }
-import ./samples { sample_museum }
+import ./helpers/accounts { joined }
+import ./helpers/decisions { decide, make_join, take_back }
+import ./helpers/desks { open_desk }
+import ./helpers/requests { ask }
+import ./helpers/samples { sample_museum }
 
 fn group_titles(reader: TestClient, page: Int = 1) -> List<Text> {
   reader.send(Server.overview.get(page)).groups.map(group => group.title())

@@ -1,41 +1,16 @@
 import tasks
-import test_tabs { css, open_tab }
+import test_tabs { css }
 import server/scenarios { TestClient, anonymous, checkpoint }
-import ./account { joined, mailed_code, signed_in }
-import ./cataloging { open_desk }
-import ./deciding { make_join }
-import ./overview
+import ./account
 import ./main { play }
+import ./overview
 import ./people
 import ./reset
-import ./roles { Role }
-
-// Returns someone whom the admin has invited, and their account's id.
-pub fn invited(name: Str, role: Role = :scholar) -> (TestClient, Text) {
-  admin = signed_in("admin")
-  accept(invitation_code(admin, name, role))
-  (signed_in(name), id_of(admin, name))
+import ./helpers/accounts {
+  accept, id_of, invitation_code, invited, joined, mailed_code, signed_in,
 }
-
-fn invitation_code(staff: TestClient, name: Str, role: Role = :scholar) -> Text {
-  since = checkpoint()
-  staff.send(Server.people.invite(name, "{name}@example.com", role))
-  mailed_code(name, since)
-}
-
-pub fn invite_and_withdraw(staff: TestClient, name: Str) {
-  _ = invitation_code(staff, name)
-  staff.send(Server.people.withdraw(id_of(staff, name)))
-}
-
-fn accept(code: Str) {
-  anonymous().send(Server.reset.set_password(code, "a-password"))
-}
-
-fn id_of(staff: TestClient, name: Str) -> Text {
-  everyone = staff.send(Server.people.list())
-  copy (everyone.first_where(it => it.email == "{name}@example.com") else panic("not listed")).id
-}
+import ./helpers/decisions { make_join }
+import ./helpers/desks { open_desk }
 
 test "an admin invites someone as a cataloger, demotes them, and disables them"
     with scenarios, test_tabs {

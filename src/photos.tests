@@ -1,34 +1,14 @@
 import codec
 import test_tabs { css }
-import server/scenarios { TestClient, anonymous }
-import ./account { joined }
-import ./asking { pick }
-import ./cataloging { open_desk }
-import ./main { play }
-import ./pictures {
-  Annotated, Format, clay_jpeg, large_png, png_chunk, progressive_jpeg, with_bit_flipped,
-}
+import server/scenarios { anonymous }
 import ./catalog
-
-fn one_pixel() -> List<u8> {
-  codec.from_base64(
-    "iVBORw0KGgoAAAANSUhEUgAAAAEAAAABCAYAAAAfFcSJAAAADUlEQVR42mNk+M9QDwADhgGAWjR9awAAAABJRU5ErkJggg=="
-  ) else never
-}
-
-pub fn add_photo(
-  sender: TestClient,
-  id: FragmentId,
-  bytes: [u8] = one_pixel(),
-  name: Str = "obverse.png",
-) {
-  photo: PhotoUpload = calls.Upload {
-    client_file_name: name,
-    client_content_type: "image/png",
-    bytes,
-  }
-
-  sender.send(Server.photos.set(id, photo))
+import ./main { play }
+import ./helpers/accounts { joined }
+import ./helpers/desks { open_desk }
+import ./helpers/pages { pick }
+import ./helpers/photographs {
+  Annotated, Format, add_photo, clay_jpeg, large_png, one_pixel, png_chunk, progressive_jpeg,
+  with_bit_flipped,
 }
 
 test "only a cataloger adds a photograph, and only those who are signed in see it" with scenarios {

@@ -1,10 +1,10 @@
 import test_tabs { css }
 import extra/data_table { Query }
 import server/scenarios
-import ./main { play }
 import ./catalog
 import ./history
-import ./samples { sample_museum }
+import ./main { play }
+import ./helpers/samples { sample_museum }
 
 test "the desk's list has every test once, and finds those that are ruled out"
     with scenarios, test_tabs {

@@ -2,13 +2,13 @@
 import test_tabs { BrowserTab, css, open_tab }
 import unicode
 import server/scenarios
-import ./account { joined, sign_in_by_form }
-import ./asking { ask, pick }
-import ./cataloging { open_desk }
-import ./deciding { make_join }
-import ./history { write_note }
 import ./main { play }
-import ./moving { take_out_now }
+import ./helpers/accounts { joined, sign_in_by_form }
+import ./helpers/decisions { make_join, write_note }
+import ./helpers/desks { open_desk }
+import ./helpers/moves { take_out_now }
+import ./helpers/pages { pick }
+import ./helpers/requests { ask }
 
 fn sit_down(name: Str) -> BrowserTab {
   tab = open_tab("/account")

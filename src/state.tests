@@ -2,8 +2,8 @@
 // rule were weakened or removed. Two of the invariants can only be broken by the rows that a server
 // starts with, and the proof of `State.is_valid` fails without them.
 import ../share/fragments { BrokenEdge, MuseumNumber }
-import ./asking { pair_of }
-import ./spellings { Spelling }
+import ./helpers/shorthand { pair_of }
+import ./helpers/spellings { Spelling }
 
 fn fragment_numbered(number: MuseumNumber) -> Fragment {
   edges: BrokenEdges = [

@@ -1,4 +1,4 @@
-import ./asking { pair_of }
+import ./helpers/shorthand { pair_of }
 
 test "a code gives its pair back, and only with its key" (ids: (u32, u32), labels: (Label, Label)) {
   pair = Pair.between(

@@ -2,14 +2,16 @@
 // what the desk and the scholars are sent with a slow model that's written straight from the brief.
 import random
 import server/scenarios { TestClient }
-import ../share/results { Status, Verdict }
-import ./account { joined }
-import ./asking { ask, change, pair_of, withdraw_from }
-import ./bench { open_test }
-import ./cataloging { open_shelved_desk }
-import ./deciding { decide, take_back }
+import ../share/results { Verdict }
+import ./asking
+import ./bench
+import ./history
 import ./main { play }
-import ./history { write_note }
+import ./helpers/accounts { joined }
+import ./helpers/decisions { decide, open_test, take_back, write_note }
+import ./helpers/desks { open_shelved_desk }
+import ./helpers/model { ModelTest, ends_of, model_group, model_status, model_waiting, siblings }
+import ./helpers/requests { ask, change, withdraw_from }
 
 // Few edges, so that the tests often compete for one, and enough to make a ring.
 const candidates: List<Str> = [
@@ -18,37 +20,6 @@ const candidates: List<Str> = [
 ]
 
 const names = ["ann", "bo", "cy"]
-
-pub data ModelTest { name: Text, askers: List<Int> = [], verdict: Verdict? = none }
-
-pub fn ModelTest.pair(self) -> Pair { pair_of(@name) }
-
-fn ModelTest.edges(self) -> List<Text> { @name.split('-').list().map(edge => Text(edge)) }
-
-pub fn model_status(tests: [ModelTest], test: ModelTest) -> Status {
-  if test.verdict == :join { return :joined }
-  if test.verdict == :mismatch { return :mismatch }
-  taken = tests.filter(it => it.verdict == :join).flat_map(it => it.edges())
-  if test.edges().any(edge => taken.has(edge)) { return :ruled_out }
-  if test.verdict == :uncertain { :uncertain } else { :waiting }
-}
-
-pub fn model_group(tests: [ModelTest], start: FragmentId) -> List<FragmentId> {
-  var group: List<FragmentId> = [start]
-  for _ in tests {
-    for test in tests {
-      ends = [test.pair().first.fragment, test.pair().second.fragment]
-      if test.verdict == :join and ends.any(id => group.has(id)) { group.extend(ends) }
-    }
-  }
-
-  Set.of(group).keys().sorted()
-}
-
-pub fn model_waiting(tests: [ModelTest]) -> List<Pair> {
-  waiting = tests.filter(it => not it.askers.is_empty() and model_status(tests, it) is :waiting)
-  waiting.map(it => it.pair()).sorted()
-}
 
 // How many other requests a join of this pair would rule out.
 fn model_rivals(tests: [ModelTest], pair: Pair) -> Int {
@@ -99,12 +70,6 @@ fn step(
   }
 }
 
-// The tests that are of the same two fragments as this one, which is among them.
-pub fn siblings(tests: [ModelTest], at: Int) -> List<Int> {
-  ends = fragments_of(tests[at].pair())
-  List.filled_by(tests.size, i => Int(i)).filter(i => fragments_of(tests[i].pair()) == ends)
-}
-
 // Tries to change a request's edges, mostly to others of the same fragments.
 fn change_step(edit tests: List<ModelTest>, edit rng: random.Rng, scholars: [TestClient]) {
   (from, who) = (rng.below(tests.size), rng.below(scholars.size))
@@ -136,19 +101,18 @@ fn check_trays(tests: [ModelTest], desk: TestClient) {
   waiting = model_waiting(tests)
   listed = desk.send(Server.bench.list(50)).trays
   for pair in waiting {
-    expect listed.any(it => fragments_of(pair).any(id => it.group.has(id)))
+    expect listed.any(it => ends_of(pair).any(id => it.group.has(id)))
   }
 
   // No tray is listed if another that's listed has all of its tests.
-  contents =
-    listed.map(it => waiting.filter(pair => fragments_of(pair).any(id => it.group.has(id))))
+  contents = listed.map(it => waiting.filter(pair => ends_of(pair).any(id => it.group.has(id))))
   for own in contents {
     expect not own.is_empty() and contents.count(other => own.all(pair => other.has(pair))) == 1
   }
 
   for fragment in 1..=5 {
     (tray, group) = (desk.send(Server.bench.tray(fragment)), model_group(tests, fragment))
-    expected = waiting.filter(pair => fragments_of(pair).any(id => group.has(id)))
+    expected = waiting.filter(pair => ends_of(pair).any(id => group.has(id)))
     expect tray.group.pieces.map(piece => piece.id) == group
     expect tray.tests.map(it => it.test.pair).sorted() == expected
     for shown in tray.tests {
@@ -157,7 +121,7 @@ fn check_trays(tests: [ModelTest], desk: TestClient) {
 
     expect listed.all(it => not it.group.has(fragment) or it.test_count == expected.size)
 
-    lifted = check_fetched(tests, tray.to_fetch, [fragment] + expected.flat_map(fragments_of))
+    lifted = check_fetched(tests, tray.to_fetch, [fragment] + expected.flat_map(ends_of))
     for card in listed.filter(it => it.group.has(fragment)) {
       expect card.fetch_count == lifted.size and card.is_fragile == lifted.has(5)
     }
@@ -172,7 +136,7 @@ fn check_trays(tests: [ModelTest], desk: TestClient) {
   for test in tests {
     opened = open_test(desk, test.name)
     expect opened.test.askers.map(it => copy it.name) == test.askers.map(who => Text(names[who]))
-    _ = check_fetched(tests, opened.to_fetch, fragments_of(test.pair()))
+    _ = check_fetched(tests, opened.to_fetch, ends_of(test.pair()))
   }
 }
 

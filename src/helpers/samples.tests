@@ -1,11 +1,12 @@
 // An invented collection, for the scenes that use the page, and for screenshots.
 import server/scenarios { TestClient, wait }
-import ../share/entries { Entry, Labels }
-import ../share/fragments { Details, Genre, MuseumNumber, Period, Place, Remarks }
-import ./account { joined }
-import ./asking { ask }
-import ./cataloging { open_desk }
-import ./deciding { decide, make_join }
+import ../../share/entries { Entry, Labels }
+import ../../share/fragments { Details, MuseumNumber, Remarks }
+import ../cataloging
+import ./accounts { joined }
+import ./decisions { decide, make_join }
+import ./desks { open_desk }
+import ./requests { ask }
 
 // Zainab is the cataloger.
 pub data Museum { zainab: TestClient, layla: TestClient, tom: TestClient }
