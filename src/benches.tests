@@ -8,7 +8,9 @@ import ./helpers/accounts { signed_in }
 import ./helpers/decisions { decide, make_join, take_back, write_note }
 import ./helpers/desks { Desk, busy_desk, desk_with_tray_out, empty_desk, open_shelved_desk }
 import ./helpers/moves { holders, move_counts, put_back_now, take_out_now, trips }
-import ./helpers/pages { expect_pieces_first, needs, open_bench, page_of, ready, record_on }
+import ./helpers/pages {
+  expect_pieces_first, needs, on_card, open_bench, page_of, ready, record_on, save_note_on,
+}
 import ./helpers/requests { ask, withdraw_from }
 
 const numbers = "li > div > a"
@@ -76,8 +78,8 @@ test "a note outlasts a colleague's taking its piece over" with scenarios, test_
   play(() => {
     Desk { zainab, omar, .. } = desk_with_tray_out()
     (hers, his) = (open_bench(zainab), omar.open_tab(page_of(omar, "5B-6D")))
-    card = `article[aria-label="IM 1 edge C with IM 4 edge A"]`
-    hers.type(css("{card} textarea"), "A flake came off")
+    title = "IM 1 edge C with IM 4 edge A"
+    hers.type(css(on_card(title, "textarea")), "A flake came off")
     test_tabs.wait(2m)
     his.click("Take over IM 4 + IM 5")
     his.click("Take out")
@@ -92,8 +94,8 @@ test "a note outlasts a colleague's taking its piece over" with scenarios, test_
     expect hers.texts(css(".need .whereabouts")) == ["With omar · 1 trip", "With omar · 1 trip"]
     expect hers.texts(css(".need li:has(.badge.warning) > div > a")) == ["IM 5"]
     expect ready(hers) == "1C-4A 1A-2C 1B-3D 2B-3A"
-    expect hers.texts(css("{card} button")) == ["Save note only", "Discard"]
-    hers.click(css("{card} button", text: "Save note only"))
+    expect hers.texts(css(on_card(title, "button"))) == ["Save note only", "Discard"]
+    save_note_on(hers, title)
     expect ready(hers) == "1A-2C 1B-3D 2B-3A" and hers.texts(css(".log p")) == ["A flake came off"]
     expect trips(omar) == "11111100" and move_counts(omar) == "11122100"
 

@@ -16,9 +16,10 @@ import ./helpers/decisions {
 }
 import ./helpers/desks { open_desk }
 import ./helpers/moves { take_out_now }
-import ./helpers/pages { needs, open_bench, ready }
+import ./helpers/pages { needs, on_card, open_bench, ready, save_note_on }
+import ./helpers/races { race }
 import ./helpers/requests { ask, change, change_of, request_for, withdraw_from }
-import ./helpers/shorthand { short }
+import ./helpers/shorthand { edge_title, edges_of, short, title_of }
 
 fn requests_of(scholar: TestClient) -> List<Text> {
   scholar.send(Server.asking.mine()).map(it => "{short(it.test.title())} {it.status.name}")
@@ -140,14 +141,9 @@ test "of a result and two changes that come at once, just one is saved" with sce
     (zainab, ann) = (open_desk(4), joined("ann"))
     ask(ann, "1A-2C")
     joining = Server.deciding.record(seen_now(zainab, "1A-2C"), never_moved, :join, "")
-    changes = ["1B-2C", "1D-2C"].map(to => change_of("1A-2C", to))
+    changes = ["1B-2C", "1D-2C"].map(to => ann.new_call(change_of("1A-2C", to)))
     outcomes = ["1B-2C waiting", "1D-2C waiting", "1A-2C joined"]
-    simulate(only: [], () => {
-      saved = tasks.map_index(3, i => {
-        reply = if i == 2 { zainab.post_call(joining) } else { ann.post_call(changes[i]) }
-        reply.status() == 200
-      })
-
+    race(changes + [zainab.new_call(joining)], saved => {
       expect saved.count(it => it) == 1
       expect requests_of(ann) == [Text(outcomes[saved.find(true) else panic("one was saved")])]
     })
@@ -216,9 +212,9 @@ test "a note that's being typed when its request is changed is saved on the old 
     expect zainab.send(Server.deciding.record(seen, never_moved, :mismatch, "")) fails e
       and e.message == "That request has been withdrawn."
 
-    card = `article[aria-label="IM 1 edge A with IM 2 edge C"]`
-    expect tab.texts(css("{card} button")) == ["Save note only", "Discard"]
-    tab.click(css("{card} button", text: "Save note only"))
+    title = "IM 1 edge A with IM 2 edge C"
+    expect tab.texts(css(on_card(title, "button"))) == ["Save note only", "Discard"]
+    save_note_on(tab, title)
     expect ready(tab) == "1B-2C"
     log = zainab.send(Server.history.log(Query {})).rows
     expect log.map(it => "{short(it.test.title())} {it.note}") == ["1A-2C edge A is flaking"]
@@ -229,12 +225,11 @@ test "a note that's being typed when its request is changed is saved on the old 
 
 // Opens the dialog for one request, and chooses the edges of another without sending them.
 fn begin_change(tab: BrowserTab, from: Str, to: Str) {
-  tab.click("Change edges of {from.split('-').list().map(in_words).join(" with ")}")
-  expect pressed(tab) == from.split('-').list().map(edge => Text(edge[1..]))
-  for edge in to.split('-') { tab.click(in_words(edge)) }
+  tab.click("Change edges of {title_of(from)}")
+  ((one, other), (new_one, new_other)) = (edges_of(from), edges_of(to))
+  expect pressed(tab) == [Text(one.label), Text(other.label)]
+  for edge in [new_one, new_other] { tab.click(edge_title(edge)) }
 }
-
-fn in_words(edge: Str) -> Text { "IM {edge[..1]} edge {edge[1..]}" }
 
 fn pressed(tab: BrowserTab) -> List<Text> { tab.texts(css("dialog [aria-pressed=true] b")) }
 

@@ -8,6 +8,7 @@ import ./helpers/catalog_entries { relabel }
 import ./helpers/decisions { decide, make_join, never_moved, seen_now, take_back, write_note }
 import ./helpers/desks { Desk, busy_desk, desk_with_tray_out, open_desk }
 import ./helpers/moves { holders, move_counts, seen_for, take_out_now }
+import ./helpers/races { race }
 import ./helpers/requests { ask, request_for, statuses, withdraw_from }
 import ./helpers/shorthand { pair_of }
 
@@ -108,9 +109,8 @@ test "of three joins for one edge that are recorded at once, exactly one is save
     tests = ["1C-2A", "1C-3A", "1C-4A"]
     for test in tests { ask(ann, test) }
     joins = tests.map(it => Server.deciding.record(seen_now(zainab, it), never_moved, :join, ""))
-    simulate(only: [], () => {
-      replies = tasks.map_index(joins.size, i => zainab.post_call(joins[i]))
-      expect replies.count(reply => reply.status() == 200) == 1
+    race(joins.map(it => zainab.new_call(it)), saved => {
+      expect saved.count(it => it) == 1
       expect statuses(ann, tests).count(status => status is :ruled_out) == 2
     })
   })
@@ -164,12 +164,7 @@ test "of a join and a move of one of its pieces that are sent at once, exactly o
     Desk { zainab, omar, .. } = busy_desk()
     joining = Server.deciding.record(seen_now(zainab, "5B-6D"), never_moved, :join, "")
     taking = Server.moving.take_out(:group(6), seen_for(omar, :group(6)))
-    simulate(only: [], () => {
-      saved = tasks.map_index(2, i => {
-        reply = if i == 0 { zainab.post_call(joining) } else { omar.post_call(taking) }
-        reply.status() == 200
-      })
-
+    race([zainab.new_call(joining), omar.new_call(taking)], saved => {
       expect saved[0] != saved[1]
       expect holders(omar) == if saved[0] { "--------" } else { "-----o--" }
     })

@@ -8,6 +8,7 @@ import ./helpers/accounts { invited, joined }
 import ./helpers/decisions { decide, never_moved, open_test, seen_now, write_note }
 import ./helpers/desks { open_desk }
 import ./helpers/pages { record_on }
+import ./helpers/races { race }
 import ./helpers/requests { ask, request_for, statuses }
 import ./helpers/samples { sample_museum }
 import ./helpers/shorthand { pair_of }
@@ -124,14 +125,8 @@ test "notes and a result that are sent at once are all saved" with scenarios {
     ask(joined("ann"), "1C-2A")
     joining = Server.deciding.record(seen_now(omar, "1C-2A"), never_moved, :join, "")
     noting = Server.history.add_note(pair_of("1C-2A"), "A flake")
-    simulate(only: [], () => {
-      replies = tasks.map_index(3, i => if i == 1 {
-        omar.post_call(joining)
-      } else {
-        zainab.post_call(noting)
-      })
-
-      expect replies.all(reply => reply.status() == 200)
+    race([zainab.new_call(noting), omar.new_call(joining), zainab.new_call(noting)], saved => {
+      expect saved.all(it => it)
       kinds = history_of(omar, "1C-2A").map(line => line.kind)
       expect kinds.size == 3 and kinds.count(kind => kind is :noted) == 2
     })

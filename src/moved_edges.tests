@@ -14,8 +14,8 @@ import ./helpers/accounts { joined }
 import ./helpers/catalog_entries { add_fragment, plain_entry, relabel }
 import ./helpers/decisions { decide, make_join, never_moved, seen_now, take_back, write_note }
 import ./helpers/desks { Desk, empty_desk, open_desk }
-import ./helpers/moves { take_out_now }
-import ./helpers/pages { open_bench }
+import ./helpers/pages { Screen }
+import ./helpers/races { race }
 import ./helpers/requests { ask, request_for, withdraw_from }
 
 // The labels on the top, the right, the bottom and the left, a letter each.
@@ -133,20 +133,6 @@ fn correction_refusal(label: Str, test: Str) -> Text {
 
 // ## Moving an edge while its card is open
 
-type Screen = tray | bench | own_page
-
-// The fragment has to have just one waiting test.
-fn open_card(cataloger: TestClient, screen: Screen, fragment: Int = 1) -> BrowserTab {
-  if screen is :bench {
-    take_out_now(cataloger, :tray(fragment))
-    return open_bench(cataloger)
-  }
-
-  tab = cataloger.open_tab("/desk/trays/{fragment}")
-  if screen is :own_page { tab.click("See them together") }
-  tab
-}
-
 // The page drops a press that comes just after another, or just after the button has shifted.
 fn press_record(tab: BrowserTab) {
   test_tabs.wait(3s)
@@ -163,11 +149,12 @@ const upside_down = Labels { ..as_cataloged, top: "C", bottom: "A" }
 test "a result is refused once if its edge has moved, even if it has been moved back"
     with scenarios, test_tabs {
   set_time_limit(5m)
-  (screen, verdict, is_moved_back) = (each(Screen.all), each(Verdict.all), each(false, true))
+  screen = each(Screen.tray(1), :bench(1), :test_page("1A-2C"))
+  (verdict, is_moved_back) = (each(Verdict.all), each(false, true))
   play(() => {
     Desk { zainab, omar, ann } = empty_desk()
     ask(ann, "1A-2C")
-    tab = open_card(zainab, screen)
+    tab = screen.open_for(zainab)
     tab.click(verdict.title)
     tab.type(css("textarea"), "tight fit")
     expect relabel(omar, 1, upside_down) == upside_down
@@ -189,7 +176,7 @@ test "other corrections don't stop a result, but a change of order on its side d
   play(() => {
     Desk { zainab, omar, ann } = empty_desk()
     ask(ann, "1A-2C")
-    tab = open_card(zainab, :tray)
+    tab = zainab.open_tab("/desk/trays/1")
     tab.click("Join")
     saved = omar.send(Server.cataloging.entry(1))
     var corrected = copy saved
@@ -219,7 +206,8 @@ test "a result is refused just when a correction has moved its edge, and the ref
   play(() => {
     Desk { zainab, omar, ann } = empty_desk()
     ask(ann, "1A-2C")
-    tab = open_card(zainab, :own_page)
+    tab = zainab.open_tab("/desk/trays/1")
+    tab.click("See them together")
     var sides: List<Sides> = [["A", "B", "C", "D"], ["A", "B", "C", "D"]]
     var rng = random.new(seed), outcomes = Set<List<Bool>>()
     for _ in 0..30 {
@@ -288,12 +276,7 @@ test "of a join and a correction that moves its edge, sent at once, exactly one 
     joining = Server.deciding.record(seen_now(zainab, "1A-2C"), never_moved, :join, "")
     entry = omar.send(Server.cataloging.entry(1))
     swapping = Server.cataloging.update(1, Edit.of(entry, Entry { ..entry, labels: upside_down }))
-    simulate(only: [], () => {
-      saved = tasks.map_index(2, i => {
-        reply = if i == 0 { zainab.post_call(joining) } else { omar.post_call(swapping) }
-        reply.status() == 200
-      })
-
+    race([zainab.new_call(joining), omar.new_call(swapping)], saved => {
       expect saved[0] != saved[1]
     })
   })

@@ -8,7 +8,8 @@ import ./helpers/desks { Desk, busy_desk, desk_with_tray_out, empty_desk }
 import ./helpers/moves {
   holders, move_counts, put_back_now, seen_for, take_out_now, take_over_now, trips,
 }
-import ./helpers/pages { expect_pieces_first, page_of, record_on }
+import ./helpers/pages { Screen, expect_pieces_first, on_card, page_of, record_on }
+import ./helpers/races { race }
 import ./helpers/requests { ask, withdraw_from }
 import ./helpers/shorthand { pair_of }
 
@@ -138,13 +139,11 @@ test "of two who take a tray out at once, one gets all of it" with scenarios {
   play(() => {
     Desk { zainab, omar, ann } = empty_desk()
     for test in ["7A-8C", "7B-5D"] { ask(ann, test) }
-    catalogers = [zainab, omar]
-    taking = Server.moving.take_out(:tray(7), seen_for(catalogers[0], :tray(7)))
-    simulate(only: [], () => {
-      won = tasks.map_index(2, i => catalogers[i].post_call(taking).status() == 200)
+    taking = Server.moving.take_out(:tray(7), seen_for(zainab, :tray(7)))
+    race([zainab.new_call(taking), omar.new_call(taking)], won => {
       expect won[0] != won[1]
-      expect holders(catalogers[0]) == if won[0] { "----z-zz" } else { "----o-oo" }
-      expect trips(catalogers[0]) == "00001011"
+      expect holders(zainab) == if won[0] { "----z-zz" } else { "----o-oo" }
+      expect trips(zainab) == "00001011"
     })
   })
 }
@@ -205,18 +204,17 @@ test "a test's page refuses to take out a colleague's piece, and offers to take 
 
 test "a note stays when its join is refused, and is saved with a mismatch"
     with scenarios, test_tabs {
-  is_own_page = each(true, false)
+  screen = each(Screen.test_page("5B-6D"), :tray(5))
   play(() => {
     Desk { zainab, .. } = desk_with_tray_out()
-    tab = zainab.open_tab(if is_own_page { page_of(zainab, "5B-6D") } else { "/desk/trays/5" })
+    tab = screen.open_for(zainab)
     title = "IM 5 edge B with IM 6 edge D"
-    card: Text = `article[aria-label="` + title + `"]`
     record_on(tab, title, "Join", note: "Nearly")
-    expect tab.has_text(css(card), "IM 5 is with zainab and IM 6 is in the store.")
-    expect tab.value(css("{card} textarea")) == "Nearly"
+    expect tab.has_text(css(on_card(title)), "IM 5 is with zainab and IM 6 is in the store.")
+    expect tab.value(css(on_card(title, "textarea"))) == "Nearly"
 
-    tab.click(css("{card} label", text: "Mismatch"))
-    tab.click(css("{card} button.primary"))
+    tab.click(css(on_card(title, "label"), text: "Mismatch"))
+    tab.click(css(on_card(title, "button.primary")))
     expect tab.texts(css(".log p"))[0] == "Nearly"
       and tab.texts(css(".log .badge"))[0] == "Mismatch"
   })

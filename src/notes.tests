@@ -7,25 +7,11 @@ import ./main { play }
 import ./helpers/accounts { invited, joined, signed_in }
 import ./helpers/decisions { decide, make_join, take_back, write_note }
 import ./helpers/desks { open_desk }
-import ./helpers/pages { page_of, record_on }
+import ./helpers/pages { Screen, on_card, record_on, save_note_on }
 import ./helpers/requests { ask, request_for, withdraw_from }
 
 const title = "IM 7 edge A with IM 8 edge C"
 const flake = "A flake came off IM 8"
-
-type Screen = tray(fragment: Int) | test_page
-
-fn Screen.open_for(self, cataloger: TestClient) -> BrowserTab {
-  match self {
-    :tray(fragment) => cataloger.open_tab("/desk/trays/{fragment}")
-    :test_page => cataloger.open_tab(page_of(cataloger, "7A-8C"))
-  }
-}
-
-// The card for 7A with 8C, or a part of it.
-fn on_card(part: Str = "") -> Text { `article[aria-label="` + title + `"] ` + part }
-
-fn save_note(tab: BrowserTab) { tab.click(css(on_card("button"), text: "Save note only")) }
 
 // Each row's test, kind, note and cataloger, newest first.
 fn log_rows(cataloger: TestClient) -> List<Text> {
@@ -39,10 +25,10 @@ test "a note can be saved after a rival's join has ruled its test out" with scen
     ask(ann, "7A-8C")
     ask(ann, "7A-6C")
     tab = zainab.open_tab("/desk/trays/7")
-    tab.type(css(on_card("textarea")), flake)
+    tab.type(css(on_card(title, "textarea")), flake)
     record_on(tab, "IM 7 edge A with IM 6 edge C", "Join")
-    expect tab.count(css(on_card("textarea"))) == 1
-    save_note(tab)
+    expect tab.count(css(on_card(title, "textarea"))) == 1
+    save_note_on(tab, title)
     expect tab.count(css(".test")) == 0 and tab.texts(css(".log p")) == [flake]
 
     request = request_for(ann, "7A-8C")
@@ -66,18 +52,18 @@ test "a note can be saved after the scholar has withdrawn" with scenarios, test_
     (zainab, ann) = (open_desk(8), joined("ann"))
     ask(ann, "7A-8C")
     tab = zainab.open_tab("/desk/trays/7")
-    tab.type(css(on_card("textarea")), flake)
+    tab.type(css(on_card(title, "textarea")), flake)
     withdraw_from(ann, "7A-8C")
     expect becomes_true(15s, () => tab.is_visible("0 tests waiting"))
-    expect tab.count(css(on_card("textarea"))) == 1
-    save_note(tab)
+    expect tab.count(css(on_card(title, "textarea"))) == 1
+    save_note_on(tab, title)
     expect log_rows(zainab) == ["{title} | Note | {flake} | zainab"]
     expect zainab.send(Server.bench.waiting_count()) == 0
   })
 }
 
 test "a colleague's note leaves an open result as it is" with scenarios, test_tabs {
-  screen = each(Screen.tray(7), :test_page)
+  screen = each(Screen.tray(7), :test_page("7A-8C"))
   play(() => {
     (zainab, (omar, _)) = (open_desk(8), invited("omar", :cataloger))
     ask(joined("ann"), "7A-8C")
@@ -92,7 +78,7 @@ test "a colleague's note leaves an open result as it is" with scenarios, test_ta
     expect log_rows(zainab)
       == ["{title} | Mismatch | Too thick | omar", "{title} | Note | {flake} | zainab"]
     expect tab.texts(css(".log .badge")) == ["Mismatch", "Note"]
-    if screen is :test_page {
+    if screen is :test_page(_) {
       expect tab.value(css("textarea")) == ""
     } else {
       expect tab.count(css(".test")) == 0
@@ -107,16 +93,16 @@ test "saving only the note records no result, whether or not one is chosen"
     ask(ann, "7A-8C")
     tab = zainab.open_tab("/desk/trays/7")
     tab.type(css("textarea"), "  ")
-    save_note(tab)
+    save_note_on(tab, title)
     expect tab.is_visible("Write the note first.")
 
     tab.type(css("textarea"), "Dusty")
     tab.click("Record result")
     expect tab.is_visible("Choose a result.") and tab.count(css(".log")) == 0
-    save_note(tab)
+    save_note_on(tab, title)
     tab.click("Join")
     tab.type(css("textarea"), flake)
-    save_note(tab)
+    save_note_on(tab, title)
     expect tab.texts(css(".log p")) == [flake, "Dusty"] and tab.value(css("textarea")) == ""
     expect tab.is_checked("Join") and request_for(ann, "7A-8C").status is :waiting
 
@@ -148,7 +134,7 @@ const interruptions: List<Interruption> = [
 ]
 
 // IM 6 is joined to IM 7, so the first is the tray that the test is on.
-const screens: List<Screen> = [:tray(6), :test_page]
+const screens: List<Screen> = [:tray(6), :test_page("7A-8C")]
 
 fn interrupt(interruption: Interruption, scholar: TestClient) {
   colleague = signed_in("admin")
@@ -172,7 +158,7 @@ fn begin_note(screen: Screen) -> (TestClient, TestClient, BrowserTab) {
   make_join(zainab, ann, "6B-7D")
   for test in ["6A-1C", "7A-8C", "7B-2D"] { ask(ann, test) }
   tab = screen.open_for(zainab)
-  tab.type(css(on_card("textarea")), flake)
+  tab.type(css(on_card(title, "textarea")), flake)
   (zainab, ann, tab)
 }
 
@@ -188,9 +174,9 @@ test "whatever becomes of its test, a note stays under the cursor and can be sav
   play(() => {
     (zainab, ann, tab) = begin_note(screen)
     interrupt(interruption, ann)
-    field = css(on_card("textarea"))
+    field = css(on_card(title, "textarea"))
     expect tab.count(field) == 1 and tab.value(field) == flake and tab.is_focused(field)
-    save_note(tab)
+    save_note_on(tab, title)
     expect_saved_once(zainab)
   })
 }
@@ -207,9 +193,9 @@ test "a note can be saved if the result that it was sent with is refused"
     interrupt(interruption, ann)
     tab.set_network(:ok)
     test_tabs.wait(10s)
-    field = css(on_card("textarea"))
+    field = css(on_card(title, "textarea"))
     expect tab.count(field) == 1 and tab.value(field) == flake
-    save_note(tab)
+    save_note_on(tab, title)
     expect_saved_once(zainab)
   })
 }
@@ -221,10 +207,10 @@ test "a card that has left its tray stays in its place, until its note is discar
     titles = tab.texts(css(".test h2"))
     interrupt(:withdrawn, ann)
     expect tab.texts(css(".test h2")) == titles and titles[1] == title
-    expect tab.texts(css(on_card("button"))) == ["Save note only", "Discard"]
-    expect tab.is_visible("2 tests waiting") and tab.count(css(on_card("input"))) == 0
+    expect tab.texts(css(on_card(title, "button"))) == ["Save note only", "Discard"]
+    expect tab.is_visible("2 tests waiting") and tab.count(css(on_card(title, "input"))) == 0
 
-    tab.type(css(on_card("textarea")), "")
+    tab.type(css(on_card(title, "textarea")), "")
     tab.click("Discard")
     expect tab.texts(css(".test h2")) == [copy titles[0], copy titles[2]]
   })
@@ -235,17 +221,17 @@ test "a note that has come back after a reload or Back is held in the same way"
   is_reloaded = each(true, false)
   play(() => {
     (zainab, ann, tab) = begin_note(:tray(6))
-    tab.click(css(on_card("label"), text: "Mismatch"))
+    tab.click(css(on_card(title, "label"), text: "Mismatch"))
     if is_reloaded {
       tab.reload()
     } else {
-      tab.click(css(on_card("a"), text: "See them together"))
+      tab.click(css(on_card(title, "a"), text: "See them together"))
       tab.back()
     }
 
-    expect tab.is_checked(css(on_card("input[value=mismatch]")))
+    expect tab.is_checked(css(on_card(title, "input[value=mismatch]")))
     interrupt(:withdrawn, ann)
-    save_note(tab)
+    save_note_on(tab, title)
     expect_saved_once(zainab)
   })
 }
@@ -253,7 +239,7 @@ test "a note that has come back after a reload or Back is held in the same way"
 test "a colleague's result clears the choice that was open, but not the note"
     with scenarios, test_tabs {
   play(() => {
-    (_, ann, tab) = begin_note(:test_page)
+    (_, ann, tab) = begin_note(:test_page("7A-8C"))
     tab.click("Mismatch")
     interrupt(:decided(:uncertain), ann)
     expect not tab.is_checked("Mismatch") and tab.value(css("textarea")) == flake

@@ -11,6 +11,7 @@ import ./helpers/accounts {
 }
 import ./helpers/decisions { make_join }
 import ./helpers/desks { open_desk }
+import ./helpers/races { race }
 
 test "an admin invites someone as a cataloger, demotes them, and disables them"
     with scenarios, test_tabs {
@@ -114,12 +115,7 @@ test "an invitation that's accepted and withdrawn at once leaves a named account
     admin = signed_in("admin")
     accepting = Server.reset.set_password(invitation_code(admin, "ann"), "a-password")
     withdrawing = Server.people.withdraw(id_of(admin, "ann"))
-    simulate(only: [], () => {
-      is_done = tasks.map_index(2, i => {
-        reply = if i == 0 { anonymous().post_call(accepting) } else { admin.post_call(withdrawing) }
-        reply.status() == 200
-      })
-
+    race([anonymous().new_call(accepting), admin.new_call(withdrawing)], is_done => {
       expect is_done[0] != is_done[1]
       expect names(admin) == if is_done[0] { ["Admin", "ann"] } else { ["Admin"] }
     })

@@ -2,6 +2,7 @@
 import test_tabs { BrowserTab, css }
 import server/scenarios { TestClient }
 import ./decisions { open_test }
+import ./moves { take_out_now }
 import ./shorthand { short }
 
 pub fn pick(tab: BrowserTab, field: Str, number: Str, label: Str) {
@@ -18,18 +19,37 @@ pub fn page_of(cataloger: TestClient, test: Str) -> Text {
   "/desk/tests/{open_test(cataloger, test).test.test_code}"
 }
 
-// Records a result on the card that has this title.
+// A selector for the card that has this title, or for a part of it.
+pub fn on_card(title: Str, part: Str = "") -> Text { `article[aria-label="` + title + `"] ` + part }
+
 pub fn record_on(tab: BrowserTab, title: Str, verdict: Str, note: Str = "") {
-  card: Text = `article[aria-label="` + title + `"]`
-  tab.click(css("{card} label", text: verdict))
-  tab.type(css("{card} textarea"), note)
-  tab.click(css("{card} button.primary"))
+  tab.click(css(on_card(title, "label"), text: verdict))
+  tab.type(css(on_card(title, "textarea")), note)
+  tab.click(css(on_card(title, "button.primary")))
+}
+
+pub fn save_note_on(tab: BrowserTab, title: Str) {
+  tab.click(css(on_card(title, "button"), text: "Save note only"))
 }
 
 pub fn open_bench(cataloger: TestClient) -> BrowserTab {
   tab = cataloger.open_tab("/desk")
   tab.click("My bench")
   tab
+}
+
+// The screens that show a card. For a bench, the cataloger first takes that fragment's tray out.
+pub type Screen = tray(fragment: Int) | bench(fragment: Int) | test_page(test: Text)
+
+pub fn Screen.open_for(self, cataloger: TestClient) -> BrowserTab {
+  match self {
+    :tray(fragment) => cataloger.open_tab("/desk/trays/{fragment}")
+    :test_page(test) => cataloger.open_tab(page_of(cataloger, test))
+    :bench(fragment) => {
+      take_out_now(cataloger, :tray(fragment))
+      open_bench(cataloger)
+    }
+  }
 }
 
 pub fn ready(tab: BrowserTab) -> Text {

@@ -20,6 +20,14 @@ pub fn pair_of(test: Str) -> Pair {
   Pair.between(one, other) else panic("one fragment")
 }
 
+// These are for the desks whose museum numbers are IM 1, IM 2 and so on.
+pub fn edge_title(edge: Edge) -> Text { "IM {edge.fragment} edge {edge.label}" }
+
+pub fn title_of(test: Str) -> Text {
+  (one, other) = edges_of(test)
+  "{edge_title(one)} with {edge_title(other)}"
+}
+
 // The title "IM 1 edge C with IM 4 edge A" is "1C-4A".
 pub fn short(title: Str) -> Text {
   title.replace("IM ", "").replace(" edge ", "").replace(" with ", "-")
