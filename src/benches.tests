@@ -1,4 +1,4 @@
-// The ticket's cases, through the page. moving.tests has those that need no bench's page.
+// A bench's page. moving.tests has the moves that are made without it.
 import test_tabs { BrowserTab, becomes_true, css }
 import server/scenarios { TestClient, kill, start }
 import ./history

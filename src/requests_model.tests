@@ -1,7 +1,9 @@
 // Plays long runs of random requests and results against the server, and after each one compares
-// what the desk and the scholars are sent with a slow model that's written straight from the brief.
+// statuses, credit, groups and trays with the slow model in helpers/model.tests.
 import random
 import server/scenarios { TestClient }
+import ../share/fragments { FragmentId }
+import ../share/pairs { Pair }
 import ../share/results { Verdict }
 import ./asking
 import ./bench
@@ -35,7 +37,7 @@ fn model_rivals(tests: [ModelTest], pair: Pair) -> Int {
   })
 }
 
-// Takes one step on the server, and on the model if the brief allows it.
+// Takes one step on the server, and on the model if SPEC.md allows it.
 fn step(
   edit tests: List<ModelTest>,
   edit rng: random.Rng,

@@ -1,6 +1,6 @@
 // Plays long runs of random requests, results and moves against the server, some of them from
 // screens that are out of date. After each step it compares the benches with a slow model that's
-// written straight from the ticket.
+// written from NOTES.md's rules for places, moves and benches.
 import random
 import server/scenarios { TestClient }
 import ../share/fragments { FragmentId }
