@@ -116,6 +116,19 @@ test "a cataloger works through a tray, and a join clears its rival" with scenar
   })
 }
 
+test "the desk lists 24 trays, and the rest when more are asked for" with scenarios, test_tabs {
+  set_time_limit(2m)
+  play(() => {
+    (zainab, ann) = (open_desk(50), joined("ann"))
+    for id in 1..50 by 2 { ask(ann, "{id}A-{id + 1}C") }
+    titles = List.filled_by(25, i => Text("IM {2 * i + 1}"))
+    tab = zainab.open_tab("/desk")
+    expect tab.texts(css(".tile h3")) == titles[..24]
+    tab.click("More trays")
+    expect tab.texts(css(".tile h3")) == titles and not tab.is_visible("More trays")
+  })
+}
+
 // IM 1 to IM 3 are one group, which is to be tried against IM 4. That's joined to the fragile IM 5.
 fn desk_with_two_groups() -> TestClient {
   (zainab, ann) = (open_shelved_desk(8), joined("ann"))

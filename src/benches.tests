@@ -4,9 +4,11 @@ import server/scenarios { TestClient, kill, start }
 import ./history
 import ./main { play }
 import ./people
-import ./helpers/accounts { signed_in }
+import ./helpers/accounts { joined, signed_in }
 import ./helpers/decisions { decide, make_join, take_back, write_note }
-import ./helpers/desks { Desk, busy_desk, desk_with_tray_out, empty_desk, open_shelved_desk }
+import ./helpers/desks {
+  Desk, busy_desk, desk_with_tray_out, empty_desk, open_desk, open_shelved_desk,
+}
 import ./helpers/moves { holders, move_counts, put_back_now, take_out_now, trips }
 import ./helpers/pages {
   expect_pieces_first, needs, on_card, open_bench, page_of, ready, record_on, save_note_on,
@@ -174,6 +176,19 @@ test "a large group that several tests need has its rows once, and is named in f
 
     tab.click(css(".need:last-child button"))
     expect ready(tab) == "9A-10A 1A-10B"
+  })
+}
+
+test "a group of eight has its rows on every test that needs it" with scenarios, test_tabs {
+  play(() => {
+    (zainab, ann) = (open_desk(9), joined("ann"))
+    for id in 1..8 { make_join(zainab, ann, "{id}B-{id + 1}D") }
+    for test in ["1A-9A", "8A-9B"] { ask(ann, test) }
+    take_out_now(zainab, :group(9))
+    tab = open_bench(zainab)
+    group = List.filled_by(8, i => Text("IM {i + 1}"))
+    expect needs(tab) == "1A-9A 8A-9B" and tab.texts(css(".need {numbers}")) == group + group
+    expect not tab.screen().contains("listed above")
   })
 }
 

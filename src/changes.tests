@@ -221,6 +221,21 @@ test "a note that's being typed when its request is changed is saved on the old 
   })
 }
 
+test "on a tray, a card that's kept for its note follows a listed one of the same edge and date"
+    with scenarios, test_tabs {
+  to = each("1A-2B", "1A-2D")
+  play(() => {
+    (zainab, ann) = (open_desk(4), joined("ann"))
+    for test in ["1B-3A", "1A-4A", "1A-2C", "1A-3C"] { ask(ann, test) }
+    tab = zainab.open_tab("/desk/trays/1")
+    tab.type(css(on_card(title_of("1A-2C"), "textarea")), "edge A is flaking")
+    change(ann, "1A-2C", to)
+    expect becomes_true(15s, () => tab.count(css(".test")) == 5)
+    expect tab.texts(css(".test h2")).map(title => short(title)).join(" ")
+      == "1A-4A {to} 1A-2C 1A-3C 1B-3A"
+  })
+}
+
 // ## On My requests
 
 // Opens the dialog for one request, and chooses the edges of another without sending them.

@@ -10,7 +10,7 @@ import ./cataloging
 import ./deciding
 import ./history
 import ./main { play }
-import ./helpers/accounts { joined }
+import ./helpers/accounts { invited, joined }
 import ./helpers/catalog_entries { add_fragment, plain_entry, relabel }
 import ./helpers/decisions { decide, make_join, never_moved, seen_now, take_back, write_note }
 import ./helpers/desks { Desk, empty_desk, open_desk }
@@ -195,6 +195,22 @@ test "other corrections don't stop a result, but a change of order on its side d
     press_record(tab)
     expect request_for(bo, "9A-8C").status is :waiting
     expect tab.has_text(css(".test form"), "IM 9 edge A has been moved")
+  })
+}
+
+// README.md gives this as a limit.
+test "two corrections that only reorder an edge together don't stop a result"
+    with scenarios, test_tabs {
+  play(() => {
+    (zainab, ann, (omar, _)) = (open_desk(2), joined("ann"), invited("omar", :cataloger))
+    labels = Labels { ..as_cataloged, top: "A, E" }
+    _ = relabel(omar, 1, labels)
+    ask(ann, "1A-2C")
+    tab = zainab.open_tab("/desk/trays/1")
+    tab.click("Join")
+    for top in ["A", "E, A"] { expect relabel(omar, 1, Labels { ..labels, top }).top == top }
+    press_record(tab)
+    expect request_for(ann, "1A-2C").status is :joined
   })
 }
 

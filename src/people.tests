@@ -2,6 +2,7 @@ import tasks
 import test_tabs { css }
 import server/scenarios { TestClient, anonymous, checkpoint }
 import ./account
+import ./asking
 import ./main { play }
 import ./overview
 import ./people
@@ -11,7 +12,10 @@ import ./helpers/accounts {
 }
 import ./helpers/decisions { make_join }
 import ./helpers/desks { open_desk }
+import ./helpers/pages { record_on }
 import ./helpers/races { race }
+import ./helpers/requests { ask }
+import ./helpers/shorthand { title_of }
 
 test "an admin invites someone as a cataloger, demotes them, and disables them"
     with scenarios, test_tabs {
@@ -50,6 +54,30 @@ test "an admin can disable another, even the first, but not themselves" with sce
     ann.send(Server.people.set_disabled(id_of(ann, "admin"), true))
     expect first.send(Server.people.list()) fails e and e.kind is :signed_out
     expect ann.send(Server.people.set_disabled(ann_id, true)) fails e and e.kind is :forbidden
+  })
+}
+
+test "a scholar who is disabled keeps their turn, and has the credit once they're back"
+    with scenarios, test_tabs {
+  play(() => {
+    (zainab, ann, bo) = (open_desk(2), joined("ann"), joined("bo"))
+    ask(ann, "1A-2C")
+    ask(bo, "1A-2C")
+    desk = zainab.open_tab("/people")
+    desk.click("Disable ann@example.com")
+    expect ann.send(Server.asking.mine()) fails e and e.kind is :signed_out
+
+    desk.visit("/desk/trays/1")
+    expect desk.texts(css(".askers b")) == ["ann", "bo"]
+    record_on(desk, title_of("1A-2C"), "Join")
+    desk.visit("/people")
+    desk.click("Enable ann@example.com")
+
+    (hers, his) = (signed_in("ann").open_tab("/requests"), bo.open_tab("/requests"))
+    expect hers.is_visible("Credited to you, Mar 1, 2027")
+    expect his.is_visible("Credited to ann, who asked before you, Mar 1, 2027")
+    expect hers.texts(css(".stats dt"))[2] == "Your joins"
+    expect hers.texts(css(".stats dd"))[2] == "1" and his.texts(css(".stats dd"))[2] == "0"
   })
 }
 

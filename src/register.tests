@@ -4,6 +4,10 @@ import server/scenarios
 import ./catalog
 import ./history
 import ./main { play }
+import ./helpers/accounts { joined }
+import ./helpers/decisions { decide }
+import ./helpers/desks { open_desk }
+import ./helpers/requests { ask }
 import ./helpers/samples { sample_museum }
 
 test "the desk's list has every test once, and finds those that are ruled out"
@@ -29,6 +33,24 @@ test "the desk's list has every test once, and finds those that are ruled out"
     expect tab.is_visible("Ruled out by the join of IM 124501 edge A with IM 124517 edge C.")
     expect tab.texts(css("main form button")) == ["Save note only"]
     expect tab.count(css("main form input")) == 0
+  })
+}
+
+test "the desk's list has the newest first, and is sorted by status either way"
+    with scenarios, test_tabs {
+  play(() => {
+    (zainab, ann) = (open_desk(8), joined("ann"))
+    for test in ["1A-2C", "3A-4C", "5A-6C", "7A-8C", "1A-3B"] { ask(ann, test) }
+    decide(zainab, "1A-2C", :join)
+    decide(zainab, "3A-4C", :mismatch)
+    decide(zainab, "5A-6C", :uncertain)
+
+    (tab, badges) = (zainab.open_tab("/desk/register"), css("tbody .badge"))
+    expect tab.texts(badges) == ["Ruled out", "Waiting", "Uncertain", "Mismatch", "Joined"]
+    tab.click(css("th button", text: "Status"))
+    expect tab.texts(badges) == ["Waiting", "Uncertain", "Ruled out", "Mismatch", "Joined"]
+    tab.click(css("th button", text: "Status"))
+    expect tab.texts(badges) == ["Joined", "Mismatch", "Ruled out", "Uncertain", "Waiting"]
   })
 }
 

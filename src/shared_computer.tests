@@ -3,8 +3,8 @@ import test_tabs { BrowserTab, css, open_tab }
 import unicode
 import server/scenarios
 import ./main { play }
-import ./helpers/accounts { joined, sign_in_by_form }
-import ./helpers/decisions { make_join, write_note }
+import ./helpers/accounts { invited, joined, sign_in_by_form }
+import ./helpers/decisions { decide, make_join, write_note }
 import ./helpers/desks { open_desk }
 import ./helpers/moves { take_out_now }
 import ./helpers/pages { pick }
@@ -92,6 +92,44 @@ test "a test's page can be reloaded, but tells the next scholar nothing" with sc
     for shown in all_shown.filter(it => not it.starts_with("Catalog\n")) {
       expect not names_both(shown) and not shown.contains("same hand")
     }
+  })
+}
+
+fn expect_search(tab: BrowserTab, search: Str, row_count: Int) {
+  test_tabs.wait(1s)
+  expect tab.value("Search") == search and tab.count(css("tbody tr")) == row_count
+  expect not tab.address().contains("salt") and not tab.address().contains("im5")
+}
+
+test "each of the desk's lists keeps its own search, out of the address, until a sign-out"
+    with scenarios, test_tabs {
+  set_time_limit(2m)
+  play(() => {
+    (zainab, ann, _) = (open_desk(6), joined("ann"), invited("omar", :cataloger))
+    for test in ["1A-2C", "3A-4C", "5A-6C"] { ask(ann, test) }
+    decide(zainab, "1A-2C", :mismatch, "salt bloom")
+    decide(zainab, "3A-4C", :uncertain, "worn")
+
+    tab = sit_down("zainab")
+    tab.visit("/desk/log")
+    tab.type("Search", "salt")
+    expect_search(tab, "salt", 1)
+    tab.reload()
+    expect_search(tab, "salt", 1)
+    tab.click("All requests")
+    expect_search(tab, "", 3)
+    tab.type("Search", "im5")
+    expect_search(tab, "im5", 1)
+    tab.back()
+    expect_search(tab, "salt", 1)
+    expect tab.address().starts_with("/desk/log") and tab.has_text(css("tbody"), "salt bloom")
+
+    tab.click("Catalog")
+    tab.click("Sign out")
+    sign_in_by_form(tab, "omar", "a-password")
+    tab.back()
+    expect_search(tab, "", 2)
+    expect tab.address().starts_with("/desk/log")
   })
 }
 
