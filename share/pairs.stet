@@ -31,6 +31,8 @@ pub spec fn Pair.names(self, fragment: FragmentId) -> Bool {
   @first.fragment == fragment or @second.fragment == fragment
 }
 
+pub fn fragments_of(pair: Pair) -> List<FragmentId> { [pair.first.fragment, pair.second.fragment] }
+
 // Returns none unless there's one edge on each of this pair's fragments.
 pub fn Pair.with_edges(self, one: Edge, other: Edge) -> Pair? {
   pair = try Pair.between(one, other)

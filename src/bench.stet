@@ -4,17 +4,18 @@ import calls
 import server/backend { Staff }
 import ../share/fragments { FragmentId }
 import ../share/groups { Group }
-import ../share/pairs { Edge, NamedPair, Pair }
-import ../share/places { Errand, Location }
+import ../share/pairs { Edge, NamedPair, Pair, fragments_of }
+import ../share/places
 import ../share/results { EdgeRevisions, Join }
 import ./access
 import ./account
 import ./deciding { Standing }
+import ./fetching { Fetch, fetches, has_no_surprise, is_lifted_for }
 import ./grouping
 import ./history { LogLine }
 import ./naming
 import ./state { State }
-import ./trays { Tray }
+import ./gathering { Tray }
 
 pub data Asker { name: Text, reason: Text, at: Moment }
 
@@ -42,17 +43,6 @@ pub data TraySummary {
 }
 
 pub data TrayList { tray_count: Int, trays: List<TraySummary> }
-
-// A fragment to bring from the store. Those with the same `group_id` are joined, and are listed
-// together.
-pub data Fetch {
-  key id: FragmentId,
-  number: Text,
-  shelf: Text,
-  is_fragile: Bool,
-  group_id: FragmentId,
-  location: Location,
-}
 
 // `notes` are the log's lines that say something about a piece to fetch.
 pub data OpenTray {
@@ -85,7 +75,7 @@ export query list(staff: Staff, db: State, limit: Size) -> TrayList {
   claim if succeeds and db.is_valid() and limit >= result.tray_count {
     every pair: Pair {
       if db.is_waiting(pair) {
-        any it in result.trays { trays.involves(pair, it.group) }
+        any it in result.trays { gathering.involves(pair, it.group) }
       }
     }
   }
@@ -95,9 +85,11 @@ export query list(staff: Staff, db: State, limit: Size) -> TrayList {
     every it in result.trays { it.is_fragile == lifts_fragile(db, it.group) }
   }
 
-  listed = trays.worth_listing(db, db.waiting(staff))
+  listed = gathering.worth_listing(db, db.waiting(staff))
   prove if db.is_valid() {
-    every tray in listed { is_in_catalog(db, tray) and has_its_tests(db, tray) }
+    every tray in listed {
+      gathering.is_in_catalog(db, tray) and gathering.has_its_tests(db, tray)
+    }
   }
 
   var summaries = List<TraySummary>()
@@ -106,7 +98,7 @@ export query list(staff: Staff, db: State, limit: Size) -> TrayList {
 }
 
 fn summary(staff: Staff, db: State, tray: Tray) -> TraySummary {
-  claim if db.is_valid() and is_in_catalog(db, tray) { succeeds }
+  claim if db.is_valid() and gathering.is_in_catalog(db, tray) { succeeds }
   claim if succeeds {
     result.group == tray.group and result.test_count == tray.tests.size
   }
@@ -114,12 +106,12 @@ fn summary(staff: Staff, db: State, tray: Tray) -> TraySummary {
   claim if succeeds
       and db.is_valid()
       and grouping.is_group(db, tray.group)
-      and has_its_tests(db, tray) {
+      and gathering.has_its_tests(db, tray) {
     result.is_fragile == lifts_fragile(db, tray.group)
   }
 
   asks = tray.tests.flat_map(pair => db.asks(staff, pair))
-  to_fetch = lifted_with(db, fragments_on(tray))
+  to_fetch = fetching.lifted_with(db, gathering.fragments_on(tray))
   TraySummary {
     group: tray.group,
     test_count: tray.tests.size,
@@ -141,7 +133,7 @@ export query tray(staff: Staff, db: State, fragment: FragmentId) -> OpenTray {
   claim if succeeds {
     every pair: Pair {
       (any it in result.tests { it.test.pair == pair })
-        == (db.is_waiting(pair) and trays.involves(pair, result.group))
+        == (db.is_waiting(pair) and gathering.involves(pair, result.group))
     }
   }
 
@@ -155,9 +147,9 @@ export query tray(staff: Staff, db: State, fragment: FragmentId) -> OpenTray {
 
   claim if succeeds and db.is_valid() { has_no_surprise(db, result.to_fetch) }
 
-  found = trays.tray_for(grouping.group_of(db, fragment), db.waiting(staff))
-  prove if db.is_valid() { is_in_catalog(db, found) }
-  to_fetch = fetch_list(staff, db, fragments_on(found))
+  found = gathering.tray_for(grouping.group_of(db, fragment), db.waiting(staff))
+  prove if db.is_valid() { gathering.is_in_catalog(db, found) }
+  to_fetch = fetching.fetch_list(staff, db, gathering.fragments_on(found))
   notes = history.notes_on(staff, db, to_fetch.map(it => it.id))
   tests = tests_on(staff, db, found)
   prove if db.is_valid() {
@@ -201,9 +193,9 @@ export query test(staff: Staff, db: State, one: Edge, other: Edge) -> OpenTest {
   claim if succeeds and db.is_valid() { has_no_surprise(db, result.to_fetch) }
 
   pair = Pair.between(one, other) else fail calls.not_found("There's no such test.")
-  fragments = trays.fragments_of(pair)
+  fragments = fragments_of(pair)
   groups = grouping.groups_of(db, fragments)
-  to_fetch = fetch_list(staff, db, fragments)
+  to_fetch = fetching.fetch_list(staff, db, fragments)
   OpenTest {
     test: bench_test(staff, db, pair, open_counts(staff, db, [pair])),
     groups,
@@ -259,205 +251,11 @@ fn rival_count(staff: Staff, db: State, pair: Pair, open: OpenCounts) -> Int {
   [pair.first, pair.second].sum(edge => (open.get(edge) else panic("it was counted")) - own)
 }
 
-// The pieces that a move is of. For a tray or a test, those are its pieces to fetch.
-pub fn pieces_for(staff: Staff, db: State, errand: Errand) -> List<FragmentId> {
-  claim if db.is_valid() { succeeds == is_cataloged(db, errand) }
-  claim if succeeds and db.is_valid() {
-    every id: FragmentId { result.has(id) == is_wanted(db, errand, id) }
-  }
-
-  claim if succeeds and db.is_valid() {
-    every id in result { db.fragments.has(id) }
-  }
-
-  // No join leads out of them.
-  claim if succeeds and db.is_valid() {
-    every join: Pair {
-      if db.is_joined(join) {
-        result.has(join.first.fragment) == result.has(join.second.fragment)
-      }
-    }
-  }
-
-  named: List<FragmentId> = match errand {
-    :tray(id) => named_on_tray(staff, db, id)
-    :test(pair) => trays.fragments_of(pair)
-    :group(id) => [id]
-  }
-
-  lifted_with(db, named).map(it => it.id)
-}
-
-fn named_on_tray(staff: Staff, db: State, own: FragmentId) -> List<FragmentId> {
-  claim if db.is_valid() { succeeds == db.fragments.has(own) }
-  claim if succeeds and db.is_valid() {
-    every id in result { db.fragments.has(id) }
-  }
-
-  claim if succeeds and db.is_valid() {
-    every id: FragmentId {
-      (any start in result { grouping.are_linked(db, start, id) }) == is_wanted(db, :tray(own), id)
-    }
-  }
-
-  found = trays.tray_for(grouping.group_of(db, own), db.waiting(staff))
-  prove if db.is_valid() { is_in_catalog(db, found) and has_its_tests(db, found) }
-  prove if db.is_valid() {
-    every id: FragmentId { found.group.has(id) == grouping.are_linked(db, own, id) }
-  }
-
-  prove if db.is_valid() {
-    every pair: Pair {
-      trays.involves(pair, found.group) == is_lifted_for(db, pair, own)
-    }
-  }
-
-  prove if db.is_valid() {
-    every id: FragmentId {
-      every start: FragmentId {
-        if is_needed(found, start) and grouping.are_linked(db, start, id) {
-          is_wanted(db, :tray(own), id)
-        }
-      }
-    }
-  }
-
-  fragments_on(found)
-}
-
-pub spec fn is_cataloged(db: State, errand: Errand) -> Bool {
-  match errand {
-    :tray(id) | :group(id) => db.fragments.has(id)
-    :test(pair) => db.fragments.has(pair.first.fragment) and db.fragments.has(pair.second.fragment)
-  }
-}
-
-pub spec fn is_wanted(db: State, errand: Errand, id: FragmentId) -> Bool {
-  match errand {
-    :tray(own) => grouping.are_linked(db, own, id) or any pair: Pair {
-      db.is_waiting(pair) and is_lifted_for(db, pair, own) and is_lifted_for(db, pair, id)
-    }
-    :test(pair) => is_lifted_for(db, pair, id)
-    :group(own) => grouping.are_linked(db, own, id)
-  }
-}
-
-// Whoever lifts a fragment lifts every piece that a chain of joins leads to.
-spec fn is_lifted_for(db: State, test: Pair, id: FragmentId) -> Bool {
-  grouping.are_linked(db, test.first.fragment, id)
-    or grouping.are_linked(db, test.second.fragment, id)
-}
-
 spec fn lifts_fragile(db: State, group: Group) -> Bool {
   any id: FragmentId {
-    is_cataloged_fragile(db, id)
+    fetching.is_cataloged_fragile(db, id)
       and (group.has(id) or any pair: Pair {
-        db.is_waiting(pair) and trays.involves(pair, group) and is_lifted_for(db, pair, id)
+        db.is_waiting(pair) and gathering.involves(pair, group) and is_lifted_for(db, pair, id)
       })
   }
-}
-
-spec fn has_its_tests(db: State, tray: Tray) -> Bool {
-  every pair: Pair {
-    tray.tests.has(pair) == (db.is_waiting(pair) and trays.involves(pair, tray.group))
-  }
-}
-
-// Whatever is joined to a piece to fetch is one too, and each is truly described.
-pub spec fn has_no_surprise(db: State, to_fetch: [Fetch]) -> Bool {
-  (every it in to_fetch { is_true_of_piece(db, it) }) and every join: Pair {
-    if db.is_joined(join) {
-      fetches(to_fetch, join.first.fragment) == fetches(to_fetch, join.second.fragment)
-    }
-  }
-}
-
-spec fn is_true_of_piece(db: State, shown: Fetch) -> Bool {
-  shown.is_fragile == is_cataloged_fragile(db, shown.id)
-    and shown.location.bench?.id == db.place(shown.id).holder
-    and shown.location.trips == db.place(shown.id).trips
-    and shown.location.move_count == db.place(shown.id).move_count
-}
-
-pub spec fn fetches(to_fetch: [Fetch], id: FragmentId) -> Bool {
-  any it in to_fetch { it.id == id }
-}
-
-spec fn is_cataloged_fragile(db: State, id: FragmentId) -> Bool {
-  db.fragments.row(id) is some(saved) and saved.details.is_fragile
-}
-
-spec fn is_in_catalog(db: State, tray: Tray) -> Bool {
-  every id: FragmentId {
-    if is_needed(tray, id) { db.fragments.has(id) }
-  }
-}
-
-spec fn is_needed(tray: Tray, id: FragmentId) -> Bool {
-  tray.group.has(id)
-    or any pair in tray.tests { pair.first.fragment == id or pair.second.fragment == id }
-}
-
-// The group's own fragments come first.
-fn fragments_on(tray: Tray) -> List<FragmentId> {
-  claim every id: FragmentId { result.has(id) == is_needed(tray, id) }
-
-  Set.of(tray.group.pieces.map(piece => piece.id) + tray.tests.flat_map(trays.fragments_of)).keys()
-}
-
-data Lifted { id: FragmentId, group_id: FragmentId }
-
-// Joined pieces leave the store together, so this gives each fragment's whole group in turn.
-fn lifted_with(db: State, named: [FragmentId]) -> List<Lifted> {
-  claim if db.is_valid() {
-    succeeds == every id in named { db.fragments.has(id) }
-  }
-
-  claim if succeeds and db.is_valid() {
-    every it in result { db.fragments.has(it.id) }
-  }
-
-  claim if succeeds and db.is_valid() {
-    every id: FragmentId {
-      (any it in result { it.id == id })
-        == any start in named { grouping.are_linked(db, start, id) }
-    }
-  }
-
-  groups = grouping.groups_of(db, named)
-  var lifted = List<Lifted>()
-  for done, group in groups {
-    invariant every id: FragmentId {
-      (any it in lifted { it.id == id }) == any i in 0..done { groups[i].has(id) }
-    }
-
-    lifted.append(group.pieces.map(piece => Lifted { id: piece.id, group_id: group.id() }))
-  }
-
-  lifted
-}
-
-pub fn fetch_list(staff: Staff, db: State, named: [FragmentId]) -> List<Fetch> {
-  claim if db.is_valid() {
-    succeeds == every id in named { db.fragments.has(id) }
-  }
-
-  claim if succeeds and db.is_valid() { has_no_surprise(db, result) }
-  claim if succeeds and db.is_valid() {
-    every id: FragmentId {
-      fetches(result, id) == any start in named { grouping.are_linked(db, start, id) }
-    }
-  }
-
-  lifted_with(db, named).map(it => fetch(staff, db, it.id, it.group_id))
-}
-
-pub fn fetch(staff: Staff, db: State, id: FragmentId, group_id: FragmentId) -> Fetch {
-  claim succeeds == db.fragments.has(id)
-  claim if succeeds { result.id == id and is_true_of_piece(db, result) }
-
-  fragment = access.fragment(db, id)
-  (number, is_fragile) = (fragment.details.number, fragment.details.is_fragile)
-  location = naming.location(staff, db, id)
-  Fetch { id, number, shelf: access.shelf(staff, fragment), is_fragile, group_id, location }
 }

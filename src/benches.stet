@@ -6,12 +6,13 @@ import ../share/fragments { FragmentId }
 import ../share/groups { Group }
 import ../share/pairs { NamedPair, Pair }
 import ../share/places { Owner }
-import ./bench { BenchTest, Fetch, fetches, has_no_surprise }
+import ./bench { BenchTest }
+import ./fetching { Fetch, fetches, has_no_surprise }
 import ./grouping
 import ./history { LogLine }
 import ./naming
 import ./state { State }
-import ./trays
+import ./gathering
 
 pub data BenchSummary { owner: Owner, piece_count: Int }
 
@@ -91,7 +92,7 @@ export query get(staff: Staff, db: State, owner_id: Text) -> OpenBench {
     notes: history.notes_on(staff, db, ids),
     ready,
     needs,
-    to_fetch: bench.fetch_list(staff, db, needs.map(it => it.missing)),
+    to_fetch: fetching.fetch_list(staff, db, needs.map(it => it.missing)),
   }
 }
 
@@ -174,8 +175,8 @@ fn bench_group(staff: Staff, db: State, group: Group) -> BenchGroup {
 
   BenchGroup {
     id: group.id(),
-    pieces: group.pieces.map(piece => bench.fetch(staff, db, piece.id, group.id())),
-    waiting_count: trays.waiting_for(staff, db, group).size,
+    pieces: group.pieces.map(piece => fetching.fetch(staff, db, piece.id, group.id())),
+    waiting_count: gathering.waiting_for(staff, db, group).size,
   }
 }
 

@@ -7,8 +7,9 @@ import ../share/fragments { FragmentId }
 import ../share/pairs { Pair }
 import ../share/places { Errand, SeenPiece }
 import ../share/results { Verdict }
-import ./bench { Fetch }
+import ./bench
 import ./benches
+import ./fetching { Fetch }
 import ./history
 import ./main { play }
 import ./moving

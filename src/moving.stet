@@ -2,12 +2,12 @@
 import calls
 import server/backend { Staff, Tx }
 import ../share/fragments { FragmentId }
-import ../share/pairs { Pair }
+import ../share/pairs { Pair, fragments_of }
 import ../share/places { Errand, SeenPiece }
-import ./bench { is_wanted }
+import ./fetching { is_lifted_for }
 import ./grouping
 import ./state { Holder, State }
-import ./trays
+import ./gathering
 
 // allow(mass-assignment): the errand only finds rows.
 export mutation take_out(
@@ -27,7 +27,7 @@ export mutation take_out(
 
   claim if succeeds { has_brought(db, before, seen, tx.user_id) }
 
-  ids = bench.pieces_for(staff, db, errand)
+  ids = pieces_for(staff, db, errand)
   for id in ids {
     if db.whereabouts(staff, id).holder is some(holder) and holder != tx.user_id {
       fail calls.invalid("Nothing was taken out, because {db.say_where(staff, id)}.")
@@ -55,7 +55,7 @@ export mutation take_over(
 
   claim if succeeds { has_brought(db, before, seen, tx.user_id) }
 
-  ids = bench.pieces_for(staff, db, :group(fragment))
+  ids = pieces_for(staff, db, :group(fragment))
   check_seen(staff, db, ids, seen)
   holder = db.whereabouts(staff, fragment).holder
   if holder is none or holder == tx.user_id {
@@ -98,10 +98,10 @@ export mutation put_back(
     fail calls.invalid("That group is in the store already.")
   }
 
-  tests = trays.waiting_for(staff, db, group)
+  tests = gathering.waiting_for(staff, db, group)
   prove every id: FragmentId { shows(seen, id) == group.has(id) }
   prove every pair: Pair {
-    trays.involves(pair, group)
+    gathering.involves(pair, group)
       == (shows(seen, pair.first.fragment) or shows(seen, pair.second.fragment))
   }
 
@@ -120,6 +120,75 @@ export mutation put_back(
   db.move(tx, ids, none)
 }
 
+// The pieces that a move is of. For a tray or a test, those are its pieces to fetch.
+fn pieces_for(staff: Staff, db: State, errand: Errand) -> List<FragmentId> {
+  claim if db.is_valid() { succeeds == is_cataloged(db, errand) }
+  claim if succeeds and db.is_valid() {
+    every id: FragmentId { result.has(id) == is_wanted(db, errand, id) }
+  }
+
+  claim if succeeds and db.is_valid() {
+    every id in result { db.fragments.has(id) }
+  }
+
+  // No join leads out of them.
+  claim if succeeds and db.is_valid() {
+    every join: Pair {
+      if db.is_joined(join) {
+        result.has(join.first.fragment) == result.has(join.second.fragment)
+      }
+    }
+  }
+
+  named: List<FragmentId> = match errand {
+    :tray(id) => named_on_tray(staff, db, id)
+    :test(pair) => fragments_of(pair)
+    :group(id) => [id]
+  }
+
+  fetching.lifted_with(db, named).map(it => it.id)
+}
+
+fn named_on_tray(staff: Staff, db: State, own: FragmentId) -> List<FragmentId> {
+  claim if db.is_valid() { succeeds == db.fragments.has(own) }
+  claim if succeeds and db.is_valid() {
+    every id in result { db.fragments.has(id) }
+  }
+
+  claim if succeeds and db.is_valid() {
+    every id: FragmentId {
+      (any start in result { grouping.are_linked(db, start, id) }) == is_wanted(db, :tray(own), id)
+    }
+  }
+
+  found = gathering.tray_for(grouping.group_of(db, own), db.waiting(staff))
+  prove if db.is_valid() {
+    gathering.is_in_catalog(db, found) and gathering.has_its_tests(db, found)
+  }
+
+  prove if db.is_valid() {
+    every id: FragmentId { found.group.has(id) == grouping.are_linked(db, own, id) }
+  }
+
+  prove if db.is_valid() {
+    every pair: Pair {
+      gathering.involves(pair, found.group) == is_lifted_for(db, pair, own)
+    }
+  }
+
+  prove if db.is_valid() {
+    every id: FragmentId {
+      every start: FragmentId {
+        if gathering.is_needed(found, start) and grouping.are_linked(db, start, id) {
+          is_wanted(db, :tray(own), id)
+        }
+      }
+    }
+  }
+
+  gathering.fragments_on(found)
+}
+
 // The order doesn't matter, since a join between two of a tray's pieces may change that.
 fn check_seen(staff: Staff, db: State, ids: [FragmentId], seen: [SeenPiece]) {
   claim succeeds
@@ -136,9 +205,26 @@ fn check_seen(staff: Staff, db: State, ids: [FragmentId], seen: [SeenPiece]) {
 
 // The screen showed just the pieces that the move is of, and none has moved since.
 spec fn is_as_seen(db: State, errand: Errand, seen: [SeenPiece]) -> Bool {
-  bench.is_cataloged(db, errand)
+  is_cataloged(db, errand)
     and have_stayed(db, seen)
     and every id: FragmentId { shows(seen, id) == is_wanted(db, errand, id) }
+}
+
+spec fn is_cataloged(db: State, errand: Errand) -> Bool {
+  match errand {
+    :tray(id) | :group(id) => db.fragments.has(id)
+    :test(pair) => db.fragments.has(pair.first.fragment) and db.fragments.has(pair.second.fragment)
+  }
+}
+
+spec fn is_wanted(db: State, errand: Errand, id: FragmentId) -> Bool {
+  match errand {
+    :tray(own) => grouping.are_linked(db, own, id) or any pair: Pair {
+      db.is_waiting(pair) and is_lifted_for(db, pair, own) and is_lifted_for(db, pair, id)
+    }
+    :test(pair) => is_lifted_for(db, pair, id)
+    :group(own) => grouping.are_linked(db, own, id)
+  }
 }
 
 spec fn have_stayed(db: State, seen: [SeenPiece]) -> Bool {

@@ -7,6 +7,7 @@ import ../share/pairs { Pair }
 import ../share/results { Verdict }
 import ./asking
 import ./bench
+import ./fetching { Fetch }
 import ./history
 import ./main { play }
 import ./helpers/accounts { joined }
@@ -143,11 +144,7 @@ fn check_trays(tests: [ModelTest], desk: TestClient) {
 }
 
 // The named fragments' groups are fetched whole and in turn. Returns their pieces.
-fn check_fetched(
-  tests: [ModelTest],
-  to_fetch: [bench.Fetch],
-  named: [FragmentId],
-) -> List<FragmentId> {
+fn check_fetched(tests: [ModelTest], to_fetch: [Fetch], named: [FragmentId]) -> List<FragmentId> {
   lifted = Set.of(named.flat_map(id => model_group(tests, id))).keys()
   expect to_fetch.map(it => it.id) == lifted
   expect to_fetch.all(it => it.shelf == "Drawer {it.id}" and it.is_fragile == (it.id == 5))

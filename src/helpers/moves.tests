@@ -2,7 +2,8 @@
 import server/scenarios { TestClient }
 import ../../share/fragments { FragmentId }
 import ../../share/places { Errand, Location, SeenPiece }
-import ../bench { Fetch }
+import ../bench
+import ../fetching { Fetch }
 import ../history
 import ../moving
 

@@ -3,7 +3,7 @@
 import icons { Icon }
 import locale
 import /share/names
-import /src/bench { Fetch }
+import /src/fetching { Fetch }
 import /src/benches { BenchGroup, Need }
 import ../layout { Shell }
 import ../parts { FragileBadge, PersonName, TestName }

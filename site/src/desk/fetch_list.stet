@@ -1,7 +1,7 @@
 // The fragments to bring from the store, group by group, with where each is kept and who has it.
 import /share/fragments { FragmentId }
 import /share/places { Errand }
-import /src/bench { Fetch }
+import /src/fetching { Fetch }
 import ../parts { FragileBadge }
 import ./move_buttons { TakeOutButton, TakeOverButton, is_mine }
 import ./whereabouts { Outing, Whereabouts, address_of_bench }

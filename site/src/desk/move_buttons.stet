@@ -6,7 +6,7 @@ import widgets/toasts
 import /share/fragments { FragmentId }
 import /share/groups
 import /share/places { Errand, SeenPiece }
-import /src/bench { Fetch }
+import /src/fetching { Fetch }
 import /src/moving
 
 pub view TakeOutButton(errand: Errand, pieces: [Fetch], ...button) {

@@ -1,10 +1,11 @@
-// A tray is a group with every waiting test that involves it, so that they can be tried together.
-part proofs/trays
+// Gathers waiting tests onto trays. A tray is a group with every waiting test that involves it, so
+// that they can be tried together.
+part proofs/gathering
 
 import server/backend { Staff }
 import ../share/fragments { FragmentId }
 import ../share/groups { Group, Piece }
-import ../share/pairs { Edge, Pair }
+import ../share/pairs { Edge, Pair, fragments_of }
 import ./grouping
 import ./state { State }
 
@@ -26,6 +27,30 @@ pub fn tray_for(group: Group, waiting: [Pair]) -> Tray {
 
   tests = waiting.filter(pair => group.has(pair.first.fragment) or group.has(pair.second.fragment))
   Tray { group, tests }
+}
+
+pub spec fn has_its_tests(db: State, tray: Tray) -> Bool {
+  every pair: Pair {
+    tray.tests.has(pair) == (db.is_waiting(pair) and involves(pair, tray.group))
+  }
+}
+
+pub spec fn is_in_catalog(db: State, tray: Tray) -> Bool {
+  every id: FragmentId {
+    if is_needed(tray, id) { db.fragments.has(id) }
+  }
+}
+
+pub spec fn is_needed(tray: Tray, id: FragmentId) -> Bool {
+  tray.group.has(id)
+    or any pair in tray.tests { pair.first.fragment == id or pair.second.fragment == id }
+}
+
+// The group's own fragments come first.
+pub fn fragments_on(tray: Tray) -> List<FragmentId> {
+  claim every id: FragmentId { result.has(id) == is_needed(tray, id) }
+
+  Set.of(tray.group.pieces.map(piece => piece.id) + tray.tests.flat_map(fragments_of)).keys()
 }
 
 // The same tests as on the group's tray, found by its edges. That suits a bench of many groups.
@@ -139,5 +164,3 @@ fn positions(groups: [Group]) -> Map<FragmentId, Size> {
 
 // The lowest is listed first. No two trays have the same.
 fn Tray.rank(self) -> (Int, Int, Int) { (-@tests.size, -@group.pieces.size, @group.id()) }
-
-pub fn fragments_of(pair: Pair) -> List<FragmentId> { [pair.first.fragment, pair.second.fragment] }

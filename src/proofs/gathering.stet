@@ -1,5 +1,5 @@
 // What stays true while `worth_listing` fills the trays and picks among them.
-part of trays
+part of gathering
 
 // The trays at this test's two ends know of each other.
 spec fn are_partners(tray_of: Map<FragmentId, Size>, partners: [Set<Size>], pair: Pair) -> Bool {
