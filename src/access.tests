@@ -10,7 +10,6 @@ import ../share/fragments { Place, Remarks }
 import ../share/places { SeenPiece }
 import ../share/results { Verdict }
 import ./asking
-import ./bench
 import ./benches
 import ./catalog
 import ./cataloging
@@ -19,6 +18,7 @@ import ./history
 import ./main { play }
 import ./moving
 import ./people
+import ./test_page
 import ./helpers/accounts { invite_and_withdraw, invited, joined, signed_in }
 import ./helpers/catalog_entries { add_fragment, plain_entry, relabel }
 import ./helpers/decisions { decide, make_join, seen_now, take_back, write_note }
@@ -88,7 +88,7 @@ fn set_up_users(name: Str) -> Customer {
   take_back(clerk, "{one}B-{other}D")
   decide(clerk, "{one}B-{other}D", :uncertain)
   write_note(clerk, "{one}A-{other}C", "Lift it from below")
-  _ = clerk.send(Server.bench.test_by_code(clerk.send(Server.history.file(one)).lines[0].test_code))
+  _ = clerk.send(Server.test_page.by_code(clerk.send(Server.history.file(one)).lines[0].test_code))
   take_out_now(clerk, :tray(one))
   take_over_now(admin, one)
   put_back_now(clerk, other)
@@ -96,9 +96,9 @@ fn set_up_users(name: Str) -> Customer {
     people: [user],
     staff: [copy admin, copy clerk],  // They may see every user's data.
     staff_only: [
-      "/_calls/people/*", "/_calls/cataloging/*", "/_calls/deciding/*", "/_calls/bench/*",
+      "/_calls/people/*", "/_calls/cataloging/*", "/_calls/deciding/*", "/_calls/trays/*",
       "/_calls/history/*", "/_calls/register/*", "/_calls/photos/*", "/_calls/moving/*",
-      "/_calls/benches/*",
+      "/_calls/benches/*", "/_calls/test_page/*",
     ],
     refused: [(signed_out, "/_calls/account/my_name"), (clerk, only_for_admins)],
     leavers: [(leaver, admin.new_call(Server.people.set_disabled(leaver_id, true)))],

@@ -1,8 +1,8 @@
 import calls
 import test_tabs { css }
 import server/scenarios { TestClient, kill, start }
-import ./bench
 import ./main { play }
+import ./trays
 import ./helpers/accounts { joined }
 import ./helpers/catalog_entries { every_test_of_two }
 import ./helpers/decisions { decide, take_back }
@@ -67,7 +67,7 @@ test "one scholar can't bury the desk by asking for everything" with scenarios {
     (zainab, eve) = (open_desk(0), joined("eve"))
     for test in every_test_of_two(zainab) { _ = eve.post_call(proposal(test)) }
 
-    expect zainab.send(Server.bench.waiting_count()) == 500
+    expect zainab.send(Server.trays.waiting_count()) == 500
 
     // A result or a withdrawal makes room for one more, but being ruled out doesn't.
     decide(zainab, "1A-2A", :join)

@@ -6,13 +6,13 @@ import ../share/fragments { FragmentId }
 import ../share/groups { Group }
 import ../share/pairs { NamedPair, Pair }
 import ../share/places { Owner }
-import ./bench { BenchTest }
+import ./cards { Card }
 import ./fetching { Fetch, fetches, has_no_surprise }
+import ./gathering
 import ./grouping
 import ./history { LogLine }
 import ./naming
 import ./state { State }
-import ./gathering
 
 pub data BenchSummary { owner: Owner, piece_count: Int }
 
@@ -28,7 +28,7 @@ pub data OpenBench {
   owner: Owner,
   groups: List<BenchGroup>,
   notes: List<LogLine>,
-  ready: List<BenchTest>,
+  ready: List<Card>,
   needs: List<Need>,
   to_fetch: List<Fetch>,
 }
@@ -97,7 +97,7 @@ export query get(staff: Staff, db: State, owner_id: Text) -> OpenBench {
 }
 
 // Gives the tests that are ready, and those that need more. Each list has the oldest request first.
-fn tests_with(staff: Staff, db: State, here: Set<FragmentId>) -> (List<BenchTest>, List<Need>) {
+fn tests_with(staff: Staff, db: State, here: Set<FragmentId>) -> (List<Card>, List<Need>) {
   claim every pair: Pair {
     (any it in result.0 { it.test.pair == pair })
       == (db.is_waiting(pair) and here.has(pair.first.fragment) and here.has(pair.second.fragment))
@@ -115,7 +115,7 @@ fn tests_with(staff: Staff, db: State, here: Set<FragmentId>) -> (List<BenchTest
     .sorted_by(pair => (db.asked_at(staff, pair), pair))
   ready = waiting.filter(pair => here.has(pair.first.fragment) == here.has(pair.second.fragment))
   short = waiting.filter(pair => here.has(pair.first.fragment) != here.has(pair.second.fragment))
-  (bench.cards(staff, db, ready), short.map(pair => need(staff, db, pair, here)))
+  (cards.for_tests(staff, db, ready), short.map(pair => need(staff, db, pair, here)))
 }
 
 fn need(staff: Staff, db: State, pair: Pair, here: Set<FragmentId>) -> Need {

@@ -7,12 +7,12 @@ import ../share/fragments { FragmentId }
 import ../share/pairs { Pair }
 import ../share/places { Errand, SeenPiece }
 import ../share/results { Verdict }
-import ./bench
 import ./benches
 import ./fetching { Fetch }
 import ./history
 import ./main { play }
 import ./moving
+import ./trays
 import ./helpers/accounts { invited, joined }
 import ./helpers/decisions { decide, take_back }
 import ./helpers/desks { open_shelved_desk }
@@ -169,13 +169,13 @@ fn check_bench(model: Model, people: [Person], who: Int) {
 
 fn check_desk(model: Model, people: [Person]) {
   for who in 0..people.size { check_bench(model, people, who) }
-  for card in people[0].client.send(Server.bench.list(50)).trays {
+  for card in people[0].client.send(Server.trays.list(50)).trays {
     pieces = model.pieces_for(:tray(card.group.id()))
     expect card.has_piece_out == pieces.any(id => model.holder(id) is not none)
   }
 
   for id in 1..=piece_count {
-    check_pieces(model, people, people[0].client.send(Server.bench.tray(id)).to_fetch)
+    check_pieces(model, people, people[0].client.send(Server.trays.get(id)).to_fetch)
     moves = people[0].client.send(Server.history.file(id)).moves
     expect moves.map(it => [it.from, it.to, some(it.cataloger)])
       == model.moves.filter(it => it.id == id).reversed().map(it => {

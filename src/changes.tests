@@ -4,11 +4,11 @@ import test_tabs { BrowserTab, becomes_true, css }
 import extra/data_table { Query }
 import server/scenarios { TestClient, kill, start }
 import ./asking
-import ./bench
 import ./deciding
 import ./history
 import ./main { play }
 import ./register
+import ./trays
 import ./helpers/accounts { joined }
 import ./helpers/catalog_entries { every_test_of_two }
 import ./helpers/decisions {
@@ -26,7 +26,7 @@ fn requests_of(scholar: TestClient) -> List<Text> {
 }
 
 fn askers(cataloger: TestClient, test: Str) -> List<Text> {
-  open_test(cataloger, test).test.askers.map(it => copy it.name)
+  open_test(cataloger, test).card.askers.map(it => copy it.name)
 }
 
 test "a change leaves the old test, and its credit, to whoever else asked for it" with scenarios {
@@ -40,7 +40,7 @@ test "a change leaves the old test, and its credit, to whoever else asked for it
     changed = request_for(ann, "1B-2D")
     expect requests_of(ann) == ["1B-2D waiting"] and changed.reason == "same hand"
     expect changed.asked_at == hers.asked_at and bo.send(Server.asking.mine()) == his
-    expect zainab.send(Server.bench.waiting_count()) == 2
+    expect zainab.send(Server.trays.waiting_count()) == 2
 
     decide(zainab, "1A-2C", :join)
     decide(zainab, "1B-2D", :join)
@@ -304,11 +304,11 @@ test "a request can be changed away from a taken edge, or to one after a warning
     ]
     tab.click("Change request")
     expect requests_of(ann) == ["1A-2D ruled_out"]
-      and zainab.send(Server.bench.waiting_count()) == 0
+      and zainab.send(Server.trays.waiting_count()) == 0
 
     take_back(zainab, "1A-3C")
     expect on_tray(zainab, 1) == ["1A-3C", "1A-2D"]
-    expect zainab.send(Server.bench.waiting_count()) == 2
+    expect zainab.send(Server.trays.waiting_count()) == 2
   })
 }
 
@@ -362,7 +362,7 @@ test "a change that's begun is refused once its request is tried or withdrawn"
     tab.click("Change request")
     expect tab.has_text(css("dialog form"), "You no longer have this request.")
     expect requests_of(ann) == ["1A-2C uncertain"]
-      and zainab.send(Server.bench.waiting_count()) == 0
+      and zainab.send(Server.trays.waiting_count()) == 0
   })
 }
 

@@ -1,9 +1,9 @@
 import tasks
 import test_tabs { css }
 import server/scenarios { TestClient, kill, start }
-import ./bench
 import ./deciding
 import ./main { play }
+import ./trays
 import ./helpers/accounts { invited, joined }
 import ./helpers/decisions { decide, never_moved, open_test, seen_now, write_note }
 import ./helpers/desks { open_desk }
@@ -95,7 +95,7 @@ test "a note is saved on a test of any status, or one that nobody asks for" with
     kill()
     start([])
     expect statuses(ann, tests) == [:joined, :ruled_out, :mismatch, :uncertain, :waiting]
-    expect zainab.send(Server.bench.waiting_count()) == 1
+    expect zainab.send(Server.trays.waiting_count()) == 1
     expect history_of(zainab, "1A-2A").map(line => line.kind) == [:noted, :recorded(:join)]
   })
 }

@@ -15,7 +15,6 @@ import server/private_rows
 import server/saved_state
 import ./access
 import ./asking
-import ./bench
 import ./benches
 import ./cataloging
 import ./deciding
@@ -27,6 +26,8 @@ import ./routes
 import ./searching
 import ./secrecy
 import ./state { database }
+import ./test_page
+import ./trays
 
 // Handling notes and shelves can only be read by access.internal, which takes a cataloger's
 // `Staff`.
@@ -35,8 +36,8 @@ claim never uses private_rows.Private.read_for_index
 
 // Of those that open one, only cataloging.update can save anything, and secrecy.stet covers it.
 claim never uses access.internal except [
-  bench.tray,
-  bench.test,
+  trays.get,
+  test_page.by_edges,
   benches.get,
   history.log,
   history.file,

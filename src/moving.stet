@@ -5,9 +5,9 @@ import ../share/fragments { FragmentId }
 import ../share/pairs { Pair, fragments_of }
 import ../share/places { Errand, SeenPiece }
 import ./fetching { is_lifted_for }
+import ./gathering
 import ./grouping
 import ./state { Holder, State }
-import ./gathering
 
 // allow(mass-assignment): the errand only finds rows.
 export mutation take_out(

@@ -2,8 +2,8 @@
 import test_tabs { BrowserTab, becomes_true, css }
 import server/scenarios { TestClient }
 import ../share/results { Verdict }
-import ./bench
 import ./main { play }
+import ./trays
 import ./helpers/accounts { invited, joined, signed_in }
 import ./helpers/decisions { decide, make_join, take_back, write_note }
 import ./helpers/desks { open_desk }
@@ -58,7 +58,7 @@ test "a note can be saved after the scholar has withdrawn" with scenarios, test_
     expect tab.count(css(on_card(title, "textarea"))) == 1
     save_note_on(tab, title)
     expect log_rows(zainab) == ["{title} | Note | {flake} | zainab"]
-    expect zainab.send(Server.bench.waiting_count()) == 0
+    expect zainab.send(Server.trays.waiting_count()) == 0
   })
 }
 

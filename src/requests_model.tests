@@ -6,10 +6,10 @@ import ../share/fragments { FragmentId }
 import ../share/pairs { Pair }
 import ../share/results { Verdict }
 import ./asking
-import ./bench
 import ./fetching { Fetch }
 import ./history
 import ./main { play }
+import ./trays
 import ./helpers/accounts { joined }
 import ./helpers/decisions { decide, open_test, take_back, write_note }
 import ./helpers/desks { open_shelved_desk }
@@ -102,7 +102,7 @@ fn check_scholar(tests: [ModelTest], scholar: TestClient, who: Int) {
 
 fn check_trays(tests: [ModelTest], desk: TestClient) {
   waiting = model_waiting(tests)
-  listed = desk.send(Server.bench.list(50)).trays
+  listed = desk.send(Server.trays.list(50)).trays
   for pair in waiting {
     expect listed.any(it => ends_of(pair).any(id => it.group.has(id)))
   }
@@ -114,11 +114,11 @@ fn check_trays(tests: [ModelTest], desk: TestClient) {
   }
 
   for fragment in 1..=5 {
-    (tray, group) = (desk.send(Server.bench.tray(fragment)), model_group(tests, fragment))
+    (tray, group) = (desk.send(Server.trays.get(fragment)), model_group(tests, fragment))
     expected = waiting.filter(pair => ends_of(pair).any(id => group.has(id)))
     expect tray.group.pieces.map(piece => piece.id) == group
-    expect tray.tests.map(it => it.test.pair).sorted() == expected
-    for shown in tray.tests {
+    expect tray.cards.map(it => it.test.pair).sorted() == expected
+    for shown in tray.cards {
       expect shown.rival_count == model_rivals(tests, shown.test.pair)
     }
 
@@ -138,7 +138,7 @@ fn check_trays(tests: [ModelTest], desk: TestClient) {
 
   for test in tests {
     opened = open_test(desk, test.name)
-    expect opened.test.askers.map(it => copy it.name) == test.askers.map(who => Text(names[who]))
+    expect opened.card.askers.map(it => copy it.name) == test.askers.map(who => Text(names[who]))
     _ = check_fetched(tests, opened.to_fetch, ends_of(test.pair()))
   }
 }

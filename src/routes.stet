@@ -9,7 +9,8 @@ import ./cataloging
 import ./asking
 import ./deciding
 import ./overview
-import ./bench
+import ./trays
+import ./test_page
 import ./benches
 import ./moving
 import ./history
@@ -34,7 +35,8 @@ pub fn add(edit router: backend.Router) {
   asking.add_routes(edit router)
   deciding.add_routes(edit router)
   overview.add_routes(edit router)
-  bench.add_routes(edit router)
+  trays.add_routes(edit router)
+  test_page.add_routes(edit router)
   benches.add_routes(edit router)
   moving.add_routes(edit router)
   history.add_routes(edit router)

@@ -78,9 +78,9 @@ def check():
     assert timed("catalog/suggest", typed="im 12")[0]["details"]["number"] == "IM 12"
     assert len(timed("catalog/record", id=1)["group"]["pieces"]) == CHAIN
     assert len(timed("asking/mine")) == len(joined) + half
-    assert timed("bench/waiting_count") == half
-    assert timed("bench/list", limit=24)["tray_count"] == 1 + (half - CHAIN) // 2
-    assert len(timed("bench/tray", fragment=1)["tests"]) == CHAIN
+    assert timed("trays/waiting_count") == half
+    assert timed("trays/list", limit=24)["tray_count"] == 1 + (half - CHAIN) // 2
+    assert len(timed("trays/get", fragment=1)["cards"]) == CHAIN
     assert timed("register/list", query={})["total"] == len(joined) + half
     assert timed("history/log", query={"search": "tight"})["total"] == len(joined)
 
@@ -91,14 +91,14 @@ def check_neighbors():
     with ThreadPoolExecutor(8) as pool:
         list(pool.map(lambda other: ask(1, "A", other, "C"), lone))
 
-    trays = timed("bench/list", limit=FRAGMENTS)["trays"]
+    trays = timed("trays/list", limit=FRAGMENTS)["trays"]
     neighbors = [tray for tray in trays if tray["group"]["pieces"][0]["id"] in lone]
     assert [tray["fetch_count"] for tray in neighbors] == [1 + CHAIN + 2] * CHAIN
-    assert len(timed("bench/tray", fragment=lone[0])["to_fetch"]) == 1 + CHAIN + 2
+    assert len(timed("trays/get", fragment=lone[0])["to_fetch"]) == 1 + CHAIN + 2
 
     pair = ask(2, "A", lone[0], "B")
     timed("history/add_note", pair=pair, note="ش" * 2000)
-    opened = timed("bench/test", one=pair["first"], other=pair["second"])
+    opened = timed("test_page/by_edges", one=pair["first"], other=pair["second"])
     assert len(opened["to_fetch"]) == CHAIN + 1 and len(opened["history"]) == 1
 
 
@@ -128,12 +128,13 @@ def check_crowd():
 # Times every query that reads requests, and returns how many of the crowd are on the tray.
 def read_crowd(pair):
     timed("asking/mine")
-    timed("bench/list", limit=24)
+    timed("trays/list", limit=24)
     timed("register/list", query={"search": "im"})
-    assert timed("bench/test", one=pair["first"], other=pair["second"])["test"]["rival_count"] > 0
-    tests = timed("bench/tray", fragment=FRAGMENTS)["tests"]
-    crowd = [test for test in tests if test["test"]["pair"]["second"] == pair["second"]]
-    assert all(test["rival_count"] >= len(crowd) - 1 for test in crowd)
+    opened = timed("test_page/by_edges", one=pair["first"], other=pair["second"])
+    assert opened["card"]["rival_count"] > 0
+    cards = timed("trays/get", fragment=FRAGMENTS)["cards"]
+    crowd = [card for card in cards if card["test"]["pair"]["second"] == pair["second"]]
+    assert all(card["rival_count"] >= len(crowd) - 1 for card in crowd)
     return len(crowd)
 
 
@@ -144,16 +145,16 @@ def as_seen(pieces):
 # The crowded tray brings nearly the whole collection to one bench. The long group then goes back,
 # so that hundreds of tests need it, and comes out again.
 def check_bench():
-    pieces = call("bench/tray", fragment=FRAGMENTS)["to_fetch"]
+    pieces = call("trays/get", fragment=FRAGMENTS)["to_fetch"]
     assert len(pieces) > FRAGMENTS - 10
     timed("moving/take_out", errand={"tray": FRAGMENTS}, seen=as_seen(pieces))
     benches = timed("benches/list")
     assert [bench["piece_count"] for bench in benches["in_use"]] == [len(pieces)]
-    assert all(tray["has_piece_out"] for tray in timed("bench/list", limit=FRAGMENTS)["trays"])
-    timed("bench/tray", fragment=FRAGMENTS)
+    assert all(tray["has_piece_out"] for tray in timed("trays/list", limit=FRAGMENTS)["trays"])
+    timed("trays/get", fragment=FRAGMENTS)
 
     bench = timed("benches/get", owner_id=benches["own_id"])
-    assert len(bench["ready"]) + len(bench["needs"]) == call("bench/waiting_count")
+    assert len(bench["ready"]) + len(bench["needs"]) == call("trays/waiting_count")
     chain = bench["groups"][0]
     seen, waiting = as_seen(chain["pieces"]), chain["waiting_count"]
     timed("moving/put_back", fragment=1, seen=seen, told_waiting=waiting)

@@ -6,7 +6,7 @@ import widgets/dialog
 import widgets/toasts
 import ../../share/names
 import ../../src/account
-import ../../src/bench
+import ../../src/trays
 import ./sign_in { SignInAgain }
 import ./parts { PersonName }
 
@@ -58,7 +58,7 @@ pub view Shell(children: view()) in Layout {
 }
 
 view DeskLink() {
-  live waiting_count = Server.bench.waiting_count()
+  live waiting_count = Server.trays.waiting_count()
 
   <a href="/desk" aria-current={current("desk")}>
     <Icon name={icons.inbox}/>

@@ -3,30 +3,31 @@ import calls { Seen }
 import server/scenarios { TestClient }
 import ../../share/fragments { FragmentId, Remarks }
 import ../../share/results { EdgeRevisions, Verdict }
-import ../bench { OpenTest }
 import ../deciding { Standing }
 import ../history
+import ../test_page { OpenTest }
+import ../trays
 import ./requests { ask }
 import ./shorthand { edges_of, pair_of, short }
 
 pub fn open_test(cataloger: TestClient, test: Str) -> OpenTest {
   (one, other) = edges_of(test)
-  cataloger.send(Server.bench.test(one, other))
+  cataloger.send(Server.test_page.by_edges(one, other))
 }
 
 pub fn on_tray(cataloger: TestClient, fragment: FragmentId) -> List<Text> {
-  cataloger.send(Server.bench.tray(fragment)).tests.map(it => short(it.test.title()))
+  cataloger.send(Server.trays.get(fragment)).cards.map(it => short(it.test.title()))
 }
 
 pub fn seen_now(cataloger: TestClient, test: Str) -> Seen<Standing> {
-  Seen.of(open_test(cataloger, test).test.standing)
+  Seen.of(open_test(cataloger, test).card.standing)
 }
 
 pub const never_moved = EdgeRevisions { first: 0, second: 0 }
 
 // Decides on a test as the cataloger would see it now.
 pub fn decide(cataloger: TestClient, test: Str, verdict: Verdict, note: Remarks = "") {
-  card = open_test(cataloger, test).test
+  card = open_test(cataloger, test).card
   cataloger.send(Server.deciding.record(Seen.of(card.standing), card.edge_revisions, verdict, note))
 }
 

@@ -2,17 +2,18 @@
 import server/scenarios { TestClient }
 import ../../share/fragments { FragmentId }
 import ../../share/places { Errand, Location, SeenPiece }
-import ../bench
 import ../fetching { Fetch }
 import ../history
 import ../moving
+import ../test_page
+import ../trays
 
 fn listed_for(cataloger: TestClient, errand: Errand) -> List<Fetch> {
   match errand {
-    :tray(id) => cataloger.send(Server.bench.tray(id)).to_fetch
-    :test(pair) => cataloger.send(Server.bench.test(pair.first, pair.second)).to_fetch
+    :tray(id) => cataloger.send(Server.trays.get(id)).to_fetch
+    :test(pair) => cataloger.send(Server.test_page.by_edges(pair.first, pair.second)).to_fetch
     :group(id) => {
-      tray = cataloger.send(Server.bench.tray(id))
+      tray = cataloger.send(Server.trays.get(id))
       tray.to_fetch.filter(it => tray.group.has(it.id))
     }
   }
@@ -33,7 +34,7 @@ pub fn take_over_now(cataloger: TestClient, id: FragmentId) {
 }
 
 pub fn put_back_now(cataloger: TestClient, id: FragmentId) {
-  waiting_count = cataloger.send(Server.bench.tray(id)).tests.size
+  waiting_count = cataloger.send(Server.trays.get(id)).cards.size
   cataloger.send(Server.moving.put_back(id, seen_for(cataloger, :group(id)), waiting_count))
 }
 

@@ -16,7 +16,7 @@ pub fn pick(tab: BrowserTab, field: Str, number: Str, label: Str) {
 
 // The address of a test's own page.
 pub fn page_of(cataloger: TestClient, test: Str) -> Text {
-  "/desk/tests/{open_test(cataloger, test).test.test_code}"
+  "/desk/tests/{open_test(cataloger, test).card.test_code}"
 }
 
 // A selector for the card that has this title, or for a part of it.

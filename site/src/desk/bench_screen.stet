@@ -46,7 +46,7 @@ view BenchScreen(owner_id: Text) at "/desk/benches/{owner_id}" in Shell {
           if @found.ready.is_empty() {
             <p class="muted">"No waiting test has both of its fragments here."</p>
           }
-          <TestCards tests={@found.ready} sheet={:bench}/>
+          <TestCards cards={@found.ready} sheet={:bench}/>
         </section>
         <section class="needs">
           <h2>"Needs more pieces"</h2>

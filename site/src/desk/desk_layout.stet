@@ -1,7 +1,7 @@
 // Goes around the desk's three lists, with a tab for each.
 import router
 import widgets/tabs
-import /src/bench
+import /src/trays
 import /src/benches { BenchSummary }
 import ../layout { Shell }
 import ./whereabouts { address_of_bench }
@@ -14,7 +14,7 @@ table Section | title: Str     | address: Href {
 }
 
 pub view DeskLayout(children: view()) in Shell {
-  live waiting_count = await Server.bench.waiting_count()
+  live waiting_count = await Server.trays.waiting_count()
   live bench_list = await Server.benches.list()
   live section = Section.from_name(router.segments().get(1) else "") else :trays
 

@@ -4,24 +4,24 @@ import locale
 import widgets/toasts
 import /share/fragments { Remarks }
 import /share/results { EdgeRevisions, Verdict }
-import /src/bench { Asker, BenchTest }
+import /src/cards { Asker, Card }
 import /src/deciding
 import /src/history
 import ../layout { Field }
 import ../parts { Blockers, PersonName, TestName }
 
 // The children go beside its name. `on.unsaved` says whether it holds a note that isn't saved yet.
-// Once it has left its list, `why_gone` says so. Then `shown` is out of date, and it's only there
+// Once it has left its list, `why_gone` says so. Then `card` is out of date, and it's only there
 // to save that note.
-pub view TestCard(shown: BenchTest, children: view(), why_gone: Str? = none, on.unsaved: Bool) {
+pub view TestCard(card: Card, children: view(), why_gone: Str? = none, on.unsaved: Bool) {
   var note = ""
 
-  // This doesn't follow `shown`, since a correction can't change which edges have been tried.
-  var tried = shown.edge_revisions
+  // This doesn't follow `card`, since a correction can't change which edges have been tried.
+  var tried = card.edge_revisions
   live has_left = why_gone is not none
-  live decision = calls.deciding_on(shown.standing)
-  live status = shown.standing.status
-  live is_open = @status.is_open and not shown.askers.is_empty() and not @has_left
+  live decision = calls.deciding_on(card.standing)
+  live status = card.standing.status
+  live is_open = @status.is_open and not card.askers.is_empty() and not @has_left
 
   // Once it has left, it stays until it's saved or discarded, even if the text is rubbed out.
   task report_note {
@@ -34,9 +34,9 @@ pub view TestCard(shown: BenchTest, children: view(), why_gone: Str? = none, on.
   action save(verdict: Verdict?, note: Remarks, is_note_only: Bool) {
     skip if running
 
-    title = shown.test.title()
+    title = card.test.title()
     if is_note_only {
-      await Server.history.add_note(shown.test.pair, note)
+      await Server.history.add_note(card.test.pair, note)
       toasts.show("Saved the note on {title}.", kind: :success)
     } else {
       chosen = verdict else fail calls.invalid("Choose a result.", field: "verdict")
@@ -57,20 +57,20 @@ pub view TestCard(shown: BenchTest, children: view(), why_gone: Str? = none, on.
     on.unsaved(false)
   }
 
-  <article class="card stack test" aria-label={shown.test.title()} tabindex="-1">
+  <article class="card stack test" aria-label={card.test.title()} tabindex="-1">
     <div class="row">
-      <h2><TestName test={shown.test}/></h2>
+      <h2><TestName test={card.test}/></h2>
       if not @has_left { <span class="end">children()</span> }
     </div>
     if why_gone is some(why) {
       <p class="warning" role="status">"{why}, but you can still save your note."</p>
     } else {
-      <Askers askers={shown.askers}/>
-      <Blockers joins={shown.blockers}/>
+      <Askers askers={card.askers}/>
+      <Blockers joins={card.blockers}/>
     }
     // The form outlasts any change to the test, and only the choice of a result starts over.
-    <form key={shown.test.pair} on.submit={save(form)}>
-      if @is_open { <VerdictChoices key={shown.standing.revision}/> }
+    <form key={card.test.pair} on.submit={save(form)}>
+      if @is_open { <VerdictChoices key={card.standing.revision}/> }
       <label>
         "Handling note (only catalogers see this)"
         <textarea name="note" dir="auto" value={edit @note}></textarea>
@@ -81,24 +81,24 @@ pub view TestCard(shown: BenchTest, children: view(), why_gone: Str? = none, on.
         if @has_left {
           <button type="button" class="ghost screen-only" on.click={clear_note()}>"Discard"</button>
         }
-        if @is_open and shown.rival_count > 0 {
+        if @is_open and card.rival_count > 0 {
           <small class="muted rivals">
-            "A join will rule out {other_requests(shown.rival_count)}."
+            "A join will rule out {other_requests(card.rival_count)}."
           </small>
         }
       </div>
     </form>
-    if shown.has_result {
+    if card.has_result {
       <form
-        key={shown.standing.revision}
+        key={card.standing.revision}
         on.submit={await Server.deciding.undo(@decision.seen, form)}
       >
         <Field label="Why is it being undone?" name="reason" dir="auto" required/>
         <div class="row">
           <button class="danger">"Undo this result"</button>
-          if @status is :joined and shown.rival_count > 0 {
+          if @status is :joined and card.rival_count > 0 {
             <small class="muted rivals">
-              "Undoing it will restore {other_requests(shown.rival_count)}."
+              "Undoing it will restore {other_requests(card.rival_count)}."
             </small>
           }
         </div>

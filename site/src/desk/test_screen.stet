@@ -1,5 +1,5 @@
 // One test, whatever its status, with the pieces drawn together and all that has been recorded.
-import /src/bench
+import /src/test_page
 import ../drawing/figure { Comparison }
 import ../layout { Shell }
 import ../parts { StatusBadge }
@@ -9,8 +9,8 @@ import ./test_card { TestCard }
 
 // Its address and its title stay in the browser's history, so neither names the fragments.
 view TestScreen(code: Text) at "/desk/tests/{code}" in Shell {
-  live found = await Server.bench.test_by_code(code)
-  live named = @found.test.test
+  live found = await Server.test_page.by_code(code)
+  live named = @found.card.test
 
   <title>"A test at the desk"</title>
   <main class="flow">
@@ -22,8 +22,8 @@ view TestScreen(code: Text) at "/desk/tests/{code}" in Shell {
           edges={[@named.pair.first, @named.pair.second]}
           marks_mean="This test"
         />
-        <TestCard key={@named.pair} shown={@found.test}>
-          <StatusBadge status={@found.test.standing.status}/>
+        <TestCard key={@named.pair} card={@found.card}>
+          <StatusBadge status={@found.card.standing.status}/>
         </TestCard>
       </div>
       <div>

@@ -1,7 +1,7 @@
 // The desk's first screen lists the trays, with the fullest first.
 import icons { Icon }
 import locale
-import /src/bench { TraySummary }
+import /src/trays { TraySummary }
 import ../drawing/group_drawing { GroupDrawing }
 import ../parts { FragileBadge }
 import ./desk_layout { DeskLayout }
@@ -9,7 +9,7 @@ import ./desk_layout { DeskLayout }
 const trays_at_a_time = 24
 
 view TraysScreen(limit: Size = trays_at_a_time) at "/desk" in DeskLayout {
-  live listed = await Server.bench.list(limit)
+  live listed = await Server.trays.list(limit)
 
   <title>"Trays"</title>
   if @listed.trays.is_empty() {

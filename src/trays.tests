@@ -4,14 +4,14 @@ import ./cataloging
 import ./main { play }
 import ./helpers/accounts { joined, signed_in }
 import ./helpers/catalog_entries { plain_entry }
-import ./helpers/decisions { decide, make_join, on_tray, open_test, take_back }
+import ./helpers/decisions { decide, make_join, on_tray, take_back }
 import ./helpers/desks { open_desk, open_shelved_desk }
 import ./helpers/pages { record_on }
 import ./helpers/requests { ask, request_for }
 import ./helpers/samples { sample_museum }
 
 fn tray_counts(cataloger: TestClient) -> List<Text> {
-  cataloger.send(Server.bench.list(50)).trays.map(it => "{it.group.title()}: {it.test_count}")
+  cataloger.send(Server.trays.list(50)).trays.map(it => "{it.group.title()}: {it.test_count}")
 }
 
 test "a tray gathers the waiting tests of every piece in its group" with scenarios {
@@ -24,7 +24,7 @@ test "a tray gathers the waiting tests of every piece in its group" with scenari
     expect tray_counts(zainab) == ["IM 2 + IM 3: 3", "IM 6: 1"]
     expect on_tray(zainab, 3) == on_tray(zainab, 2)
     expect on_tray(zainab, 3) == ["2A-1C", "2C-3A", "3C-4A"]
-    expect zainab.send(Server.bench.tray(3)).to_fetch.map(it => it.id) == [2, 3, 1, 4]
+    expect zainab.send(Server.trays.get(3)).to_fetch.map(it => it.id) == [2, 3, 1, 4]
   })
 }
 
@@ -39,20 +39,6 @@ test "a join brings the new piece's tests onto the tray" with scenarios {
   })
 }
 
-test "the same pair in either order is one test, with its askers in turn" with scenarios {
-  play(() => {
-    (zainab, ann, bo) = (open_desk(3), joined("ann"), joined("bo"))
-    ask(bo, "2A-1C")
-    ask(ann, "1C-2A")
-    for test in ["1C-3A", "2A-3C", "2A-3B"] { ask(ann, test) }
-    decide(zainab, "2A-3B", :mismatch)
-
-    found = open_test(zainab, "2A-1C").test
-    expect found.askers.map(asker => asker.name) == ["bo", "ann"] and found.rival_count == 2
-    expect zainab.send(Server.bench.waiting_count()) == 3
-  })
-}
-
 test "a tray dates from its earliest request, and is fragile if a piece to fetch is"
     with scenarios {
   play(() => {
@@ -61,23 +47,12 @@ test "a tray dates from its earliest request, and is fragile if a piece to fetch
     flake.details.is_fragile = true
     _ = zainab.send(Server.cataloging.add(flake))
     ask(ann, "1B-2D")
-    expect not zainab.send(Server.bench.list(50)).trays[0].is_fragile
+    expect not zainab.send(Server.trays.list(50)).trays[0].is_fragile
 
     scenarios.wait(1m)
     ask(ann, "1C-3A")
-    tray = copy zainab.send(Server.bench.list(50)).trays[0]
+    tray = copy zainab.send(Server.trays.list(50)).trays[0]
     expect tray.is_fragile and tray.since == request_for(ann, "1B-2D").asked_at
-  })
-}
-
-test "undoing a join isn't said to restore a request that another join rules out" with scenarios {
-  play(() => {
-    (zainab, ann) = (open_desk(4), joined("ann"))
-    make_join(zainab, ann, "1C-2A")
-    make_join(zainab, ann, "3C-4A")
-    ask(ann, "1C-4A")
-    ask(ann, "1C-3A")
-    expect open_test(zainab, "1C-2A").test.rival_count == 1
   })
 }
 
