@@ -1,9 +1,9 @@
 // A fragment as a cataloger types it. The page reads the labels too, to draw it as they type.
 import unicode
-import ./fragments { BrokenEdge, BrokenEdges, Details, Label, Place, Side, max_edges }
+import ./fragments { BrokenEdge, BrokenEdges, Details, Label, Shelf, Side, max_edges }
 import ./typing
 
-pub data Entry { details: Details, shelf: Place = "", labels: Labels }
+pub data Entry { details: Details, shelf: Shelf = "", labels: Labels }
 
 // The labels of each side's broken edges, with commas or spaces between them.
 pub data Labels { top: Text = "", right: Text = "", bottom: Text = "", left: Text = "" }

@@ -5,7 +5,10 @@ pub type FragmentId = Int
 pub type MuseumNumber = Text
   where not it.is_blank() and it.char_count() <= 30, "Enter a museum number of up to 30 characters."
 
-pub type Place = Text where it.char_count() <= 80, "Keep this to 80 characters."
+// Where a fragment was dug up, and where in the store it belongs.
+pub type Findspot = Text where it.char_count() <= 80, "Keep this to 80 characters."
+pub type Shelf = Text where it.char_count() <= 80, "Keep this to 80 characters."
+
 pub type Remarks = Text where it.char_count() <= 2_000, "Keep this to 2,000 characters."
 
 pub table Period | title: Str {
@@ -38,7 +41,7 @@ pub data Details {
   number: MuseumNumber,
   period: Period = :unknown,
   genre: Genre = :unknown,
-  findspot: Place = "",
+  findspot: Findspot = "",
   description: Remarks = "",
   is_fragile: Bool = false,
 }

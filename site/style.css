@@ -88,7 +88,7 @@ h1 .badge { font-family: var(--font-sans); letter-spacing: normal; vertical-alig
 .fetch.joined { border-color: var(--gold) }
 .fetch h3 { margin: 0; font: 600 0.85rem var(--font-sans) }
 .fetch > .list { margin-bottom: 0 }
-.whereabouts { display: block; font-size: 0.875em; color: var(--muted-foreground) }
+.place { display: block; font-size: 0.875em; color: var(--muted-foreground) }
 
 /* Benches */
 .benches { --gap: 0.5rem 1.5rem; max-width: none; padding: 0; list-style: none }

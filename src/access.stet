@@ -3,14 +3,14 @@
 import calls
 import server/backend { Staff }
 import server/private_rows { Private }
-import ../share/fragments { FragmentId, Place }
+import ../share/fragments { FragmentId, Shelf }
 import ./state { Fragment, State, desk }
 
 pub fn fragment(db: State, id: FragmentId) -> Fragment {
   db.fragments.get(id) else fail calls.not_found("There's no such fragment in the catalog.")
 }
 
-pub fn shelf(staff: Staff, kept: Fragment) -> Place { internal(staff, kept.stored_shelf(staff)) }
+pub fn shelf(staff: Staff, kept: Fragment) -> Shelf { internal(staff, kept.stored_shelf(staff)) }
 
 pub fn internal<T>(_: Staff, stored: Private<T>) -> read T {
   from stored

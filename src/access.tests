@@ -6,7 +6,7 @@ import server/request_search
 import server/scenarios { Reply, TestClient, anonymous }
 import server/two_worlds
 import ../share/entries { Entry, Labels }
-import ../share/fragments { Place, Remarks }
+import ../share/fragments { Remarks, Shelf }
 import ../share/places { SeenPiece }
 import ../share/results { Verdict }
 import ./asking
@@ -216,7 +216,7 @@ test "a scholar can't tell what a handling note says, or where a fragment is kep
   })
 }
 
-fn write_secrets(cataloger: TestClient, note: Remarks, shelf: Place) -> Reply {
+fn write_secrets(cataloger: TestClient, note: Remarks, shelf: Shelf) -> Reply {
   decide(cataloger, "1A-2C", :join, note)
   cataloger.post_call(Server.cataloging.add(Entry { ..plain_entry("IM 3"), shelf }))
 }
@@ -260,7 +260,7 @@ test "a scholar can't tell that pieces are kept together, or why a join was undo
   })
 }
 
-fn reshelve_and_undo(cataloger: TestClient, shelves: [Place], reason: Remarks) -> Reply {
+fn reshelve_and_undo(cataloger: TestClient, shelves: [Shelf], reason: Remarks) -> Reply {
   for at, shelf in shelves {
     saved = cataloger.send(Server.cataloging.entry(at + 1))
     _ = cataloger.send(Server.cataloging.update(at + 1, Edit.of(saved, Entry { ..saved, shelf })))

@@ -89,11 +89,11 @@ test "a note outlasts a colleague's taking its piece over" with scenarios, test_
     expect ready(his) == "5B-6D" and needs(his) == "1C-4A"
 
     // Taking over doesn't change when a piece left the store.
-    expect his.texts(css(".pieces .whereabouts")).map(text => Text(text.first_chars(27)))
+    expect his.texts(css(".pieces .place")).map(text => Text(text.first_chars(27)))
       == ["00", "00", "02"].map(minute => "Out since Mar 1, 2027, 9:{minute}")
 
     expect becomes_true(15s, () => needs(hers) == "1C-4A")
-    expect hers.texts(css(".need .whereabouts")) == ["With omar · 1 trip", "With omar · 1 trip"]
+    expect hers.texts(css(".need .place")) == ["With omar · 1 trip", "With omar · 1 trip"]
     expect hers.texts(css(".need li:has(.badge.warning) > div > a")) == ["IM 5"]
     expect ready(hers) == "1C-4A 1A-2C 1B-3D 2B-3A"
     expect hers.texts(css(on_card(title, "button"))) == ["Save note only", "Discard"]
@@ -252,7 +252,7 @@ test "a disabled or demoted cataloger's bench can be cleared, and every move out
     expect List.filled_by(8, i => omar.send(Server.history.file(i + 1))) == files
 
     tab.visit("/fragments/2")
-    expect tab.texts(css(".whereabouts")) == ["In the store · 1 trip"]
+    expect tab.texts(css(".place")) == ["In the store · 1 trip"]
     expect tab.texts(css(".moves span"))
       == ["From zainab’s bench to the store", "From the store to zainab’s bench"]
     expect tab.texts(css(".moves small"))
@@ -260,9 +260,8 @@ test "a disabled or demoted cataloger's bench can be cleared, and every move out
     expect tab.count(css(".log")) == 0
 
     tab.visit("/fragments/5")
-    expect tab.texts(css(".whereabouts")) == ["With zainab · 1 trip"]
+    expect tab.texts(css(".place")) == ["With zainab · 1 trip"]
     tab.visit("/fragments/7")
-    expect tab.texts(css(".whereabouts")) == ["In the store · 0 trips"]
-      and tab.count(css(".moves")) == 0
+    expect tab.texts(css(".place")) == ["In the store · 0 trips"] and tab.count(css(".moves")) == 0
   })
 }

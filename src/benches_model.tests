@@ -137,8 +137,8 @@ fn name_of(people: [Person], who: Int?) -> Text? { who.map(it => copy people[it]
 
 fn check_pieces(model: Model, people: [Person], pieces: [Fetch]) {
   for piece in pieces {
-    expect piece.location.bench?.name == name_of(people, model.holder(piece.id))
-    expect piece.location.trips == model.moves.count(it => it.id == piece.id and it.from is none)
+    expect piece.place.bench?.name == name_of(people, model.holder(piece.id))
+    expect piece.place.trips == model.moves.count(it => it.id == piece.id and it.from is none)
     expect piece.shelf == "Drawer {piece.id}" and piece.is_fragile == (piece.id == 5)
   }
 }

@@ -1,6 +1,6 @@
 import test_tabs { css }
 import server/scenarios { TestClient, anonymous }
-import ../share/fragments { Genre, Period, Place, Remarks }
+import ../share/fragments { Findspot, Genre, Period, Remarks }
 import ./cataloging
 import ./main { play }
 import ./helpers/accounts { joined, signed_in }
@@ -21,7 +21,7 @@ fn add(
   number: Str,
   period: Period,
   genre: Genre,
-  site: Place,
+  site: Findspot,
   text: Remarks,
 ) {
   var entry = plain_entry(number)

@@ -64,7 +64,7 @@ test "an older request that's changed takes nobody's credit" with scenarios {
   })
 }
 
-test "choosing the same edges keeps one's place, and changing back loses it" with scenarios {
+test "choosing the same edges keeps one's turn, and changing back loses it" with scenarios {
   play(() => {
     (zainab, ann, bo) = (open_desk(4), joined("ann"), joined("bo"))
     ask(ann, "1A-2C")

@@ -2,7 +2,7 @@
 import server/backend { Staff }
 import ../share/fragments { FragmentId }
 import ../share/pairs { Pair }
-import ../share/places { Location }
+import ../share/places { NamedPlace }
 import ./access
 import ./grouping
 import ./naming
@@ -16,7 +16,7 @@ pub data Fetch {
   shelf: Text,
   is_fragile: Bool,
   group_id: FragmentId,
-  location: Location,
+  place: NamedPlace,
 }
 
 pub fn fetch_list(staff: Staff, db: State, named: [FragmentId]) -> List<Fetch> {
@@ -40,8 +40,8 @@ pub fn fetch(staff: Staff, db: State, id: FragmentId, group_id: FragmentId) -> F
 
   fragment = access.fragment(db, id)
   (number, is_fragile) = (fragment.details.number, fragment.details.is_fragile)
-  location = naming.location(staff, db, id)
-  Fetch { id, number, shelf: access.shelf(staff, fragment), is_fragile, group_id, location }
+  place = naming.place(staff, db, id)
+  Fetch { id, number, shelf: access.shelf(staff, fragment), is_fragile, group_id, place }
 }
 
 pub data Lifted { id: FragmentId, group_id: FragmentId }
@@ -93,9 +93,9 @@ pub spec fn has_no_surprise(db: State, to_fetch: [Fetch]) -> Bool {
 
 spec fn is_true_of_piece(db: State, shown: Fetch) -> Bool {
   shown.is_fragile == is_cataloged_fragile(db, shown.id)
-    and shown.location.bench?.id == db.place(shown.id).holder
-    and shown.location.trips == db.place(shown.id).trips
-    and shown.location.move_count == db.place(shown.id).move_count
+    and shown.place.bench?.id == db.place(shown.id).holder
+    and shown.place.trips == db.place(shown.id).trips
+    and shown.place.move_count == db.place(shown.id).move_count
 }
 
 pub spec fn fetches(to_fetch: [Fetch], id: FragmentId) -> Bool {

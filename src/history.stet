@@ -6,7 +6,7 @@ import extra/data_table { ServerPage }
 import server/backend { Staff, Tx }
 import ../share/fragments { FragmentId, Remarks }
 import ../share/pairs { Edge, NamedPair, Pair }
-import ../share/places { Location }
+import ../share/places { NamedPlace }
 import ../share/results { LogKind }
 import ../share/searches { ListQuery }
 import ../share/typing
@@ -32,7 +32,7 @@ pub LogLine is fields.Fields
 pub data MoveLine { from: Text?, to: Text?, cataloger: Text, at: Moment }
 
 // What the desk knows of one fragment.
-pub data File { shelf: Text, lines: List<LogLine>, location: Location, moves: List<MoveLine> }
+pub data File { shelf: Text, lines: List<LogLine>, place: NamedPlace, moves: List<MoveLine> }
 
 export query log(staff: Staff, db: State, query: ListQuery) -> ServerPage<LogLine> {
   search = Search(query)
@@ -51,12 +51,7 @@ export query file(staff: Staff, db: State, id: FragmentId) -> File {
     at: move.at,
   })
 
-  File {
-    shelf,
-    lines: of_fragments(staff, db, [id]),
-    location: naming.location(staff, db, id),
-    moves,
-  }
+  File { shelf, lines: of_fragments(staff, db, [id]), place: naming.place(staff, db, id), moves }
 }
 
 // A note decides nothing, so it's saved whatever has become of its test since it was begun.

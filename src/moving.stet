@@ -29,7 +29,7 @@ export mutation take_out(
 
   ids = pieces_for(staff, db, errand)
   for id in ids {
-    if db.whereabouts(staff, id).holder is some(holder) and holder != tx.user_id {
+    if db.place_of(staff, id).holder is some(holder) and holder != tx.user_id {
       fail calls.invalid("Nothing was taken out, because {db.say_where(staff, id)}.")
     }
   }
@@ -57,7 +57,7 @@ export mutation take_over(
 
   ids = pieces_for(staff, db, :group(fragment))
   check_seen(staff, db, ids, seen)
-  holder = db.whereabouts(staff, fragment).holder
+  holder = db.place_of(staff, fragment).holder
   if holder is none or holder == tx.user_id {
     fail calls.invalid("That group isn't on a colleague's bench.")
   }
@@ -94,7 +94,7 @@ export mutation put_back(
   group = grouping.group_of(db, fragment)
   ids = group.pieces.map(piece => piece.id)
   check_seen(staff, db, ids, seen)
-  if db.whereabouts(staff, fragment).holder is none {
+  if db.place_of(staff, fragment).holder is none {
     fail calls.invalid("That group is in the store already.")
   }
 
@@ -195,7 +195,7 @@ fn check_seen(staff: Staff, db: State, ids: [FragmentId], seen: [SeenPiece]) {
     == (have_stayed(db, seen) and every id: FragmentId { shows(seen, id) == ids.has(id) })
 
   is_same = Set.of(seen.map(it => it.id)) == Set.of(ids)
-    and seen.all(it => db.whereabouts(staff, it.id).move_count == it.move_count)
+    and seen.all(it => db.place_of(staff, it.id).move_count == it.move_count)
   if not is_same {
     fail calls.invalid(
       "Nothing was moved, because these pieces or their places have changed since you saw them."

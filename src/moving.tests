@@ -166,7 +166,7 @@ test "a tray says where each piece is and its trips, and its card says if any is
   play(() => {
     Desk { zainab, omar, .. } = busy_desk()
     (tab, desk) = (zainab.open_tab("/desk/trays/1"), omar.open_tab("/desk"))
-    expect tab.texts(css(".whereabouts")) == List.filled(5, Text("In the store · 0 trips"))
+    expect tab.texts(css(".place")) == List.filled(5, Text("In the store · 0 trips"))
     expect desk.texts(css(".tile h3")) == ["IM 1", "IM 4 + IM 5", "IM 2", "IM 3"]
     expect not desk.is_visible("Pieces out")
 
@@ -181,7 +181,7 @@ test "a tray says where each piece is and its trips, and its card says if any is
     expect tab.is_visible("Took 5 pieces out to your bench.") and not tab.is_visible("Take out")
     expect tab.texts(css(".test h2")) == tests
     tab.visit("/desk/trays/6")
-    expect tab.texts(css(".whereabouts"))
+    expect tab.texts(css(".place"))
       == ["With omar · 1 trip", "On your bench · 1 trip", "On your bench · 1 trip"]
   })
 }
@@ -193,7 +193,7 @@ test "a test's page refuses to take out a colleague's piece, and offers to take 
     tab = omar.open_tab(page_of(omar, "5B-6D"))
     tab.click("Take out")
     expect tab.is_visible("Nothing was taken out, because IM 4 is with zainab.")
-    expect tab.texts(css(".whereabouts"))
+    expect tab.texts(css(".place"))
       == ["With zainab · 1 trip", "With zainab · 1 trip", "In the store · 0 trips"]
 
     tab.click("Take over IM 4 + IM 5")

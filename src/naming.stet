@@ -2,7 +2,7 @@
 import server/backend { Staff }
 import ../share/fragments { FragmentId }
 import ../share/pairs { Edge, NamedEdge, NamedPair, Pair }
-import ../share/places { Location, Owner }
+import ../share/places { NamedPlace, Owner }
 import ../share/results { Join }
 import ./account
 import ./state { State }
@@ -70,12 +70,12 @@ pub fn owner(staff: Staff, db: State, id: Str) -> Owner {
   Owner { id, name: account.name_of(db, id), is_me: id == staff.id }
 }
 
-pub fn location(staff: Staff, db: State, id: FragmentId) -> Location {
+pub fn place(staff: Staff, db: State, id: FragmentId) -> NamedPlace {
   claim result.bench?.id == db.place(id).holder and result.trips == db.place(id).trips
   claim result.move_count == db.place(id).move_count
 
-  found = db.whereabouts(staff, id)
-  Location {
+  found = db.place_of(staff, id)
+  NamedPlace {
     bench: found.holder.map(holder => owner(staff, db, holder)),
     move_count: found.move_count,
     trips: found.trips,

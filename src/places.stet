@@ -7,17 +7,17 @@ pub type Holder = Text?
 
 pub data Move { from: Holder, to: Holder, cataloger_id: Text, at: Moment }
 
-// What a piece's moves add up to. `left_at` is when its latest trip began.
-pub data Whereabouts {
+// Where a piece is now, which is what its moves add up to. `left_at` is when its latest trip began.
+pub data Place {
   holder: Holder = none,
   move_count: Int = 0,
   trips: Int = 0,
   left_at: Moment? = none,
 }
 
-fn Whereabouts.after(self, move: Move) -> Whereabouts {
+fn Place.after(self, move: Move) -> Place {
   is_trip = @holder is none
-  Whereabouts {
+  Place {
     holder: move.to,
     move_count: @move_count + 1,
     trips: if is_trip { @trips + 1 } else { @trips },
@@ -27,29 +27,30 @@ fn Whereabouts.after(self, move: Move) -> Whereabouts {
 
 pub data PlaceIndexes { holder: store.Index<Text> }
 
-pub PlaceIndexes is store.Indexes<FragmentId, Whereabouts> {
-  fn add_keys(edit self, _id: FragmentId, whereabouts: Whereabouts) {
-    if whereabouts.holder is some(holder) { @holder.add(holder) }
+pub PlaceIndexes is store.Indexes<FragmentId, Place> {
+  fn add_keys(edit self, _id: FragmentId, place: Place) {
+    if place.holder is some(holder) { @holder.add(holder) }
   }
 }
 
-// Only claims can call this, so it gives nothing away.
-pub spec fn State.place(self, id: FragmentId) -> Whereabouts { @places.row(id) else Whereabouts {} }
+// A piece's place is read by `place` in claims, by `read_place` in this module, and by `place_of`
+// elsewhere. Only claims can call this one, so it gives nothing away.
+pub spec fn State.place(self, id: FragmentId) -> Place { @places.row(id) else Place {} }
 
-fn State.find(self, id: FragmentId) -> Whereabouts {
+fn State.read_place(self, id: FragmentId) -> Place {
   // The rules and the code both call this, so only this claim would notice a mistake in it.
   claim result == @place(id)
 
-  @places.get(id) else Whereabouts {}
+  @places.get(id) else Place {}
 }
 
-pub fn State.whereabouts(self, _: Staff, id: FragmentId) -> Whereabouts { @find(id) }
+pub fn State.place_of(self, _: Staff, id: FragmentId) -> Place { @read_place(id) }
 
 fn State.are_together(self, pair: Pair) -> Bool {
   // The rules and the code both call this, so only this claim would notice a mistake in it.
   claim result == @has_in_one_place(pair)
 
-  @find(pair.first.fragment).holder == @find(pair.second.fragment).holder
+  @read_place(pair.first.fragment).holder == @read_place(pair.second.fragment).holder
 }
 
 pub spec fn State.has_in_one_place(self, pair: Pair) -> Bool {
@@ -78,7 +79,7 @@ pub fn State.say_where(self, _: Staff, id: FragmentId) -> Text { @place_in_words
 // For a refusal, such as "IM 5 is with Zainab".
 fn State.place_in_words(self, id: FragmentId) -> Text {
   number = @fragments.get(id)?.details.number else panic("a fragment is never removed")
-  holder = @find(id).holder else return "{number} is in the store"
+  holder = @read_place(id).holder else return "{number} is in the store"
   "{number} is with {in_plain_text(account.name_of(self, holder))}"
 }
 
@@ -93,7 +94,7 @@ pub fn State.move(edit self, tx: saved_state.Tx, ids: [FragmentId], to: Holder) 
   for done, id in ids {
     invariant @has_moved_just(old self, ids[..done], to, tx.user_id, tx.now)
 
-    was = @find(id)
+    was = @read_place(id)
     if was.holder == to { continue }
     move = Move { from: was.holder, to, cataloger_id: tx.user_id, at: tx.now }
     @moves.insert((id, was.move_count), move)

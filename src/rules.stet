@@ -201,17 +201,17 @@ fn move_rules(before: State, after: State, edit tx: saved_state.Tx) {
   proved require kept_movers
 
   is_recorded = after.places.all_changes(before.places, (id, _, _) => {
-    was = before.find(id)
+    was = before.read_place(id)
     after.moves.get((id, was.move_count)) is some(move)
       and not before.moves.has((id, was.move_count))
-      and after.find(id) == was.after(move)
+      and after.read_place(id) == was.after(move)
   })
 
   kept_recorded = tx.keeps_rule("a place and its trips only change by a new move", is_recorded)
   proved require kept_recorded
 
   are_true = after.moves.all_changes(before.moves, ((id, number), old_move, new_move) => {
-    (was, now) = (before.find(id), after.find(id))
+    (was, now) = (before.read_place(id), after.read_place(id))
     old_move is none
       and number == was.move_count
       and was.holder != now.holder
@@ -223,7 +223,7 @@ fn move_rules(before: State, after: State, edit tx: saved_state.Tx) {
   proved require kept_true
 
   to_own_bench = after.places.all_changes(before.places, (id, _, _) => {
-    after.find(id).holder is none or after.find(id).holder == tx.user_id
+    after.read_place(id).holder is none or after.read_place(id).holder == tx.user_id
   })
 
   kept_to_own = tx.keeps_rule("a piece goes to the store, or to its mover's bench", to_own_bench)

@@ -4,7 +4,7 @@
 import calls { Edit, Seen }
 import server/backend { Staff, Tx, User }
 import ../share/entries { Entry }
-import ../share/fragments { FragmentId, Place, Remarks }
+import ../share/fragments { FragmentId, Remarks, Shelf }
 import ../share/pairs { Edge, Pair }
 import ../share/places { Errand, SeenPiece }
 import ../share/results { EdgeRevisions, Verdict }
@@ -21,7 +21,7 @@ import ./photos
 import ./state { State }
 
 // All that a scholar may know. The two can differ in anything else: in everyone else's requests,
-// in the scholar's own place in a line, in the whole log, in where the pieces are, and in any table
+// in the scholar's own turn in a line, in the whole log, in where the pieces are, and in any table
 // that's added later.
 spec fn look_alike(one: State, other: State, user_id: Str) -> Bool {
   identical(one.fragments, other.fragments) and look_alike_outside_catalog(one, other, user_id)
@@ -254,7 +254,7 @@ pub fn adding_hides_the_shelf(
   edit other: State,
   staff: Staff,
   entry: Entry,
-  other_shelf: Place,
+  other_shelf: Shelf,
   watcher_id: Str,
 ) -> ProofOnly<Bool> fails nothing {
   proved require look_alike(one, other, watcher_id)
@@ -272,7 +272,7 @@ pub fn correcting_hides_the_shelf(
   id: FragmentId,
   seen: (Entry, Entry),
   entry: Entry,
-  other_shelf: Place,
+  other_shelf: Shelf,
   watcher_id: Str,
 ) -> ProofOnly<Bool> fails nothing {
   proved require look_alike_but_for_shelves(one, other, watcher_id)

@@ -12,7 +12,7 @@ import server/rules { no_caller }
 import server/saved_state
 import server/store
 import ../share/fragments {
-  BrokenEdge, BrokenEdges, Details, FragmentId, Place, Remarks, has_moved,
+  BrokenEdge, BrokenEdges, Details, FragmentId, Remarks, Shelf, has_moved,
 }
 import ../share/names { in_plain_text }
 import ../share/pairs { Edge, Pair }
@@ -33,16 +33,16 @@ pub const desk = "desk"
 pub type Fragment {
   pub readonly details: Details,
   pub readonly edges: BrokenEdges,
-  shelf: Private<Place>,
+  shelf: Private<Shelf>,
 }
 
 pub Fragment is store.Row
 
-pub fn Fragment.new(_: Staff, details: Details, edges: BrokenEdges, shelf: Place) -> Fragment {
+pub fn Fragment.new(_: Staff, details: Details, edges: BrokenEdges, shelf: Shelf) -> Fragment {
   Fragment { details, edges, shelf: Private(desk, shelf) }
 }
 
-pub fn Fragment.stored_shelf(self, _: Staff) -> read Private<Place> { @shelf }
+pub fn Fragment.stored_shelf(self, _: Staff) -> read Private<Shelf> { @shelf }
 
 pub fn Fragment.has_edge(self, label: Str) -> Bool { @edges.any(edge => edge.label == label) }
 
@@ -79,7 +79,7 @@ pub type State {
   pub findings: store.Table<Pair, Finding, store.InMemory, FindingIndexes> = store.Table(),
   pub log: store.Table<Text, LogEntry, store.InMemory, LogIndexes> = store.Table(),  // oldest first
   // See places.stet. A piece that has never moved has no row, and its moves are numbered from 0.
-  places: store.Table<FragmentId, Whereabouts, store.InMemory, PlaceIndexes> = store.Table(),
+  places: store.Table<FragmentId, Place, store.InMemory, PlaceIndexes> = store.Table(),
   moves: store.Table<(FragmentId, Int), Move> = store.Table(),
   // See test_codes.stet. The first start chooses it.
   code_key: List<u8> = [],

@@ -278,8 +278,8 @@ test "a piece makes a trip each time it leaves the store, and none if it's taken
   }
 
   left_at = Moment.epoch() + 5h
-  expect db.find(1) == Whereabouts { holder: "omar", move_count: 5, trips: 2, left_at }
-  expect db.find(2) == Whereabouts {} and db.moves.size() == 5
+  expect db.read_place(1) == Place { holder: "omar", move_count: 5, trips: 2, left_at }
+  expect db.read_place(2) == Place {} and db.moves.size() == 5
 }
 
 test "only a cataloger moves a piece" {
@@ -292,12 +292,12 @@ test "a place and its trips only change by a new move" {
   (before, rule) = (state_with_piece_out(), "a place and its trips only change by a new move")
   expect broken_from(before, "zainab", db => db.places.remove(1)) == rule
   expect broken_from(before, "zainab", db => {
-    db.places.put(1, Whereabouts { ..before.find(1), holder: "zainab" })
+    db.places.put(1, Place { ..before.read_place(1), holder: "zainab" })
   }) == rule
 
   expect broken_from(before, "zainab", db => {
     force_move(edit db, "zainab", [1], "zainab")
-    db.places.put(1, Whereabouts { ..db.find(1), trips: 2 })
+    db.places.put(1, Place { ..db.read_place(1), trips: 2 })
   }) == rule
 }
 

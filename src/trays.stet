@@ -82,7 +82,7 @@ fn summary(staff: Staff, db: State, tray: Tray) -> TraySummary {
     test_count: tray.tests.size,
     fetch_count: to_fetch.size,
     is_fragile: to_fetch.any(it => access.fragment(db, it.id).details.is_fragile),
-    has_piece_out: to_fetch.any(it => db.whereabouts(staff, it.id).holder is not none),
+    has_piece_out: to_fetch.any(it => db.place_of(staff, it.id).holder is not none),
     since: asks.map(ask => ask.at).min() else panic("a listed tray has a request"),
   }
 }

@@ -139,7 +139,7 @@ def read_crowd(pair):
 
 
 def as_seen(pieces):
-    return [{"id": piece["id"], "move_count": piece["location"]["move_count"]} for piece in pieces]
+    return [{"id": piece["id"], "move_count": piece["place"]["move_count"]} for piece in pieces]
 
 
 # The crowded tray brings nearly the whole collection to one bench. The long group then goes back,
@@ -163,7 +163,7 @@ def check_bench():
     assert len(bench["needs"]) == waiting and len(bench["to_fetch"]) == CHAIN
     timed("moving/take_out", errand={"group": 1}, seen=as_seen(bench["to_fetch"]))
     file = timed("history/file", id=1)
-    assert file["location"]["trips"] == 2 and len(file["moves"]) == 3
+    assert file["place"]["trips"] == 2 and len(file["moves"]) == 3
 
 
 with tempfile.TemporaryDirectory() as data:

@@ -1,4 +1,4 @@
-// One fragment: its place in its group, what each edge joins, and what else has been tried.
+// One fragment: how it lies in its group, what each edge joins, and what else has been tried.
 import icons { Icon }
 import locale
 import ../../share/fragments { FragmentId }
@@ -7,7 +7,7 @@ import ../../src/account
 import ../../src/catalog { EdgeState, Record, Tried }
 import ../../src/history
 import ./desk/log_list { LogList }
-import ./desk/whereabouts { MoveList, Whereabouts }
+import ./desk/place_views { MoveList, PlaceAndTrips }
 import ./drawing/figure { Figure }
 import ./layout { Shell }
 import ./parts { EdgeLink, FragileBadge, PersonName, TestName, VerdictBadge, provenance }
@@ -74,7 +74,7 @@ view DeskFile(record: Record) {
             "Kept in {file.shelf}"
           }
         </span>
-        <Whereabouts location={file.location}/>
+        <PlaceAndTrips place={file.place}/>
       </div>
       <a class="end" href="/desk/trays/{record.id}">"Open its tray"</a>
     </div>

@@ -1,6 +1,6 @@
 // The desks that scenes start from. samples.tests has a more lifelike one.
 import server/scenarios { TestClient }
-import ../../share/fragments { Place }
+import ../../share/fragments { Shelf }
 import ../cataloging
 import ./accounts { invited, joined }
 import ./catalog_entries { add_fragment, plain_entry }
@@ -20,7 +20,7 @@ pub fn open_shelved_desk(fragment_count: Int) -> TestClient {
   zainab = open_desk(0)
   for number in 1..=fragment_count {
     var entry = plain_entry("IM {number}")
-    entry.shelf = Place.of("Drawer {number}") else panic("too long")
+    entry.shelf = Shelf.of("Drawer {number}") else panic("too long")
     entry.details.is_fragile = number == 5
     _ = zainab.send(Server.cataloging.add(entry))
   }

@@ -1,7 +1,7 @@
 // Moving pieces as a fresh screen would, and reading back where they are.
 import server/scenarios { TestClient }
 import ../../share/fragments { FragmentId }
-import ../../share/places { Errand, Location, SeenPiece }
+import ../../share/places { Errand, NamedPlace, SeenPiece }
 import ../fetching { Fetch }
 import ../history
 import ../moving
@@ -21,8 +21,7 @@ fn listed_for(cataloger: TestClient, errand: Errand) -> List<Fetch> {
 
 // What a fresh screen would show.
 pub fn seen_for(cataloger: TestClient, errand: Errand) -> List<SeenPiece> {
-  listed_for(cataloger, errand)
-    .map(it => SeenPiece { id: it.id, move_count: it.location.move_count })
+  listed_for(cataloger, errand).map(it => SeenPiece { id: it.id, move_count: it.place.move_count })
 }
 
 pub fn take_out_now(cataloger: TestClient, errand: Errand) {
@@ -38,18 +37,18 @@ pub fn put_back_now(cataloger: TestClient, id: FragmentId) {
   cataloger.send(Server.moving.put_back(id, seen_for(cataloger, :group(id)), waiting_count))
 }
 
-fn locations(cataloger: TestClient) -> List<Location> {
-  List.filled_by(8, i => cataloger.send(Server.history.file(i + 1)).location)
+fn places_of_eight(cataloger: TestClient) -> List<NamedPlace> {
+  List.filled_by(8, i => cataloger.send(Server.history.file(i + 1)).place)
 }
 
 // For IM 1 to IM 8, the initial of whoever has it, or a dash for the store.
 pub fn holders(cataloger: TestClient) -> Text {
-  locations(cataloger).map(it => Text(it.bench?.name.first_chars(1) else "-")).join("")
+  places_of_eight(cataloger).map(it => Text(it.bench?.name.first_chars(1) else "-")).join("")
 }
 
 // A digit for each of IM 1 to IM 8.
 pub fn trips(cataloger: TestClient) -> Text {
-  locations(cataloger).map(it => "{it.trips}").join("")
+  places_of_eight(cataloger).map(it => "{it.trips}").join("")
 }
 
 pub fn move_counts(cataloger: TestClient) -> Text {

@@ -11,7 +11,7 @@ import ./fetch_list { FetchGroup, by_group }
 import ./log_list { LogList, address_of }
 import ./move_buttons { PutBackButton, TakeOutButton, TakeOverButton, title_of }
 import ./test_cards { TestCards }
-import ./whereabouts { Keeper }
+import ./place_views { Keeper }
 
 view BenchScreen(owner_id: Text) at "/desk/benches/{owner_id}" in Shell {
   live found = await Server.benches.get(owner_id)
@@ -109,7 +109,7 @@ view NeedCard(need: Need, missing: [Fetch], is_repeat: Bool, is_own: Bool) {
     // A move brings the group to my bench, so it's no help to a test on a colleague's.
     if is_own {
       <div class="row screen-only">
-        if missing[0].location.bench is none {
+        if missing[0].place.bench is none {
           <TakeOutButton
             class="small"
             aria-label="Take out {title_of(missing)}"
@@ -134,8 +134,8 @@ view BriefGroup(pieces: [Fetch]) {
     <h3>"These {pieces.size} are joined"</h3>
     <p>{pieces.map(it => copy it.number).join(", ")}</p>
     if not @fragile.is_empty() { <p><FragileBadge/>" {@fragile.join(", ")}"</p> }
-    <p class="whereabouts">
-      <Keeper location={pieces[0].location}/>" · Shelves and trips are listed above"
+    <p class="place">
+      <Keeper place={pieces[0].place}/>" · Shelves and trips are listed above"
     </p>
   </div>
 }

@@ -4,7 +4,7 @@ import widgets/tabs
 import /src/trays
 import /src/benches { BenchSummary }
 import ../layout { Shell }
-import ./whereabouts { address_of_bench }
+import ./place_views { address_of_bench }
 import ../parts { PersonName }
 
 table Section | title: Str     | address: Href {

@@ -4,7 +4,7 @@ import /share/places { Errand }
 import /src/fetching { Fetch }
 import ../parts { FragileBadge }
 import ./move_buttons { TakeOutButton, TakeOverButton, is_mine }
-import ./whereabouts { Outing, Whereabouts, address_of_bench }
+import ./place_views { Outing, PlaceAndTrips, address_of_bench }
 
 // A tray's errand names it by its group's id.
 pub view FetchList(pieces: [Fetch], errand: Errand) {
@@ -12,7 +12,7 @@ pub view FetchList(pieces: [Fetch], errand: Errand) {
     <div class="row">
       <h2>"Pieces to fetch"</h2>
       <span class="end screen-only">
-        if pieces.all(is_mine) and pieces.first()?.location.bench is some(me) {
+        if pieces.all(is_mine) and pieces.first()?.place.bench is some(me) {
           <a class="button" href={address_of_bench(me.id)}>"Go to your bench"</a>
         } else {
           <TakeOutButton errand={errand} pieces={pieces}/>
@@ -21,7 +21,7 @@ pub view FetchList(pieces: [Fetch], errand: Errand) {
     </div>
     for id, group in by_group(pieces) {
       <FetchGroup pieces={group} is_own_group={errand == :tray(id)}>
-        if group[0].location.bench?.is_me == false { <TakeOverButton group={group}/> }
+        if group[0].place.bench?.is_me == false { <TakeOverButton group={group}/> }
       </FetchGroup>
     }
   </section>
@@ -59,9 +59,9 @@ view FetchRow(piece: Fetch, is_in_group: Bool, is_on_bench: Bool) {
         if piece.shelf.is_blank() { "No shelf recorded" } else { "{piece.shelf}" }
       </small>
       if is_on_bench {
-        <Outing location={piece.location}/>
+        <Outing place={piece.place}/>
       } else {
-        <Whereabouts location={piece.location}/>
+        <PlaceAndTrips place={piece.place}/>
       }
     </div>
     if piece.is_fragile { <FragileBadge/> }

@@ -63,10 +63,10 @@ fn put_back(id: FragmentId, title: Text, seen: List<SeenPiece>, waiting_count: S
   toasts.show("Put {title} back in the store.", kind: :success)
 }
 
-pub fn is_mine(piece: Fetch) -> Bool { piece.location.bench?.is_me == true }
+pub fn is_mine(piece: Fetch) -> Bool { piece.place.bench?.is_me == true }
 
 pub fn title_of(group: [Fetch]) -> Text { groups.title_of(group.map(it => copy it.number)) }
 
 fn as_seen(pieces: [Fetch]) -> List<SeenPiece> {
-  pieces.map(it => SeenPiece { id: it.id, move_count: it.location.move_count })
+  pieces.map(it => SeenPiece { id: it.id, move_count: it.place.move_count })
 }

@@ -61,8 +61,8 @@ view Cell(row: Registered, field: Str) {
     "test" => <TestLink class="row-link" test={row.test} code={row.test_code}/>
     "status" => <StatusBadge status={row.status}/>
     "askers" => {
-      for place, name in row.askers key place {
-        if place > 0 { ", then " }
+      for turn, name in row.askers key turn {
+        if turn > 0 { ", then " }
         <PersonName name={name}/>
       }
     }

@@ -123,13 +123,13 @@ view VerdictChoices() {
 view Askers(askers: [Asker]) {
   if askers.is_empty() { <p class="muted">"Nobody is asking for this test."</p> }
   <ol class="askers">
-    for place, asker in askers key place {
+    for turn, asker in askers key turn {
       <li>
         <b><PersonName name={asker.name}/></b>
         <small class="muted">
-          if place == 0 {
+          if turn == 0 {
             " asked first, "
-          } else if askers[..place].any(ahead => ahead.at > asker.at) {
+          } else if askers[..turn].any(ahead => ahead.at > asker.at) {
             " changed to these edges later, having asked on "
           } else {
             " also asked, "

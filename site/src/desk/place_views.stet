@@ -1,15 +1,15 @@
 // Where a piece is, how often it has been out, and its moves.
 import locale
-import /share/places { Location }
+import /share/places { NamedPlace }
 import /src/history { MoveLine }
 import ../parts { PersonName }
 
-pub view Whereabouts(location: Location) {
-  <span class="whereabouts"><Keeper location={location}/>" · {trips(location)}"</span>
+pub view PlaceAndTrips(place: NamedPlace) {
+  <span class="place"><Keeper place={place}/>" · {trips(place)}"</span>
 }
 
-pub view Keeper(location: Location) {
-  if location.bench is some(owner) {
+pub view Keeper(place: NamedPlace) {
+  if place.bench is some(owner) {
     <a href={address_of_bench(owner.id)}>
       if owner.is_me { "On your bench" } else { "With " <PersonName name={owner.name}/> }
     </a>
@@ -19,10 +19,10 @@ pub view Keeper(location: Location) {
 }
 
 // For a piece that's out.
-pub view Outing(location: Location) {
-  left_at = location.left_at else return
+pub view Outing(place: NamedPlace) {
+  left_at = place.left_at else return
 
-  <span class="whereabouts">"Out since {locale.date_time(left_at)} · {trips(location)}"</span>
+  <span class="place">"Out since {locale.date_time(left_at)} · {trips(place)}"</span>
 }
 
 pub view MoveList(moves: [MoveLine]) {
@@ -51,6 +51,6 @@ view PlaceName(owner: Text?) {
   if owner is some(name) { <PersonName name={name}/>"’s bench" } else { "the store" }
 }
 
-fn trips(location: Location) -> Text { location.trips.with_noun("trip", "trips") }
+fn trips(place: NamedPlace) -> Text { place.trips.with_noun("trip", "trips") }
 
 pub fn address_of_bench(owner_id: Str) -> Href { "/desk/benches/{owner_id}" }
