@@ -59,34 +59,3 @@ pub const max_edges = 24
 
 // The edges of one side are in reading order, from the left or from the top.
 pub type BrokenEdges = List<BrokenEdge> where it.size <= max_edges
-
-// An edge moves if it goes to another side, or changes order with one that's on its side both
-// before and after. Being added or removed isn't a move.
-pub fn has_moved(label: Str, before: [BrokenEdge], after: [BrokenEdge]) -> Bool {
-  // The rules and the code both call this, so only this claim would notice a mistake in it.
-  claim if has_each_label_once(before) and has_each_label_once(after) {
-    result == any from, was in before {
-      any to, now in after {
-        was.label == label
-          and now.label == label
-          and (was.side != now.side or any i, other in before {
-            other.side == was.side
-              and any j, same in after { same == other and (i < from) != (j < to) }
-          })
-      }
-    }
-  }
-
-  from = before.find_where(edge => edge.label == label) else return false
-  to = after.find_where(edge => edge.label == label) else return false
-  side = before[from].side
-  after[to].side != side
-    or before[..from].any(edge => edge.side == side and after[to..].has(edge))
-    or before[from..].any(edge => edge.side == side and after[..to].has(edge))
-}
-
-spec fn has_each_label_once(edges: [BrokenEdge]) -> Bool {
-  every i, one in edges {
-    every j, other in edges { i == j or one.label != other.label }
-  }
-}

@@ -32,10 +32,11 @@ pub table status_of(verdict: Verdict?, has_taken_edge: Bool) -> Status {
 // A join, as everyone may see it.
 pub data Join { test: NamedPair, credit: Text, at: Moment }
 
-// The revisions of a pair's first and second edges. Each goes up when a correction moves that edge.
+// The revisions of a pair's two edges. Each goes up when a correction shifts that edge.
 pub data EdgeRevisions { first: Int, second: Int }
 
-// A refusal for a moved edge has this as its code, so the page knows just which moves it told of.
+// A refusal for a shifted edge has this as its code, so the page knows just which shifts it told
+// of.
 pub fn EdgeRevisions.refusal_code(self) -> Text { "edge_moved {@first} {@second}" }
 
 pub fn EdgeRevisions.from_refusal_code(code: Str) -> EdgeRevisions? {

@@ -198,5 +198,5 @@ export mutation change_edges(
     else fail calls.invalid("Choose one edge on each of this request's two fragments.")
   if chosen == pair { return }
   check_may_join_line(db, tx, chosen)
-  db.move_ask(tx, pair, chosen)
+  db.change_ask(tx, pair, chosen)
 }

@@ -22,7 +22,7 @@ export mutation update(staff: Staff, edit db: State, id: FragmentId, change: Edi
   saved = access.fragment(db, id)
   corrected = checked(staff, db, id, change.over(entry_for(staff, saved)), saved.edges)
   check_labels_stay(staff, db, id, saved, corrected)
-  if db.result_moved_by(id, saved.edges, corrected.edges) is some(tried) {
+  if db.result_shifted_by(id, saved.edges, corrected.edges) is some(tried) {
     (label, test) = (tried.edge_on(id).label, naming.pair(db, tried).title())
     fail calls.invalid(
       "Edge {label} has been tried, so it can't be moved. First undo the result of {test}."

@@ -26,7 +26,7 @@ test "a scholar can't add a fragment" with scenarios {
   })
 }
 
-test "an edge may be moved or removed, but one that a request names keeps its label"
+test "an edge may be shifted or removed, but one that a request names keeps its label"
     with scenarios {
   play(() => {
     zainab = open_desk(2)
@@ -45,8 +45,8 @@ test "a correction can't take another's number, or overwrite a newer one" with s
       and e.message == "IM 2 is already in the catalog."
 
     _ = relabel(signed_in("admin"), 1, Labels { top: "X" })
-    moved = Entry { ..saved, shelf: "Drawer 9" }
-    expect zainab.send(Server.cataloging.update(1, Edit.of(saved, moved))) fails e
+    reshelved = Entry { ..saved, shelf: "Drawer 9" }
+    expect zainab.send(Server.cataloging.update(1, Edit.of(saved, reshelved))) fails e
       and e.code == "changed_elsewhere"
   })
 }

@@ -12,7 +12,7 @@ import ./trays
 import ./helpers/accounts { joined }
 import ./helpers/catalog_entries { every_test_of_two }
 import ./helpers/decisions {
-  decide, make_join, never_moved, on_tray, open_test, seen_now, take_back,
+  decide, make_join, never_shifted, on_tray, open_test, seen_now, take_back,
 }
 import ./helpers/desks { open_desk }
 import ./helpers/moves { take_out_now }
@@ -140,7 +140,7 @@ test "of a result and two changes that come at once, just one is saved" with sce
   play(() => {
     (zainab, ann) = (open_desk(4), joined("ann"))
     ask(ann, "1A-2C")
-    joining = Server.deciding.record(seen_now(zainab, "1A-2C"), never_moved, :join, "")
+    joining = Server.deciding.record(seen_now(zainab, "1A-2C"), never_shifted, :join, "")
     changes = ["1B-2C", "1D-2C"].map(to => ann.new_call(change_of("1A-2C", to)))
     outcomes = ["1B-2C waiting", "1D-2C waiting", "1A-2C joined"]
     race(changes + [zainab.new_call(joining)], saved => {
@@ -209,7 +209,7 @@ test "a note that's being typed when its request is changed is saved on the old 
     tab.type(css("textarea"), "edge A is flaking")
     change(ann, "1A-2C", "1B-2C")
     expect becomes_true(15s, () => ready(tab) == "1A-2C 1B-2C")
-    expect zainab.send(Server.deciding.record(seen, never_moved, :mismatch, "")) fails e
+    expect zainab.send(Server.deciding.record(seen, never_shifted, :mismatch, "")) fails e
       and e.message == "That request has been withdrawn."
 
     title = "IM 1 edge A with IM 2 edge C"

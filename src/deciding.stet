@@ -24,22 +24,22 @@ pub fn edge_revisions(db: State, pair: Pair) -> EdgeRevisions {
   EdgeRevisions { first: db.edge_revision(pair.first), second: db.edge_revision(pair.second) }
 }
 
-// `tried` is from when the test's card appeared, whereas `seen` follows the screen.
+// `card_revisions` are from when the test's card appeared, whereas `seen` follows the screen.
 // allow(mass-assignment): the pair only finds a row.
 export mutation record(
   _: Staff,
   edit db: State,
   edit tx: Tx,
   seen: Seen<Standing>,
-  tried: EdgeRevisions,
+  card_revisions: EdgeRevisions,
   verdict: Verdict,
   note: Remarks,
 ) {
   spec pair = seen.value.pair
   claim succeeds
     == (old is_current(db, seen.value)
-      and tried.first == old db.edge_revision(pair.first)
-      and tried.second == old db.edge_revision(pair.second)
+      and card_revisions.first == old db.edge_revision(pair.first)
+      and card_revisions.second == old db.edge_revision(pair.second)
       and not old db.line(pair).is_empty()
       and seen.value.status.is_open
       and (verdict is not :join or old db.has_in_one_place(pair)))
@@ -48,7 +48,7 @@ export mutation record(
   claim db.findings.differs_only_at(old db.findings, pair)
 
   check_unchanged(db, seen)
-  check_unmoved(db, seen.value.pair, tried)
+  check_unshifted(db, seen.value.pair, card_revisions)
   db.record(edit tx, seen.value.pair, verdict, note)
 }
 
@@ -79,17 +79,17 @@ fn check_unchanged(db: State, seen: Seen<Standing>) {
   seen.check_unchanged(current, message: message)
 }
 
-fn check_unmoved(db: State, pair: Pair, tried: EdgeRevisions) {
+fn check_unshifted(db: State, pair: Pair, card_revisions: EdgeRevisions) {
   current = edge_revisions(db, pair)
-  if current == tried { return }
+  if current == card_revisions { return }
   if not db.has_edges(pair) {
     fail calls.invalid("One of those edges isn't in the catalog.")
   }
 
-  var moved = List<Text>()
-  if current.first != tried.first { moved.push(naming.edge(db, pair.first).title()) }
-  if current.second != tried.second { moved.push(naming.edge(db, pair.second).title()) }
-  (edges, verb) = (moved.join(" and "), if moved.size == 1 { "has" } else { "have" })
+  var shifted = List<Text>()
+  if current.first != card_revisions.first { shifted.push(naming.edge(db, pair.first).title()) }
+  if current.second != card_revisions.second { shifted.push(naming.edge(db, pair.second).title()) }
+  (edges, verb) = (shifted.join(" and "), if shifted.size == 1 { "has" } else { "have" })
   message = "Nothing was saved, because {edges} {verb} been moved by a correction since this card appeared. Check what you tried, and then record the result."
   fail calls.invalid(message).with_code(current.refusal_code())
 }

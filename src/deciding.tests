@@ -5,7 +5,7 @@ import ./main { play }
 import ./moving
 import ./helpers/accounts { joined }
 import ./helpers/catalog_entries { relabel }
-import ./helpers/decisions { decide, make_join, never_moved, seen_now, take_back, write_note }
+import ./helpers/decisions { decide, make_join, never_shifted, seen_now, take_back, write_note }
 import ./helpers/desks { Desk, busy_desk, desk_with_tray_out, open_desk }
 import ./helpers/moves { holders, move_counts, seen_for, take_out_now }
 import ./helpers/races { race }
@@ -86,7 +86,7 @@ test "a mistaken decision is refused, with the reason" with scenarios {
     seen = seen_now(zainab, "1C-2A")
     expect zainab.send(Server.deciding.undo(seen, " ")) fails e and e.field == "reason"
     expect ann.send(Server.deciding.undo(seen, "Mine!")) fails e and e.kind is :forbidden
-    expect ann.send(Server.deciding.record(seen, never_moved, :join, "")) fails e
+    expect ann.send(Server.deciding.record(seen, never_shifted, :join, "")) fails e
       and e.kind is :forbidden
   })
 }
@@ -108,7 +108,7 @@ test "of three joins for one edge that are recorded at once, exactly one is save
     (zainab, ann) = (open_desk(4), joined("ann"))
     tests = ["1C-2A", "1C-3A", "1C-4A"]
     for test in tests { ask(ann, test) }
-    joins = tests.map(it => Server.deciding.record(seen_now(zainab, it), never_moved, :join, ""))
+    joins = tests.map(it => Server.deciding.record(seen_now(zainab, it), never_shifted, :join, ""))
     race(joins.map(it => zainab.new_call(it)), saved => {
       expect saved.count(it => it) == 1
       expect statuses(ann, tests).count(status => status is :ruled_out) == 2
@@ -121,7 +121,7 @@ test "a join is saved once, even if the server crashes or its disk fails" with s
     (zainab, ann) = (open_desk(2), joined("ann"))
     ask(ann, "1C-2A")
     same_call = zainab.with_header("idempotency-key", "k1")
-    joining = Server.deciding.record(seen_now(zainab, "1C-2A"), never_moved, :join, "")
+    joining = Server.deciding.record(seen_now(zainab, "1C-2A"), never_shifted, :join, "")
     _ = simulate(() => same_call.post_call(joining))
     same_call.send(joining)
     expect seen_now(zainab, "1C-2A").value.revision == 1
@@ -162,7 +162,7 @@ test "of a join and a move of one of its pieces that are sent at once, exactly o
     with scenarios {
   play(() => {
     Desk { zainab, omar, .. } = busy_desk()
-    joining = Server.deciding.record(seen_now(zainab, "5B-6D"), never_moved, :join, "")
+    joining = Server.deciding.record(seen_now(zainab, "5B-6D"), never_shifted, :join, "")
     taking = Server.moving.take_out(:group(6), seen_for(omar, :group(6)))
     race([zainab.new_call(joining), omar.new_call(taking)], saved => {
       expect saved[0] != saved[1]

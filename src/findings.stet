@@ -105,31 +105,6 @@ pub fn State.status(self, pair: Pair) -> Status {
   status_of(@findings.get(pair)?.verdict, @is_taken(pair.first) or @is_taken(pair.second))
 }
 
-// Finds a test whose result would stand on another edge, if this fragment's were so corrected.
-pub fn State.result_moved_by(
-  self,
-  id: FragmentId,
-  before: [BrokenEdge],
-  after: [BrokenEdge],
-) -> Pair? {
-  // The rules and the code both call this, so only these claims would notice a mistake in it.
-  claim if result is some(pair) {
-    @findings.row(pair) is not none and is_moved(pair, id, before, after)
-  }
-
-  claim every pair: Pair {
-    if @findings.row(pair) is not none and is_moved(pair, id, before, after) { result is not none }
-  }
-
-  tried = @findings.all_with_key(it => it.fragment, id).keys()
-  tried.first_where(pair => has_moved(pair.edge_on(id).label, before, after))
-}
-
-spec fn is_moved(test: Pair, id: FragmentId, before: [BrokenEdge], after: [BrokenEdge]) -> Bool {
-  (test.first.fragment == id and has_moved(test.first.label, before, after))
-    or (test.second.fragment == id and has_moved(test.second.label, before, after))
-}
-
 // Goes up with each result and each undoing, so it tells one join from a later one of the same
 // pair. A note leaves it alone, or it would stop a colleague's result.
 pub fn State.revision(self, pair: Pair) -> Int { @log.count_by(it => it.decision, pair) }

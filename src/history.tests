@@ -5,7 +5,7 @@ import ./deciding
 import ./main { play }
 import ./trays
 import ./helpers/accounts { invited, joined }
-import ./helpers/decisions { decide, never_moved, open_test, seen_now, write_note }
+import ./helpers/decisions { decide, never_shifted, open_test, seen_now, write_note }
 import ./helpers/desks { open_desk }
 import ./helpers/pages { record_on }
 import ./helpers/races { race }
@@ -123,7 +123,7 @@ test "notes and a result that are sent at once are all saved" with scenarios {
   play(() => {
     (zainab, (omar, _)) = (open_desk(2), invited("omar", :cataloger))
     ask(joined("ann"), "1C-2A")
-    joining = Server.deciding.record(seen_now(omar, "1C-2A"), never_moved, :join, "")
+    joining = Server.deciding.record(seen_now(omar, "1C-2A"), never_shifted, :join, "")
     noting = Server.history.add_note(pair_of("1C-2A"), "A flake")
     race([zainab.new_call(noting), omar.new_call(joining), zainab.new_call(noting)], saved => {
       expect saved.all(it => it)

@@ -48,8 +48,8 @@ claim never uses access.internal except [
 // These act on everyone's requests, or on the log, without a cataloger's `Staff`. So each is kept
 // to the one export whose claims say what it may change and give away.
 claim never uses state.State.add_ask except [asking.propose]
-claim never uses state.State.remove_ask except [asking.withdraw, state.State.move_ask]
-claim never uses state.State.move_ask except [asking.change_edges]
+claim never uses state.State.remove_ask except [asking.withdraw, state.State.change_ask]
+claim never uses state.State.change_ask except [asking.change_edges]
 claim never uses state.State.record except [deciding.record]
 claim never uses state.State.undo except [deciding.undo]
 claim never uses state.State.add_note except [history.add_note]

@@ -112,7 +112,7 @@ pub fn State.remove_ask(edit self, tx: saved_state.Tx, pair: Pair) {
 
 // Takes the caller's request out of one line, and puts it last in another that they aren't in. To
 // put it in by its date would let an old guess be changed to take someone else's credit.
-pub fn State.move_ask(edit self, tx: saved_state.Tx, from: Pair, to: Pair) {
+pub fn State.change_ask(edit self, tx: saved_state.Tx, from: Pair, to: Pair) {
   ask = asks_of(@tests.get(from)).first_where(it => it.asker_id == tx.user_id)
     else panic("the caller is in that line")
   @remove_ask(tx, from)

@@ -77,13 +77,14 @@ fn catalog_rules(before: State, after: State, edit tx: saved_state.Tx) {
   kept_none_removed = tx.keeps_rule("a fragment is never removed", none_removed)
   proved require kept_none_removed
 
-  none_moved = after.fragments.all_changes(before.fragments, (id, old_fragment, new_fragment) => {
+  none_shifted = after.fragments.all_changes(before.fragments, (id, old_fragment, new_fragment) => {
     (some(was), some(now)) = (old_fragment, new_fragment) else return true
-    after.result_moved_by(id, was.edges, now.edges) is none
+    after.result_shifted_by(id, was.edges, now.edges) is none
   })
 
-  kept_none_moved = tx.keeps_rule("an edge isn't moved while a test of it has a result", none_moved)
-  proved require kept_none_moved
+  kept_none_shifted =
+    tx.keeps_rule("an edge isn't shifted while a test of it has a result", none_shifted)
+  proved require kept_none_shifted
 
   are_apart = after.fragments.all_new_values(
     before.fragments,
@@ -94,18 +95,18 @@ fn catalog_rules(before: State, after: State, edit tx: saved_state.Tx) {
   tx.guard_rule("no two fragments have the same museum number", are_apart)
 }
 
-// Together, these mean that an edge whose revision is as it was hasn't moved in between.
+// Together, these mean that an edge whose revision is as it was hasn't shifted in between.
 fn revision_rules(before: State, after: State, edit tx: saved_state.Tx) {
   are_counted = after.fragments.all_changes(before.fragments, (id, old_fragment, new_fragment) => {
     (some(was), some(now)) = (old_fragment, new_fragment) else return true
     was.edges.all(broken => {
       edge = Edge { fragment: id, label: broken.label }
-      not is_displaced(edge.label, was.edges, now.edges)
+      not is_shifted_or_removed(edge.label, was.edges, now.edges)
         or after.edge_revision(edge) > before.edge_revision(edge)
     })
   })
 
-  kept_counted = tx.keeps_rule("an edge that's moved or removed gets a new revision", are_counted)
+  kept_counted = tx.keeps_rule("an edge that's shifted or removed gets a new revision", are_counted)
   proved require kept_counted
 
   only_up = after.edge_revisions.all_changes(before.edge_revisions, (_, was, now) => {
@@ -118,7 +119,7 @@ fn revision_rules(before: State, after: State, edit tx: saved_state.Tx) {
 
 fn request_rules(before: State, after: State, edit tx: saved_state.Tx) {
   in_turn = after.tests.all_changes(before.tests, (_, old_test, new_test) => {
-    is_fair_move(tx.user_id, asks_of(old_test), asks_of(new_test))
+    is_fair_to_line(tx.user_id, asks_of(old_test), asks_of(new_test))
   })
 
   kept_in_turn =
@@ -244,7 +245,7 @@ fn untried_count(db: State, user_id: Str) -> Int {
   db.tests.all_with_key(it => it.asker, user_id).keys().count(pair => not db.findings.has(pair))
 }
 
-fn is_fair_move(user_id: Str, before: [Ask], after: [Ask]) -> Bool {
+fn is_fair_to_line(user_id: Str, before: [Ask], after: [Ask]) -> Bool {
   has_left = after == before.filter(ask => ask.asker_id != user_id)
   has_joined = after.size == before.size + 1
     and after[..before.size] == before

@@ -161,7 +161,7 @@ pub fn a_result_tells_only_itself(
   staff: Staff,
   edit tx: Tx,
   seen: (Seen<Standing>, Seen<Standing>),
-  tried: (EdgeRevisions, EdgeRevisions),
+  card_revisions: (EdgeRevisions, EdgeRevisions),
   verdict: Verdict,
   notes: (Remarks, Remarks),
   watcher_id: Str,
@@ -173,11 +173,11 @@ pub fn a_result_tells_only_itself(
   claim result
 
   // Only the cataloger is told of a refusal, and it saves nothing.
-  deciding.record(staff, edit one, edit tx, seen.0, tried.0, verdict, notes.0) catch _ {
+  deciding.record(staff, edit one, edit tx, seen.0, card_revisions.0, verdict, notes.0) catch _ {
     return proof_only(true)
   }
 
-  deciding.record(staff, edit other, edit tx, seen.1, tried.1, verdict, notes.1) catch _ {
+  deciding.record(staff, edit other, edit tx, seen.1, card_revisions.1, verdict, notes.1) catch _ {
     return proof_only(true)
   }
 

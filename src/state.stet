@@ -11,9 +11,7 @@ import server/private_rows { Private }
 import server/rules { no_caller }
 import server/saved_state
 import server/store
-import ../share/fragments {
-  BrokenEdge, BrokenEdges, Details, FragmentId, Remarks, Shelf, has_moved,
-}
+import ../share/fragments { BrokenEdge, BrokenEdges, Details, FragmentId, Remarks, Shelf }
 import ../share/names { in_plain_text }
 import ../share/pairs { Edge, Pair }
 import ../share/results { LogKind, Status, Verdict, status_of }
@@ -71,7 +69,7 @@ pub type State {
   // By user id. Show these to others, and not email addresses.
   pub names: store.Table<Text, UserName> = store.Table(),
   pub fragments: store.Table<FragmentId, Fragment, store.InMemory, FragmentIndexes> = store.Table(),
-  // See corrections.stet. It's by fragment and label, and an edge that has never moved has no row.
+  // See corrections.stet. It's by fragment and label, and an edge that never shifted has no row.
   edge_revisions: store.Table<(FragmentId, Text), Int> = store.Table(),
   pub photos: store.Table<FragmentId, Photo> = store.Table(),
   // See requests.stet.

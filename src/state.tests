@@ -110,7 +110,7 @@ test "an edge that a request names is never removed" {
     == "an edge that a request names is never removed"
 }
 
-test "an edge isn't moved while a test of it has a result" {
+test "an edge isn't shifted while a test of it has a result" {
   swapped = Fragment {
     ..fragment_numbered("IM 9"),
     edges: [BrokenEdge { label: "B", side: :top }, BrokenEdge { label: "A", side: :left }],
@@ -118,14 +118,14 @@ test "an edge isn't moved while a test of it has a result" {
 
   expect broken_by("zainab", db => db.correct(1, swapped)) == ""
   expect broken_by("zainab", db => db.correct(each(2, 3), swapped))
-    == "an edge isn't moved while a test of it has a result"
+    == "an edge isn't shifted while a test of it has a result"
 }
 
-test "an edge that's moved or removed gets a new revision, which never goes back" {
+test "an edge that's shifted or removed gets a new revision, which never goes back" {
   var corrected = fragment_numbered("IM 1")
   if each(true, false) { corrected.edges[1].side = :right } else { corrected.edges.truncate(1) }
   expect broken_by("zainab", db => db.fragments.put(1, corrected))
-    == "an edge that's moved or removed gets a new revision"
+    == "an edge that's shifted or removed gets a new revision"
 
   var before = sample_state()
   before.correct(1, corrected)
@@ -187,7 +187,7 @@ test "a scholar who is at their limit or over it may change a request, but not a
   untried = each(500, 501)
   tx = saved_state.fake_tx("cy", Moment.epoch(), 0)
   (from, to) = (pair_of("2B-3B"), pair_of("2A-3B"))
-  expect broken_from(state_with_untried(untried), "cy", db => db.move_ask(tx, from, to)) == ""
+  expect broken_from(state_with_untried(untried), "cy", db => db.change_ask(tx, from, to)) == ""
   expect not may_ask_again("cy", untried)
 }
 

@@ -6,7 +6,7 @@ from concurrent.futures import ThreadPoolExecutor
 
 FRAGMENTS = int(os.environ.get("FRAGMENTS", 3000))
 CHAIN = 200  # The first fragments make one long group, and the rest of the first half are in twos.
-NEVER_MOVED = {"first": 0, "second": 0}
+NEVER_SHIFTED = {"first": 0, "second": 0}
 PORT = int(os.environ["PORT"])
 connections = threading.local()
 cookie = ""
@@ -53,7 +53,7 @@ def ask(one, label, other, other_label):
 
 def join_to_next(fragment):
     seen = {"pair": ask(fragment, "B", fragment + 1, "D"), "status": "waiting", "revision": 0}
-    call("deciding/record", seen=seen, tried=NEVER_MOVED, verdict="join", note="A tight fit.")
+    call("deciding/record", seen=seen, card_revisions=NEVER_SHIFTED, verdict="join", note="A tight fit.")
 
 
 def wait_until_up():
@@ -113,7 +113,7 @@ def check_crowd():
     count = read_crowd(pair)
     assert count > FRAGMENTS
     seen = {"pair": pair, "status": "waiting", "revision": 0}
-    timed("deciding/record", seen=seen, tried=NEVER_MOVED, verdict="join", note="")
+    timed("deciding/record", seen=seen, card_revisions=NEVER_SHIFTED, verdict="join", note="")
     assert read_crowd(pair) == 0
     timed("deciding/undo", seen={"pair": pair, "status": "joined", "revision": 1}, reason="No.")
     assert read_crowd(pair) == count

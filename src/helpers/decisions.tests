@@ -23,7 +23,7 @@ pub fn seen_now(cataloger: TestClient, test: Str) -> Seen<Standing> {
   Seen.of(open_test(cataloger, test).card.standing)
 }
 
-pub const never_moved = EdgeRevisions { first: 0, second: 0 }
+pub const never_shifted = EdgeRevisions { first: 0, second: 0 }
 
 // Decides on a test as the cataloger would see it now.
 pub fn decide(cataloger: TestClient, test: Str, verdict: Verdict, note: Remarks = "") {

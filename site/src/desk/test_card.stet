@@ -16,8 +16,8 @@ import ../parts { Blockers, PersonName, TestName }
 pub view TestCard(card: Card, children: view(), why_gone: Str? = none, on.unsaved: Bool) {
   var note = ""
 
-  // This doesn't follow `card`, since a correction can't change which edges have been tried.
-  var tried = card.edge_revisions
+  // These don't follow `card`, since a correction can't change which edges are in someone's hands.
+  var card_revisions = card.edge_revisions
   live has_left = why_gone is not none
   live decision = calls.deciding_on(card.standing)
   live status = card.standing.status
@@ -40,9 +40,12 @@ pub view TestCard(card: Card, children: view(), why_gone: Str? = none, on.unsave
       toasts.show("Saved the note on {title}.", kind: :success)
     } else {
       chosen = verdict else fail calls.invalid("Choose a result.", field: "verdict")
-      await Server.deciding.record(@decision.seen, @tried, chosen, note) catch error {
-        // Once they've been told of a move, it doesn't stop their next result.
-        if EdgeRevisions.from_refusal_code(error.code else "") is some(told) { @tried = told }
+      await Server.deciding.record(@decision.seen, @card_revisions, chosen, note) catch error {
+        // Once they've been told of a shift, it doesn't stop their next result.
+        if EdgeRevisions.from_refusal_code(error.code else "") is some(told) {
+          @card_revisions = told
+        }
+
         fail error
       }
 

@@ -1,4 +1,4 @@
-// Corrections that move an edge, after it has been tried or while its card is open.
+// Corrections that shift an edge, after it has been tried or while its card is open.
 import calls { Edit }
 import random
 import tasks
@@ -12,7 +12,7 @@ import ./history
 import ./main { play }
 import ./helpers/accounts { invited, joined }
 import ./helpers/catalog_entries { add_fragment, plain_entry, relabel }
-import ./helpers/decisions { decide, make_join, never_moved, seen_now, take_back, write_note }
+import ./helpers/decisions { decide, make_join, never_shifted, seen_now, take_back, write_note }
 import ./helpers/desks { Desk, empty_desk, open_desk }
 import ./helpers/pages { Screen }
 import ./helpers/races { race }
@@ -50,9 +50,9 @@ fn labels_of(sides: Sides) -> Labels {
   Labels { top: typed[0], right: typed[1], bottom: typed[2], left: typed[3] }
 }
 
-// ## Moving an edge that has been tried
+// ## Shifting an edge that has been tried
 
-test "a joined edge can't be moved until its join is undone" with scenarios, test_tabs {
+test "a joined edge can't be shifted until its join is undone" with scenarios, test_tabs {
   play(() => {
     zainab = open_desk(2)
     make_join(zainab, joined("ann"), "1B-2D")
@@ -86,7 +86,7 @@ test "a tried edge keeps its order on its side, and other labels come and go" wi
   })
 }
 
-test "a correction is refused just when it moves an edge that has a result" with scenarios {
+test "a correction is refused just when it shifts an edge that has a result" with scenarios {
   set_time_limit(5m)
   verdict = each(Verdict.all)
   play(() => {
@@ -131,7 +131,7 @@ fn correction_refusal(label: Str, test: Str) -> Text {
   "Edge {label} has been tried, so it can't be moved. First undo the result of {test}."
 }
 
-// ## Moving an edge while its card is open
+// ## Shifting an edge while its card is open
 
 // The page drops a press that comes just after another, or just after the button has shifted.
 fn press_record(tab: BrowserTab) {
@@ -146,11 +146,11 @@ fn logged_notes(cataloger: TestClient) -> List<Text> {
 const as_cataloged = Labels { top: "A", right: "B", bottom: "C", left: "D" }
 const upside_down = Labels { ..as_cataloged, top: "C", bottom: "A" }
 
-test "a result is refused once if its edge has moved, even if it has been moved back"
+test "a result is refused once if its edge has shifted, even if it has been shifted back"
     with scenarios, test_tabs {
   set_time_limit(5m)
   screen = each(Screen.tray(1), :bench(1), :test_page("1A-2C"))
-  (verdict, is_moved_back) = (each(Verdict.all), each(false, true))
+  (verdict, is_shifted_back) = (each(Verdict.all), each(false, true))
   play(() => {
     Desk { zainab, omar, ann } = empty_desk()
     ask(ann, "1A-2C")
@@ -158,7 +158,7 @@ test "a result is refused once if its edge has moved, even if it has been moved 
     tab.click(verdict.title)
     tab.type(css("textarea"), "tight fit")
     expect relabel(omar, 1, upside_down) == upside_down
-    if is_moved_back { _ = relabel(omar, 1, as_cataloged) }
+    if is_shifted_back { _ = relabel(omar, 1, as_cataloged) }
 
     press_record(tab)
     expect request_for(ann, "1A-2C").status is :waiting and logged_notes(zainab).is_empty()
@@ -215,7 +215,7 @@ test "two corrections that only reorder an edge together don't stop a result"
 }
 
 // One card stays open throughout, and sometimes the corrections overtake its result on the way.
-test "a result is refused just when a correction has moved its edge, and the refusal says which"
+test "a result is refused just when a correction has shifted its edge, and the refusal says which"
     with scenarios, test_tabs {
   set_time_limit(5m)
   seed = each(0, 1)
@@ -235,18 +235,18 @@ test "a result is refused just when a correction has moved its edge, and the ref
         press_record(tab)
       }
 
-      var moved: List<Bool> = [false, false]
+      var shifted: List<Bool> = [false, false]
       for _ in 0..rng.below(8) {
         at = rng.below(2)
         before = copy sides[at]
         shuffle_one(edit sides[at], edit rng)
         _ = relabel(omar, at + 1, labels_of(sides[at]))
-        if not stays_put(if at == 0 { 'A' } else { 'C' }, before, sides[at]) { moved[at] = true }
+        if not stays_put(if at == 0 { 'A' } else { 'C' }, before, sides[at]) { shifted[at] = true }
       }
 
       tab.set_network(:ok)
       if is_on_its_way { test_tabs.wait(10s) } else { press_record(tab) }
-      if refusal_for(moved[0], moved[1]) is some(refusal) {
+      if refusal_for(shifted[0], shifted[1]) is some(refusal) {
         expect request_for(ann, "1A-2C").status is :waiting
         expect tab.has_text(css(".test form"), "because {refusal} been moved")
         press_record(tab)
@@ -256,14 +256,14 @@ test "a result is refused just when a correction has moved its edge, and the ref
       test_tabs.wait(3s)
       tab.type("Why is it being undone?", "To try again")
       tab.click("Undo this result")
-      outcomes.add(moved)
+      outcomes.add(shifted)
     }
 
     expect outcomes.size == 4
   })
 }
 
-table refusal_for(has_first_moved: Bool, has_second_moved: Bool) -> Str? {
+table refusal_for(has_first_shifted: Bool, has_second_shifted: Bool) -> Str? {
   false | false => none
   true  | false => "IM 1 edge A has"
   false | true  => "IM 2 edge C has"
@@ -274,7 +274,7 @@ test "a result is refused if its label was removed, and then added on another si
   play(() => {
     Desk { zainab, omar, ann } = empty_desk()
     ask(ann, "1A-2C")
-    joining = Server.deciding.record(seen_now(zainab, "1A-2C"), never_moved, :join, "")
+    joining = Server.deciding.record(seen_now(zainab, "1A-2C"), never_shifted, :join, "")
     withdraw_from(ann, "1A-2C")
     for labels in [Labels { right: "B" }, upside_down] { _ = relabel(omar, 1, labels) }
     ask(ann, "1A-2C")
@@ -284,12 +284,12 @@ test "a result is refused if its label was removed, and then added on another si
   })
 }
 
-test "of a join and a correction that moves its edge, sent at once, exactly one is saved"
+test "of a join and a correction that shifts its edge, sent at once, exactly one is saved"
     with scenarios {
   play(() => {
     Desk { zainab, omar, ann } = empty_desk()
     ask(ann, "1A-2C")
-    joining = Server.deciding.record(seen_now(zainab, "1A-2C"), never_moved, :join, "")
+    joining = Server.deciding.record(seen_now(zainab, "1A-2C"), never_shifted, :join, "")
     entry = omar.send(Server.cataloging.entry(1))
     swapping = Server.cataloging.update(1, Edit.of(entry, Entry { ..entry, labels: upside_down }))
     race([zainab.new_call(joining), omar.new_call(swapping)], saved => {
