@@ -6,7 +6,7 @@ import ../share/fragments { FragmentId }
 import ../share/groups { Group }
 import ../share/pairs { NamedPair, Pair }
 import ../share/places { Owner }
-import ./cards { Card }
+import ./cards { Listed }
 import ./fetching { Fetch, fetches, has_no_surprise }
 import ./gathering
 import ./grouping
@@ -23,12 +23,15 @@ pub data BenchGroup { key id: FragmentId, pieces: List<Fetch>, waiting_count: Si
 // A waiting test whose fragment `missing` is somewhere else.
 pub data Need { test: NamedPair, test_code: Text, asked_at: Moment, missing: FragmentId }
 
+// The oldest request comes first.
+pub type BenchOrder = (Moment, Pair)
+
 // `to_fetch` has each missing group once, however many tests need it.
 pub data OpenBench {
   owner: Owner,
   groups: List<BenchGroup>,
   notes: List<LogLine>,
-  ready: List<Card>,
+  ready: List<Listed<BenchOrder>>,
   needs: List<Need>,
   to_fetch: List<Fetch>,
 }
@@ -57,7 +60,7 @@ export query get(staff: Staff, db: State, owner_id: Text) -> OpenBench {
   // It shows every waiting test that involves one of them, and no other.
   claim if succeeds {
     every pair: Pair {
-      (any it in result.ready { it.test.pair == pair })
+      (any it in result.ready { it.card.test.pair == pair })
         == (db.is_waiting(pair) and count_on(db, owner_id, pair) == 2)
     }
   }
@@ -96,10 +99,14 @@ export query get(staff: Staff, db: State, owner_id: Text) -> OpenBench {
   }
 }
 
-// Gives the tests that are ready, and those that need more. Each list has the oldest request first.
-fn tests_with(staff: Staff, db: State, here: Set<FragmentId>) -> (List<Card>, List<Need>) {
+// Gives the tests that are ready, and those that need more.
+fn tests_with(
+  staff: Staff,
+  db: State,
+  here: Set<FragmentId>,
+) -> (List<Listed<BenchOrder>>, List<Need>) {
   claim every pair: Pair {
-    (any it in result.0 { it.test.pair == pair })
+    (any it in result.0 { it.card.test.pair == pair })
       == (db.is_waiting(pair) and here.has(pair.first.fragment) and here.has(pair.second.fragment))
   }
 
@@ -112,11 +119,16 @@ fn tests_with(staff: Staff, db: State, here: Set<FragmentId>) -> (List<Card>, Li
 
   waiting = db.waiting(staff)
     .filter(pair => here.has(pair.first.fragment) or here.has(pair.second.fragment))
-    .sorted_by(pair => (db.asked_at(staff, pair), pair))
   ready = waiting.filter(pair => here.has(pair.first.fragment) == here.has(pair.second.fragment))
   short = waiting.filter(pair => here.has(pair.first.fragment) != here.has(pair.second.fragment))
-  (cards.for_tests(staff, db, ready), short.map(pair => need(staff, db, pair, here)))
+  named = ready.map(pair => naming.pair(db, pair))
+  (
+    cards.in_order(staff, db, named, test => sort_key(staff, db, test.pair)),
+    short.sorted_by(pair => sort_key(staff, db, pair)).map(pair => need(staff, db, pair, here)),
+  )
 }
+
+fn sort_key(staff: Staff, db: State, pair: Pair) -> BenchOrder { (db.asked_at(staff, pair), pair) }
 
 fn need(staff: Staff, db: State, pair: Pair, here: Set<FragmentId>) -> Need {
   missing = if here.has(pair.first.fragment) { pair.second.fragment } else { pair.first.fragment }

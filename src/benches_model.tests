@@ -153,7 +153,7 @@ fn check_bench(model: Model, people: [Person], who: Int) {
   check_pieces(model, people, shown.groups.flat_map(group => group.pieces) + shown.to_fetch)
 
   waiting = model.waiting_with(here)
-  expect shown.ready.map(it => it.test.pair)
+  expect shown.ready.map(it => it.card.test.pair)
     == waiting.filter(pair => ends_of(pair).all(id => here.has(id)))
   expect shown.needs.map(it => it.test.pair)
     == waiting.filter(pair => not ends_of(pair).all(id => here.has(id)))

@@ -22,29 +22,43 @@ pub data Card {
   blockers: List<Join>,
 }
 
-pub fn for_tests(staff: Staff, db: State, pairs: [Pair]) -> List<Card> {
-  claim result.size == pairs.size and every i, it in result { it.test.pair == pairs[i] }
+// A card in a list that's in the order of `sort_key`. The page goes by that to keep a card where it
+// was, if its test leaves the list while a note is being typed.
+pub data Listed<K: Owned> { card: Card, sort_key: K }
 
-  open = open_counts(staff, db, pairs)
-  pairs.map(pair => card(staff, db, pair, open))
+pub fn in_order<K: Ordered + Copy + Owned>(
+  staff: Staff,
+  db: State,
+  tests: [NamedPair],
+  key_of: fn(NamedPair) -> K,
+) -> List<Listed<K>> {
+  claim result.size == tests.size and every pair: Pair {
+    (any it in result { it.card.test.pair == pair }) == any test in tests { test.pair == pair }
+  }
+
+  open = open_counts(staff, db, tests.map(test => test.pair))
+  var listed = tests.map(test => Listed { card: card(staff, db, test, open), sort_key: key_of(test) })
+  listed.sort_by(it => it.sort_key)
+  listed
 }
 
 pub fn for_test(staff: Staff, db: State, pair: Pair) -> Card {
-  card(staff, db, pair, open_counts(staff, db, [pair]))
+  card(staff, db, naming.pair(db, pair), open_counts(staff, db, [pair]))
 }
 
-fn card(staff: Staff, db: State, pair: Pair, open: OpenCounts) -> Card {
+fn card(staff: Staff, db: State, test: NamedPair, open: OpenCounts) -> Card {
   // A result is recorded by the `standing`, so that has to be for the pair that's shown.
-  claim result.test.pair == pair and result.standing.pair == pair
-  claim result.blockers == naming.blockers(db, pair)
+  claim result.test.pair == test.pair and result.standing.pair == test.pair
+  claim result.blockers == naming.blockers(db, test.pair)
 
+  pair = test.pair
   askers = db.asks(staff, pair)
     .map(ask => Asker { name: account.name_of(db, ask.asker_id), reason: ask.reason, at: ask.at })
 
   Card {
     standing: deciding.standing(db, pair),
     edge_revisions: deciding.edge_revisions(db, pair),
-    test: naming.pair(db, pair),
+    test,
     test_code: db.test_code(staff, pair),
     askers,
     has_result: db.findings.has(pair),

@@ -117,9 +117,9 @@ fn check_trays(tests: [ModelTest], desk: TestClient) {
     (tray, group) = (desk.send(Server.trays.get(fragment)), model_group(tests, fragment))
     expected = waiting.filter(pair => ends_of(pair).any(id => group.has(id)))
     expect tray.group.pieces.map(piece => piece.id) == group
-    expect tray.cards.map(it => it.test.pair).sorted() == expected
-    for shown in tray.cards {
-      expect shown.rival_count == model_rivals(tests, shown.test.pair)
+    expect tray.tests.map(it => it.card.test.pair).sorted() == expected
+    for card in tray.tests.map(it => copy it.card) {
+      expect card.rival_count == model_rivals(tests, card.test.pair)
     }
 
     expect listed.all(it => not it.group.has(fragment) or it.test_count == expected.size)

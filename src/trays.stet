@@ -2,13 +2,14 @@
 import server/backend { Staff }
 import ../share/fragments { FragmentId }
 import ../share/groups { Group }
-import ../share/pairs { Pair }
+import ../share/pairs { Edge, NamedPair, Pair }
 import ./access
-import ./cards { Card }
+import ./cards { Listed }
 import ./fetching { Fetch, fetches, has_no_surprise, is_lifted_for }
 import ./gathering { Tray, has_its_tests, involves, is_in_catalog }
 import ./grouping
 import ./history { LogLine }
+import ./naming
 import ./state { State }
 
 // `is_fragile` and `has_piece_out` go by all of the pieces to fetch.
@@ -23,8 +24,16 @@ pub data TraySummary {
 
 pub data TrayList { tray_count: Int, trays: List<TraySummary> }
 
+// Tests of the same edge come together, with the earliest request first.
+pub type TrayOrder = (Edge, Moment)
+
 // `notes` are the log's lines that say something about a piece to fetch.
-pub data OpenTray { group: Group, cards: List<Card>, to_fetch: List<Fetch>, notes: List<LogLine> }
+pub data OpenTray {
+  group: Group,
+  tests: List<Listed<TrayOrder>>,
+  to_fetch: List<Fetch>,
+  notes: List<LogLine>,
+}
 
 export query waiting_count(staff: Staff, db: State) -> Int { db.waiting(staff).size }
 
@@ -97,7 +106,7 @@ export query get(staff: Staff, db: State, fragment: FragmentId) -> OpenTray {
   // It has every waiting test that involves any of the group's fragments, and no other.
   claim if succeeds {
     every pair: Pair {
-      (any it in result.cards { it.test.pair == pair })
+      (any it in result.tests { it.card.test.pair == pair })
         == (db.is_waiting(pair) and involves(pair, result.group))
     }
   }
@@ -106,7 +115,8 @@ export query get(staff: Staff, db: State, fragment: FragmentId) -> OpenTray {
   claim if succeeds and db.is_valid() {
     every id: FragmentId {
       fetches(result.to_fetch, id)
-        == (result.group.has(id) or any it in result.cards { is_lifted_for(db, it.test.pair, id) })
+        == (result.group.has(id)
+          or any it in result.tests { is_lifted_for(db, it.card.test.pair, id) })
     }
   }
 
@@ -116,7 +126,7 @@ export query get(staff: Staff, db: State, fragment: FragmentId) -> OpenTray {
   prove if db.is_valid() { is_in_catalog(db, found) }
   to_fetch = fetching.fetch_list(staff, db, gathering.fragments_on(found))
   notes = history.notes_on(staff, db, to_fetch.map(it => it.id))
-  shown = cards_on(staff, db, found)
+  tests = tests_on(staff, db, found)
   prove if db.is_valid() {
     every id: FragmentId {
       fetches(to_fetch, id)
@@ -124,23 +134,20 @@ export query get(staff: Staff, db: State, fragment: FragmentId) -> OpenTray {
     }
   }
 
-  OpenTray { group: found.group, cards: shown, to_fetch, notes }
+  OpenTray { group: found.group, tests, to_fetch, notes }
 }
 
-// Tests of the same edge come together, with the earliest request first.
-fn cards_on(staff: Staff, db: State, tray: Tray) -> List<Card> {
+fn tests_on(staff: Staff, db: State, tray: Tray) -> List<Listed<TrayOrder>> {
   claim every pair: Pair {
-    tray.tests.has(pair) == any it in result { it.test.pair == pair }
+    tray.tests.has(pair) == any it in result { it.card.test.pair == pair }
   }
 
-  var shown = cards.for_tests(staff, db, tray.tests)
-  for edit it in shown {
-    if not tray.group.has(it.test.first.edge.fragment) { it.test = it.test.swapped() }
-  }
+  tests = tray.tests.map(pair => own_edge_first(tray.group, naming.pair(db, pair)))
+  cards.in_order(staff, db, tests, test => (test.first.edge, db.asked_at(staff, test.pair)))
+}
 
-  prove shown.size == tray.tests.size and every i, it in shown { it.test.pair == tray.tests[i] }
-  shown.sort_by(it => (it.test.first.edge, db.asked_at(staff, it.test.pair)))
-  shown
+fn own_edge_first(group: Group, take test: NamedPair) -> NamedPair {
+  if group.has(test.first.edge.fragment) { test } else { test.swapped() }
 }
 
 spec fn lifts_fragile(db: State, group: Group) -> Bool {

@@ -80,7 +80,7 @@ def check():
     assert len(timed("asking/mine")) == len(joined) + half
     assert timed("trays/waiting_count") == half
     assert timed("trays/list", limit=24)["tray_count"] == 1 + (half - CHAIN) // 2
-    assert len(timed("trays/get", fragment=1)["cards"]) == CHAIN
+    assert len(timed("trays/get", fragment=1)["tests"]) == CHAIN
     assert timed("register/list", query={})["total"] == len(joined) + half
     assert timed("history/log", query={"search": "tight"})["total"] == len(joined)
 
@@ -132,7 +132,7 @@ def read_crowd(pair):
     timed("register/list", query={"search": "im"})
     opened = timed("test_page/by_edges", one=pair["first"], other=pair["second"])
     assert opened["card"]["rival_count"] > 0
-    cards = timed("trays/get", fragment=FRAGMENTS)["cards"]
+    cards = [listed["card"] for listed in timed("trays/get", fragment=FRAGMENTS)["tests"]]
     crowd = [card for card in cards if card["test"]["pair"]["second"] == pair["second"]]
     assert all(card["rival_count"] >= len(crowd) - 1 for card in crowd)
     return len(crowd)

@@ -16,7 +16,7 @@ pub fn open_test(cataloger: TestClient, test: Str) -> OpenTest {
 }
 
 pub fn on_tray(cataloger: TestClient, fragment: FragmentId) -> List<Text> {
-  cataloger.send(Server.trays.get(fragment)).cards.map(it => short(it.test.title()))
+  cataloger.send(Server.trays.get(fragment)).tests.map(it => short(it.card.test.title()))
 }
 
 pub fn seen_now(cataloger: TestClient, test: Str) -> Seen<Standing> {

@@ -33,7 +33,7 @@ pub fn take_over_now(cataloger: TestClient, id: FragmentId) {
 }
 
 pub fn put_back_now(cataloger: TestClient, id: FragmentId) {
-  waiting_count = cataloger.send(Server.trays.get(id)).cards.size
+  waiting_count = cataloger.send(Server.trays.get(id)).tests.size
   cataloger.send(Server.moving.put_back(id, seen_for(cataloger, :group(id)), waiting_count))
 }
 

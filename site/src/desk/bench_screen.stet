@@ -46,7 +46,7 @@ view BenchScreen(owner_id: Text) at "/desk/benches/{owner_id}" in Shell {
           if @found.ready.is_empty() {
             <p class="muted">"No waiting test has both of its fragments here."</p>
           }
-          <TestCards cards={@found.ready} sheet={:bench}/>
+          <TestCards tests={@found.ready} why_gone="This test is no longer ready to try here"/>
         </section>
         <section class="needs">
           <h2>"Needs more pieces"</h2>

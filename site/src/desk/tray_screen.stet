@@ -9,7 +9,7 @@ import ./test_cards { TestCards }
 
 view TrayScreen(fragment: Int) at "/desk/trays/{fragment}" in Shell {
   live tray = await Server.trays.get(fragment)
-  live edges = @tray.cards.flat_map(it => [it.test.pair.first, it.test.pair.second])
+  live edges = @tray.tests.flat_map(it => [it.card.test.pair.first, it.card.test.pair.second])
   live opened =
     @tray.group.pieces.first_where(it => it.id == fragment) else panic("it's in its group")
 
@@ -19,7 +19,7 @@ view TrayScreen(fragment: Int) at "/desk/trays/{fragment}" in Shell {
     <header>
       <hgroup>
         <h1>"Tray for {@tray.group.title()}"</h1>
-        <p>"{@tray.cards.size.with_noun("test", "tests")} waiting"</p>
+        <p>"{@tray.tests.size.with_noun("test", "tests")} waiting"</p>
       </hgroup>
       <button class="screen-only" on.click={Window.print()}>
         <Icon name={icons.printer}/>"Print"
@@ -32,13 +32,13 @@ view TrayScreen(fragment: Int) at "/desk/trays/{fragment}" in Shell {
       </div>
       <div>
         <Figure groups={[@tray.group]} marked={@edges} marks_mean="To try"/>
-        if @tray.cards.is_empty() {
+        if @tray.tests.is_empty() {
           <div class="empty">
             <p>"Nothing is waiting for this group, so its pieces can go back."</p>
             <a href="/desk">"Choose another tray"</a>
           </div>
         }
-        <TestCards cards={@tray.cards} sheet={:tray}/>
+        <TestCards tests={@tray.tests} why_gone="This test has left the tray"/>
       </div>
     </div>
   </main>
