@@ -37,7 +37,8 @@ pub fn in_order<K: Ordered + Copy + Owned>(
   }
 
   open = open_counts(staff, db, tests.map(test => test.pair))
-  var listed = tests.map(test => Listed { card: card(staff, db, test, open), sort_key: key_of(test) })
+  var listed =
+    tests.map(test => Listed { card: card(staff, db, test, open), sort_key: key_of(test) })
   listed.sort_by(it => it.sort_key)
   listed
 }

@@ -6,6 +6,7 @@ import ../../share/pairs { Edge }
 import ../../src/account
 import ../../src/catalog { EdgeState, Record, Tried }
 import ../../src/history
+import ./desk/addresses
 import ./desk/log_list { LogList }
 import ./desk/place_views { MoveList, PlaceAndTrips }
 import ./drawing/figure { Figure }
@@ -76,7 +77,7 @@ view DeskFile(record: Record) {
         </span>
         <PlaceAndTrips place={file.place}/>
       </div>
-      <a class="end" href="/desk/trays/{record.id}">"Open its tray"</a>
+      <a class="end" href={addresses.of_tray(record.id)}>"Open its tray"</a>
     </div>
     <PhotographButtons record={record}/>
     <LogList title="From the desk's log" lines={file.lines}/>

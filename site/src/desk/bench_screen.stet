@@ -7,8 +7,9 @@ import /src/fetching { Fetch }
 import /src/benches { BenchGroup, Need }
 import ../layout { Shell }
 import ../parts { FragileBadge, PersonName, TestName }
+import ./addresses
 import ./fetch_list { FetchGroup, by_group }
-import ./log_list { LogList, address_of }
+import ./log_list { LogList }
 import ./move_buttons { PutBackButton, TakeOutButton, TakeOverButton, title_of }
 import ./test_cards { TestCards }
 import ./place_views { Keeper }
@@ -98,7 +99,7 @@ view NeedCard(need: Need, missing: [Fetch], is_repeat: Bool, is_own: Bool) {
   <article class="card stack need" aria-label="Pieces for {need.test.title()}">
     <div class="row">
       <h3><TestName test={need.test}/></h3>
-      <a class="end screen-only" href={address_of(need.test_code)}>"See them together"</a>
+      <a class="end screen-only" href={addresses.of_test(need.test_code)}>"See them together"</a>
     </div>
     <small class="muted">"First asked {locale.date_time(need.asked_at)}"</small>
     if is_repeat and missing.size > max_repeated_rows {

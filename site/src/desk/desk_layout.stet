@@ -4,8 +4,8 @@ import widgets/tabs
 import /src/trays
 import /src/benches { BenchSummary }
 import ../layout { Shell }
-import ./place_views { address_of_bench }
 import ../parts { PersonName }
+import ./addresses
 
 table Section | title: Str     | address: Href {
   trays       | "Trays"        | "/desk"
@@ -24,7 +24,7 @@ pub view DeskLayout(children: view()) in Shell {
         <h1>"Desk"</h1><p>"{@waiting_count.with_noun("test is", "tests are")} waiting."</p>
       </hgroup>
       <a class="button" href="/people">"People"</a>
-      <a class="button primary" href={address_of_bench(@bench_list.own_id)}>"My bench"</a>
+      <a class="button primary" href={addresses.of_bench(@bench_list.own_id)}>"My bench"</a>
     </header>
     if not @bench_list.in_use.is_empty() {
       <ul class="row benches" aria-label="Benches that have pieces">
@@ -46,7 +46,7 @@ pub view DeskLayout(children: view()) in Shell {
 
 view BenchLink(summary: BenchSummary) {
   <li>
-    <a href={address_of_bench(summary.owner.id)}>
+    <a href={addresses.of_bench(summary.owner.id)}>
       <PersonName name={summary.owner.name}/>"’s bench"
     </a>
     " "

@@ -3,8 +3,9 @@ import /share/fragments { FragmentId }
 import /share/places { Errand }
 import /src/fetching { Fetch }
 import ../parts { FragileBadge }
+import ./addresses
 import ./move_buttons { TakeOutButton, TakeOverButton, is_mine }
-import ./place_views { Outing, PlaceAndTrips, address_of_bench }
+import ./place_views { Outing, PlaceAndTrips }
 
 // A tray's errand names it by its group's id.
 pub view FetchList(pieces: [Fetch], errand: Errand) {
@@ -13,7 +14,7 @@ pub view FetchList(pieces: [Fetch], errand: Errand) {
       <h2>"Pieces to fetch"</h2>
       <span class="end screen-only">
         if pieces.all(is_mine) and pieces.first()?.place.bench is some(me) {
-          <a class="button" href={address_of_bench(me.id)}>"Go to your bench"</a>
+          <a class="button" href={addresses.of_bench(me.id)}>"Go to your bench"</a>
         } else {
           <TakeOutButton errand={errand} pieces={pieces}/>
         }

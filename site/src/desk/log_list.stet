@@ -5,6 +5,7 @@ import /share/pairs { NamedPair }
 import /share/results { LogKind }
 import /src/history { LogLine }
 import ../parts { PersonName, VerdictBadge }
+import ./addresses
 
 pub view LogList(title: Str, lines: [LogLine]) {
   if not lines.is_empty() {
@@ -37,8 +38,5 @@ pub view KindBadge(kind: LogKind) {
 }
 
 pub view TestLink(test: NamedPair, code: Str, ...a) {
-  <a href={address_of(code)} ...>{test.title()}</a>
+  <a href={addresses.of_test(code)} ...>{test.title()}</a>
 }
-
-// The test's own screen, where its result can be undone.
-pub fn address_of(test_code: Str) -> Href { "/desk/tests/{test_code}" }

@@ -1,24 +1,21 @@
 // Every result, undoing and handling note, newest first.
 import calls
 import locale
-import storage
 import extra/data_table { DataTable, column }
 import /share/searches { list_query }
 import /src/history { LogLine }
 import ./desk_layout { DeskLayout }
 import ./log_list { KindBadge, TestLink }
+import ./private_search { private_search }
 import ../parts { PersonName }
-
-// A search may name both fragments of a test, so the address only says that there is one. This
-// keeps it for Back or a reload, until a sign-out erases it.
-live search = storage.slot("log search", Text(""), area: :session)
 
 view LogScreen(
   edit searching: Bool = false,
   edit page: Int = 1,
   edit page_size: Int = 25,
 ) at "/desk/log" in DeskLayout {
-  live query = list_query(if @searching { @search.value } else { "" }, "", "", @page, @page_size)
+  live search = private_search("log", @searching, on.set: @searching = value)
+  live query = list_query(@search.text, "", "", @page, @page_size)
   live latest = Server.history.log(@query)
   live found = calls.keep_previous(@latest)
   live table = data_table.table(
@@ -30,7 +27,6 @@ view LogScreen(
     is_loading: @latest is none,
     on.query: {
       @search.set(value.search)
-      @searching = not value.search.is_empty()
       (@page, @page_size) = (value.page, value.page_size)
     },
   )

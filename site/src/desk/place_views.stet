@@ -3,6 +3,7 @@ import locale
 import /share/places { NamedPlace }
 import /src/history { MoveLine }
 import ../parts { PersonName }
+import ./addresses
 
 pub view PlaceAndTrips(place: NamedPlace) {
   <span class="place"><Keeper place={place}/>" · {trips(place)}"</span>
@@ -10,7 +11,7 @@ pub view PlaceAndTrips(place: NamedPlace) {
 
 pub view Keeper(place: NamedPlace) {
   if place.bench is some(owner) {
-    <a href={address_of_bench(owner.id)}>
+    <a href={addresses.of_bench(owner.id)}>
       if owner.is_me { "On your bench" } else { "With " <PersonName name={owner.name}/> }
     </a>
   } else {
@@ -52,5 +53,3 @@ view PlaceName(owner: Text?) {
 }
 
 fn trips(place: NamedPlace) -> Text { place.trips.with_noun("trip", "trips") }
-
-pub fn address_of_bench(owner_id: Str) -> Href { "/desk/benches/{owner_id}" }

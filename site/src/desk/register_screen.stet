@@ -1,7 +1,6 @@
 // Every request, including those that are ruled out or uncertain, and so aren't on a tray.
 import calls
 import locale
-import storage
 import extra/data_table { DataTable, FilterOption, column }
 import /share/results { Status }
 import /share/searches { list_query }
@@ -9,10 +8,7 @@ import /src/register { Registered }
 import ../parts { PersonName, StatusBadge }
 import ./desk_layout { DeskLayout }
 import ./log_list { TestLink }
-
-// A search may name both fragments of a test, so the address only says that there is one. This
-// keeps it for Back or a reload, until a sign-out erases it.
-live search = storage.slot("register search", Text(""), area: :session)
+import ./private_search { private_search }
 
 view RegisterScreen(
   edit searching: Bool = false,
@@ -21,8 +17,8 @@ view RegisterScreen(
   edit page: Int = 1,
   edit page_size: Int = 25,
 ) at "/desk/register" in DeskLayout {
-  live query =
-    list_query(if @searching { @search.value } else { "" }, @filter, @sort, @page, @page_size)
+  live search = private_search("register", @searching, on.set: @searching = value)
+  live query = list_query(@search.text, @filter, @sort, @page, @page_size)
   live latest = Server.register.list(@query)
   live found = calls.keep_previous(@latest)
   live table = data_table.table(
@@ -35,7 +31,6 @@ view RegisterScreen(
     is_loading: @latest is none,
     on.query: {
       @search.set(value.search)
-      @searching = not value.search.is_empty()
       (@filter, @sort, @page, @page_size) = (value.filter, value.sort, value.page, value.page_size)
     },
   )

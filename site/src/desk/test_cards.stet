@@ -2,7 +2,7 @@
 // its test has left the list, and `why_gone` then says so.
 import /share/pairs { Pair }
 import /src/cards { Listed }
-import ./log_list { address_of }
+import ./addresses
 import ./test_card { TestCard }
 
 pub view TestCards<K: Ordered + Copy + Owned>(tests: [Listed<K>], why_gone: Str) {
@@ -23,7 +23,7 @@ pub view TestCards<K: Ordered + Copy + Owned>(tests: [Listed<K>], why_gone: Str)
       why_gone={if @pairs.has(listed.card.test.pair) { none } else { why_gone }}
       on.unsaved={set_unsaved(listed, value)}
     >
-      <a class="screen-only" href={address_of(listed.card.test_code)}>"See them together"</a>
+      <a class="screen-only" href={addresses.of_test(listed.card.test_code)}>"See them together"</a>
     </TestCard>
   }
 }

@@ -4,6 +4,7 @@ import locale
 import /src/trays { TraySummary }
 import ../drawing/group_drawing { GroupDrawing }
 import ../parts { FragileBadge }
+import ./addresses
 import ./desk_layout { DeskLayout }
 
 const trays_at_a_time = 24
@@ -33,7 +34,11 @@ view TraysScreen(limit: Size = trays_at_a_time) at "/desk" in DeskLayout {
 
 view TrayCard(tray: TraySummary) {
   <li>
-    <a class="tile" href="/desk/trays/{tray.group.id()}" aria-label="Tray for {tray.group.title()}">
+    <a
+      class="tile"
+      href={addresses.of_tray(tray.group.id())}
+      aria-label="Tray for {tray.group.title()}"
+    >
       <div class="cloth"><GroupDrawing groups={[tray.group]} is_small={true}/></div>
       <h3>{tray.group.title()}</h3>
       <p class="muted">"{tray.fetch_count} pieces, first asked {locale.moment_date(tray.since)}"</p>
