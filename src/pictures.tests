@@ -33,7 +33,7 @@ test "a JPEG's header keeps only how to draw it, whatever thumbnail it holds" (
     :jfif =>
       (jpeg_segment(0xE0, concat([jfif, [width, height], thumbnail])), concat([clay_jpeg[2..20]]))
     :jfxx => (jpeg_segment(0xE0, concat(["JFXX", [0, 0x13, width, height], thumbnail])), List<u8>())
-    :exif => (jpeg_segment(0xE1, concat([exif_of(6)[4..], thumbnail])), exif_of(6))
+    :exif => (jpeg_segment(0xE1, concat([exif_of(6), thumbnail])), jpeg_segment(0xE1, exif_of(6)))
     :adobe => (jpeg_segment(0xEE, concat([adobe, thumbnail])), jpeg_segment(0xEE, adobe))
   }
 
