@@ -39,7 +39,6 @@ pub spec fn State.has_asked(self, user_id: Str, pair: Pair) -> Bool {
 }
 
 pub fn State.own_ask(self, user: User, pair: Pair) -> Ask? {
-  claim if result is some(ask) { ask.asker_id == user.id }
   claim result == @line(pair).first_where(ask => ask.asker_id == user.id)
 
   asks_of(@tests.get(pair)).first_where(ask => ask.asker_id == user.id)

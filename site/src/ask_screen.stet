@@ -2,9 +2,9 @@
 import icons { Icon }
 import router
 import widgets/toasts
-import ../../share/fragments { Remarks }
-import ../../src/asking
-import ../../src/catalog { Record }
+import /share/fragments { Remarks }
+import /src/asking
+import /src/catalog { Record }
 import ./drawing/figure { Comparison }
 import ./edge_picker { EdgePicker }
 import ./layout { Shell }

@@ -1,9 +1,9 @@
 // The whole catalog, to search and sort. The server sends a page at a time.
 import extra/data_table { DataTable, FilterOption, column }
-import ../../share/fragments { Genre, Period }
-import ../../share/searches { list_query }
-import ../../src/account
-import ../../src/catalog { Listing }
+import /share/fragments { Genre, Period }
+import /share/searches { list_query }
+import /src/account
+import /src/catalog { Listing }
 import ./layout { Shell }
 
 view CatalogScreen(

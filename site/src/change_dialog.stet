@@ -1,9 +1,9 @@
 // Where a scholar chooses other edges for one of their requests.
 import widgets/dialog
 import widgets/toasts
-import ../../share/pairs { NamedEdge, NamedPair }
-import ../../src/asking
-import ../../src/catalog { Record }
+import /share/pairs { NamedEdge, NamedPair }
+import /src/asking
+import /src/catalog { Record }
 import ./drawing/figure { Comparison }
 import ./edge_picker { EdgeChoices }
 import ./trial { Trial, TrialAlert }

@@ -1,8 +1,8 @@
 // Finds a fragment as its number or description is typed, and then offers its edges.
 import widgets/combobox { Combobox }
-import ../../share/fragments { FragmentId, Label }
-import ../../share/searches { search_text }
-import ../../src/catalog { Record }
+import /share/fragments { FragmentId, Label }
+import /share/searches { search_text }
+import /src/catalog { Record }
 import ./parts { provenance }
 
 // `record` is that of `id`, once it has come.

@@ -1,11 +1,11 @@
 // Where a cataloger adds a fragment or corrects one, beside a drawing that follows their typing.
 import editing { Draft }
 import router
-import ../../share/entries { Entry }
-import ../../share/fragments { Genre, Period }
-import ../../share/groups { Group, Piece }
-import ../../src/account
-import ../../src/cataloging
+import /share/entries { Entry }
+import /share/fragments { Genre, Period }
+import /share/groups { Group, Piece }
+import /src/account
+import /src/cataloging
 import ./drawing/group_drawing { GroupDrawing }
 import ./layout { Field, Shell }
 

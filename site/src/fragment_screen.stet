@@ -1,11 +1,11 @@
 // One fragment: how it lies in its group, what each edge joins, and what else has been tried.
 import icons { Icon }
 import locale
-import ../../share/fragments { FragmentId }
-import ../../share/pairs { Edge }
-import ../../src/account
-import ../../src/catalog { EdgeState, Record, Tried }
-import ../../src/history
+import /share/fragments { FragmentId }
+import /share/pairs { Edge }
+import /src/account
+import /src/catalog { EdgeState, Record, Tried }
+import /src/history
 import ./desk/addresses
 import ./desk/log_list { LogList }
 import ./desk/place_views { MoveList, PlaceAndTrips }

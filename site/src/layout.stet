@@ -4,9 +4,9 @@ import icons { Icon }
 import router
 import widgets/dialog
 import widgets/toasts
-import ../../share/names
-import ../../src/account
-import ../../src/trays
+import /share/names
+import /src/account
+import /src/trays
 import ./sign_in { SignInAgain }
 import ./parts { PersonName }
 

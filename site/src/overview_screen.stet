@@ -1,8 +1,8 @@
 // The first screen has the groups so far, and who found the latest joins.
 import icons { Icon }
 import locale
-import ../../share/groups { Group }
-import ../../src/overview { Overview }
+import /share/groups { Group }
+import /src/overview { Overview }
 import ./drawing/group_drawing { GroupDrawing }
 import ./layout { Shell }
 import ./parts { PersonName }

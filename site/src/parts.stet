@@ -1,9 +1,9 @@
 // Small pieces that several screens show.
 import icons { Icon }
-import ../../share/fragments { Details }
-import ../../share/names
-import ../../share/pairs { NamedEdge, NamedPair }
-import ../../share/results { Join, Status, Verdict }
+import /share/fragments { Details }
+import /share/names
+import /share/pairs { NamedEdge, NamedPair }
+import /share/results { Join, Status, Verdict }
 
 pub view PersonName(name: Str) { <bdi>{names.contained(name)}</bdi> }
 

@@ -1,7 +1,7 @@
 // The staff's list of accounts. For anyone else the query is refused, and they get the error page.
-import ../../src/account
-import ../../src/people { Person }
-import ../../src/roles { Role }
+import /src/account
+import /src/people { Person }
+import /src/roles { Role }
 import ./layout { Field, Shell }
 import ./parts { PersonName }
 

@@ -3,8 +3,8 @@ import calls
 import uploads
 import extra/zoomable { Zoomable }
 import widgets/dialog
-import ../../src/catalog { Record }
-import ../../src/photos
+import /src/catalog { Record }
+import /src/photos
 
 // The address has the photograph's time, so that a new one replaces the one on the screen.
 pub view Photograph(record: Record) {

@@ -2,8 +2,8 @@
 import icons { Icon }
 import locale
 import widgets/dialog
-import ../../share/pairs { NamedPair }
-import ../../src/asking { OwnRequest }
+import /share/pairs { NamedPair }
+import /src/asking { OwnRequest }
 import ./change_dialog { ChangeDialog }
 import ./layout { Shell }
 import ./parts { Blockers, PersonName, StatusBadge, TestName }

@@ -1,7 +1,7 @@
 // Signing in and joining. Either one loads the page afresh, at the same address.
 import calls
-import ../../share/joining { anyone_may_join }
-import ../../src/account
+import /share/joining { anyone_may_join }
+import /src/account
 import ./layout { Field }
 
 pub view SignInForm() {

@@ -1,8 +1,8 @@
 // What a scholar's choice of edges comes to, whether they're asking or changing a request.
-import ../../share/groups { Group }
-import ../../share/pairs { Edge, Pair }
-import ../../share/results { Join }
-import ../../src/catalog { Record }
+import /share/groups { Group }
+import /share/pairs { Edge, Pair }
+import /share/results { Join }
+import /src/catalog { Record }
 import ./parts { TestName }
 
 // `joins` have taken one of the `edges`, and an `obstacle` says why they can't be asked for.

@@ -1,7 +1,7 @@
 // What a visitor sees at any address: what the desk is for, beside the form to sign in.
-import ../../share/fragments { BrokenEdge, Label, Side }
-import ../../share/groups { Group, Piece }
-import ../../share/pairs { Edge, Pair }
+import /share/fragments { BrokenEdge, Label, Side }
+import /share/groups { Group, Piece }
+import /share/pairs { Edge, Pair }
 import ./drawing/group_drawing { GroupDrawing }
 import ./sign_in { SignInForm }
 
