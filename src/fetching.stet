@@ -31,7 +31,22 @@ pub fn fetch_list(staff: Staff, db: State, named: [FragmentId]) -> List<Fetch> {
     }
   }
 
-  lifted_with(db, named).map(it => fetch(staff, db, it.id, it.group_id))
+  lifted = lifted_with(db, named)
+  to_fetch = lifted.map(it => fetch(staff, db, it.id, it.group_id))
+  prove every id: FragmentId {
+    fetches(to_fetch, id) == any it in lifted { it.id == id }
+  }
+
+  prove every join: Pair {
+    every start in named {
+      if db.is_joined(join) {
+        grouping.are_linked(db, start, join.first.fragment)
+          == grouping.are_linked(db, start, join.second.fragment)
+      }
+    }
+  }
+
+  to_fetch
 }
 
 pub fn fetch(staff: Staff, db: State, id: FragmentId, group_id: FragmentId) -> Fetch {
