@@ -108,7 +108,8 @@ README.md says what a test, a group, a tray and a bench are, and gives the app's
 - A search goes by its first 200 characters.
 - An edge's label has one to three characters, and is kept in capitals, with no spaces or marks
   that don't show. A fragment has 1 to 24.
-- Two people may have the same name, and a credit shows only the name. Nobody can change theirs.
+- Two people may have the same name, and a credit shows only the name. Nobody can change theirs,
+  and the first admin's is "Admin".
 - A name runs in the direction of its own letters, and never changes how the words around it read.
 
 ### Requests
