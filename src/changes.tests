@@ -1,5 +1,4 @@
 // Changing the edges of a request.
-import tasks
 import test_tabs { BrowserTab, becomes_true, css }
 import extra/data_table { Query }
 import server/scenarios { TestClient, kill, start }

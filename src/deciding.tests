@@ -1,4 +1,3 @@
-import tasks
 import server/scenarios
 import ../share/entries { Labels }
 import ./main { play }

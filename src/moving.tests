@@ -1,4 +1,3 @@
-import tasks
 import test_tabs { becomes_true, css }
 import server/scenarios
 import ./main { play }

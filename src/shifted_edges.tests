@@ -1,7 +1,6 @@
 // Corrections that shift an edge, after it has been tried or while its card is open.
 import calls { Edit }
 import random
-import tasks
 import test_tabs { BrowserTab, css }
 import server/scenarios { TestClient }
 import ../share/entries { Entry, Labels }
@@ -133,7 +132,7 @@ fn correction_refusal(label: Str, test: Str) -> Text {
 
 // ## Shifting an edge while its card is open
 
-// The page drops a press that comes just after another, or just after the button has shifted.
+// The page drops a press that comes just after another, or just after the button has jumped.
 fn press_record(tab: BrowserTab) {
   test_tabs.wait(3s)
   tab.click("Record result")
